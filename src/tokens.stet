@@ -1,0 +1,228 @@
+// Splits a line into words, numbers and symbols, and remembers the columns that they stand in.
+import unicode
+import ./money { Currency, Money }
+
+const tab_width = 8
+
+// A longer number is a bar code or the like, and couldn't be added up safely.
+const max_whole_digits = 12
+
+pub type Shape = word | number | symbol
+
+// A number's value, with the minus and the currency sign that were printed around it.
+pub data Figure { value: Money, places: Int, currency: Currency? = none }
+
+pub data Token {
+  shape: Shape,
+  text: Text,
+  key: Text = "",  // The text in capitals, for comparing.
+  gap: Int,        // The blank columns before it.
+  start: Int,
+  end: Int,  // For a number, this is where its digits end, since prices line up there.
+  figure: Figure? = none,  // A date or a bar code has none.
+}
+
+pub type TooLarge {}
+
+pub fn Figure.looks_like_money(self) -> Bool { @places == 2 or @currency is not none }
+
+pub fn split(line: Str) -> List<Token> {
+  pieces = split_pieces(line)
+  var tokens = List<Token>(), at = 0
+  while at < pieces.size {
+    var token = copy pieces[at]
+    at += 1
+    if token.shape == :number { read_number(edit token, edit tokens, pieces, edit at) }
+    tokens.push(token)
+  }
+
+  tokens
+}
+
+fn split_pieces(line: Str) -> List<Token> {
+  chars = line.char_list()
+  var pieces = List<Token>(), column = 0, gap = 0
+  for at, char in chars {
+    if unicode.is_default_ignorable(char) { continue }
+    if char.is_space() or char.is_unsafe_to_print() or unicode.category(char).label == "Zs" {
+      width = if char == '\t' { tab_width - column % tab_width } else { 1 }
+      column += width
+      gap += width
+      continue
+    }
+
+    touching = if gap == 0 { pieces.last()?.shape } else { none }
+    shape = shape_at(chars, at, touching)
+    if shape == :symbol or touching != shape {
+      pieces.push(Token { shape, text: "", gap, start: column, end: column })
+    }
+
+    edit piece = pieces[pieces.size - 1]
+    piece.text.push_char(if char is '−' | '–' { '-' } else { char })
+    column += unicode.char_width(char)
+    piece.end = column
+    gap = 0
+  }
+
+  for edit piece in pieces { piece.key = unicode.upper(piece.text) }
+
+  pieces
+}
+
+// `touching` is the shape of the piece that ends right before this character.
+fn shape_at(chars: [Char], at: Size, touching: Shape?) -> Shape {
+  char = chars[at]
+  if char.is_digit() { return :number }
+  if unicode.is_letter(char) { return :word }
+  if touching == :word and (char is '\'' | '’' or unicode.char_width(char) == 0) { return :word }
+  if touching == :number and char is '.' | ',' and is_digit_at(chars, at + 1) { return :number }
+
+  // This is ".99", and not the last of a row of dots that leads to a price.
+  is_bare_cents = char == '.'
+    and touching != :word
+    and chars.get(at - 1) != '.'
+    and is_digit_at(chars, at + 1)
+    and is_digit_at(chars, at + 2)
+    and chars.get(at + 3) != '.'
+  if is_bare_cents { :number } else { :symbol }
+}
+
+fn is_digit_at(chars: [Char], at: Int) -> Bool { chars.get(at) is some(char) and char.is_digit() }
+
+// Gives the token its figure. The signs around it become part of it, so they're taken off the end
+// of `before`, and `next` moves past them.
+fn read_number(edit token: Token, edit before: List<Token>, pieces: [Token], edit next: Int) {
+  digits = copy token.text
+  var is_negative = false, currency = currency_of(before.last()?.key else "")
+  if currency is none
+      and token.gap == 0
+      and before.size >= 2
+      and before[before.size - 1].key == "-" {
+    currency = currency_of(before[before.size - 2].key)  // As in "$-1.00".
+    if currency is not none {
+      is_negative = true
+      token.absorb_last(edit before)
+    }
+  }
+
+  if currency is not none { token.absorb_last(edit before) }
+  (whole, fraction) = split_digits(digits, currency) else return
+  var is_in_cents = false
+  if currency is none
+      and pieces.get(next) is some(sign)
+      and is_suffix(pieces, next, fraction.size) {
+    is_in_cents = sign.key == "¢"
+    currency = currency_of(sign.key) else :dollars
+    token.absorb_next(pieces, edit next)
+  }
+
+  if whole.size > max_whole_digits {
+    if fraction.size == 2 or currency is not none { fail TooLarge {} }
+    return
+  }
+
+  number = Money.read("0{whole}.{fraction.pad_end(1, '0')}") else return
+  value = if is_in_cents { number.div(100, :half_up) } else { number }
+  figure = Figure { value, places: fraction.size, currency }
+  if figure.looks_like_money() and absorb_minus(edit token, edit before, pieces, edit next) {
+    is_negative = true
+  }
+
+  token.figure = Figure { ..figure, value: if is_negative { -value } else { value } }
+}
+
+fn currency_of(sign: Str) -> Currency? {
+  Currency.all.first_where(currency => currency.sign == sign)
+}
+
+// Whether the piece at `at` is a currency sign that belongs to the number before it, as in "3,49
+// €".
+fn is_suffix(pieces: [Token], at: Size, places: Int) -> Bool {
+  sign = pieces[at]
+  if sign.key == "¢" { return sign.gap <= 1 and places <= 2 }
+  leads_a_number = pieces.get(at + 1) is some(after) and after.gap == 0 and after.shape == :number
+  currency_of(sign.key) is not none
+    and not leads_a_number
+    and (sign.gap == 0 or (sign.gap == 1 and places >= 2))
+}
+
+// Returns the digits before and after the decimal mark, which may be a point or a comma. Returns
+// none for what only resembles a number, such as the date 12.05.2026.
+fn split_digits(text: Str, currency: Currency?) -> (Text, Text)? {
+  groups = text.replace(",", ".").split('.').map(group => Text(group))
+  marks = text.bytes.filter(byte => not byte.is_digit())
+  mark = marks.last() else return (text, "")
+  last = groups[groups.size - 1]
+
+  // "1,250" is a weight in kilograms, and "$1,250" isn't.
+  has_no_fraction = if marks.size == 1 {
+    mark == ',' and last.size == 3 and currency is some(:dollars | :pounds)
+  } else {
+    marks[0] == mark
+  }
+
+  wholes = if has_no_fraction { groups[..] } else { groups[..groups.size - 1] }
+  if wholes.size > 1 and (wholes[0].size > 3 or wholes[1..].any(group => group.size != 3)) {
+    return none
+  }
+
+  (wholes.join(""), if has_no_fraction { "" } else { last })
+}
+
+// Takes in a minus that's written as -1.00, 1.00-, (1.00) or 1.00 CR, and says if there was one.
+fn absorb_minus(
+  edit token: Token,
+  edit before: List<Token>,
+  pieces: [Token],
+  edit next: Int,
+) -> Bool {
+  opening = Text(before.last()?.key else "")
+  closing = pieces.get(next)?.key else ""
+  if (opening == "(" and closing == ")") or (opening == "<" and closing == ">") {
+    token.absorb_last(edit before)
+    token.absorb_next(pieces, edit next)
+    return true
+  }
+
+  if opening == "-" and is_leading_minus(before, token.gap) {
+    token.absorb_last(edit before)
+    return true
+  }
+
+  if closing == "CR" or (closing == "-" and is_trailing_minus(pieces, next)) {
+    token.absorb_next(pieces, edit next)
+    return true
+  }
+
+  false
+}
+
+// The dashes in "MILK - 3.49", "MILK-----3.49" and "8.00-22.00" aren't minus signs.
+fn is_leading_minus(before: [Token], gap_after: Int) -> Bool {
+  dash = before[before.size - 1]
+  previous = before.get(before.size - 2) else return gap_after <= 1
+  if gap_after > 0 { return gap_after == 1 and dash.gap >= 2 }
+  dash.gap > 0 or (previous.shape == :symbol and previous.key != "-")
+}
+
+// Only a tax flag may follow a minus.
+fn is_trailing_minus(pieces: [Token], at: Size) -> Bool {
+  after = pieces.get(at + 1) else return pieces[at].gap <= 1
+  if after.key == "-" or (after.shape == :number and after.text.size > 1) {
+    return pieces[at].gap == 0 and after.gap > 0
+  }
+
+  pieces[at].gap == 0 or (pieces[at].gap == 1 and after.shape == :word and after.text.size <= 2)
+}
+
+fn Token.absorb_last(edit self, edit before: List<Token>) {
+  sign = before.pop() else panic("the caller has seen the sign")
+  @text = sign.text + @text
+  @gap = sign.gap
+  @start = sign.start
+}
+
+fn Token.absorb_next(edit self, pieces: [Token], edit next: Int) {
+  @text += pieces[next].text
+  next += 1
+}
