@@ -1,0 +1,209 @@
+// Weights, counts and unit prices, such as "2.14 lb @ 0.58/lb", and the multiplication that tests
+// them against a price.
+import ./money { Currency, Money }
+import ./tokens { Token }
+
+pub type Count = Decimal(4)
+type Scale = none_given | avoirdupois | metric_weight | metric_volume | gallons
+
+// `parts` is the unit's size in the smallest unit of its scale.
+pub table Unit | one: Str     | many: Str     | scale: Scale   | parts: u16 {
+  piece        | ""           | ""            | :none_given    | 1
+  ounce        | "ounce"      | "ounces"      | :avoirdupois   | 1
+  pound        | "pound"      | "pounds"      | :avoirdupois   | 16
+  gram         | "gram"       | "grams"       | :metric_weight | 1
+  kilogram     | "kilogram"   | "kilograms"   | :metric_weight | 1000
+  milliliter   | "milliliter" | "milliliters" | :metric_volume | 1
+  liter        | "liter"      | "liters"      | :metric_volume | 1000
+  gallon       | "gallon"     | "gallons"     | :gallons       | 1
+}
+
+pub table unit_named(key: Str) -> Unit? {
+  "EA" or "EACH" or "PC" or "PCS" => :piece
+  "OZ"                            => :ounce
+  "LB" or "LBS"                   => :pound
+  "G"                             => :gram
+  "KG" or "KGS"                   => :kilogram
+  "ML"                            => :milliliter
+  "L" or "LTR"                    => :liter
+  "GAL"                           => :gallon
+  else                            => none
+}
+
+type SmallCount = Count where 0 < it < 100_000
+
+pub data Quantity { count: SmallCount, unit: Unit = :piece }
+
+// "3 for 1.00" is a price of 1.00 per 3 pieces.
+pub data Rate { price: Money, per: Quantity = Quantity { count: 1 } }
+
+pub data Measure { quantity: Quantity? = none, rate: Rate? = none }
+
+// A measure, and the tokens `from..to` that spell it.
+pub data Found { measure: Measure, from: Int, to: Int, rate_at: Int? = none }
+
+// What multiplication says about a price.
+pub type Fit = fits | misses | untested
+
+// Whether `count` at `rate` per `per` comes to the price. Stores round either way, so the price may
+// be anything less than a cent from the exact product.
+fn multiplies_to(count: i128, rate: Money, per: i128, price: Money) -> Bool {
+  require 0 < count <= 1_000_000_000_000, 0 < per <= 1_000_000_000_000
+  claim result == ((price.units - 100) * per < rate.units * count < (price.units + 100) * per)
+
+  error = i128(rate.units) * count - i128(price.units) * per
+  -per * money.units_per_cent < error < per * money.units_per_cent
+}
+
+// Returns both quantities in one unit, or none if they're on different scales. Where only one names
+// a unit, the other is taken to mean the same.
+fn in_one_unit(a: Quantity, b: Quantity) -> (Int, Int)? {
+  if a.unit == :piece or b.unit == :piece { return (a.count.units, b.count.units) }
+  if a.unit.scale != b.unit.scale { return none }
+  (a.count.units * a.unit.parts, b.count.units * b.unit.parts)
+}
+
+pub fn Measure.fit(self, price: Money) -> Fit {
+  rate = @rate else return :untested
+  quantity = @quantity else {
+    // An offer such as "2 for 5.00" doesn't say how many were bought, so it can't be shown wrong.
+    is_one_piece = rate.per.unit == :piece
+      and multiplies_to(Count(1).units, rate.price, rate.per.count.units, price)
+    return if is_one_piece or rate.price == price { :fits } else { :untested }
+  }
+
+  (count, per) = in_one_unit(quantity, rate.per) else return :untested
+  if multiplies_to(count, rate.price, per, price) { :fits } else { :misses }
+}
+
+// The product to the nearest cent, or none if it can't be worked out.
+pub fn Measure.product(self) -> Money? {
+  rate = try @rate
+  (count, per) = try in_one_unit(try @quantity, rate.per)
+  (try rate.price.mul_div(count, per, :down)).round(2, :half_up)
+}
+
+pub fn Quantity.say(self) -> Text {
+  count = @count.text().without_trailing_zeros()
+  if @unit == :piece { count } else { "{count} {if @count == 1 { @unit.one } else { @unit.many }}" }
+}
+
+pub fn Measure.say(self, currency: Currency) -> Text {
+  quantity = @quantity.map(given => given.say()) else ""
+  rate = @rate else return quantity
+  price = currency.say(rate.price)
+  unit = if rate.per.unit == :piece { @quantity?.unit else :piece } else { rate.per.unit }
+  terms = if rate.per.count != 1 {
+    "{rate.per.say()} for {price}"
+  } else if unit == :piece {
+    "{price} each"
+  } else {
+    "{price} per {unit.one}"
+  }
+
+  "{quantity} at {terms}".trim()
+}
+
+// Finds the first unit price in a line, with the quantity before it if there is one.
+pub fn find(line: [Token]) -> Found? {
+  for from in 0..line.size {
+    var at = from
+    quantity = read_quantity(line, edit at)
+    _ = skip(line, edit at, ["NET"])
+    is_joined =
+      skip(line, edit at, if quantity is none { ["@"] } else { ["@", "AT", "X", "×", "*"] })
+    if (is_joined or (quantity is some(weight) and weight.unit != :piece))
+        and read_rate(line, edit at) is some((rate, rate_at))
+        and (is_joined or rate.per.unit != :piece) {
+      return Found { measure: Measure { quantity, rate }, from, to: at, rate_at }
+    }
+
+    // Without an "@", an amount is only a unit price if it says what it's per.
+    at = from
+    if read_rate(line, edit at) is some((rate, rate_at))
+        and line[from..at].any(token => token.key is "/" | "PER" | "FOR" | "EA" | "EACH") {
+      return Found { measure: Measure { rate }, from, to: at, rate_at }
+    }
+  }
+
+  none
+}
+
+// Finds a weight that has no unit price.
+pub fn find_weight(line: [Token]) -> Found? {
+  for from in 0..line.size {
+    var at = from
+    if read_quantity(line, edit at) is some(quantity) and quantity.unit.one.size > 0 {
+      return Found { measure: Measure { quantity }, from, to: at }
+    }
+  }
+
+  none
+}
+
+fn skip(line: [Token], edit at: Int, keys: [Str]) -> Bool {
+  if line.get(at) is not some(token) or not keys.has(token.key) { return false }
+  at += 1
+  true
+}
+
+// Each of these readers moves `at` only if it finds what it reads.
+fn read_unit(line: [Token], edit at: Int) -> Unit? {
+  unit = try unit_named((try line.get(at)).key)
+  at += 1
+  _ = skip(line, edit at, ["."])
+  unit
+}
+
+fn read_quantity(line: [Token], edit at: Int) -> Quantity? {
+  figure = try line.get(at)?.figure
+  if figure.currency is not none { return none }
+  count = try SmallCount.of(Count.units(figure.value.units))
+  at += 1
+  Quantity { count, unit: read_unit(line, edit at) else :piece }
+}
+
+fn unit_price_at(line: [Token], at: Int) -> Money? {
+  figure = try line.get(at)?.figure
+  following = line.get(at + 1)
+  if following?.key == "%" or (figure.places < 2 and figure.currency is none) { return none }
+
+  // The second number of "12 x 0.33L" is a size.
+  if following is some(token) and token.gap == 0 and token.key is "L" | "ML" | "G" | "OZ" {
+    return none
+  }
+
+  figure.value
+}
+
+// Returns the rate, and the position of its price.
+fn read_rate(line: [Token], edit at: Int) -> (Rate, Int)? {
+  // The quantity comes first in "2 for 5.00" and "1 lb / 0.58".
+  var next = at
+  if read_quantity(line, edit next) is some(per)
+      and (per.unit != :piece or line[at].text.size <= 2)
+      and skip(line, edit next, ["/", "FOR"])
+      and unit_price_at(line, next) is some(price) {
+    at = next + 1
+    return (Rate { price, per }, next)
+  }
+
+  price_at = at
+  price = try unit_price_at(line, at)
+  at += 1
+  _ = skip(line, edit at, ["USD", "CAD", "GBP", "EUR"])
+  (Rate { price, per: read_per(line, edit at) else Quantity { count: 1 } }, price_at)
+}
+
+fn read_per(line: [Token], edit at: Int) -> Quantity? {
+  var next = at
+  if not skip(line, edit next, ["/", "PER"]) {
+    if (try line.get(at)).key.size == 1 { return none }  // A lone letter is a tax flag.
+    return Quantity { count: 1, unit: try read_unit(line, edit at) }
+  }
+
+  per = read_quantity(line, edit next)
+    else Quantity { count: 1, unit: try read_unit(line, edit next) }
+  at = next
+  per
+}
