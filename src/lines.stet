@@ -1,0 +1,186 @@
+// Reads a receipt's text into lines, and lists every amount that's printed on it.
+import ./measures { Count, Found, Measure }
+import ./money { Currency, Money }
+import ./names
+import ./tokens { Token }
+
+// All of a receipt's amounts together stay below this, so that no sum of them can overflow.
+const max_sum: Money = 10_000_000_000_000
+
+// `id` is the amount's position in the receipt's list, and `line` is its line number.
+pub data Amount { id: Size, line: Int, value: Money, currency: Currency }
+
+pub data Line {
+  number: Int,
+  indent: Int,
+  follows_break: Bool,  // A blank line or a rule comes before it.
+  name: Text,
+  words: List<Text>,  // The words of its name, in capitals.
+  codes: List<Text>,  // Its item codes, without leading zeros.
+  percent: Count?,
+  measure: Measure?,
+  rate: Amount?,   // The measure's unit price.
+  price: Amount?,  // The last amount, apart from the rate.
+  others: List<Amount>,
+  price_start: Int,
+  price_end: Int,
+  ends_with_price: Bool,
+}
+
+pub data Receipt {
+  currency: Currency,
+  amounts: List<Amount>,
+  lines: List<Line>,   // Blank lines and rules are left out.
+  quotes: List<Text>,  // The text of every line, for quoting.
+}
+
+pub type TooLarge { pub line: Int }
+
+pub fn Line.value(self) -> Money { @price?.value else 0 }
+
+pub fn Line.has_name(self) -> Bool { not @words.is_empty() and not @name.is_empty() }
+
+pub fn Line.is_only_text(self) -> Bool {
+  @price is none and @measure is none and @others.is_empty()
+}
+
+pub fn read(text: Str, currency: Currency? = none) -> Receipt {
+  var rows = List<List<Token>>()
+  for at, row in text.replace("\r\n", "\n").replace("\r", "\n").lines() {
+    rows.push(tokens.split(row) catch _ { fail TooLarge { line: at + 1 } })
+  }
+
+  var receipt = Receipt {
+    currency: currency else usual_currency(rows),
+    amounts: [],
+    lines: [],
+    quotes: rows.map(row => names.quote(row)),
+  }
+
+  var follows_break = false
+  for at, row in rows {
+    is_break = row.all(token => token.shape == :symbol)
+    if not is_break { receipt.add_line(row, at + 1, follows_break) }
+    follows_break = is_break
+  }
+
+  var sum: Money = 0
+  for amount in receipt.amounts {
+    sum += amount.value.abs()
+    if sum > max_sum { fail TooLarge { line: amount.line } }
+  }
+
+  receipt
+}
+
+fn usual_currency(rows: [List<Token>]) -> Currency {
+  signs = rows.flat_map(row => row.filter_map(token => token.figure?.currency))
+  if signs.is_empty() { return :dollars }
+  Currency.all.max_by(currency => signs.count(sign => sign == currency))
+    else panic("there are currencies")
+}
+
+fn Receipt.add_line(edit self, row: [Token], number: Int, follows_break: Bool) {
+  found = find_measure(row)
+  var rate: Amount? = none, others = List<Amount>(), price: Amount? = none, price_at = row.size
+  for at, token in row {
+    figure = token.figure else continue
+    is_rate = found?.rate_at == at
+    if not is_rate and (is_within(found, at) or not is_amount(row, at)) { continue }
+    currency = figure.currency else @currency
+    amount = Amount { id: @amounts.size, line: number, value: figure.value, currency }
+    @amounts.push(amount)
+    if is_rate {
+      rate = amount
+    } else if currency == @currency and money.is_whole_cents(amount.value) {
+      if price is some(earlier) { others.push(earlier) }
+      price = amount
+      price_at = at
+    } else {
+      others.push(amount)
+    }
+  }
+
+  ends_with_price = price is not none and are_flags(row[price_at + 1..])
+  var label = List<Token>()
+  for at, token in row[..if ends_with_price { price_at } else { row.size }] {
+    // A round sum can be part of a name, as in "$25 GIFT CARD".
+    is_figure = at == price_at or (is_amount(row, at) and token.figure?.places != 0)
+    if not is_figure and not is_within(found, at) { label.push(token) }
+  }
+
+  if found is not none and label.all(is_filler) { label.clear() }
+  line = Line {
+    number,
+    indent: row[0].start,
+    follows_break,
+    name: names.name(label),
+    words: label.filter(token => token.shape == :word).map(token => token.key),
+    codes: label.filter(names.is_code).map(token => without_leading_zeros(token.text)),
+    percent: percent_in(row),
+    measure: found?.measure,
+    rate,
+    price,
+    others,
+    price_start: row.get(price_at)?.start else 0,
+    price_end: row.get(price_at)?.end else 0,
+    ends_with_price,
+  }
+
+  @lines.push(line)
+}
+
+fn without_leading_zeros(code: Str) -> Text { code[code.skip(0, "0")..] }
+
+fn is_within(found: Found?, at: Int) -> Bool { found is some(span) and span.from <= at < span.to }
+
+// These say nothing when they stand beside a measure.
+fn is_filler(token: Token) -> Bool {
+  token.shape == :symbol
+    or token.key is "WT" | "WEIGHT" | "NET" | "QTY" | "QUANTITY" | "MANUAL"
+    or (token.shape == :word and token.text.size == 1)
+}
+
+fn find_measure(row: [Token]) -> Found? {
+  if measures.find(row) is some(found) {
+    // In "LEMON 0.50 EACH" and "SOUP 2 FOR 5.00", the only amount is what was charged.
+    is_price = found.measure.rate?.per.unit == :piece
+      and row[..found.from].any(token => token.shape == :word and not is_filler(token))
+      and not row[found.from..found.to].any(token => token.key == "@")
+      and row.count(token => token.figure is some(figure) and figure.looks_like_money()) == 1
+    return if is_price { none } else { found }
+  }
+
+  // Beside a name, a weight with no unit price is the size of the package.
+  weight = try measures.find_weight(row)
+  for at, token in row {
+    if not (is_within(weight, at) or is_filler(token) or is_amount(row, at)) { return none }
+  }
+
+  if is_amount(row, weight.from) { none } else { weight }
+}
+
+// Percentages and sizes, such as 8.25% and 1.50 LB, only look like amounts.
+fn is_amount(row: [Token], at: Size) -> Bool {
+  figure = row[at].figure else return false
+  if figure.currency is not none { return true }
+  if figure.places != 2 { return false }
+  next = row.get(at + 1) else return true
+  if next.key is "%" | "FL" { return false }
+  if (measures.unit_named(next.key) else :piece) == :piece { return true }
+
+  // An L or a G at the end of a line is a tax flag, unless it runs on from a name.
+  next.key.size == 1 and at + 2 == row.size and at > 0 and (next.gap > 0 or row[at].gap > 1)
+}
+
+fn are_flags(rest: [Token]) -> Bool {
+  rest.count(token => token.shape != :symbol) <= 2
+    and rest.all(
+      token => token.text.size <= 2 or token.key is "EACH" | "USD" | "CAD" | "GBP" | "EUR"
+    )
+}
+
+fn percent_in(row: [Token]) -> Count? {
+  at = try row.find_where(token => token.key == "%")
+  Count.units((try row.get(at - 1)?.figure).value.abs().units)
+}

@@ -1,0 +1,49 @@
+fn only_line(text: Str) -> Line { read(text).lines[0] }
+
+test "a line is split into its name, measure and price" {
+  line = only_line("  BANANAS 004011 2.14 lb @ 0.58/lb   1.24 F")
+  expect (line.indent, line.name, line.value()) == (2, "Bananas", 1.24)
+  expect line.codes == ["4011"]
+  expect line.rate?.value == 0.58
+  expect line.ends_with_price
+}
+
+test "sizes and percentages aren't amounts" {
+  receipt = read("COLA 1.25L   2.49 L\nHAM 0.50 LB  4.00\nTAX 8.25%  0.54\nJUICE 1.75L")
+  expect receipt.amounts.map(amount => amount.value) == [2.49, 4.00, 0.54]
+  expect receipt.lines[3].is_only_text()
+}
+
+test "a named line's only amount is its price" {
+  line = only_line(each("SOUP 2 FOR 5.00", "SOUP  5.00 EACH", "SOUP 2 x  5.00"))
+  expect line.value() == 5 and line.measure is none
+}
+
+test "a weight alone is a measure" {
+  line = only_line(each("2.14 lb", "NET WT 2.14 LB"))
+  expect line.measure?.quantity?.count == 2.14 and not line.has_name()
+}
+
+test "every amount of a line is kept" {
+  line = only_line("MILK  4.00  2 @ 1.50  3.00")
+  expect (line.others.map(amount => amount.id), line.rate?.id, line.price?.id) == ([0], 1, 2)
+}
+
+test "an amount in another currency, or in part of a cent, is never a price" {
+  receipt = read("TEA £2.00\nJAM £3.00\nCARD €5.80\nFUEL £1.459")
+  expect receipt.currency == :pounds
+  expect receipt.lines.map(line => line.others.size) == [0, 0, 1, 1]
+  expect read("TEA 2.00", :euros).amounts[0].currency == :euros
+}
+
+test "blank lines and rules are breaks, whatever ends a line" {
+  end = each("\n", "\r\n", "\r")
+  receipt = read(["A 1.00", "-----", "B 2.00", "C 3.00"].join(end))
+  expect receipt.lines.map(line => (line.number, line.follows_break))
+    == [(1, false), (3, true), (4, false)]
+}
+
+test "amounts that can't be added up are refused" {
+  expect read("A 1.00\nB 1000000000000.00") fails TooLarge { line: 2 }
+  expect read("A 999999999999.99\n".repeat(11)) fails TooLarge { line: 11 }
+}

@@ -1,0 +1,73 @@
+// Turns a line's words into something that speech software reads well.
+import unicode
+import ./measures
+import ./tokens { Token }
+
+// A shorter number may be part of a name, as in "1000 Island".
+const min_code_digits = 5
+
+pub fn is_code(token: Token) -> Bool {
+  token.text.size >= min_code_digits and token.text.bytes.all(byte => byte.is_digit())
+}
+
+// The line as it was printed, with single spaces.
+pub fn quote(line: [Token]) -> Text { join(line, at => line[at].text) }
+
+// Leaves out item codes, flags and decoration, and spells out units.
+pub fn name(line: [Token]) -> Text {
+  var kept = List<Token>()
+  for at, token in line {
+    if not is_code(token) and not is_flag(line, at) { kept.push(token) }
+  }
+
+  first = kept.find_where(token => token.shape != :symbol) else return ""
+  last = kept.find_last_where(token => token.shape != :symbol or token.key is "%" | ")") else first
+  words = kept[first..last + 1]
+  chars = join(words, at => spoken(words, at)).char_list()
+  var text = ""
+  for at, char in chars {
+    text.push_char(if at == 0 { unicode.upper_char(char) } else { char })
+  }
+
+  text
+}
+
+// Registers print a letter or two beside an item's code, and "WT" before what was weighed.
+fn is_flag(line: [Token], at: Size) -> Bool {
+  if line[at].shape != :word { return false }
+  if at == 0 and line[at].key == "WT" { return true }
+  if at == 0 and line[at].text.size == 1 { return line.get(1) is some(next) and is_code(next) }
+  at > 1 and at == line.size - 1 and line[at].text.size <= 2 and is_code(line[at - 1])
+}
+
+// Speech software tends to spell out capitals, which only suits initials such as "GV".
+fn spoken(words: [Token], at: Size) -> Text {
+  token = words[at]
+  if words.get(at - 1)?.figure is some(figure)
+      and measures.unit_named(token.key) is some(unit)
+      and unit != :piece {
+    return "{if token.gap == 0 { " " } else { "" }}{if figure.value == 1 { unit.one } else { unit.many }}"
+  }
+
+  is_initials = token.key.is_ascii() and not token.key.bytes.any(byte => "AEIOUY".has(byte))
+  if token.shape == :word and token.text == token.key and not is_initials {
+    unicode.lower(token.text)
+  } else {
+    token.text
+  }
+}
+
+fn join(line: [Token], text_at: fn(Size) -> Text) -> Text {
+  var text = ""
+  for at, token in line {
+    if at > 0 and token.gap > 0 { text.push(' ') }
+    text.add(text_at(at))
+  }
+
+  text
+}
+
+expect name(tokens.split("BANANAS  000000004011KF")) == "Bananas"
+expect name(tokens.split("E 1234567 KS WATER 1.5L ....")) == "KS water 1.5 liters"
+expect name(tokens.split("** McCAIN CAFÉ 2%")) == "McCAIN café 2%"
+expect name(tokens.split("0000312345 / 1234567")) == ""
