@@ -1,6 +1,6 @@
 // Reads a receipt's text into lines, and lists every amount that's printed on it.
 import ./measures { Count, Found, Measure }
-import ./money { Currency, Money }
+import ./money { Currency, Money, Printed }
 import ./names
 import ./tokens { Token }
 
@@ -8,7 +8,7 @@ import ./tokens { Token }
 const max_sum: Money = 10_000_000_000_000
 
 // `id` is the amount's position in the receipt's list, and `line` is its line number.
-pub data Amount { id: Size, line: Int, value: Money, currency: Currency }
+pub data Amount { id: Size, line: Int, value: Printed, currency: Currency }
 
 pub data Line {
   number: Int,

@@ -3,6 +3,9 @@
 // Prices are whole cents. The other two places are for unit prices, such as 3.499 a gallon.
 pub type Money = Decimal(4)
 
+// One printed amount has at most twelve digits before its decimal mark.
+pub type Printed = Money where -1_000_000_000_000 < it < 1_000_000_000_000
+
 pub const units_per_cent = 100
 
 pub table Currency | sign: Str | one: Str | many: Str | one_cent: Str | cents: Str {

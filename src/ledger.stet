@@ -1,0 +1,178 @@
+// The receipt's accounts. Other modules only propose a role for each printed amount. This one files
+// the amounts as they were printed, adds them up, and finds what doesn't agree.
+import ./lines { Amount }
+import ./money { Money }
+
+// What an amount is to the purchase that it belongs to.
+pub type Part =
+  | price
+  | deposit
+  | discount  // It comes off the price.
+  | saving    // It came off before the price was printed.
+  | regular_price
+  | rate
+
+// Why a discount is uncertain.
+pub type Reason =
+  | owner_unknown
+  | larger_than_price
+  | percent_misses
+  | maybe_in_price  // The sums can't show whether it's still to come off.
+  | not_taken_off   // It looks like a deduction, but the sums only work without it.
+
+// `candidates` are the purchases that it may belong to.
+pub data Doubt { reasons: List<Reason>, candidates: List<Size>, is_counted: Bool }
+
+pub type Role =
+  | part(Size, Part)
+  | charge  // A tax, a fee or a tip that's added to the purchases.
+  | order_discount
+  | uncertain_discount(Doubt)
+  | uncertain_rate
+  | included_tax
+  | savings_total
+  | subtotal
+  | subtotal_before_discounts
+  | total
+  | late_charge  // A tip or rounding that comes after the total, and is paid with it.
+  | payment
+  | change
+  | repeated_payment
+  | repeat  // It only restates other amounts, and agrees with them.
+  | quoted  // It's part of the wording of a discount, which is read out.
+  | unexplained
+
+pub data Entry { amount: Amount, role: Role }
+
+// Each difference is the printed amount, less what it should be.
+pub type Finding =
+  | no_total
+  | total_differs(Money)
+  | subtotal_differs(Money)
+  | payment_differs(Money)
+  | uncertain(Entry)
+  | unexplained(Entry)
+
+pub type Ledger { pub readonly purchases: List<List<Entry>>, pub readonly others: List<Entry> }
+
+pub fn Entry.purchase(self) -> Size? {
+  if @role is :part(purchase, _) { purchase } else { none }
+}
+
+pub fn Entry.is_deducted(self) -> Bool {
+  @role is :part(_, :discount) | :order_discount
+    or (@role is :uncertain_discount(doubt) and doubt.is_counted)
+}
+
+// What the entry adds to the bill.
+pub fn Entry.effect(self) -> Money {
+  claim result == @amount.value or result == -@amount.value or result == 0
+  claim if @role is :part(_, :price) { result == @amount.value }
+  claim if @role is :part(_, :discount) | :order_discount | :uncertain_discount(_) { result <= 0 }
+  claim if @role is :part(_, :saving | :regular_price | :rate) | :unexplained { result == 0 }
+
+  if @role is :part(_, :price | :deposit) | :charge { return @amount.value }
+  if @is_deducted() { -@amount.value.abs() } else { 0 }
+}
+
+pub fn cost(entries: [Entry]) -> Money { entries.sum(entry => entry.effect()) }
+
+pub fn Ledger.new(entries: [Entry], purchase_count: Size) -> Ledger {
+  require entries.all(entry => entry.purchase() is not some(at) or at < purchase_count)
+
+  // Each amount is filed exactly once, as it was printed.
+  claim every entry: Entry {
+    result.purchases.sum(filed => filed.count(each => each == entry))
+        + result.others.count(each => each == entry)
+      == entries.count(each => each == entry)
+  }
+
+  // A purchase holds its own parts and nothing else, so never an uncertain discount.
+  claim result.purchases.size == purchase_count
+  claim every at, filed in result.purchases {
+    filed == entries.filter(each => each.purchase() == at)
+  }
+
+  claim result.others == entries.filter(each => each.purchase() is none)
+
+  // Not a cent is gained or lost on the way.
+  claim exact_bill(result) == entries.sum(entry => entry.effect())
+
+  var purchases = List.filled(purchase_count, List<Entry>()), others = List<Entry>()
+  for entry in entries {
+    if entry.purchase() is some(at) { purchases[at].push(entry) } else { others.push(entry) }
+  }
+
+  Ledger { purchases, others }
+}
+
+spec fn exact_bill(ledger: Ledger) -> Money {
+  ledger.purchases.sum(filed => filed.sum(entry => entry.effect()))
+    + ledger.others.sum(entry => entry.effect())
+}
+
+// The purchases' costs and the adjustments, added up.
+pub fn Ledger.bill(self) -> Money {
+  claim result == exact_bill(self)
+
+  @purchases.sum(filed => filed.sum(entry => entry.effect())) + cost(@others)
+}
+
+pub fn Ledger.total(self) -> Money? {
+  @others.first_where(entry => entry.role == :total)?.amount.value
+}
+
+pub fn Ledger.findings(self) -> List<Finding> {
+  // The costs and adjustments meet the total to the cent, or the exact difference is reported.
+
+  claim match @total() {
+    some(total) => total == exact_bill(self)
+      or result.any(finding => finding is :total_differs(by) and exact_bill(self) + by == total)
+    none => result.has(:no_total)
+  }
+
+  // Nothing that's unexplained or uncertain goes unreported.
+  claim every entry in @others {
+    if entry.role == :unexplained { result.has(:unexplained(entry)) }
+  }
+
+  claim every entry in @others {
+    if entry.role is :uncertain_discount(_) { result.has(:uncertain(entry)) }
+  }
+
+  var findings = List<Finding>()
+  if @subtotal_difference() is some(by) and by != 0 { findings.push(:subtotal_differs(by)) }
+  match @total() {
+    some(total) => if total != @bill() { findings.push(:total_differs(total - @bill())) }
+    none => findings.push(:no_total)
+  }
+
+  if @payment_difference() is some(by) and by != 0 { findings.push(:payment_differs(by)) }
+  uncertain = @others.filter(entry => entry.role is :uncertain_discount(_))
+  unexplained = @others.filter(entry => entry.role == :unexplained)
+  findings
+    + uncertain.map(entry => Finding.uncertain(entry))
+    + unexplained.map(entry => Finding.unexplained(entry))
+}
+
+// A subtotal covers the lines above it.
+fn Ledger.subtotal_difference(self) -> Money? {
+  subtotal = try @others.first_where(entry => entry.role is :subtotal | :subtotal_before_discounts)
+  covered = (@purchases.flat_map(filed => filed) + @others).filter(
+    entry => entry.amount.line < subtotal.amount.line
+      and (subtotal.role == :subtotal or not entry.is_deducted())
+  )
+  subtotal.amount.value - cost(covered)
+}
+
+// Some registers print payments or change with a minus, and a refund's total has one.
+fn Ledger.payment_difference(self) -> Money? {
+  if not @others.any(entry => entry.role == :payment) { return none }
+  due = (try @total())
+    + @others.filter(entry => entry.role == :late_charge).sum(entry => entry.amount.value)
+  @size_of(:payment) - @size_of(:change) - due.abs()
+}
+
+fn Ledger.size_of(self, role: Role) -> Money {
+  @others.filter(entry => entry.role == role).sum(entry => entry.amount.value.abs())
+}
