@@ -1,0 +1,129 @@
+// Finds a receipt's price column, and where its items end and its total stands.
+import ./lines { Line }
+import ./wording { Topic }
+
+pub data Row { line: Line, topic: Topic, is_formal: Bool, is_in_column: Bool }
+
+// The items are the rows before `items_end`. The summary follows, with the subtotal and the taxes,
+// up to `summary_end`. That's where the total is, if there is one, and then come the payments.
+pub data Layout {
+  rows: List<Row>,
+  items_end: Size,
+  summary_end: Size,
+  subtotal: Size?,
+  total: Size?,
+}
+
+pub fn Row.is_priced(self) -> Bool { @line.price is not none }
+
+// Whether the row has a price, and is certainly about this topic.
+pub fn Row.is_formally(self, topic: Topic) -> Bool {
+  @is_priced() and @is_formal and @topic == topic
+}
+
+pub fn Row.is_reduction(self) -> Bool {
+  if not @is_priced() { return false }
+  if @topic is :coupon | :saving | :discount | :savings_total { return true }
+  @line.value() < 0 and not (@is_formal and @topic is :subtotal | :tax | :total | :change)
+}
+
+fn Row.is_summary(self) -> Bool {
+  @is_priced() and @is_formal and @topic is :subtotal | :tax | :total | :fee
+}
+
+fn Row.is_settlement(self) -> Bool { @is_formally(:payment) or @is_formally(:change) }
+
+fn Row.may_be_item(self) -> Bool {
+  @is_priced() and not @is_reduction() and (@topic == :plain or not @is_formal)
+}
+
+pub fn study(lines: [Line]) -> Layout {
+  var rows = lines.map(line => Row {
+    line,
+    topic: wording.topic(line),
+    is_formal: wording.is_formal(line),
+    is_in_column: line.ends_with_price,
+  })
+
+  total = find_total(rows)
+  end = total else rows.size
+  limit = rows[..end].find_last_where(row => row.is_formally(:subtotal))
+    else total
+    else rows.find_where(
+      row => row.is_formally(:tax) or (row.is_settlement() and not wording.says(row.line, "GIFT"))
+    )
+    else rows.size
+  after_items = rows[..limit].find_last_where(row => row.may_be_item()).map(at => at + 1) else 0
+  items_end = find_from(rows[..limit], after_items, row => row.is_summary()) else limit
+  summary_end = total else find_from(rows, items_end, row => row.is_settlement()) else rows.size
+  subtotal = find_from(rows[..summary_end], items_end, row => row.is_formally(:subtotal))
+  mark_price_column(edit rows, summary_end)
+  Layout { rows, items_end, summary_end, subtotal, total }
+}
+
+fn find_from(rows: [Row], from: Size, is_wanted: fn(Row) -> Bool) -> Size? {
+  from + try rows[from..].find_where(is_wanted)
+}
+
+// A receipt can print several totals, as before and after a tip. The one that was paid is the last
+// before the payments, apart from repeats and the small totals of a table of taxes.
+fn find_total(rows: [Row]) -> Size? {
+  var total: Size? = none, has_subtotal = false, may_have_dropped = false
+  for at, row in rows {
+    if total is not none and row.is_settlement() { break }
+    if row.is_formally(:subtotal) { has_subtotal = true }
+    if row.is_formally(:subtotal) or row.is_reduction() or row.is_formally(:fee) {
+      may_have_dropped = true
+    }
+
+    if row.is_priced()
+        and row.topic == :total
+        and (row.is_formal or (has_subtotal and total is none)) {
+      if total is not some(earlier)
+          or row.line.value() > rows[earlier].line.value()
+          or (may_have_dropped and row.line.value() < rows[earlier].line.value()) {
+        total = at
+      }
+
+      may_have_dropped = false
+    }
+  }
+
+  total else rows.find_last_where(
+    row => row.is_priced() and row.topic is :total | :payment and row.line.words.first() == "TOTAL"
+  )
+}
+
+// Prices line up on their right edge or their left. If they do neither, as when the text has lost
+// its spacing, any price that ends its line counts as being in the column.
+fn mark_price_column(edit rows: List<Row>, summary_end: Size) {
+  var starts = List<Int>(), ends = List<Int>()
+  for row in rows.first_items(summary_end + 1) {
+    if row.may_be_item() or row.is_summary() {
+      starts.push(row.line.price_start)
+      ends.push(row.line.price_end)
+    }
+  }
+
+  left = majority(starts)
+  right = majority(ends)
+  if left is none and right is none { return }
+  for edit row in rows {
+    row.is_in_column = row.is_priced()
+      and (is_near(row.line.price_start, left) or is_near(row.line.price_end, right))
+  }
+}
+
+// A sign can push a price one column out.
+fn is_near(column: Int, edge: Int?) -> Bool { edge is some(at) and (column - at).abs() <= 1 }
+
+// The column that most of these are in, if at least two are.
+pub fn majority(columns: [Int]) -> Int? {
+  var counts = Map<Int, Int>()
+  for column in columns { counts.increment(column) }
+  for column, count in counts {
+    if count >= 2 and count * 2 > columns.size { return column }
+  }
+
+  none
+}

@@ -1,0 +1,152 @@
+// What a line's words say that it is. Words alone can mislead ("COLGATE TOTAL", "OIL CHANGE"), so
+// the line's place and the arithmetic have the last say.
+import ./lines { Line }
+
+pub type Topic =
+  | plain
+  | coupon
+  | saving
+  | discount
+  | cancellation
+  | refund
+  | savings_total
+  | regular_price
+  | net_price
+  | deposit
+  | fee
+  | subtotal
+  | tax
+  | total
+  | payment
+  | change
+
+fn word_set(words: Str) -> Set<Text> { Set.of(words.words().map(word => Text(word))) }
+
+const coupon_words = word_set("COUPON COUPONS CPN VOUCHER MFR")
+const saving_words = word_set("SAVE SAVED SAVING SAVINGS")
+
+const discount_words =
+  word_set("DISCOUNT DISCOUNTS DISC PROMO PROMOTION PROMOTIONS REBATE MARKDOWN MULTIBUY")
+
+const cancellation_words = word_set("VOID VOIDED CANCEL CANCELED CANCELLED CORRECTION")
+const refund_words = word_set("REFUND RETURN RETURNED")
+const regular_words = word_set("REG REGULAR WAS ORIG ORIGINAL")
+const net_words = word_set("PRICE NOW")
+const deposit_words = word_set("DEPOSIT DEP CRV")
+const fee_words = word_set("FEE CHARGE SURCHARGE TIP GRATUITY ROUNDING")
+const subtotal_words = word_set("SUBTOTAL SUBTTL")
+const tax_words = word_set("TAX TAXES VAT GST HST PST QST")
+const inclusive_words = word_set("INC INCL INCLUDED INCLUDES INCLUDING WITH AFTER")
+const total_words = word_set("TOTAL BALANCE BAL DUE AMOUNT PAY")
+const change_words = word_set("CHANGE CASHBACK")
+
+const payment_words = word_set(
+  "CASH CARD VISA MASTERCARD AMEX DISCOVER DEBIT CREDIT EBT CHECK CHEQUE TEND TENDER TENDERED PAID "
+    + "PAYMENT CONTACTLESS"
+)
+
+// Other words that registers print, and that don't name a product.
+const filler_words = word_set(
+  "SUB GRAND NET ORDER SALE SALES PURCHASE TRANSACTION ITEM ITEMS YOU YOUR THE FOR ANY BUY GET FREE "
+    + "OFF TODAY BEFORE EXCL STORE MEMBER CLUB LOYALTY DIGITAL INSTANT MANUFACTURER BONUS STATE CITY "
+    + "COUNTY LOCAL SERVICE BOTTLE GIFT BACK USD CAD GBP EUR"
+)
+
+const register_words = [
+  coupon_words,
+  saving_words,
+  discount_words,
+  cancellation_words,
+  refund_words,
+  regular_words,
+  net_words,
+  deposit_words,
+  fee_words,
+  subtotal_words,
+  tax_words,
+  inclusive_words,
+  total_words,
+  change_words,
+  payment_words,
+  filler_words,
+]
+
+// Whether the word could tell one product from another.
+pub fn is_distinctive(word: Str) -> Bool {
+  word.char_count() > 2 and not register_words.any(words => words.has(word))
+}
+
+fn mentions(line: Line, words: Set<Text>) -> Bool { line.words.any(word => words.has(word)) }
+
+pub fn says(line: Line, word: Str) -> Bool { line.words.any(each => each == word) }
+
+pub fn says_included(line: Line) -> Bool { mentions(line, inclusive_words) }
+
+// Whether the line is in a register's own words, so that it can't be the name of a product.
+pub fn is_formal(line: Line) -> Bool {
+  if topic(line) == :tax
+      and (line.percent is not none or tax_words.has(line.words.last() else "")) {
+    return true
+  }
+
+  // "TOTAL 2%" is a yogurt.
+  not line.words.any(is_distinctive)
+    and not (topic(line) == :total and line.percent is not none and not says_included(line))
+}
+
+pub fn topic(line: Line) -> Topic {
+  says_total = says(line, "TOTAL")
+  if mentions(line, subtotal_words)
+      or (says_total and ["SUB", "BEFORE", "EXCL"].any(word => says(line, word)))
+      or (says(line, "NET") and says(line, "SALES")) {
+    return :subtotal
+  }
+
+  if offer(line) is some(kind) {
+    if says_total and says(line, "AFTER") { return :subtotal }
+    return if says_total or says(line, "TODAY") { :savings_total } else { kind }
+  }
+
+  if mentions(line, tax_words) {
+    return if says_total and says_included(line) { :total } else { :tax }
+  }
+
+  if mentions(line, change_words) or (says(line, "CASH") and says(line, "BACK")) { return :change }
+
+  // What's left on a gift card is neither a payment nor the total.
+  if mentions(line, payment_words) {
+    return if says(line, "BALANCE") { :plain } else { :payment }
+  }
+
+  if says(line, "YOU") and says(line, "PRICE") { return :net_price }
+  if mentions(line, total_words) { return :total }
+  if mentions(line, cancellation_words) { return :cancellation }
+  if mentions(line, refund_words) { return :refund }
+  if mentions(line, deposit_words) { return :deposit }
+  if mentions(line, fee_words) { return :fee }
+  if mentions(line, regular_words) { return :regular_price }
+  if mentions(line, net_words) { :net_price } else { :plain }
+}
+
+fn offer(line: Line) -> Topic? {
+  if mentions(line, coupon_words) { return :coupon }
+  if mentions(line, saving_words) { return :saving }
+  is_sum_off = says(line, "OFF") and (line.percent is not none or line.words.last() == "OFF")
+  if is_sum_off or mentions(line, discount_words) { :discount } else { none }
+}
+
+fn reading(label: Str) -> (Topic, Bool) {
+  line = lines.read("{label}   1.00").lines[0]
+  (topic(line), is_formal(line))
+}
+
+expect reading(each("**** BALANCE", "Amount due", "TOTAL (3 ITEMS)", "TOTAL INCL VAT"))
+  == (:total, true)
+
+expect reading(each("COLGATE TOTAL", "TOTAL 2%", "BALANCE BAR")) == (:total, false)
+expect reading(each("SUB-TOTAL", "Total before tax")) == (:subtotal, true)
+expect reading(each("TOTAL TAX", "SEATTLE TAX", "VAT STANDARD 20%")) == (:tax, true)
+expect reading(each("TOTAL SAVINGS", "YOU SAVED TODAY")) == (:savings_total, true)
+expect reading("CARD SAVINGS") == (:saving, true)
+expect reading("20% OFF") == (:discount, true)
+expect reading(each("OFF BUG SPRAY", "LIFE SAVERS")) == (:plain, false)
