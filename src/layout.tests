@@ -41,3 +41,7 @@ test "the price column is where most prices line up" {
   ])
   expect layout.rows.map(row => row.is_in_column) == [false, true, false, true, true, true]
 }
+
+test "names of the same length don't make a column in text with single spaces" {
+  expect layout_of(["TEA 2.00", "COUPON -0.50", "JAM 3.00"]).rows.all(row => row.is_in_column)
+}

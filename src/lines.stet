@@ -22,6 +22,7 @@ pub data Line {
   rate: Amount?,   // The measure's unit price.
   price: Amount?,  // The last amount, apart from the rate.
   others: List<Amount>,
+  price_gap: Int,  // The blank columns before the price.
   price_start: Int,
   price_end: Int,
   ends_with_price: Bool,
@@ -122,6 +123,7 @@ fn Receipt.add_line(edit self, row: [Token], number: Int, follows_break: Bool) {
     rate,
     price,
     others,
+    price_gap: row.get(price_at)?.gap else 0,
     price_start: row.get(price_at)?.start else 0,
     price_end: row.get(price_at)?.end else 0,
     ends_with_price,

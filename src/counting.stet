@@ -1,0 +1,218 @@
+// Decides which printed prices count toward the bill. A line's sign, wording and column suggest how
+// it counts, and the printed subtotal and total test that. No amount is ever altered.
+import ./layout { Layout, Row }
+import ./ledger { Reason }
+import ./money { Money }
+import ./wording { Topic }
+
+pub type Treatment = add | subtract | skip
+
+// `doubts` has the reductions whose treatment the sums couldn't settle. Both go by row.
+pub data Tally {
+  treatments: List<Treatment>,
+  doubts: Map<Size, Reason> = Map(),
+  is_subtotal_before_discounts: Bool = false,
+}
+
+// A register treats lines that look alike in the same way, so they're tested together.
+data Style { topic: Topic, usual: Treatment, is_negative: Bool, is_in_column: Bool, has_name: Bool }
+
+// Another way to count some rows. It's lone if it sets one row apart from those that look like it.
+data Revision { changes: List<(Size, Treatment)>, difference: Money, is_lone: Bool = false }
+
+// `options` has the ways that each row could count, with the likeliest first.
+data Question { rows: [Row], options: List<List<Treatment>> }
+
+pub fn effect(row: Row, treatment: Treatment) -> Money {
+  match treatment {
+    :add => row.line.value()
+    :subtract => -row.line.value().abs()
+    :skip => 0
+  }
+}
+
+pub fn decide(layout: Layout) -> Tally {
+  tax_count = layout.rows[..layout.summary_end].count(row => row.is_formally(:tax))
+  question = Question {
+    rows: layout.rows,
+    options: List.filled_by(layout.rows.size, at => options(layout, at, tax_count)),
+  }
+
+  usual = Tally { treatments: question.options.map(each => each[0]) }
+  end = layout.summary_end
+  total = layout.total.map(at => layout.rows[at].line.value())
+  var as_whole = copy usual
+  is_whole_met = question.settle(edit as_whole, 0, end, total)
+  subtotal_at = layout.subtotal else return as_whole
+  subtotal = layout.rows[subtotal_at].line.value()
+
+  // Some stores add up the full prices first, and take the discounts off further down.
+  var gross = Tally { ..usual, is_subtotal_before_discounts: true }
+  full_prices = question.sum(usual, 0, subtotal_at, treatment => treatment == :add)
+  discounts = question.sum(usual, 0, subtotal_at, treatment => treatment == :subtract)
+  if discounts != 0
+      and full_prices == subtotal
+      and question.settle(
+        edit gross,
+        subtotal_at,
+        end,
+        total.map(sum => sum - subtotal - discounts),
+      ) {
+    return gross
+  }
+
+  var in_stages = copy usual
+  is_subtotal_met = question.settle(edit in_stages, 0, subtotal_at, subtotal)
+  _ = question.settle(edit in_stages, subtotal_at, end, total.map(sum => sum - subtotal))
+  if is_whole_met and not is_subtotal_met { as_whole } else { in_stages }
+}
+
+fn options(layout: Layout, at: Size, tax_count: Int) -> List<Treatment> {
+  row = layout.rows[at]
+  is_item = at < layout.items_end
+  if not row.is_priced() or at >= layout.summary_end { return [:skip] }
+  if row.is_reduction() { return reduction_options(row, is_item) }
+  if row.is_formal {
+    match row.topic {
+      :tax => {
+        is_restated =
+          wording.says_included(row.line) or (tax_count > 1 and wording.says(row.line, "TOTAL"))
+        return if is_restated { [:skip, :add] } else { [:add, :skip] }
+      }
+      :subtotal | :change => return [:skip]
+      :total => return if is_item { [:skip, :add] } else { [:skip] }
+      :payment if not is_item => return [:skip, :subtract]
+      else => {}
+    }
+  }
+
+  if not row.is_in_column and not row.line.ends_with_price { return [:skip, :add] }
+  is_surely_bought =
+    is_item and row.is_in_column and row.line.has_name() and row.topic is not :subtotal | :total
+  if is_surely_bought { [:add] } else { [:add, :skip] }
+}
+
+// "YOU SAVED 0.50" mostly reports what a price already allows for, where a coupon comes off it.
+fn reduction_options(row: Row, is_item: Bool) -> List<Treatment> {
+  is_report = match row.topic {
+    :savings_total => is_item or not is_plain_deduction(row)
+    :saving => not is_plain_deduction(row)
+    else => not row.is_in_column and not row.line.ends_with_price
+  }
+
+  likely: List<Treatment> = if is_report { [:skip, :subtract] } else { [:subtract, :skip] }
+  may_be_product = is_item and row.line.value() > 0 and not row.is_formal  // "PROMO MUG"
+  if may_be_product { likely + [Treatment.add] } else { likely }
+}
+
+fn is_plain_deduction(row: Row) -> Bool { row.line.value() < 0 and row.is_in_column }
+
+fn Question.sum(
+  self,
+  tally: Tally,
+  from: Size,
+  to: Size,
+  is_wanted: fn(Treatment) -> Bool,
+) -> Money {
+  var sum: Money = 0
+  for at in from..to {
+    if is_wanted(tally.treatments[at]) { sum += effect(@rows[at], tally.treatments[at]) }
+  }
+
+  sum
+}
+
+// Tests the rows `from..to` against what they should come to, and says whether they now do. They're
+// revised only if exactly one revision fits, since a choice between two would be a guess.
+fn Question.settle(self, edit tally: Tally, from: Size, to: Size, target: Money?) -> Bool {
+  gap = target.map(sum => sum - @sum(tally, from, to, _ => true))
+  if gap == 0 { return true }
+  fitting = gap.map(difference => @revisions_by(difference, from, to)) else []
+  if fitting is [revision] {
+    for (at, treatment) in revision.changes {
+      tally.treatments[at] = treatment
+      if doubt_after(@rows[at], treatment, revision.is_lone) is some(reason) {
+        tally.doubts[at] = reason
+      }
+    }
+
+    return true
+  }
+
+  disputed = Set.of(fitting.flat_map(revision => revision.changes.map(change => change.0)))
+  for at in from..to {
+    row = @rows[at]
+    if row.is_reduction()
+        and row.line.value() != 0
+        and (disputed.has(at) or not is_plain_deduction(row)) {
+      tally.doubts[at] = :maybe_in_price
+    }
+  }
+
+  false
+}
+
+// A coupon that the sums leave out may be one that the store forgot, so the shopper has to hear it.
+fn doubt_after(row: Row, treatment: Treatment, is_lone: Bool) -> Reason? {
+  if not row.is_reduction() { return none }
+  match treatment {
+    :skip => if is_lone or row.topic is not :saving | :savings_total {
+      :not_taken_off
+    } else {
+      none
+    }
+    :subtract => if is_lone { :maybe_in_price } else { none }
+    :add => none
+  }
+}
+
+// Tries each style and each single row, and failing that, each pair of styles. A wider search would
+// find some mixture to fit almost any gap, and so hide a real mistake.
+fn Question.revisions_by(self, gap: Money, from: Size, to: Size) -> List<Revision> {
+  var styles = Map<Style, List<Size>>()
+  for at in from..to {
+    if @options[at].size > 1 and @rows[at].line.value() != 0 {
+      styles.get_or_insert(@style(at), []).push(at)
+    }
+  }
+
+  var by_style = List<Revision>(), singles = List<Revision>()
+  for _, members in styles {
+    by_style.push(@revision(members.map(at => (at, @options[at][1]))))
+    for at in members {
+      for treatment in @options[at][if members.size == 1 { 2 } else { 1 }..] {
+        singles.push(Revision { ..@revision([(at, treatment)]), is_lone: members.size > 1 })
+      }
+    }
+  }
+
+  var fitting = (by_style + singles).filter(revision => revision.difference == gap)
+  if not fitting.is_empty() { return fitting }
+  for at, first in by_style {
+    for second in by_style[at + 1..] {
+      if first.difference + second.difference == gap {
+        fitting.push(@revision(first.changes + second.changes))
+      }
+    }
+  }
+
+  fitting
+}
+
+fn Question.style(self, at: Size) -> Style {
+  row = @rows[at]
+  Style {
+    topic: row.topic,
+    usual: @options[at][0],
+    is_negative: row.line.value() < 0,
+    is_in_column: row.is_in_column,
+    has_name: row.line.has_name(),
+  }
+}
+
+fn Question.revision(self, take changes: List<(Size, Treatment)>) -> Revision {
+  difference = changes.sum(
+    ((at, treatment)) => effect(@rows[at], treatment) - effect(@rows[at], @options[at][0])
+  )
+  Revision { changes, difference }
+}
