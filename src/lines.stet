@@ -107,7 +107,8 @@ fn Receipt.add_line(edit self, row: [Token], number: Int, follows_break: Bool) {
   for at, token in row[..if ends_with_price { price_at } else { row.size }] {
     // A round sum can be part of a name, as in "$25 GIFT CARD".
     is_figure = at == price_at or (is_amount(row, at) and token.figure?.places != 0)
-    if not is_figure and not is_within(found, at) { label.push(token) }
+    leads_to_figure = token.key == "ON" and at + 1 < price_at and is_amount(row, at + 1)
+    if not is_figure and not leads_to_figure and not is_within(found, at) { label.push(token) }
   }
 
   if found is not none and label.all(is_filler) { label.clear() }

@@ -55,6 +55,11 @@ fn multiplies_to(count: i128, rate: Money, per: i128, price: Money) -> Bool {
   -per * money.units_per_cent < error < per * money.units_per_cent
 }
 
+// Whether `part` is that percentage of `whole`, rounded either way.
+pub fn is_percent_of(percent: Count, whole: Money, part: Money) -> Bool {
+  0 < percent <= 100 and multiplies_to(percent.units, whole, Count(100).units, part)
+}
+
 // Returns both quantities in one unit, or none if they're on different scales. Where only one names
 // a unit, the other is taken to mean the same.
 fn in_one_unit(a: Quantity, b: Quantity) -> (Int, Int)? {

@@ -49,7 +49,8 @@ fn spoken(words: [Token], at: Size) -> Text {
     return "{if token.gap == 0 { " " } else { "" }}{if figure.value == 1 { unit.one } else { unit.many }}"
   }
 
-  is_initials = token.key.is_ascii() and not token.key.bytes.any(byte => "AEIOUY".has(byte))
+  is_initials = token.key is "VAT" | "EBT" | "US"
+    or (token.key.is_ascii() and not token.key.bytes.any(byte => "AEIOUY".has(byte)))
   if token.shape == :word and token.text == token.key and not is_initials {
     unicode.lower(token.text)
   } else {

@@ -1,0 +1,32 @@
+// What has been worked out so far: the purchases, and a role for each printed amount. Every amount
+// starts out unexplained, and can be given one role.
+import ./ledger { Entry, Ledger, Role }
+import ./lines { Amount }
+import ./measures { Measure }
+
+// `row` is the row that has its price.
+pub data Purchase { name: Text, row: Size, indent: Int, price: Amount, measure: Measure? = none }
+
+pub type Plan { pub purchases: List<Purchase>, pub readonly entries: List<Entry> }
+
+pub fn Plan.new(amounts: [Amount]) -> Plan {
+  claim result.entries == amounts.map(amount => Entry { amount, role: :unexplained })
+
+  Plan { purchases: [], entries: amounts.map(amount => Entry { amount, role: :unexplained }) }
+}
+
+pub fn Plan.is_used(self, amount: Amount) -> Bool { @entries[amount.id].role != :unexplained }
+
+pub fn Plan.assign(edit self, amount: Amount, take role: Role) {
+  require not @is_used(amount)
+
+  // No printed amount is added, dropped or changed, and none loses the role that it has.
+  claim @entries.size == old @entries.size
+  claim every at, before in old @entries {
+    @entries[at].amount == before.amount and (before.role == :unexplained or @entries[at] == before)
+  }
+
+  @entries[amount.id].role = role
+}
+
+pub fn Plan.ledger(self) -> Ledger { Ledger(@entries, @purchases.size) }

@@ -1,0 +1,23 @@
+// Takes a receipt through each stage, from its text to its sentences.
+import ./counting
+import ./grouping
+import ./layout
+import ./lines { Receipt }
+import ./money { Currency }
+import ./plan { Plan }
+import ./speech
+import ./summary
+
+pub fn sentences(text: Str, currency: Currency? = none) -> List<Text> {
+  receipt = lines.read(text, currency)
+  page = layout.study(receipt.lines)
+  speech.say(receipt, page, interpret(receipt, page))
+}
+
+fn interpret(receipt: Receipt, page: layout.Layout) -> Plan {
+  tally = counting.decide(page)
+  var plan = Plan(receipt.amounts)
+  grouping.find_purchases(edit plan, page, tally)
+  summary.explain(edit plan, page, tally)
+  plan
+}

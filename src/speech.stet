@@ -1,0 +1,114 @@
+// Puts the ledger into short sentences: the purchases, then the sums, and last whatever is wrong.
+import ./layout { Layout, Row }
+import ./ledger { Entry, Finding, Ledger }
+import ./lines { Amount, Receipt }
+import ./money { Money }
+import ./plan { Plan, Purchase }
+
+const all_is_well = "Everything adds up."
+
+data Speaker { receipt: read Receipt, layout: read Layout, plan: read Plan, ledger: Ledger }
+
+pub fn say(receipt: Receipt, layout: Layout, plan: Plan) -> List<Text> {
+  if receipt.amounts.is_empty() { return ["No prices were found in this text."] }
+  speaker = Speaker { receipt, layout, plan, ledger: plan.ledger() }
+  var sentences: List<Text> = ["{plan.purchases.size.with_noun("purchase", "purchases")}."]
+  for at in 0..plan.purchases.size { sentences.push(speaker.purchase(at)) }
+  sentences.append(speaker.ledger.others.filter_map(entry => speaker.adjustment(entry)))
+  problems = speaker.problems()
+  verdict = if problems.is_empty() {
+    all_is_well
+  } else {
+    "{problems.size.with_noun("thing", "things")} to check."
+  }
+
+  sentences + [verdict] + problems
+}
+
+fn Speaker.money(self, value: Money) -> Text { @receipt.currency.say(value) }
+
+fn Speaker.row_of(self, amount: Amount) -> read Row {
+  @layout.rows[@layout.rows.partition_point(row => row.line.number < amount.line)]
+}
+
+fn Speaker.quote(self, line: Int) -> Text { "\"{@receipt.quotes[line - 1]}\"" }
+
+fn name_of(purchase: Purchase) -> Text {
+  if purchase.name.is_empty() {
+    "Unnamed item on line {purchase.price.line}"
+  } else {
+    purchase.name
+  }
+}
+
+fn listed(parts: [Text], conjunction: Str) -> Text {
+  last = parts.last() else return ""
+  if parts.size == 1 { last } else { "{parts[..parts.size - 1].join(", ")} {conjunction} {last}" }
+}
+
+fn Speaker.purchase(self, at: Size) -> Text {
+  "{name_of(@plan.purchases[at])}: {@money(ledger.cost(@ledger.purchases[at]))}."
+}
+
+// The sentence for an amount that isn't part of a purchase, unless it's a problem or a repeat.
+fn Speaker.adjustment(self, entry: Entry) -> Text? {
+  line = @row_of(entry.amount).line
+  name = if line.has_name() { line.name } else { "Line {line.number}" }
+  amount = @money(entry.amount.value)
+  size = @money(entry.amount.value.abs())
+  match entry.role {
+    :charge | :late_charge => "{name}: {amount}."
+    :order_discount => "{name}: {size} off the order."
+    :included_tax => "{name}: {amount}, already included."
+    :savings_total => "Savings in all: {size}."
+    :subtotal => "Subtotal: {amount}."
+    :subtotal_before_discounts => "Subtotal before discounts: {amount}."
+    :total => "Total: {amount}."
+    :payment => "Payment, {name}: {size}."
+    :repeated_payment => "Line {line.number} repeats the payment of {size}."
+    :change => "{name}: {size}."
+    :part(_, _) | :uncertain_discount(_) | :uncertain_rate | :repeat | :quoted | :unexplained =>
+      none
+  }
+}
+
+fn Speaker.problems(self) -> List<Text> {
+  findings = @ledger.findings()
+  var problems = List<Text>(), unexplained = Map<Int, List<Text>>()
+  for finding in findings {
+    match finding {
+      :no_total =>
+        problems.push("No total was found. The lines add up to {@money(@ledger.bill())}.")
+      :subtotal_differs(by) => {
+        // A mistake in the subtotal usually carries down to the total, and is one problem.
+        subject = if findings.has(:total_differs(by)) {
+          "The subtotal and the total are each"
+        } else {
+          "The subtotal is"
+        }
+
+        problems.push("{subject} {@more_or_less(by)} than the lines above add up to.")
+      }
+      :total_differs(by) => if not findings.has(:subtotal_differs(by)) {
+        problems.push("The total is {@more_or_less(by)} than the lines above add up to.")
+      }
+      :payment_differs(by) =>
+        problems.push("After any change, the payments are {@more_or_less(by)} than the total.")
+      :uncertain(entry) => problems.push("Uncertain: {@money(entry.amount.value)}.")
+      :unexplained(entry) => unexplained.get_or_insert(entry.amount.line, [])
+        .push(entry.amount.currency.say(entry.amount.value))
+    }
+  }
+
+  for line, amounts in unexplained {
+    problems.push(
+      "Unexplained: {listed(amounts, "and")} on line {line}, which reads {@quote(line)}."
+    )
+  }
+
+  problems
+}
+
+fn Speaker.more_or_less(self, difference: Money) -> Text {
+  "{@money(difference.abs())} {if difference > 0 { "more" } else { "less" }}"
+}

@@ -1,0 +1,120 @@
+// Gives roles to the amounts that concern the whole order: sums, taxes, fees and payments. A line
+// that doesn't count toward the bill is only explained if the arithmetic bears it out.
+import ./counting { Tally }
+import ./layout { Layout, Row }
+import ./measures
+import ./money { Money }
+import ./plan { Plan }
+import ./wording
+
+pub fn explain(edit plan: Plan, layout: Layout, tally: Tally) {
+  explain_sums(edit plan, layout, tally)
+  explain_payments(edit plan, layout)
+  explain_restated_taxes(edit plan, layout, tally)
+}
+
+fn explain_sums(edit plan: Plan, layout: Layout, tally: Tally) {
+  var running: Money = 0, at_last_sum: Money = 0
+  for at, row in layout.rows.first_items(layout.summary_end + 1) {
+    price = row.line.price else continue
+    running += counting.effect(row, tally.treatments[at])
+    if plan.is_used(price) or row.is_reduction() { continue }
+    if layout.total == at {
+      plan.assign(price, :total)
+    } else if layout.subtotal == at {
+      plan.assign(
+        price,
+        if tally.is_subtotal_before_discounts { :subtotal_before_discounts } else { :subtotal },
+      )
+    } else if tally.treatments[at] == :add {
+      plan.assign(price, :charge)
+    } else if tally.treatments[at] == :subtract {
+      plan.assign(price, :order_discount)
+    } else if row.is_formally(:payment) {
+      plan.assign(price, :payment)
+    } else if row.topic is :subtotal | :total {
+      // This may be the sum so far, or that of one department.
+      if price.value == running or price.value == running - at_last_sum {
+        plan.assign(price, :repeat)
+      }
+
+      at_last_sum = running
+    }
+  }
+}
+
+fn explain_payments(edit plan: Plan, layout: Layout) {
+  total = layout.total.map(at => layout.rows[at].line.value())
+  rows = layout.rows[layout.total.map(at => at + 1) else layout.summary_end..]
+
+  // A tip below the total may only be a suggestion, so it counts just if a payment shows it.
+  extras = rows.filter(row => row.is_formally(:fee)).sum(row => row.line.value())
+  change = rows.filter(row => row.is_formally(:change)).sum(row => row.line.value().abs())
+  are_extras_paid = total is some(sum)
+    and rows.any(
+      row => row.is_priced()
+        and row.topic == :payment
+        and row.line.value().abs() - change == sum + extras
+    )
+  due = total.map(sum => if are_extras_paid { sum + extras } else { sum })
+
+  var paid: Money = 0, payments = Set<Money>()
+  for row in rows {
+    price = row.line.price else continue
+    size = price.value.abs()
+    is_paid_up = due is some(sum) and paid >= sum.abs() and not payments.is_empty()
+    if row.topic == :payment and is_paid_up and (payments.has(size) or size == due) {
+      plan.assign(price, :repeated_payment)  // A card slip says it again.
+    } else if row.topic == :payment
+        and (row.is_formal or not is_paid_up)
+        and row.line.ends_with_price {
+      plan.assign(price, :payment)
+      payments.add(size)
+      paid += size
+    } else if row.is_formally(:change) {
+      plan.assign(price, :change)
+    } else if row.is_formally(:fee) and are_extras_paid {
+      plan.assign(price, :late_charge)
+    } else if row.topic == :total and due is some(sum) {
+      if price.value == total
+          or price.value == sum
+          or price.value == sum - paid + change
+          or price.value == sum - paid {
+        plan.assign(price, :repeat)
+      }
+    }
+  }
+}
+
+fn explain_restated_taxes(edit plan: Plan, layout: Layout, tally: Tally) {
+  var taxes = Set<Money>(), tax_sum: Money = 0
+  for at, row in layout.rows {
+    if row.topic == :tax and tally.treatments[at] == :add {
+      taxes.add(row.line.value())
+      tax_sum += row.line.value()
+    }
+  }
+
+  has_added_tax = tax_sum != 0
+  for row in layout.rows {
+    price = row.line.price else continue
+    if not row.is_formally(:tax) { continue }
+    explain_taxed_amount(edit plan, row)
+    if plan.is_used(price) { continue }
+    if taxes.has(price.value) or (price.value == tax_sum and not taxes.is_empty()) {
+      plan.assign(price, :repeat)
+    } else if not has_added_tax or wording.says_included(row.line) {
+      plan.assign(price, :included_tax)
+      taxes.add(price.value)
+      tax_sum += price.value
+    }
+  }
+}
+
+// In "TAX 8% ON 12.00  0.96", the first amount is explained if it multiplies out.
+fn explain_taxed_amount(edit plan: Plan, row: Row) {
+  percent = row.line.percent else return
+  for base in row.line.others {
+    if measures.is_percent_of(percent, base.value, row.line.value()) { plan.assign(base, :repeat) }
+  }
+}

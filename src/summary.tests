@@ -1,0 +1,70 @@
+import ./hearing { heard, problems }
+
+test "a whole receipt is said in order, and its payment is checked" {
+  expect heard([
+    "CORNER SHOP  555.123.4567",
+    "TEA                  2.00",
+    "HAM                 10.00",
+    "SUBTOTAL            12.00",
+    "TAX 8% ON 12.00      0.96",
+    "TOTAL               12.96",
+    "CASH                20.00",
+    "CHANGE               7.04",
+  ])
+    == [
+      "2 purchases.",
+      "Tea: 2 dollars.",
+      "Ham: 10 dollars.",
+      "Subtotal: 12 dollars.",
+      "Tax 8%: 96 cents.",
+      "Total: 12 dollars 96 cents.",
+      "Payment, Cash: 20 dollars.",
+      "Change: 7 dollars 4 cents.",
+      "Everything adds up.",
+    ]
+}
+
+test "each sum that's wrong is said to the cent" {
+  expect problems(["TEA 2.00", "SUBTOTAL 2.01", "TOTAL 2.01"])
+    == ["The subtotal and the total are each 1 cent more than the lines above add up to."]
+  expect problems(["TEA 2.00", "SUBTOTAL 2.00", "TOTAL 1.90"])
+    == ["The total is 10 cents less than the lines above add up to."]
+  expect problems(["TEA 2.00", "SUBTOTAL 7.00", "TOTAL 2.00"])
+    == ["The subtotal is 5 dollars more than the lines above add up to."]
+  expect problems(["TEA 2.00", "TOTAL 2.00", "CASH 5.00", "CHANGE 2.00"])
+    == ["After any change, the payments are 1 dollar more than the total."]
+  expect problems(["TEA 2.00"]) == ["No total was found. The lines add up to 2 dollars."]
+}
+
+test "an amount with no use is announced" {
+  expect problems(["TEA 2.00", "TOTAL 2.00", "WIN $500 OR $20"])
+    == [`Unexplained: 500 dollars and 20 dollars on line 3, which reads "WIN $500 OR $20".`]
+}
+
+test "restated sums and taxes are checked, and not counted again" {
+  expect problems([
+    "TEA 2.00", "SUBTOTAL 2.00", "JAM 3.00", "SUBTOTAL 5.00", "TAX 1 0.20", "TAX 2 0.10",
+    "TOTAL TAX 0.30", "TOTAL 5.30", "VISA 5.30", "AMOUNT 5.30", "BALANCE DUE 0.00",
+  ]) == []
+  expect problems(["TEA 2.00", "SUBTOTAL 9.00", "JAM 3.00", "SUBTOTAL 5.00", "TOTAL 5.00"])
+    == [`Unexplained: 9 dollars on line 2, which reads "SUBTOTAL 9.00".`]
+}
+
+test "tax that's in the prices isn't added" {
+  expect heard(["TEA £6.00", "TOTAL £6.00", "VAT 20% £1.00"])[3..]
+    == ["VAT 20%: 1 pound, already included.", "Everything adds up."]
+}
+
+test "a payment that's printed twice is mentioned" {
+  expect heard(["TEA 2.00", "TOTAL 2.00", "VISA 2.00", "VISA 2.00"])[3..] == [
+    "Payment, Visa: 2 dollars.",
+    "Line 4 repeats the payment of 2 dollars.",
+    "Everything adds up.",
+  ]
+}
+
+test "a tip below the total counts only if it was paid" {
+  expect problems(["TEA 2.00", "TOTAL 2.00", "TIP 0.40", "VISA 2.40"]) == []
+  expect problems(["TEA 2.00", "TOTAL 2.00", "TIP 0.40", "VISA 2.00"])
+    == [`Unexplained: 40 cents on line 3, which reads "TIP 0.40".`]
+}
