@@ -86,10 +86,25 @@ fn options(layout: Layout, at: Size, tax_count: Int) -> List<Treatment> {
     }
   }
 
+  if is_item and may_repeat_a_price(layout.rows, at) { return [:skip, :add] }
   if not row.is_in_column and not row.line.ends_with_price { return [:skip, :add] }
   is_surely_bought =
     is_item and row.is_in_column and row.line.has_name() and row.topic is not :subtotal | :total
   if is_surely_bought { [:add] } else { [:add, :skip] }
+}
+
+// A measure with no name may print the price of the item beside it a second time.
+fn may_repeat_a_price(rows: [Row], at: Size) -> Bool {
+  line = rows[at].line
+  line.measure is not none
+    and not line.has_name()
+    and (rows.get(at - 1) is not some(above) or not above.line.is_only_text())
+    and [at - 1, at + 1].any(
+      side => rows.get(side) is some(row)
+        and row.may_be_item()
+        and row.line.has_name()
+        and row.line.value() == line.value()
+    )
 }
 
 // "YOU SAVED 0.50" mostly reports what a price already allows for, where a coupon comes off it.

@@ -33,7 +33,7 @@ fn Row.is_summary(self) -> Bool {
 
 fn Row.is_settlement(self) -> Bool { @is_formally(:payment) or @is_formally(:change) }
 
-fn Row.may_be_item(self) -> Bool {
+pub fn Row.may_be_item(self) -> Bool {
   @is_priced() and not @is_reduction() and (@topic == :plain or not @is_formal)
 }
 

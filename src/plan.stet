@@ -2,12 +2,26 @@
 // starts out unexplained, and can be given one role.
 import ./ledger { Entry, Ledger, Role }
 import ./lines { Amount }
-import ./measures { Measure }
+import ./measures { Fit, Measure }
 
 // `row` is the row that has its price.
-pub data Purchase { name: Text, row: Size, indent: Int, price: Amount, measure: Measure? = none }
+pub data Purchase {
+  name: Text,
+  row: Size,
+  indent: Int,
+  price: Amount,
+  measure: Measure? = none,
+  fit: Fit = :untested,
+}
 
-pub type Plan { pub purchases: List<Purchase>, pub readonly entries: List<Entry> }
+// A measure that could belong to any of these purchases.
+pub data LooseMeasure { line: Int, measure: Measure, candidates: List<Size> }
+
+pub type Plan {
+  pub purchases: List<Purchase>,
+  pub loose_measures: List<LooseMeasure> = [],
+  pub readonly entries: List<Entry>,
+}
 
 pub fn Plan.new(amounts: [Amount]) -> Plan {
   claim result.entries == amounts.map(amount => Entry { amount, role: :unexplained })

@@ -4,9 +4,11 @@ import ./grouping
 import ./layout
 import ./lines { Receipt }
 import ./money { Currency }
+import ./neighbors
 import ./plan { Plan }
 import ./speech
 import ./summary
+import ./weighing
 
 pub fn sentences(text: Str, currency: Currency? = none) -> List<Text> {
   receipt = lines.read(text, currency)
@@ -18,6 +20,8 @@ fn interpret(receipt: Receipt, page: layout.Layout) -> Plan {
   tally = counting.decide(page)
   var plan = Plan(receipt.amounts)
   grouping.find_purchases(edit plan, page, tally)
+  around = neighbors.find(page, plan.purchases)
+  weighing.attach(edit plan, page, around)
   summary.explain(edit plan, page, tally)
   plan
 }

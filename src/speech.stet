@@ -2,6 +2,7 @@
 import ./layout { Layout, Row }
 import ./ledger { Entry, Finding, Ledger }
 import ./lines { Amount, Receipt }
+import ./measures { Measure }
 import ./money { Money }
 import ./plan { Plan, Purchase }
 
@@ -47,7 +48,19 @@ fn listed(parts: [Text], conjunction: Str) -> Text {
 }
 
 fn Speaker.purchase(self, at: Size) -> Text {
-  "{name_of(@plan.purchases[at])}: {@money(ledger.cost(@ledger.purchases[at]))}."
+  purchase = @plan.purchases[at]
+  var clauses: List<Text> = [@money(ledger.cost(@ledger.purchases[at]))]
+  if purchase.measure is some(measure) { clauses.push(@measure_clause(measure)) }
+  "{name_of(purchase)}: {clauses.join(", ")}."
+}
+
+fn Speaker.measure_clause(self, measure: Measure) -> Text {
+  words = measure.say(@receipt.currency)
+  if measure.quantity is none { words } else { "for {words}" }
+}
+
+fn Speaker.either(self, purchases: [Size]) -> Text {
+  listed(purchases.map(at => name_of(@plan.purchases[at])), "or")
 }
 
 // The sentence for an amount that isn't part of a purchase, unless it's a problem or a repeat.
@@ -100,9 +113,35 @@ fn Speaker.problems(self) -> List<Text> {
     }
   }
 
+  problems.append(@measure_problems())
   for line, amounts in unexplained {
     problems.push(
       "Unexplained: {listed(amounts, "and")} on line {line}, which reads {@quote(line)}."
+    )
+  }
+
+  problems
+}
+
+fn Speaker.measure_problems(self) -> List<Text> {
+  var problems = List<Text>()
+  for purchase in @plan.purchases {
+    if purchase.measure is some(measure) and purchase.fit == :misses {
+      product = measure.product().map(value => @money(value)) else "far more"
+      problems.push(
+        "{name_of(purchase)}: {measure.say(@receipt.currency)} comes to {product}, "
+          + "but the printed price is {@money(purchase.price.value)}."
+      )
+    }
+  }
+
+  for loose in @plan.loose_measures {
+    is_wrong =
+      loose.candidates.all(at => loose.measure.fit(@plan.purchases[at].price.value) == :misses)
+    problems.push(
+      "Uncertain: line {loose.line}, {@measure_clause(loose.measure)}, "
+        + "may belong to {@either(loose.candidates)}."
+        + if is_wrong { " No price beside it matches." } else { "" }
     )
   }
 

@@ -1,0 +1,90 @@
+// Attaches each weight or count to its purchase. Multiplication decides where it can, and the lines
+// that it decides show which way the rest go.
+import ./layout { Layout, Row }
+import ./measures { Fit, Measure }
+import ./neighbors { Habit, Neighbors }
+import ./plan { LooseMeasure, Plan, Purchase }
+
+pub fn attach(edit plan: Plan, layout: Layout, around: [Neighbors]) {
+  for at in 0..plan.purchases.size {
+    row = layout.rows[plan.purchases[at].row]
+    if row.line.measure is not none { give(edit plan, row, at) }
+  }
+
+  var waiting = List<Size>()
+  for at, row in layout.rows[..layout.items_end] {
+    if is_free_measure(plan, row) { waiting.push(at) }
+  }
+
+  // A purchase has one measure, so placing a line can settle the one before it or the one after.
+  var habit = Habit {}, placed = Set<Size>()
+  for at in waiting + waiting.reversed() {
+    if not placed.has(at) and fitting(plan, layout.rows[at], around[at]) is [owner] {
+      give(edit plan, layout.rows[at], owner)
+      habit.learn(around[at], owner)
+      placed.add(at)
+    }
+  }
+
+  for at in waiting {
+    if not placed.has(at) {
+      place_by_layout(edit plan, layout.rows[at], around[at], habit)
+    }
+  }
+}
+
+fn is_free_measure(plan: Plan, row: Row) -> Bool {
+  row.line.measure is not none
+    and not row.is_reduction()
+    and (row.line.price is not some(price) or not plan.is_used(price))
+    and (row.line.rate is not some(rate) or (rate.value >= 0 and not plan.is_used(rate)))
+}
+
+fn measure_of(row: Row) -> Measure { row.line.measure else panic("only rows with a measure wait") }
+
+fn fit(measure: Measure, purchase: Purchase) -> Fit { measure.fit(purchase.price.value) }
+
+// A measure that repeats a price can only belong to a purchase with that price.
+fn candidates(plan: Plan, row: Row, sides: Neighbors) -> List<Size> {
+  sides.both().filter(
+    at => plan.purchases[at].measure is none
+      and (not row.is_priced() or row.line.value() == plan.purchases[at].price.value)
+  )
+}
+
+fn fitting(plan: Plan, row: Row, sides: Neighbors) -> List<Size> {
+  candidates(plan, row, sides).filter(at => fit(measure_of(row), plan.purchases[at]) == :fits)
+}
+
+fn place_by_layout(edit plan: Plan, row: Row, sides: Neighbors, habit: Habit) {
+  fits = fitting(plan, row, sides)
+
+  // A line with a name of its own may be an item whose price is missing.
+  choices = if fits.is_empty() and not row.line.has_name() {
+    candidates(plan, row, sides)
+  } else {
+    fits
+  }
+
+  favored = sides.favored(sides.is_indented(row.line.indent, plan.purchases), habit)
+  if choices is [owner] and (not fits.is_empty() or favored is none) {
+    give(edit plan, row, owner)
+  } else if favored is some(owner) and choices.has(owner) {
+    give(edit plan, row, owner)
+  } else if not choices.is_empty() {
+    if row.line.rate is some(rate) { plan.assign(rate, :uncertain_rate) }
+    if row.line.price is some(price) { plan.assign(price, :repeat) }
+    plan.loose_measures.push(LooseMeasure {
+      line: row.line.number,
+      measure: measure_of(row),
+      candidates: choices,
+    })
+  }
+}
+
+fn give(edit plan: Plan, row: Row, owner: Size) {
+  plan.purchases[owner].measure = measure_of(row)
+  plan.purchases[owner].fit = fit(measure_of(row), plan.purchases[owner])
+  if row.line.rate is some(rate) { plan.assign(rate, :part(owner, :rate)) }
+  if row.line.price is some(price) and not plan.is_used(price) { plan.assign(price, :repeat) }
+}

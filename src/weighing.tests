@@ -1,0 +1,50 @@
+import ./hearing { problems, purchases }
+
+const weighed = "Bananas: 1 dollar 24 cents, for 2.14 pounds at 58 cents per pound."
+
+test "multiplication picks the item above or below, whatever the indentation" {
+  weight = each("2.14 lb @ 0.58/lb", "   2.14 lb @ 0.58/lb")
+  expect purchases(["BANANAS 1.24", weight, "TEA 2.00"]) == [weighed, "Tea: 2 dollars."]
+  expect purchases(["TEA 2.00", weight, "BANANAS 1.24"]) == ["Tea: 2 dollars.", weighed]
+}
+
+test "a measure on the item's own line" {
+  expect purchases(["BANANAS 2.14 lb @ 0.58/lb  1.24"]) == [weighed]
+}
+
+test "a price that's printed again beside its measure counts once" {
+  rows = ["BANANAS 1.24", "2.14 lb @ 0.58/lb  1.24", "TOTAL 1.24"]
+  expect purchases(rows) == [weighed]
+  expect problems(rows) == []
+}
+
+test "a measure that fits only one item settles the one before it" {
+  expect purchases(["TEA 2.00", "2 @ 1.00", "JAM 2.00", "4 @ 0.50", "HAM 5.00"])[..2]
+    == ["Tea: 2 dollars, for 2 at 1 dollar each.", "Jam: 2 dollars, for 4 at 50 cents each."]
+}
+
+test "a tie goes by the receipt's habit, and then by indentation or a blank line" {
+  counted = "2 dollars, for 2 at 1 dollar each."
+  expect purchases([" 3 @ 1.00", "HAM 3.00", "TEA 2.00", " 2 @ 1.00", "JAM 2.00"])[2]
+    == "Jam: {counted}"
+  expect purchases(["TEA 2.00", " 2 @ 1.00", "JAM 2.00"])[0] == "Tea: {counted}"
+  expect purchases(["TEA 2.00", "", " 2 @ 1.00", "JAM 2.00"])[1] == "Jam: {counted}"
+}
+
+test "a tie that nothing breaks is uncertain" {
+  rows = ["TEA 2.00", "2 @ 1.00", "JAM 2.00", "TOTAL 4.00"]
+  expect purchases(rows) == ["Tea: 2 dollars.", "Jam: 2 dollars."]
+  expect problems(rows) == ["Uncertain: line 2, for 2 at 1 dollar each, may belong to Tea or Jam."]
+}
+
+test "a wrong product is announced, and the price stays as printed" {
+  rows = ["BANANAS 1.42", "  2.14 lb @ 0.58/lb", "TEA 2.00", "TOTAL 3.42"]
+  expect purchases(rows)[0].starts_with("Bananas: 1 dollar 42 cents")
+  expect problems(rows) == [
+    "Bananas: 2.14 pounds at 58 cents per pound comes to 1 dollar 24 cents, but the printed price is 1 dollar 42 cents.",
+  ]
+}
+
+test "a weight with no unit price goes by the layout" {
+  expect purchases(["HAM 4.00", "  0.50 lb", "TEA 2.00"])[0] == "Ham: 4 dollars, for 0.5 pounds."
+}
