@@ -1,13 +1,88 @@
-// Finds the purchases among the rows.
+// Finds the purchases among the rows, with their names and the other figures on their own lines.
 import ./counting { Tally }
-import ./layout { Layout }
+import ./layout { Layout, Row }
+import ./lines { Line }
+import ./measures { Count, Measure, Quantity, Rate, SmallCount }
+import ./names
 import ./plan { Plan, Purchase }
 
 pub fn find_purchases(edit plan: Plan, layout: Layout, tally: Tally) {
-  for at, row in layout.rows[..layout.items_end] {
+  rows = layout.rows[..layout.items_end]
+  names_go_below = are_names_below(rows)
+  for at, row in rows {
     price = row.line.price else continue
     if tally.treatments[at] != :add or row.is_formally(:tax) { continue }
+    name_at = if names_go_below { at + 1 } else { at - 1 }
+    named = if lacks_name(row) and is_name_at(rows, name_at) {
+      rows[name_at].line
+    } else {
+      row.line
+    }
+
     plan.assign(price, :part(plan.purchases.size, :price))
-    plan.purchases.push(Purchase { name: row.line.name, row: at, indent: row.line.indent, price })
+    plan.purchases.push(Purchase { name: named.name, row: at, indent: named.indent, price })
+    read_columns(edit plan, row.line, plan.purchases.size - 1)
   }
+}
+
+fn lacks_name(row: Row) -> Bool { row.may_be_item() and not row.line.has_name() }
+
+fn is_name_at(rows: [Row], at: Int) -> Bool {
+  rows.get(at) is some(row) and row.line.is_only_text() and row.line.has_name()
+}
+
+// A weight may carry the price, with the item's name on a line of its own. A receipt puts all such
+// names on the same side.
+fn are_names_below(rows: [Row]) -> Bool {
+  var lead = 0
+  for at, row in rows {
+    if lacks_name(row) and is_name_at(rows, at + 1) { lead += 1 }
+    if lacks_name(row) and is_name_at(rows, at - 1) { lead -= 1 }
+  }
+
+  lead > 0
+}
+
+// A table has the quantity and the unit price in columns, with no "@", as in "2 MILK  1.50  3.00".
+// They're only believed if they multiply out.
+fn read_columns(edit plan: Plan, line: Line, owner: Size) {
+  if line.measure is none and line.others.last() is some(unit_price) {
+    for (count, name) in possible_counts(line, plan.purchases[owner].name) {
+      quantity = Quantity { count: SmallCount.of(count) else continue }
+      measure = Measure { quantity, rate: Rate { price: unit_price.value } }
+      if unit_price.currency != line.price?.currency or measure.fit(line.value()) != :fits {
+        continue
+      }
+
+      plan.purchases[owner] = Purchase { ..plan.purchases[owner], name, measure, fit: :fits }
+      plan.assign(unit_price, :part(owner, :rate))
+      if line.others is [weight, _] and weight.value.units == count.units {
+        plan.assign(weight, :quoted)
+      }
+
+      break
+    }
+  }
+
+  for other in line.others {
+    is_restated = other.value == line.value() or other.value == line.rate?.value
+    if is_restated and other.currency == line.price?.currency and not plan.is_used(other) {
+      plan.assign(other, :repeat)
+    }
+  }
+}
+
+// Each figure that could be the quantity, with the name that would be left without it.
+fn possible_counts(line: Line, name: Str) -> List<(Count, Text)> {
+  var counts = List<(Count, Text)>()
+  if line.others is [weight, _] { counts.push((Count.units(weight.value.units), name)) }
+  if name.cut(' ') is (first, some(rest)) and Count.read(first) is some(count) {
+    counts.push((count, names.capitalized(rest)))
+  }
+
+  if name.cut_last(' ') is (rest, some(last)) and Count.read(last) is some(count) {
+    counts.push((count, rest))
+  }
+
+  counts
 }

@@ -39,7 +39,7 @@ pub type Role =
   | change
   | repeated_payment
   | repeat  // It only restates other amounts, and agrees with them.
-  | quoted  // It's part of the wording of a discount, which is read out.
+  | quoted  // It's read out as part of a measure, or of a discount's wording.
   | unexplained
 
 pub data Entry { amount: Amount, role: Role }

@@ -26,6 +26,7 @@ pub data Line {
   price_start: Int,
   price_end: Int,
   ends_with_price: Bool,
+  has_fraction: Bool,  // It has something like 3.4, which may be what's left of a price.
 }
 
 pub data Receipt {
@@ -128,6 +129,8 @@ fn Receipt.add_line(edit self, row: [Token], number: Int, follows_break: Bool) {
     price_start: row.get(price_at)?.start else 0,
     price_end: row.get(price_at)?.end else 0,
     ends_with_price,
+    has_fraction: label.last_items(3)
+      .any(token => token.figure is some(figure) and figure.places > 0),
   }
 
   @lines.push(line)

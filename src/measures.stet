@@ -30,7 +30,7 @@ pub table unit_named(key: Str) -> Unit? {
   else                            => none
 }
 
-type SmallCount = Count where 0 < it < 100_000
+pub type SmallCount = Count where 0 < it < 100_000
 
 pub data Quantity { count: SmallCount, unit: Unit = :piece }
 

@@ -23,13 +23,19 @@ pub fn name(line: [Token]) -> Text {
   first = kept.find_where(token => token.shape != :symbol) else return ""
   last = kept.find_last_where(token => token.shape != :symbol or token.key is "%" | ")") else first
   words = kept[first..last + 1]
-  chars = join(words, at => spoken(words, at)).char_list()
-  var text = ""
-  for at, char in chars {
-    text.push_char(if at == 0 { unicode.upper_char(char) } else { char })
-  }
+  capitalized(join(words, at => spoken(words, at)))
+}
 
-  text
+pub fn capitalized(text: Str) -> Text {
+  first = unicode.first_graphemes(text, 1)
+  unicode.upper(first) + text[first.size..]
+}
+
+// Puts two halves of a name together. The second loses its capital, unless it starts with initials.
+pub fn joined(start: Str, rest: Str) -> Text {
+  if start.is_empty() or rest.is_empty() { return "{start}{rest}" }
+  word = rest.cut(' ').0
+  "{start} {if word == unicode.upper(word) { Text(word) } else { unicode.lower(word) }}{rest[word.size..]}"
 }
 
 // Registers print a letter or two beside an item's code, and "WT" before what was weighed.
@@ -37,7 +43,8 @@ fn is_flag(line: [Token], at: Size) -> Bool {
   if line[at].shape != :word { return false }
   if at == 0 and line[at].key == "WT" { return true }
   if at == 0 and line[at].text.size == 1 { return line.get(1) is some(next) and is_code(next) }
-  at > 1 and at == line.size - 1 and line[at].text.size <= 2 and is_code(line[at - 1])
+  max_letters = if at == 1 { 1 } else { 2 }  // Two letters may be all the name there is.
+  at > 0 and at == line.size - 1 and line[at].text.size <= max_letters and is_code(line[at - 1])
 }
 
 // Speech software tends to spell out capitals, which only suits initials such as "GV".

@@ -1,6 +1,7 @@
 // Takes a receipt through each stage, from its text to its sentences.
 import ./counting
 import ./grouping
+import ./joining
 import ./layout
 import ./lines { Receipt }
 import ./money { Currency }
@@ -12,7 +13,7 @@ import ./weighing
 
 pub fn sentences(text: Str, currency: Currency? = none) -> List<Text> {
   receipt = lines.read(text, currency)
-  page = layout.study(receipt.lines)
+  page = layout.study(joining.join(receipt.lines))
   speech.say(receipt, page, interpret(receipt, page))
 }
 

@@ -113,6 +113,10 @@ fn Speaker.problems(self) -> List<Text> {
     }
   }
 
+  if findings.any(finding => finding is :no_total | :total_differs(_)) {
+    problems.append(@damaged_lines())
+  }
+
   problems.append(@measure_problems())
   for line, amounts in unexplained {
     problems.push(
@@ -121,6 +125,14 @@ fn Speaker.problems(self) -> List<Text> {
   }
 
   problems
+}
+
+fn Speaker.damaged_lines(self) -> List<Text> {
+  @layout.rows.first_items(@layout.summary_end)
+    .filter(row => row.line.is_only_text() and row.line.has_fraction)
+    .map(
+      row => "Line {row.line.number} may have a damaged price. It reads {@quote(row.line.number)}."
+    )
 }
 
 fn Speaker.measure_problems(self) -> List<Text> {
