@@ -20,7 +20,17 @@ pub fn find_purchases(edit plan: Plan, layout: Layout, tally: Tally) {
     }
 
     plan.assign(price, :part(plan.purchases.size, :price))
-    plan.purchases.push(Purchase { name: named.name, row: at, indent: named.indent, price })
+    plan.purchases.push(Purchase {
+      name: named.name,
+      row: at,
+      indent: named.indent,
+      words: named.words,
+      codes: named.codes,
+      percent: named.percent,
+      price,
+      cost: price.value,
+    })
+
     read_columns(edit plan, row.line, plan.purchases.size - 1)
   }
 }
@@ -54,7 +64,10 @@ fn read_columns(edit plan: Plan, line: Line, owner: Size) {
         continue
       }
 
-      plan.purchases[owner] = Purchase { ..plan.purchases[owner], name, measure, fit: :fits }
+      edit purchase = plan.purchases[owner]
+      purchase.name = name
+      purchase.measure = measure
+      purchase.fit = :fits
       plan.assign(unit_price, :part(owner, :rate))
       if line.others is [weight, _] and weight.value.units == count.units {
         plan.assign(weight, :quoted)

@@ -50,7 +50,7 @@ pub type Finding =
   | total_differs(Money)
   | subtotal_differs(Money)
   | payment_differs(Money)
-  | uncertain(Entry)
+  | uncertain(Amount, Doubt)
   | unexplained(Entry)
 
 pub type Ledger { pub readonly purchases: List<List<Entry>>, pub readonly others: List<Entry> }
@@ -137,7 +137,7 @@ pub fn Ledger.findings(self) -> List<Finding> {
   }
 
   claim every entry in @others {
-    if entry.role is :uncertain_discount(_) { result.has(:uncertain(entry)) }
+    if entry.role is :uncertain_discount(doubt) { result.has(:uncertain(entry.amount, doubt)) }
   }
 
   var findings = List<Finding>()
@@ -148,11 +148,14 @@ pub fn Ledger.findings(self) -> List<Finding> {
   }
 
   if @payment_difference() is some(by) and by != 0 { findings.push(:payment_differs(by)) }
-  uncertain = @others.filter(entry => entry.role is :uncertain_discount(_))
+  uncertain = @others.filter_map(entry => if entry.role is :uncertain_discount(doubt) {
+    Finding.uncertain(entry.amount, doubt)
+  } else {
+    none
+  })
+
   unexplained = @others.filter(entry => entry.role == :unexplained)
-  findings
-    + uncertain.map(entry => Finding.uncertain(entry))
-    + unexplained.map(entry => Finding.unexplained(entry))
+  findings + uncertain + unexplained.map(entry => Finding.unexplained(entry))
 }
 
 // A subtotal covers the lines above it.

@@ -37,7 +37,7 @@ test "an uncertain discount counts toward the total, but not toward a purchase" 
   ledger =
     ledger_of([(4.99, :part(0, :price)), (-1.00, :uncertain_discount(doubt)), (3.99, :total)])
   expect cost(ledger.purchases[0]) == 4.99
-  expect ledger.findings() is [:uncertain(_)]
+  expect ledger.findings() is [:uncertain(_, _)]
 }
 
 test "a subtotal may come before the discounts" {

@@ -40,6 +40,9 @@ pub type TooLarge { pub line: Int }
 
 pub fn Line.value(self) -> Money { @price?.value else 0 }
 
+// The amounts other than the price.
+pub fn Line.side_amounts(self) -> List<Amount> { @others + [@rate].filter_map(rate => rate) }
+
 pub fn Line.has_name(self) -> Bool { not @words.is_empty() and not @name.is_empty() }
 
 pub fn Line.is_only_text(self) -> Bool {

@@ -1,15 +1,21 @@
 // What has been worked out so far: the purchases, and a role for each printed amount. Every amount
 // starts out unexplained, and can be given one role.
-import ./ledger { Entry, Ledger, Role }
+import ./ledger { Entry, Ledger, Part, Role }
 import ./lines { Amount }
-import ./measures { Fit, Measure }
+import ./measures { Count, Fit, Measure }
+import ./money { Money }
 
 // `row` is the row that has its price.
 pub data Purchase {
   name: Text,
   row: Size,
   indent: Int,
+  words: List<Text>,
+  codes: List<Text>,
+  percent: Count?,
   price: Amount,
+  cost: Money,       // What it comes to so far. The cost that's spoken is the ledger's.
+  saved: Money = 0,  // What came off before the price was printed.
   measure: Measure? = none,
   fit: Fit = :untested,
 }
@@ -41,6 +47,12 @@ pub fn Plan.assign(edit self, amount: Amount, take role: Role) {
   }
 
   @entries[amount.id].role = role
+}
+
+pub fn Plan.attach(edit self, amount: Amount, owner: Size, part: Part) {
+  @assign(amount, :part(owner, part))
+  @purchases[owner].cost += @entries[amount.id].effect()
+  if part == :saving { @purchases[owner].saved += amount.value.abs() }
 }
 
 pub fn Plan.ledger(self) -> Ledger { Ledger(@entries, @purchases.size) }

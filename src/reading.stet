@@ -1,5 +1,6 @@
 // Takes a receipt through each stage, from its text to its sentences.
 import ./counting
+import ./discounts
 import ./grouping
 import ./joining
 import ./layout
@@ -22,6 +23,7 @@ fn interpret(receipt: Receipt, page: layout.Layout) -> Plan {
   var plan = Plan(receipt.amounts)
   grouping.find_purchases(edit plan, page, tally)
   around = neighbors.find(page, plan.purchases)
+  discounts.attach(edit plan, page, tally, around)
   weighing.attach(edit plan, page, around)
   summary.explain(edit plan, page, tally)
   plan

@@ -1,18 +1,32 @@
 // Puts the ledger into short sentences: the purchases, then the sums, and last whatever is wrong.
 import ./layout { Layout, Row }
-import ./ledger { Entry, Finding, Ledger }
-import ./lines { Amount, Receipt }
+import ./ledger { Doubt, Entry, Finding, Ledger, Part }
+import ./lines { Amount, Line, Receipt }
 import ./measures { Measure }
 import ./money { Money }
 import ./plan { Plan, Purchase }
 
 const all_is_well = "Everything adds up."
 
-data Speaker { receipt: read Receipt, layout: read Layout, plan: read Plan, ledger: Ledger }
+data Speaker {
+  receipt: read Receipt,
+  layout: read Layout,
+  plan: read Plan,
+  ledger: Ledger,
+  uncertain: Map<Size, List<Entry>>,  // The uncertain discounts that each purchase may have.
+}
 
 pub fn say(receipt: Receipt, layout: Layout, plan: Plan) -> List<Text> {
   if receipt.amounts.is_empty() { return ["No prices were found in this text."] }
-  speaker = Speaker { receipt, layout, plan, ledger: plan.ledger() }
+  books = plan.ledger()
+  speaker = Speaker {
+    receipt,
+    layout,
+    plan,
+    uncertain: uncertain_by_purchase(books),
+    ledger: books,
+  }
+
   var sentences: List<Text> = ["{plan.purchases.size.with_noun("purchase", "purchases")}."]
   for at in 0..plan.purchases.size { sentences.push(speaker.purchase(at)) }
   sentences.append(speaker.ledger.others.filter_map(entry => speaker.adjustment(entry)))
@@ -24,6 +38,17 @@ pub fn say(receipt: Receipt, layout: Layout, plan: Plan) -> List<Text> {
   }
 
   sentences + [verdict] + problems
+}
+
+fn uncertain_by_purchase(books: Ledger) -> Map<Size, List<Entry>> {
+  var uncertain = Map<Size, List<Entry>>()
+  for entry in books.others {
+    if entry.role is :uncertain_discount(doubt) {
+      for at in doubt.candidates { uncertain.get_or_insert(at, []).push(entry) }
+    }
+  }
+
+  uncertain
 }
 
 fn Speaker.money(self, value: Money) -> Text { @receipt.currency.say(value) }
@@ -49,9 +74,103 @@ fn listed(parts: [Text], conjunction: Str) -> Text {
 
 fn Speaker.purchase(self, at: Size) -> Text {
   purchase = @plan.purchases[at]
-  var clauses: List<Text> = [@money(ledger.cost(@ledger.purchases[at]))]
+  entries = @ledger.purchases[at]
+  cost = ledger.cost(entries)
+  var clauses: List<Text> = [@money(cost)]
   if purchase.measure is some(measure) { clauses.push(@measure_clause(measure)) }
+  if @discounts(entries, :discount) is some(words) { clauses.push("after {words}") }
+  if @discounts(entries, :saving) is some(words) {
+    clauses.push("with {words} already in the price")
+  }
+
+  if @uncertain.get(at) is some(discounts) { clauses.push(@uncertain_clause(cost, discounts)) }
   "{name_of(purchase)}: {clauses.join(", ")}."
+}
+
+fn Speaker.discounts(self, entries: [Entry], wanted: Part) -> Text? {
+  phrases = entries
+    .filter(entry => entry.role is :part(_, part) and part == wanted)
+    .map(entry => @discount(entry.amount))
+  if phrases.is_empty() { none } else { listed(phrases, "and") }
+}
+
+fn Speaker.discount(self, amount: Amount) -> Text {
+  row = @row_of(amount)
+  noun = match row.topic {
+    :coupon | :saving | :cancellation | :refund => row.topic.name
+    else => "discount"
+  }
+
+  share =
+    row.line.percent.map(percent => "{percent.text().without_trailing_zeros()} percent ") else ""
+  article = if ["8", "11 ", "18 "].any(start => share.starts_with(start)) { "an" } else { "a" }
+  "{article} {share}{noun} of {@money(amount.value.abs())}{@marking(row.line)}"
+}
+
+// A discount's other amounts are explained by reading its line out.
+fn Speaker.marking(self, line: Line) -> Text {
+  quoted = line.side_amounts().filter(amount => @plan.entries[amount.id].role == :quoted)
+  numbers = Set.of(quoted.map(amount => amount.line)).keys()
+  if numbers.is_empty() {
+    ""
+  } else {
+    " marked {listed(numbers.map(number => @quote(number)), "and")}"
+  }
+}
+
+fn Speaker.uncertain_clause(self, cost: Money, discounts: [Entry]) -> Text {
+  [entry] = discounts else return "with {discounts.size} uncertain discounts"
+  size = entry.amount.value.abs()
+  may_come_off = entry.role is :uncertain_discount(doubt)
+    and (doubt.is_counted
+      or doubt.reasons.any(reason => reason is :maybe_in_price | :not_taken_off))
+  if may_come_off and size <= cost {
+    "or {@money(cost - size)} if an uncertain discount applies"
+  } else {
+    "with an uncertain discount"
+  }
+}
+
+fn Speaker.uncertain_discount(self, amount: Amount, doubt: Doubt) -> Text {
+  names = @either(doubt.candidates)
+  is_owner_unknown =
+    doubt.reasons.any(reason => reason is :owner_unknown | :larger_than_price | :percent_misses)
+  owner = match doubt.candidates.size {
+    0 => if is_owner_unknown {
+      "may belong to one of several purchases"
+    } else {
+      "is for the order"
+    }
+    1 => if is_owner_unknown {
+      "may belong to {names} or to the rest of the order"
+    } else {
+      "is for {names}"
+    }
+    else => "may belong to {names}"
+  }
+
+  var sentences: List<Text> = ["Uncertain: {@discount(amount)} on line {amount.line} {owner}."]
+  for reason in doubt.reasons {
+    match reason {
+      :owner_unknown => {}
+      :larger_than_price => sentences.push("It's more than the item costs.")
+      :percent_misses => sentences.push("Its percentage doesn't match.")
+      :maybe_in_price => sentences.push("It may already be in the price.")
+      :not_taken_off =>
+        sentences.push("It wasn't taken off, unless the price already allows for it.")
+    }
+  }
+
+  if not doubt.reasons.has(:not_taken_off) {
+    sentences.push(match (doubt.is_counted, doubt.reasons.has(:maybe_in_price)) {
+      (true, false) => "It's taken off the total."
+      (false, false) => "It's already in the price."
+      (true, true) => "These sums take it off."
+      (false, true) => "These sums leave it out."
+    })
+  }
+
+  sentences.join(" ")
 }
 
 fn Speaker.measure_clause(self, measure: Measure) -> Text {
@@ -71,10 +190,11 @@ fn Speaker.adjustment(self, entry: Entry) -> Text? {
   size = @money(entry.amount.value.abs())
   match entry.role {
     :charge | :late_charge => "{name}: {amount}."
-    :order_discount => "{name}: {size} off the order."
+    :order_discount => "{name}{@marking(line)}: {size} off the order."
     :included_tax => "{name}: {amount}, already included."
     :savings_total => "Savings in all: {size}."
-    :subtotal => "Subtotal: {amount}."
+    :subtotal =>
+      "Subtotal{if @has_discount_after(line) { " before later discounts" } else { "" }}: {amount}."
     :subtotal_before_discounts => "Subtotal before discounts: {amount}."
     :total => "Total: {amount}."
     :payment => "Payment, {name}: {size}."
@@ -83,6 +203,11 @@ fn Speaker.adjustment(self, entry: Entry) -> Text? {
     :part(_, _) | :uncertain_discount(_) | :uncertain_rate | :repeat | :quoted | :unexplained =>
       none
   }
+}
+
+// If so, the costs that were just spoken come to less than the subtotal.
+fn Speaker.has_discount_after(self, line: Line) -> Bool {
+  @plan.entries.any(entry => entry.role is :part(_, :discount) and entry.amount.line > line.number)
 }
 
 fn Speaker.problems(self) -> List<Text> {
@@ -107,7 +232,7 @@ fn Speaker.problems(self) -> List<Text> {
       }
       :payment_differs(by) =>
         problems.push("After any change, the payments are {@more_or_less(by)} than the total.")
-      :uncertain(entry) => problems.push("Uncertain: {@money(entry.amount.value)}.")
+      :uncertain(amount, doubt) => problems.push(@uncertain_discount(amount, doubt))
       :unexplained(entry) => unexplained.get_or_insert(entry.amount.line, [])
         .push(entry.amount.currency.say(entry.amount.value))
     }

@@ -42,7 +42,15 @@ fn is_free_measure(plan: Plan, row: Row) -> Bool {
 
 fn measure_of(row: Row) -> Measure { row.line.measure else panic("only rows with a measure wait") }
 
-fn fit(measure: Measure, purchase: Purchase) -> Fit { measure.fit(purchase.price.value) }
+// The unit price may be the one before a saving, or the one after a discount.
+fn fit(measure: Measure, purchase: Purchase) -> Fit {
+  others = [purchase.price.value + purchase.saved, purchase.cost]
+  if others.any(price => measure.fit(price) == :fits) {
+    :fits
+  } else {
+    measure.fit(purchase.price.value)
+  }
+}
 
 // A measure that repeats a price can only belong to a purchase with that price.
 fn candidates(plan: Plan, row: Row, sides: Neighbors) -> List<Size> {

@@ -1,0 +1,166 @@
+// Decides whose each discount is. A mention of an item, a percentage that multiplies out and the
+// layout all give evidence. Where they give none, or disagree, the discount is left uncertain.
+import ./counting { Tally }
+import ./layout { Layout, Row }
+import ./ledger { Doubt, Reason }
+import ./measures
+import ./mentions { Index, Mention }
+import ./money { Money }
+import ./neighbors { Habit, Neighbors }
+import ./plan { Plan, Purchase }
+
+type Verdict =
+  | shown(Size)     // Its wording or its arithmetic shows whose it is.
+  | laid_out(Size)  // Only its place does.
+  | whole_order
+  | unsure(Reason, List<Size>)
+
+// One discount, and what's known about it. `sum_above` is what the lines above it come to.
+data Case {
+  row: read Row,
+  sides: Neighbors,
+  mention: Mention?,
+  sum_above: Money,
+  is_among_items: Bool,
+  at: Size,
+}
+
+pub fn attach(edit plan: Plan, layout: Layout, tally: Tally, around: [Neighbors]) {
+  index = Index(layout, plan.purchases)
+  var cases = List<Case>(), sum_above: Money = 0
+  for at, row in layout.rows[..layout.summary_end] {
+    is_among_items = at < layout.items_end
+    if is_discount(row, tally, at, is_among_items) {
+      mention = index.find(row.line, at, around[at])
+      cases.push(Case { row, sides: around[at], mention, sum_above, is_among_items, at })
+    }
+
+    sum_above += counting.effect(row, tally.treatments[at])
+  }
+
+  // Lines that are set in from the items may go one way, and those that are level another.
+  var habits = Map.of_pairs([(true, Habit {}), (false, Habit {})])
+  for case in cases {
+    is_set_in = case.is_set_in(plan.purchases)
+    match case.judge(plan.purchases, Habit {}) {
+      :shown(owner) => habits[is_set_in].learn(case.sides, owner)
+      :laid_out(owner) => if case.sides.both().size == 1 {
+        habits[is_set_in].learn(case.sides, owner)
+      }
+      :whole_order | :unsure(_, _) => {}
+    }
+  }
+
+  for case in cases {
+    verdict = case.judge(plan.purchases, habits[case.is_set_in(plan.purchases)])
+    record(
+      edit plan,
+      case.row,
+      verdict,
+      tally.treatments[case.at] == :subtract,
+      tally.doubts.get(case.at),
+    )
+  }
+}
+
+// What's left out here is a product, a sum of other discounts or an advertisement.
+fn is_discount(row: Row, tally: Tally, at: Size, is_among_items: Bool) -> Bool {
+  if not row.is_reduction() { return false }
+  match tally.treatments[at] {
+    :subtract => true
+    :add => false
+    :skip =>
+      is_among_items and row.topic != :savings_total and (row.is_formal or row.line.ends_with_price)
+  }
+}
+
+// An amount that's out of the price column marks a remark, just as indentation does.
+fn Case.is_set_in(self, purchases: [Purchase]) -> Bool {
+  @sides.is_indented(@row.line.indent, purchases) or not @row.is_in_column
+}
+
+fn Case.judge(self, purchases: [Purchase], habit: Habit) -> Verdict {
+  if @row.topic is :refund | :savings_total or purchases.is_empty() { return :whole_order }
+  suspects = @mention?.owners else @sides.both()
+
+  // The percentage in "2% MILK COUPON" is the milk's.
+  if @row.line.percent is some(percent)
+      and (@mention is none or not suspects.any(at => purchases[at].percent == percent)) {
+    size = @row.line.value().abs()
+    fits = suspects.filter(
+      at => [purchases[at].price.value, purchases[at].cost].any(
+        base => measures.is_percent_of(percent, base, size)
+      )
+    )
+    if fits is [owner] { return :shown(owner) }
+    if not fits.is_empty() { return @choose(fits, purchases, habit) }
+    if measures.is_percent_of(percent, @sum_above, size) { return :whole_order }
+    if not suspects.is_empty() { return :unsure(:percent_misses, suspects) }
+  }
+
+  mention = @mention else {
+    return if suspects.is_empty() { :whole_order } else { @choose(suspects, purchases, habit) }
+  }
+
+  [owner] = suspects else return @choose(suspects, purchases, habit)
+
+  // One shared word isn't enough to overrule the indentation.
+  if not mention.is_exact
+      and @is_set_in(purchases)
+      and @favored(purchases, habit) is some(other)
+      and other != owner {
+    return :unsure(:owner_unknown, [min(owner, other), max(owner, other)])
+  }
+
+  :shown(owner)
+}
+
+fn Case.choose(self, suspects: [Size], purchases: [Purchase], habit: Habit) -> Verdict {
+  if @favored(purchases, habit) is some(owner) and suspects.has(owner) { return :laid_out(owner) }
+  :unsure(:owner_unknown, suspects)
+}
+
+// Coupons are often scanned last, so one at the end that isn't tucked under an item could be for
+// anything.
+fn Case.favored(self, purchases: [Purchase], habit: Habit) -> Size? {
+  is_set_in = @is_set_in(purchases)
+  is_apart = match (@sides.above, @sides.below) {
+    (some(_), some(_)) => false
+    (some(_), none) => not is_set_in or @sides.is_above_cut_off
+    (none, _) => not is_set_in or @sides.is_below_cut_off
+  }
+
+  if is_apart and purchases.size > 1 { none } else { @sides.favored(is_set_in, habit) }
+}
+
+// `sum_doubt` is set if the sums couldn't show whether the discount comes off.
+fn record(edit plan: Plan, row: Row, verdict: Verdict, is_counted: Bool, sum_doubt: Reason?) {
+  amount = row.line.price else panic("a discount has an amount")
+  var reasons = List<Reason>(), candidates = List<Size>()
+  match verdict {
+    :shown(owner) | :laid_out(owner) => {
+      candidates = [owner]
+      if is_counted and amount.value.abs() > plan.purchases[owner].cost {
+        reasons.push(:larger_than_price)
+      }
+    }
+    :whole_order => if not is_counted and sum_doubt is none { return }
+    :unsure(reason, suspects) => {
+      candidates = suspects
+      reasons.push(reason)
+    }
+  }
+
+  if sum_doubt is some(reason) { reasons.push(reason) }
+  if not reasons.is_empty() {
+    plan.assign(amount, :uncertain_discount(Doubt { reasons, candidates, is_counted }))
+  } else if candidates is [owner] {
+    plan.attach(amount, owner, if is_counted { :discount } else { :saving })
+  } else {
+    plan.assign(amount, :order_discount)
+  }
+
+  for figure in row.line.side_amounts() {
+    if not plan.is_used(figure) { plan.assign(figure, :quoted) }
+  }
+}

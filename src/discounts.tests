@@ -1,0 +1,102 @@
+import ./hearing { heard, problems, purchases }
+
+const tea_less_coupon = "Tea: 1 dollar 50 cents, after a coupon of 50 cents."
+
+test "an indented discount goes with the item above" {
+  rows = ["TEA 2.00", "  COUPON -0.50", "JAM 3.00", "TOTAL 4.50"]
+  expect purchases(rows) == [tea_less_coupon, "Jam: 3 dollars."]
+  expect problems(rows) == []
+}
+
+test "on a receipt that prints discounts first, it goes with the item below" {
+  expect purchases(["  COUPON -0.25", "JAM 3.00", "  COUPON -0.50", "TEA 2.00", "TOTAL 4.25"])[1]
+    == tea_less_coupon
+}
+
+test "a discount that's level with both neighbors is uncertain, and counted once" {
+  expect heard(["TEA 2.00", "COUPON -0.50", "JAM 3.00", "TOTAL 4.50"]) == [
+    "2 purchases.",
+    "Tea: 2 dollars, or 1 dollar 50 cents if an uncertain discount applies.",
+    "Jam: 3 dollars, or 2 dollars 50 cents if an uncertain discount applies.",
+    "Total: 4 dollars 50 cents.",
+    "1 thing to check.",
+    "Uncertain: a coupon of 50 cents on line 2 may belong to Tea or Jam. It's taken off the total.",
+  ]
+}
+
+test "a coupon at the end could be for anything" {
+  expect problems([
+    "TEA 2.00",
+    "JAM 3.00",
+    each("COUPON -0.50", "\n  COUPON -0.50"),
+    "TOTAL 4.50",
+  ])[0].contains("may belong to Jam or to the rest of the order.")
+}
+
+test "a name or a code finds its item from anywhere" {
+  coupon = each("TEA COUPON -0.50", "  COUPON 0088123 / 554433 0.50-")
+  expect purchases(["554433 TEA 2.00", "JAM 3.00", "HAM 5.00", coupon, "TOTAL 9.50"])[0]
+    == tea_less_coupon
+  expect purchases(["554433 TEA 2.00", "JAM 3.00", "SUBTOTAL 5.00", coupon, "TOTAL 4.50"])[0]
+    == tea_less_coupon
+}
+
+test "a subtotal says so if an item's coupon comes after it" {
+  expect heard(["TEA 2.00", "SUBTOTAL 2.00", "TEA COUPON -0.50", "TOTAL 1.50"])[2]
+    == "Subtotal before later discounts: 2 dollars."
+}
+
+test "a word that fits two items, or that the indentation contradicts, is uncertain" {
+  expect problems([
+    "OAT MILK 2.00",
+    "SOY MILK 3.00",
+    "HAM 5.00",
+    "  MILK COUPON -0.50",
+    "TOTAL 9.50",
+  ])[0].contains("may belong to Oat milk or Soy milk.")
+  expect problems(["FARM FRESH EGGS 3.00", "HAM 5.00", "  FRESH DEAL -0.50", "TOTAL 7.50"])[0]
+    .contains("may belong to Farm fresh eggs or Ham.")
+}
+
+test "the store's own name doesn't pick out an item" {
+  expect purchases(["ACME", "ACME MILK 3.00", "TEA 2.00", "  ACME COUPON -0.50", "TOTAL 4.50"])[1]
+    == tea_less_coupon
+}
+
+test "a percentage picks its item, or the whole order, by multiplication" {
+  expect purchases(["TEA 2.00", "  10% OFF -0.30", "JAM 3.00", "TOTAL 4.70"])
+    == ["Tea: 2 dollars.", "Jam: 2 dollars 70 cents, after a 10 percent discount of 30 cents."]
+  expect heard(["TEA 2.00", "JAM 3.00", "  10% OFF -0.50", "TOTAL 4.50"])[3]
+    == "10% off: 50 cents off the order."
+  expect problems(["TEA 2.00", "  10% OFF -0.15", "TOTAL 1.85"])[0]
+    .contains("Its percentage doesn't match.")
+}
+
+test "a discount never takes an item below nothing" {
+  rows = ["JAM 3.00", "GUM 0.40", "  COUPON -0.50", "TOTAL 2.90"]
+  expect purchases(rows)[1] == "Gum: 40 cents, with an uncertain discount."
+  expect problems(rows)[0].contains("It's more than the item costs.")
+}
+
+test "a saving that's already in the price isn't taken off again" {
+  expect purchases(["TEA 2.00", "  YOU SAVED 0.50", "TOTAL 2.00"])
+    == ["Tea: 2 dollars, with a saving of 50 cents already in the price."]
+}
+
+test "a coupon that the store didn't take off is announced" {
+  expect problems(["TEA 2.00", "  COUPON -0.50", "TOTAL 2.00"]) == [
+    "Uncertain: a coupon of 50 cents on line 2 is for Tea. It wasn't taken off, unless the price already allows for it.",
+  ]
+}
+
+test "a discount below the subtotal, or a refund, is for the order" {
+  expect heard(["TEA 2.00", "SUBTOTAL 2.00", "COUPON -0.50", "TOTAL 1.50"])[3]
+    == "Coupon: 50 cents off the order."
+  expect heard(["TEA 2.00", "  BOTTLE RETURN -0.50", "TOTAL 1.50"])[2]
+    == "Bottle return: 50 cents off the order."
+}
+
+test "the other amounts in a discount's wording are read out" {
+  expect purchases(["TEA 2.00", "  ANY 2 FOR 3.50  -0.50", "TOTAL 1.50"])
+    == [`Tea: 1 dollar 50 cents, after a discount of 50 cents marked "ANY 2 FOR 3.50 -0.50".`]
+}
