@@ -3,6 +3,7 @@
 import ./layout { Layout, Row }
 import ./ledger { Reason }
 import ./money { Money }
+import ./regular { Matches }
 import ./wording { Topic }
 
 pub type Treatment = add | subtract | skip
@@ -21,7 +22,7 @@ data Style { topic: Topic, usual: Treatment, is_negative: Bool, is_in_column: Bo
 data Revision { changes: List<(Size, Treatment)>, difference: Money, is_lone: Bool = false }
 
 // `options` has the ways that each row could count, with the likeliest first.
-data Question { rows: [Row], options: List<List<Treatment>> }
+data Question { rows: [Row], options: List<List<Treatment>>, matches: read Matches }
 
 pub fn effect(row: Row, treatment: Treatment) -> Money {
   match treatment {
@@ -31,11 +32,12 @@ pub fn effect(row: Row, treatment: Treatment) -> Money {
   }
 }
 
-pub fn decide(layout: Layout) -> Tally {
+pub fn decide(layout: Layout, matches: Matches) -> Tally {
   tax_count = layout.rows[..layout.summary_end].count(row => row.is_formally(:tax))
   question = Question {
     rows: layout.rows,
-    options: List.filled_by(layout.rows.size, at => options(layout, at, tax_count)),
+    options: List.filled_by(layout.rows.size, at => options(layout, at, tax_count, matches)),
+    matches,
   }
 
   usual = Tally { treatments: question.options.map(each => each[0]) }
@@ -67,10 +69,11 @@ pub fn decide(layout: Layout) -> Tally {
   if is_whole_met and not is_subtotal_met { as_whole } else { in_stages }
 }
 
-fn options(layout: Layout, at: Size, tax_count: Int) -> List<Treatment> {
+fn options(layout: Layout, at: Size, tax_count: Int, matches: Matches) -> List<Treatment> {
   row = layout.rows[at]
   is_item = at < layout.items_end
   if not row.is_priced() or at >= layout.summary_end { return [:skip] }
+  if matches.has(at) and row.is_reduction() { return [:skip, :subtract] }
   if row.is_reduction() { return reduction_options(row, is_item) }
   if row.is_formal {
     match row.topic {
@@ -80,7 +83,7 @@ fn options(layout: Layout, at: Size, tax_count: Int) -> List<Treatment> {
         return if is_restated { [:skip, :add] } else { [:add, :skip] }
       }
       :subtotal | :change => return [:skip]
-      :total => return if is_item { [:skip, :add] } else { [:skip] }
+      :total | :regular_price | :net_price => return if is_item { [:skip, :add] } else { [:skip] }
       :payment if not is_item => return [:skip, :subtract]
       else => {}
     }
@@ -157,9 +160,8 @@ fn Question.settle(self, edit tally: Tally, from: Size, to: Size, target: Money?
   disputed = Set.of(fitting.flat_map(revision => revision.changes.map(change => change.0)))
   for at in from..to {
     row = @rows[at]
-    if row.is_reduction()
-        and row.line.value() != 0
-        and (disputed.has(at) or not is_plain_deduction(row)) {
+    is_clear = is_plain_deduction(row) or @matches.has(at)
+    if row.is_reduction() and row.line.value() != 0 and (disputed.has(at) or not is_clear) {
       tally.doubts[at] = :maybe_in_price
     }
   }

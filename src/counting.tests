@@ -1,6 +1,9 @@
 import ./lines
 
-fn tally_of(rows: [Str]) -> Tally { decide(layout.study(lines.read(rows.join("\n")).lines)) }
+fn tally_of(rows: [Str]) -> Tally {
+  page = layout.study(lines.read(rows.join("\n")).lines)
+  decide(page, regular.find_matches(page))
+}
 
 test "the subtotal shows whether a saving is still to come off" {
   saving = each("SAVINGS 0.50", "SAVINGS 0.50-")

@@ -8,6 +8,7 @@ import ./mentions { Index, Mention }
 import ./money { Money }
 import ./neighbors { Habit, Neighbors }
 import ./plan { Plan, Purchase }
+import ./regular { Matches }
 
 type Verdict =
   | shown(Size)     // Its wording or its arithmetic shows whose it is.
@@ -20,19 +21,27 @@ data Case {
   row: read Row,
   sides: Neighbors,
   mention: Mention?,
+  marked_down: List<Size>,  // The neighbors whose regular price it accounts for.
   sum_above: Money,
-  is_among_items: Bool,
   at: Size,
 }
 
-pub fn attach(edit plan: Plan, layout: Layout, tally: Tally, around: [Neighbors]) {
+pub fn attach(
+  edit plan: Plan,
+  layout: Layout,
+  tally: Tally,
+  around: [Neighbors],
+  matches: Matches,
+) {
   index = Index(layout, plan.purchases)
   var cases = List<Case>(), sum_above: Money = 0
   for at, row in layout.rows[..layout.summary_end] {
     is_among_items = at < layout.items_end
     if is_discount(row, tally, at, is_among_items) {
       mention = index.find(row.line, at, around[at])
-      cases.push(Case { row, sides: around[at], mention, sum_above, is_among_items, at })
+      marked_down = around[at].both()
+        .filter(owner => matches.get(at) is some(items) and items.has(plan.purchases[owner].row))
+      cases.push(Case { row, sides: around[at], mention, marked_down, sum_above, at })
     }
 
     sum_above += counting.effect(row, tally.treatments[at])
@@ -81,6 +90,7 @@ fn Case.is_set_in(self, purchases: [Purchase]) -> Bool {
 
 fn Case.judge(self, purchases: [Purchase], habit: Habit) -> Verdict {
   if @row.topic is :refund | :savings_total or purchases.is_empty() { return :whole_order }
+  if @marked_down is [owner] { return :shown(owner) }
   suspects = @mention?.owners else @sides.both()
 
   // The percentage in "2% MILK COUPON" is the milk's.

@@ -16,6 +16,7 @@ pub data Purchase {
   price: Amount,
   cost: Money,       // What it comes to so far. The cost that's spoken is the ledger's.
   saved: Money = 0,  // What came off before the price was printed.
+  regular_price: Money? = none,
   measure: Measure? = none,
   fit: Fit = :untested,
 }
@@ -52,6 +53,7 @@ pub fn Plan.assign(edit self, amount: Amount, take role: Role) {
 pub fn Plan.attach(edit self, amount: Amount, owner: Size, part: Part) {
   @assign(amount, :part(owner, part))
   @purchases[owner].cost += @entries[amount.id].effect()
+  if part == :regular_price { @purchases[owner].regular_price = amount.value }
   if part == :saving { @purchases[owner].saved += amount.value.abs() }
 }
 

@@ -8,6 +8,7 @@ import ./lines { Receipt }
 import ./money { Currency }
 import ./neighbors
 import ./plan { Plan }
+import ./regular
 import ./speech
 import ./summary
 import ./weighing
@@ -19,11 +20,13 @@ pub fn sentences(text: Str, currency: Currency? = none) -> List<Text> {
 }
 
 fn interpret(receipt: Receipt, page: layout.Layout) -> Plan {
-  tally = counting.decide(page)
+  matches = regular.find_matches(page)
+  tally = counting.decide(page, matches)
   var plan = Plan(receipt.amounts)
   grouping.find_purchases(edit plan, page, tally)
   around = neighbors.find(page, plan.purchases)
-  discounts.attach(edit plan, page, tally, around)
+  discounts.attach(edit plan, page, tally, around, matches)
+  regular.attach(edit plan, page, around)
   weighing.attach(edit plan, page, around)
   summary.explain(edit plan, page, tally)
   plan

@@ -83,6 +83,7 @@ fn Speaker.purchase(self, at: Size) -> Text {
     clauses.push("with {words} already in the price")
   }
 
+  if purchase.regular_price is some(price) { clauses.push("regularly {@money(price)}") }
   if @uncertain.get(at) is some(discounts) { clauses.push(@uncertain_clause(cost, discounts)) }
   "{name_of(purchase)}: {clauses.join(", ")}."
 }
@@ -192,7 +193,7 @@ fn Speaker.adjustment(self, entry: Entry) -> Text? {
     :charge | :late_charge => "{name}: {amount}."
     :order_discount => "{name}{@marking(line)}: {size} off the order."
     :included_tax => "{name}: {amount}, already included."
-    :savings_total => "Savings in all: {size}."
+    :savings_total => "{name}: {size}, already counted."
     :subtotal =>
       "Subtotal{if @has_discount_after(line) { " before later discounts" } else { "" }}: {amount}."
     :subtotal_before_discounts => "Subtotal before discounts: {amount}."

@@ -1,16 +1,18 @@
 // Gives roles to the amounts that concern the whole order: sums, taxes, fees and payments. A line
 // that doesn't count toward the bill is only explained if the arithmetic bears it out.
-import ./counting { Tally }
+import ./counting { Tally, Treatment }
 import ./layout { Layout, Row }
+import ./ledger { Doubt }
 import ./measures
 import ./money { Money }
 import ./plan { Plan }
-import ./wording
+import ./wording { Topic }
 
 pub fn explain(edit plan: Plan, layout: Layout, tally: Tally) {
   explain_sums(edit plan, layout, tally)
   explain_payments(edit plan, layout)
   explain_restated_taxes(edit plan, layout, tally)
+  explain_savings_totals(edit plan, layout, tally)
 }
 
 fn explain_sums(edit plan: Plan, layout: Layout, tally: Tally) {
@@ -116,5 +118,43 @@ fn explain_taxed_amount(edit plan: Plan, row: Row) {
   percent = row.line.percent else return
   for base in row.line.others {
     if measures.is_percent_of(percent, base.value, row.line.value()) { plan.assign(base, :repeat) }
+  }
+}
+
+// "YOU SAVED 3.00" may add up all the discounts, or those of one kind.
+fn explain_savings_totals(edit plan: Plan, layout: Layout, tally: Tally) {
+  var by_topic = Map<Topic, Money>(), by_treatment = Map<Treatment, Money>()
+  for at, row in layout.rows {
+    if row.is_reduction()
+        and row.line.price is some(price)
+        and plan.is_used(price)
+        and tally.treatments[at] != :add {
+      by_topic.get_or_insert(row.topic, 0) += price.value.abs()
+      by_treatment.get_or_insert(tally.treatments[at], 0) += price.value.abs()
+    }
+  }
+
+  printed = by_topic.values().sum()
+  implied = plan.purchases.sum(
+    purchase => purchase.regular_price.map(
+      regular => regular - purchase.price.value - purchase.saved
+    ) else 0
+  )
+  sums = by_topic.values() + by_treatment.values() + [printed, implied, printed + implied]
+  var spoken = Set<Money>()
+  for at, row in layout.rows {
+    price = row.line.price else continue
+    if not row.is_reduction() or plan.is_used(price) { continue }
+    size = price.value.abs()
+    if sums.has(size) {
+      plan.assign(price, if spoken.has(size) { :repeat } else { :savings_total })
+      spoken.add(size)
+    } else if tally.doubts.get(at) is some(reason) and row.topic != :savings_total {
+      plan.assign(price, :uncertain_discount(Doubt {
+        reasons: [reason],
+        candidates: [],
+        is_counted: false,
+      }))
+    }
   }
 }

@@ -80,6 +80,8 @@ fn mentions(line: Line, words: Set<Text>) -> Bool { line.words.any(word => words
 
 pub fn says(line: Line, word: Str) -> Bool { line.words.any(each => each == word) }
 
+pub fn says_regular(line: Line) -> Bool { mentions(line, regular_words) }
+
 pub fn says_included(line: Line) -> Bool { mentions(line, inclusive_words) }
 
 // Whether the line is in a register's own words, so that it can't be the name of a product.
