@@ -12,6 +12,12 @@ pub fn find_purchases(edit plan: Plan, layout: Layout, tally: Tally) {
   for at, row in rows {
     price = row.line.price else continue
     if tally.treatments[at] != :add or row.is_formally(:tax) { continue }
+    if deposit_owner(plan, row) is some(owner) {
+      plan.attach(price, owner, :deposit)
+      if row.line.rate is some(rate) { plan.assign(rate, :repeat) }
+      continue
+    }
+
     name_at = if names_go_below { at + 1 } else { at - 1 }
     named = if lacks_name(row) and is_name_at(rows, name_at) {
       rows[name_at].line
@@ -33,6 +39,16 @@ pub fn find_purchases(edit plan: Plan, layout: Layout, tally: Tally) {
 
     read_columns(edit plan, row.line, plan.purchases.size - 1)
   }
+}
+
+// A deposit that's tucked under an item is part of its cost. Any other is spoken as a purchase, and
+// so is one that doesn't multiply out, so that its mistake is reported.
+fn deposit_owner(plan: Plan, row: Row) -> Size? {
+  above = try plan.purchases.last()
+  is_tucked_under =
+    row.topic == :deposit and row.line.indent > above.indent and not row.line.follows_break
+  is_sound = row.line.measure is not some(measure) or measure.fit(row.line.value()) == :fits
+  if is_tucked_under and is_sound { plan.purchases.size - 1 } else { none }
 }
 
 fn lacks_name(row: Row) -> Bool { row.may_be_item() and not row.line.has_name() }

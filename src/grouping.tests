@@ -46,3 +46,9 @@ test "a line whose price can't be read is pointed out when the sums fail" {
     `Line 3 may have a damaged price. It reads "MILK 3.4O".`,
   ]
 }
+
+test "a deposit is part of the item that it's tucked under" {
+  expect purchases(["COLA 4.00", "  CRV 6 @ 0.05  0.30", "  COUPON -1.00"])
+    == ["Cola: 3 dollars 30 cents, including a deposit of 30 cents, after a coupon of 1 dollar."]
+  expect purchases(["COLA 4.00", "DEPOSIT 0.30"])[1] == "Deposit: 30 cents."
+}

@@ -78,6 +78,11 @@ fn Speaker.purchase(self, at: Size) -> Text {
   cost = ledger.cost(entries)
   var clauses: List<Text> = [@money(cost)]
   if purchase.measure is some(measure) { clauses.push(@measure_clause(measure)) }
+  deposits = entries.filter(entry => entry.role is :part(_, :deposit))
+  if not deposits.is_empty() {
+    clauses.push("including a deposit of {@money(ledger.cost(deposits))}")
+  }
+
   if @discounts(entries, :discount) is some(words) { clauses.push("after {words}") }
   if @discounts(entries, :saving) is some(words) {
     clauses.push("with {words} already in the price")
