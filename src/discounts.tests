@@ -100,3 +100,7 @@ test "the other amounts in a discount's wording are read out" {
   expect purchases(["TEA 2.00", "  ANY 2 FOR 3.50  -0.50", "TOTAL 1.50"])
     == [`Tea: 1 dollar 50 cents, after a discount of 50 cents marked "ANY 2 FOR 3.50 -0.50".`]
 }
+
+test "a heading parts a discount from the item beyond it" {
+  expect purchases(["  TEA 2.00", "  COUPON -0.50", "DELI", "  HAM 5.00"])[0] == tea_less_coupon
+}

@@ -80,7 +80,12 @@ pub fn read(text: Str, currency: Currency? = none) -> Receipt {
 
 fn usual_currency(rows: [List<Token>]) -> Currency {
   signs = rows.flat_map(row => row.filter_map(token => token.figure?.currency))
-  if signs.is_empty() { return :dollars }
+  if signs.is_empty() {
+    return Currency.all.first_where(
+      currency => rows.any(row => row.any(token => token.key == currency.code))
+    ) else :dollars
+  }
+
   Currency.all.max_by(currency => signs.count(sign => sign == currency))
     else panic("there are currencies")
 }

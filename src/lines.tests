@@ -33,6 +33,7 @@ test "an amount in another currency, or in part of a cent, is never a price" {
   receipt = read("TEA £2.00\nJAM £3.00\nCARD €5.80\nFUEL £1.459")
   expect receipt.currency == :pounds
   expect receipt.lines.map(line => line.others.size) == [0, 0, 1, 1]
+  expect read("TEA 2,00 EUR").currency == :euros
   expect read("TEA 2.00", :euros).amounts[0].currency == :euros
 }
 

@@ -72,9 +72,9 @@ pub fn Measure.fit(self, price: Money) -> Fit {
   rate = @rate else return :untested
   quantity = @quantity else {
     // An offer such as "2 for 5.00" doesn't say how many were bought, so it can't be shown wrong.
-    is_one_piece = rate.per.unit == :piece
-      and multiplies_to(Count(1).units, rate.price, rate.per.count.units, price)
-    return if is_one_piece or rate.price == price { :fits } else { :untested }
+    is_multiple = rate.price > 0 and price % rate.price == 0
+    is_one_piece = multiplies_to(Count(1).units, rate.price, rate.per.count.units, price)
+    return if rate.per.unit == :piece and (is_multiple or is_one_piece) { :fits } else { :untested }
   }
 
   (count, per) = in_one_unit(quantity, rate.per) else return :untested

@@ -42,8 +42,8 @@ test "units are converted within a scale, and not across scales" {
 }
 
 test "an offer with no quantity is never called wrong" {
-  expect measure_in("2 FOR 5.00").fit(each(2.50, 5.00)) == :fits
-  expect measure_in("2 FOR 5.00").fit(10.00) == :untested
+  expect measure_in("2 FOR 5.00").fit(each(2.50, 5.00, 10.00)) == :fits
+  expect measure_in("2 FOR 5.00").fit(7.00) == :untested
 }
 
 test "the largest figures don't overflow" {

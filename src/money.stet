@@ -8,10 +8,10 @@ pub type Printed = Money where -1_000_000_000_000 < it < 1_000_000_000_000
 
 pub const units_per_cent = 100
 
-pub table Currency | sign: Str | one: Str | many: Str | one_cent: Str | cents: Str {
-  dollars          | "$"       | "dollar" | "dollars" | "cent"        | "cents"
-  pounds           | "£"       | "pound"  | "pounds"  | "penny"       | "pence"
-  euros            | "€"       | "euro"   | "euros"   | "cent"        | "cents"
+pub table Currency | sign: Str | code: Str | one: Str | many: Str | one_cent: Str | cents: Str {
+  dollars          | "$"       | "USD"     | "dollar" | "dollars" | "cent"        | "cents"
+  pounds           | "£"       | "GBP"     | "pound"  | "pounds"  | "penny"       | "pence"
+  euros            | "€"       | "EUR"     | "euro"   | "euros"   | "cent"        | "cents"
 }
 
 pub fn is_whole_cents(amount: Money) -> Bool { amount.units % units_per_cent == 0 }

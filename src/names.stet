@@ -38,13 +38,19 @@ pub fn joined(start: Str, rest: Str) -> Text {
   "{start} {if word == unicode.upper(word) { Text(word) } else { unicode.lower(word) }}{rest[word.size..]}"
 }
 
-// Registers print a letter or two beside an item's code, and "WT" before what was weighed.
+// Registers print a letter or two beside an item's code or in a column after its name, and "WT"
+// before what was weighed.
 fn is_flag(line: [Token], at: Size) -> Bool {
   if line[at].shape != :word { return false }
   if at == 0 and line[at].key == "WT" { return true }
   if at == 0 and line[at].text.size == 1 { return line.get(1) is some(next) and is_code(next) }
+  is_last = at > 0 and at == line.size - 1
+  if is_last and line[at].text.size <= 2 and line[at].gap > 1 and line[at - 1].shape == :word {
+    return true
+  }
+
   max_letters = if at == 1 { 1 } else { 2 }  // Two letters may be all the name there is.
-  at > 0 and at == line.size - 1 and line[at].text.size <= max_letters and is_code(line[at - 1])
+  is_last and line[at].text.size <= max_letters and is_code(line[at - 1])
 }
 
 // Speech software tends to spell out capitals, which only suits initials such as "GV".
@@ -79,3 +85,4 @@ expect name(tokens.split("BANANAS  000000004011KF")) == "Bananas"
 expect name(tokens.split("E 1234567 KS WATER 1.5L ....")) == "KS water 1.5 liters"
 expect name(tokens.split("** McCAIN CAFÉ 2%")) == "McCAIN café 2%"
 expect name(tokens.split("0000312345 / 1234567")) == ""
+expect name(tokens.split("OREO     NF")) == "Oreo"

@@ -1,9 +1,9 @@
 // What the layout says about whether an extra line goes with the purchase above it or below it.
-import ./layout { Layout }
+import ./layout { Layout, Row }
 import ./plan { Purchase }
 
-// The nearest purchase on each side of a row. A side is cut off if a blank line or a rule is in the
-// way.
+// The nearest purchase on each side of a row. A side is cut off if a blank line, a rule or a
+// heading is in the way.
 pub data Neighbors {
   above: Size? = none,
   below: Size? = none,
@@ -22,7 +22,7 @@ pub fn find(layout: Layout, purchases: [Purchase]) -> List<Neighbors> {
   var found = List.filled(layout.rows.size, Neighbors {})
   var nearest: Size? = none, is_cut_off = false
   for at, row in layout.rows[..layout.items_end] {
-    is_cut_off = is_cut_off or row.line.follows_break
+    is_cut_off = is_cut_off or row.line.follows_break or is_heading(row, nearest, purchases)
     found[at].above = nearest
     found[at].is_above_cut_off = is_cut_off
     if purchase_at.has(at) or row.is_formally(:subtotal) {
@@ -40,10 +40,15 @@ pub fn find(layout: Layout, purchases: [Purchase]) -> List<Neighbors> {
       is_cut_off = false
     }
 
-    is_cut_off = is_cut_off or row.line.follows_break
+    is_cut_off = is_cut_off or row.line.follows_break or is_heading(row, nearest, purchases)
   }
 
   found
+}
+
+// A heading, such as "PRODUCE", stands out to the left of the items.
+fn is_heading(row: Row, item: Size?, purchases: [Purchase]) -> Bool {
+  row.line.is_only_text() and item is some(at) and row.line.indent < purchases[at].indent
 }
 
 pub fn Neighbors.both(self) -> List<Size> { [@above, @below].filter_map(side => side) }

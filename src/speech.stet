@@ -194,6 +194,7 @@ fn Speaker.adjustment(self, entry: Entry) -> Text? {
   name = if line.has_name() { line.name } else { "Line {line.number}" }
   amount = @money(entry.amount.value)
   size = @money(entry.amount.value.abs())
+  is_refund = @layout.total is some(at) and @layout.rows[at].line.value() < 0
   match entry.role {
     :charge | :late_charge => "{name}: {amount}."
     :order_discount => "{name}{@marking(line)}: {size} off the order."
@@ -203,7 +204,7 @@ fn Speaker.adjustment(self, entry: Entry) -> Text? {
       "Subtotal{if @has_discount_after(line) { " before later discounts" } else { "" }}: {amount}."
     :subtotal_before_discounts => "Subtotal before discounts: {amount}."
     :total => "Total: {amount}."
-    :payment => "Payment, {name}: {size}."
+    :payment => "{if is_refund { "Refund" } else { "Payment" }}, {name}: {size}."
     :repeated_payment => "Line {line.number} repeats the payment of {size}."
     :change => "{name}: {size}."
     :part(_, _) | :uncertain_discount(_) | :uncertain_rate | :repeat | :quoted | :unexplained =>

@@ -68,3 +68,11 @@ test "a tip below the total counts only if it was paid" {
   expect problems(["TEA 2.00", "TOTAL 2.00", "TIP 0.40", "VISA 2.00"])
     == [`Unexplained: 40 cents on line 3, which reads "TIP 0.40".`]
 }
+
+test "money that comes back isn't called a payment" {
+  expect heard(["SHIRT -19.99", "TOTAL -19.99", "VISA -19.99"])[2..] == [
+    "Total: minus 19 dollars 99 cents.",
+    "Refund, Visa: 19 dollars 99 cents.",
+    "Everything adds up.",
+  ]
+}

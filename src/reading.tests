@@ -1,0 +1,171 @@
+// Whole receipts in the styles of real stores, with everything that's said about them.
+
+test "names above their weights, with bar codes and tax flags" {
+  receipt = """
+            ( 330 ) 339 - 3991
+    ST# 02115 OP# 009044 TE# 44 TR# 01301
+    PET TOY      004747571658      1.97 X
+    GV MILK      007874235186 F    3.48 N
+    COUPON 23100 052310037000      1.00-O
+    BANANAS      000000004011KF
+       2.14 lb @  1 lb /0.58       1.24 N
+    DRY DOG      007119013654
+          3 AT 1 FOR     0.98      2.94 X
+    2% MILK GAL  007874235187 F    2.92 N
+                      SUBTOTAL    11.55
+            TAX 1  6.750 %         0.33
+                         TOTAL    11.88
+                    VISA  TEND    11.88
+    US DEBIT   **** **** **** 9166 I 0
+    APPROVAL # 572868
+         11.88  TOTAL PURCHASE
+                    CHANGE DUE     0.00
+             # ITEMS SOLD 7
+          07/28/17     02:39:48
+    """
+  expect sentences(receipt) == [
+    "5 purchases.",
+    "Pet toy: 1 dollar 97 cents.",
+    "GV milk: 3 dollars 48 cents, or 2 dollars 48 cents if an uncertain discount applies.",
+    "Bananas: 1 dollar 24 cents, for 2.14 pounds at 58 cents per pound, or 24 cents if an uncertain discount applies.",
+    "Dry dog: 2 dollars 94 cents, for 3 at 98 cents each.",
+    "2% milk gal: 2 dollars 92 cents.",
+    "Subtotal: 11 dollars 55 cents.",
+    "Tax 1 6.750 %: 33 cents.",
+    "Total: 11 dollars 88 cents.",
+    "Payment, Visa tend: 11 dollars 88 cents.",
+    "Change due: 0 dollars.",
+    "1 thing to check.",
+    "Uncertain: a coupon of 1 dollar on line 5 may belong to GV milk or Bananas. It's taken off the total.",
+  ]
+}
+
+test "weights above their items, and savings that are already in the prices" {
+  receipt = """
+                 Barker
+            BARKER MILK      PC   2.49 F
+    SC      BARKER SAVINGS   0.50
+       2.13 lb @ 0.59 /lb
+    WT      BANANAS               1.26 F
+       1 @ 2/5.00
+            NACHOS           PC   2.50 B
+    SC      BARKER SAVINGS   1.79
+            BREAD                 1.99 F
+            BARKER PLUS CUSTOMER  *******1234
+    MC      SCANNED COUPON        0.75-F
+            TAX                   0.18
+       **** BALANCE               7.67
+            DEBIT                 7.67
+            CHANGE                0.00
+    TOTAL NUMBER OF ITEMS SOLD =  4
+    BARKER SAVINGS            $   2.29
+    TOTAL COUPONS             $   0.75
+    TOTAL SAVINGS (28 pct.)   $   3.04
+    """
+  expect sentences(receipt) == [
+    "4 purchases.",
+    "Barker milk: 2 dollars 49 cents, with a saving of 50 cents already in the price.",
+    "Bananas: 1 dollar 26 cents, for 2.13 pounds at 59 cents per pound.",
+    "Nachos: 2 dollars 50 cents, for 1 at 2 for 5 dollars, with a saving of 1 dollar 79 cents already in the price.",
+    "Bread: 1 dollar 99 cents, or 1 dollar 24 cents if an uncertain discount applies.",
+    "Tax: 18 cents.",
+    "Total: 7 dollars 67 cents.",
+    "Payment, Debit: 7 dollars 67 cents.",
+    "Change: 0 dollars.",
+    "Barker savings: 2 dollars 29 cents, already counted.",
+    "Total coupons: 75 cents, already counted.",
+    "Total savings (28 pct.): 3 dollars 4 cents, already counted.",
+    "1 thing to check.",
+    "Uncertain: a coupon of 75 cents on line 11 may belong to Bread or to the rest of the order. It's taken off the total.",
+  ]
+}
+
+test "discounts that give an item code" {
+  receipt = """
+    E   1234567 KS WATER 40PK    4.99
+        2 @ 7.49
+    E     33724 GROUND BEEF     14.98
+         512599 KS TOWEL        19.99 A
+    0000312345 / 512599          4.00-A
+    E     30669 BANANAS          1.49
+            SUBTOTAL            37.45
+            TAX                  1.32
+       **** TOTAL               38.77
+    AMOUNT: $38.77
+            VISA                38.77
+            CHANGE               0.00
+    A 8.25% Tax                  1.32
+       TOTAL TAX                 1.32
+    INSTANT SAVINGS           $  4.00
+    """
+  expect sentences(receipt) == [
+    "4 purchases.",
+    "KS water 40PK: 4 dollars 99 cents.",
+    "Ground beef: 14 dollars 98 cents, for 2 at 7 dollars 49 cents each.",
+    "KS towel: 15 dollars 99 cents, after a discount of 4 dollars.",
+    "Bananas: 1 dollar 49 cents.",
+    "Subtotal: 37 dollars 45 cents.",
+    "Tax: 1 dollar 32 cents.",
+    "Total: 38 dollars 77 cents.",
+    "Payment, Visa: 38 dollars 77 cents.",
+    "Change: 0 dollars.",
+    "Instant savings: 4 dollars, already counted.",
+    "Everything adds up.",
+  ]
+}
+
+test "a subtotal of full prices, in pounds" {
+  receipt = """
+    1  Bananas Loose              £0.84
+       0.934 kg @ £0.90/kg
+    2  Baked Beans 415g           £2.80
+       £1.40 each
+       Cc Any 2 For £2           -£0.80
+    1  Cheddar 350g               £3.50
+       Cc £2.75                  -£0.75
+    -----------------------------------
+    Subtotal:                     £7.14
+    Savings:                     -£1.55
+    TOTAL:                        £5.59
+    Card                          £5.59
+    Clubcard points earned: 5
+    """
+  expect sentences(receipt) == [
+    "3 purchases.",
+    "1 Bananas Loose: 84 pence, for 0.934 kilograms at 90 pence per kilogram.",
+    `2 Baked Beans 415 grams: 2 pounds, at 1 pound 40 pence each, after a discount of 80 pence marked "Cc Any 2 For £2 -£0.80".`,
+    `1 Cheddar 350 grams: 2 pounds 75 pence, after a discount of 75 pence marked "Cc £2.75 -£0.75".`,
+    "Subtotal before discounts: 7 pounds 14 pence.",
+    "Savings: 1 pound 55 pence, already counted.",
+    "Total: 5 pounds 59 pence.",
+    "Payment, Card: 5 pounds 59 pence.",
+    "Everything adds up.",
+  ]
+}
+
+test "decimal commas, and measures on both sides" {
+  receipt = """
+                             EUR
+       2 x 1,29
+    Milk                    2,58 A
+    Apples                  1,87 A
+      0,752 kg x 2,49 EUR/kg
+    Shop Plus discount     -0,20
+    TOTAL                   4,25
+    Cash                    5,00
+    Change                 -0,75
+    VAT%   Net   VAT   Gross
+    A 7%   3,97  0,28  4,25
+    """
+  expect sentences(receipt) == [
+    "2 purchases.",
+    "Milk: 2 euros 58 cents, for 2 at 1 euro 29 cents each.",
+    "Apples: 1 euro 87 cents, for 0.752 kilograms at 2 euros 49 cents per kilogram, or 1 euro 67 cents if an uncertain discount applies.",
+    "Total: 4 euros 25 cents.",
+    "Payment, Cash: 5 euros.",
+    "Change: 75 cents.",
+    "2 things to check.",
+    "Uncertain: a discount of 20 cents on line 6 may belong to Apples or to the rest of the order. It's taken off the total.",
+    `Unexplained: 3 euros 97 cents, 28 cents and 4 euros 25 cents on line 11, which reads "A 7% 3,97 0,28 4,25".`,
+  ]
+}
