@@ -83,7 +83,11 @@ fn options(layout: Layout, at: Size, tax_count: Int, matches: Matches) -> List<T
         return if is_restated { [:skip, :add] } else { [:add, :skip] }
       }
       :subtotal | :change => return [:skip]
-      :total | :regular_price | :net_price => return if is_item { [:skip, :add] } else { [:skip] }
+      :total | :regular_price | :net_price => return if is_item and row.line.value() > 0 {
+        [:skip, :add]
+      } else {
+        [:skip]
+      }
       :payment if not is_item => return [:skip, :subtract]
       else => {}
     }

@@ -76,9 +76,7 @@ fn read_columns(edit plan: Plan, line: Line, owner: Size) {
     for (count, name) in possible_counts(line, plan.purchases[owner].name) {
       quantity = Quantity { count: SmallCount.of(count) else continue }
       measure = Measure { quantity, rate: Rate { price: unit_price.value } }
-      if unit_price.currency != line.price?.currency or measure.fit(line.value()) != :fits {
-        continue
-      }
+      if measure.fit(line.value()) != :fits { continue }
 
       edit purchase = plan.purchases[owner]
       purchase.name = name
@@ -95,9 +93,7 @@ fn read_columns(edit plan: Plan, line: Line, owner: Size) {
 
   for other in line.others {
     is_restated = other.value == line.value() or other.value == line.rate?.value
-    if is_restated and other.currency == line.price?.currency and not plan.is_used(other) {
-      plan.assign(other, :repeat)
-    }
+    if is_restated and not plan.is_used(other) { plan.assign(other, :repeat) }
   }
 }
 

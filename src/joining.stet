@@ -47,6 +47,7 @@ fn completes(first: Line, second: Line) -> Bool {
 fn is_wrapped_name(first: Line, second: Line, margin: Int?) -> Bool {
   first.is_only_text()
     and first.has_name()
+    and wording.topic(first) == :plain
     and first.indent == margin
     and second.indent > first.indent
     and is_named_item(second)

@@ -14,6 +14,10 @@ pub data Layout {
   total: Size?,
 }
 
+pub fn Layout.payments_start(self) -> Size {
+  if @total is some(at) { at + 1 } else { @summary_end }
+}
+
 pub fn Row.is_priced(self) -> Bool { @line.price is not none }
 
 // Whether the row has a price, and is certainly about this topic.

@@ -100,9 +100,12 @@ fn Receipt.add_line(edit self, row: [Token], number: Int, follows_break: Bool) {
     currency = figure.currency else @currency
     amount = Amount { id: @amounts.size, line: number, value: figure.value, currency }
     @amounts.push(amount)
+
+    // It can't be added to the rest, so it stays unexplained.
+    if currency != @currency { continue }
     if is_rate {
       rate = amount
-    } else if currency == @currency and money.is_whole_cents(amount.value) {
+    } else if money.is_whole_cents(amount.value) {
       if price is some(earlier) { others.push(earlier) }
       price = amount
       price_at = at
@@ -129,7 +132,7 @@ fn Receipt.add_line(edit self, row: [Token], number: Int, follows_break: Bool) {
     words: label.filter(token => token.shape == :word).map(token => token.key),
     codes: label.filter(names.is_code).map(token => without_leading_zeros(token.text)),
     percent: percent_in(row),
-    measure: found?.measure,
+    measure: if found?.rate_at is not none and rate is none { none } else { found?.measure },
     rate,
     price,
     others,

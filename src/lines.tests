@@ -32,7 +32,10 @@ test "every amount of a line is kept" {
 test "an amount in another currency, or in part of a cent, is never a price" {
   receipt = read("TEA £2.00\nJAM £3.00\nCARD €5.80\nFUEL £1.459")
   expect receipt.currency == :pounds
-  expect receipt.lines.map(line => line.others.size) == [0, 0, 1, 1]
+  expect receipt.amounts.size == 4
+  expect receipt.lines.map(line => line.price is none) == [false, false, true, true]
+  expect receipt.lines.map(line => line.others.size) == [0, 0, 0, 1]
+  expect read("2 @ €1.00", :pounds).lines[0].measure is none
   expect read("TEA 2,00 EUR").currency == :euros
   expect read("TEA 2.00", :euros).amounts[0].currency == :euros
 }

@@ -19,7 +19,7 @@ pub fn sentences(text: Str, currency: Currency? = none) -> List<Text> {
   speech.say(receipt, page, interpret(receipt, page))
 }
 
-fn interpret(receipt: Receipt, page: layout.Layout) -> Plan {
+pub fn interpret(receipt: Receipt, page: layout.Layout) -> Plan {
   matches = regular.find_matches(page)
   tally = counting.decide(page, matches)
   var plan = Plan(receipt.amounts)

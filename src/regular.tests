@@ -50,3 +50,8 @@ test "an offer's terms aren't taken for a regular price" {
   expect purchases(["TEA 2.00", "  2 FOR 3.00  -1.00"])[0].starts_with("Tea: 1 dollar, after")
   expect purchases(["TEA 2.00", "  WAS 3.00 SAVED -1.00"])[0].starts_with("Tea: 2 dollars, with")
 }
+
+test "an amount in another currency isn't a regular price" {
+  expect problems(["TEA £2.50 $2.00", "  SAVED $0.50", "TOTAL $2.00"])[0]
+    .starts_with("Unexplained: 2 pounds 50 pence")
+}

@@ -190,13 +190,15 @@ fn Speaker.either(self, purchases: [Size]) -> Text {
 
 // The sentence for an amount that isn't part of a purchase, unless it's a problem or a repeat.
 fn Speaker.adjustment(self, entry: Entry) -> Text? {
-  line = @row_of(entry.amount).line
+  row = @row_of(entry.amount)
+  line = row.line
   name = if line.has_name() { line.name } else { "Line {line.number}" }
   amount = @money(entry.amount.value)
   size = @money(entry.amount.value.abs())
   is_refund = @layout.total is some(at) and @layout.rows[at].line.value() < 0
   match entry.role {
-    :charge | :late_charge => "{name}: {amount}."
+    :charge | :late_charge =>
+      "{name}: {amount}{if row.topic is :tax | :fee { "" } else { " added" }}."
     :order_discount => "{name}{@marking(line)}: {size} off the order."
     :included_tax => "{name}: {amount}, already included."
     :savings_total => "{name}: {size}, already counted."

@@ -17,7 +17,7 @@ pub fn explain(edit plan: Plan, layout: Layout, tally: Tally) {
 
 fn explain_sums(edit plan: Plan, layout: Layout, tally: Tally) {
   var running: Money = 0, at_last_sum: Money = 0
-  for at, row in layout.rows.first_items(layout.summary_end + 1) {
+  for at, row in layout.rows[..layout.payments_start()] {
     price = row.line.price else continue
     running += counting.effect(row, tally.treatments[at])
     if plan.is_used(price) or row.is_reduction() { continue }
@@ -47,7 +47,7 @@ fn explain_sums(edit plan: Plan, layout: Layout, tally: Tally) {
 
 fn explain_payments(edit plan: Plan, layout: Layout) {
   total = layout.total.map(at => layout.rows[at].line.value())
-  rows = layout.rows[layout.total.map(at => at + 1) else layout.summary_end..]
+  rows = layout.rows[layout.payments_start()..]
 
   // A tip below the total may only be a suggestion, so it counts just if a payment shows it.
   extras = rows.filter(row => row.is_formally(:fee)).sum(row => row.line.value())

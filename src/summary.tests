@@ -76,3 +76,16 @@ test "money that comes back isn't called a payment" {
     "Everything adds up.",
   ]
 }
+
+test "a payment on a receipt with no total" {
+  expect heard(["TEA 2.00", "CASH 3.00"])[2] == "Payment, Cash: 3 dollars."
+}
+
+test "a negative total among the items is never a purchase" {
+  expect heard(["TEA 2.00", "TOTAL -0.50", "JAM 1.00", "TOTAL 2.50"])[0] == "2 purchases."
+}
+
+test "a charge that isn't a tax or a fee is said to be added" {
+  expect heard(["TEA 2.00", "SUBTOTAL 2.00", "DELIVERY 3.00", "TOTAL 5.00"])[3]
+    == "Delivery: 3 dollars added."
+}

@@ -60,8 +60,12 @@ fn candidates(plan: Plan, row: Row, sides: Neighbors) -> List<Size> {
   )
 }
 
+// A match with a printed price outweighs one with a price that had to be worked out.
 fn fitting(plan: Plan, row: Row, sides: Neighbors) -> List<Size> {
-  candidates(plan, row, sides).filter(at => fit(measure_of(row), plan.purchases[at]) == :fits)
+  measure = measure_of(row)
+  fits = candidates(plan, row, sides).filter(at => fit(measure, plan.purchases[at]) == :fits)
+  as_printed = fits.filter(at => measure.fit(plan.purchases[at].price.value) == :fits)
+  if as_printed.is_empty() { fits } else { as_printed }
 }
 
 fn place_by_layout(edit plan: Plan, row: Row, sides: Neighbors, habit: Habit) {

@@ -48,3 +48,9 @@ test "a wrong product is announced, and the price stays as printed" {
 test "a weight with no unit price goes by the layout" {
   expect purchases(["HAM 4.00", "  0.50 lb", "TEA 2.00"])[0] == "Ham: 4 dollars, for 0.5 pounds."
 }
+
+test "a product may be the price before a saving, but a printed price comes first" {
+  expect problems(["TEA 2.00", "  SAVED 1.00", "  3 @ 1.00", "TOTAL 2.00"]) == []
+  expect purchases(["TEA 2.00", "  SAVED 1.00", "  3 @ 1.00", "JAM 3.00", "TOTAL 5.00"])[1]
+    == "Jam: 3 dollars, for 3 at 1 dollar each."
+}

@@ -1,0 +1,162 @@
+// Receipts made of any lines in any order. Whatever the program makes of them, the rules must hold
+// for what it says.
+import ./joining
+import ./layout
+import ./ledger { Entry }
+import ./lines
+import ./reading { interpret, sentences }
+
+table Label      | text: Str {
+  tea            | "TEA"
+  milk           | "554433 OAT MILK"
+  heading        | "DAIRY"
+  nothing        | ""
+  coupon         | "COUPON"
+  tea_coupon     | "TEA COUPON"
+  coded          | "0011223 / 554433"
+  saved          | "YOU SAVED"
+  half           | "50% OFF"
+  savings        | "TOTAL SAVINGS"
+  regular        | "REG"
+  net            | "YOUR PRICE"
+  deposit        | "CRV"
+  refund         | "REFUND"
+  count          | "2 @ 0.50"
+  offer          | "2 FOR 1.00"
+  weight         | "0.50 lb"
+  rate           | "@ 2.00/lb"
+  column         | "2 JAM 0.50"
+  named_count    | "TEA 2 @ 0.50"
+  counted_coupon | "COUPON 2 @ 0.50"
+  foreign        | "£1.00"
+  subtotal       | "SUBTOTAL"
+  tax            | "TAX"
+  taxed          | "TAX 50% ON 2.00"
+  tip            | "TIP"
+  total          | "TOTAL"
+  cash           | "CASH"
+  change         | "CHANGE"
+}
+
+// There are few amounts, so that sums often fit by chance.
+table Figure | text: Str {
+  missing    | ""
+  zero       | "0.00"
+  half       | "0.50"
+  one        | "1.00"
+  two        | "2.00"
+  three      | "3.00"
+  less_half  | "-0.50"
+  less_one   | "1.00-"
+}
+
+data Jumbled { is_indented: Bool, label: Label, figure: Figure, is_in_column: Bool }
+
+fn print(rows: [Jumbled]) -> Text {
+  rows
+    .map(row => {
+      label = "{if row.is_indented { "  " } else { "" }}{row.label.text} "
+      label.pad_end(if row.is_in_column { 24 } else { 0 }) + row.figure.text
+    })
+    .join("\n")
+}
+
+fn entries(text: Str) -> List<Entry> {
+  receipt = lines.read(text, :dollars)
+  interpret(receipt, layout.study(joining.join(receipt.lines))).entries
+}
+
+// The first amount in the words, in cents, as a listener would note it down.
+fn first_amount(sentence: Str) -> Int {
+  words = sentence.words().list()
+  var cents = 0, sign = 1, has_started = false
+  for at, word in words {
+    unit = words.get(at + 1) else ""
+    if word == "minus" and not has_started { sign = -1 }
+    if word.to_int() is some(number) and (unit.starts_with("dollar") or unit.starts_with("cent")) {
+      cents += if unit.starts_with("dollar") { number * 100 } else { number }
+      has_started = true
+      if unit is not "dollar" | "dollars" { break }
+    } else if has_started and not word.starts_with("dollar") {
+      break
+    }
+  }
+
+  sign * cents
+}
+
+fn amount_after_name(sentence: Str) -> Int { first_amount(sentence.cut(':').1 else "") }
+
+test "what's heard adds up to the total, or misses it by just what's said" (
+  before: List<Jumbled>,
+  after: List<Jumbled>,
+) {
+  said = sentences("{print(before)}\nTEA 2.00\n{print(after)}\nTOTAL 3.00", :dollars)
+  count = said[0].cut(' ').0.to_int() else panic("the count comes first")
+  verdict = said.find_where(
+    sentence => sentence.ends_with(" to check.") or sentence == "Everything adds up."
+  ) else panic("there's a verdict")
+  total_at = said.find_where(
+    sentence => sentence.starts_with("Total: ") and not sentence.contains(",")
+  ) else panic("there's a total")
+  if total_at <= count { return }
+  var sum = 0
+  for sentence in said[1..count + 1] {
+    expect amount_after_name(sentence) >= 0
+    sum += amount_after_name(sentence)
+  }
+
+  for sentence in said[count + 1..total_at] {
+    if sentence.ends_with(" off the order.") {
+      sum -= amount_after_name(sentence)
+    } else if sentence.ends_with(" added.")
+        or not (sentence.starts_with("Subtotal")
+          or sentence.contains("already")
+          or sentence.starts_with("Payment")
+          or sentence.starts_with("Refund, ")) {
+      sum += amount_after_name(sentence)
+    }
+  }
+
+  for sentence in said[verdict + 1..] {
+    if sentence.ends_with("It's taken off the total.")
+        or sentence.ends_with("These sums take it off.") {
+      sum -= first_amount(sentence)
+    } else if sentence.starts_with("The total is")
+        or sentence.starts_with("The subtotal and the total") {
+      sum += first_amount(sentence) * if sentence.contains(" more ") { 1 } else { -1 }
+    }
+  }
+
+  expect sum == amount_after_name(said[total_at])
+}
+
+test "every amount is spoken, is part of a cost, or restates another" (rows: List<Jumbled>) {
+  text = print(rows)
+  said = sentences(text, :dollars).join("\n")
+  for entry in entries(text) {
+    amount = entry.amount
+    words = amount.currency.say(amount.value.abs())
+    match entry.role {
+      :part(_, :price | :deposit) | :repeat => {}
+      :quoted => expect said.contains("marked \"") or said.contains(", for ")
+      :unexplained => expect said.lines().any(
+        line => line.starts_with("Unexplained")
+          and line.contains(words)
+          and line.contains(" on line {amount.line},")
+      )
+      :uncertain_discount(_) => expect said.lines().any(
+        line => line.starts_with("Uncertain")
+          and line.contains(words)
+          and line.contains(" on line {amount.line} ")
+      )
+      else => expect said.contains(words)
+    }
+  }
+}
+
+test "any text at all gets an answer with no control characters" (text: Text, rows: List<Jumbled>) {
+  said = sentences(text + print(rows) + text) catch _ { return }
+  expect not said.is_empty()
+  expect said.all(sentence => not sentence.char_list().any(char => char.is_unsafe_to_print()))
+}
