@@ -131,6 +131,11 @@ pub fn Ledger.findings(self) -> List<Finding> {
     none => result.has(:no_total)
   }
 
+  // A bill that meets its total is never said to miss it.
+  claim if @total() is some(total) and total == exact_bill(self) {
+    not result.any(finding => finding is :total_differs(_) | :no_total)
+  }
+
   // Nothing that's unexplained or uncertain goes unreported.
   claim every entry in @others {
     if entry.role == :unexplained { result.has(:unexplained(entry)) }

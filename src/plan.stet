@@ -29,6 +29,13 @@ pub type Plan {
   pub loose_measures: List<LooseMeasure> = [],
   pub readonly entries: List<Entry>,
 }
+  // No printed amount is added, dropped or changed, and none is given a second role.
+  claim every method {
+    @entries.size == old @entries.size and every at, before in old @entries {
+      @entries[at].amount == before.amount
+        and (before.role == :unexplained or @entries[at] == before)
+    }
+  }
 
 pub fn Plan.new(amounts: [Amount]) -> Plan {
   claim result.entries == amounts.map(amount => Entry { amount, role: :unexplained })
@@ -41,11 +48,7 @@ pub fn Plan.is_used(self, amount: Amount) -> Bool { @entries[amount.id].role != 
 pub fn Plan.assign(edit self, amount: Amount, take role: Role) {
   require not @is_used(amount)
 
-  // No printed amount is added, dropped or changed, and none loses the role that it has.
-  claim @entries.size == old @entries.size
-  claim every at, before in old @entries {
-    @entries[at].amount == before.amount and (before.role == :unexplained or @entries[at] == before)
-  }
+  claim @entries[amount.id].role == old role
 
   @entries[amount.id].role = role
 }

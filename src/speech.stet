@@ -220,9 +220,18 @@ fn Speaker.has_discount_after(self, line: Line) -> Bool {
 }
 
 fn Speaker.problems(self) -> List<Text> {
+  // With no problems, the shopper is told that everything adds up.
+  claim if result.is_empty() { @ledger.findings().is_empty() }
+
   findings = @ledger.findings()
   var problems = List<Text>(), unexplained = Map<Int, List<Text>>()
-  for finding in findings {
+  for at, finding in findings {
+    invariant if problems.is_empty() and unexplained.is_empty() {
+      every earlier in findings[..at] {
+        earlier is :total_differs(by) and findings.has(:subtotal_differs(by))
+      }
+    }
+
     match finding {
       :no_total =>
         problems.push("No total was found. The lines add up to {@money(@ledger.bill())}.")
