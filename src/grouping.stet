@@ -91,10 +91,12 @@ fn read_columns(edit plan: Plan, line: Line, owner: Size) {
     }
   }
 
-  for other in line.others {
-    is_restated = other.value == line.value() or other.value == line.rate?.value
-    if is_restated and not plan.is_used(other) { plan.assign(other, :repeat) }
-  }
+  // The price of one may be printed as well, but only once.
+  restated = line.others.first_where(
+    other => not plan.is_used(other)
+      and (other.value == line.value() or other.value == line.rate?.value)
+  )
+  if restated is some(other) { plan.assign(other, :repeat) }
 }
 
 // Each figure that could be the quantity, with the name that would be left without it.

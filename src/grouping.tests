@@ -52,3 +52,9 @@ test "a deposit is part of the item that it's tucked under" {
     == ["Cola: 3 dollars 30 cents, including a deposit of 30 cents, after a coupon of 1 dollar."]
   expect purchases(["COLA 4.00", "DEPOSIT 0.30"])[1] == "Deposit: 30 cents."
 }
+
+test "a line may restate its price once" {
+  expect problems(["TEA 2.00 2.00", "TOTAL 2.00"]) == []
+  expect problems(["TEA 2.00 2.00 2.00", "TOTAL 2.00"])
+    == [`Unexplained: 2 dollars on line 1, which reads "TEA 2.00 2.00 2.00".`]
+}

@@ -1,0 +1,27 @@
+#!/bin/sh
+# Runs the built program, $PROGRAM, on receipts far longer than any real one.
+set -eu
+
+awk 'BEGIN {
+  for (i = 0; i < 20000; i++) {
+    printf "APPLES %d   3.00\n  2 lb @ 1.50/lb\n  COUPON   0.50-\n", i % 1000
+  }
+  print "SUBTOTAL   50000.00"
+  print "TOTAL   50000.00"
+}' > long
+"$PROGRAM" long > out
+test "$(grep -c ': 2 dollars 50 cents, for 2 pounds at ' out)" = 20000
+test "$(tail -n 1 out)" = "Everything adds up."
+
+# Any one of these coupons would explain the gap, so every one is uncertain.
+awk 'BEGIN {
+  for (i = 0; i < 20000; i++) print "TEA 3.00\n  COUPON -0.50"
+  print "TOTAL 50000.50"
+}' > disputed
+"$PROGRAM" disputed > out
+test "$(grep -c '^Uncertain: ' out)" = 20000
+grep -q '^The total is 50 cents more' out
+
+awk 'BEGIN { for (i = 0; i < 50000; i++) printf "1.00 " }' > wide
+"$PROGRAM" wide > out
+test "$(grep -c '^Unexplained: ' out)" = 1
