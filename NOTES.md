@@ -16,3 +16,26 @@
 4. A discount that's uncertain is spoken as uncertain, and isn't hidden in an item's cost.
 5. I'm never told that everything adds up when it doesn't.
 6. I hear one sentence for each purchase, in the receipt's order, and the problems come last.
+
+## Other rules
+- An amount is a number with two decimal places or a currency sign, or a unit price. A weight, a
+  size, a percentage or a date isn't one.
+- An amount that only restates others, such as a repeated total, is checked and isn't spoken again.
+- An amount in another currency than the receipt's is unexplained.
+- A product may be rounded either way, so a price fits if it's less than a cent from it.
+- Multiplication outranks layout. A tie goes by blank lines and headings, then by which way the
+  receipt's other lines went, and then by indentation.
+- A discount that gives an item's code or name goes with that item, wherever it's printed.
+- A discount that's more than its item costs, or whose percentage doesn't fit, is uncertain. So is
+  one after the last item, unless it's indented or something else ties it to an item.
+- A discount below the subtotal that names no item is for the whole order, and so is a refund.
+- If the sums only work without a line that says "savings", it's already in the price. If they only
+  work without a coupon or any other discount, that's uncertain, since the store may have missed it.
+- If two ways of counting would each make the sums work, neither is chosen, and the gap is reported.
+- A named item in the price column isn't left out to make the sums work, unless its name reads like
+  a total, a discount or a regular price.
+- An indented deposit is part of the cost of the item above. Any other line with a price of its
+  own, such as an extra topping, is a purchase.
+- Item codes and tax flags aren't spoken, and abbreviations in names aren't expanded, except units.
+- Text that isn't UTF-8 is refused. So is an amount with more than twelve digits before its decimal
+  mark, or amounts that together exceed ten trillion.
