@@ -104,3 +104,8 @@ test "the other amounts in a discount's wording are read out" {
 test "a heading parts a discount from the item beyond it" {
   expect purchases(["  TEA 2.00", "  COUPON -0.50", "DELI", "  HAM 5.00"])[0] == tea_less_coupon
 }
+
+test "two candidates of the same name are told apart by line" {
+  expect problems(["TEA 2.00", "COUPON -0.50", "TEA 2.00", "TOTAL 3.50"])[0]
+    .contains("Tea on line 1 or Tea on line 3.")
+}

@@ -185,7 +185,14 @@ fn Speaker.measure_clause(self, measure: Measure) -> Text {
 }
 
 fn Speaker.either(self, purchases: [Size]) -> Text {
-  listed(purchases.map(at => name_of(@plan.purchases[at])), "or")
+  choices = purchases.map(at => @plan.purchases[at])
+  names = choices.map(purchase => {
+    is_shared =
+      not purchase.name.is_empty() and choices.count(other => other.name == purchase.name) > 1
+    if is_shared { "{purchase.name} on line {purchase.price.line}" } else { name_of(purchase) }
+  })
+
+  listed(names, "or")
 }
 
 // The sentence for an amount that isn't part of a purchase, unless it's a problem or a repeat.
