@@ -53,7 +53,7 @@ These hold for every receipt, about the accounts that the sentences are made fro
 That no amount is given a second use is checked on every call.
 
 ## What's only tested
-- Finding the amounts in the text, and converting units.
+- Finding the amounts in the text, passing them from stage to stage, and converting units.
 - Deciding which item a line belongs to, whether a discount is already in a price, and whether
   that's uncertain. These are judgments, and an unusual receipt can mislead them.
 - Checking the subtotal and the payments.

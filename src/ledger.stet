@@ -56,6 +56,8 @@ pub type Finding =
 pub type Ledger { pub readonly purchases: List<List<Entry>>, pub readonly others: List<Entry> }
 
 pub fn Entry.purchase(self) -> Size? {
+  claim if @role is :uncertain_discount(_) | :unexplained { result is none }
+
   if @role is :part(purchase, _) { purchase } else { none }
 }
 

@@ -35,7 +35,8 @@ pub fn capitalized(text: Str) -> Text {
 pub fn joined(start: Str, rest: Str) -> Text {
   if start.is_empty() or rest.is_empty() { return "{start}{rest}" }
   word = rest.cut(' ').0
-  "{start} {if word == unicode.upper(word) { Text(word) } else { unicode.lower(word) }}{rest[word.size..]}"
+  lowered = if word == unicode.upper(word) { Text(word) } else { unicode.lower(word) }
+  "{start} {lowered}{rest[word.size..]}"
 }
 
 // Registers print a letter or two beside an item's code or in a column after its name, and "WT"
@@ -59,7 +60,8 @@ fn spoken(words: [Token], at: Size) -> Text {
   if words.get(at - 1)?.figure is some(figure)
       and measures.unit_named(token.key) is some(unit)
       and unit != :piece {
-    return "{if token.gap == 0 { " " } else { "" }}{if figure.value == 1 { unit.one } else { unit.many }}"
+    space = if token.gap == 0 { " " } else { "" }
+    return "{space}{if figure.value == 1 { unit.one } else { unit.many }}"
   }
 
   is_initials = token.key is "VAT" | "EBT" | "US"

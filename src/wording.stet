@@ -47,9 +47,9 @@ const payment_words = word_set(
 
 // Other words that registers print, and that don't name a product.
 const filler_words = word_set(
-  "SUB GRAND NET ORDER SALE SALES PURCHASE TRANSACTION ITEM ITEMS YOU YOUR THE FOR ANY BUY GET FREE "
-    + "OFF TODAY BEFORE EXCL STORE MEMBER CLUB LOYALTY DIGITAL INSTANT SENIOR EMPLOYEE MANUFACTURER BONUS STATE CITY "
-    + "COUNTY LOCAL SERVICE BOTTLE GIFT BACK USD CAD GBP EUR"
+  "SUB GRAND NET ORDER SALE SALES PURCHASE TRANSACTION ITEM ITEMS YOU YOUR THE FOR ANY BUY "
+    + "GET FREE OFF TODAY BEFORE EXCL STORE MEMBER CLUB LOYALTY DIGITAL INSTANT SENIOR EMPLOYEE "
+    + "MANUFACTURER BONUS STATE CITY COUNTY LOCAL SERVICE BOTTLE GIFT BACK USD CAD GBP EUR"
 )
 
 const register_words = [
