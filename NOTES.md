@@ -1,11 +1,7 @@
 # Notes
 
 ## Open questions
-- The spec names no store, language or currency. The program reads English receipts. One that shows
-  no currency sign is spoken in dollars, unless `--currency` says otherwise.
-- The spec doesn't say how much evidence makes a discount certain. An indented discount is taken to
-  belong to the item above, unless something on the receipt disagrees. One that's level with the
-  items on both sides, with nothing else to go by, is uncertain.
+None.
 
 ## Rules that must always hold
 1. Every amount on my receipt is used once, or I'm told that it's unexplained.
@@ -18,6 +14,10 @@
 6. I hear one sentence for each purchase, in the receipt's order, and the problems come last.
 
 ## Other rules
+- Receipts are read as English. One that shows no currency is spoken in dollars, unless `--currency`
+  says otherwise.
+- An indented discount belongs to the item above, unless something on the receipt disagrees. One
+  that's level with the items on both sides, with nothing else to go by, is uncertain.
 - An amount is a number with two decimal places or a currency sign, or a unit price. A weight, a
   size, a percentage or a date isn't one.
 - An amount that only restates others, such as a repeated total, is checked and isn't spoken again.
