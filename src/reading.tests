@@ -169,3 +169,105 @@ test "decimal commas, and measures on both sides" {
     `Unexplained: 3 euros 97 cents, 28 cents and 4 euros 25 cents on line 11, which reads "A 7% 3,97 0,28 4,25".`,
   ]
 }
+
+test "each piece on a line of its own" {
+  receipt = """
+    MILK
+    3.49
+    APPLES
+    2.00 lb @ 1.49/lb
+    2.98
+    SOUP
+    3 @ 1.00
+    3.00
+    BREAD
+    2.00
+    TOTAL
+    11.47
+    """
+  expect sentences(receipt) == [
+    "4 purchases.",
+    "Milk: 3 dollars 49 cents.",
+    "Apples: 2 dollars 98 cents, for 2 pounds at 1 dollar 49 cents per pound.",
+    "Soup: 3 dollars, for 3 at 1 dollar each.",
+    "Bread: 2 dollars.",
+    "Total: 11 dollars 47 cents.",
+    "Everything adds up.",
+  ]
+}
+
+test "item codes on lines of their own" {
+  receipt = """
+    MILK                 3.49
+    APPLES
+      000000004131
+      2.00 lb @ 1.49/lb  2.98
+    SOUP
+      3 @ 1.00
+                         3.00
+    BREAD
+      007225003712
+                         2.00
+    TOTAL               11.47
+    """
+  expect sentences(receipt) == [
+    "4 purchases.",
+    "Milk: 3 dollars 49 cents.",
+    "Apples: 2 dollars 98 cents, for 2 pounds at 1 dollar 49 cents per pound.",
+    "Soup: 3 dollars, for 3 at 1 dollar each.",
+    "Bread: 2 dollars.",
+    "Total: 11 dollars 47 cents.",
+    "Everything adds up.",
+  ]
+}
+
+test "a wrong product between a name and its price" {
+  receipt = """
+    APPLES
+    2.00 lb @ 1.49/lb
+    3.98
+    SOUP
+    3 @ 1.00
+    3.00
+    BREAD
+    2.00
+    TOTAL
+    8.98
+    """
+  expect sentences(receipt) == [
+    "3 purchases.",
+    "Apples: 3 dollars 98 cents, for 2 pounds at 1 dollar 49 cents per pound.",
+    "Soup: 3 dollars, for 3 at 1 dollar each.",
+    "Bread: 2 dollars.",
+    "Total: 8 dollars 98 cents.",
+    "1 thing to check.",
+    "Apples: 2 pounds at 1 dollar 49 cents per pound comes to 2 dollars 98 cents, but the printed price is 3 dollars 98 cents.",
+  ]
+}
+
+test "each piece on a line of its own, with the weights above the names" {
+  receipt = """
+    MILK
+    3.49
+    PRODUCE
+    2.00 lb @ 1.49/lb
+    APPLES
+    2.98
+    3 @ 1.00
+    SOUP
+    3.00
+    BREAD
+    2.00
+    TOTAL
+    11.47
+    """
+  expect sentences(receipt) == [
+    "4 purchases.",
+    "Milk: 3 dollars 49 cents.",
+    "Apples: 2 dollars 98 cents, for 2 pounds at 1 dollar 49 cents per pound.",
+    "Soup: 3 dollars, for 3 at 1 dollar each.",
+    "Bread: 2 dollars.",
+    "Total: 11 dollars 47 cents.",
+    "Everything adds up.",
+  ]
+}
