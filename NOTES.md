@@ -1,7 +1,9 @@
 # Notes
 
 ## Open questions
-None.
+- Text, a weight, a price and more text can be an item and the next heading, or a heading and an
+  item whose name is below its price. The first text gets the price, unless a blank line or a rule
+  parts it from the weight, or the receipt's other weights show that its names come below.
 
 ## Rules that must always hold
 1. Every amount on my receipt is used once, or I'm told that it's unexplained.
@@ -12,6 +14,8 @@ None.
 4. A discount that's uncertain is spoken as uncertain, and isn't hidden in an item's cost.
 5. I'm never told that everything adds up when it doesn't.
 6. I hear one sentence for each purchase, in the receipt's order, and the problems come last.
+7. When a name comes first, and its price follows with only its code or its weight or count between,
+   I hear that price under that name.
 
 ## Other rules
 - Receipts are read as English. One that shows no currency is spoken in dollars, unless `--currency`
@@ -23,8 +27,10 @@ None.
 - An amount that only restates others, such as a repeated total, is checked and isn't spoken again.
 - An amount in another currency than the receipt's is unexplained.
 - A product may be rounded either way, so a price fits if it's less than a cent from it.
-- Multiplication outranks layout. A tie goes by blank lines and headings, then by which way the
-  receipt's other lines went, and then by indentation.
+- A weight or a count between a name and its price is that purchase's, even if it multiplies out
+  wrong. One with no unit price or unit of weight, such as "QTY 3", isn't spoken.
+- For any other, multiplication outranks layout. A tie goes by blank lines and headings, then by
+  which way the receipt's other lines went, and then by indentation.
 - A discount that gives an item's code or name goes with that item, wherever it's printed.
 - A discount that's more than its item costs, or whose percentage doesn't fit, is uncertain. So is
   one after the last item, unless it's indented or something else ties it to an item.

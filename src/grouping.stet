@@ -8,7 +8,6 @@ import ./plan { Plan, Purchase }
 
 pub fn find_purchases(edit plan: Plan, layout: Layout, tally: Tally) {
   rows = layout.rows[..layout.items_end]
-  names_go_below = are_names_below(rows)
   for at, row in rows {
     price = row.line.price else continue
     if tally.treatments[at] != :add or row.is_formally(:tax) { continue }
@@ -18,7 +17,7 @@ pub fn find_purchases(edit plan: Plan, layout: Layout, tally: Tally) {
       continue
     }
 
-    name_at = if names_go_below { at + 1 } else { at - 1 }
+    name_at = if row.line.is_named_below { at + 1 } else { at - 1 }
     named = if lacks_name(row) and is_name_at(rows, name_at) {
       rows[name_at].line
     } else {
@@ -55,18 +54,6 @@ fn lacks_name(row: Row) -> Bool { row.may_be_item() and not row.line.has_name() 
 
 fn is_name_at(rows: [Row], at: Int) -> Bool {
   rows.get(at) is some(row) and row.line.is_only_text() and row.line.has_name()
-}
-
-// A weight may carry the price, with the item's name on a line of its own. A receipt puts all such
-// names on the same side.
-fn are_names_below(rows: [Row]) -> Bool {
-  var lead = 0
-  for at, row in rows {
-    if lacks_name(row) and is_name_at(rows, at + 1) { lead += 1 }
-    if lacks_name(row) and is_name_at(rows, at - 1) { lead -= 1 }
-  }
-
-  lead > 0
 }
 
 // A table has the quantity and the unit price in columns, with no "@", as in "2 MILK  1.50  3.00".

@@ -1,13 +1,15 @@
-// Joins two lines that can only be halves of one, such as a name and the bare price below it.
+// Joins lines that can only be pieces of one, such as a name and the weight and price below it.
 import ./layout
 import ./lines { Line }
 import ./measures { Measure }
 import ./money { Money }
 import ./names
+import ./naming
 import ./wording
 
 pub fn join(printed: [Line]) -> List<Line> {
   margin = layout.majority(printed.filter(is_named_item).map(line => line.indent))
+  named_below = naming.named_below(printed)
   var joined = List<Line>()
   for at, line in printed {
     if not line.follows_break
@@ -18,6 +20,14 @@ pub fn join(printed: [Line]) -> List<Line> {
       joined[joined.size - 1] = merge(first, line)
     } else {
       joined.push(line)
+    }
+
+    last = joined.size - 1
+    if named_below.has(at) {
+      joined[last].is_named_below = true
+    } else if naming.name_above(joined, last) is some(name) and not is_left_to_sums(printed, at) {
+      purchase = gather(joined.split_off(name))
+      joined.push(purchase)
     }
   }
 
@@ -51,6 +61,7 @@ fn is_wrapped_name(first: Line, second: Line, margin: Int?) -> Bool {
     and first.indent == margin
     and second.indent > first.indent
     and is_named_item(second)
+    and not (second.is_detail and not second.codes.is_empty())
 }
 
 // The first line shows the price of one, and the second multiplies it.
@@ -64,9 +75,39 @@ fn extends(first: Line, second: Line, next_price: Money?) -> Bool {
     and second.value() != next_price
 }
 
-fn merge(first: Line, second: Line) -> Line {
+// A measure's own price may repeat that of an item close by, and then the text above it isn't its
+// name. That text could also read like a discount or a sum. It only becomes the name once the sums
+// have shown the price to be a purchase.
+fn is_left_to_sums(printed: [Line], at: Size) -> Bool {
+  line = printed[at]
+  above = printed[at - 1]
+  line.measure is not none
+    and not line.has_name()
+    and line.value() >= 0
+    and above.is_only_text()
+    and not above.is_detail
+    and (wording.topic(above) != :plain
+      or [at - 2, at + 1, at + 2].any(near => printed.get(near)?.price?.value == line.value()))
+}
+
+// Makes one line of a name and the pieces below it. Their labels and flags aren't part of the name,
+// but a count beside the price is kept for the columns that it may belong to.
+fn gather(take pieces: List<Line>) -> Line {
+  var whole = pieces.remove(0)
+  for edit piece in pieces {
+    if piece.has_name() or piece.others.is_empty() { piece.name = "" }
+    piece.words.clear()
+    whole = merge(whole, piece)
+  }
+
+  whole
+}
+
+fn merge(take first: Line, second: Line) -> Line {
   measure = if first.measure is some(start) and second.measure is some(rest) {
-    Measure { quantity: start.quantity else rest.quantity, rate: start.rate else rest.rate }
+    // A unit price goes with its own quantity, if it has one.
+    (main, other) = if start.rate is none { (rest, start) } else { (start, rest) }
+    Measure { quantity: main.quantity else other.quantity, rate: main.rate }
   } else {
     first.measure else second.measure
   }
@@ -81,6 +122,7 @@ fn merge(first: Line, second: Line) -> Line {
     percent: first.percent else second.percent,
     measure,
     rate: first.rate else second.rate,
+    is_detail: first.is_detail and second.is_detail,
     others: first.others + [first.price].filter_map(price => price) + second.others,
   }
 }

@@ -27,6 +27,8 @@ pub data Line {
   price_end: Int,
   ends_with_price: Bool,
   has_fraction: Bool,  // It has something like 3.4, which may be what's left of a price.
+  is_detail: Bool,  // Apart from its amounts and its measure, it has at most a code or a count.
+  is_named_below: Bool = false,  // The next line has the name for its price.
 }
 
 pub data Receipt {
@@ -142,6 +144,7 @@ fn Receipt.add_line(edit self, row: [Token], number: Int, follows_break: Bool) {
     ends_with_price,
     has_fraction: label.last_items(3)
       .any(token => token.figure is some(figure) and figure.places > 0),
+    is_detail: names.is_detail(label),
   }
 
   @lines.push(line)

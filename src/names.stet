@@ -6,8 +6,32 @@ import ./tokens { Token }
 // A shorter number may be part of a name, as in "1000 Island".
 const min_code_digits = 5
 
+// The codes of fruit and vegetables are shorter, and are only known by having no name beside them.
+const plu_digits = 4
+
 pub fn is_code(token: Token) -> Bool {
   token.text.size >= min_code_digits and token.text.bytes.all(byte => byte.is_digit())
+}
+
+// Whether these say no more than an item's code or its count, as "PLU 4131" and "QTY 2" do.
+pub fn is_detail(label: [Token]) -> Bool {
+  numbers = label.count(token => token.shape == :number)
+  has_code = label.any(token => token.shape == :number and token.text.size >= plu_digits)
+  label.all(token => match token.shape {
+    :symbol => true
+    :number => is_code(token) or (numbers == 1 and token.text.bytes.all(byte => byte.is_digit()))
+    :word => if has_code { is_code_word(token) } else { numbers == 1 and is_count_word(token) }
+  })
+}
+
+// A code's label, or a flag. Two letters that stand apart may be a name, as in "12345 OJ".
+fn is_code_word(word: Token) -> Bool {
+  word.key is "PLU" | "SKU" | "UPC" | "EAN" | "ITEM" | "CODE"
+    or (word.text == word.key and word.text.size <= if word.gap == 0 { 2 } else { 1 })
+}
+
+fn is_count_word(word: Token) -> Bool {
+  word.key is "QTY" | "QUANTITY" | "X" or measures.unit_named(word.key) == :piece
 }
 
 // The line as it was printed, with single spaces.

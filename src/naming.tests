@@ -52,6 +52,12 @@ fn Item.print(self, name: Str) -> List<Text> {
   rows
 }
 
+// A short number that shares the price's line, right below the name, could be the end of the name.
+fn Item.spoken_name(self, name: Str) -> Text {
+  is_beside_price = @sold == :singly and @code_place != :nowhere and @ending == :beside_last_piece
+  if is_beside_price and @code == :short { "{name} {@code.text}" } else { name }
+}
+
 fn Item.measure(self) -> Text? {
   match @sold {
     :singly => none
@@ -63,8 +69,8 @@ fn Item.measure(self) -> Text? {
 test "a name that comes first has the price and the measure that follow it" (basket: Basket) {
   var rows = List<Text>(), bought = List<Text>(), mistakes = List<Text>()
   for at, item in basket {
-    name = products[at]
-    rows.append(item.print(name))
+    rows.append(item.print(products[at]))
+    name = item.spoken_name(products[at])
     clause = item.measure().map(measure => ", for {measure}") else ""
     bought.push("{name}: {item.price} dollars{clause}.")
     if item.measure() is some(measure) and item.price != item.product {
@@ -78,4 +84,73 @@ test "a name that comes first has the price and the measure that follow it" (bas
   rows.push("TOTAL".pad_end(25) + "{basket.sum(item => item.price)}.00".pad_start(5))
   expect purchases(rows.map(row => row[..])) == bought
   expect problems(rows.map(row => row[..])) == mistakes
+}
+
+const apples = "Apples: 2 dollars 98 cents, for 2 pounds at 1 dollar 49 cents per pound."
+const soup = "Soup: 3 dollars, for 3 at 1 dollar each."
+
+test "a count or a code may have a label, and a short name isn't taken for one" {
+  expect purchases(["SOUP", each("3", "QTY 3", "x3", "3 EA", "PLU 4131", "#4131 F"), "3.00"])
+    == ["Soup: 3 dollars."]
+  expect purchases(["SOUP", "554433", "3  1.00  3.00"]) == [soup]
+  (row, name) = each(("V8", "V8"), ("12345 OJ", "Oj"), ("ITEM 1", "Item 1"))
+  expect purchases(["DRINKS", row, "3.00"]) == ["{name}: 3 dollars."]
+}
+
+test "blank lines between the pieces don't take the name away" {
+  rows = ["APPLES", "2.00 lb @ 1.49/lb", "2.98", "SOUP", "3 @ 1.00", "3.00"]
+  expect purchases([rows.join("\n\n"), "\nBAKERY"]) == [apples, soup]
+  at = each(1..6)
+  expect purchases([rows[..at].join("\n"), "", rows[at..].join("\n")]) == [apples, soup]
+}
+
+test "a spread purchase is never left out to make the sums work" {
+  rows = ["SOUP", each("3 @ 1.00\n3.00", "3 @ 1.00  3.00"), "TEA  2.00", "TOTAL 2.00"]
+  expect purchases(rows) == [soup, "Tea: 2 dollars."]
+  expect problems(rows) == ["The total is 3 dollars less than the lines above add up to."]
+}
+
+test "a coupon finds a code that had a line of its own, and may be spread itself" {
+  expect purchases([
+    "TEA", "554433", "2.00", "JAM", "3.00", "COUPON", "554433", "-0.50", "TOTAL", "4.50",
+  ]) == ["Tea: 1 dollar 50 cents, after a coupon of 50 cents.", "Jam: 3 dollars."]
+}
+
+test "of two measures, the one with a unit price is used, and a second unit price is unexplained" {
+  expect purchases(["SOUP", "500 ML", "3 @ 1.00", "3.00"]) == [soup]
+  expect problems(["SOUP", "3 @ 1.00", "2 @ 1.50", "3.00", "TOTAL 3.00"])
+    == [`Unexplained: 1 dollar 50 cents on line 3, which reads "2 @ 1.50".`]
+}
+
+test "a receipt that prints the weight and the price above the name is read that way" {
+  gap = each("  ", "\n")
+  rows: List<Str> = [
+    each("", "SHOP\n"),
+    "2.00 lb @ 1.49/lb{gap}2.98",
+    each("APPLES", "APPLES\n004131", "APPLES\nPANTRY"),
+    "3 @ 1.00{gap}3.00",
+    "SOUP",
+    "TEA",
+    "554433",
+    "2.00",
+  ]
+  expect purchases(rows) == [apples, soup, "Tea: 2 dollars."]
+}
+
+test "text above a measure that repeats an item's price isn't a purchase" {
+  item = each("PANTRY\n3 @ 1.00  3.00\nSOUP  3.00", "SOUP  3.00\nORGANIC\n3 @ 1.00  3.00")
+  expect purchases([item, "TOTAL  3.00"]) == [soup]
+}
+
+test "a price with no name takes neither the next name nor the heading after it" {
+  stray = each("1.00", "2 @ 0.50  1.00")
+  expect purchases([
+    "APPLES",
+    "2.00 lb @ 1.49/lb  2.98",
+    stray,
+    "SOUP",
+    "3 @ 1.00",
+    "3.00",
+    "BAKERY",
+  ]).map(sentence => Text(sentence.cut(':').0)) == ["Apples", "Unnamed item on line 3", "Soup"]
 }
