@@ -109,3 +109,10 @@ test "two candidates of the same name are told apart by line" {
   expect problems(["TEA 2.00", "COUPON -0.50", "TEA 2.00", "TOTAL 3.50"])[0]
     .contains("Tea on line 1 or Tea on line 3.")
 }
+
+test "a saving's percentage is tested even if a regular price shows whose it is" {
+  expect problems(["TEA 2.00", "  REG 2.50", "  SAVED 20% 0.50", "TOTAL 2.00"]) == []
+  expect problems(["TEA 2.00", "  REG 2.50", "  SAVED 50% 0.50", "TOTAL 2.00"]) == [
+    "Uncertain: a 50 percent saving of 50 cents on line 3 may belong to Tea or to the rest of the order. Its percentage doesn't match. It's already in the price.",
+  ]
+}

@@ -271,3 +271,47 @@ test "each piece on a line of its own, with the weights above the names" {
     "Everything adds up.",
   ]
 }
+
+test "a discount on the order that's short of its percentage" {
+  receipt = """
+    SHIRT           20.00
+    SOCKS           10.00
+    SUBTOTAL        30.00
+    DISCOUNT 20%    -3.00
+    TAX              2.16
+    TOTAL           29.16
+    """
+  expect sentences(receipt) == [
+    "2 purchases.",
+    "Shirt: 20 dollars.",
+    "Socks: 10 dollars.",
+    "Subtotal: 30 dollars.",
+    "Tax: 2 dollars 16 cents.",
+    "Total: 29 dollars 16 cents.",
+    "1 thing to check.",
+    "Uncertain: a 20 percent discount of 3 dollars on line 4 is for the order. Its percentage doesn't match. It's taken off the total.",
+  ]
+}
+
+test "percentages of the subtotal, and of the lines above" {
+  receipt = """
+    SHIRT           20.00
+    SOCKS           10.00
+    SUBTOTAL        30.00
+    COUPON          -5.00
+    DISCOUNT 10%    -2.50
+    DISCOUNT 5%     -1.50
+    TOTAL           21.00
+    """
+  expect sentences(receipt) == [
+    "2 purchases.",
+    "Shirt: 20 dollars.",
+    "Socks: 10 dollars.",
+    "Subtotal: 30 dollars.",
+    "Coupon: 5 dollars off the order.",
+    "Discount 10%: 2 dollars 50 cents off the order.",
+    "Discount 5%: 1 dollar 50 cents off the order.",
+    "Total: 21 dollars.",
+    "Everything adds up.",
+  ]
+}
