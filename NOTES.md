@@ -4,6 +4,8 @@
 - Text, a weight, a price and more text can be an item and the next heading, or a heading and an
   item whose name is below its price. The first text gets the price, unless a blank line or a rule
   parts it from the weight, or the receipt's other weights show that its names come below.
+- Is a line that only sums up earlier savings, such as "YOU SAVED 28%  3.04", a discount? It's taken
+  not to be. Its amount is checked and its percentage isn't, since stores round that.
 
 ## Rules that must always hold
 1. Every amount on my receipt is used once, or I'm told that it's unexplained.
@@ -16,6 +18,7 @@
 6. I hear one sentence for each purchase, in the receipt's order, and the problems come last.
 7. When a name comes first, and its price follows with only its code or its weight or count between,
    I hear that price under that name.
+8. I'm never told that everything adds up when a discount's percentage doesn't fit.
 
 ## Other rules
 - Receipts are read as English. One that shows no currency is spoken in dollars, unless `--currency`
@@ -35,6 +38,11 @@
 - A discount that's more than its item costs, or whose percentage doesn't fit, is uncertain. So is
   one after the last item, unless it's indented or something else ties it to an item.
 - A discount below the subtotal that names no item is for the whole order, and so is a refund.
+- The percentage of a discount for the whole order fits if the amount is less than a cent from that
+  share of the printed subtotal, or of what the lines above the discount come to. That of a saving
+  beside a regular price is tested against the regular price, or what other savings left of it.
+- A percentage is a number with a % sign. One in a product's name, as in "RETURN 2% MILK", isn't a
+  discount's.
 - If the sums only work without a line that says "savings", it's already in the price. If they only
   work without a coupon or any other discount, that's uncertain, since the store may have missed it.
 - If two ways of counting would each make the sums work, neither is chosen, and the gap is reported.

@@ -116,6 +116,11 @@ fn may_repeat_a_price(rows: [Row], at: Size) -> Bool {
 
 // "YOU SAVED 0.50" mostly reports what a price already allows for, where a coupon comes off it.
 fn reduction_options(row: Row, is_item: Bool) -> List<Treatment> {
+  // "SAVINGS 20%  0.00" below the items reports nothing. It's a discount that came to nothing.
+  if not is_item and row.line.value() == 0 and (row.line.percent() else 0) > 0 {
+    return [:subtract]
+  }
+
   is_report = match row.topic {
     :savings_total => is_item or not is_plain_deduction(row)
     :saving => not is_plain_deduction(row)

@@ -3,17 +3,17 @@
 import ./counting { Tally }
 import ./layout { Layout, Row }
 import ./ledger { Doubt, Reason }
-import ./measures
+import ./measures { Count }
 import ./mentions { Index, Mention }
 import ./money { Money }
 import ./neighbors { Habit, Neighbors }
-import ./plan { Plan, Purchase }
+import ./plan { Plan, Purchase, percent_off }
 import ./regular { Matches }
 
 type Verdict =
   | shown(Size)     // Its wording or its arithmetic shows whose it is.
   | laid_out(Size)  // Only its place does.
-  | whole_order
+  | whole_order(is_percent_wrong: Bool)
   | unsure(Reason, List<Size>)
 
 // One discount, and what's known about it. `sum_above` is what the lines above it come to.
@@ -23,6 +23,8 @@ data Case {
   mention: Mention?,
   marked_down: List<Size>,  // The neighbors whose regular price it accounts for.
   sum_above: Money,
+  subtotal: Money?,
+  is_counted: Bool,
   at: Size,
 }
 
@@ -34,6 +36,8 @@ pub fn attach(
   matches: Matches,
 ) {
   index = Index(layout, plan.purchases)
+  subtotal = layout.subtotal.map(at => layout.rows[at].line.value())
+  var markdowns = Map<Size, Money>()
   var cases = List<Case>(), sum_above: Money = 0
   for at, row in layout.rows[..layout.summary_end] {
     is_among_items = at < layout.items_end
@@ -41,7 +45,18 @@ pub fn attach(
       mention = index.find(row.line, at, around[at])
       marked_down = around[at].both()
         .filter(owner => matches.get(at) is some(items) and items.has(plan.purchases[owner].row))
-      cases.push(Case { row, sides: around[at], mention, marked_down, sum_above, at })
+      if marked_down is [owner] { markdowns.get_or_insert(owner, 0) += row.line.value().abs() }
+      is_counted = tally.treatments[at] == :subtract
+      cases.push(Case {
+        row,
+        sides: around[at],
+        mention,
+        marked_down,
+        sum_above,
+        subtotal,
+        is_counted,
+        at,
+      })
     }
 
     sum_above += counting.effect(row, tally.treatments[at])
@@ -51,30 +66,28 @@ pub fn attach(
   var habits = Map.of_pairs([(true, Habit {}), (false, Habit {})])
   for case in cases {
     is_set_in = case.is_set_in(plan.purchases)
-    match case.judge(plan.purchases, Habit {}) {
+    match case.judge(plan.purchases, markdowns, Habit {}) {
       :shown(owner) => habits[is_set_in].learn(case.sides, owner)
       :laid_out(owner) => if case.sides.both().size == 1 {
         habits[is_set_in].learn(case.sides, owner)
       }
-      :whole_order | :unsure(_, _) => {}
+      :whole_order(_) | :unsure(_, _) => {}
     }
   }
 
   for case in cases {
-    verdict = case.judge(plan.purchases, habits[case.is_set_in(plan.purchases)])
-    record(
-      edit plan,
-      case.row,
-      verdict,
-      tally.treatments[case.at] == :subtract,
-      tally.doubts.get(case.at),
-    )
+    verdict = case.judge(plan.purchases, markdowns, habits[case.is_set_in(plan.purchases)])
+    record(edit plan, case.row, verdict, case.is_counted, tally.doubts.get(case.at))
   }
 }
 
 // What's left out here is a product, a sum of other discounts or an advertisement.
 fn is_discount(row: Row, tally: Tally, at: Size, is_among_items: Bool) -> Bool {
-  if not row.is_reduction() { return false }
+  // "STORE CREDIT 10%" reads like a payment, but has a percentage to test.
+  if not row.is_reduction() {
+    return tally.treatments[at] == :subtract and row.line.percent() is not none
+  }
+
   match tally.treatments[at] {
     :subtract => true
     :add => false
@@ -88,15 +101,20 @@ fn Case.is_set_in(self, purchases: [Purchase]) -> Bool {
   @sides.is_indented(@row.line.indent, purchases) or not @row.is_in_column
 }
 
-fn Case.judge(self, purchases: [Purchase], habit: Habit) -> Verdict {
-  if @row.topic is :refund | :savings_total or purchases.is_empty() { return :whole_order }
-  if @marked_down is [owner] { return :shown(owner) }
+// `markdowns` has how far each purchase's regular price was brought down in all.
+fn Case.judge(self, purchases: [Purchase], markdowns: Map<Size, Money>, habit: Habit) -> Verdict {
+  if @row.topic is :refund | :savings_total or purchases.is_empty() { return @for_order(purchases) }
   suspects = @mention?.owners else @sides.both()
+  stated = @percent(purchases)
+  size = @row.line.value().abs()
+  if @marked_down is [owner] {
+    is_wrong = stated is some(percent)
+      and not @bases(purchases[owner], markdowns[owner])
+        .any(base => measures.is_percent_of(percent, base, size))
+    return if is_wrong { :unsure(:percent_misses, [owner]) } else { :shown(owner) }
+  }
 
-  // The percentage in "2% MILK COUPON" is the milk's.
-  if @row.line.percent is some(percent)
-      and (@mention is none or not suspects.any(at => purchases[at].percent == percent)) {
-    size = @row.line.value().abs()
+  if stated is some(percent) {
     fits = suspects.filter(
       at => [purchases[at].price.value, purchases[at].cost].any(
         base => measures.is_percent_of(percent, base, size)
@@ -104,12 +122,16 @@ fn Case.judge(self, purchases: [Purchase], habit: Habit) -> Verdict {
     )
     if fits is [owner] { return :shown(owner) }
     if not fits.is_empty() { return @choose(fits, purchases, habit) }
-    if measures.is_percent_of(percent, @sum_above, size) { return :whole_order }
+    if measures.is_percent_of(percent, @sum_above, size) { return @for_order(purchases) }
     if not suspects.is_empty() { return :unsure(:percent_misses, suspects) }
   }
 
   mention = @mention else {
-    return if suspects.is_empty() { :whole_order } else { @choose(suspects, purchases, habit) }
+    return if suspects.is_empty() {
+      @for_order(purchases)
+    } else {
+      @choose(suspects, purchases, habit)
+    }
   }
 
   [owner] = suspects else return @choose(suspects, purchases, habit)
@@ -123,6 +145,31 @@ fn Case.judge(self, purchases: [Purchase], habit: Habit) -> Verdict {
   }
 
   :shown(owner)
+}
+
+fn Case.percent(self, purchases: [Purchase]) -> Count? {
+  percent_off(@row.line, purchases, @mention?.owners else [])
+}
+
+// A percentage off the order is one of the subtotal, or of what the lines above come to.
+fn Case.for_order(self, purchases: [Purchase]) -> Verdict {
+  // The percentage in "RETURN 2% MILK" is the milk's.
+  is_returned_item = not @row.is_formal
+    and (@row.topic == :refund or (@row.topic == :plain and purchases.is_empty()))
+  is_percent_wrong = not is_returned_item
+    and @percent(purchases) is some(percent)
+    and not [@sum_above, @subtotal else @sum_above].any(
+      base => measures.is_share_of(percent, base.abs(), @row.line.value().abs())
+    )
+  :whole_order(is_percent_wrong)
+}
+
+// What a discount beside a regular price may be a percentage of. One that's already in the price
+// came off the regular price, or off what the other savings left of it.
+fn Case.bases(self, purchase: Purchase, markdown: Money) -> List<Money> {
+  price = purchase.price.value
+  if @is_counted { return [price, purchase.cost] }
+  [price + markdown, price + markdown - purchase.saved, price + @row.line.value().abs()]
 }
 
 fn Case.choose(self, suspects: [Size], purchases: [Purchase], habit: Habit) -> Verdict {
@@ -154,7 +201,10 @@ fn record(edit plan: Plan, row: Row, verdict: Verdict, is_counted: Bool, sum_dou
         reasons.push(:larger_than_price)
       }
     }
-    :whole_order => if not is_counted and sum_doubt is none { return }
+    :whole_order(is_percent_wrong) => {
+      if not is_counted and sum_doubt is none { return }
+      if is_percent_wrong { reasons.push(:percent_misses) }
+    }
     :unsure(reason, suspects) => {
       candidates = suspects
       reasons.push(reason)

@@ -116,3 +116,33 @@ test "a saving's percentage is tested even if a regular price shows whose it is"
     "Uncertain: a 50 percent saving of 50 cents on line 3 may belong to Tea or to the rest of the order. Its percentage doesn't match. It's already in the price.",
   ]
 }
+
+test "a percentage off the order fits to within less than a cent" {
+  (off, total, count) =
+    each(("2.99", "27.06", 1), ("3.00", "27.05", 0), ("3.01", "27.04", 0), ("3.02", "27.03", 1))
+  expect problems(["HAM 30.05", "SUBTOTAL 30.05", "10% OFF -{off}", "TOTAL {total}"]).size == count
+}
+
+test "a credit that comes off the order has its percentage tested" {
+  expect problems(["HAM 30.00", "SUBTOTAL 30.00", "STORE CREDIT 20% 3.00", "TOTAL 27.00"]) == [
+    "Uncertain: a 20 percent discount of 3 dollars on line 3 is for the order. Its percentage doesn't match. It's taken off the total.",
+  ]
+}
+
+test "a percentage in a product's name isn't a discount's" {
+  expect problems(["HAM 5.00", "RETURN 2% MILK -3.00", "TOTAL 2.00"]) == []
+  expect problems(["2% MILK 10.00", "JAM 10.00", "  2% MILK COUPON 1% -0.20", "TOTAL 19.80"]) == []
+  expect problems(["2% MILK -3.00", "TOTAL -3.00"]) == []
+  expect problems(["2% MILK 3.00", "SUBTOTAL 3.00", "2% MILK COUPON -0.50", "TOTAL 2.50"]) == []
+}
+
+test "savings in a row may each be a percentage of what the last one left" {
+  expect problems(["HAM 7.20", "  REG 10.00", "  SAVED 20% 2.00", "  SAVED 10% 0.80", "TOTAL 7.20"])
+    == []
+}
+
+test "a percentage that came to nothing is reported" {
+  expect problems(["HAM 30.00", "SUBTOTAL 30.00", "SAVINGS 20% 0.00", "TOTAL 30.00"]) == [
+    "Uncertain: a 20 percent saving of 0 dollars on line 3 is for the order. Its percentage doesn't match. It's taken off the total.",
+  ]
+}

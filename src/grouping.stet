@@ -31,7 +31,7 @@ pub fn find_purchases(edit plan: Plan, layout: Layout, tally: Tally) {
       indent: named.indent,
       words: named.words,
       codes: named.codes,
-      percent: named.percent,
+      percent: named.percent(),
       price,
       cost: price.value,
     })

@@ -47,6 +47,8 @@ fn completes(first: Line, second: Line) -> Bool {
       and (start.rate is none) != (rest.rate is none)
   }
 
+  // "STAFF 20%" and a bare "20%" introduce a discount, though no word says so.
+  if second.value() < 0 and first.name.ends_with("%") { return true }
   first.has_name()
     and second.price is not none
     and (second.value() >= 0 or wording.topic(first) != :plain)
@@ -91,11 +93,14 @@ fn is_left_to_sums(printed: [Line], at: Size) -> Bool {
 }
 
 // Makes one line of a name and the pieces below it. Their labels and flags aren't part of the name,
-// but a count beside the price is kept for the columns that it may belong to.
+// but a percentage is, and so is a count beside the price, for the columns that it may belong to.
 fn gather(take pieces: List<Line>) -> Line {
   var whole = pieces.remove(0)
   for edit piece in pieces {
-    if piece.has_name() or piece.others.is_empty() { piece.name = "" }
+    if piece.has_name() or (piece.others.is_empty() and piece.percents.is_empty()) {
+      piece.name = ""
+    }
+
     piece.words.clear()
     whole = merge(whole, piece)
   }
@@ -119,7 +124,7 @@ fn merge(take first: Line, second: Line) -> Line {
     name: names.joined(first.name, second.name),
     words: first.words + second.words,
     codes: first.codes + second.codes,
-    percent: first.percent else second.percent,
+    percents: first.percents + second.percents,
     measure,
     rate: first.rate else second.rate,
     is_detail: first.is_detail and second.is_detail,

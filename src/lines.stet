@@ -17,7 +17,7 @@ pub data Line {
   name: Text,
   words: List<Text>,  // The words of its name, in capitals.
   codes: List<Text>,  // Its item codes, without leading zeros.
-  percent: Count?,
+  percents: List<Count>,
   measure: Measure?,
   rate: Amount?,   // The measure's unit price.
   price: Amount?,  // The last amount, apart from the rate.
@@ -27,7 +27,8 @@ pub data Line {
   price_end: Int,
   ends_with_price: Bool,
   has_fraction: Bool,  // It has something like 3.4, which may be what's left of a price.
-  is_detail: Bool,  // Apart from its amounts and its measure, it has at most a code or a count.
+  // Apart from amounts and a measure, it has at most a code, a count or a percentage.
+  is_detail: Bool,
   is_named_below: Bool = false,  // The next line has the name for its price.
 }
 
@@ -41,6 +42,8 @@ pub data Receipt {
 pub type TooLarge { pub line: Int }
 
 pub fn Line.value(self) -> Money { @price?.value else 0 }
+
+pub fn Line.percent(self) -> Count? { @percents.first() }
 
 // The amounts other than the price.
 pub fn Line.side_amounts(self) -> List<Amount> { @others + [@rate].filter_map(rate => rate) }
@@ -133,7 +136,7 @@ fn Receipt.add_line(edit self, row: [Token], number: Int, follows_break: Bool) {
     name: names.name(label),
     words: label.filter(token => token.shape == :word).map(token => token.key),
     codes: label.filter(names.is_code).map(token => without_leading_zeros(token.text)),
-    percent: percent_in(row),
+    percents: percents_in(row),
     measure: if found?.rate_at is not none and rate is none { none } else { found?.measure },
     rate,
     price,
@@ -200,7 +203,13 @@ fn are_flags(rest: [Token]) -> Bool {
     )
 }
 
-fn percent_in(row: [Token]) -> Count? {
-  at = try row.find_where(token => token.key == "%")
-  Count.units((try row.get(at - 1)?.figure).value.abs().units)
+fn percents_in(row: [Token]) -> List<Count> {
+  var percents = List<Count>()
+  for at, token in row {
+    if token.key == "%" and row.get(at - 1)?.figure is some(figure) {
+      percents.push(Count.units(figure.value.abs().units))
+    }
+  }
+
+  percents
 }

@@ -48,7 +48,7 @@ pub type Fit = fits | misses | untested
 // Whether `count` at `rate` per `per` comes to the price. Stores round either way, so the price may
 // be anything less than a cent from the exact product.
 fn multiplies_to(count: i128, rate: Money, per: i128, price: Money) -> Bool {
-  require 0 < count <= 1_000_000_000_000, 0 < per <= 1_000_000_000_000
+  require 0 <= count <= Int.max_value(), 0 < per <= 1_000_000_000_000
   claim result == ((price.units - 100) * per < rate.units * count < (price.units + 100) * per)
 
   error = i128(rate.units) * count - i128(price.units) * per
@@ -56,8 +56,13 @@ fn multiplies_to(count: i128, rate: Money, per: i128, price: Money) -> Bool {
 }
 
 // Whether `part` is that percentage of `whole`, rounded either way.
+pub fn is_share_of(percent: Count, whole: Money, part: Money) -> Bool {
+  percent >= 0 and multiplies_to(percent.units, whole, Count(100).units, part)
+}
+
+// The same, as evidence that the two belong together. Zero percent would fit any whole.
 pub fn is_percent_of(percent: Count, whole: Money, part: Money) -> Bool {
-  0 < percent <= 100 and multiplies_to(percent.units, whole, Count(100).units, part)
+  0 < percent <= 100 and is_share_of(percent, whole, part)
 }
 
 // Returns both quantities in one unit, or none if they're on different scales. Where only one names

@@ -13,8 +13,10 @@ pub fn is_code(token: Token) -> Bool {
   token.text.size >= min_code_digits and token.text.bytes.all(byte => byte.is_digit())
 }
 
-// Whether these say no more than an item's code or its count, as "PLU 4131" and "QTY 2" do.
+// Whether these say no more than an item's code or its count, as "PLU 4131" and "QTY 2" do, or are
+// just a percentage.
 pub fn is_detail(label: [Token]) -> Bool {
+  if label is [number, sign] and number.shape == :number and sign.key == "%" { return true }
   numbers = label.count(token => token.shape == :number)
   has_code = label.any(token => token.shape == :number and token.text.size >= plu_digits)
   label.all(token => match token.shape {

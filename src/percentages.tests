@@ -104,6 +104,9 @@ test "a percentage is reported if it doesn't fit, and only then" (trip: Trip) {
 
   // An item isn't marked down by nothing, or by no percent.
   if is_for_item and (trip.off() == 0 or trip.stated() == 0) { return }
+
+  // With no minus and no word for it, nothing shows that "STAFF 10%  0.00" is a discount.
+  if trip.off() == 0 and trip.wording is :staff | :refund { return }
   if trip.bases().any(base => trip.is_share_of(base)) {
     expect found == []
   } else {

@@ -1,7 +1,7 @@
 // What has been worked out so far: the purchases, and a role for each printed amount. Every amount
 // starts out unexplained, and can be given one role.
 import ./ledger { Entry, Ledger, Part, Role }
-import ./lines { Amount }
+import ./lines { Amount, Line }
 import ./measures { Count, Fit, Measure }
 import ./money { Money }
 
@@ -19,6 +19,13 @@ pub data Purchase {
   regular_price: Money? = none,
   measure: Measure? = none,
   fit: Fit = :untested,
+}
+
+// The percentage that a discount takes off. The one in "2% MILK COUPON" is the milk's, if that's
+// among the purchases that it names.
+pub fn percent_off(line: Line, purchases: [Purchase], named: [Size]) -> Count? {
+  first = try line.percent()
+  if named.any(at => purchases[at].percent == first) { line.percents.get(1) } else { first }
 }
 
 // A measure that could belong to any of these purchases.

@@ -4,7 +4,7 @@ import ./ledger { Doubt, Entry, Finding, Ledger, Part }
 import ./lines { Amount, Line, Receipt }
 import ./measures { Measure }
 import ./money { Money }
-import ./plan { Plan, Purchase }
+import ./plan { Plan, Purchase, percent_off }
 
 const all_is_well = "Everything adds up."
 
@@ -107,8 +107,15 @@ fn Speaker.discount(self, amount: Amount) -> Text {
     else => "discount"
   }
 
-  share =
-    row.line.percent.map(percent => "{percent.text().without_trailing_zeros()} percent ") else ""
+  owners: List<Size> = match @plan.entries[amount.id].role {
+    :part(owner, _) => [owner]
+    :uncertain_discount(doubt) => doubt.candidates
+    else => []
+  }
+
+  share = (percent_off(row.line, @plan.purchases, owners) else row.line.percent()).map(
+    percent => "{percent.text().without_trailing_zeros()} percent "
+  ) else ""
   article = if ["8", "11 ", "18 "].any(start => share.starts_with(start)) { "an" } else { "a" }
   "{article} {share}{noun} of {@money(amount.value.abs())}{@marking(row.line)}"
 }
@@ -142,7 +149,7 @@ fn Speaker.uncertain_discount(self, amount: Amount, doubt: Doubt) -> Text {
   is_owner_unknown =
     doubt.reasons.any(reason => reason is :owner_unknown | :larger_than_price | :percent_misses)
   owner = match doubt.candidates.size {
-    0 => if is_owner_unknown {
+    0 => if doubt.reasons.has(:owner_unknown) {
       "may belong to one of several purchases"
     } else {
       "is for the order"

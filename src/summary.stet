@@ -115,7 +115,7 @@ fn explain_restated_taxes(edit plan: Plan, layout: Layout, tally: Tally) {
 
 // In "TAX 8% ON 12.00  0.96", the first amount is explained if it multiplies out.
 fn explain_taxed_amount(edit plan: Plan, row: Row) {
-  percent = row.line.percent else return
+  percent = row.line.percent() else return
   for base in row.line.others {
     if measures.is_percent_of(percent, base.value, row.line.value()) { plan.assign(base, :repeat) }
   }

@@ -87,13 +87,13 @@ pub fn says_included(line: Line) -> Bool { mentions(line, inclusive_words) }
 // Whether the line is in a register's own words, so that it can't be the name of a product.
 pub fn is_formal(line: Line) -> Bool {
   if topic(line) == :tax
-      and (line.percent is not none or tax_words.has(line.words.last() else "")) {
+      and (line.percent() is not none or tax_words.has(line.words.last() else "")) {
     return true
   }
 
   // "TOTAL 2%" is a yogurt.
   not line.words.any(is_distinctive)
-    and not (topic(line) == :total and line.percent is not none and not says_included(line))
+    and not (topic(line) == :total and line.percent() is not none and not says_included(line))
 }
 
 pub fn topic(line: Line) -> Topic {
@@ -133,7 +133,7 @@ pub fn topic(line: Line) -> Topic {
 fn offer(line: Line) -> Topic? {
   if mentions(line, coupon_words) { return :coupon }
   if mentions(line, saving_words) { return :saving }
-  is_sum_off = says(line, "OFF") and (line.percent is not none or line.words.last() == "OFF")
+  is_sum_off = says(line, "OFF") and (line.percent() is not none or line.words.last() == "OFF")
   if is_sum_off or mentions(line, discount_words) { :discount } else { none }
 }
 
