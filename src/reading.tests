@@ -315,3 +315,38 @@ test "percentages of the subtotal, and of the lines above" {
     "Everything adds up.",
   ]
 }
+
+test "prices and unit prices in pence" {
+  receipt = """
+    MILK            £1.49
+    BANANAS         £1.17
+      1.500 kg @ 78p/kg
+    GUM               75p
+    TOTAL           £3.41
+    """
+  expect sentences(receipt) == [
+    "3 purchases.",
+    "Milk: 1 pound 49 pence.",
+    "Bananas: 1 pound 17 pence, for 1.5 kilograms at 78 pence per kilogram.",
+    "Gum: 75 pence.",
+    "Total: 3 pounds 41 pence.",
+    "Everything adds up.",
+  ]
+}
+
+test "a coupon in pence that wasn't taken off" {
+  receipt = """
+    WEBCAM 1080p    20.00
+    BREAD            2.00
+      COUPON         -50p
+    TOTAL           22.00
+    """
+  expect sentences(receipt, :pounds) == [
+    "2 purchases.",
+    "Webcam 1080p: 20 pounds.",
+    "Bread: 2 pounds, or 1 pound 50 pence if an uncertain discount applies.",
+    "Total: 22 pounds.",
+    "1 thing to check.",
+    "Uncertain: a coupon of 50 pence on line 3 is for Bread. It wasn't taken off, unless the price already allows for it.",
+  ]
+}
