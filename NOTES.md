@@ -6,9 +6,11 @@
   parts it from the weight, or the receipt's other weights show that its names come below.
 - Is a line that only sums up earlier savings, such as "YOU SAVED 28%  3.04", a discount? It's taken
   not to be. Its amount is checked and its percentage isn't, since stores round that.
+- Should longer figures in pence, such as "145.9p/L" for fuel or "120p", be amounts? They aren't, so
+  they're treated as part of a name and are never called unexplained.
 
 ## Rules that must always hold
-1. Every amount on my receipt is used once, or I'm told that it's unexplained.
+1. Every amount on my receipt, pence included, is used once, or I'm told that it's unexplained.
 2. The costs and adjustments that I hear add up to the total to the cent, or I'm told by how much
    they miss it.
 3. No price is changed to make things fit. An item costs its printed price, with its own printed
@@ -27,6 +29,9 @@
   that's level with the items on both sides, with nothing else to go by, is uncertain.
 - An amount is a number with two decimal places or a currency sign, or a unit price. A weight, a
   size, a percentage or a date isn't one.
+- On a receipt in pounds, one or two digits followed directly by a small p are an amount too, and
+  "75p" is read just as £0.75 would be. "1080p", "75P" and "2pt" aren't. Pence alone don't show that
+  a receipt is in pounds.
 - An amount that only restates others, such as a repeated total, is checked and isn't spoken again.
 - An amount in another currency than the receipt's is unexplained.
 - A product may be rounded either way, so a price fits if it's less than a cent from it.

@@ -55,13 +55,22 @@ pub fn Line.is_only_text(self) -> Bool {
 }
 
 pub fn read(text: Str, currency: Currency? = none) -> Receipt {
-  var rows = List<List<Token>>()
-  for at, row in text.replace("\r\n", "\n").replace("\r", "\n").lines() {
-    rows.push(tokens.split(row) catch _ { fail TooLarge { line: at + 1 } })
+  unified = text.replace("\r\n", "\n").replace("\r", "\n")
+  printed = unified.lines()
+  var rows = List.filled_by(printed.size, at => split_row(printed, at, has_pence: false))
+  usual = currency else usual_currency(rows)
+
+  // Pence don't show what currency a receipt is in, so they're read once that's known.
+  if usual == :pounds {
+    for at in 0..rows.size {
+      if rows[at].any(token => token.text == "p") {
+        rows[at] = split_row(printed, at, has_pence: true)
+      }
+    }
   }
 
   var receipt = Receipt {
-    currency: currency else usual_currency(rows),
+    currency: usual,
     amounts: [],
     lines: [],
     quotes: rows.map(row => names.quote(row)),
@@ -81,6 +90,10 @@ pub fn read(text: Str, currency: Currency? = none) -> Receipt {
   }
 
   receipt
+}
+
+fn split_row(printed: [Str], at: Size, has_pence: Bool) -> List<Token> {
+  tokens.split(printed[at], has_pence) catch _ { fail TooLarge { line: at + 1 } }
 }
 
 fn usual_currency(rows: [List<Token>]) -> Currency {

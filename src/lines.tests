@@ -51,3 +51,19 @@ test "amounts that can't be added up are refused" {
   expect read("A 1.00\nB 1000000000000.00") fails TooLarge { line: 2 }
   expect read("A 999999999999.99\n".repeat(11)) fails TooLarge { line: 11 }
 }
+
+test "pence are amounts only on a receipt in pounds" {
+  expect read(each("TEA £2.00\nGUM 75p", "TEA 2.00 GBP\nGUM\n75p")).amounts.last()?.value == 0.75
+  expect read("GUM 5p", :pounds).amounts.map(amount => amount.value) == [0.05]
+  expect read(each("GUM 75p", "GUM 75p\nEUR")).amounts == []
+  expect read("TEA £2.00\nGUM 75p", each(Currency.dollars, Currency.euros)).amounts.size == 1
+  expect read("TEA $2.00\nJAM $3.00\nHAM £4.00\nGUM 75p").amounts.size == 3
+}
+
+test "pence have one or two digits, and a small p right after them" {
+  expect read(
+    each("TV 1080p", "TV 720p", "GUM 75P", "GUM 75 p", "MILK 2pt", "1.5p"),
+    :pounds,
+  ).amounts == []
+  expect read("TEA £1.50p").amounts.map(amount => amount.value) == [1.50]
+}

@@ -26,8 +26,9 @@ pub type TooLarge {}
 
 pub fn Figure.looks_like_money(self) -> Bool { @places == 2 or @currency is not none }
 
-pub fn split(line: Str) -> List<Token> {
-  pieces = split_pieces(line)
+// "75p" is only an amount if `has_pence` is set.
+pub fn split(line: Str, has_pence: Bool = false) -> List<Token> {
+  pieces = if has_pence { with_pence_as_pounds(split_pieces(line)) } else { split_pieces(line) }
   var tokens = List<Token>(), at = 0
   while at < pieces.size {
     var token = copy pieces[at]
@@ -69,6 +70,32 @@ fn split_pieces(line: Str) -> List<Token> {
   pieces
 }
 
+// Gives "75p" the pieces and the keys of "£0.75", so that it's read in the same way wherever it
+// stands. Its text stays as it was printed.
+fn with_pence_as_pounds(take pieces: List<Token>) -> List<Token> {
+  var rewritten = List<Token>()
+  for piece in take pieces {
+    if piece.text == "p"
+        and piece.gap == 0
+        and rewritten.last() is some(last)
+        and last.text.size <= 2
+        and last.text.parse_digits(10) is some(pence) {
+      digits = rewritten.pop() else panic("the digits were just seen")
+      rewritten.push(Token { ..digits, shape: :symbol, text: "", key: Currency.pounds.sign })
+      rewritten.push(Token {
+        ..piece,
+        shape: :number,
+        text: "{digits.text}p",
+        key: "0.{pence.zero_pad(2)}",
+      })
+    } else {
+      rewritten.push(piece)
+    }
+  }
+
+  rewritten
+}
+
 // `touching` is the shape of the piece that ends right before this character.
 fn shape_at(chars: [Char], at: Size, touching: Shape?) -> Shape {
   char = chars[at]
@@ -92,7 +119,7 @@ fn is_digit_at(chars: [Char], at: Int) -> Bool { chars.get(at) is some(char) and
 // Gives the token its figure. The signs around it become part of it, so they're taken off the end
 // of `before`, and `next` moves past them.
 fn read_number(edit token: Token, edit before: List<Token>, pieces: [Token], edit next: Int) {
-  digits = copy token.text
+  digits = copy token.key
   var is_negative = false, currency = currency_of(before.last()?.key else "")
   if currency is none
       and token.gap == 0
