@@ -97,10 +97,9 @@ fn is_left_to_sums(printed: [Line], at: Size) -> Bool {
 fn gather(take pieces: List<Line>) -> Line {
   var whole = pieces.remove(0)
   for edit piece in pieces {
-    if piece.has_name() or (piece.others.is_empty() and piece.percents.is_empty()) {
-      piece.name = ""
-    }
-
+    is_first_percent = whole.percents.is_empty() and not piece.percents.is_empty()
+    is_column = piece.price is not none and not piece.others.is_empty()
+    if piece.has_name() or not (is_first_percent or is_column) { piece.name = "" }
     piece.words.clear()
     whole = merge(whole, piece)
   }

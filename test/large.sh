@@ -16,12 +16,12 @@ test "$(tail -n 1 out)" = "Everything adds up."
 awk 'BEGIN {
   for (i = 0; i < 20000; i++) print "APPLES\n004131\n2 lb @ 1.50/lb\n3.00"
   print "TEA"
-  for (i = 0; i < 50000; i++) print 100000 + i
+  for (i = 0; i < 50000; i++) print 100000 + i "\n5%"
   print "2.00\nTOTAL\n60002.00"
 }' > spread
 "$PROGRAM" spread > out
 test "$(grep -c '^Apples: 3 dollars, for 2 pounds at ' out)" = 20000
-grep -q '^Tea: 2 dollars' out
+grep -q '^Tea 5%: 2 dollars' out
 test "$(tail -n 1 out)" = "Everything adds up."
 
 # Any one of these coupons would explain the gap, so every one is uncertain.
