@@ -38,8 +38,9 @@ And this is what's said:
     Uncertain: a coupon of 75 cents on line 9 may belong to Bread or Eggs. It's taken off the total.
 
 With no file, it reads standard input. For a receipt with no currency signs, add `--currency pounds`
-or `--currency euros`. It exits with 0 once it has spoken, even if the receipt doesn't add up, with
-2 if the input can't be read, and with 3 if the output can't be written.
+or `--currency euros`. On a receipt in pounds, "75p" is an amount. It exits with 0 once it has
+spoken, even if the receipt doesn't add up, with 2 if the input can't be read, and with 3 if the
+output can't be written.
 
 ## What's proved
 These hold for every receipt, about the accounts that the sentences are made from.
@@ -54,6 +55,9 @@ That no amount is given a second use is checked on every call.
 
 ## What's only tested
 - Finding the amounts in the text, passing them from stage to stage, and converting units.
+  Generated receipts must read the same with "50p" as with "£0.50".
+- That a name which comes first keeps the price below its code, weight or count, and that a
+  discount's percentage is reported if it doesn't fit. Both are tried on generated receipts.
 - Deciding which item a line belongs to, whether a discount is already in a price, and whether
   that's uncertain. These are judgments, and an unusual receipt can mislead them.
 - Checking the subtotal and the payments.
