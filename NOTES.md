@@ -1,11 +1,6 @@
 # Notes
 
 ## Open questions
-- Text, a weight, a price and more text can be an item and the next heading, or a heading and an
-  item whose name is below its price. The first text gets the price, unless a blank line or a rule
-  parts it from the weight, or the receipt's other weights show that its names come below.
-- Is a line that only sums up earlier savings, such as "YOU SAVED 28%  3.04", a discount? It's taken
-  not to be. Its amount is checked and its percentage isn't, since stores round that.
 - Should longer figures in pence, such as "145.9p/L" for fuel or "120p", be amounts? They aren't, so
   they're treated as part of a name and are never called unexplained.
 

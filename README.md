@@ -42,6 +42,14 @@ or `--currency euros`. On a receipt in pounds, "75p" is an amount. It exits with
 spoken, even if the receipt doesn't add up, with 2 if the input can't be read, and with 3 if the
 output can't be written.
 
+## Limits
+- Text, a weight, a price and more text could be an item and the next heading, or a heading and an
+  item whose name is below its price. The first text gets the price, unless the receipt shows
+  otherwise: a blank line or a rule parts it from the weight, or the other weights have their names
+  below.
+- The percentage on a line that only sums up savings, such as "YOU SAVED 28%  3.04", isn't checked,
+  since stores round it. Its amount is.
+
 ## What's proved
 These hold for every receipt, about the accounts that the sentences are made from.
 - Each amount that was found is filed exactly once, with its value unchanged. One that's given no
