@@ -350,3 +350,89 @@ test "a coupon in pence that wasn't taken off" {
     "Uncertain: a coupon of 50 pence on line 3 is for Bread. It wasn't taken off, unless the price already allows for it.",
   ]
 }
+
+test "a tax flag between each name and its price" {
+  receipt = """
+    GROCERY
+    212080123 GG YOGURT
+    NF
+    $4.99
+    261050234 OREO
+    NF
+    $7.98
+    2 @ $3.99 ea
+    049000345 CREST
+    T
+    $5.49
+    SUBTOTAL
+    $18.46
+    TAX
+    $0.41
+    TOTAL
+    $18.87
+    """
+  expect sentences(receipt) == [
+    "3 purchases.",
+    "GG yogurt: 4 dollars 99 cents.",
+    "Oreo: 7 dollars 98 cents, for 2 at 3 dollars 99 cents each.",
+    "Crest: 5 dollars 49 cents.",
+    "Subtotal: 18 dollars 46 cents.",
+    "Tax: 41 cents.",
+    "Total: 18 dollars 87 cents.",
+    "Everything adds up.",
+  ]
+}
+
+test "flags before and after weights and counts, and after prices" {
+  receipt = """
+    GV MILK
+    007874235186
+    F
+    3.48
+    N
+    BANANAS
+    000000004011
+    KF
+    2.14 lb @ 0.58/lb
+    1.24
+    N
+    SOUP
+    3 @ 1.00
+    PC
+    3.00
+    TOTAL
+    7.72
+    """
+  expect sentences(receipt) == [
+    "3 purchases.",
+    "GV milk: 3 dollars 48 cents.",
+    "Bananas: 1 dollar 24 cents, for 2.14 pounds at 58 cents per pound.",
+    "Soup: 3 dollars, for 3 at 1 dollar each.",
+    "Total: 7 dollars 72 cents.",
+    "Everything adds up.",
+  ]
+}
+
+test "two letters that are a name" {
+  receipt = """
+    ELECTRONICS
+    TV
+    T
+    99.00
+    PC
+    400.00
+    CABLE
+    T
+    6.00
+    TOTAL
+    505.00
+    """
+  expect sentences(receipt) == [
+    "3 purchases.",
+    "TV: 99 dollars.",
+    "PC: 400 dollars.",
+    "Cable: 6 dollars.",
+    "Total: 505 dollars.",
+    "Everything adds up.",
+  ]
+}
