@@ -15,12 +15,22 @@ table Code | text: Str {
   labeled  | "SKU 123456"
 }
 
+// What a line that holds only a flag may say.
+const flags: List<Text> = "ABCDEFGHIJKLMNOPQRSTUVWXYZ".char_list().map(letter => "{letter}")
+  + ["NF", "FC", "FT", "TF", "KF", "PC"]
+
+// It follows the name and up to three pieces.
+data Flag { choice: FlagChoice, pieces_above: Few }
+type FlagChoice = Int where 0 <= it < 32
+type Few = Int where 0 <= it <= 3
+
 data Item {
   sold: Sold,
   product: Dollars,
   price: Dollars,  // It may not be the product.
   code: Code,
   code_place: Place,
+  flag: Flag?,
   is_indented: Bool,
   ending: Ending,
   has_remark: Bool,  // A line of text follows, such as the next heading.
@@ -46,6 +56,11 @@ fn Item.print(self, name: Str) -> List<Text> {
     :bare_price => rows.push("{@price}.00")
     :indented_price => rows.push("{@price}.00".pad_start(30))
     :beside_last_piece => rows[rows.size - 1] = rows[rows.size - 1].pad_end(26) + "{@price}.00"
+  }
+
+  if @flag is some(flag) and rows.size > 1 {
+    indent = if @is_indented { "  " } else { "" }
+    rows.insert(min(flag.pieces_above + 1, rows.size - 1), indent + flags[flag.choice])
   }
 
   if @has_remark { rows.push("FRESH PICKS") }
