@@ -1,6 +1,8 @@
 # Notes
 
 ## Open questions
+- Is "NF" a flag when it shares its line with the price or the code, as in "NF  4.99" or
+  "004011 KF" below a name? Only a line that holds nothing else counts, so these are still names.
 - Should longer figures in pence, such as "145.9p/L" for fuel or "120p", be amounts? They aren't, so
   they're treated as part of a name and are never called unexplained.
 
@@ -13,8 +15,8 @@
 4. A discount that's uncertain is spoken as uncertain, and isn't hidden in an item's cost.
 5. I'm never told that everything adds up when it doesn't.
 6. I hear one sentence for each purchase, in the receipt's order, and the problems come last.
-7. When a name comes first, and its price follows with only its code or its weight or count between,
-   I hear that price under that name.
+7. When a name comes first, and its price follows with only its code, its flag or its weight or
+   count between, I hear that price under that name.
 8. I'm never told that everything adds up when a discount's percentage doesn't fit.
 
 ## Other rules
@@ -51,5 +53,6 @@
 - An indented deposit is part of the cost of the item above. Any other line with a price of its
   own, such as an extra topping, is a purchase.
 - Item codes and tax flags aren't spoken, and abbreviations in names aren't expanded, except units.
+- Blank lines don't stop a line from being a flag, and a name may have several flags.
 - Text that isn't UTF-8 is refused. So is an amount with more than twelve digits before its decimal
   mark, or amounts that together exceed ten trillion.

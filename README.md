@@ -43,6 +43,10 @@ spoken, even if the receipt doesn't add up, with 2 if the input can't be read, a
 output can't be written.
 
 ## Limits
+- A line that holds only one capital letter, or only NF, FC, FT, TF, KF or PC, is a tax flag when
+  it's between a name and its price, and isn't spoken. Any other two letters, such as OJ or TV, are a
+  name, and so is a flag with no name waiting for a price above it. So an item called "PC" loses its
+  name to any text right above it, such as a heading, or a flag printed after the price before.
 - Text, a weight, a price and more text could be an item and the next heading, or a heading and an
   item whose name is below its price. The first text gets the price, unless the receipt shows
   otherwise: a blank line or a rule parts it from the weight, or the other weights have their names
@@ -64,7 +68,7 @@ That no amount is given a second use is checked on every call.
 ## What's only tested
 - Finding the amounts in the text, passing them from stage to stage, and converting units.
   Generated receipts must read the same with "50p" as with "£0.50".
-- That a name which comes first keeps the price below its code, weight or count, and that a
+- That a name which comes first keeps the price below its code, flag, weight or count, and that a
   discount's percentage is reported if it doesn't fit. Both are tried on generated receipts.
 - Deciding which item a line belongs to, whether a discount is already in a price, and whether
   that's uncertain. These are judgments, and an unusual receipt can mislead them.

@@ -2,6 +2,7 @@
 import ./measures { Count, Found, Measure }
 import ./money { Currency, Money, Printed }
 import ./names
+import ./naming
 import ./tokens { Token }
 
 // All of a receipt's amounts together stay below this, so that no sum of them can overflow.
@@ -29,13 +30,14 @@ pub data Line {
   has_fraction: Bool,  // It has something like 3.4, which may be what's left of a price.
   // Apart from amounts and a measure, it has at most a code, a count or a percentage.
   is_detail: Bool,
+  may_be_flag: Bool,
   is_named_below: Bool = false,  // The next line has the name for its price.
 }
 
 pub data Receipt {
   currency: Currency,
   amounts: List<Amount>,
-  lines: List<Line>,   // Blank lines and rules are left out.
+  lines: List<Line>,   // Blank lines, rules and tax flags are left out.
   quotes: List<Text>,  // The text of every line, for quoting.
 }
 
@@ -83,6 +85,7 @@ pub fn read(text: Str, currency: Currency? = none) -> Receipt {
     follows_break = is_break
   }
 
+  naming.remove_flags(edit receipt.lines)
   var sum: Money = 0
   for amount in receipt.amounts {
     sum += amount.value.abs()
@@ -161,6 +164,7 @@ fn Receipt.add_line(edit self, row: [Token], number: Int, follows_break: Bool) {
     has_fraction: label.last_items(3)
       .any(token => token.figure is some(figure) and figure.places > 0),
     is_detail: names.is_detail(label),
+    may_be_flag: names.may_be_flag(row),
   }
 
   @lines.push(line)

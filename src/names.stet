@@ -36,6 +36,13 @@ fn is_count_word(word: Token) -> Bool {
   word.key is "QTY" | "QUANTITY" | "X" or measures.unit_named(word.key) == :piece
 }
 
+// Whether the line holds only what may be a tax flag. Any other two letters are a name, as "OJ" is.
+pub fn may_be_flag(line: [Token]) -> Bool {
+  [word] = line else return false
+  word.text is "NF" | "FC" | "FT" | "TF" | "KF" | "PC"
+    or (word.text.char_count() == 1 and word.text.chars.all(unicode.is_upper))
+}
+
 // The line as it was printed, with single spaces.
 pub fn quote(line: [Token]) -> Text { join(line, at => line[at].text) }
 

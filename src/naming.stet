@@ -11,6 +11,26 @@ data Run {
   is_contested: Bool,         // To read it the other way would take a price from a name above.
 }
 
+// Removes each line that holds only a tax flag, between a name and its price. Anywhere else, the
+// same letters are a name.
+pub fn remove_flags(edit lines: List<Line>) {
+  var flags = List<Size>(), pending = List<Size>(), is_name_waiting = false
+  for at, line in lines {
+    if is_name_waiting and line.may_be_flag {
+      pending.push(at)
+    } else if not is_code_or_measure(line) {
+      if lacks_name(line) { flags.extend(pending) }
+      pending.clear()
+      is_name_waiting = is_name(line)
+    }
+  }
+
+  // A blank line beside a flag is inside a purchase, so it parts nothing.
+  for at in flags { lines[at + 1].follows_break = false }
+  numbers = Set.of(flags.map(at => lines[at].number))
+  lines.retain(line => not numbers.has(line.number))
+}
+
 // The name above this price, if it lacks one and has only codes and measures in between.
 pub fn name_above(lines: [Line], at: Size) -> Size? {
   if not lacks_name(lines[at]) { return none }
@@ -93,11 +113,10 @@ fn may_continue(above: Line, line: Line) -> Bool {
 
 // Where the codes and measures that lead up to this line begin.
 fn block_start(lines: [Line], at: Size) -> Size {
-  lines[..at]
-      .find_last_where(line => not line.is_detail or line.price is not none)
-      .map(above => above + 1)
-    else 0
+  lines[..at].find_last_where(line => not is_code_or_measure(line)).map(above => above + 1) else 0
 }
+
+fn is_code_or_measure(line: Line) -> Bool { line.is_detail and line.price is none }
 
 fn lacks_name(line: Line) -> Bool {
   line.price is not none and (line.is_detail or not line.has_name())

@@ -119,6 +119,24 @@ test "blank lines between the pieces don't take the name away" {
   expect purchases([rows[..at].join("\n"), "", rows[at..].join("\n")]) == [apples, soup]
 }
 
+test "blank lines around a flag don't take the name away" {
+  above = each("SOUP", "SOUP\n")
+  below = each("3 @ 1.00", "\n3 @ 1.00")
+  expect purchases([above, each("F", "F\nT", "É"), below, "3.00", "BAKERY"]) == [soup]
+}
+
+test "other letters are a name, and so is a flag that no name is waiting above" {
+  (row, name) = each(("OJ", "Oj"), ("TV", "TV"), ("nf", "Nf"), ("f", "F"), ("茶", "茶"))
+  expect purchases(["DRINKS", row, "3.00"]) == ["{name}: 3 dollars."]
+  above = each("", "TEA 2.00", "TEA\n2.00", "TEA\nF\n2.00", "TEA 2.00\n554433")
+  expect purchases([above, "PC", each("400.00", "T\n400.00")]).last() == "PC: 400 dollars."
+}
+
+test "a flag that no bare price follows is still text" {
+  expect purchases(["TEA 2.00", "JAM 3.00", "VITAMINS", "C", "  TABLETS 4.00"])[2]
+    == "C tablets: 4 dollars."
+}
+
 test "a spread purchase is never left out to make the sums work" {
   rows = ["SOUP", each("3 @ 1.00\n3.00", "3 @ 1.00  3.00"), "TEA  2.00", "TOTAL 2.00"]
   expect purchases(rows) == [soup, "Tea: 2 dollars."]

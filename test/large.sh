@@ -24,6 +24,17 @@ test "$(grep -c '^Apples: 3 dollars, for 2 pounds at ' out)" = 20000
 grep -q '^Tea 5%: 2 dollars' out
 test "$(tail -n 1 out)" = "Everything adds up."
 
+awk 'BEGIN {
+  for (i = 0; i < 20000; i++) print "APPLES\nKF\n3.00\nN"
+  print "TEA"
+  for (i = 0; i < 50000; i++) print "F\n" 100000 + i
+  print "2.00\nTOTAL\n60002.00"
+}' > flagged
+"$PROGRAM" flagged > out
+test "$(grep -c '^Apples: 3 dollars' out)" = 20000
+grep -q '^Tea: 2 dollars' out
+test "$(tail -n 1 out)" = "Everything adds up."
+
 # Any one of these coupons would explain the gap, so every one is uncertain.
 awk 'BEGIN {
   for (i = 0; i < 20000; i++) print "TEA 3.00\n  COUPON -0.50"
