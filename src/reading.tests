@@ -436,3 +436,49 @@ test "two letters that are a name" {
     "Everything adds up.",
   ]
 }
+
+test "a tax below the amount that was taxed and its percentage" {
+  receipt = """
+    SOAP
+    $2.18
+    MILK
+    $3.00
+    Tax $2.18 @ 9.25%
+    $0.20
+    TOTAL
+    $5.38
+    """
+  expect sentences(receipt) == [
+    "2 purchases.",
+    "Soap: 2 dollars 18 cents.",
+    "Milk: 3 dollars.",
+    "Tax @ 9.25%: 20 cents.",
+    "Total: 5 dollars 38 cents.",
+    "Everything adds up.",
+  ]
+}
+
+test "a tax below the amount that it's on, with a wrong total" {
+  receipt = """
+    CREST
+    $4.94
+    MILK
+    $3.00
+    SUBTOTAL
+    $7.94
+    TAX 7.5% on $4.94
+    $0.37
+    TOTAL
+    $8.41
+    """
+  expect sentences(receipt) == [
+    "2 purchases.",
+    "Crest: 4 dollars 94 cents.",
+    "Milk: 3 dollars.",
+    "Subtotal: 7 dollars 94 cents.",
+    "Tax 7.5%: 37 cents.",
+    "Total: 8 dollars 41 cents.",
+    "1 thing to check.",
+    "The total is 10 cents more than the lines above add up to.",
+  ]
+}
