@@ -1,0 +1,85 @@
+// Prints a receipt twice, with each tax on its label's line and alone on the next. What's said
+// about the two must be the same.
+import ./money { Currency }
+import ./reading { sentences }
+
+// The # stands for the amount that was taxed.
+table Label  | text: Str {
+  plain      | "TAX"
+  percent    | "SALES TAX 10%"
+  restated   | "TOTAL TAX"
+  on         | "TAX 10% on #"
+  on_first   | "GST ON # 10.000 %"
+  on_alone   | "Tax on #"
+  at         | "Tax # @ 10%"
+  at_closely | "VAT #@10.00%"
+  on_and_at  | "A STATE TAX ON # @ 10%"
+  included   | "VAT INCLUDED 10% ON #"
+}
+
+table Base | text: Str {
+  bare     | "2.00"
+  signed   | "£5.00"
+  round    | "£2"
+  pence    | "50p"
+}
+
+// These may or may not be a tenth of the base.
+table Figure | text: Str {
+  zero       | "0.00"
+  bare       | "0.20"
+  signed     | "£0.50"
+  pence      | "5p"
+  coded      | "0.20 GBP"
+  negative   | "-0.20"
+}
+
+type Place = among_items | before_total | after_total
+type Style = in_column | spread
+data Tax { label: Label, base: Base, figure: Figure, place: Place }
+
+table Total | text: Str {
+  untaxed   | "5.00"
+  low       | "5.20"
+  high      | "5.50"
+  both      | "5.70"
+}
+
+data Sale { taxes: List<Tax>, style: Style, has_subtotal: Bool, total: Total }
+
+fn Style.print(self, label: Str, amount: Str) -> Text {
+  if self == :in_column { "{label.pad_end(34)}{amount}\n" } else { "{label}\n{amount}\n" }
+}
+
+// A tax that's on one line has a line of text after it, so that later lines keep their numbers.
+fn Sale.print_taxes(self, place: Place, is_split: Bool) -> Text {
+  var text = ""
+  for tax in @taxes.filter(tax => tax.place == place) {
+    label = tax.label.text.replace("#", tax.base.text)
+    indent = " ".repeat(if @style == :in_column { 34 } else { 0 })
+    text.add(
+      if is_split {
+        "{label}\n{indent}{tax.figure.text}\n"
+      } else {
+        "{"{label} ".pad_end(indent.size)}{tax.figure.text}\nSTORE 12\n"
+      }
+    )
+  }
+
+  text
+}
+
+fn Sale.print(self, is_split: Bool) -> Text {
+  @style.print("SOAP", "2.00")
+    + @print_taxes(:among_items, is_split)
+    + @style.print("MILK", "3.00")
+    + (if @has_subtotal { @style.print("SUBTOTAL", "5.00") } else { "" })
+    + @print_taxes(:before_total, is_split)
+    + @style.print("TOTAL", @total.text)
+    + @print_taxes(:after_total, is_split)
+}
+
+test "a tax reads the same on its label's line and alone on the next" (sale: Sale) {
+  expect sentences(sale.print(is_split: true), Currency.pounds)
+    == sentences(sale.print(is_split: false), Currency.pounds)
+}
