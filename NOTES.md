@@ -3,6 +3,9 @@
 ## Open questions
 - Is "NF" a flag when it shares its line with the price or the code, as in "NF  4.99" or
   "004011 KF" below a name? Only a line that holds nothing else counts, so these are still names.
+- Should a tax be found below a blank line, or beside a flag as in "0.37 T", when the line above is
+  "TAX 7.5% on $4.94"? Only an amount that's alone on the very next line counts, so there $4.94 is
+  still taken for the tax.
 - Should longer figures in pence, such as "145.9p/L" for fuel or "120p", be amounts? They aren't, so
   they're treated as part of a name and are never called unexplained.
 
@@ -18,6 +21,7 @@
 7. When a name comes first, and its price follows with only its code, its flag or its weight or
    count between, I hear that price under that name.
 8. I'm never told that everything adds up when a discount's percentage doesn't fit.
+9. A tax reads the same whether its amount is on its line or alone on the next.
 
 ## Other rules
 - Receipts are read as English. One that shows no currency is spoken in dollars, unless `--currency`
@@ -52,6 +56,9 @@
   a total, a discount or a regular price.
 - An indented deposit is part of the cost of the item above. Any other line with a price of its
   own, such as an extra topping, is a purchase.
+- A tax line and an amount that's alone on the next line are one line, if the tax line has no amount,
+  or its only one comes right after "on", or right before "@" and a percentage. They're quoted
+  together, under the first one's line number. Later lines keep their own numbers.
 - Item codes and tax flags aren't spoken, and abbreviations in names aren't expanded, except units.
 - Blank lines don't stop a line from being a flag, and a name may have several flags.
 - Text that isn't UTF-8 is refused. So is an amount with more than twelve digits before its decimal

@@ -70,6 +70,7 @@ That no amount is given a second use is checked on every call.
   Generated receipts must read the same with "50p" as with "£0.50".
 - That a name which comes first keeps the price below its code, flag, weight or count, and that a
   discount's percentage is reported if it doesn't fit. Both are tried on generated receipts.
+- That a tax reads the same with its amount on the next line, which is tried on generated receipts.
 - Deciding which item a line belongs to, whether a discount is already in a price, and whether
   that's uncertain. These are judgments, and an unusual receipt can mislead them.
 - Checking the subtotal and the payments.

@@ -4,6 +4,7 @@ import ./money { Currency, Money, Printed }
 import ./names
 import ./naming
 import ./tokens { Token }
+import ./wording
 
 // All of a receipt's amounts together stay below this, so that no sum of them can overflow.
 const max_sum: Money = 10_000_000_000_000
@@ -81,7 +82,12 @@ pub fn read(text: Str, currency: Currency? = none) -> Receipt {
   var follows_break = false
   for at, row in rows {
     is_break = row.all(token => token.shape == :symbol)
-    if not is_break { receipt.add_line(row, at + 1, follows_break) }
+    if is_lone_amount(row) and receipt.awaits_tax(rows, at) {
+      receipt.extend_last_line(rows[at - 1], row)
+    } else if not is_break {
+      receipt.add_line(row, at + 1, follows_break)
+    }
+
     follows_break = is_break
   }
 
@@ -109,6 +115,46 @@ fn usual_currency(rows: [List<Token>]) -> Currency {
 
   Currency.all.max_by(currency => signs.count(sign => sign == currency))
     else panic("there are currencies")
+}
+
+fn is_lone_amount(row: [Token]) -> Bool {
+  (row is [_] or (row is [_, code] and Currency.all.any(currency => currency.code == code.key)))
+    and is_amount(row, 0)
+}
+
+// Whether the row above `at` is a tax line that shows no amount, or only the one that was taxed.
+fn Receipt.awaits_tax(self, rows: [List<Token>], at: Size) -> Bool {
+  line = @lines.last() else return false
+  if line.number != at or wording.topic(line) != :tax { return false }
+  count = @amounts_on(line)
+  count == 0 or (count == 1 and has_taxed_amount(rows[at - 1]))
+}
+
+// As in "TAX 7.5% on $4.94" and "TAX $2.18 @ 9.25%".
+fn has_taxed_amount(row: [Token]) -> Bool {
+  for at in 0..row.size {
+    is_before_percent = row[at + 1..] is [sign, number, percent, ..]
+      and sign.key == "@"
+      and number.shape == :number
+      and percent.key == "%"
+    if is_amount(row, at) and (row.get(at - 1)?.key == "ON" or is_before_percent) { return true }
+  }
+
+  false
+}
+
+fn Receipt.amounts_on(self, last: Line) -> Size {
+  @amounts.size - @amounts.partition_point(amount => amount.line < last.number)
+}
+
+// Reads the last line again, as if `rest` had been printed at the end of its row.
+fn Receipt.extend_last_line(edit self, row: [Token], rest: [Token]) {
+  line = @lines.pop() else panic("the caller has seen the line")
+  @amounts.truncate(@amounts.size - @amounts_on(line))
+  var whole = row + rest
+  whole[row.size].gap = max(rest[0].gap, 1)
+  @quotes[line.number - 1] = names.quote(whole)
+  @add_line(whole, line.number, line.follows_break)
 }
 
 fn Receipt.add_line(edit self, row: [Token], number: Int, follows_break: Bool) {

@@ -1,5 +1,6 @@
 // Prints a receipt twice, with each tax on its label's line and alone on the next. What's said
 // about the two must be the same.
+import ./hearing { heard, problems }
 import ./money { Currency }
 import ./reading { sentences }
 
@@ -82,4 +83,27 @@ fn Sale.print(self, is_split: Bool) -> Text {
 test "a tax reads the same on its label's line and alone on the next" (sale: Sale) {
   expect sentences(sale.print(is_split: true), Currency.pounds)
     == sentences(sale.print(is_split: false), Currency.pounds)
+}
+
+test "with no lone amount right below it, a tax line's only amount is the tax" {
+  below = each("TOTAL 2.20", "\n2.20", "2.20 2.20")
+  expect heard(["TEA 2.00", "SUBTOTAL 2.00", "TAX 10% on 0.20", below])[3]
+    == "Tax 10% on: 20 cents."
+}
+
+test "a tax line that has its tax doesn't take the amount below it" {
+  tax = each("TAX 0.20", "TAX @ 10% 0.20", "TAX 10% ON 2.00 0.20", "TAX 2.00 @ 10%\n0.20")
+  said = heard(["TEA 2.00", "SUBTOTAL 2.00", tax, "1.00", "TOTAL 3.20"])
+  expect said[3].ends_with(": 20 cents.") and said[4].ends_with(": 1 dollar added.")
+}
+
+test "only a tax line takes the amount below it" {
+  expect heard([each("ADD ON 2.00", "LOAN 2.00 @ 10%"), "0.20"])[0] == "2 purchases."
+}
+
+test "a tax that isn't its percentage is quoted with both lines, and later lines keep their numbers" {
+  expect problems(["TEA 2.00", "TAX 10% on 2.00", "0.30", "TOTAL 2.30", "WIN $5"]) == [
+    `Unexplained: 2 dollars on line 2, which reads "TAX 10% on 2.00 0.30".`,
+    `Unexplained: 5 dollars on line 5, which reads "WIN $5".`,
+  ]
 }
