@@ -482,3 +482,37 @@ test "a tax below the amount that it's on, with a wrong total" {
     "The total is 10 cents more than the lines above add up to.",
   ]
 }
+
+test "fuel that's priced in pence per liter, and overcharged" {
+  receipt = """
+    DIESEL
+    30.00 L @ 145.9p/L   £48.77
+    TOTAL   £48.77
+    """
+  expect sentences(receipt) == [
+    "1 purchase.",
+    "Diesel: 48 pounds 77 pence, for 30 liters at 1 pound 45.9 pence per liter.",
+    "Total: 48 pounds 77 pence.",
+    "1 thing to check.",
+    "Diesel: 30 liters at 1 pound 45.9 pence per liter comes to 43 pounds 77 pence, but the printed price is 48 pounds 77 pence.",
+  ]
+}
+
+test "litres in words, and longer pence with and without a unit" {
+  receipt = """
+    UNLEADED
+    30.00 litres @ 145.9p per litre   £43.77
+    APPLES
+    1.500 kg @ 120p/kg   £1.80
+    WEBCAM 720p   £9.00
+    TOTAL   £54.57
+    """
+  expect sentences(receipt) == [
+    "3 purchases.",
+    "Unleaded: 43 pounds 77 pence, for 30 liters at 1 pound 45.9 pence per liter.",
+    "Apples: 1 pound 80 pence, for 1.5 kilograms at 1 pound 20 pence per kilogram.",
+    "Webcam 720p: 9 pounds.",
+    "Total: 54 pounds 57 pence.",
+    "Everything adds up.",
+  ]
+}
