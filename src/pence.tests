@@ -71,3 +71,77 @@ test "an amount in pence is read just as it would be with a pound sign" (
   expect sentences(print(rows, small => Text(small.in_pence)), currency)
     == sentences(print(rows, small => Text(small.in_pounds)), currency).map(with_pence)
 }
+
+// The # stands for the unit price, and the ~ for the unit.
+table Rated   | text: Str {
+  slash       | "30.00 ~ @ #/~"
+  close       | "30.00~@#/~"
+  spaced      | "30.00 ~ x # / ~"
+  per         | "30.00 ~ at # per ~"
+  capital_per | "30.00 ~  # PER ~"
+  per_hundred | "200 ~ @ #/100~"
+  two_lines   | "30.00 ~\n@ #/~"
+  alone       | "#/~"
+  sized       | "2 ~ BOTTLE"
+  pack        | "12 x 0.33~"
+  off         | "COUPON -#/~"
+}
+
+table Spelling | text: Str | short: Str {
+  l            | "L"       | "L"
+  litre        | "litre"   | "L"
+  litres       | "litres"  | "L"
+  liter        | "Liter"   | "L"
+  liters       | "LITERS"  | "L"
+  kg           | "kg"      | "kg"
+  g            | "g"       | "g"
+}
+
+type Pence = Int where 0 <= it <= 999
+type Digit = Int where 0 <= it <= 9
+type Arrangement = one_line | name_above | price_above | spread
+
+data Fill {
+  rated: Rated,
+  unit: Spelling,
+  pence: Pence,
+  tenths: Digit?,
+  arrangement: Arrangement,
+  is_overcharged: Bool,
+}
+
+fn Fill.in_pence(self) -> Text { "{@pence}{@tenths.map(digit => ".{digit}") else ""}p" }
+
+fn Fill.in_pounds(self) -> Text {
+  "£{@pence / 100}.{(@pence % 100).zero_pad(2)}{@tenths.map(digit => "{digit}") else ""}"
+}
+
+fn Fill.print(self, rate: Str, unit: Str) -> Text {
+  measure = @rated.text.replace("#", rate).replace("~", unit)
+  cents = 30 * @pence + 3 * (@tenths else 0) + if @is_overcharged { 500 } else { 0 }
+  price = "£{cents / 100}.{(cents % 100).zero_pad(2)}"
+  rows = match @arrangement {
+    :one_line => "DIESEL {measure}   {price}"
+    :name_above => "DIESEL\n{measure}   {price}"
+    :price_above => "DIESEL   {price}\n  {measure}"
+    :spread => "DIESEL\n{measure}\n{price}"
+  }
+
+  "{rows}\nTOTAL   {price}"
+}
+
+// Quotes are left out, since they give a line as it was printed.
+fn unquoted(receipt: Str) -> List<Text> {
+  sentences(receipt)
+    .map(sentence => sentence.split('"').list().chunks(2).map(pair => pair[0]).join(""))
+}
+
+test "a unit price reads the same in pence as in pounds" (fill: Fill) {
+  expect unquoted(fill.print(fill.in_pence(), fill.unit.text))
+    == unquoted(fill.print(fill.in_pounds(), fill.unit.text))
+}
+
+test "a unit reads the same however it's spelled" (fill: Fill) {
+  expect unquoted(fill.print(fill.in_pounds(), fill.unit.text))
+    == unquoted(fill.print(fill.in_pounds(), fill.unit.short))
+}
