@@ -6,8 +6,6 @@
 - Should a tax be found below a blank line, or beside a flag as in "0.37 T", when the line above is
   "TAX 7.5% on $4.94"? Only an amount that's alone on the very next line counts, so there $4.94 is
   still taken for the tax.
-- Should longer figures in pence, such as "145.9p/L" for fuel or "120p", be amounts? They aren't, so
-  they're treated as part of a name and are never called unexplained.
 
 ## Rules that must always hold
 1. Every amount on my receipt, pence included, is used once, or I'm told that it's unexplained.
@@ -22,6 +20,7 @@
    count between, I hear that price under that name.
 8. I'm never told that everything adds up when a discount's percentage doesn't fit.
 9. A tax reads the same whether its amount is on its line or alone on the next.
+10. A unit price reads the same in pence as in pounds.
 
 ## Other rules
 - Receipts are read as English. One that shows no currency is spoken in dollars, unless `--currency`
@@ -33,6 +32,12 @@
 - On a receipt in pounds, one or two digits followed directly by a small p are an amount too, and
   "75p" is read just as £0.75 would be. "1080p", "75P" and "2pt" aren't. Pence alone don't show that
   a receipt is in pounds.
+- A unit price in pence may have three digits and one decimal place, if a slash or "per" and a unit
+  follow, as in "145.9p/L" and "120p per 100g". Otherwise "120p" is part of a name, even in
+  "120p each" or "2 @ 120p".
+- The units are ea, each, pc, pcs, oz, lb, lbs, g, kg, kgs, ml, L, ltr and gal, in small letters or
+  capitals. "Litre", "litres", "liter" and "liters" are the same unit as L, but unlike a lone L after
+  an amount, they're never taken for a tax flag.
 - An amount that only restates others, such as a repeated total, is checked and isn't spoken again.
 - An amount in another currency than the receipt's is unexplained.
 - A product may be rounded either way, so a price fits if it's less than a cent from it.

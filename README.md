@@ -38,9 +38,9 @@ And this is what's said:
     Uncertain: a coupon of 75 cents on line 9 may belong to Bread or Eggs. It's taken off the total.
 
 With no file, it reads standard input. For a receipt with no currency signs, add `--currency pounds`
-or `--currency euros`. On a receipt in pounds, "75p" is an amount. It exits with 0 once it has
-spoken, even if the receipt doesn't add up, with 2 if the input can't be read, and with 3 if the
-output can't be written.
+or `--currency euros`. On a receipt in pounds, "75p" is an amount and "145.9p/L" is a unit price.
+It exits with 0 once it has spoken, even if the receipt doesn't add up, with 2 if the input can't be
+read, and with 3 if the output can't be written.
 
 ## Limits
 - A line that holds only one capital letter, or only NF, FC, FT, TF, KF or PC, is a tax flag when
@@ -67,7 +67,8 @@ That no amount is given a second use is checked on every call.
 
 ## What's only tested
 - Finding the amounts in the text, passing them from stage to stage, and converting units.
-  Generated receipts must read the same with "50p" as with "£0.50".
+  Generated receipts must read the same with "50p" as with "£0.50", with "145.9p/L" as with
+  "£1.459/L", and with "litres" as with "L".
 - That a name which comes first keeps the price below its code, flag, weight or count, and that a
   discount's percentage is reported if it doesn't fit. Both are tried on generated receipts.
 - That a tax reads the same with its amount on the next line, which is tried on generated receipts.

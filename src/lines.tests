@@ -67,3 +67,40 @@ test "pence have one or two digits, and a small p right after them" {
   ).amounts == []
   expect read("TEA £1.50p").amounts.map(amount => amount.value) == [1.50]
 }
+
+test "a unit price in pence may have three digits and a decimal place" {
+  (text, value) = each(
+    ("145.9p/L", "1.459"),
+    ("145,9p per litre", "1.459"),
+    ("120p PER kg", "1.20"),
+    ("120p/100g", "1.20"),
+    ("1.5p/g", "0.015"),
+  )
+  expect read(text, :pounds).lines[0].rate?.value == Money.read(value)
+  expect read(text, each(Currency.dollars, Currency.euros)).amounts == []
+}
+
+test "longer pence need a slash or a per, and then a unit" {
+  expect read(
+    each(
+      "120p",
+      "145.9p",
+      "720p/1080p",
+      "720p/60",
+      "720p per eye",
+      "120p kg",
+      "1080p/L",
+      "120P/kg",
+      "120 p/kg",
+    ),
+    :pounds,
+  ).amounts == []
+
+  // Two decimal places make an amount in pounds, with a p or without.
+  expect read("1.25p/g", :pounds).amounts.map(amount => amount.value) == [1.25]
+}
+
+test "a unit that's spelled out is never a tax flag" {
+  expect only_line("DIESEL 30.00 {each("litre", "LITRES", "liter", "Liters")}").is_only_text()
+  expect only_line("DIESEL 30.00 L").value() == 30
+}

@@ -26,6 +26,8 @@ pub table unit_named(key: Str) -> Unit? {
   "KG" or "KGS"                   => :kilogram
   "ML"                            => :milliliter
   "L" or "LTR"                    => :liter
+  "LITRE" or "LITRES"             => :liter
+  "LITER" or "LITERS"             => :liter
   "GAL"                           => :gallon
   else                            => none
 }
@@ -179,7 +181,9 @@ fn unit_price_at(line: [Token], at: Int) -> Money? {
   if following?.key == "%" or (figure.places < 2 and figure.currency is none) { return none }
 
   // The second number of "12 x 0.33L" is a size.
-  if following is some(token) and token.gap == 0 and token.key is "L" | "ML" | "G" | "OZ" {
+  if following is some(token)
+      and token.gap == 0
+      and token.key is "L" | "LITRE" | "LITRES" | "LITER" | "LITERS" | "ML" | "G" | "OZ" {
     return none
   }
 

@@ -1,5 +1,6 @@
 // Splits a line into words, numbers and symbols, and remembers the columns that they stand in.
 import unicode
+import ./measures
 import ./money { Currency, Money }
 
 const tab_width = 8
@@ -26,7 +27,7 @@ pub type TooLarge {}
 
 pub fn Figure.looks_like_money(self) -> Bool { @places == 2 or @currency is not none }
 
-// "75p" is only an amount if `has_pence` is set.
+// "75p" and "145.9p/L" are only amounts if `has_pence` is set.
 pub fn split(line: Str, has_pence: Bool = false) -> List<Token> {
   pieces = if has_pence { with_pence_as_pounds(split_pieces(line)) } else { split_pieces(line) }
   var tokens = List<Token>(), at = 0
@@ -72,28 +73,40 @@ fn split_pieces(line: Str) -> List<Token> {
 
 // Gives "75p" the pieces and the keys of "£0.75", so that it's read in the same way wherever it
 // stands. Its text stays as it was printed.
-fn with_pence_as_pounds(take pieces: List<Token>) -> List<Token> {
+fn with_pence_as_pounds(pieces: [Token]) -> List<Token> {
   var rewritten = List<Token>()
-  for piece in take pieces {
+  for at, piece in pieces {
     if piece.text == "p"
         and piece.gap == 0
         and rewritten.last() is some(last)
-        and last.text.size <= 2
-        and last.text.parse_digits(10) is some(pence) {
+        and in_pounds(last.text, is_per_unit(pieces[at + 1..])) is some(key) {
       digits = rewritten.pop() else panic("the digits were just seen")
       rewritten.push(Token { ..digits, shape: :symbol, text: "", key: Currency.pounds.sign })
-      rewritten.push(Token {
-        ..piece,
-        shape: :number,
-        text: "{digits.text}p",
-        key: "0.{pence.zero_pad(2)}",
-      })
+      rewritten.push(Token { ..piece, shape: :number, text: "{digits.text}p", key })
     } else {
       rewritten.push(piece)
     }
   }
 
   rewritten
+}
+
+// Writes these pence as pounds. Only a unit price may have a third digit or a decimal place, since
+// "720p" is part of a name.
+fn in_pounds(figure: Str, is_unit_price: Bool) -> Text? {
+  (whole, fraction) = figure.cut(if figure.has(',') { ',' } else { '.' })
+  tenths = fraction else ""
+  (max_digits, max_places) = if is_unit_price { (3, 1) } else { (2, 0) }
+  if whole.size > max_digits or tenths.size > max_places { return none }
+  pence = try whole.parse_digits(10)
+  "{pence / 100}.{(pence % 100).zero_pad(2)}{tenths}"
+}
+
+// Whether these begin as "/L", "per kg" and "/100g" do.
+fn is_per_unit(rest: [Token]) -> Bool {
+  [lead, next, ..] = rest else return false
+  unit = rest.get(if next.shape == :number { 2 } else { 1 }) else return false
+  lead.key is "/" | "PER" and measures.unit_named(unit.key) is not none
 }
 
 // `touching` is the shape of the piece that ends right before this character.
