@@ -127,7 +127,7 @@ fn Receipt.awaits_tax(self, rows: [List<Token>], at: Size) -> Bool {
   line = @lines.last() else return false
   if line.number != at or wording.topic(line) != :tax { return false }
   count = @amounts_on(line)
-  count == 0 or (count == 1 and has_taxed_amount(rows[at - 1]))
+  (count == 0 and wording.is_formal(line)) or (count == 1 and has_taxed_amount(rows[at - 1]))
 }
 
 // As in "TAX 7.5% on $4.94" and "TAX $2.18 @ 9.25%".

@@ -101,7 +101,13 @@ test "only a tax line takes the amount below it" {
   expect heard([each("ADD ON 2.00", "LOAN 2.00 @ 10%"), "0.20"])[0] == "2 purchases."
 }
 
-test "a tax that isn't its percentage is quoted with both lines, and later lines keep their numbers" {
+test "a product with a tax in its name goes by its price's line, as any other does" {
+  expect problems(["TAX GUIDE", "2.00", "2 @ 1.00", "TAX GUIDE", "2.00", "TOTAL 4.00"]) == [
+    "Uncertain: line 3, for 2 at 1 dollar each, may belong to Tax guide on line 2 or Tax guide on line 5.",
+  ]
+}
+
+test "a wrong tax is quoted with both its lines, and later lines keep their numbers" {
   expect problems(["TEA 2.00", "TAX 10% on 2.00", "0.30", "TOTAL 2.30", "WIN $5"]) == [
     `Unexplained: 2 dollars on line 2, which reads "TAX 10% on 2.00 0.30".`,
     `Unexplained: 5 dollars on line 5, which reads "WIN $5".`,
