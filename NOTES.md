@@ -36,8 +36,8 @@
   follow, as in "145.9p/L" and "120p per 100g". Otherwise "120p" is part of a name, even in
   "120p each" or "2 @ 120p".
 - The units are ea, each, pc, pcs, oz, lb, lbs, g, kg, kgs, ml, L, ltr and gal, in small letters or
-  capitals. "Litre", "litres", "liter" and "liters" are the same unit as L, but unlike a lone L after
-  an amount, they're never taken for a tax flag.
+  capitals. "Litre", "litres", "liter" and "liters" are the same unit as L, but unlike a lone L
+  after an amount, they're never taken for a tax flag.
 - An amount that only restates others, such as a repeated total, is checked and isn't spoken again.
 - An amount in another currency than the receipt's is unexplained.
 - A product may be rounded either way, so a price fits if it's less than a cent from it.
@@ -61,9 +61,9 @@
   a total, a discount or a regular price.
 - An indented deposit is part of the cost of the item above. Any other line with a price of its
   own, such as an extra topping, is a purchase.
-- A tax line and an amount that's alone on the next line are one line, if the tax line has no amount,
-  or its only one comes right after "on", or right before "@" and a percentage. They're quoted
-  together, under the first one's line number. Later lines keep their own numbers.
+- A tax line and an amount that's alone on the next line are one line, if the tax line has no
+  amount, or its only one comes right after "on", or right before "@" and a percentage. They're
+  quoted together, under the first one's line number. Later lines keep their own numbers.
 - Item codes and tax flags aren't spoken, and abbreviations in names aren't expanded, except units.
 - Blank lines don't stop a line from being a flag, and a name may have several flags.
 - Text that isn't UTF-8 is refused. So is an amount with more than twelve digits before its decimal
