@@ -2,6 +2,7 @@
 // the amounts as they were printed, adds them up, and finds what doesn't agree.
 import ./lines { Amount }
 import ./money { Money }
+import ./rules
 
 // What an amount is to the purchase that it belongs to.
 pub type Part =
@@ -53,7 +54,12 @@ pub type Finding =
   | uncertain(Amount, Doubt)
   | unexplained(Entry)
 
-pub type Ledger { pub readonly purchases: List<List<Entry>>, pub readonly others: List<Entry> }
+// `entries` has every amount, in the order that they were printed.
+pub type Ledger {
+  pub readonly entries: [Entry],
+  pub readonly purchases: List<List<Entry>>,
+  pub readonly others: List<Entry>,
+}
 
 pub fn Entry.purchase(self) -> Size? {
   claim if @role is :uncertain_discount(_) | :unexplained { result is none }
@@ -68,6 +74,7 @@ pub fn Entry.is_deducted(self) -> Bool {
 
 // What the entry adds to the bill.
 pub fn Entry.effect(self) -> Money {
+  claim result == rules.effect(self)
   claim result == @amount.value or result == -@amount.value or result == 0
   claim if @role is :part(_, :price) { result == @amount.value }
   claim if @role is :part(_, :discount) | :order_discount | :uncertain_discount(_) { result <= 0 }
@@ -83,6 +90,7 @@ pub fn Ledger.new(entries: [Entry], purchase_count: Size) -> Ledger {
   require entries.all(entry => entry.purchase() is not some(at) or at < purchase_count)
 
   // Each amount is filed exactly once, as it was printed.
+  claim result.entries == entries
   claim every entry: Entry {
     result.purchases.sum(filed => filed.count(each => each == entry))
         + result.others.count(each => each == entry)
@@ -105,7 +113,7 @@ pub fn Ledger.new(entries: [Entry], purchase_count: Size) -> Ledger {
     if entry.purchase() is some(at) { purchases[at].push(entry) } else { others.push(entry) }
   }
 
-  Ledger { purchases, others }
+  Ledger { entries, purchases, others }
 }
 
 spec fn exact_bill(ledger: Ledger) -> Money {
@@ -121,7 +129,9 @@ pub fn Ledger.bill(self) -> Money {
 }
 
 pub fn Ledger.total(self) -> Money? {
-  @others.first_where(entry => entry.role == :total)?.amount.value
+  claim result == rules.total(@entries)
+
+  @entries.first_where(entry => entry.role == :total)?.amount.value
 }
 
 pub fn Ledger.findings(self) -> List<Finding> {
@@ -147,14 +157,32 @@ pub fn Ledger.findings(self) -> List<Finding> {
     if entry.role is :uncertain_discount(doubt) { result.has(:uncertain(entry.amount, doubt)) }
   }
 
-  var findings = List<Finding>()
-  if @subtotal_difference() is some(by) and by != 0 { findings.push(:subtotal_differs(by)) }
+  // A wrong subtotal or payment is reported with its exact difference, and a right one isn't.
+  claim every at in 0..@entries.size {
+    rules.subtotal_error(@entries, at) == 0
+      or result.any(
+        finding => finding is :subtotal_differs(by) and by == rules.subtotal_error(@entries, at)
+      )
+  }
+
+  claim if every at in 0..@entries.size { rules.subtotal_error(@entries, at) == 0 } {
+    not result.any(finding => finding is :subtotal_differs(_))
+  }
+
+  claim (rules.payment_error(@entries) != 0)
+    == result.any(finding => finding is :payment_differs(_))
+  claim every finding in result {
+    if finding is :payment_differs(by) { by == rules.payment_error(@entries) }
+  }
+
+  var findings = @subtotal_findings()
   match @total() {
     some(total) => if total != @bill() { findings.push(:total_differs(total - @bill())) }
     none => findings.push(:no_total)
   }
 
-  if @payment_difference() is some(by) and by != 0 { findings.push(:payment_differs(by)) }
+  overpaid = @payment_difference()
+  if overpaid != 0 { findings.push(:payment_differs(overpaid)) }
   uncertain = @others.filter_map(entry => if entry.role is :uncertain_discount(doubt) {
     Finding.uncertain(entry.amount, doubt)
   } else {
@@ -165,24 +193,52 @@ pub fn Ledger.findings(self) -> List<Finding> {
   findings + uncertain + unexplained.map(entry => Finding.unexplained(entry))
 }
 
-// A subtotal covers the lines above it.
-fn Ledger.subtotal_difference(self) -> Money? {
-  subtotal = try @others.first_where(entry => entry.role is :subtotal | :subtotal_before_discounts)
-  covered = (@purchases.flat_map(filed => filed) + @others).filter(
-    entry => entry.amount.line < subtotal.amount.line
-      and (subtotal.role == :subtotal or not entry.is_deducted())
-  )
-  subtotal.amount.value - cost(covered)
+fn Ledger.subtotal_findings(self) -> List<Finding> {
+  claim every finding in result { finding is :subtotal_differs(_) }
+  claim every at in 0..@entries.size {
+    rules.subtotal_error(@entries, at) == 0
+      or result.any(
+        finding => finding is :subtotal_differs(by) and by == rules.subtotal_error(@entries, at)
+      )
+  }
+
+  claim if every at in 0..@entries.size { rules.subtotal_error(@entries, at) == 0 } {
+    result.is_empty()
+  }
+
+  var findings = List<Finding>()
+  for at in 0..@entries.size {
+    by = @subtotal_difference(at)
+    if by != 0 { findings.push(:subtotal_differs(by)) }
+  }
+
+  findings
+}
+
+// A subtotal covers the amounts above it.
+fn Ledger.subtotal_difference(self, at: Size) -> Money {
+  require at < @entries.size
+  claim result == rules.subtotal_error(@entries, at)
+
+  Entry { amount, role } = @entries[at]
+  if role is not :subtotal | :subtotal_before_discounts { return 0 }
+  amount.value - @entries[..at].sum(entry => if role == :subtotal or not entry.is_deducted() {
+    entry.effect()
+  } else {
+    0
+  })
 }
 
 // Some registers print payments or change with a minus, and a refund's total has one.
-fn Ledger.payment_difference(self) -> Money? {
-  if not @others.any(entry => entry.role == :payment) { return none }
-  due = (try @total())
-    + @others.filter(entry => entry.role == :late_charge).sum(entry => entry.amount.value)
+fn Ledger.payment_difference(self) -> Money {
+  claim result == rules.payment_error(@entries)
+
+  if not @entries.any(entry => entry.role == :payment) { return 0 }
+  due = (@total() else return 0)
+    + @entries.sum(entry => if entry.role == :late_charge { entry.amount.value } else { 0 })
   @size_of(:payment) - @size_of(:change) - due.abs()
 }
 
 fn Ledger.size_of(self, role: Role) -> Money {
-  @others.filter(entry => entry.role == role).sum(entry => entry.amount.value.abs())
+  @entries.sum(entry => if entry.role == role { entry.amount.value.abs() } else { 0 })
 }
