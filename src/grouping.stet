@@ -68,7 +68,6 @@ fn read_columns(edit plan: Plan, line: Line, owner: Size) {
       edit purchase = plan.purchases[owner]
       purchase.name = name
       purchase.measure = measure
-      purchase.fit = :fits
       plan.assign(unit_price, :part(owner, :rate))
       if line.others is [weight, _] and weight.value.units == count.units {
         plan.assign(weight, :quoted)

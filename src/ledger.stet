@@ -1,6 +1,7 @@
 // The receipt's accounts. Other modules only propose a role for each printed amount. This one files
 // the amounts as they were printed, adds them up, and finds what doesn't agree.
 import ./lines { Amount }
+import ./measures { Measure }
 import ./money { Money }
 import ./rules
 
@@ -85,6 +86,16 @@ pub fn Entry.effect(self) -> Money {
 }
 
 pub fn cost(entries: [Entry]) -> Money { entries.sum(entry => entry.effect()) }
+
+// The unit price may be the one before a saving, or the one after a discount.
+pub fn is_miscalculated(measure: Measure, parts: [Entry]) -> Bool {
+  claim result == rules.is_miscalculated(measure, parts)
+
+  price = parts.sum(part => if part.role is :part(_, :price) { part.amount.value } else { 0 })
+  saved =
+    parts.sum(part => if part.role is :part(_, :saving) { part.amount.value.abs() } else { 0 })
+  [price, price + saved, cost(parts)].all(each => measure.fit(each) == :misses)
+}
 
 pub fn Ledger.new(entries: [Entry], purchase_count: Size) -> Ledger {
   require entries.all(entry => entry.purchase() is not some(at) or at < purchase_count)

@@ -1,6 +1,7 @@
 // Weights, counts and unit prices, such as "2.14 lb @ 0.58/lb", and the multiplication that tests
 // them against a price.
 import ./money { Currency, Money }
+import ./rules
 import ./tokens { Token }
 
 pub type Count = Decimal(4)
@@ -76,6 +77,11 @@ fn in_one_unit(a: Quantity, b: Quantity) -> (Int, Int)? {
 }
 
 pub fn Measure.fit(self, price: Money) -> Fit {
+  claim match rules.multiplies_out(self, price) {
+    some(is_right) => result == if is_right { :fits } else { :misses }
+    none => result != :misses
+  }
+
   rate = @rate else return :untested
   quantity = @quantity else {
     // An offer such as "2 for 5.00" doesn't say how many were bought, so it can't be shown wrong.

@@ -2,7 +2,7 @@
 // starts out unexplained, and can be given one role.
 import ./ledger { Entry, Ledger, Part, Role }
 import ./lines { Amount, Line }
-import ./measures { Count, Fit, Measure }
+import ./measures { Count, Measure }
 import ./money { Money }
 
 // `row` is the row that has its price.
@@ -18,7 +18,6 @@ pub data Purchase {
   saved: Money = 0,  // What came off before the price was printed.
   regular_price: Money? = none,
   measure: Measure? = none,
-  fit: Fit = :untested,
 }
 
 // The percentage that a discount takes off. The one in "2% MILK COUPON" is the milk's, if that's

@@ -1,7 +1,9 @@
 // What it means for a receipt to add up. Only claims use these definitions. They're slow and plain,
 // and are kept apart from the code that they judge, so that one slip can't change both.
 import ./ledger { Entry, Role }
+import ./measures { Measure, Quantity, Unit }
 import ./money { Money }
+import ./plan { Purchase }
 
 spec fn size(entry: Entry) -> Money { entry.amount.value.abs() }
 
@@ -49,4 +51,44 @@ pub spec fn payment_error(entries: [Entry]) -> Money {
   printed = total(entries) else return 0
   if not entries.any(entry => entry.role == :payment) { return 0 }
   sizes(entries, :payment) - sizes(entries, :change) - (printed + late_charges(entries)).abs()
+}
+
+// Whether the price is less than a cent from the measure's product. This is none if the measure
+// lacks a quantity or a unit price, or has units that aren't compared, such as kilograms and
+// pounds.
+pub spec fn multiplies_out(measure: Measure, price: Money) -> Bool? {
+  quantity = try measure.quantity
+  rate = try measure.rate
+  (times, divisor) = try conversion(quantity.unit, rate.per.unit)
+  product = rate.price.units * quantity.count.units * times
+  per = rate.per.count.units * divisor
+  (price.units - 100) * per < product < (price.units + 100) * per
+}
+
+// One of the first unit is this fraction of the second. A figure with no unit has the other's.
+spec fn conversion(from: Unit, to: Unit) -> (Int, Int)? {
+  if from == to or from == :piece or to == :piece { return (1, 1) }
+  match (from, to) {
+    (:pound, :ounce) => (16, 1)
+    (:ounce, :pound) => (1, 16)
+    (:kilogram, :gram) | (:liter, :milliliter) => (1000, 1)
+    (:gram, :kilogram) | (:milliliter, :liter) => (1, 1000)
+    else => none
+  }
+}
+
+// Whether the measure gives neither the purchase's printed price, nor its price before its savings,
+// nor its final cost. `parts` are the purchase's amounts.
+pub spec fn is_miscalculated(measure: Measure, parts: [Entry]) -> Bool {
+  price = parts.sum(part => if part.role is :part(_, :price) { part.amount.value } else { 0 })
+  saved = parts.sum(part => if part.role is :part(_, :saving) { size(part) } else { 0 })
+  multiplies_out(measure, price) == false
+    and multiplies_out(measure, price + saved) == false
+    and multiplies_out(measure, bill(parts)) == false
+}
+
+pub spec fn are_products_right(purchases: [Purchase], parts: [List<Entry>]) -> Bool {
+  every at, purchase in purchases {
+    if purchase.measure is some(measure) { not is_miscalculated(measure, parts.get(at) else []) }
+  }
 }

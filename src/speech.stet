@@ -4,7 +4,8 @@ import ./ledger { Doubt, Entry, Finding, Ledger, Part }
 import ./lines { Amount, Line, Receipt }
 import ./measures { Measure }
 import ./money { Money }
-import ./plan { Plan, Purchase, percent_off }
+import ./plan { LooseMeasure, Plan, Purchase, percent_off }
+import ./rules
 
 const all_is_well = "Everything adds up."
 
@@ -236,6 +237,7 @@ fn Speaker.has_discount_after(self, line: Line) -> Bool {
 fn Speaker.problems(self) -> List<Text> {
   // With no problems, the shopper is told that everything adds up.
   claim if result.is_empty() { @ledger.findings().is_empty() }
+  claim if result.is_empty() { rules.are_products_right(@plan.purchases, @ledger.purchases) }
 
   findings = @ledger.findings()
   var problems = List<Text>(), unexplained = Map<Int, List<Text>>()
@@ -274,7 +276,8 @@ fn Speaker.problems(self) -> List<Text> {
     problems.append(@damaged_lines())
   }
 
-  problems.append(@measure_problems())
+  problems.append(@wrong_products())
+  problems.append(@plan.loose_measures.map(loose => @loose_measure(loose)))
   for line, amounts in unexplained {
     problems.push(
       "Unexplained: {listed(amounts, "and")} on line {line}, which reads {@quote(line)}."
@@ -292,29 +295,40 @@ fn Speaker.damaged_lines(self) -> List<Text> {
     )
 }
 
-fn Speaker.measure_problems(self) -> List<Text> {
-  var problems = List<Text>()
-  for purchase in @plan.purchases {
-    if purchase.measure is some(measure) and purchase.fit == :misses {
-      product = measure.product().map(value => @money(value)) else "far more"
-      problems.push(
-        "{name_of(purchase)}: {measure.say(@receipt.currency)} comes to {product}, "
-          + "but the printed price is {@money(purchase.price.value)}."
-      )
+fn Speaker.wrong_products(self) -> List<Text> {
+  // Each wrong multiplication gets its sentence, and there's none if all are right.
+  claim every at, purchase in @plan.purchases {
+    if purchase.measure is some(measure)
+        and rules.is_miscalculated(measure, @ledger.purchases[at]) {
+      result.has(@wrong_product(purchase, measure))
     }
   }
 
-  for loose in @plan.loose_measures {
-    is_wrong =
-      loose.candidates.all(at => loose.measure.fit(@plan.purchases[at].price.value) == :misses)
-    problems.push(
-      "Uncertain: line {loose.line}, {@measure_clause(loose.measure)}, "
-        + "may belong to {@either(loose.candidates)}."
-        + if is_wrong { " No price beside it matches." } else { "" }
-    )
+  claim result.is_empty() == rules.are_products_right(@plan.purchases, @ledger.purchases)
+
+  var problems = List<Text>()
+  for at, purchase in @plan.purchases {
+    if purchase.measure is some(measure)
+        and ledger.is_miscalculated(measure, @ledger.purchases[at]) {
+      problems.push(@wrong_product(purchase, measure))
+    }
   }
 
   problems
+}
+
+fn Speaker.wrong_product(self, purchase: Purchase, measure: Measure) -> Text {
+  product = measure.product().map(value => @money(value)) else "far more"
+  "{name_of(purchase)}: {measure.say(@receipt.currency)} comes to {product}, "
+    + "but the printed price is {@money(purchase.price.value)}."
+}
+
+fn Speaker.loose_measure(self, loose: LooseMeasure) -> Text {
+  is_wrong =
+    loose.candidates.all(at => loose.measure.fit(@plan.purchases[at].price.value) == :misses)
+  "Uncertain: line {loose.line}, {@measure_clause(loose.measure)}, "
+    + "may belong to {@either(loose.candidates)}."
+    + if is_wrong { " No price beside it matches." } else { "" }
 }
 
 fn Speaker.more_or_less(self, difference: Money) -> Text {

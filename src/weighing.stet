@@ -1,7 +1,7 @@
 // Attaches each weight or count to its purchase. Multiplication decides where it can, and the lines
 // that it decides show which way the rest go.
 import ./layout { Layout, Row }
-import ./measures { Fit, Measure }
+import ./measures { Measure }
 import ./neighbors { Habit, Neighbors }
 import ./plan { LooseMeasure, Plan, Purchase }
 
@@ -43,13 +43,10 @@ fn is_free_measure(plan: Plan, row: Row) -> Bool {
 fn measure_of(row: Row) -> Measure { row.line.measure else panic("only rows with a measure wait") }
 
 // The unit price may be the one before a saving, or the one after a discount.
-fn fit(measure: Measure, purchase: Purchase) -> Fit {
-  others = [purchase.price.value + purchase.saved, purchase.cost]
-  if others.any(price => measure.fit(price) == :fits) {
-    :fits
-  } else {
-    measure.fit(purchase.price.value)
-  }
+fn may_fit(measure: Measure, purchase: Purchase) -> Bool {
+  [purchase.price.value, purchase.price.value + purchase.saved, purchase.cost].any(
+    price => measure.fit(price) == :fits
+  )
 }
 
 // A measure that repeats a price can only belong to a purchase with that price.
@@ -63,7 +60,7 @@ fn candidates(plan: Plan, row: Row, sides: Neighbors) -> List<Size> {
 // A match with a printed price outweighs one with a price that had to be worked out.
 fn fitting(plan: Plan, row: Row, sides: Neighbors) -> List<Size> {
   measure = measure_of(row)
-  fits = candidates(plan, row, sides).filter(at => fit(measure, plan.purchases[at]) == :fits)
+  fits = candidates(plan, row, sides).filter(at => may_fit(measure, plan.purchases[at]))
   as_printed = fits.filter(at => measure.fit(plan.purchases[at].price.value) == :fits)
   if as_printed.is_empty() { fits } else { as_printed }
 }
@@ -96,7 +93,6 @@ fn place_by_layout(edit plan: Plan, row: Row, sides: Neighbors, habit: Habit) {
 
 fn give(edit plan: Plan, row: Row, owner: Size) {
   plan.purchases[owner].measure = measure_of(row)
-  plan.purchases[owner].fit = fit(measure_of(row), plan.purchases[owner])
   if row.line.rate is some(rate) { plan.assign(rate, :part(owner, :rate)) }
   if row.line.price is some(price) and not plan.is_used(price) { plan.assign(price, :repeat) }
 }

@@ -54,3 +54,13 @@ test "a product may be the price before a saving, but a printed price comes firs
   expect purchases(["TEA 2.00", "  SAVED 1.00", "  3 @ 1.00", "JAM 3.00", "TOTAL 5.00"])[1]
     == "Jam: 3 dollars, for 3 at 1 dollar each."
 }
+
+test "a product may be the cost after a coupon, but nothing in between" {
+  (rate, count) = each(("1.00", 0), ("0.75", 0), ("0.90", 1), ("1.25", 1))
+  expect problems(["TEA 2.00", "  2 @ {rate}", "  COUPON -0.50", "TOTAL 1.50"]).size == count
+}
+
+test "a product that's too large to work out is still reported" {
+  expect problems(["SAND 2.00", "  99999 kg @ 999999999999.99/g", "TOTAL 2.00"])[0]
+    .contains(" comes to far more, ")
+}
