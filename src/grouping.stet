@@ -13,7 +13,10 @@ pub fn find_purchases(edit plan: Plan, layout: Layout, tally: Tally) {
     if tally.treatments[at] != :add or row.is_formally(:tax) { continue }
     if deposit_owner(plan, row) is some(owner) {
       plan.attach(price, owner, :deposit)
-      if row.line.rate is some(rate) { plan.assign(rate, :repeat) }
+      if row.line.rate is some(rate) and row.line.measure is some(measure) {
+        plan.assign(rate, :repeat(:unit_price(measure, price.id)))
+      }
+
       continue
     }
 
@@ -78,11 +81,13 @@ fn read_columns(edit plan: Plan, line: Line, owner: Size) {
   }
 
   // The price of one may be printed as well, but only once.
-  restated = line.others.first_where(
-    other => not plan.is_used(other)
-      and (other.value == line.value() or other.value == line.rate?.value)
-  )
-  if restated is some(other) { plan.assign(other, :repeat) }
+  for other in line.others {
+    original = if other.value == line.value() { line.price } else { line.rate }
+    if not plan.is_used(other) and original is some(first) and first.value == other.value {
+      plan.assign(other, :repeat(:amount(first.id)))
+      break
+    }
+  }
 }
 
 // Each figure that could be the quantity, with the name that would be left without it.

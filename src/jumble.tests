@@ -138,7 +138,7 @@ test "every amount is spoken, is part of a cost, or restates another" (rows: Lis
     amount = entry.amount
     words = amount.currency.say(amount.value.abs())
     match entry.role {
-      :part(_, :price | :deposit) | :repeat => {}
+      :part(_, :price | :deposit) | :repeat(_) => {}
       :quoted => expect said.contains("marked \"") or said.contains(", for ")
       :unexplained => expect said.lines().any(
         line => line.starts_with("Unexplained")

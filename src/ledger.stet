@@ -3,6 +3,7 @@
 import ./lines { Amount }
 import ./measures { Measure }
 import ./money { Money }
+import ./repeats { Checker, Original }
 import ./rules
 
 // What an amount is to the purchase that it belongs to.
@@ -27,7 +28,8 @@ pub data Doubt { reasons: List<Reason>, candidates: List<Size>, is_counted: Bool
 
 pub type Role =
   | part(Size, Part)
-  | charge  // A tax, a fee or a tip that's added to the purchases.
+  | tax     // One that's added to the purchases.
+  | charge  // A fee, a tip or anything else that's added.
   | order_discount
   | uncertain_discount(Doubt)
   | uncertain_rate
@@ -40,8 +42,8 @@ pub type Role =
   | payment
   | change
   | repeated_payment
-  | repeat  // It only restates other amounts, and agrees with them.
-  | quoted  // It's read out as part of a measure, or of a discount's wording.
+  | repeat(Original)  // It isn't spoken, unless it turns out not to equal the original.
+  | quoted            // It's read out as part of a measure, or of a discount's wording.
   | unexplained
 
 pub data Entry { amount: Amount, role: Role }
@@ -61,6 +63,8 @@ pub type Ledger {
   pub readonly purchases: List<List<Entry>>,
   pub readonly others: List<Entry>,
 }
+  claim every at, filed in @purchases { filed == rules.parts(@entries, at) }
+  claim @others == @entries.filter(entry => entry.purchase() is none)
 
 pub fn Entry.purchase(self) -> Size? {
   claim if @role is :uncertain_discount(_) | :unexplained { result is none }
@@ -81,8 +85,13 @@ pub fn Entry.effect(self) -> Money {
   claim if @role is :part(_, :discount) | :order_discount | :uncertain_discount(_) { result <= 0 }
   claim if @role is :part(_, :saving | :regular_price | :rate) | :unexplained { result == 0 }
 
-  if @role is :part(_, :price | :deposit) | :charge { return @amount.value }
+  if @role is :part(_, :price | :deposit) | :tax | :charge { return @amount.value }
   if @is_deducted() { -@amount.value.abs() } else { 0 }
+}
+
+// The amount's value if it has this role, and otherwise nothing.
+pub fn Entry.value_as(self, role: Role) -> Money {
+  if @role == role { @amount.value } else { 0 }
 }
 
 pub fn cost(entries: [Entry]) -> Money { entries.sum(entry => entry.effect()) }
@@ -168,6 +177,11 @@ pub fn Ledger.findings(self) -> List<Finding> {
     if entry.role is :uncertain_discount(doubt) { result.has(:uncertain(entry.amount, doubt)) }
   }
 
+  // Nor does a repeat that doesn't equal what it restates.
+  claim every at, entry in @entries {
+    if rules.is_unexplained(@entries, at) { result.has(:unexplained(entry)) }
+  }
+
   // A wrong subtotal or payment is reported with its exact difference, and a right one isn't.
   claim every at in 0..@entries.size {
     rules.subtotal_error(@entries, at) == 0
@@ -200,8 +214,25 @@ pub fn Ledger.findings(self) -> List<Finding> {
     none
   })
 
-  unexplained = @others.filter(entry => entry.role == :unexplained)
-  findings + uncertain + unexplained.map(entry => Finding.unexplained(entry))
+  findings + uncertain + @unexplained()
+}
+
+fn Ledger.unexplained(self) -> List<Finding> {
+  claim every finding in result { finding is :unexplained(_) }
+  claim every at, entry in @entries {
+    if rules.is_unexplained(@entries, at) { result.has(:unexplained(entry)) }
+  }
+
+  checker = Checker(self)
+  var findings = List<Finding>()
+  for at, entry in @entries {
+    if entry.role == :unexplained
+        or (entry.role is :repeat(original) and not checker.is_borne_out(at, original)) {
+      findings.push(:unexplained(entry))
+    }
+  }
+
+  findings
 }
 
 fn Ledger.subtotal_findings(self) -> List<Finding> {
@@ -245,11 +276,8 @@ fn Ledger.payment_difference(self) -> Money {
   claim result == rules.payment_error(@entries)
 
   if not @entries.any(entry => entry.role == :payment) { return 0 }
-  due = (@total() else return 0)
-    + @entries.sum(entry => if entry.role == :late_charge { entry.amount.value } else { 0 })
+  due = (@total() else return 0) + @entries.sum(entry => entry.value_as(:late_charge))
   @size_of(:payment) - @size_of(:change) - due.abs()
 }
 
-fn Ledger.size_of(self, role: Role) -> Money {
-  @entries.sum(entry => if entry.role == role { entry.amount.value.abs() } else { 0 })
-}
+fn Ledger.size_of(self, role: Role) -> Money { @entries.sum(entry => entry.value_as(role).abs()) }

@@ -65,6 +65,8 @@ pub fn is_share_of(percent: Count, whole: Money, part: Money) -> Bool {
 
 // The same, as evidence that the two belong together. Zero percent would fit any whole.
 pub fn is_percent_of(percent: Count, whole: Money, part: Money) -> Bool {
+  claim result == rules.is_percent_of(percent, whole, part)
+
   0 < percent <= 100 and is_share_of(percent, whole, part)
 }
 
@@ -77,10 +79,8 @@ fn in_one_unit(a: Quantity, b: Quantity) -> (Int, Int)? {
 }
 
 pub fn Measure.fit(self, price: Money) -> Fit {
-  claim match rules.multiplies_out(self, price) {
-    some(is_right) => result == if is_right { :fits } else { :misses }
-    none => result != :misses
-  }
+  claim (result == :fits) == rules.fits(self, price)
+  claim (result == :misses) == (rules.multiplies_out(self, price) == false)
 
   rate = @rate else return :untested
   quantity = @quantity else {

@@ -74,8 +74,9 @@ pub fn attach(edit plan: Plan, layout: Layout, around: [Neighbors]) {
     if plan.is_used(amount) { continue }
     sides = around[at]
     if row.is_formally(:net_price)
-        and sides.both().any(owner => plan.purchases[owner].cost == amount.value) {
-      plan.assign(amount, :repeat)
+        and sides.both().first_where(side => plan.purchases[side].cost == amount.value)
+          is some(owner) {
+      plan.assign(amount, :repeat(:cost(owner)))
     } else if row.is_formally(:regular_price) and owner_of(plan, row, sides) is some(owner) {
       plan.attach(amount, owner, :regular_price)
     }

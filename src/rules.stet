@@ -1,16 +1,17 @@
 // What it means for a receipt to add up. Only claims use these definitions. They're slow and plain,
 // and are kept apart from the code that they judge, so that one slip can't change both.
 import ./ledger { Entry, Role }
-import ./measures { Measure, Quantity, Unit }
+import ./measures { Count, Measure, Quantity, Unit }
 import ./money { Money }
 import ./plan { Purchase }
+import ./repeats { Original }
 
 spec fn size(entry: Entry) -> Money { entry.amount.value.abs() }
 
 // What an amount adds to the bill. A discount comes off however its sign was printed.
 pub spec fn effect(entry: Entry) -> Money {
   match entry.role {
-    :part(_, :price | :deposit) | :charge => entry.amount.value
+    :part(_, :price | :deposit) | :tax | :charge => entry.amount.value
     :part(_, :discount) | :order_discount => -size(entry)
     :uncertain_discount(doubt) => if doubt.is_counted { -size(entry) } else { 0 }
     else => 0
@@ -34,15 +35,15 @@ pub spec fn subtotal_error(entries: [Entry], at: Size) -> Money {
 }
 
 pub spec fn charged(entry: Entry) -> Money {
-  if entry.role is :part(_, :price | :deposit) | :charge { entry.amount.value } else { 0 }
+  if entry.role is :part(_, :price | :deposit) | :tax | :charge { entry.amount.value } else { 0 }
 }
 
 pub spec fn sizes(entries: [Entry], role: Role) -> Money {
   entries.sum(entry => if entry.role == role { size(entry) } else { 0 })
 }
 
-pub spec fn late_charges(entries: [Entry]) -> Money {
-  entries.sum(entry => if entry.role == :late_charge { entry.amount.value } else { 0 })
+pub spec fn values(entries: [Entry], role: Role) -> Money {
+  entries.sum(entry => if entry.role == role { entry.amount.value } else { 0 })
 }
 
 // How far the payments, less the change, are above what was due. There's nothing to test on a
@@ -50,7 +51,9 @@ pub spec fn late_charges(entries: [Entry]) -> Money {
 pub spec fn payment_error(entries: [Entry]) -> Money {
   printed = total(entries) else return 0
   if not entries.any(entry => entry.role == :payment) { return 0 }
-  sizes(entries, :payment) - sizes(entries, :change) - (printed + late_charges(entries)).abs()
+  sizes(entries, :payment)
+    - sizes(entries, :change)
+    - (printed + values(entries, :late_charge)).abs()
 }
 
 // Whether the price is less than a cent from the measure's product. This is none if the measure
@@ -91,4 +94,71 @@ pub spec fn are_products_right(purchases: [Purchase], parts: [List<Entry>]) -> B
   every at, purchase in purchases {
     if purchase.measure is some(measure) { not is_miscalculated(measure, parts.get(at) else []) }
   }
+}
+
+pub spec fn parts(entries: [Entry], purchase: Int) -> [Entry] {
+  entries.filter(entry => entry.role is :part(owner, _) and owner == purchase)
+}
+
+// Whether the amount at this position equals what it's said to restate.
+pub spec fn restates(entries: [Entry], at: Size, original: Original) -> Bool {
+  value = entries[at].amount.value
+  above = entries[..at]
+  match original {
+    // Two repeats can't vouch for each other.
+    :amount(other) => entries.get(other) is some(first)
+      and first.role is not :repeat(_)
+      and first.amount.value == value
+    :savings_total(other) => entries.get(other) is some(first)
+      and first.role == :savings_total
+      and size(first) == value.abs()
+    :cost(purchase) => value == bill(parts(entries, purchase))
+    :sum(from) => value == bill(above) or (from <= at and value == bill(entries[from..at]))
+    :taxes => value == values(entries, :tax) + values(above, :included_tax)
+    :amount_due => {
+      printed = total(entries) else return false
+      due = printed + values(entries, :late_charge)
+      unpaid = due.abs() - sizes(above, :payment)
+      balance = if due < 0 { -value } else { value }
+      value == printed
+        or value == due
+        or balance == unpaid
+        or balance == unpaid + sizes(entries, :change)
+    }
+    :taxed(percent, other) => entries.get(other) is some(tax)
+      and is_percent_of(percent, value, tax.amount.value)
+      and taken_off(entries) - min(effect(tax), 0) <= value <= added(entries) - max(effect(tax), 0)
+    :unit_price(measure, other) => entries.get(other) is some(deposit)
+      and deposit.role is :part(_, :deposit)
+      and measure.rate?.price == value
+      and fits(measure, deposit.amount.value)
+  }
+}
+
+pub spec fn added(entries: [Entry]) -> Money { entries.sum(entry => max(effect(entry), 0)) }
+
+pub spec fn taken_off(entries: [Entry]) -> Money { entries.sum(entry => min(effect(entry), 0)) }
+
+// To within less than a cent.
+pub spec fn is_percent_of(percent: Count, whole: Money, part: Money) -> Bool {
+  0 < percent <= 100
+    and (part.units - 100) * 1_000_000
+      < whole.units * percent.units
+      < (part.units + 100) * 1_000_000
+}
+
+// An offer with no quantity, such as "2 for 5.00", fits one piece or a whole number of offers.
+pub spec fn fits(measure: Measure, price: Money) -> Bool {
+  if measure.quantity is not none { return multiplies_out(measure, price) == true }
+  rate = measure.rate else return false
+  one_piece = Measure { quantity: Quantity { count: 1 }, rate }
+  rate.per.unit == :piece
+    and (multiplies_out(one_piece, price) == true
+      or (rate.price > 0 and price.units % rate.price.units == 0))
+}
+
+// Whether the amount at this position has no use, or is filed as a repeat of what it doesn't equal.
+pub spec fn is_unexplained(entries: [Entry], at: Size) -> Bool {
+  entries[at].role == :unexplained
+    or (entries[at].role is :repeat(original) and not restates(entries, at, original))
 }

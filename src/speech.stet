@@ -212,7 +212,7 @@ fn Speaker.adjustment(self, entry: Entry) -> Text? {
   size = @money(entry.amount.value.abs())
   is_refund = @layout.total is some(at) and @layout.rows[at].line.value() < 0
   match entry.role {
-    :charge | :late_charge =>
+    :tax | :charge | :late_charge =>
       "{name}: {amount}{if row.topic is :tax | :fee { "" } else { " added" }}."
     :order_discount => "{name}{@marking(line)}: {size} off the order."
     :included_tax => "{name}: {amount}, already included."
@@ -224,7 +224,7 @@ fn Speaker.adjustment(self, entry: Entry) -> Text? {
     :payment => "{if is_refund { "Refund" } else { "Payment" }}, {name}: {size}."
     :repeated_payment => "Line {line.number} repeats the payment of {size}."
     :change => "{name}: {size}."
-    :part(_, _) | :uncertain_discount(_) | :uncertain_rate | :repeat | :quoted | :unexplained =>
+    :part(_, _) | :uncertain_discount(_) | :uncertain_rate | :repeat(_) | :quoted | :unexplained =>
       none
   }
 }

@@ -3,7 +3,7 @@
 import ./counting { Tally, Treatment }
 import ./layout { Layout, Row }
 import ./ledger { Doubt }
-import ./measures
+import ./lines { Amount }
 import ./money { Money }
 import ./plan { Plan }
 import ./wording { Topic }
@@ -11,15 +11,14 @@ import ./wording { Topic }
 pub fn explain(edit plan: Plan, layout: Layout, tally: Tally) {
   explain_sums(edit plan, layout, tally)
   explain_payments(edit plan, layout)
-  explain_restated_taxes(edit plan, layout, tally)
+  explain_restated_taxes(edit plan, layout)
   explain_savings_totals(edit plan, layout, tally)
 }
 
 fn explain_sums(edit plan: Plan, layout: Layout, tally: Tally) {
-  var running: Money = 0, at_last_sum: Money = 0
+  var last_sum: Size = 0
   for at, row in layout.rows[..layout.payments_start()] {
     price = row.line.price else continue
-    running += counting.effect(row, tally.treatments[at])
     if plan.is_used(price) or row.is_reduction() { continue }
     if layout.total == at {
       plan.assign(price, :total)
@@ -29,18 +28,14 @@ fn explain_sums(edit plan: Plan, layout: Layout, tally: Tally) {
         if tally.is_subtotal_before_discounts { :subtotal_before_discounts } else { :subtotal },
       )
     } else if tally.treatments[at] == :add {
-      plan.assign(price, :charge)
+      plan.assign(price, if row.topic == :tax { :tax } else { :charge })
     } else if tally.treatments[at] == :subtract {
       plan.assign(price, :order_discount)
     } else if row.is_formally(:payment) {
       plan.assign(price, :payment)
     } else if row.topic is :subtotal | :total {
-      // This may be the sum so far, or that of one department.
-      if price.value == running or price.value == running - at_last_sum {
-        plan.assign(price, :repeat)
-      }
-
-      at_last_sum = running
+      plan.assign(price, :repeat(:sum(last_sum)))
+      last_sum = price.id
     }
   }
 }
@@ -77,23 +72,18 @@ fn explain_payments(edit plan: Plan, layout: Layout) {
       plan.assign(price, :change)
     } else if row.is_formally(:fee) and are_extras_paid {
       plan.assign(price, :late_charge)
-    } else if row.topic == :total and due is some(sum) {
-      if price.value == total
-          or price.value == sum
-          or price.value == sum - paid + change
-          or price.value == sum - paid {
-        plan.assign(price, :repeat)
-      }
+    } else if row.topic == :total {
+      plan.assign(price, :repeat(:amount_due))
     }
   }
 }
 
-fn explain_restated_taxes(edit plan: Plan, layout: Layout, tally: Tally) {
-  var taxes = Set<Money>(), tax_sum: Money = 0
-  for at, row in layout.rows {
-    if row.topic == :tax and tally.treatments[at] == :add {
-      taxes.add(row.line.value())
-      tax_sum += row.line.value()
+fn explain_restated_taxes(edit plan: Plan, layout: Layout) {
+  var taxes = Map<Money, Size>(), tax_sum: Money = 0
+  for entry in plan.entries {
+    if entry.role == :tax {
+      taxes[entry.amount.value] = entry.amount.id
+      tax_sum += entry.amount.value
     }
   }
 
@@ -101,24 +91,24 @@ fn explain_restated_taxes(edit plan: Plan, layout: Layout, tally: Tally) {
   for row in layout.rows {
     price = row.line.price else continue
     if not row.is_formally(:tax) { continue }
-    explain_taxed_amount(edit plan, row)
+    explain_taxed_amount(edit plan, row, price)
     if plan.is_used(price) { continue }
-    if taxes.has(price.value) or (price.value == tax_sum and not taxes.is_empty()) {
-      plan.assign(price, :repeat)
+    if taxes.get(price.value) is some(first) {
+      plan.assign(price, :repeat(:amount(first)))
+    } else if price.value == tax_sum and not taxes.is_empty() {
+      plan.assign(price, :repeat(:taxes))
     } else if not has_added_tax or wording.says_included(row.line) {
       plan.assign(price, :included_tax)
-      taxes.add(price.value)
+      taxes[price.value] = price.id
       tax_sum += price.value
     }
   }
 }
 
-// In "TAX 8% ON 12.00  0.96", the first amount is explained if it multiplies out.
-fn explain_taxed_amount(edit plan: Plan, row: Row) {
+// In "TAX 8% ON 12.00  0.96", the first amount is the one that was taxed.
+fn explain_taxed_amount(edit plan: Plan, row: Row, tax: Amount) {
   percent = row.line.percent() else return
-  for base in row.line.others {
-    if measures.is_percent_of(percent, base.value, row.line.value()) { plan.assign(base, :repeat) }
-  }
+  for base in row.line.others { plan.assign(base, :repeat(:taxed(percent, tax.id))) }
 }
 
 // "YOU SAVED 3.00" may add up all the discounts, or those of one kind.
@@ -141,14 +131,16 @@ fn explain_savings_totals(edit plan: Plan, layout: Layout, tally: Tally) {
     ) else 0
   )
   sums = by_topic.values() + by_treatment.values() + [printed, implied, printed + implied]
-  var spoken = Set<Money>()
+  var spoken = Map<Money, Size>()
   for at, row in layout.rows {
     price = row.line.price else continue
     if not row.is_reduction() or plan.is_used(price) { continue }
     size = price.value.abs()
-    if sums.has(size) {
-      plan.assign(price, if spoken.has(size) { :repeat } else { :savings_total })
-      spoken.add(size)
+    if spoken.get(size) is some(first) {
+      plan.assign(price, :repeat(:savings_total(first)))
+    } else if sums.has(size) {
+      plan.assign(price, :savings_total)
+      spoken[size] = price.id
     } else if tally.doubts.get(at) is some(reason) and row.topic != :savings_total {
       plan.assign(price, :uncertain_discount(Doubt {
         reasons: [reason],

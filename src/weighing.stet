@@ -82,7 +82,7 @@ fn place_by_layout(edit plan: Plan, row: Row, sides: Neighbors, habit: Habit) {
     give(edit plan, row, owner)
   } else if not choices.is_empty() {
     if row.line.rate is some(rate) { plan.assign(rate, :uncertain_rate) }
-    if row.line.price is some(price) { plan.assign(price, :repeat) }
+    repeat_price(edit plan, row, choices[0])
     plan.loose_measures.push(LooseMeasure {
       line: row.line.number,
       measure: measure_of(row),
@@ -94,5 +94,11 @@ fn place_by_layout(edit plan: Plan, row: Row, sides: Neighbors, habit: Habit) {
 fn give(edit plan: Plan, row: Row, owner: Size) {
   plan.purchases[owner].measure = measure_of(row)
   if row.line.rate is some(rate) { plan.assign(rate, :part(owner, :rate)) }
-  if row.line.price is some(price) and not plan.is_used(price) { plan.assign(price, :repeat) }
+  repeat_price(edit plan, row, owner)
+}
+
+fn repeat_price(edit plan: Plan, row: Row, owner: Size) {
+  if row.line.price is some(price) and not plan.is_used(price) {
+    plan.assign(price, :repeat(:amount(plan.purchases[owner].price.id)))
+  }
 }
