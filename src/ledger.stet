@@ -65,6 +65,7 @@ pub type Ledger {
 }
   claim every at, filed in @purchases { filed == rules.parts(@entries, at) }
   claim @others == @entries.filter(entry => entry.purchase() is none)
+  claim exact_bill(self) == rules.bill(@entries)
 
 pub fn Entry.purchase(self) -> Size? {
   claim if @role is :uncertain_discount(_) | :unexplained { result is none }
@@ -155,8 +156,9 @@ pub fn Ledger.total(self) -> Money? {
 }
 
 pub fn Ledger.findings(self) -> List<Finding> {
-  // The costs and adjustments meet the total to the cent, or the exact difference is reported.
+  claim if result.is_empty() { rules.adds_up(@entries) }
 
+  // The costs and adjustments meet the total to the cent, or the exact difference is reported.
   claim match @total() {
     some(total) => total == exact_bill(self)
       or result.any(finding => finding is :total_differs(by) and exact_bill(self) + by == total)

@@ -20,6 +20,10 @@ pub fn sentences(text: Str, currency: Currency? = none) -> List<Text> {
 }
 
 pub fn interpret(receipt: Receipt, page: layout.Layout) -> Plan {
+  // No stage adds, drops or changes an amount.
+  claim result.entries.size == receipt.amounts.size
+  claim every at, entry in result.entries { entry.amount == receipt.amounts[at] }
+
   matches = regular.find_matches(page)
   tally = counting.decide(page, matches)
   var plan = Plan(receipt.amounts)

@@ -6,7 +6,20 @@ import ./money { Money }
 import ./plan { Purchase }
 import ./repeats { Original }
 
-spec fn size(entry: Entry) -> Money { entry.amount.value.abs() }
+// Every sum is right, and no amount is uncertain or unexplained.
+pub spec fn adds_up(entries: [Entry]) -> Bool {
+  total(entries) == bill(entries) and payment_error(entries) == 0 and every at, entry in entries {
+    subtotal_error(entries, at) == 0
+      and entry.role is not :uncertain_discount(_)
+      and not is_unexplained(entries, at)
+  }
+}
+
+spec fn unsigned(value: Money) -> Money {
+  if value < 0 { -value } else { value }
+}
+
+spec fn size(entry: Entry) -> Money { unsigned(entry.amount.value) }
 
 // What an amount adds to the bill. A discount comes off however its sign was printed.
 pub spec fn effect(entry: Entry) -> Money {
@@ -53,7 +66,7 @@ pub spec fn payment_error(entries: [Entry]) -> Money {
   if not entries.any(entry => entry.role == :payment) { return 0 }
   sizes(entries, :payment)
     - sizes(entries, :change)
-    - (printed + values(entries, :late_charge)).abs()
+    - unsigned(printed + values(entries, :late_charge))
 }
 
 // Whether the price is less than a cent from the measure's product. This is none if the measure
@@ -90,9 +103,9 @@ pub spec fn is_miscalculated(measure: Measure, parts: [Entry]) -> Bool {
     and multiplies_out(measure, bill(parts)) == false
 }
 
-pub spec fn are_products_right(purchases: [Purchase], parts: [List<Entry>]) -> Bool {
+pub spec fn are_products_right(purchases: [Purchase], entries: [Entry]) -> Bool {
   every at, purchase in purchases {
-    if purchase.measure is some(measure) { not is_miscalculated(measure, parts.get(at) else []) }
+    if purchase.measure is some(measure) { not is_miscalculated(measure, parts(entries, at)) }
   }
 }
 
@@ -111,14 +124,14 @@ pub spec fn restates(entries: [Entry], at: Size, original: Original) -> Bool {
       and first.amount.value == value
     :savings_total(other) => entries.get(other) is some(first)
       and first.role == :savings_total
-      and size(first) == value.abs()
+      and size(first) == unsigned(value)
     :cost(purchase) => value == bill(parts(entries, purchase))
     :sum(from) => value == bill(above) or (from <= at and value == bill(entries[from..at]))
     :taxes => value == values(entries, :tax) + values(above, :included_tax)
     :amount_due => {
       printed = total(entries) else return false
       due = printed + values(entries, :late_charge)
-      unpaid = due.abs() - sizes(above, :payment)
+      unpaid = unsigned(due) - sizes(above, :payment)
       balance = if due < 0 { -value } else { value }
       value == printed
         or value == due

@@ -18,6 +18,13 @@ data Speaker {
 }
 
 pub fn say(receipt: Receipt, layout: Layout, plan: Plan) -> List<Text> {
+  // The shopper is never told that everything adds up when it doesn't.
+  claim if result.last() == all_is_well {
+    rules.adds_up(plan.entries)
+      and rules.are_products_right(plan.purchases, plan.entries)
+      and plan.loose_measures.is_empty()
+  }
+
   if receipt.amounts.is_empty() { return ["No prices were found in this text."] }
   books = plan.ledger()
   speaker = Speaker {
@@ -32,13 +39,8 @@ pub fn say(receipt: Receipt, layout: Layout, plan: Plan) -> List<Text> {
   for at in 0..plan.purchases.size { sentences.push(speaker.purchase(at)) }
   sentences.append(speaker.ledger.others.filter_map(entry => speaker.adjustment(entry)))
   problems = speaker.problems()
-  verdict = if problems.is_empty() {
-    all_is_well
-  } else {
-    "{problems.size.with_noun("thing", "things")} to check."
-  }
-
-  sentences + [verdict] + problems
+  if problems.is_empty() { return sentences + [all_is_well] }
+  sentences + ["{problems.size.with_noun("thing", "things")} to check."] + problems
 }
 
 fn uncertain_by_purchase(books: Ledger) -> Map<Size, List<Entry>> {
@@ -146,6 +148,8 @@ fn Speaker.uncertain_clause(self, cost: Money, discounts: [Entry]) -> Text {
 }
 
 fn Speaker.uncertain_discount(self, amount: Amount, doubt: Doubt) -> Text {
+  claim result.starts_with("Uncertain: ")
+
   names = @either(doubt.candidates)
   is_owner_unknown =
     doubt.reasons.any(reason => reason is :owner_unknown | :larger_than_price | :percent_misses)
@@ -163,7 +167,7 @@ fn Speaker.uncertain_discount(self, amount: Amount, doubt: Doubt) -> Text {
     else => "may belong to {names}"
   }
 
-  var sentences: List<Text> = ["Uncertain: {@discount(amount)} on line {amount.line} {owner}."]
+  var sentences = List<Text>()
   for reason in doubt.reasons {
     match reason {
       :owner_unknown => {}
@@ -184,7 +188,7 @@ fn Speaker.uncertain_discount(self, amount: Amount, doubt: Doubt) -> Text {
     })
   }
 
-  sentences.join(" ")
+  "Uncertain: {@discount(amount)} on line {amount.line} {owner}. {sentences.join(" ")}"
 }
 
 fn Speaker.measure_clause(self, measure: Measure) -> Text {
@@ -236,55 +240,86 @@ fn Speaker.has_discount_after(self, line: Line) -> Bool {
 
 fn Speaker.problems(self) -> List<Text> {
   // With no problems, the shopper is told that everything adds up.
-  claim if result.is_empty() { @ledger.findings().is_empty() }
-  claim if result.is_empty() { rules.are_products_right(@plan.purchases, @ledger.purchases) }
+  claim if result.is_empty() {
+    rules.adds_up(@ledger.entries)
+      and rules.are_products_right(@plan.purchases, @ledger.entries)
+      and @plan.loose_measures.is_empty()
+  }
+
+  claim not result.has(all_is_well)
+
+  // An uncertain discount is spoken as uncertain.
+  claim every entry in @ledger.entries {
+    if entry.role is :uncertain_discount(doubt) {
+      result.has(@uncertain_discount(entry.amount, doubt))
+    }
+  }
 
   findings = @ledger.findings()
-  var problems = List<Text>(), unexplained = Map<Int, List<Text>>()
+  is_total_wrong = findings.any(finding => finding is :no_total | :total_differs(_))
+  found = findings.filter_map(finding => @problem(finding, findings))
+  prove every entry in @ledger.entries {
+    if entry.role is :uncertain_discount(doubt) { findings.has(:uncertain(entry.amount, doubt)) }
+  }
+
+  prove every finding in findings {
+    if finding is :uncertain(amount, doubt) { found.has(@uncertain_discount(amount, doubt)) }
+  }
+
+  found
+    + (if is_total_wrong { @damaged_lines() } else { [] })
+    + @wrong_products()
+    + @plan.loose_measures.map(loose => @loose_measure(loose))
+    + @unexplained_lines(findings)
+}
+
+// Returns none for a finding that shares its sentence with another.
+fn Speaker.problem(self, finding: Finding, findings: [Finding]) -> Text? {
+  claim result != all_is_well
+  claim if finding is :uncertain(amount, doubt) { result == @uncertain_discount(amount, doubt) }
+
+  match finding {
+    :no_total => "No total was found. The lines add up to {@money(@ledger.bill())}."
+    :subtotal_differs(by) => {
+      // A mistake in the subtotal usually carries down to the total, and is one problem.
+      subject = if findings.has(:total_differs(by)) {
+        "The subtotal and the total are each"
+      } else {
+        "The subtotal is"
+      }
+
+      "{subject} {@more_or_less(by)} than the lines above add up to."
+    }
+    :total_differs(by) => if findings.has(:subtotal_differs(by)) {
+      none
+    } else {
+      "The total is {@more_or_less(by)} than the lines above add up to."
+    }
+    :payment_differs(by) => "After any change, the payments are {@more_or_less(by)} than the total."
+    :uncertain(amount, doubt) => @uncertain_discount(amount, doubt)
+    :unexplained(_) => none
+  }
+}
+
+fn Speaker.unexplained_lines(self, findings: [Finding]) -> List<Text> {
+  claim result.is_empty() == not findings.any(finding => finding is :unexplained(_))
+  claim not result.has(all_is_well)
+
+  var by_line = Map<Int, List<Text>>()
   for at, finding in findings {
-    invariant if problems.is_empty() and unexplained.is_empty() {
-      every earlier in findings[..at] {
-        earlier is :total_differs(by) and findings.has(:subtotal_differs(by))
-      }
-    }
+    invariant by_line.is_empty() == not findings[..at].any(each => each is :unexplained(_))
 
-    match finding {
-      :no_total =>
-        problems.push("No total was found. The lines add up to {@money(@ledger.bill())}.")
-      :subtotal_differs(by) => {
-        // A mistake in the subtotal usually carries down to the total, and is one problem.
-        subject = if findings.has(:total_differs(by)) {
-          "The subtotal and the total are each"
-        } else {
-          "The subtotal is"
-        }
-
-        problems.push("{subject} {@more_or_less(by)} than the lines above add up to.")
-      }
-      :total_differs(by) => if not findings.has(:subtotal_differs(by)) {
-        problems.push("The total is {@more_or_less(by)} than the lines above add up to.")
-      }
-      :payment_differs(by) =>
-        problems.push("After any change, the payments are {@more_or_less(by)} than the total.")
-      :uncertain(amount, doubt) => problems.push(@uncertain_discount(amount, doubt))
-      :unexplained(entry) => unexplained.get_or_insert(entry.amount.line, [])
-        .push(entry.amount.currency.say(entry.amount.value))
+    if finding is :unexplained(Entry { amount, .. }) {
+      by_line.get_or_insert(amount.line, []).push(amount.currency.say(amount.value))
     }
   }
 
-  if findings.any(finding => finding is :no_total | :total_differs(_)) {
-    problems.append(@damaged_lines())
-  }
-
-  problems.append(@wrong_products())
-  problems.append(@plan.loose_measures.map(loose => @loose_measure(loose)))
-  for line, amounts in unexplained {
-    problems.push(
-      "Unexplained: {listed(amounts, "and")} on line {line}, which reads {@quote(line)}."
-    )
-  }
-
-  problems
+  by_line.map(
+    (
+      line,
+      amounts,
+    ) => "Unexplained: {listed(amounts, "and")} on line {line}, which reads {@quote(line)}."
+  )
 }
 
 fn Speaker.damaged_lines(self) -> List<Text> {
@@ -299,12 +334,13 @@ fn Speaker.wrong_products(self) -> List<Text> {
   // Each wrong multiplication gets its sentence, and there's none if all are right.
   claim every at, purchase in @plan.purchases {
     if purchase.measure is some(measure)
-        and rules.is_miscalculated(measure, @ledger.purchases[at]) {
+        and rules.is_miscalculated(measure, rules.parts(@ledger.entries, at)) {
       result.has(@wrong_product(purchase, measure))
     }
   }
 
-  claim result.is_empty() == rules.are_products_right(@plan.purchases, @ledger.purchases)
+  claim result.is_empty() == rules.are_products_right(@plan.purchases, @ledger.entries)
+  claim not result.has(all_is_well)
 
   var problems = List<Text>()
   for at, purchase in @plan.purchases {
