@@ -52,6 +52,8 @@ table Figure | text: Str {
 
 data Jumbled { is_indented: Bool, label: Label, figure: Figure, is_in_column: Bool }
 
+type Few = List<Jumbled> where it.size <= 16  // For a test that reads a receipt many times.
+
 fn print(rows: [Jumbled]) -> Text {
   rows
     .map(row => {
@@ -153,6 +155,39 @@ test "every amount is spoken, is part of a cost, or restates another" (rows: Lis
       else => expect said.contains(words)
     }
   }
+}
+
+// Where each amount begins. All of them look like 0.50, and so does nothing else but the weight.
+fn amount_starts(text: Str) -> List<Int> {
+  var starts = List<Int>()
+  for at, byte in text.bytes {
+    if byte == '.' and not text[at + 3..].starts_with(" lb") { starts.push(at - 1) }
+  }
+
+  starts
+}
+
+fn purchase_sentences(said: [Text]) -> List<Text> {
+  said[1..=said[0].cut(' ').0.to_int() else panic("the count comes first")]
+}
+
+// This doesn't rely on the program's list of amounts, or on the roles that it gives them.
+test "any amount that's changed to a new value is heard, or changes a cost" (rows: Few) {
+  text = print(rows)
+  for at in amount_starts(text) {
+    said = sentences("{text[..at]}7.77{text[at + 4..]}", :dollars)
+    if said.any(sentence => sentence.contains("7 dollars 77 cents") or sentence.contains("7.77")) {
+      continue
+    }
+
+    other = sentences("{text[..at]}7.78{text[at + 4..]}", :dollars)
+    expect purchase_sentences(said) != purchase_sentences(other)
+  }
+}
+
+// The claims are about the first total, so a second would go unchecked.
+test "only one amount is the total" (rows: List<Jumbled>) {
+  expect entries(print(rows)).count(entry => entry.role == :total) <= 1
 }
 
 test "any text at all gets an answer with no control characters" (text: Text, rows: List<Jumbled>) {

@@ -115,7 +115,7 @@ fn shape_at(chars: [Char], at: Size, touching: Shape?) -> Shape {
   if char.is_digit() { return :number }
   if unicode.is_letter(char) { return :word }
   if touching == :word and (char is '\'' | '’' or unicode.char_width(char) == 0) { return :word }
-  if touching == :number and char is '.' | ',' and is_digit_at(chars, at + 1) { return :number }
+  if touching == :number and is_mark_at(chars, at) { return :number }
 
   // This is ".99", and not the last of a row of dots that leads to a price.
   is_bare_cents = char == '.'
@@ -123,11 +123,22 @@ fn shape_at(chars: [Char], at: Size, touching: Shape?) -> Shape {
     and chars.get(at - 1) != '.'
     and is_digit_at(chars, at + 1)
     and is_digit_at(chars, at + 2)
-    and chars.get(at + 3) != '.'
+    and not is_mark_at(chars, digits_end(chars, at + 1))
   if is_bare_cents { :number } else { :symbol }
 }
 
 fn is_digit_at(chars: [Char], at: Int) -> Bool { chars.get(at) is some(char) and char.is_digit() }
+
+// Whether a decimal mark or a mark between thousands is here.
+fn is_mark_at(chars: [Char], at: Size) -> Bool {
+  chars.get(at) is some('.' | ',') and is_digit_at(chars, at + 1)
+}
+
+fn digits_end(chars: [Char], from: Size) -> Size {
+  var end = from
+  while is_digit_at(chars, end) { end += 1 }
+  end
+}
 
 // Gives the token its figure. The signs around it become part of it, so they're taken off the end
 // of `before`, and `next` moves past them.

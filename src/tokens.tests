@@ -25,6 +25,12 @@ test "thousands, whole amounts and bare cents" {
   expect money_in("GUM .99") == [0.99]
 }
 
+test "a dot before or after an amount doesn't hide it" {
+  expect money_in("YOU SAVED .99.") == [0.99]
+  expect money_in(each("TEA . . .123.49", "TEA . . .123,49")) == [123.49]
+  expect money_in("TEA . . .12,50") == [12.50]
+}
+
 test "dates, phone numbers and bar codes aren't money" {
   expect money_in("12.05.2026 12.05.26 555.123.4567 14:32 00787423518612345678901 1.5") == []
 }

@@ -1,0 +1,97 @@
+// Prints amounts among other text, and expects each to be found and heard. The tests keep their own
+// list of what they printed, so they notice an amount that the program never saw.
+import ./hearing { heard }
+import ./lines
+import ./money { Currency, Money }
+
+// The # stands for the digits.
+table Dress    | text: Str  | is_negative: Bool | currency: Currency {
+  bare         | "#"        | false             | :pounds
+  sign         | "£#"       | false             | :pounds
+  spaced_sign  | "£ #"      | false             | :pounds
+  dollars      | "$#"       | false             | :dollars
+  euros        | "#€"       | false             | :euros
+  spaced_euros | "# €"      | false             | :euros
+  flagged      | "#F"       | false             | :pounds
+  labeled      | "DUE:#"    | false             | :pounds
+  dots         | "TEA....#" | false             | :pounds
+  spaced_dots  | "TEA . .#" | false             | :pounds
+  dashes       | "TEA----#" | false             | :pounds
+  starred      | "**#* F"   | false             | :pounds
+  full_stop    | "#."       | false             | :pounds
+  comma        | "#,"       | false             | :pounds
+  each_one     | "# EA"     | false             | :pounds
+  per_weight   | "#/kg"     | false             | :pounds
+  counted      | "3 @ #"    | false             | :pounds
+  offer        | "2 FOR #"  | false             | :pounds
+  minus        | "-#"       | true              | :pounds
+  long_minus   | "−#"       | true              | :pounds
+  minus_sign   | "-£#"      | true              | :pounds
+  sign_minus   | "$-#"      | true              | :dollars
+  minus_after  | "#-"       | true              | :pounds
+  brackets     | "(#)"      | true              | :pounds
+  angles       | "<£#>"     | true              | :pounds
+  credit       | "# CR"     | true              | :pounds
+}
+
+// None of these has an amount.
+table Filler | text: Str {
+  name       | "OAT MILK"
+  coupon     | "COUPON"
+  tax        | "TAX"
+  total      | "TOTAL"
+  code       | "004011"
+  bar_code   | "00787423518612345"
+  date       | "12.05.2026"
+  phone      | "555.123.4567"
+  percent    | "8.25%"
+  size       | "COLA 1.25ML PACK"
+  screen     | "TV 1080p"
+  accented   | "CAFÉ"
+}
+
+type Digits = point | comma | grouped | grouped_by_points | no_zero
+type Cents = Int where 0 <= it <= 999_999_999
+type Piece = amount(Dress, Digits, Cents) | filler(Filler)
+type Pieces = List<Piece> where it.size <= 5
+
+fn Digits.print(self, cents: Int) -> Text {
+  (whole, fraction) = (cents / 100, (cents % 100).zero_pad(2))
+  match self {
+    :point => "{whole}.{fraction}"
+    :comma => "{whole},{fraction}"
+    :grouped => "{whole.with_commas()}.{fraction}"
+    :grouped_by_points => "{whole.with_commas().replace(",", ".")},{fraction}"
+    :no_zero => if whole == 0 { ".{fraction}" } else { "{whole}.{fraction}" }
+  }
+}
+
+fn Piece.print(self) -> Text {
+  match self {
+    // The 99 of "TEA....99" could be anything.
+    :amount(:dots | :spaced_dots, :no_zero, cents) => "TEA {Digits.no_zero.print(cents)}"
+    :amount(dress, digits, cents) => dress.text.replace("#", digits.print(cents))
+    :filler(filler) => filler.text
+  }
+}
+
+fn Piece.planted(self) -> (Money, Currency)? {
+  :amount(dress, _, cents) = self else return none
+  (Money.units(cents * if dress.is_negative { -100 } else { 100 }), dress.currency)
+}
+
+fn print(rows: [Pieces]) -> Text {
+  rows.map(row => row.map(piece => piece.print()).join("  ")).join("\n")
+}
+
+test "the amounts that are found are just those that were printed" (rows: List<Pieces>) {
+  printed = rows.flat_map(row => row.filter_map(piece => piece.planted()))
+  expect lines.read(print(rows), :pounds).amounts
+      .map(amount => (Money(amount.value), amount.currency))
+    == printed
+}
+
+test "a number that multiplies an amount is a quantity, and is heard as one" {
+  expect heard(["TEA  2.50{each("*", " X")}  1.20  3.00"])[1]
+    == "Tea: 3 dollars, for 2.5 at 1 dollar 20 cents each."
+}
