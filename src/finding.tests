@@ -1,6 +1,6 @@
 // Prints amounts among other text, and expects each to be found and heard. The tests keep their own
 // list of what they printed, so they notice an amount that the program never saw.
-import ./hearing { heard }
+import ./hearing { heard, problems }
 import ./lines
 import ./money { Currency, Money }
 
@@ -50,6 +50,20 @@ table Filler | text: Str {
   accented   | "CAFÉ"
 }
 
+table Sign | text: Str {
+  dollar   | "$"
+  euro     | "€"
+  cent     | "¢"
+  yen      | "¥"
+}
+
+table Mark | text: Str {
+  nothing  | ""
+  point    | "."
+  comma    | ","
+}
+
+type Digit = Int where 0 <= it <= 9
 type Digits = point | comma | grouped | grouped_by_points | no_zero
 type Cents = Int where 0 <= it <= 999_999_999
 type Piece = amount(Dress, Digits, Cents) | filler(Filler)
@@ -86,12 +100,45 @@ fn print(rows: [Pieces]) -> Text {
 
 test "the amounts that are found are just those that were printed" (rows: List<Pieces>) {
   printed = rows.flat_map(row => row.filter_map(piece => piece.planted()))
-  expect lines.read(print(rows), :pounds).amounts
-      .map(amount => (Money(amount.value), amount.currency))
-    == printed
+  receipt = lines.read(print(rows), :pounds)
+  expect receipt.unreadable == []
+  expect receipt.amounts.map(amount => (Money(amount.value), amount.currency)) == printed
 }
 
 test "a number that multiplies an amount is a quantity, and is heard as one" {
   expect heard(["TEA  2.50{each("*", " X")}  1.20  3.00"])[1]
     == "Tea: 3 dollars, for 2.5 at 1 dollar 20 cents each."
+}
+
+test "a figure with a currency sign is quoted if it can't be read as an amount" {
+  figure =
+    each("$1.23456", "1,23456€", "$1,23,456.00", "$.5", "¥500", "¥ 500", "¥-500", "50000₩", "5 €")
+  expect problems(["TEA $2.00", "TOTAL $2.00", "FEE {figure}"])
+    == ["Unexplained: a figure on line 3, which reads \"FEE {figure}\"."]
+  expect heard(["TEA {figure}"]).last()
+    == "Unexplained: a figure on line 1, which reads \"TEA {figure}\"."
+}
+
+test "a quote closes up a figure and its sign, whether or not it can be read" {
+  figure = each("1,23456", "1,23")
+  expect problems(["TEA $2.00", "TOTAL $2.00", "FEE {figure} €"])[0].ends_with("\"FEE {figure}€\".")
+}
+
+test "a currency sign that has no figure, or has an amount, needs no explaining" {
+  expect problems([
+    "SAVE $$ TODAY",
+    each("2 TEA $ 2.00", "TEA 2 $ 2.00", "TEA 554433 $\n2.00"),
+    "TOTAL $2.00",
+  ]) == []
+}
+
+test "no figure that touches a currency sign goes unheard" (
+  parts: List<(Mark, Digit)>,
+  sign: Sign,
+  is_sign_last: Bool,
+) {
+  digits = "1" + parts.first_items(8).map(((mark, digit)) => "{mark.text}{digit}").join("")
+  figure = if is_sign_last { digits + sign.text } else { sign.text + digits }
+  expect problems(["TEA $2.00", "TOTAL $2.00", "WIN {figure}"])
+    .any(problem => problem.ends_with("\"WIN {figure}\"."))
 }

@@ -1,4 +1,5 @@
 // Reads a receipt's text into lines, and lists every amount that's printed on it.
+import unicode
 import ./measures { Count, Found, Measure }
 import ./money { Currency, Money, Printed }
 import ./names
@@ -38,8 +39,9 @@ pub data Line {
 pub data Receipt {
   currency: Currency,
   amounts: List<Amount>,
-  lines: List<Line>,   // Blank lines, rules and tax flags are left out.
-  quotes: List<Text>,  // The text of every line, for quoting.
+  lines: List<Line>,           // Blank lines, rules and tax flags are left out.
+  quotes: List<Text>,          // The text of every line, for quoting.
+  unreadable: List<Int> = [],  // The lines where a currency sign has a figure that isn't an amount.
 }
 
 pub type TooLarge { pub line: Int }
@@ -81,6 +83,7 @@ pub fn read(text: Str, currency: Currency? = none) -> Receipt {
 
   var follows_break = false
   for at, row in rows {
+    if has_unreadable_amount(row) { receipt.unreadable.push(at + 1) }
     is_break = row.all(token => token.shape == :symbol)
     if is_lone_amount(row) and receipt.awaits_tax(rows, at) {
       receipt.extend_last_line(rows[at - 1], row)
@@ -115,6 +118,30 @@ fn usual_currency(rows: [List<Token>]) -> Currency {
 
   Currency.all.max_by(currency => signs.count(sign => sign == currency))
     else panic("there are currencies")
+}
+
+// As in "$1.23456", "$1,23,456.00", "$.5", "¥500" and "5 €".
+fn has_unreadable_amount(row: [Token]) -> Bool {
+  for at, token in row {
+    if token.shape != :number or is_amount(row, at) { continue }
+    start = if token.gap == 0 and row.get(at - 1)?.key is some("." | "-") { at - 1 } else { at }
+    follows_sign =
+      row[start].gap <= 1 and row.get(start - 1) is some(before) and is_currency_sign(before)
+
+    // In "MILK 554433 $", the sign is for a price on the next line.
+    precedes_sign = row.get(at + 1) is some(after)
+      and is_currency_sign(after)
+      and after.gap <= if names.is_code(token) { 0 } else { 1 }
+    if follows_sign or precedes_sign or has_currency_sign(token) { return true }
+  }
+
+  false
+}
+
+fn is_currency_sign(token: Token) -> Bool { token.shape == :symbol and has_currency_sign(token) }
+
+fn has_currency_sign(token: Token) -> Bool {
+  token.text.chars.any(char => not char.is_digit() and unicode.category(char).label == "Sc")
 }
 
 fn is_lone_amount(row: [Token]) -> Bool {

@@ -23,9 +23,13 @@ pub fn say(receipt: Receipt, layout: Layout, plan: Plan) -> List<Text> {
     rules.adds_up(plan.entries)
       and rules.are_products_right(plan.purchases, plan.entries)
       and plan.loose_measures.is_empty()
+      and receipt.unreadable.is_empty()
   }
 
-  if receipt.amounts.is_empty() { return ["No prices were found in this text."] }
+  if receipt.amounts.is_empty() and receipt.unreadable.is_empty() {
+    return ["No prices were found in this text."]
+  }
+
   books = plan.ledger()
   speaker = Speaker {
     receipt,
@@ -244,6 +248,7 @@ fn Speaker.problems(self) -> List<Text> {
     rules.adds_up(@ledger.entries)
       and rules.are_products_right(@plan.purchases, @ledger.entries)
       and @plan.loose_measures.is_empty()
+      and @receipt.unreadable.is_empty()
   }
 
   claim not result.has(all_is_well)
@@ -271,6 +276,9 @@ fn Speaker.problems(self) -> List<Text> {
     + @wrong_products()
     + @plan.loose_measures.map(loose => @loose_measure(loose))
     + @unexplained_lines(findings)
+    + @receipt.unreadable.map(
+      line => "Unexplained: a figure on line {line}, which reads {@quote(line)}."
+    )
 }
 
 // Returns none for a finding that shares its sentence with another.
