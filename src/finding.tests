@@ -12,6 +12,9 @@ table Dress    | text: Str  | is_negative: Bool | currency: Currency {
   dollars      | "$#"       | false             | :dollars
   euros        | "#€"       | false             | :euros
   spaced_euros | "# €"      | false             | :euros
+  code_after   | "# EUR"    | false             | :euros
+  code_before  | "USD #"    | false             | :dollars
+  own_code     | "# GBP"    | false             | :pounds
   flagged      | "#F"       | false             | :pounds
   labeled      | "DUE:#"    | false             | :pounds
   dots         | "TEA....#" | false             | :pounds
@@ -141,4 +144,28 @@ test "no figure that touches a currency sign goes unheard" (
   figure = if is_sign_last { digits + sign.text } else { sign.text + digits }
   expect problems(["TEA $2.00", "TOTAL $2.00", "WIN {figure}"])
     .any(problem => problem.ends_with("\"WIN {figure}\"."))
+}
+
+test "an amount with another currency's code isn't added to the rest" {
+  jam = each("JAM 3.00 EUR", "JAM EUR 3.00")
+  expect problems(["TEA $2.00", jam, "TOTAL $5.00"]) == [
+    "The total is 3 dollars more than the lines above add up to.",
+    "Unexplained: 3 euros on line 2, which reads \"{jam}\".",
+  ]
+}
+
+test "codes beside amounts show a receipt's currency, as signs do" {
+  card = each("CARD 2.30 USD", "CARD $2.30")
+  expect heard(["TEA 2,00 EUR", "TOTAL 2,00 EUR", card])[1..] == [
+    "Tea: 2 euros.",
+    "Total: 2 euros.",
+    "1 thing to check.",
+    "Unexplained: 2 dollars 30 cents on line 3, which reads \"{card}\".",
+  ]
+}
+
+test "a code that stands apart, or follows another figure, isn't an amount's" {
+  expect problems([each("PALLET EUR   9.00", "SHOES 42 EUR 9.00"), "TOTAL $9.00"]) == []
+  expect lines.read("2.00 USD 1.85 EUR").amounts.map(amount => amount.currency)
+    == [:dollars, :euros]
 }

@@ -109,7 +109,13 @@ fn split_row(printed: [Str], at: Size, has_pence: Bool) -> List<Token> {
 }
 
 fn usual_currency(rows: [List<Token>]) -> Currency {
-  signs = rows.flat_map(row => row.filter_map(token => token.figure?.currency))
+  var signs = List<Currency>()
+  for row in rows {
+    for at in 0..row.size {
+      if is_amount(row, at) and currency_at(row, at) is some(sign) { signs.push(sign) }
+    }
+  }
+
   if signs.is_empty() {
     return Currency.all.first_where(
       currency => rows.any(row => row.any(token => token.key == currency.code))
@@ -118,6 +124,22 @@ fn usual_currency(rows: [List<Token>]) -> Currency {
 
   Currency.all.max_by(currency => signs.count(sign => sign == currency))
     else panic("there are currencies")
+}
+
+// The currency that a figure's sign shows, or a code right beside it, as in "EUR 3.00" and "3.00
+// EUR".
+fn currency_at(row: [Token], at: Size) -> Currency? {
+  if row[at].figure?.currency is some(currency) { return currency }
+
+  // The code in "2.00 USD 1.85 EUR" goes with the figure before it.
+  is_led = row[at].gap <= 1 and (row.get(at - 2)?.shape != :number or row[at - 1].gap > 1)
+  if is_led and currency_coded(row.get(at - 1)?.key else "") is some(currency) { return currency }
+  after = try row.get(at + 1)
+  if after.gap <= 1 { currency_coded(after.key) } else { none }
+}
+
+fn currency_coded(code: Str) -> Currency? {
+  Currency.all.first_where(currency => currency.code == code)
 }
 
 // As in "$1.23456", "$1,23,456.00", "$.5", "¥500" and "5 €".
@@ -145,8 +167,7 @@ fn has_currency_sign(token: Token) -> Bool {
 }
 
 fn is_lone_amount(row: [Token]) -> Bool {
-  (row is [_] or (row is [_, code] and Currency.all.any(currency => currency.code == code.key)))
-    and is_amount(row, 0)
+  (row is [_] or (row is [_, code] and currency_coded(code.key) is not none)) and is_amount(row, 0)
 }
 
 // Whether the row above `at` is a tax line that shows no amount, or only the one that was taxed.
@@ -191,7 +212,7 @@ fn Receipt.add_line(edit self, row: [Token], number: Int, follows_break: Bool) {
     figure = token.figure else continue
     is_rate = found?.rate_at == at
     if not is_rate and (is_within(found, at) or not is_amount(row, at)) { continue }
-    currency = figure.currency else @currency
+    currency = currency_at(row, at) else @currency
     amount = Amount { id: @amounts.size, line: number, value: figure.value, currency }
     @amounts.push(amount)
 
