@@ -47,3 +47,13 @@ grep -q '^The total is 50 cents more' out
 awk 'BEGIN { for (i = 0; i < 50000; i++) printf "1.00 " }' > wide
 "$PROGRAM" wide > out
 test "$(grep -c '^Unexplained: ' out)" = 1
+
+# Each repeat is checked without adding up the receipt again.
+awk 'BEGIN {
+  for (i = 1; i <= 50000; i++) print "TEA 3.00\n  NOW 3.00\nSUBTOTAL " 3 * i ".00"
+  print "TOTAL 150000.00"
+  for (i = 1; i <= 50000; i++) print "VISA 3.00\nBALANCE DUE " 150000 - 3 * i ".00"
+}' > restated
+"$PROGRAM" restated > out
+test "$(grep -c '^Tea: 3 dollars' out)" = 50000
+test "$(tail -n 1 out)" = "Everything adds up."
