@@ -146,3 +146,10 @@ test "a percentage that came to nothing is reported" {
     "Uncertain: a 20 percent saving of 0 dollars on line 3 is for the order. Its percentage doesn't match. It's taken off the total.",
   ]
 }
+
+test "a discount that fits too many items to list is still uncertain" {
+  milks: List<Str> = ["OAT MILK 2.00", "SOY MILK 2.00", "RICE MILK 2.00", "GOAT MILK 2.00"]
+  expect problems(milks + ["HAM 5.00", "  MILK COUPON -0.50", "TOTAL 12.50"]) == [
+    "Uncertain: a coupon of 50 cents on line 6 may belong to one of several purchases. It's taken off the total.",
+  ]
+}

@@ -89,3 +89,13 @@ test "a charge that isn't a tax or a fee is said to be added" {
   expect heard(["TEA 2.00", "SUBTOTAL 2.00", "DELIVERY 3.00", "TOTAL 5.00"])[3]
     == "Delivery: 3 dollars added."
 }
+
+test "what's left on a gift card isn't a payment" {
+  expect problems(["TEA 2.00", "TOTAL 2.00", "GIFT CARD 2.00", "GIFT CARD BALANCE 2.00"])
+    == [`Unexplained: 2 dollars on line 4, which reads "GIFT CARD BALANCE 2.00".`]
+}
+
+test "a total after savings is checked as a subtotal" {
+  expect problems(["TEA 2.00", "  COUPON -0.50", "TOTAL AFTER SAVINGS 1.60", "TOTAL 1.50"])
+    == ["The subtotal is 10 cents more than the lines above add up to."]
+}

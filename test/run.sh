@@ -28,3 +28,11 @@ expect_text err 'no such file or folder'
 
 expect_exit 0 "$PROGRAM" --help
 expect_text out usage
+
+expect_exit 2 "$PROGRAM" --currency yen in
+
+# Speech that was cut short mustn't pass for the whole receipt.
+if [ -w /dev/full ]; then
+  expect_exit 3 sh -c '"$PROGRAM" in > /dev/full'
+  expect_text err 'the output is incomplete'
+fi
