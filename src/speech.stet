@@ -262,16 +262,11 @@ fn Speaker.problems(self) -> List<Text> {
 
   findings = @ledger.findings()
   is_total_wrong = findings.any(finding => finding is :no_total | :total_differs(_))
-  found = findings.filter_map(finding => @problem(finding, findings))
   prove every entry in @ledger.entries {
     if entry.role is :uncertain_discount(doubt) { findings.has(:uncertain(entry.amount, doubt)) }
   }
 
-  prove every finding in findings {
-    if finding is :uncertain(amount, doubt) { found.has(@uncertain_discount(amount, doubt)) }
-  }
-
-  found
+  findings.filter_map(finding => @problem(finding, findings))
     + (if is_total_wrong { @damaged_lines() } else { [] })
     + @wrong_products()
     + @plan.loose_measures.map(loose => @loose_measure(loose))
