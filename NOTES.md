@@ -1,6 +1,13 @@
 # Notes
 
 ## Open questions
+- Is a second payment of the whole total a double charge, as in "CASH 2.00" and then "VISA 2.00"?
+  Card slips print a payment again under another name, so it's spoken as a repeat, and everything
+  still adds up.
+- Is "COUPON -0.50" below the subtotal a forgotten coupon, if the total leaves it out and it equals
+  the coupons above? It's taken for their sum, and spoken as already counted.
+- Should "COUPON 2 @ 0.50  -0.50" be reported as a wrong multiplication? The figures could also be
+  an offer's terms, so the line is read out and isn't checked.
 - Is "NF" a flag when it shares its line with the price or the code, as in "NF  4.99" or
   "004011 KF" below a name? Only a line that holds nothing else counts, so these are still names.
 - Should a tax be found below a blank line, or beside a flag as in "0.37 T", when the line above is
@@ -39,7 +46,14 @@
   capitals. "Litre", "litres", "liter" and "liters" are the same unit as L, but unlike a lone L
   after an amount, they're never taken for a tax flag.
 - An amount that only restates others, such as a repeated total, is checked and isn't spoken again.
-- An amount in another currency than the receipt's is unexplained.
+  If it doesn't equal them, it's unexplained. A balance allows for every payment above it.
+- The amount that was taxed, as in "TAX 8% ON 12.00", is unexplained unless it gives the tax, and is
+  no more than everything else that was charged, or on a refund, taken off.
+- An amount in another currency than the receipt's is unexplained. A sign shows its currency, and so
+  does USD, GBP or EUR at most one space away. A code between two figures goes with the nearer, or
+  else the first.
+- A figure with a currency sign that can't be read as an amount, such as "$1.23456", "¥500" or
+  "5 €", is unexplained, and its line is read out.
 - A product may be rounded either way, so a price fits if it's less than a cent from it.
 - A weight or a count between a name and its price is that purchase's, even if it multiplies out
   wrong. One with no unit price or unit of weight, such as "QTY 3", isn't spoken.
@@ -55,7 +69,8 @@
 - A percentage is a number with a % sign. One in a product's name, as in "RETURN 2% MILK", isn't a
   discount's.
 - If the sums only work without a line that says "savings", it's already in the price. If they only
-  work without a coupon or any other discount, that's uncertain, since the store may have missed it.
+  work without a coupon or any other discount, that's uncertain, since the store may have missed it,
+  unless it's below the items and equals a sum of the discounts above.
 - If two ways of counting would each make the sums work, neither is chosen, and the gap is reported.
 - A named item in the price column isn't left out to make the sums work, unless its name reads like
   a total, a discount or a regular price.

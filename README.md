@@ -53,29 +53,52 @@ read, and with 3 if the output can't be written.
   below.
 - The percentage on a line that only sums up savings, such as "YOU SAVED 28%  3.04", isn't checked,
   since stores round it. Its amount is.
+- A multiplication isn't checked across scales, as in "1 kg @ 4.00/lb", or on a discount's line, as
+  in "COUPON 2 @ 0.50". Both are read out.
+- A tax is only checked against its percentage if its line shows the amount that was taxed. If the
+  total works without a tax, that's said to be already included, whatever its size.
+- Only dollars, pounds and euros are told apart. "₹5.00" is taken to be in the receipt's currency.
 
 ## What's proved
-These hold for every receipt, about the accounts that the sentences are made from.
-- Each amount that was found is filed exactly once, with its value unchanged. One that's given no
-  use is reported as unexplained.
-- The item costs and adjustments equal the total to the cent, or the exact difference is reported.
-- A discount that's judged uncertain is in no item's cost, and is reported.
-- If any of those is reported, the list of things to check isn't empty.
-- The test of a multiplication accepts just the prices that are less than a cent from the product.
+These hold for every receipt. They start from the amounts that were found, and from what each was
+judged to be, such as a price, a discount or a payment. src/rules.stet has the definitions.
 
-That no amount is given a second use is checked on every call.
+You only hear "Everything adds up" last if all of these are so:
+- There's a total, and the item costs and adjustments equal it to the cent.
+- The subtotal equals the lines above it, or their full prices if it comes before the discounts.
+- If a payment is shown, the payments less the change equal the total, with any tip paid after it.
+- Each purchase's weight or count, times its unit price, is less than a cent from its printed price,
+  its price before savings, or its final cost. That includes converting ounces and pounds, grams and
+  kilograms, and milliliters and liters.
+- Each amount that's left unsaid as a repeat equals what it restates. An amount that was taxed gives
+  its tax, and is no more than the rest of the charges. A deposit's unit price gives the deposit.
+- No amount is unexplained, no discount or weight is uncertain, and no figure was found unreadable.
+
+Also:
+- No stage adds, drops or changes an amount, and each is filed exactly once.
+- The exact difference is worked out for a wrong total, subtotal or payment, and there's none for a
+  right one.
+- A multiplication that's wrong gets a sentence, and if all are right, none does.
+- A discount that's judged uncertain is in no item's cost, and gets a sentence that begins
+  "Uncertain".
+
+That no amount is given a second use is checked on every call. It isn't proved that the program
+can't stop with an internal error, or that a right receipt is always said to add up.
 
 ## What's only tested
-- Finding the amounts in the text, passing them from stage to stage, and converting units.
-  Generated receipts must read the same with "50p" as with "£0.50", with "145.9p/L" as with
-  "£1.459/L", and with "litres" as with "L".
+- Finding the amounts in the text. Tests plant amounts in many spellings and expect just those, and
+  change each amount of a jumbled receipt and expect to hear the change. Generated receipts must
+  read the same with "50p" as with "£0.50", with "145.9p/L" as with "£1.459/L", and with "litres" as
+  with "L".
+- Deciding what each line is, which item it belongs to, whether a discount is already in a price,
+  and whether that's uncertain. These are judgments, and an unusual receipt can mislead them.
 - That a name which comes first keeps the price below its code, flag, weight or count, and that a
   discount's percentage is reported if it doesn't fit. Both are tried on generated receipts.
 - That a tax reads the same with its amount on the next line, which is tried on generated receipts.
-- Deciding which item a line belongs to, whether a discount is already in a price, and whether
-  that's uncertain. These are judgments, and an unusual receipt can mislead them.
-- Checking the subtotal and the payments.
-- The wording. Generated tests add up the spoken sentences as a listener would, and compare
-  generated shopping trips with what's said about their receipts.
+- That a sum of savings, or a payment that's printed again, matches the others. Both are spoken.
+- The wording and order of the sentences, and the figures in them. Generated tests add them up as a
+  listener would, and compare them all with generated shopping trips, which have uncertain coupons
+  and several ways to pay. The same trips are printed with overcharges, undercharges, forgotten
+  coupons, and wrong subtotals, payments and prices.
 
 The test receipts were written by hand in the styles of real stores. None is a real scan.
