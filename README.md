@@ -69,7 +69,7 @@ You only hear "Everything adds up" last if all of these are so:
 - If a payment is shown, the payments less the change equal the total, with any tip paid after it.
 - Each purchase's weight or count, times its unit price, is less than a cent from its printed price,
   its price before savings, or its final cost. That includes converting ounces and pounds, grams and
-  kilograms, and milliliters and liters.
+  kilograms, and milliliters and liters. Other mixtures of units aren't checked.
 - Each amount that's left unsaid as a repeat equals what it restates. An amount that was taxed gives
   its tax, and is no more than the rest of the charges. A deposit's unit price gives the deposit.
 - No amount is unexplained, no discount or weight is uncertain, and no figure was found unreadable.
