@@ -153,3 +153,23 @@ test "a discount that fits too many items to list is still uncertain" {
     "Uncertain: a coupon of 50 cents on line 6 may belong to one of several purchases. It's taken off the total.",
   ]
 }
+
+test "a coupon that spells out a name isn't given to the item beside it" {
+  bought = each(
+    "GREEN TEA 4.00\nBLACK TEA 3.00\nGREEN BEANS 2.00",
+    "THE GREEN TEA SHOP\nGREEN TEA 4.00\nHAM 3.00\nJAM 2.00",
+  )
+  expect purchases([bought, "  GREEN TEA COUPON -0.50", "TOTAL 8.50"])[0]
+    == "Green tea: 3 dollars 50 cents, after a coupon of 50 cents."
+  expect purchases(["TV 50.00", "JAM 3.00", "  TV COUPON -1.00", "TOTAL 52.00"])[0]
+    == "TV: 49 dollars, after a coupon of 1 dollar."
+}
+
+test "a coupon that spells out most of a name outranks a neighbor with one of its words" {
+  expect purchases([
+    "FINE GREEN TEA 4.00",
+    "BLACK TEA 3.00",
+    "GREEN BEANS 2.00",
+    "GREEN TEA COUPON -0.50",
+  ])[0] == "Fine green tea: 3 dollars 50 cents, after a coupon of 50 cents."
+}
