@@ -59,7 +59,9 @@
   wrong. One with no unit price or unit of weight, such as "QTY 3", isn't spoken.
 - For any other, multiplication outranks layout. A tie goes by blank lines and headings, then by
   which way the receipt's other lines went, and then by indentation.
-- A discount that gives an item's code or name goes with that item, wherever it's printed.
+- A discount that gives an item's code or name goes with that item, wherever it's printed. But one
+  that's beside a longer name with all those words, as "MILK COUPON" may be beside "OAT MILK", goes
+  with that.
 - A discount that's more than its item costs, or whose percentage doesn't fit, is uncertain. So is
   one after the last item, unless it's indented or something else ties it to an item.
 - A discount below the subtotal that names no item is for the whole order, and so is a refund.

@@ -1,4 +1,5 @@
 // Finds the purchase that a discount mentions, by its item code or by its name.
+import unicode
 import ./layout { Layout }
 import ./lines { Line }
 import ./neighbors { Neighbors }
@@ -12,20 +13,35 @@ const max_suggestions = 3
 // too many purchases to list.
 pub data Mention { owners: List<Size>, is_exact: Bool }
 
-// `by_word` has the purchases that have each word, grouped by name.
+// `by_title` has the purchases that have each title, and `by_word` those that have each word. Both
+// are grouped by name.
 pub type Index {
   purchases: List<Purchase>,
   by_code: Map<Text, List<Size>> = Map(),
+  title_words: Set<Text> = Set(),
+  by_title: Map<List<Text>, Map<Text, List<Size>>> = Map(),
   by_word: Map<Text, Map<Text, List<Size>>> = Map(),
 }
 
 fn keywords(words: [Text]) -> List<Text> { Set.of(words.filter(wording.is_distinctive)).keys() }
+
+// All that tells a name from others, in a fixed order. Unlike its keywords, this has "TV" and "2%".
+fn title(name: Str) -> List<Text> {
+  words = unicode.upper(name).words().map(word => Text(word))
+  Set.of(words.filter(word => not wording.is_register_word(word))).keys().sorted()
+}
 
 pub fn Index.new(layout: Layout, purchases: [Purchase]) -> Index {
   common = common_words(layout, purchases)
   var index = Index { purchases }
   for at, purchase in purchases {
     for code in purchase.codes { index.by_code.get_or_insert(code, []).push(at) }
+    whole = title(purchase.name)
+    index.title_words.extend(whole)
+    if not whole.is_empty() {
+      index.by_title.get_or_insert(whole, Map()).get_or_insert(purchase.name, []).push(at)
+    }
+
     words = keywords(purchase.words)
     for word in words {
       if common.has(word) and words.size > 1 { continue }
@@ -65,20 +81,42 @@ pub fn Index.find(self, line: Line, row: Size, sides: Neighbors) -> Mention? {
     }
   }
 
+  @find_by_title(line, row, sides) else @find_by_words(line, row, sides)
+}
+
+// The line spells out a whole name, and has no word of any other.
+fn Index.find_by_title(self, line: Line, row: Size, sides: Neighbors) -> Mention? {
+  words = title(line.name).filter(word => @title_words.has(word))
+  groups = try @by_title.get(words)
+
+  // "MILK COUPON" beside the oat milk may be for that, even if plain milk was bought as well.
+  var owners = sides.both().filter(at => Set.of(title(@purchases[at].name)).has_all(Set.of(words)))
+  if owners.is_empty() { owners = @one_of_each(groups, row) }
+
+  is_exact = owners is [only] and words.size * 2 > title(@purchases[only].name).size
+  Mention { owners, is_exact }
+}
+
+fn Index.find_by_words(self, line: Line, row: Size, sides: Neighbors) -> Mention? {
   words = keywords(line.words).filter(word => @by_word.has(word))
   rarest = try words.min_by(word => @by_word[word].size)
   groups = @by_word[rarest]
 
-  // The neighbors come first, so that a coupon beside one of several milks goes with that one.
-  var owners = sides.both().filter(at => groups.has(@purchases[at].name))
-  if owners.is_empty() and groups.size <= max_suggestions {
-    owners = groups.map((_, members) => @nearest(members, row))
-  }
+  near = sides.both().filter(at => groups.has(@purchases[at].name))
+  far = @one_of_each(groups, row)
+  best = (near + far).map(at => @shared(words, at)).max() else 0
 
-  best = owners.map(at => @shared(words, at)).max() else 0
-  owners.retain(at => @shared(words, at) == best)
+  // The neighbors win a tie, so that a coupon beside one of several milks goes with that one.
+  var owners = near.filter(at => @shared(words, at) == best)
+  if owners.is_empty() { owners = far.filter(at => @shared(words, at) == best) }
   is_exact = owners is [only] and best * 2 > keywords(@purchases[only].words).size
   Mention { owners, is_exact }
+}
+
+// The nearest purchase of each name, or none at all if there are too many names to list.
+fn Index.one_of_each(self, groups: Map<Text, List<Size>>, row: Size) -> List<Size> {
+  if groups.size > max_suggestions { return [] }
+  groups.map((_, members) => @nearest(members, row))
 }
 
 fn Index.shared(self, words: [Text], at: Size) -> Int {

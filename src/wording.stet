@@ -71,10 +71,10 @@ const register_words = [
   filler_words,
 ]
 
+pub fn is_register_word(word: Str) -> Bool { register_words.any(words => words.has(word)) }
+
 // Whether the word could tell one product from another.
-pub fn is_distinctive(word: Str) -> Bool {
-  word.char_count() > 2 and not register_words.any(words => words.has(word))
-}
+pub fn is_distinctive(word: Str) -> Bool { word.char_count() > 2 and not is_register_word(word) }
 
 fn mentions(line: Line, words: Set<Text>) -> Bool { line.words.any(word => words.has(word)) }
 
