@@ -1,0 +1,58 @@
+// Pays a bill in full, and prints one more line about a payment. The shopper must hear of it,
+// unless it could be a slip for what was already paid. The model uses none of the program's code.
+import ./hearing { heard, problems }
+
+// `slip` is what a card slip may call it.
+table Way    | text: Str    | slip: Str {
+  cash       | "CASH"       | "CASH TENDERED"
+  check      | "CHECK"      | "CHEQUE"
+  gift_card  | "GIFT CARD"  | "CARD"
+  benefits   | "EBT CASH"   | "EBT"
+  visa       | "VISA"       | "US DEBIT"
+  mastercard | "MASTERCARD" | "CONTACTLESS"
+  amex       | "AMEX CARD"  | "CREDIT CARD"
+  discover   | "DISCOVER"   | "CARD PAYMENT"
+}
+
+table Outcome | text: Str {
+  declined    | "DECLINED"
+  voided      | "VOID"
+  reversed    | "REVERSAL"
+  refunded    | "REFUND"
+}
+
+type Dollars = Int where 2 <= it <= 4
+data Payment { way: Way, dollars: Dollars }
+type Payments = List<Payment> where 1 <= it.size <= 3
+
+fn total(paid: [Payment]) -> Int { paid.sum(payment => payment.dollars) }
+
+fn print(paid: [Payment], last: Str) -> Text {
+  "TEA {total(paid)}.00\nTOTAL {total(paid)}.00\n"
+    + paid.map(payment => "{payment.way.text} {payment.dollars}.00\n").join("")
+    + last
+}
+
+test "money that's paid by a new means is never taken for a repeat" (
+  paid: Payments,
+  extra: Payment,
+  is_whole_bill: Bool,
+) {
+  if paid.any(payment => payment.way == extra.way) { return }
+  dollars = if is_whole_bill { total(paid) } else { extra.dollars }
+  expect problems([print(paid, "{extra.way.text} {dollars}.00")])
+    == ["After any change, the payments are {dollars} dollars more than the total."]
+}
+
+test "a slip for any one payment, or for all of them, is a repeat" (paid: Payments, pick: u8) {
+  Payment { way, dollars } = paid[Int(pick) % paid.size]
+  (label, size) = each((way.text, dollars), (way.slip, dollars), ("TOTAL PAID", total(paid)))
+  expect heard([print(paid, "{label} {size}.00")]).last_items(2)
+    == ["Line {paid.size + 3} repeats the payment of {size} dollars.", "Everything adds up."]
+}
+
+test "a payment that didn't stand is read out" (paid: Payments, extra: Payment, outcome: Outcome) {
+  line = "{extra.way.text} {outcome.text} {extra.dollars}.00"
+  expect problems([print(paid, line)])
+    == ["Unexplained: {extra.dollars} dollars on line {paid.size + 3}, which reads \"{line}\"."]
+}
