@@ -1,9 +1,9 @@
 # Notes
 
 ## Open questions
-- Is a second payment of the whole total a double charge, as in "CASH 2.00" and then "VISA 2.00"?
-  Card slips print a payment again under another name, so it's spoken as a repeat, and everything
-  still adds up.
+- Is "VISA 2.00" a double charge, if it follows "VISA 2.00" or "DEBIT 2.00" that paid the bill? Card
+  slips print a payment again, so it's spoken as a repeat, and everything still adds up. So is
+  "VISA -2.00", which could be a reversal.
 - Is "COUPON -0.50" below the subtotal a forgotten coupon, if the total leaves it out and it equals
   the coupons above? It's taken for their sum, and spoken as already counted.
 - Should "COUPON 2 @ 0.50  -0.50" be reported as a wrong multiplication? The figures could also be
@@ -47,6 +47,9 @@
   after an amount, they're never taken for a tax flag.
 - An amount that only restates others, such as a repeated total, is checked and isn't spoken again.
   If it doesn't equal them, it's unexplained. A balance allows for every payment above it.
+- A payment only repeats another if both could be by the same means. "DEBIT" could be Visa, but cash
+  or a Mastercard couldn't. One that's declined, voided, reversed or refunded is unexplained, except
+  for a refund on a receipt whose total is below zero.
 - The amount that was taxed, as in "TAX 8% ON 12.00", is unexplained unless it gives the tax, and is
   no more than everything else that was charged, or on a refund, taken off.
 - An amount in another currency than the receipt's is unexplained. A sign shows its currency, and so

@@ -18,6 +18,8 @@ pub fn Layout.payments_start(self) -> Size {
   if @total is some(at) { at + 1 } else { @summary_end }
 }
 
+pub fn Layout.is_refund(self) -> Bool { @total is some(at) and @rows[at].line.value() < 0 }
+
 pub fn Row.is_priced(self) -> Bool { @line.price is not none }
 
 // Whether the row has a price, and is certainly about this topic.

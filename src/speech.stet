@@ -218,7 +218,6 @@ fn Speaker.adjustment(self, entry: Entry) -> Text? {
   name = if line.has_name() { line.name } else { "Line {line.number}" }
   amount = @money(entry.amount.value)
   size = @money(entry.amount.value.abs())
-  is_refund = @layout.total is some(at) and @layout.rows[at].line.value() < 0
   match entry.role {
     :tax | :charge | :late_charge =>
       "{name}: {amount}{if row.topic is :tax | :fee { "" } else { " added" }}."
@@ -229,7 +228,7 @@ fn Speaker.adjustment(self, entry: Entry) -> Text? {
       "Subtotal{if @has_discount_after(line) { " before later discounts" } else { "" }}: {amount}."
     :subtotal_before_discounts => "Subtotal before discounts: {amount}."
     :total => "Total: {amount}."
-    :payment => "{if is_refund { "Refund" } else { "Payment" }}, {name}: {size}."
+    :payment => "{if @layout.is_refund() { "Refund" } else { "Payment" }}, {name}: {size}."
     :repeated_payment => "Line {line.number} repeats the payment of {size}."
     :change => "{name}: {size}."
     :part(_, _) | :uncertain_discount(_) | :uncertain_rate | :repeat(_) | :quoted | :unexplained =>

@@ -6,6 +6,7 @@ import ./ledger { Doubt }
 import ./lines { Amount }
 import ./money { Money }
 import ./plan { Plan }
+import ./tenders { Tender }
 import ./wording { Topic }
 
 pub fn explain(edit plan: Plan, layout: Layout, tally: Tally) {
@@ -31,13 +32,28 @@ fn explain_sums(edit plan: Plan, layout: Layout, tally: Tally) {
       plan.assign(price, if row.topic == :tax { :tax } else { :charge })
     } else if tally.treatments[at] == :subtract {
       plan.assign(price, :order_discount)
-    } else if row.is_formally(:payment) {
+    } else if row.is_formally(:payment) and not tenders.is_undone(row.line, layout.is_refund()) {
       plan.assign(price, :payment)
     } else if row.topic is :subtotal | :total {
       plan.assign(price, :repeat(:sum(last_sum)))
       last_sum = price.id
     }
   }
+}
+
+// The payments so far, each with its size and its means.
+data Payments { sum: Money = 0, made: Set<(Money, Tender)> = Set(), means: Set<Tender> = Set() }
+
+fn Payments.add(edit self, size: Money, tender: Tender) {
+  @sum += size
+  @made.add((size, tender))
+  @means.add(tender)
+}
+
+// Whether a line could be one of these payments again, or if it's for the whole bill, all of them.
+fn Payments.may_include(self, size: Money, tender: Tender, is_whole_bill: Bool) -> Bool {
+  @means.any(earlier => earlier.may_be(tender) and @made.has((size, earlier)))
+    or (is_whole_bill and @means.all(earlier => earlier.may_be(tender)))
 }
 
 fn explain_payments(edit plan: Plan, layout: Layout) {
@@ -55,19 +71,20 @@ fn explain_payments(edit plan: Plan, layout: Layout) {
     )
   due = total.map(sum => if are_extras_paid { sum + extras } else { sum })
 
-  var paid: Money = 0, payments = Set<Money>()
+  var paid = Payments {}
   for row in rows {
     price = row.line.price else continue
+    if row.topic == :payment and tenders.is_undone(row.line, layout.is_refund()) { continue }
     size = price.value.abs()
-    is_paid_up = due is some(sum) and paid >= sum.abs() and not payments.is_empty()
-    if row.topic == :payment and is_paid_up and (payments.has(size) or size == due) {
+    tender = tenders.of(row.line)
+    is_paid_up = due is some(sum) and paid.sum >= sum.abs() and not paid.means.is_empty()
+    if row.topic == :payment and is_paid_up and paid.may_include(size, tender, size == due) {
       plan.assign(price, :repeated_payment)  // A card slip says it again.
     } else if row.topic == :payment
         and (row.is_formal or not is_paid_up)
         and row.line.ends_with_price {
       plan.assign(price, :payment)
-      payments.add(size)
-      paid += size
+      paid.add(size, tender)
     } else if row.is_formally(:change) {
       plan.assign(price, :change)
     } else if row.is_formally(:fee) and are_extras_paid {

@@ -29,6 +29,7 @@ const discount_words =
   word_set("DISCOUNT DISCOUNTS DISC PROMO PROMOTION PROMOTIONS REBATE MARKDOWN MULTIBUY")
 
 const cancellation_words = word_set("VOID VOIDED CANCEL CANCELED CANCELLED CORRECTION")
+const failure_words = word_set("DECLINED REVERSAL REVERSED")
 const refund_words = word_set("REFUND RETURN RETURNED")
 const regular_words = word_set("REG REGULAR WAS ORIG ORIGINAL")
 const net_words = word_set("PRICE NOW")
@@ -81,6 +82,12 @@ fn mentions(line: Line, words: Set<Text>) -> Bool { line.words.any(word => words
 pub fn says(line: Line, word: Str) -> Bool { line.words.any(each => each == word) }
 
 pub fn says_regular(line: Line) -> Bool { mentions(line, regular_words) }
+
+pub fn says_refund(line: Line) -> Bool { mentions(line, refund_words) }
+
+pub fn says_failed(line: Line) -> Bool {
+  mentions(line, failure_words) or mentions(line, cancellation_words)
+}
 
 pub fn says_included(line: Line) -> Bool { mentions(line, inclusive_words) }
 
