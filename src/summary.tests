@@ -113,3 +113,14 @@ test "a payment that's declined or undone is neither a payment nor a repeat" {
   expect problems(["TEA 2.00", "TOTAL 2.00", "VISA 2.00", "VISA REFUND -2.00"])
     == [`Unexplained: minus 2 dollars on line 4, which reads "VISA REFUND -2.00".`]
 }
+
+test "a fee for paying by card is a charge, and not a payment" {
+  expect heard(["HAM 9.00", "SUBTOTAL 9.00", "CARD FEE 1.00", "TOTAL 10.00", "VISA 10.00"])[3..]
+    == [
+      "Card fee: 1 dollar.",
+      "Total: 10 dollars.",
+      "Payment, Visa: 10 dollars.",
+      "Everything adds up.",
+    ]
+  expect problems(["HAM 9.00", "TOTAL 9.00", "CARD FEE 1.00", "VISA 8.00"]).size == 2
+}
