@@ -56,3 +56,33 @@ test "a payment that didn't stand is read out" (paid: Payments, extra: Payment, 
   expect problems([print(paid, line)])
     == ["Unexplained: {extra.dollars} dollars on line {paid.size + 3}, which reads \"{line}\"."]
 }
+
+table Fee   | text: Str {
+  fee       | "FEE"
+  surcharge | "SURCHARGE"
+  service   | "SERVICE CHARGE"
+  tip       | "TIP"
+  gratuity  | "GRATUITY"
+  rounding  | "ROUNDING"
+}
+
+test "a fee is added to the bill, whatever it's called and however it's paid" (
+  paid: Payments,
+  fee: Fee,
+  way: Way?,
+  says_amount: Bool,
+  is_below_total: Bool,
+) {
+  name = "{way?.text else ""} {fee.text} {if says_amount { "AMOUNT" } else { "" }}".trim()
+  goods = total(paid) - 1
+  sums = if is_below_total {
+    "TOTAL {goods}.00\n{name} 1.00"
+  } else {
+    "SUBTOTAL {goods}.00\n{name} 1.00\nTOTAL {total(paid)}.00"
+  }
+
+  payments = paid.map(payment => "{payment.way.text} {payment.dollars}.00").join("\n")
+  said = heard(["TEA {goods}.00", sums, payments])
+  expect said[3].upper_ascii() == "{name}: 1 DOLLAR."
+  expect said.last() == "Everything adds up."
+}
