@@ -60,15 +60,10 @@ fn explain_payments(edit plan: Plan, layout: Layout) {
   total = layout.total.map(at => layout.rows[at].line.value())
   rows = layout.rows[layout.payments_start()..]
 
-  // A tip below the total may only be a suggestion, so it counts just if a payment shows it.
+  // A tip below the total may only be a suggestion, so it counts just if the payments show it.
   extras = rows.filter(row => row.is_formally(:fee)).sum(row => row.line.value())
   change = rows.filter(row => row.is_formally(:change)).sum(row => row.line.value().abs())
-  are_extras_paid = total is some(sum)
-    and rows.any(
-      row => row.is_priced()
-        and row.topic == :payment
-        and row.line.value().abs() - change == sum + extras
-    )
+  are_extras_paid = total is some(sum) and is_paid(layout, sum + extras + change)
   due = total.map(sum => if are_extras_paid { sum + extras } else { sum })
 
   var paid = Payments {}
@@ -93,6 +88,19 @@ fn explain_payments(edit plan: Plan, layout: Layout) {
       plan.assign(price, :repeat(:amount_due))
     }
   }
+}
+
+// Whether one payment comes to this sum, or the first few do together.
+fn is_paid(layout: Layout, sum: Money) -> Bool {
+  var so_far: Money = 0
+  for row in layout.rows[layout.payments_start()..] {
+    price = row.line.price else continue
+    if row.topic != :payment or tenders.is_undone(row.line, layout.is_refund()) { continue }
+    so_far += price.value.abs()
+    if price.value.abs() == sum or so_far == sum { return true }
+  }
+
+  false
 }
 
 fn explain_restated_taxes(edit plan: Plan, layout: Layout) {

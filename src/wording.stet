@@ -122,6 +122,8 @@ pub fn topic(line: Line) -> Topic {
 
   if mentions(line, change_words) or (says(line, "CASH") and says(line, "BACK")) { return :change }
 
+  if names_a_fee(line) { return :fee }
+
   // What's left on a gift card is neither a payment nor the total.
   if mentions(line, payment_words) {
     return if says(line, "BALANCE") { :plain } else { :payment }
@@ -135,6 +137,13 @@ pub fn topic(line: Line) -> Topic {
   if mentions(line, fee_words) { return :fee }
   if mentions(line, regular_words) { return :regular_price }
   if mentions(line, net_words) { :net_price } else { :plain }
+}
+
+// "CARD FEE" and "TIP AMOUNT" are fees. "VISA CHARGE" and "TOTAL WITH TIP" aren't.
+fn names_a_fee(line: Line) -> Bool {
+  line.words.any(word => fee_words.has(word) and (word != "CHARGE" or says(line, "SERVICE")))
+    and not says(line, "TOTAL")
+    and not says_included(line)
 }
 
 fn offer(line: Line) -> Topic? {
@@ -156,6 +165,8 @@ expect reading(each("COLGATE TOTAL", "TOTAL 2%", "BALANCE BAR")) == (:total, fal
 expect reading(each("SUB-TOTAL", "Total before tax")) == (:subtotal, true)
 expect reading(each("TOTAL TAX", "SEATTLE TAX", "VAT STANDARD 20%")) == (:tax, true)
 expect reading(each("TOTAL SAVINGS", "YOU SAVED TODAY")) == (:savings_total, true)
+expect reading(each("VISA CHARGE", "PAID WITH TIP")) == (:payment, true)
+expect reading(each("TOTAL WITH TIP", "AMOUNT INCL TIP")) == (:total, true)
 expect reading("CARD SAVINGS") == (:saving, true)
 expect reading("20% OFF") == (:discount, true)
 expect reading(each("OFF BUG SPRAY", "LIFE SAVERS")) == (:plain, false)
