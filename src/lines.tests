@@ -104,3 +104,8 @@ test "a unit that's spelled out is never a tax flag" {
   expect only_line("DIESEL 30.00 {each("litre", "LITRES", "liter", "Liters")}").is_only_text()
   expect only_line("DIESEL 30.00 L").value() == 30
 }
+
+test "the thousands aren't dropped when a space or an apostrophe marks them" {
+  price = each("1 299,00 €", "1'299.00")
+  expect read("TV  {price}\nTOTAL  {price}").amounts.map(amount => amount.value) == [1299, 1299]
+}
