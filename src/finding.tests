@@ -169,3 +169,36 @@ test "a code that stands apart, or follows another figure, isn't an amount's" {
   expect lines.read("2.00 USD 1.85 EUR").amounts.map(amount => amount.currency)
     == [:dollars, :euros]
 }
+
+table Grouping | between: Str | mark: Str {
+  commas       | ","          | "."
+  points       | "."          | ","
+  apostrophes  | "'"          | "."
+  curly        | "’"          | "."
+  spaces       | " "          | ","
+  no_break     | "\u{a0}"     | ","
+  narrow       | "\u{202f}"   | ","
+}
+
+fn Grouping.print(self, cents: Int) -> Text {
+  "{(cents / 100).with_commas().replace(",", @between)}{@mark}{(cents % 100).zero_pad(2)}"
+}
+
+type Prices = List<Cents> where 1 <= it.size <= 5
+
+test "a receipt reads the same however its thousands are marked" (
+  prices: Prices,
+  grouping: Grouping,
+) {
+  row = each("@ #", "@      # €", "@ €#", "@\n#")
+  items = prices.map(cents => ("PS5", Int(cents))) + [("TOTAL", prices.sum())]
+  grouped = items.map(((name, cents)) => row.replace("@", name).replace("#", grouping.print(cents)))
+  plain =
+    items.map(((name, cents)) => row.replace("@", name).replace("#", Digits.point.print(cents)))
+  expect heard([grouped.join("\n")]) == heard([plain.join("\n")])
+}
+
+test "a number before a price stays in the name, unless the total has spaces in it too" {
+  expect heard(["PHONE 15 799,00", "TOTAL 799,00"])[1] == "Phone 15: 799 dollars."
+  expect heard(["SHIRT 3 120.00", "TOTAL 3 120.00"])[1] == "Shirt 3: 120 dollars."
+}
