@@ -6,6 +6,8 @@
   "VISA -2.00", which could be a reversal.
 - Is "COUPON -0.50" below the subtotal a forgotten coupon, if the total leaves it out and it equals
   the coupons above? It's taken for their sum, and spoken as already counted.
+- Is "TOTAL 1 299.00", with a decimal point, 1299 dollars, or one item for 299? It's taken for 299,
+  and if each price loses its thousands in the same way, everything still adds up.
 - Should "COUPON 2 @ 0.50  -0.50" be reported as a wrong multiplication? The figures could also be
   an offer's terms, so the line is read out and isn't checked.
 - Is "NF" a flag when it shares its line with the price or the code, as in "NF  4.99" or
@@ -36,6 +38,8 @@
   that's level with the items on both sides, with nothing else to go by, is uncertain.
 - An amount is a number with two decimal places or a currency sign, or a unit price. A weight, a
   size, a percentage or a date isn't one.
+- Thousands may be marked by commas, points or apostrophes. A space marks them too, all through a
+  receipt whose total, subtotal or cash is printed like "1 299,00", with a decimal comma.
 - On a receipt in pounds, one or two digits followed directly by a small p are an amount too, and
   "75p" is read just as £0.75 would be. "1080p", "75P" and "2pt" aren't. Pence alone don't show that
   a receipt is in pounds.

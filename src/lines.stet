@@ -4,7 +4,7 @@ import ./measures { Count, Found, Measure }
 import ./money { Currency, Money, Printed }
 import ./names
 import ./naming
-import ./tokens { Token }
+import ./tokens { Notation, Token }
 import ./wording
 
 // All of a receipt's amounts together stay below this, so that no sum of them can overflow.
@@ -62,18 +62,16 @@ pub fn Line.is_only_text(self) -> Bool {
 pub fn read(text: Str, currency: Currency? = none) -> Receipt {
   unified = text.replace("\r\n", "\n").replace("\r", "\n")
   printed = unified.lines()
-  var rows = List.filled_by(printed.size, at => split_row(printed, at, has_pence: false))
+  var rows = split_rows(printed, Notation {})
   usual = currency else usual_currency(rows)
 
   // Pence don't show what currency a receipt is in, so they're read once that's known.
-  if usual == :pounds {
-    for at in 0..rows.size {
-      if rows[at].any(token => token.text == "p") {
-        rows[at] = split_row(printed, at, has_pence: true)
-      }
-    }
+  notation = Notation {
+    has_pence: usual == :pounds and rows.any(row => row.any(token => token.text == "p")),
+    has_spaced_thousands: has_spaced_sum(rows),
   }
 
+  if notation != Notation {} { rows = split_rows(printed, notation) }
   var receipt = Receipt {
     currency: usual,
     amounts: [],
@@ -104,8 +102,28 @@ pub fn read(text: Str, currency: Currency? = none) -> Receipt {
   receipt
 }
 
-fn split_row(printed: [Str], at: Size, has_pence: Bool) -> List<Token> {
-  tokens.split(printed[at], has_pence) catch _ { fail TooLarge { line: at + 1 } }
+fn split_rows(printed: [Str], notation: Notation) -> List<List<Token>> {
+  List.filled_by(printed.size, at => tokens.split(printed[at], notation) catch _ {
+    fail TooLarge { line: at + 1 }
+  })
+}
+
+// "PHONE 15 799,00" could be a name and a price, but "TOTAL 1 299,00" shows that this receipt puts
+// a space after its thousands.
+fn has_spaced_sum(rows: [List<Token>]) -> Bool {
+  var is_sum = false
+  for row in rows {
+    // A figure with no label is for the one above, if that had no figure.
+    if row.first()?.shape == :word { is_sum = false }
+    for at, token in row {
+      is_sum = is_sum or wording.is_sum_word(token.key)
+      if is_sum and tokens.ends_spaced_figure(row, at) { return true }
+    }
+
+    if row.any(token => token.shape == :number) { is_sum = false }
+  }
+
+  false
 }
 
 fn usual_currency(rows: [List<Token>]) -> Currency {

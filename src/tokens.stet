@@ -16,7 +16,7 @@ pub data Figure { value: Money, places: Int, currency: Currency? = none }
 pub data Token {
   shape: Shape,
   text: Text,
-  key: Text = "",  // The text in capitals, for comparing.
+  key: Text = "",  // The text in capitals, or a number's bare digits and marks.
   gap: Int,        // The blank columns before it.
   start: Int,
   end: Int,  // For a number, this is where its digits end, since prices line up there.
@@ -27,9 +27,16 @@ pub type TooLarge {}
 
 pub fn Figure.looks_like_money(self) -> Bool { @places == 2 or @currency is not none }
 
-// "75p" and "145.9p/L" are only amounts if `has_pence` is set.
-pub fn split(line: Str, has_pence: Bool = false) -> List<Token> {
-  pieces = if has_pence { with_pence_as_pounds(split_pieces(line)) } else { split_pieces(line) }
+// The spellings that are only amounts on some receipts.
+pub data Notation {
+  has_pence: Bool = false,             // "75p" and "145.9p/L"
+  has_spaced_thousands: Bool = false,  // "1 299,00"
+}
+
+pub fn split(line: Str, notation: Notation = Notation {}) -> List<Token> {
+  var pieces = split_pieces(line)
+  if notation.has_pence { pieces = with_pence_as_pounds(pieces) }
+  if notation.has_spaced_thousands { pieces = with_thousands_joined(pieces) }
   var tokens = List<Token>(), at = 0
   while at < pieces.size {
     var token = copy pieces[at]
@@ -66,9 +73,53 @@ fn split_pieces(line: Str) -> List<Token> {
     gap = 0
   }
 
-  for edit piece in pieces { piece.key = unicode.upper(piece.text) }
+  for edit piece in pieces {
+    piece.key = if piece.shape == :number {
+      piece.text.replace("'", "").replace("’", "")
+    } else {
+      unicode.upper(piece.text)
+    }
+  }
 
   pieces
+}
+
+// Whether the piece at `at` could be the end of a figure such as "1 299,00".
+pub fn ends_spaced_figure(pieces: [Token], at: Size) -> Bool {
+  pieces[at].key.bytes is [_, _, _, ',', _, _] and continues_figure(pieces, at)
+}
+
+// Whether three digits are one space after a number that could be their thousands. The 5 of "PS5"
+// couldn't.
+fn continues_figure(pieces: [Token], at: Size) -> Bool {
+  before = pieces.get(at - 1) else return false
+  pieces[at].shape == :number
+    and pieces[at].gap == 1
+    and pieces[at].key.cut(',').0.size == 3
+    and before.key.size <= 3
+    and before.key.parse_digits(10) is not none
+    and (before.gap > 0 or pieces.get(at - 2)?.shape != :word)
+}
+
+fn with_thousands_joined(pieces: [Token]) -> List<Token> {
+  var joined = List<Token>()
+  for at, piece in pieces {
+    var first = at
+    if ends_spaced_figure(pieces, at) {
+      while continues_figure(pieces, first) { first -= 1 }
+    }
+
+    groups = pieces[first..=at]
+    joined.truncate(joined.size - (groups.size - 1))
+    joined.push(Token {
+      ..pieces[first],
+      text: groups.map(group => group.text).join(" "),
+      key: groups.map(group => group.key).join(""),
+      end: piece.end,
+    })
+  }
+
+  joined
 }
 
 // Gives "75p" the pieces and the keys of "£0.75", so that it's read in the same way wherever it
@@ -116,6 +167,11 @@ fn shape_at(chars: [Char], at: Size, touching: Shape?) -> Shape {
   if unicode.is_letter(char) { return :word }
   if touching == :word and (char is '\'' | '’' or unicode.char_width(char) == 0) { return :word }
   if touching == :number and is_mark_at(chars, at) { return :number }
+
+  // An apostrophe marks the thousands in "1'299.00".
+  if touching == :number and char is '\'' | '’' and digits_end(chars, at + 1) == at + 4 {
+    return :number
+  }
 
   // This is ".99", and not the last of a row of dots that leads to a price.
   is_bare_cents = char == '.'

@@ -77,6 +77,10 @@ pub fn is_register_word(word: Str) -> Bool { register_words.any(words => words.h
 // Whether the word could tell one product from another.
 pub fn is_distinctive(word: Str) -> Bool { word.char_count() > 2 and not is_register_word(word) }
 
+pub fn is_sum_word(word: Str) -> Bool {
+  total_words.has(word) or subtotal_words.has(word) or word == "CASH"
+}
+
 fn mentions(line: Line, words: Set<Text>) -> Bool { line.words.any(word => words.has(word)) }
 
 pub fn says(line: Line, word: Str) -> Bool { line.words.any(each => each == word) }
