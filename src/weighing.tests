@@ -64,3 +64,8 @@ test "a product that's too large to work out is still reported" {
   expect problems(["SAND 2.00", "  99999 kg @ 999999999999.99/g", "TOTAL 2.00"])[0]
     .contains(" comes to far more, ")
 }
+
+test "half a pound isn't heard as five pounds, or as two" {
+  expect purchases(["HAM 2.00", "  {each(".5", "1/2")} lb @ 4.00/lb"])
+    == ["Ham: 2 dollars, for 0.5 pounds at 4 dollars per pound."]
+}
