@@ -69,3 +69,35 @@ test "half a pound isn't heard as five pounds, or as two" {
   expect purchases(["HAM 2.00", "  {each(".5", "1/2")} lb @ 4.00/lb"])
     == ["Ham: 2 dollars, for 0.5 pounds at 4 dollars per pound."]
 }
+
+type Eighths = Int where 1 <= it <= 40
+type Spelling = decimal | no_zero | fraction | pounds_and_ounces
+
+fn Spelling.print(self, eighths: Int) -> Text {
+  (whole, rest) = (eighths / 8, eighths % 8)
+  if rest == 0 { return "{whole} lb" }
+  decimals = "{rest * 125}".trim_chars("0")
+  pounds = if whole == 0 { "" } else { "{whole}" }
+  match self {
+    :decimal => "{whole}.{decimals} lb"
+    :no_zero => "{pounds}.{decimals} lb"
+    :fraction => "{pounds} {rest / rest.gcd(8)}/{8 / rest.gcd(8)} lb".trim()
+    :pounds_and_ounces => "{whole} lb {rest * 2} oz"
+  }
+}
+
+// At 8 dollars a pound, each eighth costs a dollar.
+test "a weight multiplies out in the same way however it's spelled" (
+  eighths: Eighths,
+  spelling: Spelling,
+  charged: Eighths,
+) {
+  receipt = each("HAM $.00\n  #", "HAM # $.00", "HAM\n#\n$.00")
+    .replace("#", "{spelling.print(eighths)} @ 8.00/lb")
+    .replace("$", "{charged}")
+  total = "TOTAL {charged}.00"
+  rows: List<Str> = [receipt, total]
+  expect purchases(rows)[0].starts_with("Ham: {charged} dollar")
+  expect problems(rows).size == if charged == eighths { 0 } else { 1 }
+  expect problems(rows).all(problem => problem.contains(" comes to {eighths} dollar"))
+}
