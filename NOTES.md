@@ -49,6 +49,7 @@
 - The units are ea, each, pc, pcs, oz, lb, lbs, g, kg, kgs, ml, L, ltr and gal, in small letters or
   capitals. "Litre", "litres", "liter" and "liters" are the same unit as L, but unlike a lone L
   after an amount, they're never taken for a tax flag.
+- A weight may be a fraction, as in "1 1/2 lb". "1 lb 8 oz" is spoken as 24 ounces.
 - An amount that only restates others, such as a repeated total, is checked and isn't spoken again.
   If it doesn't equal them, it's unexplained. A balance allows for every payment above it.
 - A payment only repeats another if both could be by the same means. "DEBIT" could be Visa, but cash

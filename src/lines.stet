@@ -1,5 +1,4 @@
 // Reads a receipt's text into lines, and lists every amount that's printed on it.
-import unicode
 import ./measures { Count, Found, Measure }
 import ./money { Currency, Money, Printed }
 import ./names
@@ -180,9 +179,7 @@ fn has_unreadable_amount(row: [Token]) -> Bool {
 
 fn is_currency_sign(token: Token) -> Bool { token.shape == :symbol and has_currency_sign(token) }
 
-fn has_currency_sign(token: Token) -> Bool {
-  token.text.chars.any(char => not char.is_digit() and unicode.category(char).label == "Sc")
-}
+fn has_currency_sign(token: Token) -> Bool { token.text.chars.any(tokens.is_currency_char) }
 
 fn is_lone_amount(row: [Token]) -> Bool {
   (row is [_] or (row is [_, code] and currency_coded(code.key) is not none)) and is_amount(row, 0)

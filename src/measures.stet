@@ -174,6 +174,43 @@ fn read_unit(line: [Token], edit at: Int) -> Unit? {
 }
 
 fn read_quantity(line: [Token], edit at: Int) -> Quantity? {
+  read_fraction(line, edit at)
+    else read_pounds_and_ounces(line, edit at)
+    else read_plain_quantity(line, edit at)
+}
+
+// As in "1/2 lb" and "1 1/2 lb". With no unit, "2/5" is an offer or a date.
+fn read_fraction(line: [Token], edit at: Int) -> Quantity? {
+  first = try small_number_at(line, at)
+  (whole, top_at) = if line.get(at + 1)?.key == "/" { (0, at) } else { (first, at + 1) }
+  top = try small_number_at(line, top_at)
+  bottom = try small_number_at(line, top_at + 2)
+  if line[top_at + 1].key != "/" or not 0 < top < bottom <= Unit.pound.parts { return none }
+  var next = top_at + 3
+  unit = try read_unit(line, edit next)
+  if unit == :piece { return none }
+  at = next
+  Quantity { count: Count(whole * bottom + top).div(bottom, :half_up), unit }
+}
+
+// "1 lb 8 oz" is 24 ounces.
+fn read_pounds_and_ounces(line: [Token], edit at: Int) -> Quantity? {
+  pounds = try small_number_at(line, at)
+  var next = at + 1
+  if read_unit(line, edit next) != :pound { return none }
+  rest = try read_plain_quantity(line, edit next)
+  if rest.unit != :ounce or rest.count >= Count(Unit.pound.parts) { return none }
+  at = next
+  Quantity { count: Count(pounds * Unit.pound.parts) + rest.count, unit: :ounce }
+}
+
+// A whole number of one or two digits.
+fn small_number_at(line: [Token], at: Int) -> Int? {
+  digits = try line.get(at)?.text
+  if digits.size <= 2 { digits.parse_digits(10) } else { none }
+}
+
+fn read_plain_quantity(line: [Token], edit at: Int) -> Quantity? {
   figure = try line.get(at)?.figure
   if figure.currency is not none { return none }
   count = try SmallCount.of(Count.units(figure.value.units))

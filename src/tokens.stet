@@ -173,14 +173,19 @@ fn shape_at(chars: [Char], at: Size, touching: Shape?) -> Shape {
     return :number
   }
 
-  // This is ".99", and not the last of a row of dots that leads to a price.
-  is_bare_cents = char == '.'
+  // This is ".99" or ".5 lb", and not the last of a row of dots that leads to a price.
+  is_bare_fraction = char == '.'
     and touching != :word
     and chars.get(at - 1) != '.'
     and is_digit_at(chars, at + 1)
-    and is_digit_at(chars, at + 2)
+    and (is_digit_at(chars, at + 2)
+      or not (chars.get(at - 1) is some(sign) and is_currency_char(sign)))
     and not is_mark_at(chars, digits_end(chars, at + 1))
-  if is_bare_cents { :number } else { :symbol }
+  if is_bare_fraction { :number } else { :symbol }
+}
+
+pub fn is_currency_char(char: Char) -> Bool {
+  not char.is_digit() and unicode.category(char).label == "Sc"
 }
 
 fn is_digit_at(chars: [Char], at: Int) -> Bool { chars.get(at) is some(char) and char.is_digit() }
