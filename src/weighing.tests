@@ -101,3 +101,10 @@ test "a weight multiplies out in the same way however it's spelled" (
   expect problems(rows).size == if charged == eighths { 0 } else { 1 }
   expect problems(rows).all(problem => problem.contains(" comes to {eighths} dollar"))
 }
+
+test "an overcharge is noticed when the count has no @ right after it" {
+  expect problems(["TEA", "Qty: 3  1.00 each  4.00", "TOTAL 4.00"])
+    == ["Tea: 3 at 1 dollar each comes to 3 dollars, but the printed price is 4 dollars."]
+  expect problems(["3 TEA @ 1.00  4.00", "TOTAL 4.00"])
+    == [`Unexplained: 1 dollar on line 1, which reads "3 TEA @ 1.00 4.00".`]
+}
