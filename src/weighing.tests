@@ -108,3 +108,39 @@ test "an overcharge is noticed when the count has no @ right after it" {
   expect problems(["3 TEA @ 1.00  4.00", "TOTAL 4.00"])
     == [`Unexplained: 1 dollar on line 1, which reads "3 TEA @ 1.00 4.00".`]
 }
+
+// N stands for the count, U for the unit price, and $ for the price.
+table Counted   | text: Str {
+  at            | "TEA $\n  N @ U"
+  labeled       | "TEA $\n  Qty: N  U each"
+  labeled_named | "TEA  Qty N  U ea  $"
+  labeled_below | "TEA\nQty: N  U each  $"
+  spread        | "TEA\nQty N\nU each\n$"
+  spread_at     | "TEA\nQty: N\n@ U\n$"
+  spread_after  | "TEA $\n  Qty N\n  U each"
+  unlabeled     | "TEA\nN  U each  $"
+  first         | "N TEA @ U  $"
+  first_times   | "N x TEA @ U  $"
+  first_above   | "N TEA $\n  @ U each"
+  column        | "TEA  N  U each  $"
+  cans          | "TEA $\n  N cans @ U"
+}
+
+type Several = Int where 2 <= it <= 12
+
+test "a count and a unit price are tested against the price, wherever they stand" (
+  counted: Counted,
+  count: Several,
+  unit_price: Several,
+  charged: Several?,
+) {
+  price = (charged else count) * unit_price
+  item =
+    counted.text.replace("N", "{count}").replace("U", "{unit_price}.00").replace("$", "{price}.00")
+  expect problems(["JAM 0.25", item, "TOTAL {price}.25"]).is_empty()
+    == (price == count * unit_price)
+}
+
+test "a number in a name isn't a count, if just one was bought" {
+  expect problems([each("12 EGGS", "PHONE 15"), "@ 3.00 each  3.00", "TOTAL 3.00"]) == []
+}
