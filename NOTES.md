@@ -67,6 +67,10 @@
   wrong. One with no unit price or unit of weight, such as "QTY 3", isn't spoken.
 - For any other, multiplication outranks layout. A tie goes by blank lines and headings, then by
   which way the receipt's other lines went, and then by indentation.
+- "QTY 3" is the count for a unit price that follows it, on its line or the next. If they're on two
+  lines, they're quoted together, as a tax's are.
+- A number of one or two digits at either end of a name, as in "3 TEA @ 1.00", may be a count. The
+  unit price is unexplained unless the price is that of so many, or of one.
 - A discount that gives an item's code or name goes with that item, wherever it's printed. But one
   that's beside a longer name with all those words, as "MILK COUPON" may be beside "OAT MILK", goes
   with that.

@@ -82,7 +82,7 @@ pub fn read(text: Str, currency: Currency? = none) -> Receipt {
   for at, row in rows {
     if has_unreadable_amount(row) { receipt.unreadable.push(at + 1) }
     is_break = row.all(token => token.shape == :symbol)
-    if is_lone_amount(row) and receipt.awaits_tax(rows, at) {
+    if (is_lone_amount(row) and receipt.awaits_tax(rows, at)) or receipt.ends_count(rows, at) {
       receipt.extend_last_line(rows[at - 1], row)
     } else if not is_break {
       receipt.add_line(row, at + 1, follows_break)
@@ -191,6 +191,13 @@ fn Receipt.awaits_tax(self, rows: [List<Token>], at: Size) -> Bool {
   if line.number != at or wording.topic(line) != :tax { return false }
   count = @amounts_on(line)
   (count == 0 and wording.is_formal(line)) or (count == 1 and has_taxed_amount(rows[at - 1]))
+}
+
+// Whether the row at `at` begins with the unit price for a count that's alone on the row above.
+fn Receipt.ends_count(self, rows: [List<Token>], at: Size) -> Bool {
+  @lines.last()?.number == at
+    and measures.is_lone_count(rows[at - 1])
+    and measures.find(rows[at - 1] + rows[at])?.from == 0
 }
 
 // As in "TAX 7.5% on $4.94" and "TAX $2.18 @ 9.25%".

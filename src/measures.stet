@@ -126,13 +126,19 @@ pub fn Measure.say(self, currency: Currency) -> Text {
 pub fn find(line: [Token]) -> Found? {
   for from in 0..line.size {
     var at = from
+    is_labeled = skip_count_label(line, edit at)
     quantity = read_quantity(line, edit at)
+    if is_labeled and quantity is none { continue }
     _ = skip(line, edit at, ["NET"])
     is_joined =
       skip(line, edit at, if quantity is none { ["@"] } else { ["@", "AT", "X", "×", "*"] })
-    if (is_joined or (quantity is some(weight) and weight.unit != :piece))
+    is_weight = quantity is some(weight) and weight.unit != :piece
+    is_count = is_labeled or (from == 0 and small_number_at(line, from) is not none)
+    if (is_joined or is_weight or is_count)
         and read_rate(line, edit at) is some((rate, rate_at))
-        and (is_joined or rate.per.unit != :piece) {
+        and (is_joined
+          or (is_weight and rate.per.unit != :piece)
+          or (is_count and line[rate_at..at].any(token => token.key is "EA" | "EACH"))) {
       return Found { measure: Measure { quantity, rate }, from, to: at, rate_at }
     }
 
@@ -145,6 +151,12 @@ pub fn find(line: [Token]) -> Found? {
   }
 
   none
+}
+
+// Whether the line is just a count with its label, as "Qty: 3" is.
+pub fn is_lone_count(line: [Token]) -> Bool {
+  var at = 0
+  skip_count_label(line, edit at) and read_quantity(line, edit at) is not none and at == line.size
 }
 
 // Finds a weight that has no unit price.
@@ -162,6 +174,12 @@ pub fn find_weight(line: [Token]) -> Found? {
 fn skip(line: [Token], edit at: Int, keys: [Str]) -> Bool {
   if line.get(at) is not some(token) or not keys.has(token.key) { return false }
   at += 1
+  true
+}
+
+fn skip_count_label(line: [Token], edit at: Int) -> Bool {
+  if not skip(line, edit at, ["QTY", "QUANTITY"]) { return false }
+  _ = skip(line, edit at, [":"])
   true
 }
 

@@ -1,7 +1,7 @@
 // Attaches each weight or count to its purchase. Multiplication decides where it can, and the lines
 // that it decides show which way the rest go.
 import ./layout { Layout, Row }
-import ./measures { Measure }
+import ./measures { Count, Measure, Quantity, SmallCount }
 import ./neighbors { Habit, Neighbors }
 import ./plan { LooseMeasure, Plan, Purchase }
 
@@ -91,7 +91,28 @@ fn place_by_layout(edit plan: Plan, row: Row, sides: Neighbors, habit: Habit) {
   }
 }
 
+// The 3 of "3 TEA @ 1.00" may be a count, or part of the name. So the price has to be that of so
+// many, or of one.
+fn is_at_odds_with_name(row: Row, purchase: Purchase) -> Bool {
+  measure = measure_of(row)
+  if measure.quantity is not none or measure.rate?.per != Quantity { count: 1 } { return false }
+  counts = numbers_at_ends(row.line.name) + numbers_at_ends(purchase.name)
+  not counts.is_empty()
+    and not (counts + [SmallCount(1)]).any(
+      count => may_fit(Measure { ..measure, quantity: Quantity { count } }, purchase)
+    )
+}
+
+// A longer number is more likely a code.
+fn numbers_at_ends(name: Str) -> List<SmallCount> {
+  [name.cut(' ').0, name.cut_last(' ').1 else ""]
+    .filter(word => word.size <= 2)
+    .filter_map(word => SmallCount.of(try Count.read(word)))
+}
+
+// A unit price that the name's number is at odds with stays unexplained, so that it's read out.
 fn give(edit plan: Plan, row: Row, owner: Size) {
+  if is_at_odds_with_name(row, plan.purchases[owner]) { return }
   plan.purchases[owner].measure = measure_of(row)
   if row.line.rate is some(rate) { plan.assign(rate, :part(owner, :rate)) }
   repeat_price(edit plan, row, owner)
