@@ -55,3 +55,15 @@ test "a tax doesn't repeat a product that has a tax in its name" {
   expect heard(["TAX GUIDE 2.00", "JAM 10.00", "TOTAL 12.00", "TAX 2.00"])
     .has("Tax: 2 dollars, already included.")
 }
+
+test "another tax of the same amount isn't a repeat" {
+  expect heard(["HAM 9.00", "TOTAL 9.00", "VAT 20% 1.00", "VAT 5% 1.00"])[3..5]
+    == ["VAT 20%: 1 dollar, already included.", "VAT 5%: 1 dollar, already included."]
+  expect problems(["HAM 9.00", "GST 0.50", "TOTAL 9.50", "PST 0.50"])
+    == [`Unexplained: 50 cents on line 4, which reads "PST 0.50".`]
+}
+
+test "a wrong total of the included taxes isn't another tax" {
+  expect problems(["HAM 9.00", "TOTAL 9.00", "VAT A 0.20", "VAT B 0.10", "TOTAL VAT 0.50"])
+    == [`Unexplained: 50 cents on line 5, which reads "TOTAL VAT 0.50".`]
+}
