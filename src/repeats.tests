@@ -67,3 +67,37 @@ test "a wrong total of the included taxes isn't another tax" {
   expect problems(["HAM 9.00", "TOTAL 9.00", "VAT A 0.20", "VAT B 0.10", "TOTAL VAT 0.50"])
     == [`Unexplained: 50 cents on line 5, which reads "TOTAL VAT 0.50".`]
 }
+
+table Family | names: Str {
+  rates      | "VAT 20%,VAT 5%,VAT 12.5%"
+  letters    | "VAT A,VAT B,VAT C"
+  numbers    | "TAX 1,TAX 2,TAX 3"
+  places     | "STATE TAX,CITY TAX,COUNTY TAX"
+  canadian   | "GST,PST,QST"
+}
+
+// There are few amounts, so that taxes often equal each other, or the sum of the others.
+type Dollars = Int where 1 <= it <= 4
+type Taxes = List<Dollars> where 1 <= it.size <= 3
+
+test "each included tax is heard once, and their total is checked" (
+  family: Family,
+  taxes: Taxes,
+  is_printed_twice: Bool,
+  wrong_total: Dollars?,
+) {
+  names = family.names.split(',').list()
+  printed = List.filled_by(taxes.size, at => "{names[at]} {taxes[at]}.00\n").join("")
+  sum = taxes.sum(tax => Int(tax))
+  total = if wrong_total is some(dollars) { Int(dollars) } else { sum }
+  said = heard([
+    "HAM 90.00\nTOTAL 90.00",
+    printed.repeat(if is_printed_twice { 2 } else { 1 }),
+    "TOTAL TAX {total}.00",
+  ])
+  expect said
+      .filter(sentence => sentence.ends_with(", already included."))
+      .map(sentence => sentence.cut(':').0.upper_ascii())
+    == names[..taxes.size].map(name => Text(name))
+  expect (said.last() == "Everything adds up.") == (total == sum)
+}
