@@ -55,6 +55,8 @@
 - A payment only repeats another if both could be by the same means. "DEBIT" could be Visa, but cash
   or a Mastercard couldn't. One that's declined, voided, reversed or refunded is unexplained, except
   for a refund on a receipt whose total is below zero.
+- A tax only repeats another if their names and percentages don't disagree. "TAX" may be "STATE TAX"
+  again, but "CITY TAX" isn't. "TOTAL TAX" is unexplained unless it's the sum of the others.
 - The amount that was taxed, as in "TAX 8% ON 12.00", is unexplained unless it gives the tax, and is
   no more than everything else that was charged, or on a refund, taken off.
 - An amount in another currency than the receipt's is unexplained. A sign shows its currency, and so

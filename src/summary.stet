@@ -3,7 +3,7 @@
 import ./counting { Tally, Treatment }
 import ./layout { Layout, Row }
 import ./ledger { Doubt }
-import ./lines { Amount }
+import ./lines { Amount, Line }
 import ./money { Money }
 import ./plan { Plan }
 import ./tenders { Tender }
@@ -103,29 +103,50 @@ fn is_paid(layout: Layout, sum: Money) -> Bool {
   false
 }
 
+// `marks` tell a tax from the others.
+data Tax { amount: Amount, marks: Set<Text>, is_total: Bool }
+
+fn Tax.new(line: Line, amount: Amount) -> Tax {
+  marks = wording.tax_marks(line)
+  Tax { amount, marks, is_total: wording.says(line, "TOTAL") and marks.is_empty() }
+}
+
+// "TAX" may be "STATE TAX" again, but "CITY TAX" isn't. A total has to be that of them all.
+fn Tax.may_repeat(self, first: Tax) -> Bool {
+  @amount.value == first.amount.value
+    and (first.is_total or not @is_total)
+    and (@marks.has_all(first.marks) or first.marks.has_all(@marks))
+}
+
+// One that says it's the total is meant to be, and the ledger reports it if it isn't.
+fn Tax.is_sum_of(self, taxes: [Tax]) -> Bool {
+  not taxes.is_empty()
+    and taxes.all(tax => tax.marks.has_all(@marks))
+    and (@is_total or @amount.value == taxes.sum(tax => tax.amount.value))
+}
+
 fn explain_restated_taxes(edit plan: Plan, layout: Layout) {
-  var taxes = Map<Money, Size>(), tax_sum: Money = 0
-  for entry in plan.entries {
-    if entry.role == :tax {
-      taxes[entry.amount.value] = entry.amount.id
-      tax_sum += entry.amount.value
+  var taxes = List<Tax>()
+  for row in layout.rows {
+    if row.line.price is some(price) and plan.entries[price.id].role == :tax {
+      taxes.push(Tax(row.line, price))
     }
   }
 
-  has_added_tax = tax_sum != 0
+  has_added_tax = taxes.sum(tax => tax.amount.value) != 0
   for row in layout.rows {
     price = row.line.price else continue
     if not row.is_formally(:tax) { continue }
     explain_taxed_amount(edit plan, row, price)
     if plan.is_used(price) { continue }
-    if taxes.get(price.value) is some(first) {
-      plan.assign(price, :repeat(:amount(first)))
-    } else if price.value == tax_sum and not taxes.is_empty() {
+    tax = Tax(row.line, price)
+    if taxes.first_where(first => tax.may_repeat(first)) is some(first) {
+      plan.assign(price, :repeat(:amount(first.amount.id)))
+    } else if tax.is_sum_of(taxes) {
       plan.assign(price, :repeat(:taxes))
     } else if not has_added_tax or wording.says_included(row.line) {
       plan.assign(price, :included_tax)
-      taxes[price.value] = price.id
-      tax_sum += price.value
+      taxes.push(tax)
     }
   }
 }

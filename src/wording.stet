@@ -37,6 +37,7 @@ const deposit_words = word_set("DEPOSIT DEP CRV")
 const fee_words = word_set("FEE CHARGE SURCHARGE TIP GRATUITY ROUNDING")
 const subtotal_words = word_set("SUBTOTAL SUBTTL")
 const tax_words = word_set("TAX TAXES VAT GST HST PST QST")
+const any_tax_words = word_set("TAX TAXES VAT SALES TOTAL AMOUNT ON")
 const inclusive_words = word_set("INC INCL INCLUDED INCLUDES INCLUDING WITH AFTER")
 const total_words = word_set("TOTAL BALANCE BAL DUE AMOUNT PAY")
 const change_words = word_set("CHANGE CASHBACK")
@@ -94,6 +95,13 @@ pub fn says_failed(line: Line) -> Bool {
 }
 
 pub fn says_included(line: Line) -> Bool { mentions(line, inclusive_words) }
+
+// What tells one tax from another: a word such as "CITY" or "GST", a number or a percentage.
+pub fn tax_marks(line: Line) -> Set<Text> {
+  words = line.words.filter(word => not (any_tax_words.has(word) or inclusive_words.has(word)))
+  numbers = line.name.words().filter(word => word.parse_digits(10) is not none)
+  Set.of(words + numbers.map(word => Text(word)) + line.percents.map(percent => "{percent}%"))
+}
 
 // Whether the line is in a register's own words, so that it can't be the name of a product.
 pub fn is_formal(line: Line) -> Bool {
