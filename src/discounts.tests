@@ -173,3 +173,12 @@ test "a coupon that spells out most of a name outranks a neighbor with one of it
     "GREEN TEA COUPON -0.50",
   ])[0] == "Fine green tea: 3 dollars 50 cents, after a coupon of 50 cents."
 }
+
+test "a returned item isn't hidden in the cost of the only purchase" {
+  expect heard(["JACKET 50.00", "SHIRT -20.00", "TOTAL 30.00"])[1..] == [
+    "Jacket: 50 dollars, or 30 dollars if an uncertain discount applies.",
+    "Total: 30 dollars.",
+    "1 thing to check.",
+    "Uncertain: a discount of 20 dollars on line 2 may belong to Jacket or to the rest of the order. It's taken off the total.",
+  ]
+}
