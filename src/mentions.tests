@@ -44,3 +44,18 @@ test "a coupon comes off the product that it names, wherever it's printed" (
 
   expect problems(rows.map(row => row[..])) == []
 }
+
+type Few = Int where 1 <= it <= 3
+
+test "another product with a minus, level with the items, is in no item's cost" (
+  count: Few,
+  place: u8,
+  dollars: Few,
+) {
+  var rows = products[..count].map(name => "{name} 20.00")
+  minus = each("-{dollars}.00", "{dollars}.00-", "({dollars}.00)", "{dollars}.00 CR")
+  rows.insert(Int(place) % (count + 1), "{each("SHIRT", "554433 WOOL HAT")} {minus}")
+  rows.push("TOTAL {20 * count - dollars}.00")
+  expect purchases(rows.map(row => row[..])).all(sentence => sentence.contains(": 20 dollars"))
+  expect problems(rows.map(row => row[..])) is [doubt] and doubt.starts_with("Uncertain: ")
+}
