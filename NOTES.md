@@ -77,7 +77,8 @@
   that's beside a longer name with all those words, as "MILK COUPON" may be beside "OAT MILK", goes
   with that.
 - A discount that's more than its item costs, or whose percentage doesn't fit, is uncertain. So is
-  one after the last item, unless it's indented or something else ties it to an item.
+  one after the last item, unless it's indented or something else ties it to an item. Being the only
+  purchase does, except for a line such as "SHIRT -20.00", which may be a return.
 - A discount below the subtotal that names no item is for the whole order, and so is a refund.
 - The percentage of a discount for the whole order fits if the amount is less than a cent from that
   share of the printed subtotal, or of what the lines above the discount come to. That of a saving

@@ -178,7 +178,7 @@ fn Case.choose(self, suspects: [Size], purchases: [Purchase], habit: Habit) -> V
 }
 
 // Coupons are often scanned last, so one at the end that isn't tucked under an item could be for
-// anything.
+// anything. Even if there's only one purchase, "SHIRT -20.00" could be something that was returned.
 fn Case.favored(self, purchases: [Purchase], habit: Habit) -> Size? {
   is_set_in = @is_set_in(purchases)
   is_apart = match (@sides.above, @sides.below) {
@@ -187,7 +187,9 @@ fn Case.favored(self, purchases: [Purchase], habit: Habit) -> Size? {
     (none, _) => not is_set_in or @sides.is_below_cut_off
   }
 
-  if is_apart and purchases.size > 1 { none } else { @sides.favored(is_set_in, habit) }
+  may_be_return = @row.topic == :plain and not @row.is_formal
+  if is_apart and (purchases.size > 1 or may_be_return) { return none }
+  @sides.favored(is_set_in, habit)
 }
 
 // `sum_doubt` is set if the sums couldn't show whether the discount comes off.
