@@ -124,3 +124,7 @@ test "a fee for paying by card is a charge, and not a payment" {
     ]
   expect problems(["HAM 9.00", "TOTAL 9.00", "CARD FEE 1.00", "VISA 8.00"]).size == 2
 }
+
+test "a refund keeps its minus when a currency's letters follow it" {
+  expect heard(["SHIRT  -US$19.00", "TOTAL  -US$19.00"]).has("Total: minus 19 dollars.")
+}
