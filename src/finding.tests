@@ -202,3 +202,26 @@ test "a number before a price stays in the name, unless the total has spaces in 
   expect heard(["PHONE 15 799,00", "TOTAL 799,00"])[1] == "Phone 15: 799 dollars."
   expect heard(["SHIRT 3 120.00", "TOTAL 3 120.00"])[1] == "Shirt 3: 120 dollars."
 }
+
+// The ~ stands for a dash.
+table Debit   | text: Str {
+  before      | "~#"
+  after       | "#~"
+  before_sign | "~$#"
+  after_sign  | "$~#"
+  country     | "~US$#"
+  before_code | "~USD #"
+  after_code  | "USD ~#"
+  code_last   | "~# USD"
+  past_code   | "# USD~"
+}
+
+test "a minus is kept, whichever dash it is and whatever stands beside it" (cents: Cents) {
+  dash = each("-", "−", "–", "\u{2010}", "\u{2011}", "\u{2012}", "\u{ff0d}")
+  figure = each(Debit.all).text.replace("~", dash).replace("#", Digits.point.print(cents))
+  expect lines.read("SHIRT  {figure}").lines[0].value() == Money.units(-100 * cents)
+}
+
+test "a hyphen in a name isn't a minus" {
+  expect lines.read(each("NON-US $2.00", "NON-US$2.00", "TEA - USD 2.00")).lines[0].value() == 2
+}
