@@ -67,7 +67,7 @@ fn split_pieces(line: Str) -> List<Token> {
     }
 
     edit piece = pieces[pieces.size - 1]
-    piece.text.push_char(if char is '−' | '–' { '-' } else { char })
+    piece.text.push_char(if is_dash(char) { '-' } else { char })
     column += unicode.char_width(char)
     piece.end = column
     gap = 0
@@ -188,6 +188,8 @@ pub fn is_currency_char(char: Char) -> Bool {
   not char.is_digit() and unicode.category(char).label == "Sc"
 }
 
+fn is_dash(char: Char) -> Bool { char is '−' | '－' | '\u{2010}'..='\u{2013}' }
+
 fn is_digit_at(chars: [Char], at: Int) -> Bool { chars.get(at) is some(char) and char.is_digit() }
 
 // Whether a decimal mark or a mark between thousands is here.
@@ -237,6 +239,10 @@ fn read_number(edit token: Token, edit before: List<Token>, pieces: [Token], edi
   value = if is_in_cents { number.div(100, :half_up) } else { number }
   figure = Figure { value, places: fraction.size, currency }
   if figure.looks_like_money() and absorb_minus(edit token, edit before, pieces, edit next) {
+    is_negative = true
+  }
+
+  if figure.looks_like_money() and has_minus_past_code(token, before, pieces, next) {
     is_negative = true
   }
 
@@ -307,6 +313,26 @@ fn absorb_minus(
   }
 
   false
+}
+
+// As in "-US$1.00", "-EUR 1.00" and "1.00 EUR-". The code and the minus stay tokens of their own.
+fn has_minus_past_code(token: Token, before: [Token], pieces: [Token], next: Size) -> Bool {
+  if before is [.., dash, code] and dash.key == "-" and code.gap == 0 and code.shape == :word {
+    is_country = token.gap == 0 and token.text.starts_with("$") and code.key.size <= 2
+    if is_country or (is_currency_code(code) and token.gap <= 1) {
+      return is_leading_minus(before[..before.size - 1], 0)
+    }
+  }
+
+  pieces[next..] is [unit, minus, ..]
+    and is_currency_code(unit)
+    and unit.gap <= 1
+    and minus.key == "-"
+    and is_trailing_minus(pieces, next + 1)
+}
+
+fn is_currency_code(token: Token) -> Bool {
+  Currency.all.any(currency => currency.code == token.key)
 }
 
 // The dashes in "MILK - 3.49", "MILK-----3.49" and "8.00-22.00" aren't minus signs.
