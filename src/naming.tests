@@ -187,3 +187,8 @@ test "a price with no name takes neither the next name nor the heading after it"
     "BAKERY",
   ]).map(sentence => Text(sentence.cut(':').0)) == ["Apples", "Unnamed item on line 3", "Soup"]
 }
+
+test "a flag on the code's line doesn't take the name's place, but PC is a product" {
+  expect purchases(["BANANAS", "004011 KF", "1.00"]) == ["Bananas: 1 dollar."]
+  expect purchases(["ELECTRONICS", "554433 PC", "400.00"]) == ["PC: 400 dollars."]
+}
