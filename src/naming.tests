@@ -192,3 +192,12 @@ test "a flag on the code's line doesn't take the name's place, but PC is a produ
   expect purchases(["BANANAS", "004011 KF", "1.00"]) == ["Bananas: 1 dollar."]
   expect purchases(["ELECTRONICS", "554433 PC", "400.00"]) == ["PC: 400 dollars."]
 }
+
+test "a code and a flag read the same on one line as on two" (item: Item, flag: FlagChoice) {
+  if flags[flag] == "PC" { return }
+  rows = Item { ..item, flag: none, code_place: :nowhere }.print("SOUP")
+  if rows[0] != "SOUP" { return }  // The price is beside the name, so nothing can come between.
+  (first, second) = each(("004011", flags[flag]), (flags[flag], "004011"))
+  rest = rows[1..].join("\n")
+  expect purchases(["SOUP", "{first} {second}", rest]) == purchases(["SOUP", first, second, rest])
+}
