@@ -279,7 +279,7 @@ fn Receipt.add_line(edit self, row: [Token], number: Int, follows_break: Bool) {
     ends_with_price,
     has_fraction: label.last_items(3)
       .any(token => token.figure is some(figure) and figure.places > 0),
-    is_detail: names.is_detail(label),
+    is_detail: names.is_detail(label) or names.is_code_and_flag(row),
     may_be_flag: names.may_be_flag(row),
   }
 

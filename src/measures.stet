@@ -1,6 +1,7 @@
 // Weights, counts and unit prices, such as "2.14 lb @ 0.58/lb", and the multiplication that tests
 // them against a price.
 import ./money { Currency, Money }
+import ./names
 import ./rules
 import ./tokens { Token }
 
@@ -159,9 +160,10 @@ pub fn is_lone_count(line: [Token]) -> Bool {
   skip_count_label(line, edit at) and read_quantity(line, edit at) is not none and at == line.size
 }
 
-// Finds a weight that has no unit price.
+// Finds a weight that has no unit price. "004011 G" is a code and a flag.
 pub fn find_weight(line: [Token]) -> Found? {
   for from in 0..line.size {
+    if names.is_code(line[from]) { continue }
     var at = from
     if read_quantity(line, edit at) is some(quantity) and quantity.unit.one.size > 0 {
       return Found { measure: Measure { quantity }, from, to: at }
