@@ -55,3 +55,8 @@ test "the total can settle what a misprinted subtotal can't" {
   tally = tally_of(["TEA 2.00", "SAVINGS 0.50", "SUBTOTAL 7.50", "TOTAL 1.50"])
   expect tally == Tally { treatments: [:add, :subtract, :skip, :skip] }
 }
+
+test "two products that read like discounts are both bought" {
+  tally = tally_of(["EASY OFF 5.00", "EASY OFF 5.00", "SOAP 12.00", "TOTAL 22.00"])
+  expect tally == Tally { treatments: [:add, :add, :add, :skip] }
+}
