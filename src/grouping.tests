@@ -58,3 +58,22 @@ test "a line may restate its price once" {
   expect problems(["TEA 2.00 2.00 2.00", "TOTAL 2.00"])
     == [`Unexplained: 2 dollars on line 1, which reads "TEA 2.00 2.00 2.00".`]
 }
+
+table Product | text: Str {
+  soap        | "SOAP"
+  cleaner     | "EASY OFF"
+  brakes      | "BRAKE DISC"
+  mug         | "PROMO MUG"
+  milk        | "SAVE A LOT MILK"
+}
+
+type Products = List<Product> where 1 <= it.size <= 6
+
+// Each price is five times the last, so that no other way of counting can meet the total.
+test "the total shows every product to be bought, whatever its name" (bought: Products) {
+  var rows = List.filled_by(bought.size, at => "{bought[at].text} {Int(5).pow(at)}.00")
+  rows.push("TOTAL {(Int(5).pow(bought.size) - 1) / 4}.00")
+  expect purchases(rows.map(row => row[..])).map(sentence => sentence.cut(':').0.upper_ascii())
+    == bought.map(product => Text(product.text))
+  expect problems(rows.map(row => row[..])) == []
+}
