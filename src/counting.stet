@@ -193,7 +193,8 @@ fn doubt_after(row: Row, treatment: Treatment, is_lone: Bool) -> Reason? {
 }
 
 // Tries each style and each single row, and failing that, each pair of styles. A wider search would
-// find some mixture to fit almost any gap, and so hide a real mistake.
+// find some mixture to fit almost any gap, and so hide a real mistake. A style may count the other
+// way, or its rows may be products, as "PROMO MUG" is.
 fn Question.revisions_by(self, gap: Money, from: Size, to: Size) -> List<Revision> {
   var styles = Map<Style, List<Size>>()
   for at in from..to {
@@ -202,27 +203,47 @@ fn Question.revisions_by(self, gap: Money, from: Size, to: Size) -> List<Revisio
     }
   }
 
-  var by_style = List<Revision>(), singles = List<Revision>()
+  first_item = @rows.first_where(row => row.may_be_item())
+  var by_style = List<List<Revision>>(), singles = List<Revision>()
   for _, members in styles {
-    by_style.push(@revision(members.map(at => (at, @options[at][1]))))
+    var ways: List<Revision> = [@revision(members.map(at => (at, @options[at][1])))]
+    products = members.filter(
+      at => @options[at].get(2) == :add and stands_like_an_item(@rows[at], first_item)
+    )
+    if not products.is_empty() {
+      ways.push(@revision(products.map(at => (at, Treatment.add))))
+    }
+
+    by_style.push(ways)
     for at in members {
-      for treatment in @options[at][if members.size == 1 { 2 } else { 1 }..] {
-        singles.push(Revision { ..@revision([(at, treatment)]), is_lone: members.size > 1 })
+      for treatment in @options[at][1..] {
+        single = @revision([(at, treatment)])
+        if not ways.any(way => way.changes == single.changes) {
+          singles.push(Revision { ..single, is_lone: true })
+        }
       }
     }
   }
 
-  var fitting = (by_style + singles).filter(revision => revision.difference == gap)
+  var fitting =
+    (by_style.flat_map(ways => ways) + singles).filter(revision => revision.difference == gap)
   if not fitting.is_empty() { return fitting }
-  for at, first in by_style {
-    for second in by_style[at + 1..] {
-      if first.difference + second.difference == gap {
-        fitting.push(@revision(first.changes + second.changes))
+  for at, ways in by_style {
+    later = by_style[at + 1..].flat_map(others => others)
+    for first in ways {
+      for second in later {
+        if first.difference + second.difference == gap {
+          fitting.push(@revision(first.changes + second.changes))
+        }
       }
     }
   }
 
   fitting
+}
+
+fn stands_like_an_item(row: Row, item: read Row?) -> Bool {
+  row.is_in_column and row.line.indent <= (item?.line.indent else row.line.indent)
 }
 
 fn Question.style(self, at: Size) -> Style {

@@ -60,3 +60,9 @@ test "two products that read like discounts are both bought" {
   tally = tally_of(["EASY OFF 5.00", "EASY OFF 5.00", "SOAP 12.00", "TOTAL 22.00"])
   expect tally == Tally { treatments: [:add, :add, :add, :skip] }
 }
+
+test "savings that are tucked under items aren't made products to hide an overcharge" {
+  tally =
+    tally_of(["TEA 2.00", "  ACME SAVINGS 0.50", "JAM 3.00", "  ACME SAVINGS 0.25", "TOTAL 5.75"])
+  expect tally.treatments == [:add, :skip, :add, :skip, :skip]
+}
