@@ -128,3 +128,13 @@ test "a fee for paying by card is a charge, and not a payment" {
 test "a refund keeps its minus when a currency's letters follow it" {
   expect heard(["SHIRT  -US$19.00", "TOTAL  -US$19.00"]).has("Total: minus 19 dollars.")
 }
+
+test "a total that's printed above the items too doesn't hide them" {
+  expect heard(["ORDER TOTAL 11.00", "HAM 10.00", "TAX 1.00", "TOTAL 11.00"]) == [
+    "1 purchase.",
+    "Ham: 10 dollars.",
+    "Tax: 1 dollar.",
+    "Total: 11 dollars.",
+    "Everything adds up.",
+  ]
+}
