@@ -346,3 +346,16 @@ test "a price that its measure doesn't give is kept as printed, and reported" (
     expect trip.complaints(mistake).any(problem => problem.contains(measure))
   }
 }
+
+test "a total at the top is checked, and changes nothing else" (trip: Trip, slip: Slip?) {
+  top = trip.total() + (slip.map(kind => trip.size_of(kind)) else 0)
+  var rows = trip.print()
+  rows[0] = trip.store.row(each("ORDER TOTAL", "AMOUNT DUE"), figure(top))
+  said = heard(rows.map(row => row[..]))
+  if top == trip.total() {
+    expect said == trip.said()
+  } else {
+    expect said[..=trip.basket.size] == trip.said()[..=trip.basket.size]
+    expect said.last() is some(last) and last.starts_with("Unexplained: {words(top)} on line 1,")
+  }
+}
