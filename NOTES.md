@@ -52,6 +52,7 @@
 - A weight may be a fraction, as in "1 1/2 lb". "1 lb 8 oz" is spoken as 24 ounces.
 - An amount that only restates others, such as a repeated total, is checked and isn't spoken again.
   If it doesn't equal them, it's unexplained. A balance allows for every payment above it.
+- A total above all the items is a repeat of the one below them, if there is one.
 - A payment only repeats another if both could be by the same means. "DEBIT" could be Visa, but cash
   or a Mastercard couldn't. One that's declined, voided, reversed or refunded is unexplained, except
   for a refund on a receipt whose total is below zero.

@@ -72,10 +72,14 @@ fn find_from(rows: [Row], from: Size, is_wanted: fn(Row) -> Bool) -> Size? {
 }
 
 // A receipt can print several totals, as before and after a tip. The one that was paid is the last
-// before the payments, apart from repeats and the small totals of a table of taxes.
+// before the payments, apart from repeats and the small totals of a table of taxes. One that's
+// above all the items only counts if there's none below them.
 fn find_total(rows: [Row]) -> Size? {
+  first_item = rows.find_where(row => row.may_be_item() or row.line.value() < 0) else 0
+  has_total_below = rows[first_item..].any(row => row.is_formally(:total))
   var total: Size? = none, has_subtotal = false, may_have_dropped = false
   for at, row in rows {
+    if has_total_below and at < first_item { continue }
     if total is not none and row.is_settlement() { break }
     if row.is_formally(:subtotal) { has_subtotal = true }
     if row.is_formally(:subtotal) or row.is_reduction() or row.is_formally(:fee) {

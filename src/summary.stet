@@ -17,6 +17,8 @@ pub fn explain(edit plan: Plan, layout: Layout, tally: Tally) {
 }
 
 fn explain_sums(edit plan: Plan, layout: Layout, tally: Tally) {
+  first_item = plan.purchases.first()?.row else 0
+  total = if layout.total is some(at) { layout.rows[at].line.price } else { none }
   var last_sum: Size = 0
   for at, row in layout.rows[..layout.payments_start()] {
     price = row.line.price else continue
@@ -34,6 +36,8 @@ fn explain_sums(edit plan: Plan, layout: Layout, tally: Tally) {
       plan.assign(price, :order_discount)
     } else if row.is_formally(:payment) and not tenders.is_undone(row.line, layout.is_refund()) {
       plan.assign(price, :payment)
+    } else if row.topic == :total and at < first_item and total is some(original) {
+      plan.assign(price, :repeat(:amount(original.id)))
     } else if row.topic is :subtotal | :total {
       plan.assign(price, :repeat(:sum(last_sum)))
       last_sum = price.id
