@@ -101,3 +101,9 @@ test "each included tax is heard once, and their total is checked" (
     == names[..taxes.size].map(name => Text(name))
   expect (said.last() == "Everything adds up.") == (total == sum)
 }
+
+test "a balance can't be too high by the change that's given later" {
+  expect problems([
+    "TEA 2.00", "TOTAL 2.00", "GIFT CARD 1.00", "DUE 4.00", "CASH 4.00", "CHANGE 3.00",
+  ]) == [`Unexplained: 4 dollars on line 4, which reads "DUE 4.00".`]
+}
