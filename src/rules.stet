@@ -133,10 +133,12 @@ pub spec fn restates(entries: [Entry], at: Size, original: Original) -> Bool {
       due = printed + values(entries, :late_charge)
       unpaid = unsigned(due) - sizes(above, :payment)
       balance = if due < 0 { -value } else { value }
+
+      // There's no change to allow for until the bill is paid.
       value == printed
         or value == due
         or balance == unpaid
-        or balance == unpaid + sizes(entries, :change)
+        or (unpaid <= 0 and balance == unpaid + sizes(entries, :change))
     }
     :taxed(percent, other) => entries.get(other) is some(tax)
       and is_percent_of(percent, value, tax.amount.value)
