@@ -103,7 +103,11 @@ fn Checker.is_amount_due(self, at: Size, value: Money) -> Bool {
 
   // On a refund, the money goes the other way.
   (paid, change) = if due < 0 { (-@paid[at], -@change) } else { (@paid[at], @change) }
-  value == total or value == due or value == due - paid or value == due - paid + change
+  is_paid_up = @paid[at] >= due.abs()
+  value == total
+    or value == due
+    or value == due - paid
+    or (is_paid_up and value == due - paid + change)
 }
 
 // Not every item is taxed, so a taxed amount may be any part of the bill, but no more than all of
