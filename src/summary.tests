@@ -138,3 +138,9 @@ test "a total that's printed above the items too doesn't hide them" {
     "Everything adds up.",
   ]
 }
+
+test "the last department's subtotal isn't taken for the whole one" {
+  expect heard([
+    "TEA 2.00", "SUBTOTAL 2.00", "JAM 3.00", "SUBTOTAL 3.00", "SUBTOTAL 5.00", "TOTAL 5.00",
+  ])[3..] == ["Subtotal: 5 dollars.", "Total: 5 dollars.", "Everything adds up."]
+}
