@@ -144,3 +144,26 @@ test "the last department's subtotal isn't taken for the whole one" {
     "TEA 2.00", "SUBTOTAL 2.00", "JAM 3.00", "SUBTOTAL 3.00", "SUBTOTAL 5.00", "TOTAL 5.00",
   ])[3..] == ["Subtotal: 5 dollars.", "Total: 5 dollars.", "Everything adds up."]
 }
+
+type Dollars = Int where 1 <= it <= 9
+type Department = List<Dollars> where 1 <= it.size <= 3
+type Departments = List<Department> where 2 <= it.size <= 4
+
+test "departments' subtotals change nothing that's said, even of a wrong total" (
+  departments: Departments,
+  has_subtotal: Bool,
+  is_overcharged: Bool,
+) {
+  var plain = "", divided = "", sum = 0
+  for prices in departments {
+    items = prices.map(price => "TEA {price}.00\n").join("")
+    part = prices.sum(price => Int(price))
+    plain.add(items)
+    divided.add("{items}SUBTOTAL {part}.00\n")
+    sum += part
+  }
+
+  subtotal = if has_subtotal { "SUBTOTAL {sum}.00" } else { "" }
+  sums = "{subtotal}\nTAX 0.25\nTOTAL {sum}.{if is_overcharged { 35 } else { 25 }}"
+  expect heard([divided, sums]) == heard([plain, sums])
+}
