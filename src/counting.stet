@@ -12,6 +12,7 @@ pub type Treatment = add | subtract | skip
 pub data Tally {
   treatments: List<Treatment>,
   doubts: Map<Size, Reason> = Map(),
+  subtotal: Size? = none,  // The row that sums up all the items.
   is_subtotal_before_discounts: Bool = false,
 }
 
@@ -40,12 +41,14 @@ pub fn decide(layout: Layout, matches: Matches) -> Tally {
     matches,
   }
 
-  usual = Tally { treatments: question.options.map(each => each[0]) }
+  var usual = Tally { treatments: question.options.map(each => each[0]) }
   end = layout.summary_end
   total = layout.total.map(at => layout.rows[at].line.value())
   var as_whole = copy usual
   is_whole_met = question.settle(edit as_whole, 0, end, total)
-  subtotal_at = layout.subtotal else return as_whole
+  subtotal_at = question.whole_subtotal(layout, as_whole) else return as_whole
+  usual.subtotal = subtotal_at
+  as_whole.subtotal = subtotal_at
   subtotal = layout.rows[subtotal_at].line.value()
 
   // Some stores add up the full prices first, and take the discounts off further down.
@@ -67,6 +70,18 @@ pub fn decide(layout: Layout, matches: Matches) -> Tally {
   is_subtotal_met = question.settle(edit in_stages, 0, subtotal_at, subtotal)
   _ = question.settle(edit in_stages, subtotal_at, end, total.map(sum => sum - subtotal))
   if is_whole_met and not is_subtotal_met { as_whole } else { in_stages }
+}
+
+// The first subtotal below the items may be the last department's, and then it's the next one.
+fn Question.whole_subtotal(self, layout: Layout, tally: Tally) -> Size? {
+  first = try layout.subtotal
+  above = @rows[..first].find_last_where(row => row.is_formally(:subtotal)) else return first
+  value = @rows[first].line.value()
+  if value != @sum(tally, above, first, _ => true) or value == @sum(tally, 0, first, _ => true) {
+    return first
+  }
+
+  first + 1 + try @rows[first + 1..layout.summary_end].find_where(row => row.is_formally(:subtotal))
 }
 
 fn options(layout: Layout, at: Size, tax_count: Int, matches: Matches) -> List<Treatment> {

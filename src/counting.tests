@@ -41,7 +41,7 @@ test "an item is never dropped to make the sum fit" {
 
 test "the sum shows that a promotion is a product, and that a tax is included" {
   tally = tally_of(["TEA 2.00", "PROMO MUG 4.00", "SUBTOTAL 6.00", "VAT 1.00", "TOTAL 6.00"])
-  expect tally == Tally { treatments: [:add, :add, :skip, :skip, :skip] }
+  expect tally == Tally { treatments: [:add, :add, :skip, :skip, :skip], subtotal: 2 }
 }
 
 test "a subtotal of full prices doesn't put the discounts in doubt" {
@@ -53,7 +53,7 @@ test "a subtotal of full prices doesn't put the discounts in doubt" {
 
 test "the total can settle what a misprinted subtotal can't" {
   tally = tally_of(["TEA 2.00", "SAVINGS 0.50", "SUBTOTAL 7.50", "TOTAL 1.50"])
-  expect tally == Tally { treatments: [:add, :subtract, :skip, :skip] }
+  expect tally == Tally { treatments: [:add, :subtract, :skip, :skip], subtotal: 2 }
 }
 
 test "two products that read like discounts are both bought" {

@@ -36,7 +36,7 @@ pub fn attach(
   matches: Matches,
 ) {
   index = Index(layout, plan.purchases)
-  subtotal = layout.subtotal.map(at => layout.rows[at].line.value())
+  subtotal = tally.subtotal.map(at => layout.rows[at].line.value())
   var markdowns = Map<Size, Money>()
   var cases = List<Case>(), sum_above: Money = 0
   for at, row in layout.rows[..layout.summary_end] {

@@ -25,7 +25,7 @@ fn explain_sums(edit plan: Plan, layout: Layout, tally: Tally) {
     if plan.is_used(price) or row.is_reduction() { continue }
     if layout.total == at {
       plan.assign(price, :total)
-    } else if layout.subtotal == at {
+    } else if tally.subtotal == at {
       plan.assign(
         price,
         if tally.is_subtotal_before_discounts { :subtotal_before_discounts } else { :subtotal },
