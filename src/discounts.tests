@@ -182,3 +182,8 @@ test "a returned item isn't hidden in the cost of the only purchase" {
     "Uncertain: a discount of 20 dollars on line 2 may belong to Jacket or to the rest of the order. It's taken off the total.",
   ]
 }
+
+test "the milk's percentage isn't spoken as its coupon's" {
+  expect purchases(["2% MILK 3.00", "  2% MILK COUPON -0.50"])
+    == ["2% milk: 2 dollars 50 cents, after a coupon of 50 cents."]
+}
