@@ -1,6 +1,6 @@
 // Prints a discount with a percentage in each place where one can stand, and expects to be told
 // just when it doesn't fit. The model uses none of the program's code.
-import ./hearing { problems }
+import ./hearing { problems, purchases }
 
 type Cents = Int where 1000 <= it <= 9999
 type Percent = Int where 0 <= it <= 50
@@ -116,4 +116,12 @@ test "a percentage is reported if it doesn't fit, and only then" (trip: Trip) {
     expect found[0].contains("Its percentage doesn't match.")
     if not is_for_item { expect found[0].contains(" is for the order. ") }
   }
+}
+
+test "a percentage is spoken just if it's the discount's own" (fat: Percent, off: Percent?) {
+  if off == 0 { return }
+  terms = off.map(percent => "{percent}% ") else ""
+  label = if off is none { "{fat}% MILK" } else { each("{fat}% MILK", "") }
+  said = purchases(["{fat}% MILK 100.00", "  {label} COUPON {terms}-{off else 7}.00"])[0]
+  expect said.contains(off.map(percent => " {percent} percent coupon ") else " a coupon ")
 }
