@@ -6,6 +6,7 @@ import ./measures { Measure }
 import ./money { Money }
 import ./plan { LooseMeasure, Plan, Purchase, percent_off }
 import ./rules
+import ./wording
 
 const all_is_well = "Everything adds up."
 
@@ -120,9 +121,15 @@ fn Speaker.discount(self, amount: Amount) -> Text {
     else => []
   }
 
-  share = (percent_off(row.line, @plan.purchases, owners) else row.line.percent()).map(
-    percent => "{percent.text().without_trailing_zeros()} percent "
-  ) else ""
+  // "2% OFF" beside 2% milk has a percentage of its own, as it doesn't name the milk.
+  named = owners.filter(
+    at => @plan.purchases[at].words.any(
+      word => wording.is_distinctive(word) and wording.says(row.line, word)
+    )
+  )
+  share = percent_off(row.line, @plan.purchases, named)
+      .map(percent => "{percent.text().without_trailing_zeros()} percent ")
+    else ""
   article = if ["8", "11 ", "18 "].any(start => share.starts_with(start)) { "an" } else { "a" }
   "{article} {share}{noun} of {@money(amount.value.abs())}{@marking(row.line)}"
 }
