@@ -14,7 +14,20 @@
   for the name, so the real one is lost. The other way, "FT  3.50" would be named after a heading.
 - Should a tax be found below a blank line, or beside a flag as in "0.37 T", when the line above is
   "TAX 7.5% on $4.94"? Only an amount that's alone on the very next line counts, so there $4.94 is
-  still taken for the tax.
+  said to be tax that's already included, and everything still adds up.
+- Should a tax or a fee be checked against its percentage? "TAX 8%  8.00" or "GRATUITY 18%  8.00" on
+  10.00 of goods passes, and so does "TAX 50.00" that a total of 10.00 leaves out. Not every item is
+  taxed, but one that's too large for the whole bill could be reported.
+- Is it an overcharge if "2 @ 1.00" is priced at 2.50, and a coupon takes 0.50 off? The unit price
+  may be the one after the coupon, so it passes.
+- Should "1 kg @ 4.00/lb" be converted and checked, and should a price that no count could give,
+  such as 3.00 "@ 2.00 EA", be reported? Both pass at any price.
+- Should "₹5.00" or "5.00 CAD" be unexplained? They're added up and spoken in the receipt's
+  currency.
+- Is the G of "10.000G @ 3.499/G" a gallon? It's spoken as grams, and multiplies out either way.
+- Should these be understood? Each gives a false alarm on a right receipt: cash back that's printed
+  again as change, a void or a return with no minus, a count on the line below a coupon or a return,
+  and a total that's only printed above the items.
 
 ## Rules that must always hold
 1. Every amount on my receipt, pence included, is used once, or I'm told that it's unexplained.

@@ -56,8 +56,10 @@ read, and with 3 if the output can't be written.
   since stores round it. Its amount is.
 - A multiplication isn't checked across scales, as in "1 kg @ 4.00/lb", or on a discount's line, as
   in "COUPON 2 @ 0.50". Both are read out.
-- A tax is only checked against its percentage if its line shows the amount that was taxed. If the
-  total works without a tax, that's said to be already included, whatever its size.
+- A tax is only checked against its percentage if its line shows the amount that was taxed, and a
+  fee or a tip never is. If the total works without a tax, that's said to be already included,
+  whatever its size.
+- A space between thousands is only read with a decimal comma. "TOTAL 1 299.00" is taken for 299.
 - Only dollars, pounds and euros are told apart. "₹5.00" is taken to be in the receipt's currency.
 
 ## What's proved
@@ -68,9 +70,11 @@ You only hear "Everything adds up" last if all of these are so:
 - There's a total, and the item costs and adjustments equal it to the cent.
 - The subtotal equals the lines above it, or their full prices if it comes before the discounts.
 - If a payment is shown, the payments less the change equal the total, with any tip paid after it.
+  Their signs are ignored, and a line that's judged to repeat a payment isn't counted.
 - Each purchase's weight or count, times its unit price, is less than a cent from its printed price,
   its price before savings, or its final cost. That includes converting ounces and pounds, grams and
-  kilograms, and milliliters and liters. Other mixtures of units aren't checked.
+  kilograms, and milliliters and liters. Other mixtures of units aren't checked, and nor is a unit
+  price whose weight or count wasn't found.
 - Each amount that's left unsaid as a repeat equals what it restates. An amount that was taxed gives
   its tax, and is no more than the rest of the charges. A deposit's unit price gives the deposit.
 - No amount is unexplained, no discount or weight is uncertain, and no figure was found unreadable.
@@ -84,7 +88,8 @@ Also:
   "Uncertain".
 
 That no amount is given a second use is checked on every call. It isn't proved that the program
-can't stop with an internal error, or that a right receipt is always said to add up.
+can't stop with an internal error, that a right receipt is always said to add up, or that each
+problem's sentence reaches the output.
 
 ## What's only tested
 - Finding the amounts in the text. Tests plant amounts in many spellings and expect just those, and
@@ -96,7 +101,11 @@ can't stop with an internal error, or that a right receipt is always said to add
 - That a name which comes first keeps the price below its code, flag, weight or count, and that a
   discount's percentage is reported if it doesn't fit. Both are tried on generated receipts.
 - That a tax reads the same with its amount on the next line, which is tried on generated receipts.
-- That a sum of savings, or a payment that's printed again, matches the others. Both are spoken.
+- That a coupon goes to the product that it names, and that a weight or a count is found in each of
+  its spellings. Both are tried on generated receipts.
+- That a tax or a payment that's taken for a repeat is the same one, and not another of the same
+  amount. That's tried on generated receipts.
+- That a sum of savings matches the others. It's spoken.
 - The wording and order of the sentences, and the figures in them. Generated tests add them up as a
   listener would, and compare them all with generated shopping trips, which have uncertain coupons
   and several ways to pay. The same trips are printed with overcharges, undercharges, forgotten
