@@ -516,3 +516,23 @@ test "litres in words, and longer pence with and without a unit" {
     "Everything adds up.",
   ]
 }
+
+test "a tip that's too large for its percentage" {
+  receipt = """
+    PASTA   10.00
+    SUBTOTAL   10.00
+    TAX 8%   0.80
+    GRATUITY 18%   8.00
+    TOTAL   18.80
+    """
+  expect sentences(receipt) == [
+    "1 purchase.",
+    "Pasta: 10 dollars.",
+    "Subtotal: 10 dollars.",
+    "Tax 8%: 80 cents.",
+    "Gratuity 18%: 8 dollars.",
+    "Total: 18 dollars 80 cents.",
+    "1 thing to check.",
+    "Gratuity 18%: 18 percent of 10 dollars 80 cents comes to 1 dollar 94 cents, but the printed amount is 8 dollars.",
+  ]
+}
