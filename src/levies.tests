@@ -1,0 +1,68 @@
+// Prints a tax, a fee or a tip in each place where one can stand, and expects to be told just when
+// it's too large. The model uses none of the program's code.
+import ./hearing { heard, problems }
+
+type Cents = Int where 100 <= it <= 9999
+type Hundredths = Int where 0 <= it <= 2500
+type Slip = Int where -3 <= it <= 3
+data Item { price: Cents, has_coupon: Bool }
+type Basket = List<Item> where 1 <= it.size <= 5
+
+// The # stands for the levy's line. It's spoken as a purchase if it stands like one.
+table Place      | name: Str      | is_added: Bool | is_purchase: Bool | rows: Str {
+  tax            | "Sales tax"    | true           | false             | "SUBTOTAL\n#\nTOTAL"
+  tax_in_items   | "Tax"          | true           | false             | "#\nSUBTOTAL+\nTOTAL"
+  included       | "VAT"          | false          | false             | "#\nTOTAL"
+  included_below | "VAT"          | false          | false             | "TOTAL\nVISA\n#"
+  restated       | "Tax"          | true           | false             | "TAX\nTOTAL\n#"
+  twice          | "Tax"          | true           | false             | "#\nTOTAL\n#"
+  tip            | "Gratuity"     | true           | false             | "#\nTOTAL"
+  late_tip       | "Tip"          | true           | false             | "TOTAL-\n#\nVISA"
+  fee            | "Card fee"     | true           | false             | "SUBTOTAL\n#\nTOTAL\nVISA"
+  other_charge   | "Living wage"  | true           | false             | "SUBTOTAL\n#\nTOTAL"
+  fee_in_items   | "Delivery fee" | true           | true              | "#\nTOTAL"
+  tip_in_items   | "Driver tip"   | true           | true              | "#\nSUBTOTAL+\nTOTAL"
+  service        | "Service"      | true           | true              | "#\nTOTAL"
+}
+
+fn figure(cents: Int) -> Text { "{cents / 100}.{(cents % 100).zero_pad(2)}" }
+
+fn words(cents: Int) -> Text {
+  dollars = (cents / 100).with_noun("dollar", "dollars")
+  rest = (cents % 100).with_noun("cent", "cents")
+  if cents % 100 == 0 { dollars } else if cents < 100 { rest } else { "{dollars} {rest}" }
+}
+
+fn Place.print(self, basket: [Item], line: Str, levy: Int) -> Text {
+  items = basket.map(
+    item => "TEA {figure(item.price)}\n{if item.has_coupon { "  COUPON -0.75\n" } else { "" }}"
+  )
+  goods = basket.sum(item => item.price - if item.has_coupon { 75 } else { 0 })
+  due = goods + if @is_added { levy } else { 0 }
+  rows = @rows.lines().map(row => match row {
+    "#" => Text(line)
+    "TAX" => "TAX {figure(levy)}"
+    "SUBTOTAL" | "TOTAL-" => "{row.trim_suffix("-")} {figure(goods)}"
+    else => "{row.trim_suffix("+")} {figure(due)}"
+  })
+
+  items.join("") + rows.join("\n")
+}
+
+test "a tax, a fee or a tip is reported just if it's too large for its percentage" (
+  basket: Basket,
+  hundredths: Hundredths,
+  slip: Slip,
+  any_amount: Cents?,
+) {
+  place = each(Place.all)
+  charged = basket.sum(item => Int(item.price))
+  allowance = basket.size + if place.is_purchase { 1 } else { 0 }
+  most = charged * hundredths / 10_000 + allowance
+  levy = if any_amount is some(cents) { Int(cents) } else { max(most + slip, 1) }
+  percent = "{F64(hundredths) / 100.0}"
+  line = "{place.name.upper_ascii()} {percent}%{each(" ", "\n")}{figure(levy)}"
+  complaint = "{place.name} {percent}%: {percent} percent of {words(charged)} comes to "
+    + "{words((charged * hundredths + 5000) / 10_000)}, but the printed amount is {words(levy)}."
+  expect problems([place.print(basket, line, levy)]) == if levy > most { [complaint] } else { [] }
+}
