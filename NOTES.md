@@ -1,6 +1,10 @@
 # Notes
 
 ## Open questions
+- Should a saving that's already in a price count toward what a tax may be a percentage of? It was
+  never charged, so it doesn't, and a tax on the regular price may give a false alarm.
+- Is "MILK 2%  3.00" a fee if it's below the subtotal? It can't be told from "LIVING WAGE 2%", so
+  it's checked as one.
 - Is "VISA 2.00" a double charge, if it follows "VISA 2.00" or "DEBIT 2.00" that paid the bill? Card
   slips print a payment again, so it's spoken as a repeat, and everything still adds up. So is
   "VISA -2.00", which could be a reversal.
@@ -15,9 +19,6 @@
 - Should a tax be found below a blank line, or beside a flag as in "0.37 T", when the line above is
   "TAX 7.5% on $4.94"? Only an amount that's alone on the very next line counts, so there $4.94 is
   said to be tax that's already included, and everything still adds up.
-- Should a tax or a fee be checked against its percentage? "TAX 8%  8.00" or "GRATUITY 18%  8.00" on
-  10.00 of goods passes, and so does "TAX 50.00" that a total of 10.00 leaves out. Not every item is
-  taxed, but one that's too large for the whole bill could be reported.
 - Is it an overcharge if "2 @ 1.00" is priced at 2.50, and a coupon takes 0.50 off? The unit price
   may be the one after the coupon, so it passes.
 - Should "1 kg @ 4.00/lb" be converted and checked, and should a price that no count could give,
@@ -43,6 +44,7 @@
 8. I'm never told that everything adds up when a discount's percentage doesn't fit.
 9. A tax reads the same whether its amount is on its line or alone on the next.
 10. A unit price reads the same in pence as in pounds.
+11. I'm never told that everything adds up when a tax, fee or tip is too large for its percentage.
 
 ## Other rules
 - Receipts are read as English. One that shows no currency is spoken in dollars, unless `--currency`
@@ -73,6 +75,13 @@
   again, but "CITY TAX" isn't. "TOTAL TAX" is unexplained unless it's the sum of the others.
 - The amount that was taxed, as in "TAX 8% ON 12.00", is unexplained unless it gives the tax, and is
   no more than everything else that was charged, or on a refund, taken off.
+- A tax, fee or tip with one percentage is too large if it exceeds that share of everything else
+  charged, before any discount, by more than a cent for each purchase. It's spoken and counted, and
+  is also a thing to check, with the share rounded to the nearest cent. That doesn't apply when the
+  total is below zero, or the line shows the amount that was taxed.
+- Everything charged means the prices, deposits, added taxes, fees and tips, even below the total.
+- A line that's spoken as a purchase is checked as a fee if it says "fee", "surcharge" or
+  "gratuity", ends in a word such as "tip" or "charge", or is as bare as "SERVICE 10%".
 - An amount in another currency than the receipt's is unexplained. A sign shows its currency, and so
   does USD, GBP or EUR at most one space away. A code between two figures goes with the nearer, or
   else the first.

@@ -56,9 +56,9 @@ read, and with 3 if the output can't be written.
   since stores round it. Its amount is.
 - A multiplication isn't checked across scales, as in "1 kg @ 4.00/lb", or on a discount's line, as
   in "COUPON 2 @ 0.50". Both are read out.
-- A tax is only checked against its percentage if its line shows the amount that was taxed, and a
-  fee or a tip never is. If the total works without a tax, that's said to be already included,
-  whatever its size.
+- A tax, fee or tip that's smaller than its percentage gives passes, since not everything is taxed,
+  unless its line shows the amount that was taxed. One with two percentages isn't checked. If the
+  total works without a tax, that's said to be already included.
 - A space between thousands is only read with a decimal comma. "TOTAL 1 299.00" is taken for 299.
 - Only dollars, pounds and euros are told apart. "₹5.00" is taken to be in the receipt's currency.
 
@@ -77,6 +77,9 @@ You only hear "Everything adds up" last if all of these are so:
   price whose weight or count wasn't found.
 - Each amount that's left unsaid as a repeat equals what it restates. An amount that was taxed gives
   its tax, and is no more than the rest of the charges. A deposit's unit price gives the deposit.
+- No tax, fee or tip that was found with one percentage exceeds that share of everything else
+  charged by more than a cent for each purchase, unless the total is below zero. Finding them is
+  only tested, and so is leaving out those that show the amount that was taxed.
 - No amount is unexplained, no discount or weight is uncertain, and no figure was found unreadable.
 
 Also:

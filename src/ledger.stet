@@ -90,12 +90,19 @@ pub fn Entry.effect(self) -> Money {
   if @is_deducted() { -@amount.value.abs() } else { 0 }
 }
 
+// What the shopper was charged by it, before any discount.
+pub fn Entry.charge(self) -> Money {
+  max(if @role == :late_charge { @amount.value } else { @effect() }, 0)
+}
+
 // The amount's value if it has this role, and otherwise nothing.
 pub fn Entry.value_as(self, role: Role) -> Money {
   if @role == role { @amount.value } else { 0 }
 }
 
 pub fn cost(entries: [Entry]) -> Money { entries.sum(entry => entry.effect()) }
+
+pub fn charged(entries: [Entry]) -> Money { entries.sum(entry => entry.charge()) }
 
 // The unit price may be the one before a saving, or the one after a discount.
 pub fn is_miscalculated(measure: Measure, parts: [Entry]) -> Bool {

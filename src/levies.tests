@@ -66,3 +66,26 @@ test "a tax, a fee or a tip is reported just if it's too large for its percentag
     + "{words((charged * hundredths + 5000) / 10_000)}, but the printed amount is {words(levy)}."
   expect problems([place.print(basket, line, levy)]) == if levy > most { [complaint] } else { [] }
 }
+
+test "a levy may be on the others, wherever they stand" {
+  rows: List<Str> = ["TEA 100.00", "TAX 10% 10.00", "TOTAL 110.00", "TIP 20.00"]
+  expect problems(rows + ["CARD FEE 10% 13.01", "VISA 143.01"]) == []
+  expect problems(rows + ["CARD FEE 10% 13.02", "VISA 143.02"]) == [
+    "Card fee 10%: 10 percent of 130 dollars comes to 13 dollars, but the printed amount is 13 dollars 2 cents.",
+  ]
+}
+
+test "a refund, two percentages, a taxed amount and a product aren't held to this rule" {
+  expect problems(["SHIRT -20.00", "SERVICE FEE 15% 3.00", "TOTAL -17.00"]) == []
+  expect problems(["TEA 10.00", "GST 5% PST 7% 1.20", "TOTAL 11.20"]) == []
+  expect problems(["TEA 10.00", "TAX 8% ON 10.00 8.00", "TOTAL 18.00"])
+    == [`Unexplained: 10 dollars on line 2, which reads "TAX 8% ON 10.00 8.00".`]
+  expect problems(["{each("MILK 2%", "OJ 100%", "TRI TIP 85% LEAN")} 9.00", "TOTAL 9.00"]) == []
+}
+
+test "the largest figures don't overflow" {
+  most = "999999999999.99"
+  expect heard(["TEA {most}", "TAX {most}% {most}", "TIP 0.0001% {most}"]).last()
+    == "Tip 0.0001%: 0.0001 percent of 1999999999999 dollars 98 cents comes to 2000000 dollars, "
+      + "but the printed amount is 999999999999 dollars 99 cents."
+}

@@ -4,6 +4,7 @@ import ./discounts
 import ./grouping
 import ./joining
 import ./layout
+import ./levies
 import ./lines { Receipt }
 import ./money { Currency }
 import ./neighbors
@@ -33,5 +34,6 @@ pub fn interpret(receipt: Receipt, page: layout.Layout) -> Plan {
   regular.attach(edit plan, page, around)
   weighing.attach(edit plan, page, around)
   summary.explain(edit plan, page, tally)
+  plan.levies = levies.find(plan, page)
   plan
 }

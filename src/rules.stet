@@ -3,7 +3,7 @@
 import ./ledger { Entry, Role }
 import ./measures { Count, Measure, Quantity, Unit }
 import ./money { Money }
-import ./plan { Purchase }
+import ./plan { Levy, Purchase }
 import ./repeats { Original }
 
 // Every sum is right, and no amount is uncertain or unexplained.
@@ -107,6 +107,21 @@ pub spec fn are_products_right(purchases: [Purchase], entries: [Entry]) -> Bool 
   every at, purchase in purchases {
     if purchase.measure is some(measure) { not is_miscalculated(measure, parts(entries, at)) }
   }
+}
+
+// No tax, fee or tip is above its share of everything else that was charged by more than a cent for
+// each purchase. A refund isn't tested.
+pub spec fn are_levies_fair(levies: [Levy], entries: [Entry], purchases: Int) -> Bool {
+  (total(entries) is some(printed) and printed < 0) or every levy in levies {
+    (levy.entry.amount.value.units - 100 * purchases) * 1_000_000
+      <= (entries.sum(entry => billed(entry)) - billed(levy.entry)).units * levy.percent.units
+  }
+}
+
+// A discount, a return or a tax that's already in the prices is billed as nothing.
+pub spec fn billed(entry: Entry) -> Money {
+  is_billed = entry.role is :part(_, :price | :deposit) | :tax | :charge | :late_charge
+  if is_billed and entry.amount.value > 0 { entry.amount.value } else { 0 }
 }
 
 pub spec fn parts(entries: [Entry], purchase: Int) -> [Entry] {

@@ -1,6 +1,7 @@
 // Puts the ledger into short sentences: the purchases, then the sums, and last whatever is wrong.
 import ./layout { Layout, Row }
 import ./ledger { Doubt, Entry, Finding, Ledger, Part }
+import ./levies { Excess }
 import ./lines { Amount, Line, Receipt }
 import ./measures { Measure }
 import ./money { Money }
@@ -23,6 +24,7 @@ pub fn say(receipt: Receipt, layout: Layout, plan: Plan) -> List<Text> {
   claim if result.last() == all_is_well {
     rules.adds_up(plan.entries)
       and rules.are_products_right(plan.purchases, plan.entries)
+      and rules.are_levies_fair(plan.levies, plan.entries, plan.purchases.size)
       and plan.loose_measures.is_empty()
       and receipt.unreadable.is_empty()
   }
@@ -73,6 +75,10 @@ fn name_of(purchase: Purchase) -> Text {
   } else {
     purchase.name
   }
+}
+
+fn label_of(line: Line) -> Text {
+  if line.has_name() { line.name } else { "Line {line.number}" }
 }
 
 fn listed(parts: [Text], conjunction: Str) -> Text {
@@ -222,7 +228,7 @@ fn Speaker.either(self, purchases: [Size]) -> Text {
 fn Speaker.adjustment(self, entry: Entry) -> Text? {
   row = @row_of(entry.amount)
   line = row.line
-  name = if line.has_name() { line.name } else { "Line {line.number}" }
+  name = label_of(line)
   amount = @money(entry.amount.value)
   size = @money(entry.amount.value.abs())
   match entry.role {
@@ -253,6 +259,7 @@ fn Speaker.problems(self) -> List<Text> {
   claim if result.is_empty() {
     rules.adds_up(@ledger.entries)
       and rules.are_products_right(@plan.purchases, @ledger.entries)
+      and rules.are_levies_fair(@plan.levies, @ledger.entries, @ledger.purchases.size)
       and @plan.loose_measures.is_empty()
       and @receipt.unreadable.is_empty()
   }
@@ -275,6 +282,7 @@ fn Speaker.problems(self) -> List<Text> {
   findings.filter_map(finding => @problem(finding, findings))
     + (if is_total_wrong { @damaged_lines() } else { [] })
     + @wrong_products()
+    + levies.excesses(@plan.levies, @ledger).map(excess => @excess(excess))
     + @plan.loose_measures.map(loose => @loose_measure(loose))
     + @unexplained_lines(findings)
     + @receipt.unreadable.map(
@@ -366,6 +374,13 @@ fn Speaker.wrong_product(self, purchase: Purchase, measure: Measure) -> Text {
   product = measure.product().map(value => @money(value)) else "far more"
   "{name_of(purchase)}: {measure.say(@receipt.currency)} comes to {product}, "
     + "but the printed price is {@money(purchase.price.value)}."
+}
+
+fn Speaker.excess(self, excess: Excess) -> Text {
+  levy = excess.levy
+  "{label_of(@layout.rows[levy.row].line)}: {levy.percent.text().without_trailing_zeros()} percent "
+    + "of {@money(excess.base)} comes to {@money(excess.share())}, "
+    + "but the printed amount is {@money(levy.entry.amount.value)}."
 }
 
 fn Speaker.loose_measure(self, loose: LooseMeasure) -> Text {

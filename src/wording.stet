@@ -158,6 +158,13 @@ fn names_a_fee(line: Line) -> Bool {
     and not says_included(line)
 }
 
+// Whether a line that stands among the items is a fee or a tip. "TRI TIP 85% LEAN" isn't.
+pub fn is_fee(line: Line) -> Bool {
+  fee_words.has(line.words.last() else "")
+    or ["FEE", "SURCHARGE", "GRATUITY"].any(word => says(line, word))
+    or (is_formal(line) and (topic(line) == :fee or says(line, "SERVICE")))
+}
+
 fn offer(line: Line) -> Topic? {
   if mentions(line, coupon_words) { return :coupon }
   if mentions(line, saving_words) { return :saving }

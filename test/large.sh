@@ -48,6 +48,15 @@ awk 'BEGIN { for (i = 0; i < 50000; i++) printf "1.00 " }' > wide
 "$PROGRAM" wide > out
 test "$(grep -c '^Unexplained: ' out)" = 1
 
+# Each fee is tested without adding up the receipt again.
+awk 'BEGIN {
+  print "TEA 3.00"
+  for (i = 0; i < 50000; i++) print "FEE 0% 1.00"
+  print "TOTAL 50003.00"
+}' > levied
+"$PROGRAM" levied > out
+test "$(grep -c '^Fee 0%: 0 percent of 50002 dollars ' out)" = 50000
+
 # Each repeat is checked without adding up the receipt again.
 awk 'BEGIN {
   for (i = 1; i <= 50000; i++) print "TEA 3.00\n  NOW 3.00\nSUBTOTAL " 3 * i ".00"
