@@ -536,3 +536,18 @@ test "a tip that's too large for its percentage" {
     "Gratuity 18%: 18 percent of 10 dollars 80 cents comes to 1 dollar 94 cents, but the printed amount is 8 dollars.",
   ]
 }
+
+test "a tax that's more than the whole bill" {
+  receipt = """
+    SOAP   10.00
+    TAX   50.00
+    TOTAL   10.00
+    """
+  expect sentences(receipt) == [
+    "1 purchase.",
+    "Soap: 10 dollars.",
+    "Total: 10 dollars.",
+    "1 thing to check.",
+    `Unexplained: 50 dollars on line 2, which reads "TAX 50.00".`,
+  ]
+}
