@@ -89,3 +89,18 @@ test "the largest figures don't overflow" {
     == "Tip 0.0001%: 0.0001 percent of 1999999999999 dollars 98 cents comes to 2000000 dollars, "
       + "but the printed amount is 999999999999 dollars 99 cents."
 }
+
+test "a tax is only said to be included if it's no more than everything charged" (
+  basket: Basket,
+  slip: Slip,
+  any_amount: Cents?,
+) {
+  charged = basket.sum(item => Int(item.price))
+  tax = if any_amount is some(cents) { Int(cents) } else { charged + slip }
+  line = "{each("TAX", "VAT INCLUDED", "TOTAL VAT")} {figure(tax)}"
+  receipt = each(Place.included, Place.included_below).print(basket, line, tax)
+  number = (receipt.lines().find(line) else panic("it was printed")) + 1
+  complaint = "Unexplained: {words(tax)} on line {number}, which reads \"{line}\"."
+  expect problems([receipt]) == if tax > charged { [complaint] } else { [] }
+  expect heard([receipt]).any(said => said.ends_with(", already included.")) == (tax <= charged)
+}
