@@ -77,7 +77,8 @@
   no more than everything else that was charged, or on a refund, taken off.
 - A tax, fee or tip with one percentage is too large if it exceeds that share of everything else
   charged, before any discount, by more than a cent for each purchase. It's spoken and counted, and
-  is also a thing to check, with the share rounded to the nearest cent. That doesn't apply when the
+  is also a thing to check, with the share rounded to the nearest cent. An included tax with no
+  percentage is unexplained if it's more than everything charged. Neither rule applies when the
   total is below zero, or the line shows the amount that was taxed.
 - Everything charged means the prices, deposits, added taxes, fees and tips, even below the total.
 - A line that's spoken as a purchase is checked as a fee if it says "fee", "surcharge" or

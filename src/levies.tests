@@ -104,3 +104,9 @@ test "a tax is only said to be included if it's no more than everything charged"
   expect problems([receipt]) == if tax > charged { [complaint] } else { [] }
   expect heard([receipt]).any(said => said.ends_with(", already included.")) == (tax <= charged)
 }
+
+test "an included tax isn't limited on a refund, or beside its percentage or the taxed amount" {
+  expect problems(["SHIRT -12.00", "TOTAL -12.00", "VAT 2.00"]) == []
+  expect heard(["TEA 1.00", "TOTAL 1.00", each("VAT 20% 2.00", "VAT ON 10.00 2.00")])[3]
+    .ends_with(": 2 dollars, already included.")
+}

@@ -138,6 +138,7 @@ fn explain_restated_taxes(edit plan: Plan, layout: Layout) {
   }
 
   has_added_tax = taxes.sum(tax => tax.amount.value) != 0
+  charged = ledger.charged(plan.entries)
   for row in layout.rows {
     price = row.line.price else continue
     if not row.is_formally(:tax) { continue }
@@ -148,11 +149,17 @@ fn explain_restated_taxes(edit plan: Plan, layout: Layout) {
       plan.assign(price, :repeat(:amount(first.amount.id)))
     } else if tax.is_sum_of(taxes) {
       plan.assign(price, :repeat(:taxes))
-    } else if not has_added_tax or wording.says_included(row.line) {
+    } else if (not has_added_tax or wording.says_included(row.line))
+        and (layout.is_refund() or may_be_included(row.line, charged)) {
       plan.assign(price, :included_tax)
       taxes.push(tax)
     }
   }
+}
+
+// A tax that shows its percentage, or the amount that was taxed, is tested against that.
+fn may_be_included(tax: Line, charged: Money) -> Bool {
+  tax.value() <= charged or not tax.percents.is_empty() or not tax.others.is_empty()
 }
 
 // In "TAX 8% ON 12.00  0.96", the first amount is the one that was taxed.
