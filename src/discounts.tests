@@ -187,3 +187,12 @@ test "the milk's percentage isn't spoken as its coupon's" {
   expect purchases(["2% MILK 3.00", "  2% MILK COUPON -0.50"])
     == ["2% milk: 2 dollars 50 cents, after a coupon of 50 cents."]
 }
+
+test "a second coupon that the total leaves out isn't the first one's sum" {
+  expect problems([
+    "MILK 3.00", "  COUPON -0.50", "BREAD 2.00", "SUBTOTAL 4.50", "COUPON -0.50", "TOTAL 4.50",
+  ])
+    == [
+      "Uncertain: a coupon of 50 cents on line 5 is for the order. It wasn't taken off, unless the price already allows for it.",
+    ]
+}
