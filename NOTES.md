@@ -8,8 +8,6 @@
 - Is "VISA 2.00" a double charge, if it follows "VISA 2.00" or "DEBIT 2.00" that paid the bill? Card
   slips print a payment again, so it's spoken as a repeat, and everything still adds up. So is
   "VISA -2.00", which could be a reversal.
-- Is "COUPON -0.50" below the subtotal a forgotten coupon, if the total leaves it out and it equals
-  the coupons above? It's taken for their sum, and spoken as already counted.
 - Is "TOTAL 1 299.00", with a decimal point, 1299 dollars, or one item for 299? It's taken for 299,
   and if each price loses its thousands in the same way, everything still adds up.
 - Should "COUPON 2 @ 0.50  -0.50" be reported as a wrong multiplication? The figures could also be
@@ -112,6 +110,9 @@
 - If the sums only work without a line that says "savings", it's already in the price. If they only
   work without a coupon or any other discount, that's uncertain, since the store may have missed it,
   unless it's below the items and equals a sum of the discounts above.
+- When the subtotal already allows for discounts above it, one between it and the total is only
+  their sum if its line says "total", "saved", "savings", "coupons" or "discounts". Otherwise it's
+  uncertain.
 - If two ways of counting would each make the sums work, neither is chosen, and the gap is reported.
 - A named item in the price column isn't left out to make the sums work, unless its name reads like
   a total, a discount or a regular price.

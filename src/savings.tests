@@ -2,12 +2,12 @@
 // The model uses none of the program's code.
 import ./hearing { heard, problems }
 
-// Each takes a dollar off an item that then costs 4.
-table Offer | rows: Str {
-  coupon    | "TEA 5.00\n  COUPON -1.00"
-  promotion | "TEA 5.00\n  PROMO 1.00-"
-  saving    | "TEA 4.00\n  YOU SAVED 1.00"
-  regular   | "TEA 4.00\n  WAS 5.00"
+// Each takes a dollar off. The regular price mustn't be another item's price plus its saving.
+table Offer | cost: Int | rows: Str {
+  coupon    | 4         | "TEA 5.00\n  COUPON -1.00"
+  promotion | 4         | "TEA 5.00\n  PROMO 1.00-"
+  saving    | 4         | "TEA 4.00\n  YOU SAVED 1.00"
+  regular   | 7         | "TEA 7.00\n  WAS 8.00"
 }
 
 table Label | text: Str       | is_sum: Bool {
@@ -34,7 +34,7 @@ test "a line below the subtotal is only the sum of the discounts if it says so" 
   has_sum_above: Bool,
 ) {
   label = each(Label.all)
-  (off, cost) = ("{offers.size}.00", "{4 * offers.size}.00")
+  (off, cost) = ("{offers.size}.00", "{offers.sum(offer => offer.cost)}.00")
   sum = if has_sum_above { "TOTAL SAVINGS {off}" } else { "" }
   said = problems([items(offers), "SUBTOTAL {cost}", sum, "{label.text} -{off}", "TOTAL {cost}"])
   if label.is_sum {
@@ -50,4 +50,9 @@ test "any wording may sum them up below the total, or below a subtotal of full p
   line = "{each(Label.all).text} -1.00"
   sums = each("SUBTOTAL 4.00\nTOTAL 4.00\n{line}", "SUBTOTAL 5.00\n{line}\nTOTAL 4.00")
   expect heard([Offer.coupon.rows, sums]).last() == "Everything adds up."
+}
+
+test "a saving may restate a coupon that's still to come off the subtotal" {
+  expect problems(["TEA 5.00", "SUBTOTAL 5.00", "COUPON -1.00", "YOU SAVE 1.00", "TOTAL 4.00"])
+    == []
 }

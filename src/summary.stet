@@ -2,7 +2,7 @@
 // that doesn't count toward the bill is only explained if the arithmetic bears it out.
 import ./counting { Tally, Treatment }
 import ./layout { Layout, Row }
-import ./ledger { Doubt }
+import ./ledger { Doubt, Reason }
 import ./lines { Amount, Line }
 import ./money { Money }
 import ./plan { Plan }
@@ -188,22 +188,38 @@ fn explain_savings_totals(edit plan: Plan, layout: Layout, tally: Tally) {
     ) else 0
   )
   sums = by_topic.values() + by_treatment.values() + [printed, implied, printed + implied]
+  net_subtotal = net_subtotal_row(plan, layout, tally)
   var spoken = Map<Money, Size>()
   for at, row in layout.rows {
     price = row.line.price else continue
     if not row.is_reduction() or plan.is_used(price) { continue }
     size = price.value.abs()
-    if spoken.get(size) is some(first) {
+    may_be_forgotten = net_subtotal is some(above)
+      and above < at < layout.summary_end
+      and size != 0
+      and not wording.says_sum_of_savings(row.line)
+    if may_be_forgotten and sums.has(size) {
+      leave_uncertain(edit plan, price, :not_taken_off)
+    } else if spoken.get(size) is some(first) {
       plan.assign(price, :repeat(:savings_total(first)))
     } else if sums.has(size) {
       plan.assign(price, :savings_total)
       spoken[size] = price.id
     } else if tally.doubts.get(at) is some(reason) and row.topic != :savings_total {
-      plan.assign(price, :uncertain_discount(Doubt {
-        reasons: [reason],
-        candidates: [],
-        is_counted: false,
-      }))
+      leave_uncertain(edit plan, price, reason)
     }
   }
+}
+
+// The subtotal, if it allows for discounts above it. Then none of them is still to come off.
+fn net_subtotal_row(plan: Plan, layout: Layout, tally: Tally) -> Size? {
+  at = try tally.subtotal
+  has_discounts = layout.rows[..at].any(row => row.is_reduction())
+    or plan.purchases.any(purchase => purchase.regular_price is not none)
+  if has_discounts and not tally.is_subtotal_before_discounts { at } else { none }
+}
+
+fn leave_uncertain(edit plan: Plan, discount: Amount, reason: Reason) {
+  doubt = Doubt { reasons: [reason], candidates: [], is_counted: false }
+  plan.assign(discount, :uncertain_discount(doubt))
 }

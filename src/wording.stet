@@ -28,6 +28,7 @@ const saving_words = word_set("SAVE SAVED SAVING SAVINGS")
 const discount_words =
   word_set("DISCOUNT DISCOUNTS DISC PROMO PROMOTION PROMOTIONS REBATE MARKDOWN MULTIBUY")
 
+const savings_sum_words = word_set("TOTAL SAVED SAVINGS COUPONS DISCOUNTS")
 const cancellation_words = word_set("VOID VOIDED CANCEL CANCELED CANCELLED CORRECTION")
 const failure_words = word_set("DECLINED REVERSAL REVERSED")
 const refund_words = word_set("REFUND RETURN RETURNED")
@@ -87,6 +88,8 @@ fn mentions(line: Line, words: Set<Text>) -> Bool { line.words.any(word => words
 pub fn says(line: Line, word: Str) -> Bool { line.words.any(each => each == word) }
 
 pub fn says_regular(line: Line) -> Bool { mentions(line, regular_words) }
+
+pub fn says_sum_of_savings(line: Line) -> Bool { mentions(line, savings_sum_words) }
 
 pub fn says_refund(line: Line) -> Bool { mentions(line, refund_words) }
 
