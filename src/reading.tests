@@ -551,3 +551,27 @@ test "a tax that's more than the whole bill" {
     `Unexplained: 50 dollars on line 2, which reads "TAX 50.00".`,
   ]
 }
+
+test "a forgotten coupon and a reversed payment" {
+  receipt = """
+    MILK   3.00
+      COUPON   -0.50
+    BREAD   2.00
+    SUBTOTAL   4.50
+    COUPON   -0.50
+    TOTAL   4.50
+    VISA   4.50
+    VISA   -4.50
+    """
+  expect sentences(receipt) == [
+    "2 purchases.",
+    "Milk: 2 dollars 50 cents, after a coupon of 50 cents.",
+    "Bread: 2 dollars.",
+    "Subtotal: 4 dollars 50 cents.",
+    "Total: 4 dollars 50 cents.",
+    "Payment, Visa: 4 dollars 50 cents.",
+    "2 things to check.",
+    "Uncertain: a coupon of 50 cents on line 5 is for the order. It wasn't taken off, unless the price already allows for it.",
+    `Unexplained: minus 4 dollars 50 cents on line 8, which reads "VISA -4.50".`,
+  ]
+}
