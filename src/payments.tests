@@ -86,3 +86,38 @@ test "a fee is added to the bill, whatever it's called and however it's paid" (
   expect said[3].upper_ascii() == "{name}: 1 DOLLAR."
   expect said.last() == "Everything adds up."
 }
+
+// The coupon is as large as the reversal, which mustn't pass for the sum of the savings.
+test "a payment that comes back with a minus is read out" (paid: Payments, pick: u8) {
+  at = Int(pick) % paid.size
+  Payment { way, dollars } = paid[at]
+  (label, size) = each((way.text, dollars), (way.slip, dollars), ("TOTAL PAID", total(paid)))
+  line = "{label} {each("-#", "#-", "(#)").replace("#", "{size}.00")}"
+  offer = each("\n", "JAM {size}.00\n  COUPON -{size}.00")
+  expect problems([offer, print(paid, line)])
+    == ["Unexplained: minus {size} dollars on line {paid.size + 5}, which reads \"{line}\"."]
+}
+
+test "a payment that comes back doesn't pay the rest of the bill" (payment: Payment) {
+  (way, size) = (payment.way.text, payment.dollars)
+  expect problems([
+    "TEA {2 * size}.00",
+    "TOTAL {2 * size}.00",
+    "{way} {size}.00",
+    "{way} -{size}.00",
+  ])
+    == [
+      "After any change, the payments are {size} dollars less than the total.",
+      "Unexplained: minus {size} dollars on line 4, which reads \"{way} -{size}.00\".",
+    ]
+}
+
+test "a minus undoes nothing on a refund, or if the first payment had one too" {
+  receipt = each(
+    "SHIRT -2.00\nTOTAL -2.00\nVISA 2.00\nVISA -2.00",
+    "TEA 2.00\nTOTAL 2.00\nVISA -2.00\nVISA -2.00",
+    "TEA 2.00\nTOTAL 2.00\nVISA -2.00\nVISA 2.00",
+  )
+  expect heard([receipt]).last_items(2)
+    == ["Line 4 repeats the payment of 2 dollars.", "Everything adds up."]
+}
