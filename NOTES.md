@@ -5,9 +5,6 @@
   never charged, so it doesn't, and a tax on the regular price may give a false alarm.
 - Is "MILK 2%  3.00" a fee if it's below the subtotal? It can't be told from "LIVING WAGE 2%", so
   it's checked as one.
-- Is "VISA 2.00" a double charge, if it follows "VISA 2.00" or "DEBIT 2.00" that paid the bill? Card
-  slips print a payment again, so it's spoken as a repeat, and everything still adds up. So is
-  "VISA -2.00", which could be a reversal.
 - Is "TOTAL 1 299.00", with a decimal point, 1299 dollars, or one item for 299? It's taken for 299,
   and if each price loses its thousands in the same way, everything still adds up.
 - Should "COUPON 2 @ 0.50  -0.50" be reported as a wrong multiplication? The figures could also be
@@ -69,6 +66,8 @@
 - A payment only repeats another if both could be by the same means. "DEBIT" could be Visa, but cash
   or a Mastercard couldn't. One that's declined, voided, reversed or refunded is unexplained, except
   for a refund on a receipt whose total is below zero.
+- Unless the total is below zero, a payment with a minus that would repeat one without is
+  unexplained, even if the bill isn't yet paid in full.
 - A tax only repeats another if their names and percentages don't disagree. "TAX" may be "STATE TAX"
   again, but "CITY TAX" isn't. "TOTAL TAX" is unexplained unless it's the sum of the others.
 - The amount that was taxed, as in "TAX 8% ON 12.00", is unexplained unless it gives the tax, and is

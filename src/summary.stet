@@ -57,7 +57,7 @@ fn Payments.add(edit self, size: Money, tender: Tender) {
 // Whether a line could be one of these payments again, or if it's for the whole bill, all of them.
 fn Payments.may_include(self, size: Money, tender: Tender, is_whole_bill: Bool) -> Bool {
   @means.any(earlier => earlier.may_be(tender) and @made.has((size, earlier)))
-    or (is_whole_bill and @means.all(earlier => earlier.may_be(tender)))
+    or (is_whole_bill and not @means.is_empty() and @means.all(earlier => earlier.may_be(tender)))
 }
 
 fn explain_payments(edit plan: Plan, layout: Layout) {
@@ -70,20 +70,26 @@ fn explain_payments(edit plan: Plan, layout: Layout) {
   are_extras_paid = total is some(sum) and is_paid(layout, sum + extras + change)
   due = total.map(sum => if are_extras_paid { sum + extras } else { sum })
 
-  var paid = Payments {}
+  var paid = Payments {}, without_minus = Payments {}
   for row in rows {
     price = row.line.price else continue
     if row.topic == :payment and tenders.is_undone(row.line, layout.is_refund()) { continue }
     size = price.value.abs()
     tender = tenders.of(row.line)
     is_paid_up = due is some(sum) and paid.sum >= sum.abs() and not paid.means.is_empty()
-    if row.topic == :payment and is_paid_up and paid.may_include(size, tender, size == due) {
+    is_repeat = is_paid_up and paid.may_include(size, tender, size == due)
+    is_reversal = price.value < 0
+      and not layout.is_refund()
+      and without_minus.may_include(size, tender, is_repeat and size == due)
+    if row.topic == :payment and is_reversal { continue }
+    if row.topic == :payment and is_repeat {
       plan.assign(price, :repeated_payment)  // A card slip says it again.
     } else if row.topic == :payment
         and (row.is_formal or not is_paid_up)
         and row.line.ends_with_price {
       plan.assign(price, :payment)
       paid.add(size, tender)
+      if price.value >= 0 { without_minus.add(size, tender) }
     } else if row.is_formally(:change) {
       plan.assign(price, :change)
     } else if row.is_formally(:fee) and are_extras_paid {
@@ -192,7 +198,8 @@ fn explain_savings_totals(edit plan: Plan, layout: Layout, tally: Tally) {
   var spoken = Map<Money, Size>()
   for at, row in layout.rows {
     price = row.line.price else continue
-    if not row.is_reduction() or plan.is_used(price) { continue }
+    is_undone_payment = row.topic == :payment and at >= layout.payments_start()
+    if not row.is_reduction() or plan.is_used(price) or is_undone_payment { continue }
     size = price.value.abs()
     may_be_forgotten = net_subtotal is some(above)
       and above < at < layout.summary_end
