@@ -201,3 +201,7 @@ test "a code and a flag read the same on one line as on two" (item: Item, flag: 
   rest = rows[1..].join("\n")
   expect purchases(["SOUP", "{first} {second}", rest]) == purchases(["SOUP", first, second, rest])
 }
+
+test "a flag on the price's line doesn't take the name's place" {
+  expect purchases(["YOGURT", "NF  4.99"]) == ["Yogurt: 4 dollars 99 cents."]
+}
