@@ -205,3 +205,22 @@ test "a code and a flag read the same on one line as on two" (item: Item, flag: 
 test "a flag on the price's line doesn't take the name's place" {
   expect purchases(["YOGURT", "NF  4.99"]) == ["Yogurt: 4 dollars 99 cents."]
 }
+
+test "a flag reads the same beside the price as on the line above" (item: Item, flag: FlagChoice) {
+  rows = Item { ..item, flag: none, has_remark: false }.print("SOUP")
+  if flags[flag] == "PC" or rows.size == 1 { return }
+  last = rows[rows.size - 1]
+
+  // Only a long code is known for one when there's a word beside it.
+  if last.contains(item.code.text) and item.code != :long { return }
+  above = rows[..rows.size - 1].join("\n") + each("", "\n")
+  below = each("", "BAKERY")
+  expect purchases([above, "{flags[flag]}  {last}", below])
+    == purchases([above, flags[flag], last, below])
+}
+
+test "beside a price, PC is a name, and so is a flag that no name is waiting above" {
+  expect purchases(["ELECTRONICS", "PC  400.00"]) == ["PC: 400 dollars."]
+  expect purchases([each("", "TEA 2.00", "TEA\nT 2.00"), "FT  3.50"]).last()
+    == "FT: 3 dollars 50 cents."
+}
