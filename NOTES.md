@@ -9,8 +9,6 @@
   and if each price loses its thousands in the same way, everything still adds up.
 - Should "COUPON 2 @ 0.50  -0.50" be reported as a wrong multiplication? The figures could also be
   an offer's terms, so the line is read out and isn't checked.
-- Is "NF" a flag when it shares its line with the price, as in "NF  4.99" below a name? It's taken
-  for the name, so the real one is lost. The other way, "FT  3.50" would be named after a heading.
 - Should a tax be found below a blank line, or beside a flag as in "0.37 T", when the line above is
   "TAX 7.5% on $4.94"? Only an amount that's alone on the very next line counts, so there $4.94 is
   said to be tax that's already included, and everything still adds up.

@@ -44,10 +44,10 @@ read, and with 3 if the output can't be written.
 
 ## Limits
 - A line that holds only one capital letter, or only NF, FC, FT, TF, KF or PC, is a tax flag when
-  it's between a name and its price, and isn't spoken. Each but PC may share its line with a code.
-  Any other two letters, such as OJ or TV, are a name, and so is a flag with no name waiting for a
-  price above it. So an item called "PC" loses its name to any text right above it, such as a
-  heading, or a flag printed after the price before.
+  it's between a name and its price, and isn't spoken. Each but PC may share its line with a code
+  or the price. Any other two letters, such as OJ or TV, are a name, and so is a flag with no name
+  waiting for a price above it. So an item called "FT" loses its name to any text right above it,
+  such as a heading, or a flag printed after the price before.
 - Text, a weight, a price and more text could be an item and the next heading, or a heading and an
   item whose name is below its price. The first text gets the price, unless the receipt shows
   otherwise: a blank line or a rule parts it from the weight, or the other weights have their names

@@ -32,6 +32,7 @@ pub data Line {
   // Apart from amounts and a measure, it has at most a code, a count or a percentage.
   is_detail: Bool,
   may_be_flag: Bool,
+  may_be_flagged_price: Bool,    // What reads as the name for its price may be a flag.
   is_named_below: Bool = false,  // The next line has the name for its price.
 }
 
@@ -281,6 +282,7 @@ fn Receipt.add_line(edit self, row: [Token], number: Int, follows_break: Bool) {
       .any(token => token.figure is some(figure) and figure.places > 0),
     is_detail: names.is_detail(label) or names.is_code_and_flag(row),
     may_be_flag: names.may_be_flag(row),
+    may_be_flagged_price: price is not none and names.is_flag_and_codes(label),
   }
 
   @lines.push(line)

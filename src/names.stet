@@ -43,11 +43,15 @@ pub fn may_be_flag(line: [Token]) -> Bool {
     or (word.text.char_count() == 1 and word.text.chars.all(unicode.is_upper))
 }
 
-// As in "004011 KF". Beside a code, "PC" is more likely what was bought.
-pub fn is_code_and_flag(line: [Token]) -> Bool {
-  rest = line.filter(token => not is_code(token))
-  rest.size < line.size and may_be_flag(rest) and rest[0].text != "PC"
+// Whether these are a flag, apart from any codes. Beside a code or a price, "PC" is more likely
+// what was bought.
+pub fn is_flag_and_codes(label: [Token]) -> Bool {
+  rest = label.filter(token => not is_code(token))
+  may_be_flag(rest) and rest[0].text != "PC"
 }
+
+// As in "004011 KF".
+pub fn is_code_and_flag(line: [Token]) -> Bool { line.size > 1 and is_flag_and_codes(line) }
 
 // The line as it was printed, with single spaces.
 pub fn quote(line: [Token]) -> Text { join(line, at => line[at].text) }

@@ -11,11 +11,17 @@ data Run {
   is_contested: Bool,         // To read it the other way would take a price from a name above.
 }
 
-// Removes each line that holds only a tax flag, between a name and its price. Anywhere else, the
-// same letters are a name.
+// Removes each tax flag between a name and its price, on a line of its own or on the price's.
+// Anywhere else, the same letters are a name.
 pub fn remove_flags(edit lines: List<Line>) {
   var flags = List<Size>(), pending = List<Size>(), is_name_waiting = false
-  for at, line in lines {
+  for at, edit line in lines {
+    if is_name_waiting and line.may_be_flagged_price {
+      // A blank line can still part a weight from the text above it.
+      follows_break = line.follows_break and line.measure is not none
+      line = Line { ..line, name: "", words: [], is_detail: true, follows_break }
+    }
+
     if is_name_waiting and line.may_be_flag {
       pending.push(at)
     } else if not is_code_or_measure(line) {

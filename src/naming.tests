@@ -215,8 +215,11 @@ test "a flag reads the same beside the price as on the line above" (item: Item, 
   if last.contains(item.code.text) and item.code != :long { return }
   above = rows[..rows.size - 1].join("\n") + each("", "\n")
   below = each("", "BAKERY")
+
+  // A blank line parts a weight or a count from the text above it, with a flag or without.
+  is_parted = above.ends_with("\n") and last.contains("@")
   expect purchases([above, "{flags[flag]}  {last}", below])
-    == purchases([above, flags[flag], last, below])
+    == purchases([above, if is_parted { "" } else { flags[flag] }, last, below])
 }
 
 test "beside a price, PC is a name, and so is a flag that no name is waiting above" {
