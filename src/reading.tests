@@ -575,3 +575,29 @@ test "a forgotten coupon and a reversed payment" {
     `Unexplained: minus 4 dollars 50 cents on line 8, which reads "VISA -4.50".`,
   ]
 }
+
+test "flags beside prices, and a flagged tax below a blank line" {
+  receipt = """
+    YOGURT
+    NF  4.99
+    CREST
+    T  4.94
+    ELECTRONICS
+    PC  400.00
+    SUBTOTAL  409.93
+    TAX 7.5% on $4.94
+
+    0.37 T
+    TOTAL  410.30
+    """
+  expect sentences(receipt) == [
+    "3 purchases.",
+    "Yogurt: 4 dollars 99 cents.",
+    "Crest: 4 dollars 94 cents.",
+    "PC: 400 dollars.",
+    "Subtotal: 409 dollars 93 cents.",
+    "Tax 7.5%: 37 cents.",
+    "Total: 410 dollars 30 cents.",
+    "Everything adds up.",
+  ]
+}
