@@ -113,3 +113,38 @@ test "a wrong tax is quoted with both its lines, and later lines keep their numb
     `Unexplained: 5 dollars on line 5, which reads "WIN $5".`,
   ]
 }
+
+// The # stands for the tax, and the ~ for a flag.
+table Flagged | text: Str {
+  bare        | "#"
+  after       | "# ~"
+  far_after   | "    #   ~"
+  before      | "~  #"
+  above       | "~\n#"
+}
+
+type BlankLines = Int where 0 <= it <= 3
+
+// Blank lines and flags change the lines' numbers, and what's quoted.
+fn before_line_numbers(receipt: Str) -> List<Text> {
+  sentences(receipt, Currency.pounds).map(sentence => Text(sentence.cut_text(" on line ").0))
+}
+
+test "a tax reads the same with a flag, and after blank lines" (
+  tax: Tax,
+  flagged: Flagged,
+  blank_lines: BlankLines,
+  total: Total,
+) {
+  label = tax.label.text.replace("#", tax.base.text)
+  flag = each("T", "G", "L", "NF")
+  below = "\n".repeat(blank_lines) + flagged.text.replace("#", tax.figure.text).replace("~", flag)
+  receipt = match tax.place {
+    :among_items => "SOAP 2.00\n#\nMILK 3.00\nTOTAL {total.text}"
+    :before_total => "SOAP 2.00\nMILK 3.00\nSUBTOTAL 5.00\n#\nTOTAL {total.text}"
+    :after_total => "SOAP 2.00\nMILK 3.00\nTOTAL {total.text}\n#"
+  }
+
+  expect before_line_numbers(receipt.replace("#", "{label}\n{below}"))
+    == before_line_numbers(receipt.replace("#", "{label} {tax.figure.text}"))
+}
