@@ -9,9 +9,6 @@
   and if each price loses its thousands in the same way, everything still adds up.
 - Should "COUPON 2 @ 0.50  -0.50" be reported as a wrong multiplication? The figures could also be
   an offer's terms, so the line is read out and isn't checked.
-- Should a tax be found below a blank line, or beside a flag as in "0.37 T", when the line above is
-  "TAX 7.5% on $4.94"? Only an amount that's alone on the very next line counts, so there $4.94 is
-  said to be tax that's already included, and everything still adds up.
 - Is it an overcharge if "2 @ 1.00" is priced at 2.50, and a coupon takes 0.50 off? The unit price
   may be the one after the coupon, so it passes.
 - Should "1 kg @ 4.00/lb" be converted and checked, and should a price that no count could give,
@@ -117,7 +114,8 @@
   own, such as an extra topping, is a purchase.
 - A tax line and an amount that's alone on the next line are one line, if the tax line has no
   amount, or its only one comes right after "on", or right before "@" and a percentage. They're
-  quoted together, under the first one's line number. Later lines keep their own numbers.
+  quoted together, under the first one's line number. Later lines keep their own numbers. The
+  amount may have a flag on either side, and may come after blank lines or flags, but not a rule.
 - Item codes and tax flags aren't spoken, and abbreviations in names aren't expanded, except units.
 - Blank lines don't stop a line from being a flag, and a name may have several flags.
 - Text that isn't UTF-8 is refused. So is an amount with more than twelve digits before its decimal

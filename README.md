@@ -104,7 +104,8 @@ problem's sentence reaches the output.
   and whether that's uncertain. These are judgments, and an unusual receipt can mislead them.
 - That a name which comes first keeps the price below its code, flag, weight or count, and that a
   discount's percentage is reported if it doesn't fit. Both are tried on generated receipts.
-- That a tax reads the same with its amount on the next line, which is tried on generated receipts.
+- That a tax reads the same with its amount on the next line, beside a flag or after blank lines,
+  which is tried on generated receipts.
 - That a coupon goes to the product that it names, and that a weight or a count is found in each of
   its spellings. Both are tried on generated receipts.
 - That a tax or a payment that's taken for a repeat is the same one, and not another of the same

@@ -83,8 +83,11 @@ pub fn read(text: Str, currency: Currency? = none) -> Receipt {
   for at, row in rows {
     if has_unreadable_amount(row) { receipt.unreadable.push(at + 1) }
     is_break = row.all(token => token.shape == :symbol)
-    if (is_lone_amount(row) and receipt.awaits_tax(rows, at)) or receipt.ends_count(rows, at) {
-      receipt.extend_last_line(rows[at - 1], row)
+    if receipt.tax_awaiting(rows, at) is some(tax) {
+      receipt.lines.truncate(tax + 1)  // There are only flags in between.
+      receipt.extend_last_line(rows, row, flag_count(row))
+    } else if receipt.ends_count(rows, at) {
+      receipt.extend_last_line(rows, row)
     } else if not is_break {
       receipt.add_line(row, at + 1, follows_break)
     }
@@ -182,16 +185,33 @@ fn is_currency_sign(token: Token) -> Bool { token.shape == :symbol and has_curre
 
 fn has_currency_sign(token: Token) -> Bool { token.text.chars.any(tokens.is_currency_char) }
 
-fn is_lone_amount(row: [Token]) -> Bool {
-  (row is [_] or (row is [_, code] and currency_coded(code.key) is not none)) and is_amount(row, 0)
+// The flags that come before the row's amount.
+fn flag_count(row: [Token]) -> Size {
+  if names.is_flag_and_codes(row.first_items(1)) { 1 } else { 0 }
 }
 
-// Whether the row above `at` is a tax line that shows no amount, or only the one that was taxed.
-fn Receipt.awaits_tax(self, rows: [List<Token>], at: Size) -> Bool {
-  line = @lines.last() else return false
-  if line.number != at or wording.topic(line) != :tax { return false }
+// Whether `rest` is just an amount with its flags or its currency, when it's read after a tax's
+// row. At the start of a line, "0.37 G" would be a weight.
+fn is_lone_amount(tax: [Token], rest: [Token]) -> Bool {
+  is_amount(on_one_row(tax, rest), tax.size)
+    and are_flags(rest[1..])
+    and not rest[1..].any(token => token.figure is some(figure) and figure.looks_like_money())
+    and measures.find(rest) is none
+}
+
+// If the row at `at` is the amount of a tax above it, returns that line's position. It has to show
+// no amount, or only the one that was taxed, and only blank lines and flags may come between.
+fn Receipt.tax_awaiting(self, rows: [List<Token>], at: Size) -> Size? {
+  rest = rows[at][flag_count(rows[at])..]
+  if rest.first()?.figure is none { return none }
+  above = try rows[..at].find_last_where(row => not row.is_empty() and not names.may_be_flag(row))
+  tax = try @lines.find_last_where(line => not line.may_be_flag)
+  line = @lines[tax]
+  if line.number != above + 1 or wording.topic(line) != :tax { return none }
   count = @amounts_on(line)
-  (count == 0 and wording.is_formal(line)) or (count == 1 and has_taxed_amount(rows[at - 1]))
+  is_waiting =
+    (count == 0 and wording.is_formal(line)) or (count == 1 and has_taxed_amount(rows[above]))
+  if is_waiting and is_lone_amount(rows[above], rest) { tax } else { none }
 }
 
 // Whether the row at `at` begins with the unit price for a count that's alone on the row above.
@@ -218,14 +238,20 @@ fn Receipt.amounts_on(self, last: Line) -> Size {
   @amounts.size - @amounts.partition_point(amount => amount.line < last.number)
 }
 
-// Reads the last line again, as if `rest` had been printed at the end of its row.
-fn Receipt.extend_last_line(edit self, row: [Token], rest: [Token]) {
+// Reads the last line again, as if `rest` had been printed at the end of its row. The flags that
+// `rest` begins with are only quoted.
+fn Receipt.extend_last_line(edit self, rows: [List<Token>], rest: [Token], flags: Size = 0) {
   line = @lines.pop() else panic("the caller has seen the line")
+  row = rows[line.number - 1]
   @amounts.truncate(@amounts.size - @amounts_on(line))
+  @quotes[line.number - 1] = names.quote(on_one_row(row, rest))
+  @add_line(on_one_row(row, rest[flags..]), line.number, line.follows_break)
+}
+
+fn on_one_row(row: [Token], rest: [Token]) -> List<Token> {
   var whole = row + rest
   whole[row.size].gap = max(rest[0].gap, 1)
-  @quotes[line.number - 1] = names.quote(whole)
-  @add_line(whole, line.number, line.follows_break)
+  whole
 }
 
 fn Receipt.add_line(edit self, row: [Token], number: Int, follows_break: Bool) {

@@ -85,8 +85,8 @@ test "a tax reads the same on its label's line and alone on the next" (sale: Sal
     == sentences(sale.print(is_split: false), Currency.pounds)
 }
 
-test "with no lone amount right below it, a tax line's only amount is the tax" {
-  below = each("TOTAL 2.20", "\n2.20", "2.20 2.20")
+test "with no lone amount below it, a tax line's only amount is the tax" {
+  below = each("TOTAL 2.20", "-----\n2.20", "2.20 2.20", "2.20 $2", "2.20 EA", "PC 2.20")
   expect heard(["TEA 2.00", "SUBTOTAL 2.00", "TAX 10% on 0.20", below])[3]
     == "Tax 10% on: 20 cents."
 }
@@ -108,6 +108,10 @@ test "a product with a tax in its name goes by its price's line, as any other do
 }
 
 test "a wrong tax is quoted with both its lines, and later lines keep their numbers" {
+  expect problems(["TEA 2.00", "TAX 10% on 2.00", "", "T 0.30", "TOTAL 2.30", "WIN $5"]) == [
+    `Unexplained: 2 dollars on line 2, which reads "TAX 10% on 2.00 T 0.30".`,
+    `Unexplained: 5 dollars on line 6, which reads "WIN $5".`,
+  ]
   expect problems(["TEA 2.00", "TAX 10% on 2.00", "0.30", "TOTAL 2.30", "WIN $5"]) == [
     `Unexplained: 2 dollars on line 2, which reads "TAX 10% on 2.00 0.30".`,
     `Unexplained: 5 dollars on line 5, which reads "WIN $5".`,
