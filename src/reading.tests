@@ -601,3 +601,17 @@ test "flags beside prices, and a flagged tax below a blank line" {
     "Everything adds up.",
   ]
 }
+
+test "a total that may have lost its thousands" {
+  receipt = """
+    LAPTOP   1 299.00
+    TOTAL   1 299.00
+    """
+  expect sentences(receipt) == [
+    "1 purchase.",
+    "Laptop 1: 299 dollars.",
+    "Total: 299 dollars.",
+    "1 thing to check.",
+    `Unexplained: a figure on line 2, which reads "TOTAL 1 299.00".`,
+  ]
+}
