@@ -225,3 +225,25 @@ test "a minus is kept, whichever dash it is and whatever stands beside it" (cent
 test "a hyphen in a name isn't a minus" {
   expect lines.read(each("NON-US $2.00", "NON-US$2.00", "TEA - USD 2.00")).lines[0].value() == 2
 }
+
+type Digits1To4 = List<Digit> where 1 <= it.size <= 4
+
+test "a total is read out just if a space in it could mark its thousands" (
+  before: Digits1To4,
+  whole: Digits1To4,
+  is_close: Bool,
+) {
+  amount = "{whole.map(digit => "{digit}").join("")}.50"
+  figure = "{before.map(digit => "{digit}").join("")}{if is_close { " " } else { "  " }}{amount}"
+  (sums, line, quote) = each(
+    ("TOTAL #", 2, "TOTAL #"),
+    ("BALANCE DUE  # USD", 2, "BALANCE DUE # USD"),
+    ("TOTAL PAID #", 2, "TOTAL PAID #"),
+    ("TOTAL\n#", 3, "#"),
+    ("TOTAL {amount}\nVISA {amount}\nAMOUNT #", 4, "AMOUNT #"),
+  )
+  complaint = "Unexplained: a figure on line {line}, which reads \"{quote.replace("#", figure)}\"."
+  may_be_thousands = is_close and before.size <= 3 and whole.size == 3
+  expect problems(["COLGATE TOTAL {figure}", sums.replace("#", figure)])
+    == if may_be_thousands { [complaint] } else { [] }
+}
