@@ -5,8 +5,6 @@
   never charged, so it doesn't, and a tax on the regular price may give a false alarm.
 - Is "MILK 2%  3.00" a fee if it's below the subtotal? It can't be told from "LIVING WAGE 2%", so
   it's checked as one.
-- Is "TOTAL 1 299.00", with a decimal point, 1299 dollars, or one item for 299? It's taken for 299,
-  and if each price loses its thousands in the same way, everything still adds up.
 - Should "COUPON 2 @ 0.50  -0.50" be reported as a wrong multiplication? The figures could also be
   an offer's terms, so the line is read out and isn't checked.
 - Is it an overcharge if "2 @ 1.00" is priced at 2.50, and a coupon takes 0.50 off? The unit price
@@ -45,6 +43,9 @@
   size, a percentage or a date isn't one.
 - Thousands may be marked by commas, points or apostrophes. A space marks them too, all through a
   receipt whose total, subtotal or cash is printed like "1 299,00", with a decimal comma.
+- A total with one to three digits, one space, and then an amount with three digits before its
+  decimal point, as in "TOTAL 1 299.00", is that amount. Its line is also read out as an unexplained
+  figure.
 - On a receipt in pounds, one or two digits followed directly by a small p are an amount too, and
   "75p" is read just as £0.75 would be. "1080p", "75P" and "2pt" aren't. Pence alone don't show that
   a receipt is in pounds.

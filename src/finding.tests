@@ -247,3 +247,8 @@ test "a total is read out just if a space in it could mark its thousands" (
   expect problems(["COLGATE TOTAL {figure}", sums.replace("#", figure)])
     == if may_be_thousands { [complaint] } else { [] }
 }
+
+test "a total's line is read out once, though it has two reasons to be" {
+  expect problems(["TV 299.00", "TOTAL ₹1 299.00"])
+    == [`Unexplained: a figure on line 2, which reads "TOTAL ₹1 299.00".`]
+}

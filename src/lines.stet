@@ -28,7 +28,8 @@ pub data Line {
   price_start: Int,
   price_end: Int,
   ends_with_price: Bool,
-  has_fraction: Bool,  // It has something like 3.4, which may be what's left of a price.
+  has_fraction: Bool,        // It has something like 3.4, which may be what's left of a price.
+  may_lack_thousands: Bool,  // Its price is printed like the 299.00 of "1 299.00".
   // Apart from amounts and a measure, it has at most a code, a count or a percentage.
   is_detail: Bool,
   may_be_flag: Bool,
@@ -306,12 +307,21 @@ fn Receipt.add_line(edit self, row: [Token], number: Int, follows_break: Bool) {
     ends_with_price,
     has_fraction: label.last_items(3)
       .any(token => token.figure is some(figure) and figure.places > 0),
+    may_lack_thousands: price is not none and may_lack_thousands(row, price_at),
     is_detail: names.is_detail(label) or names.is_code_and_flag(row),
     may_be_flag: names.may_be_flag(row),
     may_be_flagged_price: price is not none and names.is_flag_and_codes(label),
   }
 
   @lines.push(line)
+}
+
+fn may_lack_thousands(row: [Token], price_at: Size) -> Bool {
+  before = row.get(price_at - 1) else return false
+  before.text.size <= 3
+    and before.text.parse_digits(10) is not none
+    and row[price_at].gap == 1
+    and row[price_at].key.find('.') == 3
 }
 
 fn without_leading_zeros(code: Str) -> Text { code[code.skip(0, "0")..] }

@@ -38,6 +38,7 @@ pub type Plan {
   pub purchases: List<Purchase>,
   pub loose_measures: List<LooseMeasure> = [],
   pub levies: List<Levy> = [],
+  pub doubtful_totals: List<Int> = [],  // The lines where a total may have lost its thousands.
   pub readonly entries: List<Entry>,
 }
   // No printed amount is added, dropped or changed, and none is given a second role.

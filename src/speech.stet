@@ -27,6 +27,7 @@ pub fn say(receipt: Receipt, layout: Layout, plan: Plan) -> List<Text> {
       and rules.are_levies_fair(plan.levies, plan.entries, plan.purchases.size)
       and plan.loose_measures.is_empty()
       and receipt.unreadable.is_empty()
+      and plan.doubtful_totals.is_empty()
   }
 
   if receipt.amounts.is_empty() and receipt.unreadable.is_empty() {
@@ -262,6 +263,7 @@ fn Speaker.problems(self) -> List<Text> {
       and rules.are_levies_fair(@plan.levies, @ledger.entries, @ledger.purchases.size)
       and @plan.loose_measures.is_empty()
       and @receipt.unreadable.is_empty()
+      and @plan.doubtful_totals.is_empty()
   }
 
   claim not result.has(all_is_well)
@@ -285,9 +287,16 @@ fn Speaker.problems(self) -> List<Text> {
     + levies.excesses(@plan.levies, @ledger).map(excess => @excess(excess))
     + @plan.loose_measures.map(loose => @loose_measure(loose))
     + @unexplained_lines(findings)
-    + @receipt.unreadable.map(
-      line => "Unexplained: a figure on line {line}, which reads {@quote(line)}."
-    )
+    + @unexplained_figures()
+}
+
+fn Speaker.unexplained_figures(self) -> List<Text> {
+  claim result.is_empty() == (@receipt.unreadable.is_empty() and @plan.doubtful_totals.is_empty())
+  claim not result.has(all_is_well)
+
+  var numbers = (@receipt.unreadable + @plan.doubtful_totals).sorted()
+  numbers.dedup()
+  numbers.map(line => "Unexplained: a figure on line {line}, which reads {@quote(line)}.")
 }
 
 // Returns none for a finding that shares its sentence with another.

@@ -14,6 +14,16 @@ pub fn explain(edit plan: Plan, layout: Layout, tally: Tally) {
   explain_payments(edit plan, layout)
   explain_restated_taxes(edit plan, layout)
   explain_savings_totals(edit plan, layout, tally)
+  plan.doubtful_totals =
+    layout.rows.filter(row => is_doubtful_total(plan, row)).map(row => row.line.number)
+}
+
+// The 1 of "TOTAL 1 299.00" may be a count, or the thousands.
+fn is_doubtful_total(plan: Plan, row: Row) -> Bool {
+  price = row.line.price else return false
+  role = plan.entries[price.id].role
+  row.line.may_lack_thousands
+    and (role == :total or (row.is_formally(:total) and role is not :part(_, _)))
 }
 
 fn explain_sums(edit plan: Plan, layout: Layout, tally: Tally) {
