@@ -615,3 +615,20 @@ test "a total that may have lost its thousands" {
     `Unexplained: a figure on line 2, which reads "TOTAL 1 299.00".`,
   ]
 }
+
+test "fuel in gallons, and saffron in grams" {
+  receipt = """
+    UNLEADED
+    10.000G @ $3.499/G   $34.99
+    SAFFRON
+    2 G @ $4.50/G   $9.00
+    TOTAL   $43.99
+    """
+  expect sentences(receipt) == [
+    "2 purchases.",
+    "Unleaded: 34 dollars 99 cents, for 10 gallons at 3 dollars 49.9 cents per gallon.",
+    "Saffron: 9 dollars, for 2 grams at 4 dollars 50 cents per gram.",
+    "Total: 43 dollars 99 cents.",
+    "Everything adds up.",
+  ]
+}
