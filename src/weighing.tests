@@ -1,4 +1,5 @@
 import ./hearing { problems, purchases }
+import ./money
 
 const weighed = "Bananas: 1 dollar 24 cents, for 2.14 pounds at 58 cents per pound."
 
@@ -143,4 +144,45 @@ test "a count and a unit price are tested against the price, wherever they stand
 
 test "a number in a name isn't a count, if just one was bought" {
   expect problems([each("12 EGGS", "PHONE 15"), "@ 3.00 each  3.00", "TOTAL 3.00"]) == []
+}
+
+// The # stands for the price.
+table Pump   | text: Str {
+  close      | "FUEL\n10.000G @ 3.499/G  #"
+  spaced     | "FUEL 10.000 G x 3.499 per G  #"
+  below      | "FUEL  #\n  10G  3.499/G"
+  spread     | "FUEL\n10.000G\n@ 3.499/G\n#"
+  rate_first | "FUEL\n@ 3.499/G\n10.000 G\n#"
+  bare_rate  | "FUEL\n10.000G @ 3.499  #"
+}
+
+test "a capital G is a gallon just in dollars and to three places, and multiplies out either way" (
+  pump: Pump,
+  currency: money.Currency,
+  is_capital: Bool,
+  has_three_places: Bool,
+  is_overcharged: Bool,
+) {
+  price = "{currency.sign}{if is_overcharged { 44 } else { 34 }}.99"
+  printed = pump.text
+    .replace("G", if is_capital { "G" } else { "g" })
+    .replace("3.499", if has_three_places { "3.499" } else { "3.50" })
+    .replace("#", if has_three_places { price } else { price.replace("4.99", "5.00") })
+  unit = if is_capital and has_three_places and currency == :dollars { "gallon" } else { "gram" }
+  said = purchases([printed])[0]
+  expect said.contains(", for 10 {unit}s at ") and said.ends_with(" per {unit}.")
+  expect problems([printed]).any(problem => problem.contains(" comes to ")) == is_overcharged
+}
+
+test "a G goes by the unit beside it, so that the two are still multiplied" {
+  (quantity, rate, unit) = each(
+    ("10 GAL", "1.000/G", "gallon"),
+    ("10 G", "1.000/GAL", "gallon"),
+    ("0.5 KG", "0.020/G", " gram"),
+    ("500 g", "0.020/G", " gram"),
+    ("500 G", "20.000/KG", "500 grams"),
+    ("500 G", "2.000/100G", "500 grams"),
+  )
+  said = problems(["TEA", "{quantity}{each(" ", "\n")}@ {rate}", "11.00", "TOTAL 11.00"])
+  expect said is [problem] and problem.contains(unit) and problem.contains(" comes to 10 dollars,")
 }
