@@ -13,7 +13,6 @@
   such as 3.00 "@ 2.00 EA", be reported? Both pass at any price.
 - Should "₹5.00" or "5.00 CAD" be unexplained? They're added up and spoken in the receipt's
   currency.
-- Is the G of "10.000G @ 3.499/G" a gallon? It's spoken as grams, and multiplies out either way.
 - Should these be understood? Each gives a false alarm on a right receipt: cash back that's printed
   again as change, a void or a return with no minus, a count on the line below a coupon or a return,
   and a total that's only printed above the items.
@@ -55,6 +54,9 @@
 - The units are ea, each, pc, pcs, oz, lb, lbs, g, kg, kgs, ml, L, ltr and gal, in small letters or
   capitals. "Litre", "litres", "liter" and "liters" are the same unit as L, but unlike a lone L
   after an amount, they're never taken for a tax flag.
+- On a receipt in dollars, a capital G is a gallon, in the quantity and the unit price, when the
+  price per G or per GAL has three decimal places. Beside another unit, as in "0.5 KG @ 0.020/G",
+  it's a gram, and so it is in an item's name.
 - A weight may be a fraction, as in "1 1/2 lb". "1 lb 8 oz" is spoken as 24 ounces.
 - An amount that only restates others, such as a repeated total, is checked and isn't spoken again.
   If it doesn't equal them, it's unexplained. A balance allows for every payment above it.

@@ -31,6 +31,13 @@ pub fn join(printed: [Line]) -> List<Line> {
     }
   }
 
+  // A quantity and its unit price may have been on two lines, so a G is only settled now.
+  for edit line in joined {
+    if line.may_be_fuel and line.rate?.currency == :dollars {
+      line.measure = line.measure.map(measure => measure.as_fuel())
+    }
+  }
+
   joined
 }
 
@@ -125,6 +132,7 @@ fn merge(take first: Line, second: Line) -> Line {
     codes: first.codes + second.codes,
     percents: first.percents + second.percents,
     measure,
+    may_be_fuel: first.may_be_fuel and second.may_be_fuel,
     rate: first.rate else second.rate,
     is_detail: first.is_detail and second.is_detail,
     others: first.others + [first.price].filter_map(price => price) + second.others,

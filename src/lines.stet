@@ -21,8 +21,9 @@ pub data Line {
   codes: List<Text>,  // Its item codes, without leading zeros.
   percents: List<Count>,
   measure: Measure?,
-  rate: Amount?,   // The measure's unit price.
-  price: Amount?,  // The last amount, apart from the rate.
+  may_be_fuel: Bool,  // Nothing in its measure shows that a G is a gram.
+  rate: Amount?,      // The measure's unit price.
+  price: Amount?,     // The last amount, apart from the rate.
   others: List<Amount>,
   price_gap: Int,  // The blank columns before the price.
   price_start: Int,
@@ -298,6 +299,7 @@ fn Receipt.add_line(edit self, row: [Token], number: Int, follows_break: Bool) {
     codes: label.filter(names.is_code).map(token => without_leading_zeros(token.text)),
     percents: percents_in(row),
     measure: if found?.rate_at is not none and rate is none { none } else { found?.measure },
+    may_be_fuel: found is not some(span) or span.may_be_fuel(row),
     rate,
     price,
     others,

@@ -154,6 +154,27 @@ pub fn find(line: [Token]) -> Found? {
   none
 }
 
+// Fuel is priced to three places, for each gallon, and has no other unit beside its capital G.
+pub fn Found.may_be_fuel(self, line: [Token]) -> Bool {
+  line[@from..@to].all(
+    token => token.text == "G" or (unit_named(token.key) else :gallon) == :gallon
+  )
+    and (@rate_at is not some(at)
+      or (line[at].figure?.places == 3 and @measure.rate?.per.count == 1))
+}
+
+// The measure with each G read as a gallon.
+pub fn Measure.as_fuel(self) -> Measure {
+  Measure {
+    quantity: @quantity.map(quantity => quantity.as_fuel()),
+    rate: @rate.map(rate => Rate { ..rate, per: rate.per.as_fuel() }),
+  }
+}
+
+fn Quantity.as_fuel(self) -> Quantity {
+  if @unit == :gram { Quantity { ..self, unit: :gallon } } else { self }
+}
+
 // Whether the line is just a count with its label, as "Qty: 3" is.
 pub fn is_lone_count(line: [Token]) -> Bool {
   var at = 0
