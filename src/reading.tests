@@ -632,3 +632,30 @@ test "fuel in gallons, and saffron in grams" {
     "Everything adds up.",
   ]
 }
+
+test "cash back that's printed again as change, and a tax at its limit" {
+  receipt = """
+    SOAP   10.00
+      COUPON   -5.00
+    GUM   1.07
+    MINTS   1.07
+    SUBTOTAL   7.14
+    TAX 8%   1.00
+    TOTAL   8.14
+    DEBIT   28.14
+    CASH BACK   20.00
+    CHANGE   20.00
+    """
+  expect sentences(receipt) == [
+    "3 purchases.",
+    "Soap: 5 dollars, after a coupon of 5 dollars.",
+    "Gum: 1 dollar 7 cents.",
+    "Mints: 1 dollar 7 cents.",
+    "Subtotal: 7 dollars 14 cents.",
+    "Tax 8%: 1 dollar.",
+    "Total: 8 dollars 14 cents.",
+    "Payment, Debit: 28 dollars 14 cents.",
+    "Cash back: 20 dollars.",
+    "Everything adds up.",
+  ]
+}
