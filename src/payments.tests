@@ -121,3 +121,42 @@ test "a minus undoes nothing on a refund, or if the first payment had one too" {
   expect heard([receipt]).last_items(2)
     == ["Line 4 repeats the payment of 2 dollars.", "Everything adds up."]
 }
+
+type Handouts = Int where 0 <= it <= 3
+
+test "cash back and change count once just if they're the same, and the payments then fit" (
+  cash_back: Dollars,
+  change: Dollars,
+  handouts: Handouts,
+  has_tip: Bool,
+  has_gift_card: Bool,
+  is_change_first: Bool,
+) {
+  handed_back = [0, cash_back, cash_back + change, 9][handouts]
+  debit = 20 + handed_back + (if has_tip { 10 } else { 0 }) - if has_gift_card { 5 } else { 0 }
+  var back: List<Text> = [
+    "{each("CASH BACK", "CASHBACK")} {cash_back}.00",
+    "{each("CHANGE ", "CHANGE DUE -")}{change}.00",
+  ]
+  if is_change_first { back.reverse() }
+  said = heard([
+    "TEA 20.00\nSUBTOTAL 20.00",
+    if has_gift_card { "GIFT CARD 5.00" } else { "" },
+    "TOTAL 20.00",
+    if has_tip { "TIP 10.00" } else { "" },
+    "DEBIT {debit}.00",
+    back.join("\n"),
+  ])
+  is_once = cash_back == change and handed_back == change
+  spoken = said.filter(sentence => sentence.starts_with("Cash") or sentence.starts_with("Change"))
+  expect spoken.size == if is_once { 1 } else { 2 }
+  expect spoken[0].starts_with("Change") == is_change_first
+  expect (said.last() == "Everything adds up.") == (is_once or handed_back == cash_back + change)
+}
+
+test "change doesn't repeat change, and a balance allows for cash back once" {
+  paid = "TEA 2.00\nTOTAL 2.00\nDEBIT 7.00"
+  expect problems([paid, each("CHANGE 5.00\n", "CASH BACK 5.00\n").repeat(2)])
+    == ["After any change, the payments are 5 dollars less than the total."]
+  expect problems([paid, "CASH BACK 5.00", "CHANGE 5.00", "BALANCE DUE 0.00"]) == []
+}
