@@ -167,3 +167,9 @@ test "departments' subtotals change nothing that's said, even of a wrong total" 
   sums = "{subtotal}\nTAX 0.25\nTOTAL {sum}.{if is_overcharged { 35 } else { 25 }}"
   expect heard([divided, sums]) == heard([plain, sums])
 }
+
+test "a gift card above the total helps to pay a tip below it" {
+  expect problems([
+    "TEA 20.00", "SUBTOTAL 20.00", "GIFT CARD 5.00", "TOTAL 20.00", "TIP 4.00", "DEBIT 19.00",
+  ]) == []
+}
