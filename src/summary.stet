@@ -77,7 +77,7 @@ fn explain_payments(edit plan: Plan, layout: Layout) {
   // A tip below the total may only be a suggestion, so it counts just if the payments show it.
   extras = rows.filter(row => row.is_formally(:fee)).sum(row => row.line.value())
   change = rows.filter(row => row.is_formally(:change)).sum(row => row.line.value().abs())
-  are_extras_paid = total is some(sum) and is_paid(layout, sum + extras + change)
+  are_extras_paid = total is some(sum) and is_paid(plan, layout, sum + extras + change)
   due = total.map(sum => if are_extras_paid { sum + extras } else { sum })
 
   var paid = Payments {}, without_minus = Payments {}
@@ -110,9 +110,10 @@ fn explain_payments(edit plan: Plan, layout: Layout) {
   }
 }
 
-// Whether one payment comes to this sum, or the first few do together.
-fn is_paid(layout: Layout, sum: Money) -> Bool {
-  var so_far: Money = 0
+// Whether one payment comes to this sum, or the first few do together. The plan only has those
+// above the total so far.
+fn is_paid(plan: Plan, layout: Layout, sum: Money) -> Bool {
+  var so_far = payments_in(plan)
   for row in layout.rows[layout.payments_start()..] {
     price = row.line.price else continue
     if row.topic != :payment or tenders.is_undone(row.line, layout.is_refund()) { continue }
@@ -122,6 +123,8 @@ fn is_paid(layout: Layout, sum: Money) -> Bool {
 
   false
 }
+
+fn payments_in(plan: Plan) -> Money { plan.entries.sum(entry => entry.value_as(:payment).abs()) }
 
 // `marks` tell a tax from the others.
 data Tax { amount: Amount, marks: Set<Text>, is_total: Bool }
