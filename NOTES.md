@@ -13,9 +13,9 @@
   such as 3.00 "@ 2.00 EA", be reported? Both pass at any price.
 - Should "₹5.00" or "5.00 CAD" be unexplained? They're added up and spoken in the receipt's
   currency.
-- Should these be understood? Each gives a false alarm on a right receipt: cash back that's printed
-  again as change, a void or a return with no minus, a count on the line below a coupon or a return,
-  and a total that's only printed above the items.
+- Should these be understood? Each gives a false alarm on a right receipt: a void or a return with
+  no minus, a count on the line below a coupon or a return, and a total that's only printed above
+  the items.
 
 ## Rules that must always hold
 1. Every amount on my receipt, pence included, is used once, or I'm told that it's unexplained.
@@ -66,6 +66,8 @@
   for a refund on a receipt whose total is below zero.
 - Unless the total is below zero, a payment with a minus that would repeat one without is
   unexplained, even if the bill isn't yet paid in full.
+- Cash back and change of the same amount count once, if the payments then equal the total. Only the
+  first is spoken.
 - A tax only repeats another if their names and percentages don't disagree. "TAX" may be "STATE TAX"
   again, but "CITY TAX" isn't. "TOTAL TAX" is unexplained unless it's the sum of the others.
 - The amount that was taxed, as in "TAX 8% ON 12.00", is unexplained unless it gives the tax, and is

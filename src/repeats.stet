@@ -9,6 +9,7 @@ import ./rules
 pub type Original =
   | amount(Size)
   | savings_total(Size)        // It may have the other sign.
+  | change(Size)               // Or cash back. It may have the other sign too.
   | cost(Size)                 // The final cost of this purchase.
   | sum(Size)                  // Of all the amounts above, or of a department that starts here.
   | taxes                      // Those that were added, and the included ones above.
@@ -86,6 +87,8 @@ pub fn Checker.is_borne_out(self, at: Size, original: Original) -> Bool {
       @entries[other].role is not :repeat(_) and @entries[other].amount.value == value
     :savings_total(other) =>
       @entries[other].role == :savings_total and @entries[other].amount.value.abs() == value.abs()
+    :change(other) =>
+      @entries[other].role == :change and @entries[other].amount.value.abs() == value.abs()
     :cost(purchase) => @costs[purchase] == value
     :sum(from) => value == @bill[at] or (from <= at and value == @bill[at] - @bill[from])
     :taxes => value == @added_tax + @included_tax[at]

@@ -140,6 +140,8 @@ pub spec fn restates(entries: [Entry], at: Size, original: Original) -> Bool {
     :savings_total(other) => entries.get(other) is some(first)
       and first.role == :savings_total
       and size(first) == unsigned(value)
+    :change(other) =>
+      entries.get(other) is some(first) and first.role == :change and size(first) == unsigned(value)
     :cost(purchase) => value == bill(parts(entries, purchase))
     :sum(from) => value == bill(above) or (from <= at and value == bill(entries[from..at]))
     :taxes => value == values(entries, :tax) + values(above, :included_tax)

@@ -77,7 +77,10 @@ fn explain_payments(edit plan: Plan, layout: Layout) {
   // A tip below the total may only be a suggestion, so it counts just if the payments show it.
   extras = rows.filter(row => row.is_formally(:fee)).sum(row => row.line.value())
   change = rows.filter(row => row.is_formally(:change)).sum(row => row.line.value().abs())
-  are_extras_paid = total is some(sum) and is_paid(plan, layout, sum + extras + change)
+  echoes = find_echoes(rows)
+  change_once = change - echoes.sum(echo => echo.second.value.abs())
+  are_extras_paid = total is some(sum)
+    and [change, change_once].any(back => is_paid(plan, layout, sum + extras + back))
   due = total.map(sum => if are_extras_paid { sum + extras } else { sum })
 
   var paid = Payments {}, without_minus = Payments {}
@@ -100,14 +103,41 @@ fn explain_payments(edit plan: Plan, layout: Layout) {
       plan.assign(price, :payment)
       paid.add(size, tender)
       if price.value >= 0 { without_minus.add(size, tender) }
-    } else if row.is_formally(:change) {
-      plan.assign(price, :change)
     } else if row.is_formally(:fee) and are_extras_paid {
       plan.assign(price, :late_charge)
     } else if row.topic == :total {
       plan.assign(price, :repeat(:amount_due))
     }
   }
+
+  if due is some(sum) and payments_in(plan) - change_once == sum.abs() {
+    for echo in echoes { plan.assign(echo.second, :repeat(:change(echo.first.id))) }
+  }
+
+  for row in rows {
+    if row.is_formally(:change) and row.line.price is some(price) and not plan.is_used(price) {
+      plan.assign(price, :change)
+    }
+  }
+}
+
+// Cash back and change of the same size, in either order, which may be the same money.
+data Echo { first: Amount, second: Amount }
+
+fn find_echoes(rows: [Row]) -> List<Echo> {
+  var echoes = List<Echo>(), unpaired = Map<(Money, Bool), Amount>()
+  for row in rows {
+    price = row.line.price else continue
+    if not row.is_formally(:change) { continue }
+    is_cash_back = not wording.says(row.line, "CHANGE")
+    if unpaired.swap_remove((price.value.abs(), not is_cash_back)) is some(first) {
+      echoes.push(Echo { first, second: price })
+    } else {
+      unpaired[(price.value.abs(), is_cash_back)] = price
+    }
+  }
+
+  echoes
 }
 
 // Whether one payment comes to this sum, or the first few do together. The plan only has those
