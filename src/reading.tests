@@ -659,3 +659,28 @@ test "cash back that's printed again as change, and a tax at its limit" {
     "Everything adds up.",
   ]
 }
+
+test "a total at the top, and a tax that's a cent over its limit" {
+  receipt = """
+    TOTAL   8.15
+    SOAP   10.00
+      COUPON   -5.00
+    GUM   1.07
+    MINTS   1.07
+    SUBTOTAL   7.14
+    TAX 8%   1.01
+    VISA   8.15
+    """
+  expect sentences(receipt) == [
+    "3 purchases.",
+    "Soap: 5 dollars, after a coupon of 5 dollars.",
+    "Gum: 1 dollar 7 cents.",
+    "Mints: 1 dollar 7 cents.",
+    "Subtotal: 7 dollars 14 cents.",
+    "Tax 8%: 1 dollar 1 cent.",
+    "Total: 8 dollars 15 cents.",
+    "Payment, Visa: 8 dollars 15 cents.",
+    "1 thing to check.",
+    "Tax 8%: 8 percent of 12 dollars 14 cents comes to 97 cents, but the printed amount is 1 dollar 1 cent.",
+  ]
+}
