@@ -195,3 +195,29 @@ test "any text at all gets an answer with no control characters" (text: Text, ro
   expect not said.is_empty()
   expect said.all(sentence => not sentence.char_list().any(char => char.is_unsafe_to_print()))
 }
+
+// What's said if the lines up to `last` are printed one further down.
+fn renumbered(sentence: Str, last: Int) -> Text {
+  var text = Text(sentence)
+  for number in reverse 1..=last {
+    for end in [" ", ",", ":", "."] {
+      text = text.replace("ine {number}{end}", "ine {number + 1}{end}")
+    }
+  }
+
+  text
+}
+
+test "a total reads the same above any items, with each line's number as it's printed" (
+  rows: Few,
+  figure: Figure,
+  has_payment: Bool,
+) {
+  bill = print(rows.filter(row => row.label is not :total | :cash | :change))
+  items = "JAM 1.00\n{bill}"
+  total = "TOTAL {if figure == :missing { "5.00" } else { figure.text }}"
+  payment = if has_payment { "\nCASH 5.00\nCHANGE 2.00\nWIN $9\nBALANCE DUE 0.00" } else { "" }
+  below = sentences("{items}\n{total}{payment}", :dollars)
+  expect sentences("{total}\n{items}{payment}", :dollars)
+    == below.map(sentence => renumbered(sentence, items.count("\n") + 1))
+}

@@ -359,3 +359,23 @@ test "a total at the top is checked, and changes nothing else" (trip: Trip, slip
     expect said.last() is some(last) and last.starts_with("Unexplained: {words(top)} on line 1,")
   }
 }
+
+// The shop's name and the blank line are the first two lines, and the total's takes their place.
+test "the only total reads the same above the items as below them" (
+  trip: Trip,
+  mistake: Slip?,
+  wrong: Figures?,
+) {
+  by = mistake.map(slip => trip.size_of(slip)) else 0
+  var rows = trip.print(match wrong {
+    some(:subtotal) => Mistake { subtotal: by }
+    some(:total) => Mistake { total: by }
+    some(:both) => Mistake { price: by }
+    none => Mistake { payment: by }
+  })
+
+  below = heard(rows.map(row => row[..]))
+  at = rows.find_where(row => row.starts_with("TOTAL")) else panic("a total is printed")
+  rows[each(0, 1)] = replace(edit rows[at], "")
+  expect heard(rows.map(row => row[..])) == below
+}
