@@ -13,9 +13,6 @@
   such as 3.00 "@ 2.00 EA", be reported? Both pass at any price.
 - Should "₹5.00" or "5.00 CAD" be unexplained? They're added up and spoken in the receipt's
   currency.
-- Should these be understood? Each gives a false alarm on a right receipt: a void or a return with
-  no minus, a count on the line below a coupon or a return, and a total that's only printed above
-  the items.
 
 ## Rules that must always hold
 1. Every amount on my receipt, pence included, is used once, or I'm told that it's unexplained.
@@ -32,6 +29,7 @@
 9. A tax reads the same whether its amount is on its line or alone on the next.
 10. A unit price reads the same in pence as in pounds.
 11. I'm never told that everything adds up when a tax, fee or tip is too large for its percentage.
+12. A total reads the same above the items as below them.
 
 ## Other rules
 - Receipts are read as English. One that shows no currency is spoken in dollars, unless `--currency`
@@ -60,7 +58,11 @@
 - A weight may be a fraction, as in "1 1/2 lb". "1 lb 8 oz" is spoken as 24 ounces.
 - An amount that only restates others, such as a repeated total, is checked and isn't spoken again.
   If it doesn't equal them, it's unexplained. A balance allows for every payment above it.
-- A total above all the items is a repeat of the one below them, if there is one.
+- A total above all the items is a repeat of the one below them, if there is one. Otherwise it's
+  read right before the payments, or last, with line numbers as printed. Any sums and payments that
+  are printed with it go along. A balance below the payments isn't another total.
+- With the total at the top, a line such as "GIFT CARD" that ends the bill is a payment if it
+  follows a subtotal, a tax or a fee and has no minus, or if the total is then paid exactly.
 - A payment only repeats another if both could be by the same means. "DEBIT" could be Visa, but cash
   or a Mastercard couldn't. One that's declined, voided, reversed or refunded is unexplained, except
   for a refund on a receipt whose total is below zero.

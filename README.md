@@ -60,6 +60,7 @@ read, and with 3 if the output can't be written.
   unless its line shows the amount that was taxed. One with two percentages isn't checked. If the
   total works without a tax, that's said to be already included, up to the size of all the charges.
 - The same card printed twice is spoken as a repeat, as on a card slip, so a double charge passes.
+- A void or a return with no minus, or a count below a coupon or a return, may give a false alarm.
 - A space between thousands is only read with a decimal comma. "TOTAL 1 299.00" is taken for 299,
   and its line is read out. A price or a subtotal like it isn't.
 - Only dollars, pounds and euros are told apart. "₹5.00" is taken to be in the receipt's currency.

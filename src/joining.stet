@@ -125,6 +125,7 @@ fn merge(take first: Line, second: Line) -> Line {
 
   Line {
     ..second,
+    first_number: first.first_number,
     indent: first.indent,
     follows_break: first.follows_break,
     name: names.joined(first.name, second.name),

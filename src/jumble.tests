@@ -1,10 +1,7 @@
 // Receipts made of any lines in any order. Whatever the program makes of them, the rules must hold
 // for what it says.
-import ./joining
-import ./layout
 import ./ledger { Entry }
-import ./lines
-import ./reading { interpret, sentences }
+import ./reading { interpret, lay_out, sentences }
 
 table Label      | text: Str {
   tea            | "TEA"
@@ -63,9 +60,15 @@ fn print(rows: [Jumbled]) -> Text {
     .join("\n")
 }
 
+// Each has the number of the line that it's printed on.
 fn entries(text: Str) -> List<Entry> {
-  receipt = lines.read(text, :dollars)
-  interpret(receipt, layout.study(joining.join(receipt.lines))).entries
+  (receipt, page) = lay_out(text, :dollars)
+  var found = copy interpret(receipt, page).entries
+  for edit entry in found {
+    entry.amount.line = receipt.printed_numbers[entry.amount.line - 1]
+  }
+
+  found
 }
 
 // The first amount in the words, in cents, as a listener would note it down.

@@ -33,11 +33,11 @@ pub fn Row.is_reduction(self) -> Bool {
   @line.value() < 0 and not (@is_formal and @topic is :subtotal | :tax | :total | :change)
 }
 
-fn Row.is_summary(self) -> Bool {
+pub fn Row.is_summary(self) -> Bool {
   @is_priced() and @is_formal and @topic is :subtotal | :tax | :total | :fee
 }
 
-fn Row.is_settlement(self) -> Bool { @is_formally(:payment) or @is_formally(:change) }
+pub fn Row.is_settlement(self) -> Bool { @is_formally(:payment) or @is_formally(:change) }
 
 pub fn Row.may_be_item(self) -> Bool {
   @is_priced() and not @is_reduction() and (@topic == :plain or not @is_formal)
@@ -67,7 +67,7 @@ pub fn study(lines: [Line]) -> Layout {
   Layout { rows, items_end, summary_end, subtotal, total }
 }
 
-fn find_from(rows: [Row], from: Size, is_wanted: fn(Row) -> Bool) -> Size? {
+pub fn find_from(rows: [Row], from: Size, is_wanted: fn(Row) -> Bool) -> Size? {
   from + try rows[from..].find_where(is_wanted)
 }
 

@@ -14,6 +14,7 @@ pub data Amount { id: Size, line: Int, value: Printed, currency: Currency }
 
 pub data Line {
   number: Int,
+  first_number: Int,  // It differs if lines above were joined to this one.
   indent: Int,
   follows_break: Bool,  // A blank line or a rule comes before it.
   name: Text,
@@ -38,7 +39,13 @@ pub data Line {
   is_named_below: Bool = false,  // The next line has the name for its price.
 }
 
+// The printed lines `first..=last` are read right above a later one, or else at the end.
+pub data Move { first: Int, last: Int, above: Int? }
+
+// Lines are numbered in the order that they're read. `printed_numbers` has the number to say for
+// each.
 pub data Receipt {
+  printed_numbers: List<Int>,
   currency: Currency,
   amounts: List<Amount>,
   lines: List<Line>,           // Blank lines, rules and tax flags are left out.
@@ -61,9 +68,11 @@ pub fn Line.is_only_text(self) -> Bool {
   @price is none and @measure is none and @others.is_empty()
 }
 
-pub fn read(text: Str, currency: Currency? = none) -> Receipt {
+pub fn read(text: Str, currency: Currency? = none, move: Move? = none) -> Receipt {
   unified = text.replace("\r\n", "\n").replace("\r", "\n")
-  printed = unified.lines()
+  in_print = unified.lines()
+  printed_numbers = reading_order(in_print.size, move)
+  printed = printed_numbers.map(number => in_print[number - 1])
   var rows = split_rows(printed, Notation {})
   usual = currency else usual_currency(rows)
 
@@ -75,6 +84,7 @@ pub fn read(text: Str, currency: Currency? = none) -> Receipt {
 
   if notation != Notation {} { rows = split_rows(printed, notation) }
   var receipt = Receipt {
+    printed_numbers,
     currency: usual,
     amounts: [],
     lines: [],
@@ -105,6 +115,13 @@ pub fn read(text: Str, currency: Currency? = none) -> Receipt {
   }
 
   receipt
+}
+
+fn reading_order(count: Size, move: Move?) -> List<Int> {
+  numbers = List.filled_by(count, at => at + 1)
+  Move { first, last, above } = move else return numbers
+  place = above.map(number => number - 1) else count
+  numbers[..first - 1] + numbers[last..place] + numbers[first - 1..last] + numbers[place..]
 }
 
 fn split_rows(printed: [Str], notation: Notation) -> List<List<Token>> {
@@ -292,6 +309,7 @@ fn Receipt.add_line(edit self, row: [Token], number: Int, follows_break: Bool) {
   if found is not none and label.all(is_filler) { label.clear() }
   line = Line {
     number,
+    first_number: number,
     indent: row[0].start,
     follows_break,
     name: names.name(label),

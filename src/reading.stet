@@ -7,6 +7,7 @@ import ./layout
 import ./levies
 import ./lines { Receipt }
 import ./money { Currency }
+import ./moving
 import ./neighbors
 import ./plan { Plan }
 import ./regular
@@ -15,9 +16,17 @@ import ./summary
 import ./weighing
 
 pub fn sentences(text: Str, currency: Currency? = none) -> List<Text> {
+  (receipt, page) = lay_out(text, currency)
+  speech.say(receipt, page, interpret(receipt, page))
+}
+
+// If the only total is above the items, the text is read again with the total below them.
+pub fn lay_out(text: Str, currency: Currency?) -> (Receipt, layout.Layout) {
   receipt = lines.read(text, currency)
   page = layout.study(joining.join(receipt.lines))
-  speech.say(receipt, page, interpret(receipt, page))
+  move = moving.find(page) else return (receipt, page)
+  moved = lines.read(text, currency, move)
+  (moved, layout.study(joining.join(moved.lines)))
 }
 
 pub fn interpret(receipt: Receipt, page: layout.Layout) -> Plan {

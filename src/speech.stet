@@ -68,18 +68,20 @@ fn Speaker.row_of(self, amount: Amount) -> read Row {
   @layout.rows[@layout.rows.partition_point(row => row.line.number < amount.line)]
 }
 
+fn Speaker.number(self, line: Int) -> Int { @receipt.printed_numbers[line - 1] }
+
 fn Speaker.quote(self, line: Int) -> Text { "\"{@receipt.quotes[line - 1]}\"" }
 
-fn name_of(purchase: Purchase) -> Text {
+fn Speaker.name_of(self, purchase: Purchase) -> Text {
   if purchase.name.is_empty() {
-    "Unnamed item on line {purchase.price.line}"
+    "Unnamed item on line {@number(purchase.price.line)}"
   } else {
     purchase.name
   }
 }
 
-fn label_of(line: Line) -> Text {
-  if line.has_name() { line.name } else { "Line {line.number}" }
+fn Speaker.label_of(self, line: Line) -> Text {
+  if line.has_name() { line.name } else { "Line {@number(line.number)}" }
 }
 
 fn listed(parts: [Text], conjunction: Str) -> Text {
@@ -105,7 +107,7 @@ fn Speaker.purchase(self, at: Size) -> Text {
 
   if purchase.regular_price is some(price) { clauses.push("regularly {@money(price)}") }
   if @uncertain.get(at) is some(discounts) { clauses.push(@uncertain_clause(cost, discounts)) }
-  "{name_of(purchase)}: {clauses.join(", ")}."
+  "{@name_of(purchase)}: {clauses.join(", ")}."
 }
 
 fn Speaker.discounts(self, entries: [Entry], wanted: Part) -> Text? {
@@ -206,7 +208,7 @@ fn Speaker.uncertain_discount(self, amount: Amount, doubt: Doubt) -> Text {
     })
   }
 
-  "Uncertain: {@discount(amount)} on line {amount.line} {owner}. {sentences.join(" ")}"
+  "Uncertain: {@discount(amount)} on line {@number(amount.line)} {owner}. {sentences.join(" ")}"
 }
 
 fn Speaker.measure_clause(self, measure: Measure) -> Text {
@@ -219,7 +221,11 @@ fn Speaker.either(self, purchases: [Size]) -> Text {
   names = choices.map(purchase => {
     is_shared =
       not purchase.name.is_empty() and choices.count(other => other.name == purchase.name) > 1
-    if is_shared { "{purchase.name} on line {purchase.price.line}" } else { name_of(purchase) }
+    if is_shared {
+      "{purchase.name} on line {@number(purchase.price.line)}"
+    } else {
+      @name_of(purchase)
+    }
   })
 
   listed(names, "or")
@@ -229,7 +235,7 @@ fn Speaker.either(self, purchases: [Size]) -> Text {
 fn Speaker.adjustment(self, entry: Entry) -> Text? {
   row = @row_of(entry.amount)
   line = row.line
-  name = label_of(line)
+  name = @label_of(line)
   amount = @money(entry.amount.value)
   size = @money(entry.amount.value.abs())
   match entry.role {
@@ -243,7 +249,7 @@ fn Speaker.adjustment(self, entry: Entry) -> Text? {
     :subtotal_before_discounts => "Subtotal before discounts: {amount}."
     :total => "Total: {amount}."
     :payment => "{if @layout.is_refund() { "Refund" } else { "Payment" }}, {name}: {size}."
-    :repeated_payment => "Line {line.number} repeats the payment of {size}."
+    :repeated_payment => "Line {@number(line.number)} repeats the payment of {size}."
     :change => "{name}: {size}."
     :part(_, _) | :uncertain_discount(_) | :uncertain_rate | :repeat(_) | :quoted | :unexplained =>
       none
@@ -296,7 +302,7 @@ fn Speaker.unexplained_figures(self) -> List<Text> {
 
   var numbers = (@receipt.unreadable + @plan.doubtful_totals).sorted()
   numbers.dedup()
-  numbers.map(line => "Unexplained: a figure on line {line}, which reads {@quote(line)}.")
+  numbers.map(line => @unexplained("a figure", line))
 }
 
 // Returns none for a finding that shares its sentence with another.
@@ -340,19 +346,19 @@ fn Speaker.unexplained_lines(self, findings: [Finding]) -> List<Text> {
     }
   }
 
-  by_line.map(
-    (
-      line,
-      amounts,
-    ) => "Unexplained: {listed(amounts, "and")} on line {line}, which reads {@quote(line)}."
-  )
+  by_line.map((line, amounts) => @unexplained(listed(amounts, "and"), line))
+}
+
+fn Speaker.unexplained(self, what: Str, line: Int) -> Text {
+  "Unexplained: {what} on line {@number(line)}, which reads {@quote(line)}."
 }
 
 fn Speaker.damaged_lines(self) -> List<Text> {
   @layout.rows.first_items(@layout.summary_end)
     .filter(row => row.line.is_only_text() and row.line.has_fraction)
     .map(
-      row => "Line {row.line.number} may have a damaged price. It reads {@quote(row.line.number)}."
+      row => "Line {@number(row.line.number)} may have a damaged price. "
+        + "It reads {@quote(row.line.number)}."
     )
 }
 
@@ -381,13 +387,13 @@ fn Speaker.wrong_products(self) -> List<Text> {
 
 fn Speaker.wrong_product(self, purchase: Purchase, measure: Measure) -> Text {
   product = measure.product().map(value => @money(value)) else "far more"
-  "{name_of(purchase)}: {measure.say(@receipt.currency)} comes to {product}, "
+  "{@name_of(purchase)}: {measure.say(@receipt.currency)} comes to {product}, "
     + "but the printed price is {@money(purchase.price.value)}."
 }
 
 fn Speaker.excess(self, excess: Excess) -> Text {
   levy = excess.levy
-  "{label_of(@layout.rows[levy.row].line)}: {levy.percent.text().without_trailing_zeros()} percent "
+  "{@label_of(@layout.rows[levy.row].line)}: {levy.percent.text().without_trailing_zeros()} percent "
     + "of {@money(excess.base)} comes to {@money(excess.share())}, "
     + "but the printed amount is {@money(levy.entry.amount.value)}."
 }
@@ -395,7 +401,7 @@ fn Speaker.excess(self, excess: Excess) -> Text {
 fn Speaker.loose_measure(self, loose: LooseMeasure) -> Text {
   is_wrong =
     loose.candidates.all(at => loose.measure.fit(@plan.purchases[at].price.value) == :misses)
-  "Uncertain: line {loose.line}, {@measure_clause(loose.measure)}, "
+  "Uncertain: line {@number(loose.line)}, {@measure_clause(loose.measure)}, "
     + "may belong to {@either(loose.candidates)}."
     + if is_wrong { " No price beside it matches." } else { "" }
 }

@@ -48,6 +48,19 @@ awk 'BEGIN { for (i = 0; i < 50000; i++) printf "1.00 " }' > wide
 "$PROGRAM" wide > out
 test "$(grep -c '^Unexplained: ' out)" = 1
 
+# The total is at the top, above many flags, split taxes, gift cards and repeats of cash back.
+awk 'BEGIN {
+  print "TOTAL 720000.00"
+  for (i = 0; i < 20000; i++) print "FUEL\n10.000G @ 3.500/G\nNF 35.00"
+  for (i = 0; i < 20000; i++) print "TAX 10% on 10.00\n\nT\n1.00 G"
+  for (i = 0; i < 20000; i++) print "GIFT CARD 1.00"
+  print "DEBIT 800000.00"
+  for (i = 0; i < 20000; i++) print "CASH BACK 5.00\nCHANGE 5.00"
+}' > topped
+"$PROGRAM" topped > out
+test "$(grep -c '^Fuel: 35 dollars, for 10 gallons ' out)" = 20000
+test "$(tail -n 1 out)" = "Everything adds up."
+
 # Each fee is tested without adding up the receipt again.
 awk 'BEGIN {
   print "TEA 3.00"
