@@ -92,6 +92,8 @@ pub fn Entry.effect(self) -> Money {
 
 // What the shopper was charged by it, before any discount.
 pub fn Entry.charge(self) -> Money {
+  claim result == rules.billed(self)
+
   max(if @role == :late_charge { @amount.value } else { @effect() }, 0)
 }
 
@@ -102,7 +104,11 @@ pub fn Entry.value_as(self, role: Role) -> Money {
 
 pub fn cost(entries: [Entry]) -> Money { entries.sum(entry => entry.effect()) }
 
-pub fn charged(entries: [Entry]) -> Money { entries.sum(entry => entry.charge()) }
+pub fn charged(entries: [Entry]) -> Money {
+  claim result == entries.sum(entry => rules.billed(entry))
+
+  entries.sum(entry => entry.charge())
+}
 
 // The unit price may be the one before a saving, or the one after a discount.
 pub fn is_miscalculated(measure: Measure, parts: [Entry]) -> Bool {
