@@ -12,7 +12,11 @@ pub fn find(page: Layout) -> Move? {
   if not rows[..total].all(is_about_order) { return none }
   first_item =
     try layout.find_from(rows, total + 1, row => not is_about_order(row) and not is_paid(row))
-  place = payments_start(rows, first_item, rows[total].line.value().abs())
+  due = rows[total].line.value().abs()
+
+  // A slip has no items, and its gift card wasn't bought.
+  if rows[first_item].is_settlement() and rows[total + 1..].sum(payment) == due { return none }
+  place = payments_start(rows, first_item, due)
   if rows[first_item..place].any(row => row.is_formally(:total))
       or rows[place..].any(row => row.is_formally(:total) and wording.says(row.line, "TOTAL")) {
     return none

@@ -16,6 +16,7 @@ table Sample   | total: Str                            | rest: Str {
   only_gift    | "TOTAL 25.00"                         | "GIFT CARD 25.00#\nVISA 25.00"
   spent_gift   | "TOTAL 5.00"                          | "TEA 5.00#\nGIFT CARD 2.00\nVISA 3.00"
   store_credit | "TOTAL 4.00"                          | "TEA 5.00\nSUBTOTAL 5.00\nSTORE CREDIT -1.00#\nVISA 4.00"
+  gift_first   | "TOTAL 27.00"                         | "GIFT CARD 25.00\nTEA 2.00#\nVISA 27.00"
   with_payment | "TOTAL 2.00\nVISA 2.00"               | "TEA 2.00#"
   with_sums    | "SUBTOTAL 2.00\nTAX 0.20\nTOTAL 2.20" | "TEA 2.00#\nVISA 2.20"
 }
@@ -35,5 +36,6 @@ test "a total that was moved is quoted under its own number" {
 test "a total stays where it is if something is bought above it, or nothing below" {
   expect problems([each("GIFT CARD", "EASY OFF"), "5.00", "TOTAL 5.00", "WIN $9"])
     == [`Unexplained: 9 dollars on line 4, which reads "WIN $9".`]
-  expect heard(["TOTAL 5.00", each("VISA 5.00", "VISA XXXX1234 5.00")])[0] == "0 purchases."
+  expect heard(["TOTAL 5.00", each("VISA 5.00", "VISA XXXX1234 5.00", "GIFT CARD 5.00")])[0]
+    == "0 purchases."
 }
