@@ -5,14 +5,8 @@
   never charged, so it doesn't, and a tax on the regular price may give a false alarm.
 - Is "MILK 2%  3.00" a fee if it's below the subtotal? It can't be told from "LIVING WAGE 2%", so
   it's checked as one.
-- Should "COUPON 2 @ 0.50  -0.50" be reported as a wrong multiplication? The figures could also be
-  an offer's terms, so the line is read out and isn't checked.
-- Is it an overcharge if "2 @ 1.00" is priced at 2.50, and a coupon takes 0.50 off? The unit price
-  may be the one after the coupon, so it passes.
-- Should "1 kg @ 4.00/lb" be converted and checked, and should a price that no count could give,
-  such as 3.00 "@ 2.00 EA", be reported? Both pass at any price.
-- Should "₹5.00" or "5.00 CAD" be unexplained? They're added up and spoken in the receipt's
-  currency.
+- Is "YOU SAVE 0.40" between the subtotal and the total uncertain, if the total leaves it out and
+  it isn't the sum of the discounts above? It's unexplained, where a coupon would be uncertain.
 
 ## Rules that must always hold
 1. Every amount on my receipt, pence included, is used once, or I'm told that it's unexplained.

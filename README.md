@@ -55,7 +55,8 @@ read, and with 3 if the output can't be written.
 - The percentage on a line that only sums up savings, such as "YOU SAVED 28%  3.04", isn't checked,
   since stores round it. Its amount is.
 - A multiplication isn't checked across scales, as in "1 kg @ 4.00/lb", or on a discount's line, as
-  in "COUPON 2 @ 0.50". Both are read out.
+  in "COUPON 2 @ 0.50". Nor is a unit price with no count, as in "@ 2.00 EA". All are read out.
+- A unit price may be the one after a coupon, so an overcharge that equals the item's coupon passes.
 - A tax, fee or tip that's smaller than its percentage gives passes, since not everything is taxed,
   unless its line shows the amount that was taxed. One with two percentages isn't checked. If the
   total works without a tax, that's said to be already included, up to the size of all the charges.
@@ -63,7 +64,10 @@ read, and with 3 if the output can't be written.
 - A void or a return with no minus, or a count below a coupon or a return, may give a false alarm.
 - A space between thousands is only read with a decimal comma. "TOTAL 1 299.00" is taken for 299,
   and its line is read out. A price or a subtotal like it isn't.
-- Only dollars, pounds and euros are told apart. "₹5.00" is taken to be in the receipt's currency.
+- Only dollars, pounds and euros are told apart. Other currencies, as in "₹5.00" or "5.00 CAD", are
+  spoken as the receipt's.
+- A total above the items is only known by a register's usual words, such as "ORDER TOTAL" or
+  "AMOUNT DUE", or by a first word of "TOTAL", and only if no price comes before it.
 
 ## What's proved
 These hold for every receipt. They start from the amounts that were found, and from what each was
@@ -73,7 +77,8 @@ You only hear "Everything adds up" last if all of these are so:
 - There's a total, and the item costs and adjustments equal it to the cent.
 - The subtotal equals the lines above it, or their full prices if it comes before the discounts.
 - If a payment is shown, the payments less the change equal the total, with any tip paid after it.
-  Their signs are ignored, and a line that's judged to repeat a payment isn't counted.
+  Their signs are ignored. A line that's judged to repeat a payment isn't counted, and nor is change
+  that's judged to repeat cash back, or the other way around.
 - Each purchase's weight or count, times its unit price, is less than a cent from its printed price,
   its price before savings, or its final cost. That includes converting ounces and pounds, grams and
   kilograms, and milliliters and liters. Other mixtures of units aren't checked, and nor is a unit
@@ -83,7 +88,8 @@ You only hear "Everything adds up" last if all of these are so:
 - No tax, fee or tip that was found with one percentage exceeds that share of everything else
   charged by more than a cent for each purchase, unless the total is below zero. Finding them is
   only tested, and so is leaving out those that show the amount that was taxed.
-- No amount is unexplained, no discount or weight is uncertain, and no figure was found unreadable.
+- No amount is unexplained, no discount or weight is uncertain, and no figure was found unreadable or
+  in doubt.
 
 Also:
 - No stage adds, drops or changes an amount, and each is filed exactly once.
@@ -113,6 +119,12 @@ problem's sentence reaches the output.
 - That a tax or a payment that's taken for a repeat is the same one, and not another of the same
   amount. That's tried on generated receipts.
 - That a sum of savings matches the others. It's spoken.
+- These, each on generated receipts: that a tax, fee or tip is reported just if it's too large, that
+  an included tax is no more than the charges, that a forgotten coupon isn't taken for a sum, that a
+  reversed payment is read out, and that cash back and change count once just if the payments fit.
+- That a total reads the same above the items as below them, that one which may have lost its
+  thousands is read out, and that a G is a gallon just where it's priced like fuel. These are tried
+  on generated receipts too.
 - The wording and order of the sentences, and the figures in them. Generated tests add them up as a
   listener would, and compare them all with generated shopping trips, which have uncertain coupons
   and several ways to pay. The same trips are printed with overcharges, undercharges, forgotten
