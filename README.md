@@ -67,7 +67,8 @@ read, and with 3 if the output can't be written.
 - Only dollars, pounds and euros are told apart. Other currencies, as in "₹5.00" or "5.00 CAD", are
   spoken as the receipt's.
 - A total above the items is only known by a register's usual words, such as "ORDER TOTAL" or
-  "AMOUNT DUE", or by a first word of "TOTAL", and only if no price comes before it.
+  "AMOUNT DUE", or by a first word of "TOTAL", and only if nothing that could be an item comes
+  before it.
 
 ## What's proved
 These hold for every receipt. They start from the amounts that were found, and from what each was
@@ -88,8 +89,8 @@ You only hear "Everything adds up" last if all of these are so:
 - No tax, fee or tip that was found with one percentage exceeds that share of everything else
   charged by more than a cent for each purchase, unless the total is below zero. Finding them is
   only tested, and so is leaving out those that show the amount that was taxed.
-- No amount is unexplained, no discount or weight is uncertain, and no figure was found unreadable or
-  in doubt.
+- No amount is unexplained, no discount or weight is uncertain, and no figure was found unreadable
+  or in doubt.
 
 Also:
 - No stage adds, drops or changes an amount, and each is filed exactly once.

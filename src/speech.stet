@@ -393,8 +393,9 @@ fn Speaker.wrong_product(self, purchase: Purchase, measure: Measure) -> Text {
 
 fn Speaker.excess(self, excess: Excess) -> Text {
   levy = excess.levy
-  "{@label_of(@layout.rows[levy.row].line)}: {levy.percent.text().without_trailing_zeros()} percent "
-    + "of {@money(excess.base)} comes to {@money(excess.share())}, "
+  percent = levy.percent.text().without_trailing_zeros()
+  "{@label_of(@layout.rows[levy.row].line)}: "
+    + "{percent} percent of {@money(excess.base)} comes to {@money(excess.share())}, "
     + "but the printed amount is {@money(levy.entry.amount.value)}."
 }
 
