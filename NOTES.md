@@ -1,22 +1,25 @@
 # Notes
 
 ## Open questions
-- Should a saving that's already in a price count toward what a tax may be a percentage of? It was
-  never charged, so it doesn't, and a tax on the regular price may give a false alarm.
-- Is "MILK 2%  3.00" a fee if it's below the subtotal? It can't be told from "LIVING WAGE 2%", so
-  it's checked as one.
-- Is "YOU SAVE 0.40" between the subtotal and the total uncertain, if the total leaves it out and
-  it isn't the sum of the discounts above? It's unexplained, where a coupon would be uncertain.
+- Does "VOID COLA 2.50" take one off "3 X COLA 7.50"? No unit price is printed, so it doesn't, and
+  the void is a thing to check.
+- What's heard when a count is voided one by one, to the last? The last void undoes what was left,
+  so "2 @ 1.00" and two voids are "2 voids" and "Voided, Soup: 1 dollar, not charged."
+- Is "BOTTLE RETURN -0.50" a return? It has only a register's own words, and so no name. It comes
+  off the order.
+- Is "ITEM 554433" below the last item the printed count? It has the count's form, so it is, and it
+  gives a false alarm if it's that item's code.
 
 ## Rules that must always hold
 1. Every amount on my receipt, pence included, is used once, or I'm told that it's unexplained.
 2. The costs and adjustments that I hear add up to the total to the cent, or I'm told by how much
    they miss it.
 3. No price is changed to make things fit. An item costs its printed price, with its own printed
-   discounts and deposits.
+   discounts and deposits, less what was voided.
 4. A discount that's uncertain is spoken as uncertain, and isn't hidden in an item's cost.
 5. I'm never told that everything adds up when it doesn't.
-6. I hear one sentence for each purchase, in the receipt's order, and the problems come last.
+6. I hear one sentence for each purchase, voided purchase and return, in the receipt's order, and
+   the problems come last.
 7. When a name comes first, and its price follows with only its code, its flag or its weight or
    count between, I hear that price under that name.
 8. I'm never told that everything adds up when a discount's percentage doesn't fit.
@@ -24,6 +27,9 @@
 10. A unit price reads the same in pence as in pounds.
 11. I'm never told that everything adds up when a tax, fee or tip is too large for its percentage.
 12. A total reads the same above the items as below them.
+13. A void undoes one purchase at most, and only for exactly what was charged.
+14. The first sentence agrees with the sentences that follow.
+15. I'm never told that everything adds up when the printed count doesn't fit.
 
 ## Other rules
 - Receipts are read as English. One that shows no currency is spoken in dollars, unless `--currency`
@@ -73,9 +79,11 @@
   is also a thing to check, with the share rounded to the nearest cent. An included tax with no
   percentage is unexplained if it's more than everything charged. Neither rule applies when the
   total is below zero, or the line shows the amount that was taxed.
-- Everything charged means the prices, deposits, added taxes, fees and tips, even below the total.
+- Everything charged means the prices, deposits, added taxes, fees and tips, even below the total. It
+  leaves out what was voided, and a saving that's already in a price.
 - A line that's spoken as a purchase is checked as a fee if it says "fee", "surcharge" or
-  "gratuity", ends in a word such as "tip" or "charge", or is as bare as "SERVICE 10%".
+  "gratuity", ends in a word such as "tip" or "charge", or is as bare as "SERVICE 10%". Below the
+  subtotal, so is any line with a percentage that's added, even "MILK 2%".
 - An amount in another currency than the receipt's is unexplained. A sign shows its currency, and so
   does USD, GBP or EUR at most one space away. A code between two figures goes with the nearer, or
   else the first.
@@ -83,20 +91,23 @@
   "5 €", is unexplained, and its line is read out.
 - A product may be rounded either way, so a price fits if it's less than a cent from it.
 - A weight or a count between a name and its price is that purchase's, even if it multiplies out
-  wrong. One with no unit price or unit of weight, such as "QTY 3", isn't spoken.
+  wrong. With no unit price or unit of weight, it's only spoken if it's like "QTY 3" or
+  "Quantity: 3", and isn't 1.
 - For any other, multiplication outranks layout. A tie goes by blank lines and headings, then by
   which way the receipt's other lines went, and then by indentation.
 - "QTY 3" is the count for a unit price that follows it, on its line or the next. If they're on two
   lines, they're quoted together, as a tax's are.
-- A number of one or two digits at either end of a name, as in "3 TEA @ 1.00", may be a count. The
-  unit price is unexplained unless the price is that of so many, or of one.
+- A number of one or two digits at either end of a name, as in "3 TEA @ 1.00", may be a count even
+  if it isn't known for one. The unit price is then unexplained unless the price is that of so many,
+  or of one.
 - A discount that gives an item's code or name goes with that item, wherever it's printed. But one
   that's beside a longer name with all those words, as "MILK COUPON" may be beside "OAT MILK", goes
   with that.
 - A discount that's more than its item costs, or whose percentage doesn't fit, is uncertain. So is
   one after the last item, unless it's indented or something else ties it to an item. Being the only
   purchase does, except for a line such as "SHIRT -20.00", which may be a return.
-- A discount below the subtotal that names no item is for the whole order, and so is a refund.
+- A discount below the subtotal that names no item is for the whole order, and so is a refund
+  that isn't a return.
 - The percentage of a discount for the whole order fits if the amount is less than a cent from that
   share of the printed subtotal, or of what the lines above the discount come to. That of a saving
   beside a regular price is tested against the regular price, or what other savings left of it.
@@ -107,7 +118,7 @@
   unless it's below the items and equals a sum of the discounts above.
 - When the subtotal already allows for discounts above it, one between it and the total is only
   their sum if its line says "total", "saved", "savings", "coupons" or "discounts". Otherwise it's
-  uncertain.
+  uncertain. "YOU SAVE 0.40" there is unexplained if the total leaves it out and it isn't their sum.
 - If two ways of counting would each make the sums work, neither is chosen, and the gap is reported.
 - A named item in the price column isn't left out to make the sums work, unless its name reads like
   a total, a discount or a regular price.
@@ -121,3 +132,42 @@
 - Blank lines don't stop a line from being a flag, and a name may have several flags.
 - Text that isn't UTF-8 is refused. So is an amount with more than twelve digits before its decimal
   mark, or amounts that together exceed ten trillion.
+
+### Counts
+- A number from 1 to 99 before a name is its count if "X", "×" or "QTY" follows. A bare number is
+  one if there are several purchases, all begin with such a number, and those don't just run 1, 2,
+  3, alone or with the other priced lines. Voided purchases take part in that test, and returns only
+  if nothing was bought. The numbers of "2% MILK", "7UP", "2X4 STUD" and "2 LB SUGAR" aren't counts.
+- A count leaves the name, and is spoken unless it's 1. With a unit price, even 1 is spoken and
+  multiplied, as "2 @ 8.50" is. It isn't multiplied by a price per weight, and a second amount with
+  no "@" or "each" is only its unit price if it multiplies out.
+- A purchase's own weight or "3 @" outranks its count, and "QTY 3" outranks a number before the
+  name. A number above 1 then stays in the name, unless it's the same count.
+- The first sentence counts the purchases, items, voids and returns. It leaves out the items if they
+  equal the purchases, and voids or returns if there are none. A purchase is as many items as its
+  count, or else one. A fee or a deposit is none. Voided purchases and returns are neither purchases
+  nor items, and each void that undid something counts once.
+- The printed count is the first line below the last item with no amount, one whole number, ITEM or
+  ITEMS, and no other words but TOTAL, NUMBER, NO, OF, SOLD, COUNT, IN and TRANSACTION. It fits if
+  it equals the items or the purchases, with or without the fees and deposits. It isn't checked when
+  there's a return, and a misfit is the last thing to check.
+- Those fees and deposits are all that stand above the subtotal, even in an item's cost. Among the
+  items, each may be counted once or by its own count.
+
+### Voids and returns
+- A priced line among the items is a void if it says VOID, VOIDED, CANCEL, CANCELED or CANCELLED, or
+  is right below such a line with no price or name. ITEM, ENTRY and LAST aren't names. A blank line
+  or a rule parts the two. A void or a return that has a subtotal below it is among the items.
+- A void undoes the nearest earlier purchase, not yet voided, that costs that much with its
+  discounts and deposits, and has the void's name, if any. If none has just that name, a longer name
+  with all its words will do. Failing that, a void of a printed unit price takes one off a count.
+- Any other void is unexplained if it has no minus. With one, it's uncertain, and comes off the
+  total.
+- What was voided counts toward no sum, saving or tax below the void, even if the total forgot it.
+  Its multiplication is still checked. A unit price that's printed again with the void isn't spoken.
+- A discount below a void is uncertain if it would keep that void from undoing its purchase.
+- A named line among the items, with a minus, is a return if it says RETURN, RETURNED or REFUND, or
+  is right below a line with only that word. So is one with no word for a discount, when nothing was
+  bought. A register's own words, as in "DEPOSIT REFUND", aren't a name.
+- A return comes off the total, and off a subtotal of full prices. It takes and multiplies a weight
+  or a count as a purchase does, but takes no discount.
