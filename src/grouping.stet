@@ -5,6 +5,7 @@ import ./lines { Line }
 import ./measures { Count, Measure, Quantity, Rate, SmallCount }
 import ./names
 import ./plan { Plan, Purchase }
+import ./wording
 
 pub fn find_purchases(edit plan: Plan, layout: Layout, tally: Tally) {
   rows = layout.rows[..layout.items_end]
@@ -37,6 +38,7 @@ pub fn find_purchases(edit plan: Plan, layout: Layout, tally: Tally) {
       percent: named.percent(),
       price,
       cost: price.value,
+      is_fee_or_deposit: wording.is_fee(named) or wording.topic(named) == :deposit,
     })
 
     read_columns(edit plan, row.line, plan.purchases.size - 1)

@@ -102,6 +102,16 @@ pub fn Measure.product(self) -> Money? {
   (try rate.price.mul_div(count, per, :down)).round(2, :half_up)
 }
 
+// How many were bought, unless it's a weight, as "2.00 @ 1.49/lb" and "1.5 @ 2.00" are.
+pub fn Measure.pieces(self) -> Int? {
+  quantity = try @quantity
+  whole = quantity.count.to_int(:down)
+  is_counted = quantity.unit == :piece and @is_priced_by_piece() and Count(whole) == quantity.count
+  if is_counted { whole } else { none }
+}
+
+pub fn Measure.is_priced_by_piece(self) -> Bool { @rate?.per.unit == :piece }
+
 pub fn Quantity.say(self) -> Text {
   count = @count.text().without_trailing_zeros()
   if @unit == :piece { count } else { "{count} {if @count == 1 { @unit.one } else { @unit.many }}" }

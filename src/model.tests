@@ -202,7 +202,9 @@ fn Trip.doubts(self) -> List<Text> {
 
 // Everything that should be said about a receipt with no mistake.
 fn Trip.sentences(self) -> List<Text> {
-  var sentences: List<Text> = ["{@basket.size.with_noun("purchase", "purchases")}."]
+  pieces = @basket.sum(item => if item.sold is :counted(count) { Int(count) } else { 1 })
+  items = if pieces == @basket.size { "" } else { ", {pieces} items" }
+  var sentences: List<Text> = ["{@basket.size.with_noun("purchase", "purchases")}{items}."]
   for at in 0..@basket.size { sentences.push(@purchase(at)) }
   if @store.has_subtotal { sentences.push("Subtotal: {words(@subtotal())}.") }
   sentences.append(["Tax: {words(@tax)}.", "Total: {words(@total())}."])

@@ -18,7 +18,10 @@ pub data Purchase {
   saved: Money = 0,  // What came off before the price was printed.
   regular_price: Money? = none,
   measure: Measure? = none,
+  is_fee_or_deposit: Bool,
 }
+
+pub fn Purchase.pieces(self) -> Int { @measure?.pieces() else 1 }
 
 // The percentage that a discount takes off. The one in "2% MILK COUPON" is the milk's, if that's
 // among the purchases that it names.

@@ -24,7 +24,7 @@ test "names above their weights, with bar codes and tax flags" {
           07/28/17     02:39:48
     """
   expect sentences(receipt) == [
-    "5 purchases.",
+    "5 purchases, 7 items.",
     "Pet toy: 1 dollar 97 cents.",
     "GV milk: 3 dollars 48 cents, or 2 dollars 48 cents if an uncertain discount applies.",
     "Bananas: 1 dollar 24 cents, for 2.14 pounds at 58 cents per pound, or 24 cents if an uncertain discount applies.",
@@ -99,7 +99,7 @@ test "discounts that give an item code" {
     INSTANT SAVINGS           $  4.00
     """
   expect sentences(receipt) == [
-    "4 purchases.",
+    "4 purchases, 5 items.",
     "KS water 40PK: 4 dollars 99 cents.",
     "Ground beef: 14 dollars 98 cents, for 2 at 7 dollars 49 cents each.",
     "KS towel: 15 dollars 99 cents, after a discount of 4 dollars.",
@@ -158,7 +158,7 @@ test "decimal commas, and measures on both sides" {
     A 7%   3,97  0,28  4,25
     """
   expect sentences(receipt) == [
-    "2 purchases.",
+    "2 purchases, 3 items.",
     "Milk: 2 euros 58 cents, for 2 at 1 euro 29 cents each.",
     "Apples: 1 euro 87 cents, for 0.752 kilograms at 2 euros 49 cents per kilogram, or 1 euro 67 cents if an uncertain discount applies.",
     "Total: 4 euros 25 cents.",
@@ -186,7 +186,7 @@ test "each piece on a line of its own" {
     11.47
     """
   expect sentences(receipt) == [
-    "4 purchases.",
+    "4 purchases, 6 items.",
     "Milk: 3 dollars 49 cents.",
     "Apples: 2 dollars 98 cents, for 2 pounds at 1 dollar 49 cents per pound.",
     "Soup: 3 dollars, for 3 at 1 dollar each.",
@@ -211,7 +211,7 @@ test "item codes on lines of their own" {
     TOTAL               11.47
     """
   expect sentences(receipt) == [
-    "4 purchases.",
+    "4 purchases, 6 items.",
     "Milk: 3 dollars 49 cents.",
     "Apples: 2 dollars 98 cents, for 2 pounds at 1 dollar 49 cents per pound.",
     "Soup: 3 dollars, for 3 at 1 dollar each.",
@@ -235,7 +235,7 @@ test "a wrong product between a name and its price" {
     8.98
     """
   expect sentences(receipt) == [
-    "3 purchases.",
+    "3 purchases, 5 items.",
     "Apples: 3 dollars 98 cents, for 2 pounds at 1 dollar 49 cents per pound.",
     "Soup: 3 dollars, for 3 at 1 dollar each.",
     "Bread: 2 dollars.",
@@ -262,7 +262,7 @@ test "each piece on a line of its own, with the weights above the names" {
     11.47
     """
   expect sentences(receipt) == [
-    "4 purchases.",
+    "4 purchases, 6 items.",
     "Milk: 3 dollars 49 cents.",
     "Apples: 2 dollars 98 cents, for 2 pounds at 1 dollar 49 cents per pound.",
     "Soup: 3 dollars, for 3 at 1 dollar each.",
@@ -372,7 +372,7 @@ test "a tax flag between each name and its price" {
     $18.87
     """
   expect sentences(receipt) == [
-    "3 purchases.",
+    "3 purchases, 4 items.",
     "GG yogurt: 4 dollars 99 cents.",
     "Oreo: 7 dollars 98 cents, for 2 at 3 dollars 99 cents each.",
     "Crest: 5 dollars 49 cents.",
@@ -404,7 +404,7 @@ test "flags before and after weights and counts, and after prices" {
     7.72
     """
   expect sentences(receipt) == [
-    "3 purchases.",
+    "3 purchases, 5 items.",
     "GV milk: 3 dollars 48 cents.",
     "Bananas: 1 dollar 24 cents, for 2.14 pounds at 58 cents per pound.",
     "Soup: 3 dollars, for 3 at 1 dollar each.",

@@ -1,4 +1,5 @@
 // Puts the ledger into short sentences: the purchases, then the sums, and last whatever is wrong.
+import ./items
 import ./layout { Layout, Row }
 import ./ledger { Doubt, Entry, Finding, Ledger, Part }
 import ./levies { Excess }
@@ -43,12 +44,19 @@ pub fn say(receipt: Receipt, layout: Layout, plan: Plan) -> List<Text> {
     ledger: books,
   }
 
-  var sentences: List<Text> = ["{plan.purchases.size.with_noun("purchase", "purchases")}."]
+  var sentences: List<Text> = [overview(plan)]
   for at in 0..plan.purchases.size { sentences.push(speaker.purchase(at)) }
   sentences.append(speaker.ledger.others.filter_map(entry => speaker.adjustment(entry)))
   problems = speaker.problems()
   if problems.is_empty() { return sentences + [all_is_well] }
   sentences + ["{problems.size.with_noun("thing", "things")} to check."] + problems
+}
+
+fn overview(plan: Plan) -> Text {
+  (purchases, item_count) = (plan.purchases.size, items.count(plan.purchases))
+  var parts: List<Text> = [purchases.with_noun("purchase", "purchases")]
+  if item_count != purchases { parts.push(item_count.with_noun("item", "items")) }
+  "{parts.join(", ")}."
 }
 
 fn uncertain_by_purchase(books: Ledger) -> Map<Size, List<Entry>> {
