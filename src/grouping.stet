@@ -1,5 +1,6 @@
 // Finds the purchases among the rows, with their names and the other figures on their own lines.
 import ./counting { Tally }
+import ./counts
 import ./layout { Layout, Row }
 import ./lines { Line }
 import ./measures { Count, Measure, Quantity, Rate, SmallCount }
@@ -9,6 +10,7 @@ import ./wording
 
 pub fn find_purchases(edit plan: Plan, layout: Layout, tally: Tally) {
   rows = layout.rows[..layout.items_end]
+  var bought = List<Line>()
   for at, row in rows {
     price = row.line.price else continue
     if tally.treatments[at] != :add or row.is_formally(:tax) { continue }
@@ -28,9 +30,11 @@ pub fn find_purchases(edit plan: Plan, layout: Layout, tally: Tally) {
       row.line
     }
 
+    bought.push(named)
     plan.assign(price, :part(plan.purchases.size, :price))
     plan.purchases.push(Purchase {
       name: named.name,
+      full_name: named.name,
       row: at,
       indent: named.indent,
       words: named.words,
@@ -40,8 +44,17 @@ pub fn find_purchases(edit plan: Plan, layout: Layout, tally: Tally) {
       cost: price.value,
       is_fee_or_deposit: wording.is_fee(named) or wording.topic(named) == :deposit,
     })
+  }
 
-    read_columns(edit plan, row.line, plan.purchases.size - 1)
+  has_bare_counts =
+    counts.are_bare(bought, rows.filter(row => row.is_priced()).map(row => row.line))
+  for owner, named in bought {
+    if counts.find(named, has_bare_counts) is some(counted) {
+      plan.purchases[owner].name = counted.name
+      plan.purchases[owner].count = counted.count
+    }
+
+    read_columns(edit plan, rows[plan.purchases[owner].row].line, owner)
   }
 }
 
@@ -65,14 +78,14 @@ fn is_name_at(rows: [Row], at: Int) -> Bool {
 // They're only believed if they multiply out.
 fn read_columns(edit plan: Plan, line: Line, owner: Size) {
   if line.measure is none and line.others.last() is some(unit_price) {
-    for (count, name) in possible_counts(line, plan.purchases[owner].name) {
+    for (count, name) in possible_counts(line, plan.purchases[owner]) {
       quantity = Quantity { count: SmallCount.of(count) else continue }
       measure = Measure { quantity, rate: Rate { price: unit_price.value } }
       if measure.fit(line.value()) != :fits { continue }
 
       edit purchase = plan.purchases[owner]
       purchase.name = name
-      purchase.measure = measure
+      purchase.set_measure(measure)
       plan.assign(unit_price, :part(owner, :rate))
       if line.others is [weight, _] and weight.value.units == count.units {
         plan.assign(weight, :quoted)
@@ -93,16 +106,18 @@ fn read_columns(edit plan: Plan, line: Line, owner: Size) {
 }
 
 // Each figure that could be the quantity, with the name that would be left without it.
-fn possible_counts(line: Line, name: Str) -> List<(Count, Text)> {
-  var counts = List<(Count, Text)>()
-  if line.others is [weight, _] { counts.push((Count.units(weight.value.units), name)) }
+fn possible_counts(line: Line, purchase: Purchase) -> List<(Count, Text)> {
+  name = purchase.name
+  var figures = List<(Count, Text)>()
+  if line.others is [weight, _] { figures.push((Count.units(weight.value.units), name)) }
+  if purchase.count is some(count) { figures.push((Count(count), name)) }
   if name.cut(' ') is (first, some(rest)) and Count.read(first) is some(count) {
-    counts.push((count, names.capitalized(rest)))
+    figures.push((count, names.capitalized(rest)))
   }
 
   if name.cut_last(' ') is (rest, some(last)) and Count.read(last) is some(count) {
-    counts.push((count, rest))
+    figures.push((count, rest))
   }
 
-  counts
+  figures
 }

@@ -256,7 +256,7 @@ fn read_pounds_and_ounces(line: [Token], edit at: Int) -> Quantity? {
 }
 
 // A whole number of one or two digits.
-fn small_number_at(line: [Token], at: Int) -> Int? {
+pub fn small_number_at(line: [Token], at: Int) -> Int? {
   digits = try line.get(at)?.text
   if digits.size <= 2 { digits.parse_digits(10) } else { none }
 }

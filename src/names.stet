@@ -9,6 +9,8 @@ const min_code_digits = 5
 // The codes of fruit and vegetables are shorter, and are only known by having no name beside them.
 const plu_digits = 4
 
+const separators = ascii_set(" -:*,")
+
 pub fn is_code(token: Token) -> Bool {
   token.text.size >= min_code_digits and token.text.bytes.all(byte => byte.is_digit())
 }
@@ -72,6 +74,16 @@ pub fn name(line: [Token]) -> Text {
 pub fn capitalized(text: Str) -> Text {
   first = unicode.first_graphemes(text, 1)
   unicode.upper(first) + text[first.size..]
+}
+
+pub fn has_word(pieces: [Token]) -> Bool { pieces.any(piece => piece.shape == :word) }
+
+// What's left of a name's pieces without `from..to`, and without the symbols that touch those.
+pub fn without(pieces: [Token], from: Size, to: Size) -> Text {
+  var start = from, end = to
+  while start > 0 and pieces[start].gap == 0 and pieces[start - 1].shape == :symbol { start -= 1 }
+  while pieces.get(end) is some(next) and next.gap == 0 and next.shape == :symbol { end += 1 }
+  capitalized("{quote(pieces[..start])} {quote(pieces[end..])}".trim_chars(separators))
 }
 
 // Puts two halves of a name together. The second loses its capital, unless it starts with initials.

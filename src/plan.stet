@@ -2,7 +2,7 @@
 // starts out unexplained, and can be given one role.
 import ./ledger { Entry, Ledger, Part, Role }
 import ./lines { Amount, Line }
-import ./measures { Count, Measure }
+import ./measures { Count, Measure, Quantity, SmallCount }
 import ./money { Money }
 
 // `row` is the row that has its price.
@@ -18,10 +18,32 @@ pub data Purchase {
   saved: Money = 0,  // What came off before the price was printed.
   regular_price: Money? = none,
   measure: Measure? = none,
+  count: Int? = none,  // One that was printed with its name, unless its measure outranks that.
+  full_name: Text,     // Its name with the count still in it.
   is_fee_or_deposit: Bool,
 }
 
-pub fn Purchase.pieces(self) -> Int { @measure?.pieces() else 1 }
+pub fn Purchase.pieces(self) -> Int { @measure?.pieces() else @count else 1 }
+
+// A price for each piece is multiplied by the purchase's count, if it has no quantity of its own.
+pub fn Purchase.counted(self, measure: Measure) -> Measure {
+  if measure.quantity is not none or not measure.is_priced_by_piece() { return measure }
+  Measure { ..measure, quantity: @count_as_quantity() }
+}
+
+fn Purchase.count_as_quantity(self) -> Quantity? {
+  Quantity { count: try SmallCount.of(Count(try @count)) }
+}
+
+pub fn Purchase.set_measure(edit self, measure: Measure) {
+  whole = @counted(measure)
+  if whole.quantity is not none and @count is some(count) {
+    if count > 1 and whole.pieces() != count { @name = @full_name }
+    @count = none
+  }
+
+  @measure = whole
+}
 
 // The percentage that a discount takes off. The one in "2% MILK COUPON" is the milk's, if that's
 // among the purchases that it names.

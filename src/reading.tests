@@ -131,10 +131,10 @@ test "a subtotal of full prices, in pounds" {
     Clubcard points earned: 5
     """
   expect sentences(receipt) == [
-    "3 purchases.",
-    "1 Bananas Loose: 84 pence, for 0.934 kilograms at 90 pence per kilogram.",
-    `2 Baked Beans 415 grams: 2 pounds, at 1 pound 40 pence each, after a discount of 80 pence marked "Cc Any 2 For £2 -£0.80".`,
-    `1 Cheddar 350 grams: 2 pounds 75 pence, after a discount of 75 pence marked "Cc £2.75 -£0.75".`,
+    "3 purchases, 4 items.",
+    "Bananas Loose: 84 pence, for 0.934 kilograms at 90 pence per kilogram.",
+    `Baked Beans 415 grams: 2 pounds, for 2 at 1 pound 40 pence each, after a discount of 80 pence marked "Cc Any 2 For £2 -£0.80".`,
+    `Cheddar 350 grams: 2 pounds 75 pence, after a discount of 75 pence marked "Cc £2.75 -£0.75".`,
     "Subtotal before discounts: 7 pounds 14 pence.",
     "Savings: 1 pound 55 pence, already counted.",
     "Total: 5 pounds 59 pence.",
@@ -682,5 +682,25 @@ test "a total at the top, and a tax that's a cent over its limit" {
     "Payment, Visa: 8 dollars 15 cents.",
     "1 thing to check.",
     "Tax 8%: 8 percent of 12 dollars 14 cents comes to 97 cents, but the printed amount is 1 dollar 1 cent.",
+  ]
+}
+
+test "bare counts, with a weight and an overcharge" {
+  receipt = """
+    1 BANANAS   £0.83
+      0.922 kg @ £0.90/kg
+    1 MILK   £1.55
+    2 CRISPS   £6.60
+      £2.20 each
+    TOTAL   £8.98
+    """
+  expect sentences(receipt) == [
+    "3 purchases, 4 items.",
+    "Bananas: 83 pence, for 0.922 kilograms at 90 pence per kilogram.",
+    "Milk: 1 pound 55 pence.",
+    "Crisps: 6 pounds 60 pence, for 2 at 2 pounds 20 pence each.",
+    "Total: 8 pounds 98 pence.",
+    "1 thing to check.",
+    "Crisps: 2 at 2 pounds 20 pence each comes to 4 pounds 40 pence, but the printed price is 6 pounds 60 pence.",
   ]
 }

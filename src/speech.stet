@@ -102,6 +102,7 @@ fn Speaker.purchase(self, at: Size) -> Text {
   entries = @ledger.purchases[at]
   cost = ledger.cost(entries)
   var clauses: List<Text> = [@money(cost)]
+  if purchase.count is some(count) and count > 1 { clauses.push("for {count}") }
   if purchase.measure is some(measure) { clauses.push(@measure_clause(measure)) }
   deposits = entries.filter(entry => entry.role is :part(_, :deposit))
   if not deposits.is_empty() {

@@ -48,7 +48,8 @@ pub fn split(line: Str, notation: Notation = Notation {}) -> List<Token> {
   tokens
 }
 
-fn split_pieces(line: Str) -> List<Token> {
+// The words, numbers and symbols, with no figures read.
+pub fn split_pieces(line: Str) -> List<Token> {
   chars = line.char_list()
   var pieces = List<Token>(), column = 0, gap = 0
   for at, char in chars {

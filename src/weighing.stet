@@ -45,8 +45,12 @@ fn measure_of(row: Row) -> Measure { row.line.measure else panic("only rows with
 // The unit price may be the one before a saving, or the one after a discount.
 fn may_fit(measure: Measure, purchase: Purchase) -> Bool {
   [purchase.price.value, purchase.price.value + purchase.saved, purchase.cost].any(
-    price => measure.fit(price) == :fits
+    price => purchase.counted(measure).fit(price) == :fits
   )
+}
+
+fn fits_price(measure: Measure, purchase: Purchase) -> Bool {
+  measure.fit(purchase.price.value) == :fits
 }
 
 // A measure that repeats a price can only belong to a purchase with that price.
@@ -61,7 +65,8 @@ fn candidates(plan: Plan, row: Row, sides: Neighbors) -> List<Size> {
 fn fitting(plan: Plan, row: Row, sides: Neighbors) -> List<Size> {
   measure = measure_of(row)
   fits = candidates(plan, row, sides).filter(at => may_fit(measure, plan.purchases[at]))
-  as_printed = fits.filter(at => measure.fit(plan.purchases[at].price.value) == :fits)
+  as_printed =
+    fits.filter(at => fits_price(plan.purchases[at].counted(measure), plan.purchases[at]))
   if as_printed.is_empty() { fits } else { as_printed }
 }
 
@@ -76,9 +81,14 @@ fn place_by_layout(edit plan: Plan, row: Row, sides: Neighbors, habit: Habit) {
   }
 
   favored = sides.favored(sides.is_indented(row.line.indent, plan.purchases), habit)
+
+  // A price that's a multiple of the unit price is some evidence, even if its count is another.
+  multiples = choices.filter(at => fits_price(measure_of(row), plan.purchases[at]))
   if choices is [owner] and (not fits.is_empty() or favored is none) {
     give(edit plan, row, owner)
   } else if favored is some(owner) and choices.has(owner) {
+    give(edit plan, row, owner)
+  } else if fits.is_empty() and multiples is [owner] {
     give(edit plan, row, owner)
   } else if not choices.is_empty() {
     if row.line.rate is some(rate) { plan.assign(rate, :uncertain_rate) }
@@ -94,7 +104,7 @@ fn place_by_layout(edit plan: Plan, row: Row, sides: Neighbors, habit: Habit) {
 // The 3 of "3 TEA @ 1.00" may be a count, or part of the name. So the price has to be that of so
 // many, or of one.
 fn is_at_odds_with_name(row: Row, purchase: Purchase) -> Bool {
-  measure = measure_of(row)
+  measure = purchase.counted(measure_of(row))
   if measure.quantity is not none or measure.rate?.per != Quantity { count: 1 } { return false }
   counts = numbers_at_ends(row.line.name) + numbers_at_ends(purchase.name)
   not counts.is_empty()
@@ -113,7 +123,7 @@ fn numbers_at_ends(name: Str) -> List<SmallCount> {
 // A unit price that the name's number is at odds with stays unexplained, so that it's read out.
 fn give(edit plan: Plan, row: Row, owner: Size) {
   if is_at_odds_with_name(row, plan.purchases[owner]) { return }
-  plan.purchases[owner].measure = measure_of(row)
+  plan.purchases[owner].set_measure(measure_of(row))
   if row.line.rate is some(rate) { plan.assign(rate, :part(owner, :rate)) }
   repeat_price(edit plan, row, owner)
 }
