@@ -22,6 +22,7 @@ test "only the first number leaves the name" {
     ("2 X GV MILK", "GV milk"),
     ("2 X #3 MEAL", "#3 meal"),
     ("2 X - COLA", "Cola"),
+    ("2 QTY 7UP", "7up"),
     ("2 1 LB CAKE", "1 pound cake"),
     ("2 POUND CAKE", "Pound cake"),
     ("2 X-RAY", "X-ray"),
@@ -92,4 +93,42 @@ test "a purchase's own weight or count outranks the number, which stays if it sa
     ("6 FIGS", "3 lb @ 1.00/lb", "6 figs: 3 dollars, for 3 pounds at 1 dollar per pound."),
   )
   expect purchases(["4 TEA 2.50", "{name} 3.00", "  {measure}"])[1] == said
+}
+
+// N stands for the count, and $ for the price.
+table Labeled  | text: Str {
+  own_line     | "SOUP\nQTY N\n$"
+  with_colon   | "SOUP\n  Qty: N\n$"
+  in_full      | "SOUP\nQuantity N\n$"
+  among_codes  | "SOUP\n554433\nQTY N\nF\n$"
+  beside_price | "SOUP\n  QTY N  $"
+  beside_name  | "SOUP QTY N\n$"
+  one_line     | "SOUP  QTY:N  $"
+  in_brackets  | "SOUP (QTY N)  $"
+  with_unit    | "SOUP QTY N EA  $"
+}
+
+type Many = Int where 1 <= it <= 999
+
+test "QTY between a name and its price is a count, and is multiplied by a unit price" (
+  labeled: Labeled,
+  count: Many,
+) {
+  item = labeled.text.replace("N", "{count}").replace("$", "3.00")
+  expect heard(["TEA 2.00", "JAM 1.00", item])[0]
+    == if count == 1 { "3 purchases." } else { "3 purchases, {(count + 2).with_commas()} items." }
+  expect purchases([item]) == ["Soup: 3 dollars{if count == 1 { "" } else { ", for {count}" }}."]
+  expect heard([item, "  1.00 each"]) == heard(["SOUP 3.00", "  {count} @ 1.00"])
+}
+
+test "QTY isn't a count below the price, with no name, or before a weight" {
+  expect purchases(["SOUP 3.00", "QTY 3"]) == ["Soup: 3 dollars."]
+  expect purchases(["QTY 3  3.00"]) == ["Qty 3: 3 dollars."]
+  expect purchases(["HAM QTY 3 LB  3.00"]) == ["Ham qty 3 pounds: 3 dollars."]
+}
+
+test "QTY outranks a number before the name, and a weight outranks both" {
+  (name, said) = each(("1 X FIGS", "Figs"), ("3 X FIGS", "Figs"), ("6 X FIGS", "6 X figs"))
+  expect purchases([name, "QTY 3", "3.00"]) == ["{said}: 3 dollars, for 3."]
+  expect purchases(["FIGS", "QTY 3", "3.00", "  0.5 lb"]) == ["Figs: 3 dollars, for 0.5 pounds."]
 }

@@ -1,4 +1,5 @@
 // Joins lines that can only be pieces of one, such as a name and the weight and price below it.
+import ./counts
 import ./layout
 import ./lines { Line }
 import ./measures { Measure }
@@ -106,6 +107,7 @@ fn gather(take pieces: List<Line>) -> Line {
   for edit piece in pieces {
     is_first_percent = whole.percents.is_empty() and not piece.percents.is_empty()
     is_column = piece.price is not none and not piece.others.is_empty()
+    piece.count = counts.find_labeled(piece)?.count
     if piece.has_name() or not (is_first_percent or is_column) { piece.name = "" }
     piece.words.clear()
     whole = merge(whole, piece)
@@ -133,6 +135,7 @@ fn merge(take first: Line, second: Line) -> Line {
     codes: first.codes + second.codes,
     percents: first.percents + second.percents,
     measure,
+    count: first.count else second.count,
     may_be_fuel: first.may_be_fuel and second.may_be_fuel,
     rate: first.rate else second.rate,
     is_detail: first.is_detail and second.is_detail,

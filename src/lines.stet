@@ -37,6 +37,7 @@ pub data Line {
   may_be_flag: Bool,
   may_be_flagged_price: Bool,    // What reads as the name for its price may be a flag.
   is_named_below: Bool = false,  // The next line has the name for its price.
+  count: Int? = none,            // From a line such as "QTY 3" between its name and its price.
 }
 
 // The printed lines `first..=last` are read right above a later one, or else at the end.

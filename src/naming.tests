@@ -105,7 +105,7 @@ const apples = "Apples: 2 dollars 98 cents, for 2 pounds at 1 dollar 49 cents pe
 const soup = "Soup: 3 dollars, for 3 at 1 dollar each."
 
 test "a count or a code may have a label, and a short name isn't taken for one" {
-  expect purchases(["SOUP", each("3", "QTY 3", "x3", "3 EA", "PLU 4131", "#4131 F"), "3.00"])
+  expect purchases(["SOUP", each("3", "QTY 1", "x3", "3 EA", "PLU 4131", "#4131 F"), "3.00"])
     == ["Soup: 3 dollars."]
   expect purchases(["SOUP", "554433", "3  1.00  3.00"]) == [soup]
   (row, name) = each(("V8", "V8"), ("12345 OJ", "Oj"), ("ITEM 1", "Item 1"))
