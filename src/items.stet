@@ -1,6 +1,60 @@
-// Counts what should be in the shopper's bag.
-import ./plan { Purchase }
+// Counts what should be in the shopper's bag, and tests the receipt's own count against that.
+import ./layout { Layout }
+import ./lines { Line }
+import ./plan { Plan, PrintedCount, Purchase }
+import ./rules
+import ./tokens { Token }
 
 pub fn count(purchases: [Purchase]) -> Int {
   purchases.sum(purchase => if purchase.is_fee_or_deposit { 0 } else { purchase.pieces() })
+}
+
+// The number on a line such as "# ITEMS SOLD 8".
+pub fn read_printed(row: [Token]) -> Int? {
+  if not row.any(token => token.key is "ITEM" | "ITEMS") { return none }
+  [number] =
+    row.filter(token => token.shape != :symbol and not is_count_word(token.key)) else return none
+  whole = try number.text.replace(",", "").parse_digits(10)
+  if number.text.has(',') and number.text != whole.with_commas() { none } else { whole }
+}
+
+fn is_count_word(word: Str) -> Bool {
+  word is "ITEM" | "ITEMS" | "TOTAL" | "NUMBER" | "NO" | "OF" | "SOLD" | "COUNT" | "IN"
+    | "TRANSACTION"
+}
+
+// `lines` are as they were printed, since a count may have been joined to the amount below it.
+pub fn find_printed(plan: Plan, layout: Layout, lines: [Line]) -> PrintedCount? {
+  last_item = plan.purchases.last()?.price.line else 0
+  line = try lines.first_where(line => line.number > last_item and line.item_count is not none)
+  PrintedCount { number: try line.item_count, fees: fees_and_deposits(plan, layout) }
+}
+
+// A fee below the subtotal is for the whole order, and wasn't rung up.
+fn fees_and_deposits(plan: Plan, layout: Layout) -> List<Int> {
+  var found = List<Int>()
+  for row in layout.rows[..layout.subtotal else layout.summary_end] {
+    price = row.line.price else continue
+    match plan.entries[price.id].role {
+      :part(owner, :price) if plan.purchases[owner].is_fee_or_deposit =>
+        found.push(plan.purchases[owner].pieces())
+      :part(_, :deposit) | :charge if row.topic is :deposit | :fee =>
+        found.push(row.line.measure?.pieces() else 1)
+      else => {}
+    }
+  }
+
+  found
+}
+
+// Stores count in several ways.
+pub fn fits(printed: PrintedCount, purchases: [Purchase]) -> Bool {
+  claim result == rules.count_fits(printed, purchases)
+
+  items = count(purchases)
+  goods = purchases.count(purchase => not purchase.is_fee_or_deposit)
+  fees = printed.fees
+  [items, items + fees.size, items + fees.sum(), goods, goods + fees.size, purchases.size].has(
+    printed.number
+  )
 }

@@ -1,4 +1,4 @@
-import ./hearing { heard }
+import ./hearing { heard, problems }
 
 test "a purchase is as many items as its count, or else one" {
   (measure, said) = each(
@@ -18,4 +18,64 @@ test "a fee or a deposit is no item" {
   extra = each("BAG FEE 0.10", "BAG FEE 2 @ 0.05  0.10", "BOTTLE DEPOSIT 0.10", "CRV\n0.10")
   expect heard([extra, "TEA 2.00"])[0] == "2 purchases, 1 item."
   expect heard(["TEA 2.00", "  CRV 6 @ 0.05  0.30"])[0] == "1 purchase."
+}
+
+fn misfit(printed: Int, items: Int) -> Text {
+  "The receipt counts {printed} item{if printed == 1 { "" } else { "s" }}, but its lines come to {items}."
+}
+
+test "the printed count may be spelled in several ways" {
+  line = each(
+    "ITEM COUNT $",
+    "# ITEMS SOLD $",
+    "TOTAL NUMBER OF ITEMS SOLD = $",
+    "No. of items: $",
+    "$ ITEMS",
+    "Items in Transaction:$",
+    "TOTAL ITEMS $",
+    "** $ ITEM **",
+  )
+  sums = each("@\nTOTAL 2.00", "TOTAL 2.00\n@", "SUBTOTAL 2.00\n@\nTOTAL 2.00")
+  expect problems(["TEA 2.00", sums.replace("@", line.replace("$", "1"))]) == []
+  expect problems(["TEA 2.00", sums.replace("@", line.replace("$", "3"))]) == [misfit(3, 1)]
+}
+
+test "other lines aren't the printed count" {
+  line = each(
+    "RETURN ITEMS WITHIN 30 DAYS",
+    "ITEMS 3 OF 4",
+    "TOTAL SOLD 3",
+    "ITEMS SOLD",
+    "ITEMS 2.5",
+    "ITEMS 2,5",
+    "ITEMS 1\nITEMS 3",
+  )
+  expect problems(["ITEMS 3", "TEA 2.00", "TOTAL 2.00", line]) == []
+  expect problems(["TEA 2.00", "TOTAL 3 ITEMS   2.00"]) == []
+  expect problems(["TEA 2.00", "TOTAL 2.00", "ITEMS ${each("3", " 3")}"]).size == 1
+}
+
+test "a misfit is the last thing to check" {
+  said = problems(["2 X TEA 2.00", "TOTAL 3.00", "ITEMS 1,200", "WIN $9", "WIN ¥9"])
+  expect said.size == 4
+  expect said.last() == "The receipt counts 1,200 items, but its lines come to 2."
+}
+
+test "the count may be of items or purchases, with or without all the fees and deposits" {
+  printed = each(0..30)
+  said = problems([
+    "12 X COLA 6.00",
+    "  CRV 12 @ 0.05  0.60",
+    "2 X BAG FEE 0.20",
+    "TEA 2.00",
+    "SERVICE FEE 1.00",
+    "SUBTOTAL 9.80",
+    "CARD FEE 0.20",
+    "TOTAL 10.00",
+    "ITEMS {printed}",
+  ])
+
+  // There are 13 items and 3 purchases, of which one is a fee. Three lines have 15 fees or
+  // deposits.
+  expect said == if printed is 13 | 16 | 28 | 2 | 3 | 5 { [] } else { [misfit(printed, 13)] }
 }

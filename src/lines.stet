@@ -1,4 +1,5 @@
 // Reads a receipt's text into lines, and lists every amount that's printed on it.
+import ./items
 import ./measures { Count, Found, Measure }
 import ./money { Currency, Money, Printed }
 import ./names
@@ -34,6 +35,7 @@ pub data Line {
   may_lack_thousands: Bool,  // Its price is printed like the 299.00 of "1 299.00".
   // Apart from amounts and a measure, it has at most a code, a count or a percentage.
   is_detail: Bool,
+  item_count: Int?,  // It's a line such as "ITEMS SOLD 8".
   may_be_flag: Bool,
   may_be_flagged_price: Bool,    // What reads as the name for its price may be a flag.
   is_named_below: Bool = false,  // The next line has the name for its price.
@@ -330,6 +332,7 @@ fn Receipt.add_line(edit self, row: [Token], number: Int, follows_break: Bool) {
       .any(token => token.figure is some(figure) and figure.places > 0),
     may_lack_thousands: price is not none and may_lack_thousands(row, price_at),
     is_detail: names.is_detail(label) or names.is_code_and_flag(row),
+    item_count: items.read_printed(row),
     may_be_flag: names.may_be_flag(row),
     may_be_flagged_price: price is not none and names.is_flag_and_codes(label),
   }

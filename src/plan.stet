@@ -59,10 +59,15 @@ pub data LooseMeasure { line: Int, measure: Measure, candidates: List<Size> }
 // the first one's.
 pub data Levy { row: Size, percent: Count, entry: Entry }
 
+// The receipt's own count of its items. `fees` has the count of each fee and deposit, which it may
+// include.
+pub data PrintedCount { number: Int, fees: List<Int> }
+
 pub type Plan {
   pub purchases: List<Purchase>,
   pub loose_measures: List<LooseMeasure> = [],
   pub levies: List<Levy> = [],
+  pub printed_count: PrintedCount? = none,
   pub doubtful_totals: List<Int> = [],  // The lines where a total may have lost its thousands.
   pub readonly entries: List<Entry>,
 }

@@ -2,6 +2,7 @@
 import ./counting
 import ./discounts
 import ./grouping
+import ./items
 import ./joining
 import ./layout
 import ./levies
@@ -44,5 +45,6 @@ pub fn interpret(receipt: Receipt, page: layout.Layout) -> Plan {
   weighing.attach(edit plan, page, around)
   summary.explain(edit plan, page, tally)
   plan.levies = levies.find(plan, page)
+  plan.printed_count = items.find_printed(plan, page, receipt.lines)
   plan
 }

@@ -704,3 +704,52 @@ test "bare counts, with a weight and an overcharge" {
     "Crisps: 2 at 2 pounds 20 pence each comes to 4 pounds 40 pence, but the printed price is 6 pounds 60 pence.",
   ]
 }
+
+test "bare counts, and a printed count that doesn't fit" {
+  receipt = """
+    2 BURGER   17.00
+    1 FRIES   4.00
+    3 COLA   7.50
+    SUBTOTAL   28.50
+    TAX   2.28
+    TOTAL   30.78
+    ITEM COUNT 7
+    """
+  expect sentences(receipt) == [
+    "3 purchases, 6 items.",
+    "Burger: 17 dollars, for 2.",
+    "Fries: 4 dollars.",
+    "Cola: 7 dollars 50 cents, for 3.",
+    "Subtotal: 28 dollars 50 cents.",
+    "Tax: 2 dollars 28 cents.",
+    "Total: 30 dollars 78 cents.",
+    "1 thing to check.",
+    "The receipt counts 7 items, but its lines come to 6.",
+  ]
+}
+
+test "marked counts, and a printed count that includes a fee" {
+  receipt = """
+    2 X COLA   3.00
+    12 GRAIN BREAD   3.50
+    SOUP
+    QTY 3
+    3.00
+    APPLES   2.98
+      2.00 lb @ 1.49/lb
+    BAG FEE   0.10
+    TOTAL   12.58
+    RETURN ITEMS WITHIN 30 DAYS
+    # ITEMS SOLD 8
+    """
+  expect sentences(receipt) == [
+    "5 purchases, 7 items.",
+    "Cola: 3 dollars, for 2.",
+    "12 grain bread: 3 dollars 50 cents.",
+    "Soup: 3 dollars, for 3.",
+    "Apples: 2 dollars 98 cents, for 2 pounds at 1 dollar 49 cents per pound.",
+    "Bag fee: 10 cents.",
+    "Total: 12 dollars 58 cents.",
+    "Everything adds up.",
+  ]
+}

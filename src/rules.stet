@@ -3,7 +3,7 @@
 import ./ledger { Entry, Role }
 import ./measures { Count, Measure, Quantity, Unit }
 import ./money { Money }
-import ./plan { Levy, Purchase }
+import ./plan { Levy, PrintedCount, Purchase }
 import ./repeats { Original }
 
 // Every sum is right, and no amount is uncertain or unexplained.
@@ -122,6 +122,25 @@ pub spec fn are_levies_fair(levies: [Levy], entries: [Entry], purchases: Int) ->
 pub spec fn billed(entry: Entry) -> Money {
   is_billed = entry.role is :part(_, :price | :deposit) | :tax | :charge | :late_charge
   if is_billed and entry.amount.value > 0 { entry.amount.value } else { 0 }
+}
+
+// The count is that of the items or of the purchases, with or without the fees and deposits.
+pub spec fn count_fits(printed: PrintedCount, purchases: [Purchase]) -> Bool {
+  items = purchases.sum(purchase => if is_in_bag(purchase) { purchase.pieces() } else { 0 })
+  goods = purchases.count(purchase => is_in_bag(purchase))
+  (beyond_items, beyond_goods) = (printed.number - items, printed.number - goods)
+  printed.number == purchases.size
+    or beyond_items == 0
+    or beyond_items == printed.fees.size
+    or beyond_items == printed.fees.sum()
+    or beyond_goods == 0
+    or beyond_goods == printed.fees.size
+}
+
+spec fn is_in_bag(purchase: Purchase) -> Bool { not purchase.is_fee_or_deposit }
+
+pub spec fn is_count_right(printed: PrintedCount?, purchases: [Purchase]) -> Bool {
+  printed is not some(count) or count_fits(count, purchases)
 }
 
 pub spec fn parts(entries: [Entry], purchase: Int) -> [Entry] {

@@ -26,6 +26,7 @@ pub fn say(receipt: Receipt, layout: Layout, plan: Plan) -> List<Text> {
     rules.adds_up(plan.entries)
       and rules.are_products_right(plan.purchases, plan.entries)
       and rules.are_levies_fair(plan.levies, plan.entries, plan.purchases.size)
+      and rules.is_count_right(plan.printed_count, plan.purchases)
       and plan.loose_measures.is_empty()
       and receipt.unreadable.is_empty()
       and plan.doubtful_totals.is_empty()
@@ -276,6 +277,7 @@ fn Speaker.problems(self) -> List<Text> {
     rules.adds_up(@ledger.entries)
       and rules.are_products_right(@plan.purchases, @ledger.entries)
       and rules.are_levies_fair(@plan.levies, @ledger.entries, @ledger.purchases.size)
+      and rules.is_count_right(@plan.printed_count, @plan.purchases)
       and @plan.loose_measures.is_empty()
       and @receipt.unreadable.is_empty()
       and @plan.doubtful_totals.is_empty()
@@ -303,6 +305,19 @@ fn Speaker.problems(self) -> List<Text> {
     + @plan.loose_measures.map(loose => @loose_measure(loose))
     + @unexplained_lines(findings)
     + @unexplained_figures()
+    + @wrong_count()
+}
+
+fn Speaker.wrong_count(self) -> List<Text> {
+  claim result.is_empty() == rules.is_count_right(@plan.printed_count, @plan.purchases)
+  claim not result.has(all_is_well)
+
+  printed = @plan.printed_count else return []
+  if items.fits(printed, @plan.purchases) { return [] }
+  counted = printed.number.with_noun("item", "items")
+  [
+    "The receipt counts {counted}, but its lines come to {items.count(@plan.purchases).with_commas()}.",
+  ]
 }
 
 fn Speaker.unexplained_figures(self) -> List<Text> {
