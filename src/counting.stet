@@ -53,8 +53,14 @@ pub fn decide(layout: Layout, matches: Matches) -> Tally {
 
   // Some stores add up the full prices first, and take the discounts off further down.
   var gross = Tally { ..usual, is_subtotal_before_discounts: true }
-  full_prices = question.sum(usual, 0, subtotal_at, treatment => treatment == :add)
-  discounts = question.sum(usual, 0, subtotal_at, treatment => treatment == :subtract)
+  reversed = layout.rows[..subtotal_at].sum(row => if row.is_reversal() {
+    effect(row, :subtract)
+  } else {
+    0
+  })
+
+  full_prices = question.sum(usual, 0, subtotal_at, treatment => treatment == :add) + reversed
+  discounts = question.sum(usual, 0, subtotal_at, treatment => treatment == :subtract) - reversed
   if discounts != 0
       and full_prices == subtotal
       and question.settle(
@@ -88,6 +94,9 @@ fn options(layout: Layout, at: Size, tax_count: Int, matches: Matches) -> List<T
   row = layout.rows[at]
   is_item = at < layout.items_end
   if not row.is_priced() or at >= layout.summary_end { return [:skip] }
+
+  // It comes off whatever is decided here. But if the sums forgot it, no other line is blamed.
+  if row.is_reversal() { return [:subtract, :skip] }
   if matches.has(at) and row.is_reduction() { return [:skip, :subtract] }
   if row.is_reduction() { return reduction_options(row, is_item) }
   if row.is_formal {

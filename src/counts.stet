@@ -1,5 +1,6 @@
 // Reads the counts that are printed with a name, as in "2 X COLA", "2 BURGER" and "SOUP QTY 3".
 import unicode
+import ./layout { Row }
 import ./lines { Line }
 import ./measures { Unit }
 import ./names
@@ -44,20 +45,24 @@ pub fn find_labeled(line: Line) -> Counted? {
 }
 
 // Whether a bare number is a count on this receipt. It could be part of a name, or number the
-// lines. `priced` has the lines of the coupons and the like too, which may be numbered as well.
-pub fn are_bare(bought: [Line], priced: [Line]) -> Bool {
-  numbers = lead_numbers(bought)
+// lines, and a coupon's or a return's may be numbered too.
+pub fn are_bare(bought: [Line], rows: [Row]) -> Bool {
+  numbers = bought.filter_map(lead_number)
   bought.size > 1
     and numbers.size == bought.size
     and not is_run(numbers)
-    and not is_run(lead_numbers(priced))
+    and not is_run(rows.filter_map(row => if row.is_priced() {
+      lead_number(row.line)
+    } else {
+      none
+    }))
 }
 
-fn lead_numbers(lines: [Line]) -> List<Int> {
-  lines.filter_map(line => find_lead(line.name, line.words)?.counted.count)
-}
+fn lead_number(line: Line) -> Int? { find_lead(line.name, line.words)?.counted.count }
 
-fn is_run(numbers: [Int]) -> Bool { numbers == List.filled_by(numbers.size, at => at + 1) }
+fn is_run(numbers: [Int]) -> Bool {
+  not numbers.is_empty() and numbers == List.filled_by(numbers.size, at => at + 1)
+}
 
 fn find_lead(name: Str, words: [Text]) -> Lead? {
   if not (try name.get(0)).is_digit() { return none }

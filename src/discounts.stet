@@ -83,6 +83,8 @@ pub fn attach(
 
 // What's left out here is a product, a sum of other discounts or an advertisement.
 fn is_discount(row: Row, tally: Tally, at: Size, is_among_items: Bool) -> Bool {
+  if row.is_reversal() { return false }
+
   // "STORE CREDIT 10%" reads like a payment, but has a percentage to test.
   if not row.is_reduction() {
     return tally.treatments[at] == :subtract and row.line.percent() is not none

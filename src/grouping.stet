@@ -2,10 +2,11 @@
 import ./counting { Tally }
 import ./counts
 import ./layout { Layout, Row }
-import ./lines { Line }
+import ./lines { Amount, Line }
 import ./measures { Count, Measure, Quantity, Rate, SmallCount }
 import ./names
-import ./plan { Plan, Purchase }
+import ./plan { Plan, Purchase, Status }
+import ./reversals
 import ./wording
 
 pub fn find_purchases(edit plan: Plan, layout: Layout, tally: Tally) {
@@ -31,25 +32,51 @@ pub fn find_purchases(edit plan: Plan, layout: Layout, tally: Tally) {
     }
 
     bought.push(named)
-    plan.assign(price, :part(plan.purchases.size, :price))
-    plan.purchases.push(Purchase {
-      name: named.name,
-      full_name: named.name,
-      row: at,
-      indent: named.indent,
-      words: named.words,
-      codes: named.codes,
-      percent: named.percent(),
-      price,
-      cost: price.value,
-      is_fee_or_deposit: wording.is_fee(named) or wording.topic(named) == :deposit,
-    })
+    add(edit plan, named, at, price, :bought)
   }
 
-  has_bare_counts =
-    counts.are_bare(bought, rows.filter(row => row.is_priced()).map(row => row.line))
-  for owner, named in bought {
-    if counts.find(named, has_bare_counts) is some(counted) {
+  plan.has_bare_counts = counts.are_bare(bought, rows)
+  read_counts(edit plan, rows, bought)
+}
+
+pub fn find_returns(edit plan: Plan, layout: Layout) {
+  rows = layout.rows[..layout.items_end]
+  is_nothing_bought = plan.purchases.is_empty()
+  var returned = List<Line>()
+  for at, row in rows {
+    price = row.line.price else continue
+    if row.topic != :returned { continue }
+    named = reversals.returned_item(row.line)
+    add(edit plan, named, at, price, :returned)
+    returned.push(named)
+  }
+
+  if is_nothing_bought { plan.has_bare_counts = counts.are_bare(returned, rows) }
+  read_counts(edit plan, rows, returned)
+}
+
+fn add(edit plan: Plan, named: Line, row: Size, price: Amount, status: Status) {
+  plan.assign(price, :part(plan.purchases.size, :price))
+  plan.purchases.push(Purchase {
+    status,
+    name: named.name,
+    full_name: named.name,
+    row,
+    indent: named.indent,
+    words: named.words,
+    codes: named.codes,
+    percent: named.percent(),
+    price,
+    cost: price.value,
+    is_fee_or_deposit: wording.is_fee(named) or wording.topic(named) == :deposit,
+  })
+}
+
+// `named` has the lines that name the purchases that were just added.
+fn read_counts(edit plan: Plan, rows: [Row], named: [Line]) {
+  for at, line in named {
+    owner = plan.purchases.size - named.size + at
+    if counts.find(line, plan.has_bare_counts) is some(counted) {
       plan.purchases[owner].name = counted.name
       plan.purchases[owner].count = counted.count
     }
@@ -81,7 +108,7 @@ fn read_columns(edit plan: Plan, line: Line, owner: Size) {
     for (count, name) in possible_counts(line, plan.purchases[owner]) {
       quantity = Quantity { count: SmallCount.of(count) else continue }
       measure = Measure { quantity, rate: Rate { price: unit_price.value } }
-      if measure.fit(line.value()) != :fits { continue }
+      if measure.fit(line.value().abs()) != :fits { continue }
 
       edit purchase = plan.purchases[owner]
       purchase.name = name

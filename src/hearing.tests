@@ -3,11 +3,16 @@ import ./reading
 
 pub fn heard(rows: [Str]) -> List<Text> { reading.sentences(rows.join("\n")) }
 
-// The sentences of the purchases.
+// The sentences of the purchases and the returns.
 pub fn purchases(rows: [Str]) -> List<Text> {
   sentences = heard(rows)
-  count = sentences[0].cut(' ').0.to_int() else panic("the count comes first")
-  sentences[1..count + 1]
+  sentences[1..=announced(sentences, "purchase") + announced(sentences, "return")]
+}
+
+// How many of these the first sentence says that there are.
+pub fn announced(sentences: [Text], noun: Str) -> Int {
+  part = sentences[0].split_text(", ").first_where(each => each.contains(noun)) else return 0
+  part.cut(' ').0.to_int() else panic("the count comes first")
 }
 
 // The sentences after the verdict.

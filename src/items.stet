@@ -1,12 +1,16 @@
 // Counts what should be in the shopper's bag, and tests the receipt's own count against that.
 import ./layout { Layout }
 import ./lines { Line }
-import ./plan { Plan, PrintedCount, Purchase }
+import ./plan { Plan, PrintedCount, Purchase, count_with }
 import ./rules
 import ./tokens { Token }
 
 pub fn count(purchases: [Purchase]) -> Int {
-  purchases.sum(purchase => if purchase.is_fee_or_deposit { 0 } else { purchase.pieces() })
+  purchases.sum(purchase => if is_goods(purchase) { purchase.pieces() } else { 0 })
+}
+
+fn is_goods(purchase: Purchase) -> Bool {
+  purchase.status == :bought and not purchase.is_fee_or_deposit
 }
 
 // The number on a line such as "# ITEMS SOLD 8".
@@ -25,7 +29,7 @@ fn is_count_word(word: Str) -> Bool {
 
 // `lines` are as they were printed, since a count may have been joined to the amount below it.
 pub fn find_printed(plan: Plan, layout: Layout, lines: [Line]) -> PrintedCount? {
-  last_item = plan.purchases.last()?.price.line else 0
+  last_item = plan.purchases.map(purchase => purchase.price.line).max() else 0
   line = try lines.first_where(line => line.number > last_item and line.item_count is not none)
   PrintedCount { number: try line.item_count, fees: fees_and_deposits(plan, layout) }
 }
@@ -52,9 +56,10 @@ pub fn fits(printed: PrintedCount, purchases: [Purchase]) -> Bool {
   claim result == rules.count_fits(printed, purchases)
 
   items = count(purchases)
-  goods = purchases.count(purchase => not purchase.is_fee_or_deposit)
+  goods = purchases.count(purchase => is_goods(purchase))
+  bought = count_with(purchases, :bought)
   fees = printed.fees
-  [items, items + fees.size, items + fees.sum(), goods, goods + fees.size, purchases.size].has(
+  [items, items + fees.size, items + fees.sum(), goods, goods + fees.size, bought].has(
     printed.number
   )
 }

@@ -57,9 +57,7 @@ fn completes(first: Line, second: Line) -> Bool {
 
   // "STAFF 20%" and a bare "20%" introduce a discount, though no word says so.
   if second.value() < 0 and first.name.ends_with("%") { return true }
-  first.has_name()
-    and second.price is not none
-    and (second.value() >= 0 or wording.topic(first) != :plain)
+  first.has_name() and second.price is not none and naming.may_have_price(first, second.value())
 }
 
 // A long name starts where the other items do, and goes on further in. A heading is different, as
@@ -134,6 +132,7 @@ fn merge(take first: Line, second: Line) -> Line {
     words: first.words + second.words,
     codes: first.codes + second.codes,
     percents: first.percents + second.percents,
+    announced: first.announced,
     measure,
     count: first.count else second.count,
     may_be_fuel: first.may_be_fuel and second.may_be_fuel,

@@ -1,5 +1,6 @@
 // Receipts made of any lines in any order. Whatever the program makes of them, the rules must hold
 // for what it says.
+import ./hearing { announced }
 import ./ledger { Entry }
 import ./reading { interpret, lay_out, sentences }
 
@@ -18,6 +19,10 @@ table Label      | text: Str {
   net            | "YOUR PRICE"
   deposit        | "CRV"
   refund         | "REFUND"
+  returned       | "RETURN TEA"
+  marked_count   | "2 X TEA"
+  labeled_count  | "QTY 2"
+  item_count     | "ITEMS 2"
   count          | "2 @ 0.50"
   offer          | "2 FOR 1.00"
   weight         | "0.50 lb"
@@ -97,7 +102,7 @@ test "what's heard adds up to the total, or misses it by just what's said" (
   after: List<Jumbled>,
 ) {
   said = sentences("{print(before)}\nTEA 2.00\n{print(after)}\nTOTAL 3.00", :dollars)
-  count = said[0].cut(' ').0.to_int() else panic("the count comes first")
+  count = purchase_sentences(said).size
   verdict = said.find_where(
     sentence => sentence.ends_with(" to check.") or sentence == "Everything adds up."
   ) else panic("there's a verdict")
@@ -108,7 +113,7 @@ test "what's heard adds up to the total, or misses it by just what's said" (
   var sum = 0
   for sentence in said[1..count + 1] {
     expect amount_after_name(sentence) >= 0
-    sum += amount_after_name(sentence)
+    sum += amount_after_name(sentence) * if sentence.starts_with("Returned, ") { -1 } else { 1 }
   }
 
   for sentence in said[count + 1..total_at] {
@@ -171,7 +176,7 @@ fn amount_starts(text: Str) -> List<Int> {
 }
 
 fn purchase_sentences(said: [Text]) -> List<Text> {
-  said[1..=said[0].cut(' ').0.to_int() else panic("the count comes first")]
+  said[1..=announced(said, "purchase") + announced(said, "return")]
 }
 
 // This doesn't rely on the program's list of amounts, or on the roles that it gives them.

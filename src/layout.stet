@@ -1,5 +1,6 @@
 // Finds a receipt's price column, and where its items end and its total stands.
 import ./lines { Line }
+import ./reversals
 import ./wording { Topic }
 
 pub data Row { line: Line, topic: Topic, is_formal: Bool, is_in_column: Bool }
@@ -27,8 +28,10 @@ pub fn Row.is_formally(self, topic: Topic) -> Bool {
   @is_priced() and @is_formal and @topic == topic
 }
 
+pub fn Row.is_reversal(self) -> Bool { @topic == :returned }
+
 pub fn Row.is_reduction(self) -> Bool {
-  if not @is_priced() { return false }
+  if not @is_priced() or @is_reversal() { return false }
   if @topic is :coupon | :saving | :discount | :savings_total { return true }
   @line.value() < 0 and not (@is_formal and @topic is :subtotal | :tax | :total | :change)
 }
@@ -43,6 +46,17 @@ pub fn Row.may_be_item(self) -> Bool {
   @is_priced() and not @is_reduction() and (@topic == :plain or not @is_formal)
 }
 
+// The sums may yet show "PROMO MUG" to be a product.
+fn Row.may_be_bought(self) -> Bool {
+  @is_priced()
+    and @line.value() >= 0
+    and (not @is_formal or @topic is :plain | :deposit | :fee | :payment)
+}
+
+pub fn Layout.is_nothing_bought(self) -> Bool {
+  not @rows[..@items_end].any(row => row.may_be_bought())
+}
+
 pub fn study(lines: [Line]) -> Layout {
   var rows = lines.map(line => Row {
     line,
@@ -53,18 +67,35 @@ pub fn study(lines: [Line]) -> Layout {
 
   total = find_total(rows)
   end = total else rows.size
-  limit = rows[..end].find_last_where(row => row.is_formally(:subtotal))
+  last_subtotal = rows[..end].find_last_where(row => row.is_formally(:subtotal))
+  limit = last_subtotal
     else total
     else rows.find_where(
       row => row.is_formally(:tax) or (row.is_settlement() and not wording.says(row.line, "GIFT"))
     )
     else rows.size
-  after_items = rows[..limit].find_last_where(row => row.may_be_item()).map(at => at + 1) else 0
+  after_items = rows[..limit]
+      .find_last_where(
+        row => row.may_be_item()
+          or (last_subtotal is not none and reversals.topic(row.line, false) is not none)
+      )
+      .map(at => at + 1)
+    else 0
   items_end = find_from(rows[..limit], after_items, row => row.is_summary()) else limit
   summary_end = total else find_from(rows, items_end, row => row.is_settlement()) else rows.size
   subtotal = find_from(rows[..summary_end], items_end, row => row.is_formally(:subtotal))
   mark_price_column(edit rows, summary_end)
-  Layout { rows, items_end, summary_end, subtotal, total }
+  var page = Layout { rows, items_end, summary_end, subtotal, total }
+  page.mark_reversals()
+  page
+}
+
+fn Layout.mark_reversals(edit self) {
+  is_nothing_bought = @is_nothing_bought()
+  for edit row in @rows[..@items_end] {
+    row.topic = reversals.topic(row.line, is_nothing_bought) else continue
+    row.is_formal = true
+  }
 }
 
 pub fn find_from(rows: [Row], from: Size, is_wanted: fn(Row) -> Bool) -> Size? {

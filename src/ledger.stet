@@ -110,14 +110,15 @@ pub fn charged(entries: [Entry]) -> Money {
   entries.sum(entry => entry.charge())
 }
 
-// The unit price may be the one before a saving, or the one after a discount.
+// The unit price may be the one before a saving, or the one after a discount. A return's may lack
+// the minus.
 pub fn is_miscalculated(measure: Measure, parts: [Entry]) -> Bool {
   claim result == rules.is_miscalculated(measure, parts)
 
   price = parts.sum(part => if part.role is :part(_, :price) { part.amount.value } else { 0 })
   saved =
     parts.sum(part => if part.role is :part(_, :saving) { part.amount.value.abs() } else { 0 })
-  [price, price + saved, cost(parts)].all(each => measure.fit(each) == :misses)
+  [price, price.abs() + saved, cost(parts)].all(each => measure.fit(each) == :misses)
 }
 
 pub fn Ledger.new(entries: [Entry], purchase_count: Size) -> Ledger {

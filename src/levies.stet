@@ -37,15 +37,15 @@ fn shows_taxed_amount(plan: Plan, line: Line) -> Bool {
   line.others.any(other => plan.entries[other.id].role is :repeat(:taxed(_, _)) | :unexplained)
 }
 
-pub fn excesses(levies: [Levy], books: Ledger) -> List<Excess> {
-  claim result.is_empty() == rules.are_levies_fair(levies, books.entries, books.purchases.size)
+pub fn excesses(levies: [Levy], books: Ledger, purchase_count: Size) -> List<Excess> {
+  claim result.is_empty() == rules.are_levies_fair(levies, books.entries, purchase_count)
 
   if books.total() is some(total) and total < 0 { return [] }
   charged = ledger.charged(books.entries)
   var found = List<Excess>()
   for levy in levies {
     base = charged - levy.entry.charge()
-    if exceeds_share(levy, base, books.purchases.size) { found.push(Excess { levy, base }) }
+    if exceeds_share(levy, base, purchase_count) { found.push(Excess { levy, base }) }
   }
 
   found

@@ -4,8 +4,9 @@ import ./measures { Count, Found, Measure }
 import ./money { Currency, Money, Printed }
 import ./names
 import ./naming
+import ./reversals
 import ./tokens { Notation, Token }
-import ./wording
+import ./wording { Topic }
 
 // All of a receipt's amounts together stay below this, so that no sum of them can overflow.
 const max_sum: Money = 10_000_000_000_000
@@ -37,9 +38,11 @@ pub data Line {
   is_detail: Bool,
   item_count: Int?,  // It's a line such as "ITEMS SOLD 8".
   may_be_flag: Bool,
-  may_be_flagged_price: Bool,    // What reads as the name for its price may be a flag.
-  is_named_below: Bool = false,  // The next line has the name for its price.
-  count: Int? = none,            // From a line such as "QTY 3" between its name and its price.
+  may_be_flagged_price: Bool,     // What reads as the name for its price may be a flag.
+  is_named_below: Bool = false,   // The next line has the name for its price.
+  count: Int? = none,             // From a line such as "QTY 3" between its name and its price.
+  announced: Topic? = none,       // What a line such as "RETURN" right above it says that it is.
+  may_be_returned: Bool = false,  // Nothing on its receipt was bought.
 }
 
 // The printed lines `first..=last` are read right above a later one, or else at the end.
@@ -111,6 +114,7 @@ pub fn read(text: Str, currency: Currency? = none, move: Move? = none) -> Receip
   }
 
   naming.remove_flags(edit receipt.lines)
+  reversals.mark_announced(edit receipt.lines)
   var sum: Money = 0
   for amount in receipt.amounts {
     sum += amount.value.abs()

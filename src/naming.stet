@@ -1,6 +1,7 @@
 // Decides whose name a price has when it has none on its own line. The name that comes first has
 // it, unless the receipt shows that it prints names below their prices.
 import ./lines { Line }
+import ./money { Money }
 import ./wording
 
 // Prices that alternate with names, so that each could have the name above it or the one below.
@@ -42,13 +43,12 @@ pub fn name_above(lines: [Line], at: Size) -> Size? {
   if not lacks_name(lines[at]) { return none }
   above = try Size.of(block_start(lines, at) - 1)
   name = lines[above]
+  if is_name(name) and may_have_price(name, lines[at].value()) { above } else { none }
+}
 
-  // An amount with a minus, below a product's name, is a discount.
-  if is_name(name) and (lines[at].value() >= 0 or wording.topic(name) != :plain) {
-    above
-  } else {
-    none
-  }
+// An amount with a minus, below a product's name, is a discount, unless the product is going back.
+pub fn may_have_price(name: Line, price: Money) -> Bool {
+  price >= 0 or wording.topic(name) != :plain or name.announced is not none or name.may_be_returned
 }
 
 // The prices whose name is on the next line.

@@ -5,8 +5,11 @@ import ./lines { Amount, Line }
 import ./measures { Count, Measure, Quantity, SmallCount }
 import ./money { Money }
 
-// `row` is the row that has its price.
+pub type Status = bought | returned
+
+// `row` is the row that has its price. A return is kept as a purchase whose price is below zero.
 pub data Purchase {
+  status: Status = :bought,
   name: Text,
   row: Size,
   indent: Int,
@@ -21,6 +24,10 @@ pub data Purchase {
   count: Int? = none,  // One that was printed with its name, unless its measure outranks that.
   full_name: Text,     // Its name with the count still in it.
   is_fee_or_deposit: Bool,
+}
+
+pub fn count_with(purchases: [Purchase], status: Status) -> Size {
+  purchases.count(purchase => purchase.status == status)
 }
 
 pub fn Purchase.pieces(self) -> Int { @measure?.pieces() else @count else 1 }
@@ -67,6 +74,7 @@ pub type Plan {
   pub purchases: List<Purchase>,
   pub loose_measures: List<LooseMeasure> = [],
   pub levies: List<Levy> = [],
+  pub has_bare_counts: Bool = false,
   pub printed_count: PrintedCount? = none,
   pub doubtful_totals: List<Int> = [],  // The lines where a total may have lost its thousands.
   pub readonly entries: List<Entry>,

@@ -6,7 +6,7 @@ import ./items
 import ./joining
 import ./layout
 import ./levies
-import ./lines { Receipt }
+import ./lines { Line, Receipt }
 import ./money { Currency }
 import ./moving
 import ./neighbors
@@ -24,10 +24,18 @@ pub fn sentences(text: Str, currency: Currency? = none) -> List<Text> {
 // If the only total is above the items, the text is read again with the total below them.
 pub fn lay_out(text: Str, currency: Currency?) -> (Receipt, layout.Layout) {
   receipt = lines.read(text, currency)
-  page = layout.study(joining.join(receipt.lines))
+  page = study(receipt)
   move = moving.find(page) else return (receipt, page)
   moved = lines.read(text, currency, move)
-  (moved, layout.study(joining.join(moved.lines)))
+  (moved, study(moved))
+}
+
+// If nothing was bought, a name keeps the amount with a minus below it, so the lines are joined
+// again.
+fn study(receipt: Receipt) -> layout.Layout {
+  page = layout.study(joining.join(receipt.lines))
+  if not page.is_nothing_bought() { return page }
+  layout.study(joining.join(receipt.lines.map(line => Line { ..line, may_be_returned: true })))
 }
 
 pub fn interpret(receipt: Receipt, page: layout.Layout) -> Plan {
@@ -42,7 +50,10 @@ pub fn interpret(receipt: Receipt, page: layout.Layout) -> Plan {
   around = neighbors.find(page, plan.purchases)
   discounts.attach(edit plan, page, tally, around, matches)
   regular.attach(edit plan, page, around)
-  weighing.attach(edit plan, page, around)
+
+  // The returns are only added now, so that no discount is given to one.
+  grouping.find_returns(edit plan, page)
+  weighing.attach(edit plan, page, neighbors.find(page, plan.purchases))
   summary.explain(edit plan, page, tally)
   plan.levies = levies.find(plan, page)
   plan.printed_count = items.find_printed(plan, page, receipt.lines)

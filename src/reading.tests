@@ -753,3 +753,45 @@ test "marked counts, and a printed count that includes a fee" {
     "Everything adds up.",
   ]
 }
+
+test "returns among the purchases" {
+  receipt = """
+    SHIRT   25.00
+    RETURN SHIRT   -20.00
+    RETURN SOCKS   -8.00
+      2 @ 4.00
+    BELT   12.00
+    TOTAL   9.00
+    VISA   9.00
+    ITEMS SOLD 5
+    """
+  expect sentences(receipt) == [
+    "2 purchases, 2 returns.",
+    "Shirt: 25 dollars.",
+    "Returned, Shirt: 20 dollars back.",
+    "Returned, Socks: 8 dollars back, for 2 at 4 dollars each.",
+    "Belt: 12 dollars.",
+    "Total: 9 dollars.",
+    "Payment, Visa: 9 dollars.",
+    "Everything adds up.",
+  ]
+}
+
+test "nothing but returns" {
+  receipt = """
+    JEANS   -15.00
+    SHIRT   -20.00
+    TAX   -2.80
+    TOTAL   -37.80
+    VISA   -37.80
+    """
+  expect sentences(receipt) == [
+    "0 purchases, 2 returns.",
+    "Returned, Jeans: 15 dollars back.",
+    "Returned, Shirt: 20 dollars back.",
+    "Tax: minus 2 dollars 80 cents.",
+    "Total: minus 37 dollars 80 cents.",
+    "Refund, Visa: 37 dollars 80 cents.",
+    "Everything adds up.",
+  ]
+}

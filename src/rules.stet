@@ -94,12 +94,12 @@ spec fn conversion(from: Unit, to: Unit) -> (Int, Int)? {
 }
 
 // Whether the measure gives neither the purchase's printed price, nor its price before its savings,
-// nor its final cost. `parts` are the purchase's amounts.
+// nor its final cost. `parts` are the purchase's amounts. A return's price may be taken unsigned.
 pub spec fn is_miscalculated(measure: Measure, parts: [Entry]) -> Bool {
   price = parts.sum(part => if part.role is :part(_, :price) { part.amount.value } else { 0 })
   saved = parts.sum(part => if part.role is :part(_, :saving) { size(part) } else { 0 })
   multiplies_out(measure, price) == false
-    and multiplies_out(measure, price + saved) == false
+    and multiplies_out(measure, unsigned(price) + saved) == false
     and multiplies_out(measure, bill(parts)) == false
 }
 
@@ -129,7 +129,7 @@ pub spec fn count_fits(printed: PrintedCount, purchases: [Purchase]) -> Bool {
   items = purchases.sum(purchase => if is_in_bag(purchase) { purchase.pieces() } else { 0 })
   goods = purchases.count(purchase => is_in_bag(purchase))
   (beyond_items, beyond_goods) = (printed.number - items, printed.number - goods)
-  printed.number == purchases.size
+  printed.number == bought(purchases)
     or beyond_items == 0
     or beyond_items == printed.fees.size
     or beyond_items == printed.fees.sum()
@@ -137,10 +137,18 @@ pub spec fn count_fits(printed: PrintedCount, purchases: [Purchase]) -> Bool {
     or beyond_goods == printed.fees.size
 }
 
-spec fn is_in_bag(purchase: Purchase) -> Bool { not purchase.is_fee_or_deposit }
+spec fn is_in_bag(purchase: Purchase) -> Bool {
+  purchase.status == :bought and not purchase.is_fee_or_deposit
+}
+
+pub spec fn bought(purchases: [Purchase]) -> Int {
+  purchases.count(purchase => purchase.status == :bought)
+}
 
 pub spec fn is_count_right(printed: PrintedCount?, purchases: [Purchase]) -> Bool {
-  printed is not some(count) or count_fits(count, purchases)
+  printed is not some(count)
+    or purchases.any(purchase => purchase.status == :returned)
+    or count_fits(count, purchases)
 }
 
 pub spec fn parts(entries: [Entry], purchase: Int) -> [Entry] {

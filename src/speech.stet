@@ -6,7 +6,7 @@ import ./levies { Excess }
 import ./lines { Amount, Line, Receipt }
 import ./measures { Measure }
 import ./money { Money }
-import ./plan { LooseMeasure, Plan, Purchase, percent_off }
+import ./plan { LooseMeasure, Plan, Purchase, count_with, percent_off }
 import ./rules
 import ./wording
 
@@ -25,7 +25,7 @@ pub fn say(receipt: Receipt, layout: Layout, plan: Plan) -> List<Text> {
   claim if result.last() == all_is_well {
     rules.adds_up(plan.entries)
       and rules.are_products_right(plan.purchases, plan.entries)
-      and rules.are_levies_fair(plan.levies, plan.entries, plan.purchases.size)
+      and rules.are_levies_fair(plan.levies, plan.entries, rules.bought(plan.purchases))
       and rules.is_count_right(plan.printed_count, plan.purchases)
       and plan.loose_measures.is_empty()
       and receipt.unreadable.is_empty()
@@ -46,7 +46,8 @@ pub fn say(receipt: Receipt, layout: Layout, plan: Plan) -> List<Text> {
   }
 
   var sentences: List<Text> = [overview(plan)]
-  for at in 0..plan.purchases.size { sentences.push(speaker.purchase(at)) }
+  in_order = List.filled_by(plan.purchases.size, at => at).sorted_by(at => plan.purchases[at].row)
+  for at in in_order { sentences.push(speaker.purchase(at)) }
   sentences.append(speaker.ledger.others.filter_map(entry => speaker.adjustment(entry)))
   problems = speaker.problems()
   if problems.is_empty() { return sentences + [all_is_well] }
@@ -54,9 +55,12 @@ pub fn say(receipt: Receipt, layout: Layout, plan: Plan) -> List<Text> {
 }
 
 fn overview(plan: Plan) -> Text {
-  (purchases, item_count) = (plan.purchases.size, items.count(plan.purchases))
+  purchases = count_with(plan.purchases, :bought)
+  item_count = items.count(plan.purchases)
+  returns = count_with(plan.purchases, :returned)
   var parts: List<Text> = [purchases.with_noun("purchase", "purchases")]
   if item_count != purchases { parts.push(item_count.with_noun("item", "items")) }
+  if returns > 0 { parts.push(returns.with_noun("return", "returns")) }
   "{parts.join(", ")}."
 }
 
@@ -102,7 +106,8 @@ fn Speaker.purchase(self, at: Size) -> Text {
   purchase = @plan.purchases[at]
   entries = @ledger.purchases[at]
   cost = ledger.cost(entries)
-  var clauses: List<Text> = [@money(cost)]
+  is_return = purchase.status == :returned
+  var clauses: List<Text> = [if is_return { "{@money(-cost)} back" } else { @money(cost) }]
   if purchase.count is some(count) and count > 1 { clauses.push("for {count}") }
   if purchase.measure is some(measure) { clauses.push(@measure_clause(measure)) }
   deposits = entries.filter(entry => entry.role is :part(_, :deposit))
@@ -117,7 +122,7 @@ fn Speaker.purchase(self, at: Size) -> Text {
 
   if purchase.regular_price is some(price) { clauses.push("regularly {@money(price)}") }
   if @uncertain.get(at) is some(discounts) { clauses.push(@uncertain_clause(cost, discounts)) }
-  "{@name_of(purchase)}: {clauses.join(", ")}."
+  "{if is_return { "Returned, " } else { "" }}{@name_of(purchase)}: {clauses.join(", ")}."
 }
 
 fn Speaker.discounts(self, entries: [Entry], wanted: Part) -> Text? {
@@ -276,7 +281,7 @@ fn Speaker.problems(self) -> List<Text> {
   claim if result.is_empty() {
     rules.adds_up(@ledger.entries)
       and rules.are_products_right(@plan.purchases, @ledger.entries)
-      and rules.are_levies_fair(@plan.levies, @ledger.entries, @ledger.purchases.size)
+      and rules.are_levies_fair(@plan.levies, @ledger.entries, rules.bought(@plan.purchases))
       and rules.is_count_right(@plan.printed_count, @plan.purchases)
       and @plan.loose_measures.is_empty()
       and @receipt.unreadable.is_empty()
@@ -301,7 +306,8 @@ fn Speaker.problems(self) -> List<Text> {
   findings.filter_map(finding => @problem(finding, findings))
     + (if is_total_wrong { @damaged_lines() } else { [] })
     + @wrong_products()
-    + levies.excesses(@plan.levies, @ledger).map(excess => @excess(excess))
+    + levies.excesses(@plan.levies, @ledger, count_with(@plan.purchases, :bought))
+      .map(excess => @excess(excess))
     + @plan.loose_measures.map(loose => @loose_measure(loose))
     + @unexplained_lines(findings)
     + @unexplained_figures()
@@ -313,7 +319,8 @@ fn Speaker.wrong_count(self) -> List<Text> {
   claim not result.has(all_is_well)
 
   printed = @plan.printed_count else return []
-  if items.fits(printed, @plan.purchases) { return [] }
+  has_return = @plan.purchases.any(purchase => purchase.status == :returned)
+  if has_return or items.fits(printed, @plan.purchases) { return [] }
   counted = printed.number.with_noun("item", "items")
   [
     "The receipt counts {counted}, but its lines come to {items.count(@plan.purchases).with_commas()}.",
@@ -412,7 +419,7 @@ fn Speaker.wrong_products(self) -> List<Text> {
 fn Speaker.wrong_product(self, purchase: Purchase, measure: Measure) -> Text {
   product = measure.product().map(value => @money(value)) else "far more"
   "{@name_of(purchase)}: {measure.say(@receipt.currency)} comes to {product}, "
-    + "but the printed price is {@money(purchase.price.value)}."
+    + "but the printed price is {@money(purchase.price.value.abs())}."
 }
 
 fn Speaker.excess(self, excess: Excess) -> Text {
@@ -425,7 +432,7 @@ fn Speaker.excess(self, excess: Excess) -> Text {
 
 fn Speaker.loose_measure(self, loose: LooseMeasure) -> Text {
   is_wrong =
-    loose.candidates.all(at => loose.measure.fit(@plan.purchases[at].price.value) == :misses)
+    loose.candidates.all(at => loose.measure.fit(@plan.purchases[at].price.value.abs()) == :misses)
   "Uncertain: line {@number(loose.line)}, {@measure_clause(loose.measure)}, "
     + "may belong to {@either(loose.candidates)}."
     + if is_wrong { " No price beside it matches." } else { "" }

@@ -217,7 +217,8 @@ fn explain_taxed_amount(edit plan: Plan, row: Row, tax: Amount) {
   for base in row.line.others { plan.assign(base, :repeat(:taxed(percent, tax.id))) }
 }
 
-// "YOU SAVED 3.00" may add up all the discounts, or those of one kind.
+// "YOU SAVED 3.00" may add up all the discounts, or those of one kind, and "REFUND -3.00" the
+// returns.
 fn explain_savings_totals(edit plan: Plan, layout: Layout, tally: Tally) {
   var by_topic = Map<Topic, Money>(), by_treatment = Map<Treatment, Money>()
   for at, row in layout.rows {
@@ -237,6 +238,12 @@ fn explain_savings_totals(edit plan: Plan, layout: Layout, tally: Tally) {
     ) else 0
   )
   sums = by_topic.values() + by_treatment.values() + [printed, implied, printed + implied]
+  returned = plan.purchases.sum(purchase => if purchase.status == :returned {
+    -purchase.price.value
+  } else {
+    0
+  })
+
   net_subtotal = net_subtotal_row(plan, layout, tally)
   var spoken = Map<Money, Size>()
   for at, row in layout.rows {
@@ -252,7 +259,7 @@ fn explain_savings_totals(edit plan: Plan, layout: Layout, tally: Tally) {
       leave_uncertain(edit plan, price, :not_taken_off)
     } else if spoken.get(size) is some(first) {
       plan.assign(price, :repeat(:savings_total(first)))
-    } else if sums.has(size) {
+    } else if sums.has(size) or (size == returned and not wording.says_offer(row.line)) {
       plan.assign(price, :savings_total)
       spoken[size] = price.id
     } else if tally.doubts.get(at) is some(reason) and row.topic != :savings_total {

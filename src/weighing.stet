@@ -44,13 +44,14 @@ fn measure_of(row: Row) -> Measure { row.line.measure else panic("only rows with
 
 // The unit price may be the one before a saving, or the one after a discount.
 fn may_fit(measure: Measure, purchase: Purchase) -> Bool {
-  [purchase.price.value, purchase.price.value + purchase.saved, purchase.cost].any(
+  printed = purchase.price.value.abs()
+  [printed, printed + purchase.saved, purchase.cost].any(
     price => purchase.counted(measure).fit(price) == :fits
   )
 }
 
 fn fits_price(measure: Measure, purchase: Purchase) -> Bool {
-  measure.fit(purchase.price.value) == :fits
+  measure.fit(purchase.price.value.abs()) == :fits
 }
 
 // A measure that repeats a price can only belong to a purchase with that price.

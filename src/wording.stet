@@ -19,6 +19,7 @@ pub type Topic =
   | total
   | payment
   | change
+  | returned  // Only the layout gives this one, since it has to be among the items.
 
 fn word_set(words: Str) -> Set<Text> { Set.of(words.words().map(word => Text(word))) }
 
@@ -92,6 +93,10 @@ pub fn says_regular(line: Line) -> Bool { mentions(line, regular_words) }
 pub fn says_sum_of_savings(line: Line) -> Bool { mentions(line, savings_sum_words) }
 
 pub fn says_refund(line: Line) -> Bool { mentions(line, refund_words) }
+
+pub fn is_refund_word(word: Str) -> Bool { refund_words.has(word) }
+
+pub fn says_offer(line: Line) -> Bool { offer(line) is not none }
 
 pub fn says_failed(line: Line) -> Bool {
   mentions(line, failure_words) or mentions(line, cancellation_words)

@@ -1,0 +1,42 @@
+// Tells by their wording which lines among the items take something back.
+import ./lines { Line }
+import ./names
+import ./tokens
+import ./wording { Topic }
+
+// Gives each line what the line right above it announces, if that says nothing else.
+pub fn mark_announced(edit lines: List<Line>) {
+  for at in 1..lines.size {
+    if not lines[at].follows_break { lines[at].announced = announcement(lines[at - 1]) }
+  }
+}
+
+fn announcement(line: Line) -> Topic? {
+  if not line.is_only_text() { return none }
+  if line.words.size == 1 and wording.says_refund(line) { :returned } else { none }
+}
+
+// What the line would be if it stood among the items.
+pub fn topic(line: Line, is_nothing_bought: Bool) -> Topic? {
+  if line.value() >= 0 or not names_a_product(line) { return none }
+  is_return = wording.says_refund(line)
+    or line.announced == :returned
+    or (is_nothing_bought and not wording.says_offer(line))
+  if is_return { :returned } else { none }
+}
+
+// "RETURN TV" does. "DEPOSIT REFUND" and "REFUND TO VISA" don't.
+fn names_a_product(line: Line) -> Bool {
+  if not line.has_name() { return false }
+  if not wording.is_formal(line) { return true }
+  wording.topic(line) is :plain | :refund
+    and tokens.split_pieces(line.name)
+      .any(piece => piece.shape == :word and not wording.is_register_word(piece.key))
+}
+
+// The return's line without the word that makes it one.
+pub fn returned_item(line: Line) -> Line {
+  pieces = tokens.split_pieces(line.name)
+  at = pieces.find_where(piece => wording.is_refund_word(piece.key)) else return line
+  Line { ..line, name: names.without(pieces, at, at + 1) }
+}
