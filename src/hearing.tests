@@ -3,10 +3,12 @@ import ./reading
 
 pub fn heard(rows: [Str]) -> List<Text> { reading.sentences(rows.join("\n")) }
 
-// The sentences of the purchases and the returns.
-pub fn purchases(rows: [Str]) -> List<Text> {
-  sentences = heard(rows)
-  sentences[1..=announced(sentences, "purchase") + announced(sentences, "return")]
+pub fn purchases(rows: [Str]) -> List<Text> { purchase_sentences(heard(rows)) }
+
+// The sentences of the purchases, the voided ones and the returns.
+pub fn purchase_sentences(sentences: [Text]) -> List<Text> {
+  voided = sentences.count(sentence => sentence.ends_with(", not charged."))
+  sentences[1..=announced(sentences, "purchase") + voided + announced(sentences, "return")]
 }
 
 // How many of these the first sentence says that there are.

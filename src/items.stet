@@ -29,7 +29,8 @@ fn is_count_word(word: Str) -> Bool {
 
 // `lines` are as they were printed, since a count may have been joined to the amount below it.
 pub fn find_printed(plan: Plan, layout: Layout, lines: [Line]) -> PrintedCount? {
-  last_item = plan.purchases.map(purchase => purchase.price.line).max() else 0
+  last_void = layout.rows.last_where(row => row.topic == :void)?.line.number else 0
+  last_item = max(plan.purchases.map(purchase => purchase.price.line).max() else 0, last_void)
   line = try lines.first_where(line => line.number > last_item and line.item_count is not none)
   PrintedCount { number: try line.item_count, fees: fees_and_deposits(plan, layout) }
 }
@@ -40,6 +41,7 @@ fn fees_and_deposits(plan: Plan, layout: Layout) -> List<Int> {
   for row in layout.rows[..layout.subtotal else layout.summary_end] {
     price = row.line.price else continue
     match plan.entries[price.id].role {
+      :part(owner, _) if plan.purchases[owner].status == :voided => {}
       :part(owner, :price) if plan.purchases[owner].is_fee_or_deposit =>
         found.push(plan.purchases[owner].pieces())
       :part(_, :deposit) | :charge if row.topic is :deposit | :fee =>

@@ -6,6 +6,7 @@ import ./measures { Measure }
 import ./money { Money }
 import ./names
 import ./naming
+import ./reversals
 import ./wording
 
 pub fn join(printed: [Line]) -> List<Line> {
@@ -94,6 +95,7 @@ fn is_left_to_sums(printed: [Line], at: Size) -> Bool {
     and line.value() >= 0
     and above.is_only_text()
     and not above.is_detail
+    and not reversals.is_void(above)
     and (wording.topic(above) != :plain
       or [at - 2, at + 1, at + 2].any(near => printed.get(near)?.price?.value == line.value()))
 }

@@ -1,6 +1,6 @@
 // Receipts made of any lines in any order. Whatever the program makes of them, the rules must hold
 // for what it says.
-import ./hearing { announced }
+import ./hearing { purchase_sentences }
 import ./ledger { Entry }
 import ./reading { interpret, lay_out, sentences }
 
@@ -173,10 +173,6 @@ fn amount_starts(text: Str) -> List<Int> {
   }
 
   starts
-}
-
-fn purchase_sentences(said: [Text]) -> List<Text> {
-  said[1..=announced(said, "purchase") + announced(said, "return")]
 }
 
 // This doesn't rely on the program's list of amounts, or on the roles that it gives them.

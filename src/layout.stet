@@ -28,7 +28,7 @@ pub fn Row.is_formally(self, topic: Topic) -> Bool {
   @is_priced() and @is_formal and @topic == topic
 }
 
-pub fn Row.is_reversal(self) -> Bool { @topic == :returned }
+pub fn Row.is_reversal(self) -> Bool { @topic is :void | :returned }
 
 pub fn Row.is_reduction(self) -> Bool {
   if not @is_priced() or @is_reversal() { return false }

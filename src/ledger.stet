@@ -28,8 +28,10 @@ pub data Doubt { reasons: List<Reason>, candidates: List<Size>, is_counted: Bool
 
 pub type Role =
   | part(Size, Part)
-  | tax     // One that's added to the purchases.
-  | charge  // A fee, a tip or anything else that's added.
+  | tax         // One that's added to the purchases.
+  | charge      // A fee, a tip or anything else that's added.
+  | void(Size)  // It undoes this purchase.
+  | stray_void  // It matches no purchase, but has a minus.
   | order_discount
   | uncertain_discount(Doubt)
   | uncertain_rate
@@ -55,6 +57,7 @@ pub type Finding =
   | subtotal_differs(Money)
   | payment_differs(Money)
   | uncertain(Amount, Doubt)
+  | stray_void(Amount)
   | unexplained(Entry)
 
 // `entries` has every amount, in the order that they were printed.
@@ -87,7 +90,7 @@ pub fn Entry.effect(self) -> Money {
   claim if @role is :part(_, :saving | :regular_price | :rate) | :unexplained { result == 0 }
 
   if @role is :part(_, :price | :deposit) | :tax | :charge { return @amount.value }
-  if @is_deducted() { -@amount.value.abs() } else { 0 }
+  if @is_deducted() or @role is :void(_) | :stray_void { -@amount.value.abs() } else { 0 }
 }
 
 // What the shopper was charged by it, before any discount.
@@ -193,6 +196,10 @@ pub fn Ledger.findings(self) -> List<Finding> {
     if entry.role is :uncertain_discount(doubt) { result.has(:uncertain(entry.amount, doubt)) }
   }
 
+  claim every entry in @others {
+    if entry.role == :stray_void { result.has(:stray_void(entry.amount)) }
+  }
+
   // Nor does a repeat that doesn't equal what it restates.
   claim every at, entry in @entries {
     if rules.is_unexplained(@entries, at) { result.has(:unexplained(entry)) }
@@ -224,10 +231,10 @@ pub fn Ledger.findings(self) -> List<Finding> {
 
   overpaid = @payment_difference()
   if overpaid != 0 { findings.push(:payment_differs(overpaid)) }
-  uncertain = @others.filter_map(entry => if entry.role is :uncertain_discount(doubt) {
-    Finding.uncertain(entry.amount, doubt)
-  } else {
-    none
+  uncertain = @others.filter_map(entry => match entry.role {
+    :uncertain_discount(doubt) => Finding.uncertain(entry.amount, doubt)
+    :stray_void => Finding.stray_void(entry.amount)
+    else => none
   })
 
   findings + uncertain + @unexplained()

@@ -41,7 +41,7 @@ pub data Line {
   may_be_flagged_price: Bool,     // What reads as the name for its price may be a flag.
   is_named_below: Bool = false,   // The next line has the name for its price.
   count: Int? = none,             // From a line such as "QTY 3" between its name and its price.
-  announced: Topic? = none,       // What a line such as "RETURN" right above it says that it is.
+  announced: Topic? = none,       // What a line such as "VOID" right above it says that it is.
   may_be_returned: Bool = false,  // Nothing on its receipt was bought.
 }
 

@@ -5,7 +5,7 @@ import ./lines { Amount, Line }
 import ./measures { Count, Measure, Quantity, SmallCount }
 import ./money { Money }
 
-pub type Status = bought | returned
+pub type Status = bought | voided | returned
 
 // `row` is the row that has its price. A return is kept as a purchase whose price is below zero.
 pub data Purchase {
@@ -108,6 +108,16 @@ pub fn Plan.attach(edit self, amount: Amount, owner: Size, part: Part) {
   @purchases[owner].cost += @entries[amount.id].effect()
   if part == :regular_price { @purchases[owner].regular_price = amount.value }
   if part == :saving { @purchases[owner].saved += amount.value.abs() }
+}
+
+// A void undoes one purchase, and only for exactly what was charged.
+pub fn Plan.undo(edit self, void: Amount, owner: Size) {
+  require @purchases[owner].status == :bought, @purchases[owner].price.line < void.line
+  require @purchases[owner].cost == void.value.abs()
+
+  @assign(void, :void(owner))
+  @purchases[owner].cost -= void.value.abs()
+  @purchases[owner].status = :voided
 }
 
 pub fn Plan.ledger(self) -> Ledger { Ledger(@entries, @purchases.size) }

@@ -14,6 +14,7 @@ import ./plan { Plan }
 import ./regular
 import ./speech
 import ./summary
+import ./voids
 import ./weighing
 
 pub fn sentences(text: Str, currency: Currency? = none) -> List<Text> {
@@ -54,6 +55,7 @@ pub fn interpret(receipt: Receipt, page: layout.Layout) -> Plan {
   // The returns are only added now, so that no discount is given to one.
   grouping.find_returns(edit plan, page)
   weighing.attach(edit plan, page, neighbors.find(page, plan.purchases))
+  voids.undo(edit plan, page)
   summary.explain(edit plan, page, tally)
   plan.levies = levies.find(plan, page)
   plan.printed_count = items.find_printed(plan, page, receipt.lines)

@@ -795,3 +795,40 @@ test "nothing but returns" {
     "Everything adds up.",
   ]
 }
+
+test "a void that the total forgot" {
+  receipt = """
+    MILK   3.49
+    STEAK   14.20
+      COUPON   -2.00
+    ITEM CANCELLED   -12.20
+    BREAD   2.00
+    TOTAL   17.69
+    """
+  expect sentences(receipt) == [
+    "2 purchases, 1 void.",
+    "Milk: 3 dollars 49 cents.",
+    "Voided, Steak: 12 dollars 20 cents, not charged.",
+    "Bread: 2 dollars.",
+    "Total: 17 dollars 69 cents.",
+    "1 thing to check.",
+    "The total is 12 dollars 20 cents more than the lines above add up to.",
+  ]
+}
+
+test "a void that matches no purchase" {
+  receipt = """
+    MILK   3.49
+    STEAK   14.20
+    VOID STEAK   -12.40
+    TOTAL   5.29
+    """
+  expect sentences(receipt) == [
+    "2 purchases.",
+    "Milk: 3 dollars 49 cents.",
+    "Steak: 14 dollars 20 cents.",
+    "Total: 5 dollars 29 cents.",
+    "1 thing to check.",
+    "Uncertain: a void of 12 dollars 40 cents on line 3 matches no purchase. It's taken off the total.",
+  ]
+}

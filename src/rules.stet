@@ -10,7 +10,7 @@ import ./repeats { Original }
 pub spec fn adds_up(entries: [Entry]) -> Bool {
   total(entries) == bill(entries) and payment_error(entries) == 0 and every at, entry in entries {
     subtotal_error(entries, at) == 0
-      and entry.role is not :uncertain_discount(_)
+      and entry.role is not :uncertain_discount(_) | :stray_void
       and not is_unexplained(entries, at)
   }
 }
@@ -25,7 +25,7 @@ spec fn size(entry: Entry) -> Money { unsigned(entry.amount.value) }
 pub spec fn effect(entry: Entry) -> Money {
   match entry.role {
     :part(_, :price | :deposit) | :tax | :charge => entry.amount.value
-    :part(_, :discount) | :order_discount => -size(entry)
+    :part(_, :discount) | :order_discount | :void(_) | :stray_void => -size(entry)
     :uncertain_discount(doubt) => if doubt.is_counted { -size(entry) } else { 0 }
     else => 0
   }
@@ -48,7 +48,8 @@ pub spec fn subtotal_error(entries: [Entry], at: Size) -> Money {
 }
 
 pub spec fn charged(entry: Entry) -> Money {
-  if entry.role is :part(_, :price | :deposit) | :tax | :charge { entry.amount.value } else { 0 }
+  if entry.role is :part(_, :price | :deposit) | :tax | :charge { return entry.amount.value }
+  if entry.role is :void(_) | :stray_void { -size(entry) } else { 0 }
 }
 
 pub spec fn sizes(entries: [Entry], role: Role) -> Money {

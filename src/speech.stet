@@ -57,9 +57,11 @@ pub fn say(receipt: Receipt, layout: Layout, plan: Plan) -> List<Text> {
 fn overview(plan: Plan) -> Text {
   purchases = count_with(plan.purchases, :bought)
   item_count = items.count(plan.purchases)
+  voids = plan.entries.count(entry => entry.role is :void(_))
   returns = count_with(plan.purchases, :returned)
   var parts: List<Text> = [purchases.with_noun("purchase", "purchases")]
   if item_count != purchases { parts.push(item_count.with_noun("item", "items")) }
+  if voids > 0 { parts.push(voids.with_noun("void", "voids")) }
   if returns > 0 { parts.push(returns.with_noun("return", "returns")) }
   "{parts.join(", ")}."
 }
@@ -106,6 +108,10 @@ fn Speaker.purchase(self, at: Size) -> Text {
   purchase = @plan.purchases[at]
   entries = @ledger.purchases[at]
   cost = ledger.cost(entries)
+  if purchase.status == :voided {
+    return "Voided, {@name_of(purchase)}: {@money(cost)}, not charged."
+  }
+
   is_return = purchase.status == :returned
   var clauses: List<Text> = [if is_return { "{@money(-cost)} back" } else { @money(cost) }]
   if purchase.count is some(count) and count > 1 { clauses.push("for {count}") }
@@ -246,7 +252,8 @@ fn Speaker.either(self, purchases: [Size]) -> Text {
   listed(names, "or")
 }
 
-// The sentence for an amount that isn't part of a purchase, unless it's a problem or a repeat.
+// The sentence for an amount that isn't part of a purchase, unless it's a void, a problem or a
+// repeat.
 fn Speaker.adjustment(self, entry: Entry) -> Text? {
   row = @row_of(entry.amount)
   line = row.line
@@ -266,8 +273,8 @@ fn Speaker.adjustment(self, entry: Entry) -> Text? {
     :payment => "{if @layout.is_refund() { "Refund" } else { "Payment" }}, {name}: {size}."
     :repeated_payment => "Line {@number(line.number)} repeats the payment of {size}."
     :change => "{name}: {size}."
-    :part(_, _) | :uncertain_discount(_) | :uncertain_rate | :repeat(_) | :quoted | :unexplained =>
-      none
+    :part(_, _) | :void(_) | :stray_void => none
+    :uncertain_discount(_) | :uncertain_rate | :repeat(_) | :quoted | :unexplained => none
   }
 }
 
@@ -360,6 +367,8 @@ fn Speaker.problem(self, finding: Finding, findings: [Finding]) -> Text? {
     }
     :payment_differs(by) => "After any change, the payments are {@more_or_less(by)} than the total."
     :uncertain(amount, doubt) => @uncertain_discount(amount, doubt)
+    :stray_void(amount) => "Uncertain: a void of {@money(amount.value.abs())} "
+      + "on line {@number(amount.line)} matches no purchase. It's taken off the total."
     :unexplained(_) => none
   }
 }

@@ -32,7 +32,7 @@ fn explain_sums(edit plan: Plan, layout: Layout, tally: Tally) {
   var last_sum: Size = 0
   for at, row in layout.rows[..layout.payments_start()] {
     price = row.line.price else continue
-    if plan.is_used(price) or row.is_reduction() { continue }
+    if plan.is_used(price) or row.is_reduction() or row.is_reversal() { continue }
     if layout.total == at {
       plan.assign(price, :total)
     } else if tally.subtotal == at {

@@ -36,6 +36,7 @@ pub fn attach(edit plan: Plan, layout: Layout, around: [Neighbors]) {
 fn is_free_measure(plan: Plan, row: Row) -> Bool {
   row.line.measure is not none
     and not row.is_reduction()
+    and row.topic != :void
     and (row.line.price is not some(price) or not plan.is_used(price))
     and (row.line.rate is not some(rate) or (rate.value >= 0 and not plan.is_used(rate)))
 }

@@ -19,7 +19,8 @@ pub type Topic =
   | total
   | payment
   | change
-  | returned  // Only the layout gives this one, since it has to be among the items.
+  | void  // Only the layout gives this and the next, since they have to be among the items.
+  | returned
 
 fn word_set(words: Str) -> Set<Text> { Set.of(words.words().map(word => Text(word))) }
 
@@ -30,7 +31,8 @@ const discount_words =
   word_set("DISCOUNT DISCOUNTS DISC PROMO PROMOTION PROMOTIONS REBATE MARKDOWN MULTIBUY")
 
 const savings_sum_words = word_set("TOTAL SAVED SAVINGS COUPONS DISCOUNTS")
-const cancellation_words = word_set("VOID VOIDED CANCEL CANCELED CANCELLED CORRECTION")
+const void_words = word_set("VOID VOIDED CANCEL CANCELED CANCELLED")
+const cancellation_words = void_words.union(word_set("CORRECTION"))
 const failure_words = word_set("DECLINED REVERSAL REVERSED")
 const refund_words = word_set("REFUND RETURN RETURNED")
 const regular_words = word_set("REG REGULAR WAS ORIG ORIGINAL")
@@ -95,6 +97,11 @@ pub fn says_sum_of_savings(line: Line) -> Bool { mentions(line, savings_sum_word
 pub fn says_refund(line: Line) -> Bool { mentions(line, refund_words) }
 
 pub fn is_refund_word(word: Str) -> Bool { refund_words.has(word) }
+
+pub fn says_void(line: Line) -> Bool { mentions(line, void_words) }
+
+// Whether the word is no part of the name that a void gives.
+pub fn is_void_word(word: Str) -> Bool { void_words.has(word) or word is "ITEM" | "ENTRY" | "LAST" }
 
 pub fn says_offer(line: Line) -> Bool { offer(line) is not none }
 

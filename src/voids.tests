@@ -1,0 +1,98 @@
+import ./hearing { heard, problems, purchases }
+
+const voided = "Voided, Steak: 14 dollars 20 cents, not charged."
+
+test "a void may be worded and spread in many ways, with a minus or without" {
+  word = each("VOID", "VOIDED", "CANCEL", "Canceled", "CANCELLED")
+  void = each(
+    "# STEAK $",
+    "STEAK (#)\n554433\n$",
+    "# LAST ITEM $",
+    "# 1 ITEM\n$",
+    "** # ENTRY **\nSTEAK $",
+    "ITEM #\nSTEAK\n$",
+  )
+    .replace("#", word)
+    .replace("$", each("14.20", "-14.20"))
+  expect heard(["STEAK 14.20", "MILK 3.49", void, "TOTAL 3.49", "ITEMS 1"]) == [
+    "1 purchase, 1 void.",
+    voided,
+    "Milk: 3 dollars 49 cents.",
+    "Total: 3 dollars 49 cents.",
+    "Everything adds up.",
+  ]
+}
+
+test "other lines aren't voids" {
+  rest = each(
+    "CORRECTION -14.20",
+    "VOID IF COPIED\nSTEAK 14.20",
+    "VOID\n\nSTEAK 14.20",
+    "VOID\nSUBTOTAL 14.20\nMILK 3.49",
+    "SUBTOTAL 14.20\nVOID STEAK -14.20",
+    "TOTAL 14.20\nVOID STEAK -14.20",
+  )
+  expect not heard(["STEAK 14.20", rest])
+    .any(sentence => sentence.contains(" void") or sentence.starts_with("Voided"))
+}
+
+test "a void has its purchase's name, or else some of a longer one" {
+  (void, at) = each(("MILK", 0), ("OAT", 1), ("2% MILK", 2), ("2 X OAT MILK", 1), ("", 3))
+  said =
+    purchases(["MILK 3.00", "OAT MILK 3.00", "2% MILK 3.00", "1% MILK 3.00", "VOID {void} 3.00"])
+  expect said.find_where(sentence => sentence.starts_with("Voided, ")) == at
+}
+
+test "a void is for what was charged, with discounts and deposits" {
+  item = "COLA 4.00\n  CRV 0.30\n  COUPON -1.00\n  YOU SAVED 0.25"
+  expect heard([item, "VOID -3.30", "TOTAL 0.00", "ITEMS 0"]) == [
+    "0 purchases, 1 void.",
+    "Voided, Cola: 3 dollars 30 cents, not charged.",
+    "Total: 0 dollars.",
+    "Everything adds up.",
+  ]
+  expect heard([item, "VOID -{each("4.00", "3.00", "4.30", "3.29")}"])[0] == "1 purchase."
+}
+
+test "a void that matches no earlier purchase is uncertain with a minus, and else unexplained" {
+  (above, void, below) = each(
+    ("STEAK 5.00", "VOID WINE", ""),
+    ("", "VOID STEAK", "STEAK 5.00"),
+    ("1% MILK 5.00", "VOID 2% MILK", ""),
+  )
+  expect problems(["TEA 9.00", above, "{void} -5.00", below, "TOTAL 9.00"])
+    == ["Uncertain: a void of 5 dollars on line 3 matches no purchase. It's taken off the total."]
+  expect problems(["TEA 9.00", above, "{void} 5.00", below, "TOTAL 14.00"]) is [problem]
+    and problem.starts_with("Unexplained: 5 dollars on line 3,")
+}
+
+test "a purchase is only voided once, and a return never" {
+  expect heard(["TEA 9.00", "STEAK 5.00", "VOID 5.00", "VOID 5.00"])[0] == "1 purchase, 1 void."
+  expect heard(["TEA 9.00", "RETURN HAT -5.00", "VOID -5.00"])[0] == "1 purchase, 1 return."
+}
+
+test "a subtotal above a void still has the purchase in it" {
+  void = each("VOID STEAK 14.20", "VOID -14.20", "VOID\nSTEAK 14.20-")
+  rows: List<Str> = [
+    "STEAK 14.20",
+    "MILK 3.49",
+    "SUBTOTAL 17.69",
+    void,
+    "SUBTOTAL 3.49",
+    "TOTAL 3.49",
+  ]
+  expect purchases(rows)[0] == voided
+  expect problems(rows) == []
+}
+
+test "no other line is blamed when the total forgot a void" {
+  expect problems([
+    "TEA 2.00", "  YOU SAVED 0.50", "JAM 5.00", "  COUPON 1.00", "VOID 4.00", "TOTAL 6.00",
+  ]) == ["The total is 4 dollars more than the lines above add up to."]
+}
+
+test "the printed count is below the last void" {
+  expect problems(["TEA 2.00", "JAM 5.00", "ITEMS 2", "VOID 5.00", "TOTAL 2.00", "ITEMS 1"]) == []
+  expect problems(["TEA 2.00", "BAG FEE 5.00", "VOID 5.00", "TOTAL 2.00", "ITEMS 2"])
+    == ["The receipt counts 2 items, but its lines come to 1."]
+}
