@@ -159,8 +159,8 @@
   is right below such a line with no price or name. ITEM, ENTRY and LAST aren't names. A blank line
   or a rule parts the two. A void or a return that has a subtotal below it is among the items.
 - A void undoes the nearest earlier purchase, not yet voided, that costs that much with its
-  discounts and deposits, and has the void's name, if any. If none has just that name, a longer name
-  with all its words will do. Failing that, a void of a printed unit price takes one off a count.
+  discounts and deposits, and has the void's name, if any. Failing that, a void of a printed unit
+  price takes one off a count. Failing both, a longer name with all the void's words will do.
 - Any other void is unexplained if it has no minus. With one, it's uncertain, and comes off the
   total.
 - What was voided counts toward no sum, saving or tax below the void, even if the total forgot it.

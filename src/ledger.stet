@@ -30,7 +30,7 @@ pub type Role =
   | part(Size, Part)
   | tax         // One that's added to the purchases.
   | charge      // A fee, a tip or anything else that's added.
-  | void(Size)  // It undoes this purchase.
+  | void(Size)  // It undoes this purchase, or one of its count.
   | stray_void  // It matches no purchase, but has a minus.
   | order_discount
   | uncertain_discount(Doubt)

@@ -23,6 +23,7 @@ pub data Purchase {
   measure: Measure? = none,
   count: Int? = none,  // One that was printed with its name, unless its measure outranks that.
   full_name: Text,     // Its name with the count still in it.
+  pieces_voided: Int = 0,
   is_fee_or_deposit: Bool,
 }
 
@@ -30,7 +31,24 @@ pub fn count_with(purchases: [Purchase], status: Status) -> Size {
   purchases.count(purchase => purchase.status == status)
 }
 
-pub fn Purchase.pieces(self) -> Int { @measure?.pieces() else @count else 1 }
+pub fn Purchase.pieces(self) -> Int { (@measure?.pieces() else @count else 1) - @pieces_voided }
+
+// The printed unit price, if one piece could be voided and leave some.
+pub fn Purchase.price_of_one(self) -> Money? {
+  rate = try @measure?.rate
+  if @pieces() > 1 and @count is none and rate.per.count == 1 and rate.price < @cost {
+    rate.price
+  } else {
+    none
+  }
+}
+
+// Its measure, with the count that's left.
+pub fn Purchase.measure_left(self) -> Measure? {
+  measure = try @measure
+  if @pieces_voided == 0 { return measure }
+  Measure { ..measure, quantity: Quantity { count: Count(@pieces()) } }
+}
 
 // A price for each piece is multiplied by the purchase's count, if it has no quantity of its own.
 pub fn Purchase.counted(self, measure: Measure) -> Measure {
@@ -110,14 +128,16 @@ pub fn Plan.attach(edit self, amount: Amount, owner: Size, part: Part) {
   if part == :saving { @purchases[owner].saved += amount.value.abs() }
 }
 
-// A void undoes one purchase, and only for exactly what was charged.
+// A void undoes one purchase, or one of its count, and only for exactly what was charged.
 pub fn Plan.undo(edit self, void: Amount, owner: Size) {
   require @purchases[owner].status == :bought, @purchases[owner].price.line < void.line
   require @purchases[owner].cost == void.value.abs()
+    or @purchases[owner].price_of_one() == void.value.abs()
 
   @assign(void, :void(owner))
-  @purchases[owner].cost -= void.value.abs()
-  @purchases[owner].status = :voided
+  edit purchase = @purchases[owner]
+  purchase.cost -= void.value.abs()
+  if purchase.cost == 0 { purchase.status = :voided } else { purchase.pieces_voided += 1 }
 }
 
 pub fn Plan.ledger(self) -> Ledger { Ledger(@entries, @purchases.size) }

@@ -832,3 +832,29 @@ test "a void that matches no purchase" {
     "Uncertain: a void of 12 dollars 40 cents on line 3 matches no purchase. It's taken off the total.",
   ]
 }
+
+test "a void below its own heading, and one off a count" {
+  receipt = """
+    STEAK   14.20
+    STEAK   14.20
+    WINE   14.20
+    ** VOIDED ENTRY **
+    STEAK   14.20-
+    SOUP   3.00
+      3 @ 1.00
+    MILK   3.49
+    VOID SOUP   1.00
+    TOTAL   33.89
+    ITEMS SOLD 5
+    """
+  expect sentences(receipt) == [
+    "4 purchases, 5 items, 2 voids.",
+    "Steak: 14 dollars 20 cents.",
+    "Voided, Steak: 14 dollars 20 cents, not charged.",
+    "Wine: 14 dollars 20 cents.",
+    "Soup: 2 dollars, for 2 at 1 dollar each, after 1 was voided.",
+    "Milk: 3 dollars 49 cents.",
+    "Total: 33 dollars 89 cents.",
+    "Everything adds up.",
+  ]
+}

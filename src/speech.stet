@@ -18,6 +18,7 @@ data Speaker {
   plan: read Plan,
   ledger: Ledger,
   uncertain: Map<Size, List<Entry>>,  // The uncertain discounts that each purchase may have.
+  voids: Map<Size, List<Entry>>,
 }
 
 pub fn say(receipt: Receipt, layout: Layout, plan: Plan) -> List<Text> {
@@ -42,6 +43,7 @@ pub fn say(receipt: Receipt, layout: Layout, plan: Plan) -> List<Text> {
     layout,
     plan,
     uncertain: uncertain_by_purchase(books),
+    voids: voids_by_purchase(books),
     ledger: books,
   }
 
@@ -77,6 +79,15 @@ fn uncertain_by_purchase(books: Ledger) -> Map<Size, List<Entry>> {
   uncertain
 }
 
+fn voids_by_purchase(books: Ledger) -> Map<Size, List<Entry>> {
+  var voids = Map<Size, List<Entry>>()
+  for entry in books.others {
+    if entry.role is :void(at) { voids.get_or_insert(at, []).push(entry) }
+  }
+
+  voids
+}
+
 fn Speaker.money(self, value: Money) -> Text { @receipt.currency.say(value) }
 
 fn Speaker.row_of(self, amount: Amount) -> read Row {
@@ -107,7 +118,10 @@ fn listed(parts: [Text], conjunction: Str) -> Text {
 fn Speaker.purchase(self, at: Size) -> Text {
   purchase = @plan.purchases[at]
   entries = @ledger.purchases[at]
-  cost = ledger.cost(entries)
+
+  // The void that ends a purchase is for all that the earlier ones left.
+  taken_off = @voids.get(at).map(voids => ledger.cost(voids[..purchase.pieces_voided])) else 0
+  cost = ledger.cost(entries) + taken_off
   if purchase.status == :voided {
     return "Voided, {@name_of(purchase)}: {@money(cost)}, not charged."
   }
@@ -115,7 +129,11 @@ fn Speaker.purchase(self, at: Size) -> Text {
   is_return = purchase.status == :returned
   var clauses: List<Text> = [if is_return { "{@money(-cost)} back" } else { @money(cost) }]
   if purchase.count is some(count) and count > 1 { clauses.push("for {count}") }
-  if purchase.measure is some(measure) { clauses.push(@measure_clause(measure)) }
+  if purchase.measure_left() is some(measure) { clauses.push(@measure_clause(measure)) }
+  if purchase.pieces_voided > 0 {
+    clauses.push("after {purchase.pieces_voided.with_noun("was", "were")} voided")
+  }
+
   deposits = entries.filter(entry => entry.role is :part(_, :deposit))
   if not deposits.is_empty() {
     clauses.push("including a deposit of {@money(ledger.cost(deposits))}")

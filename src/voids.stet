@@ -8,7 +8,8 @@ import ./reversals
 // How a void may name a purchase: not at all, in full, or by a word of a longer name.
 type Naming = unnamed | whole(List<Text>) | word(Text)
 
-data Key { amount: Money, naming: Naming }
+// The amount is a purchase's cost, or the unit price of one of its count.
+data Key { amount: Money, naming: Naming, is_for_one: Bool }
 
 // The purchases that a void could still undo, in order, so that none has to search the receipt.
 type Index { by_key: Map<Key, List<Size>> = Map() }
@@ -26,6 +27,7 @@ pub fn undo(edit plan: Plan, layout: Layout) {
     if index.find(plan.purchases, at, amount.value.abs(), title) is some(owner) {
       index.remove(owner, plan.purchases[owner])
       plan.undo(amount, owner)
+      index.add(owner, plan.purchases[owner])
     } else if amount.value < 0 {
       plan.assign(amount, :stray_void)
     }
@@ -37,7 +39,9 @@ fn keys(purchase: Purchase) -> List<Key> {
   title = reversals.title(purchase.name)
   words = reversals.title(purchase.full_name).map(word => Naming.word(word))
   namings = words + [Naming.unnamed, Naming.whole(title)]
-  namings.map(naming => Key { amount: purchase.cost, naming })
+  for_all = namings.map(naming => Key { amount: purchase.cost, naming, is_for_one: false })
+  amount = purchase.price_of_one() else return for_all
+  for_all + namings.map(naming => Key { amount, naming, is_for_one: true })
 }
 
 fn Index.add(edit self, owner: Size, purchase: Purchase) {
@@ -59,12 +63,19 @@ fn Index.above(self, purchases: [Purchase], row: Size, key: Key) -> [Size] {
   owners[..owners.partition_point(at => purchases[at].row < row)]
 }
 
-// "VOID MILK" is for the milk, and only failing that for the oat milk.
+// "VOID MILK" is for the milk, or one of several, and only failing that for the oat milk.
 fn Index.find(self, purchases: [Purchase], row: Size, amount: Money, title: [Text]) -> Size? {
   naming: Naming = if title.is_empty() { :unnamed } else { :whole(title) }
-  if @above(purchases, row, Key { amount, naming }).last() is some(owner) { return owner }
-  rarest =
-    try title.min_by(word => @above(purchases, row, Key { amount, naming: :word(word) }).size)
-  @above(purchases, row, Key { amount, naming: :word(rarest) })
-    .last_where(at => Set.of(reversals.title(purchases[at].full_name)).has_all(Set.of(title)))
+  all = Key { amount, naming, is_for_one: false }
+  one = Key { ..all, is_for_one: true }
+  @above(purchases, row, all).last()
+    else @above(purchases, row, one).last()
+    else @find_by_words(purchases, row, all, title)
+    else @find_by_words(purchases, row, one, title)
+}
+
+fn Index.find_by_words(self, purchases: [Purchase], row: Size, key: Key, words: [Text]) -> Size? {
+  rarest = try words.min_by(word => @above(purchases, row, Key { ..key, naming: :word(word) }).size)
+  @above(purchases, row, Key { ..key, naming: :word(rarest) })
+    .last_where(at => Set.of(reversals.title(purchases[at].full_name)).has_all(Set.of(words)))
 }

@@ -96,3 +96,41 @@ test "the printed count is below the last void" {
   expect problems(["TEA 2.00", "BAG FEE 5.00", "VOID 5.00", "TOTAL 2.00", "ITEMS 2"])
     == ["The receipt counts 2 items, but its lines come to 1."]
 }
+
+test "a void of one unit price takes one off a count" {
+  soup = each("SOUP 3 @ 1.00  3.00", "3 X SOUP 3.00\n  1.00 each", "SOUP  3  1.00  3.00")
+  void = each("VOID SOUP 1.00", "VOID -1.00", "VOID 1 X SOUP -1.00")
+  expect heard([soup, void, "TOTAL 2.00", "ITEMS 2"]) == [
+    "1 purchase, 2 items, 1 void.",
+    "Soup: 2 dollars, for 2 at 1 dollar each, after 1 was voided.",
+    "Total: 2 dollars.",
+    "Everything adds up.",
+  ]
+  expect heard([soup, void, void])[..2]
+    == ["1 purchase, 2 voids.", "Soup: 1 dollar, for 1 at 1 dollar each, after 2 were voided."]
+  expect heard([soup, void, void, void, void])[..2]
+    == ["0 purchases, 3 voids.", "Voided, Soup: 1 dollar, not charged."]
+}
+
+test "a purchase that costs that much is voided first, even if it's further up" {
+  expect purchases(["GUM 1.00", "SOUP 3 @ 1.00  3.00", "VOID 1.00"])
+    == ["Voided, Gum: 1 dollar, not charged.", "Soup: 3 dollars, for 3 at 1 dollar each."]
+}
+
+test "nothing is taken off a weight, an offer or a count with no unit price, or beyond the cost" {
+  soup = each(
+    "SOUP 3 lb @ 1.00/lb  3.00",
+    "SOUP 6 @ 2 FOR 1.00  3.00",
+    "3 X SOUP 3.00",
+    "SOUP 3.00\n  1.00 each",
+    "SOUP 6 @ 0.50  3.00",
+    "SOUP 3 @ 1.00  3.00\n  COUPON -2.50",
+  )
+  expect problems([soup, "VOID -1.00"]).last() is some(last)
+    and last.starts_with("Uncertain: a void of 1 dollar ")
+}
+
+test "a count is multiplied as it was printed, whatever was voided" {
+  expect problems(["SOUP 3 @ 1.00  4.00", "VOID 1.00", "TOTAL 3.00"])
+    == ["Soup: 3 at 1 dollar each comes to 3 dollars, but the printed price is 4 dollars."]
+}
