@@ -113,7 +113,7 @@ fn read_columns(edit plan: Plan, line: Line, owner: Size) {
       edit purchase = plan.purchases[owner]
       purchase.name = name
       purchase.set_measure(measure)
-      plan.assign(unit_price, :part(owner, :rate))
+      plan.attach(unit_price, owner, :rate)
       if line.others is [weight, _] and weight.value.units == count.units {
         plan.assign(weight, :quoted)
       }

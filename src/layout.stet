@@ -36,6 +36,10 @@ pub fn Row.is_reduction(self) -> Bool {
   @line.value() < 0 and not (@is_formal and @topic is :subtotal | :tax | :total | :change)
 }
 
+pub fn Row.is_measure_of(self, void: Row) -> Bool {
+  void.topic == :void and @line.measure?.fit(void.line.value().abs()) == :fits
+}
+
 pub fn Row.is_summary(self) -> Bool {
   @is_priced() and @is_formal and @topic is :subtotal | :tax | :total | :fee
 }

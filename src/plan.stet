@@ -21,8 +21,9 @@ pub data Purchase {
   saved: Money = 0,  // What came off before the price was printed.
   regular_price: Money? = none,
   measure: Measure? = none,
-  count: Int? = none,  // One that was printed with its name, unless its measure outranks that.
-  full_name: Text,     // Its name with the count still in it.
+  rate: Amount? = none,  // The measure's unit price.
+  count: Int? = none,    // One that was printed with its name, unless its measure outranks that.
+  full_name: Text,       // Its name with the count still in it.
   pieces_voided: Int = 0,
   is_fee_or_deposit: Bool,
 }
@@ -125,6 +126,7 @@ pub fn Plan.attach(edit self, amount: Amount, owner: Size, part: Part) {
   @assign(amount, :part(owner, part))
   @purchases[owner].cost += @entries[amount.id].effect()
   if part == :regular_price { @purchases[owner].regular_price = amount.value }
+  if part == :rate { @purchases[owner].rate = amount }
   if part == :saving { @purchases[owner].saved += amount.value.abs() }
 }
 

@@ -28,8 +28,24 @@ pub fn undo(edit plan: Plan, layout: Layout) {
       index.remove(owner, plan.purchases[owner])
       plan.undo(amount, owner)
       index.add(owner, plan.purchases[owner])
+      explain_unit_price(edit plan, layout, at, owner)
     } else if amount.value < 0 {
       plan.assign(amount, :stray_void)
+    }
+  }
+}
+
+// A void may print its purchase's measure again, on its own line or beside it.
+fn explain_unit_price(edit plan: Plan, layout: Layout, void_at: Size, owner: Size) {
+  first = plan.purchases[owner].rate else return
+  for at in [void_at, void_at + 1, void_at - 1] {
+    row = layout.rows.get(at) else continue
+    if row.line.rate is some(rate)
+        and rate.value == first.value
+        and not plan.is_used(rate)
+        and row.is_measure_of(layout.rows[void_at]) {
+      plan.assign(rate, :repeat(:amount(first.id)))
+      return
     }
   }
 }

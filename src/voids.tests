@@ -134,3 +134,20 @@ test "a count is multiplied as it was printed, whatever was voided" {
   expect problems(["SOUP 3 @ 1.00  4.00", "VOID 1.00", "TOTAL 3.00"])
     == ["Soup: 3 at 1 dollar each comes to 3 dollars, but the printed price is 4 dollars."]
 }
+
+test "a void may print the weight again, which isn't given to the next purchase" {
+  void = each(
+    "VOID STEAK -14.20\n  #",
+    "  #\nVOID STEAK 14.20",
+    "VOID STEAK #  -14.20",
+    "VOID STEAK\n  #  14.20",
+    "** VOIDED ENTRY **\nSTEAK 000000004011KF\n  #  14.20-N",
+  )
+  steak = "STEAK 14.20\n  2 lb @ 7.10/lb"
+  same = heard([steak, void.replace("#", "2 lb @ 7.10/lb"), "MILK 3.49", "TOTAL 3.49"])
+  expect same[1..]
+    == [voided, "Milk: 3 dollars 49 cents.", "Total: 3 dollars 49 cents.", "Everything adds up."]
+
+  other = each("1 lb @ 14.20/lb", "3 lb @ 7.10/lb")
+  expect problems([steak, void.replace("#", other), "MILK 3.49", "TOTAL 3.49"]).size == 1
+}

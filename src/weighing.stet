@@ -27,10 +27,16 @@ pub fn attach(edit plan: Plan, layout: Layout, around: [Neighbors]) {
   }
 
   for at in waiting {
-    if not placed.has(at) {
+    if not placed.has(at) and not is_left_to_void(plan, layout.rows, at, around[at]) {
       place_by_layout(edit plan, layout.rows[at], around[at], habit)
     }
   }
+}
+
+// A measure that fits no purchase beside it may be a void's.
+fn is_left_to_void(plan: Plan, rows: [Row], at: Size, sides: Neighbors) -> Bool {
+  [at - 1, at + 1].any(side => rows.get(side) is some(row) and rows[at].is_measure_of(row))
+    and fitting(plan, rows[at], sides).is_empty()
 }
 
 fn is_free_measure(plan: Plan, row: Row) -> Bool {
@@ -126,7 +132,7 @@ fn numbers_at_ends(name: Str) -> List<SmallCount> {
 fn give(edit plan: Plan, row: Row, owner: Size) {
   if is_at_odds_with_name(row, plan.purchases[owner]) { return }
   plan.purchases[owner].set_measure(measure_of(row))
-  if row.line.rate is some(rate) { plan.assign(rate, :part(owner, :rate)) }
+  if row.line.rate is some(rate) { plan.attach(rate, owner, :rate) }
   repeat_price(edit plan, row, owner)
 }
 
