@@ -33,7 +33,8 @@ pub fn effect(row: Row, treatment: Treatment) -> Money {
   }
 }
 
-pub fn decide(layout: Layout, matches: Matches) -> Tally {
+// `voided_discounts` is the size of the discounts on purchases that are known to be voided.
+pub fn decide(layout: Layout, matches: Matches, voided_discounts: Money = 0) -> Tally {
   tax_count = layout.rows[..layout.summary_end].count(row => row.is_formally(:tax))
   question = Question {
     rows: layout.rows,
@@ -53,7 +54,7 @@ pub fn decide(layout: Layout, matches: Matches) -> Tally {
 
   // Some stores add up the full prices first, and take the discounts off further down.
   var gross = Tally { ..usual, is_subtotal_before_discounts: true }
-  reversed = layout.rows[..subtotal_at].sum(row => if row.is_reversal() {
+  reversed = -voided_discounts + layout.rows[..subtotal_at].sum(row => if row.is_reversal() {
     effect(row, :subtract)
   } else {
     0

@@ -40,8 +40,8 @@ fn fees_and_deposits(plan: Plan, layout: Layout) -> List<Int> {
   var found = List<Int>()
   for row in layout.rows[..layout.subtotal else layout.summary_end] {
     price = row.line.price else continue
+    if plan.is_voided(price) { continue }
     match plan.entries[price.id].role {
-      :part(owner, _) if plan.purchases[owner].status == :voided => {}
       :part(owner, :price) if plan.purchases[owner].is_fee_or_deposit =>
         found.push(plan.purchases[owner].pieces())
       :part(_, :deposit) | :charge if row.topic is :deposit | :fee =>

@@ -28,9 +28,10 @@ pub data Doubt { reasons: List<Reason>, candidates: List<Size>, is_counted: Bool
 
 pub type Role =
   | part(Size, Part)
-  | tax         // One that's added to the purchases.
-  | charge      // A fee, a tip or anything else that's added.
-  | void(Size)  // It undoes this purchase, or one of its count.
+  | tax     // One that's added to the purchases.
+  | charge  // A fee, a tip or anything else that's added.
+  // It undoes this purchase, or one of its count, and discounts of this size go with it.
+  | void(Size, discounts: Money)
   | stray_void  // It matches no purchase, but has a minus.
   | order_discount
   | uncertain_discount(Doubt)
@@ -90,14 +91,29 @@ pub fn Entry.effect(self) -> Money {
   claim if @role is :part(_, :saving | :regular_price | :rate) | :unexplained { result == 0 }
 
   if @role is :part(_, :price | :deposit) | :tax | :charge { return @amount.value }
-  if @is_deducted() or @role is :void(_) | :stray_void { -@amount.value.abs() } else { 0 }
+  if @is_deducted() or @role is :void(_, _) | :stray_void { -@amount.value.abs() } else { 0 }
+}
+
+// What it adds to the bill before any discount.
+pub fn Entry.full_effect(self) -> Money {
+  claim result == rules.charged(self)
+
+  if @role is :void(_, discounts) { return @effect() - discounts }
+  if @is_deducted() { 0 } else { @effect() }
+}
+
+// Its part of what was bought or added, which a void takes back.
+pub fn Entry.addition(self) -> Money {
+  claim result == rules.addition(self)
+
+  if @role is :void(_, _) { @full_effect() } else { max(@effect(), 0) }
 }
 
 // What the shopper was charged by it, before any discount.
 pub fn Entry.charge(self) -> Money {
   claim result == rules.billed(self)
 
-  max(if @role == :late_charge { @amount.value } else { @effect() }, 0)
+  if @role == :late_charge { max(@amount.value, 0) } else { @addition() }
 }
 
 // The amount's value if it has this role, and otherwise nothing.
@@ -287,10 +303,10 @@ fn Ledger.subtotal_difference(self, at: Size) -> Money {
 
   Entry { amount, role } = @entries[at]
   if role is not :subtotal | :subtotal_before_discounts { return 0 }
-  amount.value - @entries[..at].sum(entry => if role == :subtotal or not entry.is_deducted() {
+  amount.value - @entries[..at].sum(entry => if role == :subtotal {
     entry.effect()
   } else {
-    0
+    entry.full_effect()
   })
 }
 

@@ -19,7 +19,7 @@ pub fn find(plan: Plan, layout: Layout) -> List<Levy> {
     price = row.line.price else continue
     charge = match plan.entries[price.id].role {
       :tax | :included_tax | :charge | :late_charge => price.id
-      :part(_, :price) if wording.is_fee(row.line) => price.id
+      :part(_, :price) if wording.is_fee(row.line) and not plan.is_voided(price) => price.id
       :repeat(:amount(first)) if row.topic == :tax => first
       else => continue
     }

@@ -17,8 +17,9 @@ pub data Purchase {
   codes: List<Text>,
   percent: Count?,
   price: Amount,
-  cost: Money,       // What it comes to so far. The cost that's spoken is the ledger's.
-  saved: Money = 0,  // What came off before the price was printed.
+  cost: Money,          // What it comes to so far. The cost that's spoken is the ledger's.
+  saved: Money = 0,     // What came off before the price was printed.
+  deducted: Money = 0,  // What came off after it.
   regular_price: Money? = none,
   measure: Measure? = none,
   rate: Amount? = none,  // The measure's unit price.
@@ -114,6 +115,11 @@ pub fn Plan.new(amounts: [Amount]) -> Plan {
 
 pub fn Plan.is_used(self, amount: Amount) -> Bool { @entries[amount.id].role != :unexplained }
 
+// Whether the amount is part of a purchase that was voided.
+pub fn Plan.is_voided(self, amount: Amount) -> Bool {
+  @entries[amount.id].purchase() is some(owner) and @purchases[owner].status == :voided
+}
+
 pub fn Plan.assign(edit self, amount: Amount, take role: Role) {
   require not @is_used(amount)
 
@@ -127,6 +133,7 @@ pub fn Plan.attach(edit self, amount: Amount, owner: Size, part: Part) {
   @purchases[owner].cost += @entries[amount.id].effect()
   if part == :regular_price { @purchases[owner].regular_price = amount.value }
   if part == :rate { @purchases[owner].rate = amount }
+  if part == :discount { @purchases[owner].deducted += amount.value.abs() }
   if part == :saving { @purchases[owner].saved += amount.value.abs() }
 }
 
@@ -136,10 +143,11 @@ pub fn Plan.undo(edit self, void: Amount, owner: Size) {
   require @purchases[owner].cost == void.value.abs()
     or @purchases[owner].price_of_one() == void.value.abs()
 
-  @assign(void, :void(owner))
+  is_whole = @purchases[owner].cost == void.value.abs()
+  @assign(void, :void(owner, if is_whole { @purchases[owner].deducted } else { 0 }))
   edit purchase = @purchases[owner]
   purchase.cost -= void.value.abs()
-  if purchase.cost == 0 { purchase.status = :voided } else { purchase.pieces_voided += 1 }
+  if is_whole { purchase.status = :voided } else { purchase.pieces_voided += 1 }
 }
 
 pub fn Plan.ledger(self) -> Ledger { Ledger(@entries, @purchases.size) }

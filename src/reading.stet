@@ -7,7 +7,7 @@ import ./joining
 import ./layout
 import ./levies
 import ./lines { Line, Receipt }
-import ./money { Currency }
+import ./money { Currency, Money }
 import ./moving
 import ./neighbors
 import ./plan { Plan }
@@ -44,8 +44,20 @@ pub fn interpret(receipt: Receipt, page: layout.Layout) -> Plan {
   claim result.entries.size == receipt.amounts.size
   claim every at, entry in result.entries { entry.amount == receipt.amounts[at] }
 
+  // The discounts show what each void undoes, but a subtotal of full prices is only recognized
+  // once that's known. So a receipt may be read twice.
+  first = draft(receipt, page, 0)
+  voided_discounts =
+    first.purchases.sum(purchase => if purchase.status == :voided { purchase.deducted } else { 0 })
+  if voided_discounts == 0 { first } else { draft(receipt, page, voided_discounts) }
+}
+
+fn draft(receipt: Receipt, page: layout.Layout, voided_discounts: Money) -> Plan {
+  claim result.entries.size == receipt.amounts.size
+  claim every at, entry in result.entries { entry.amount == receipt.amounts[at] }
+
   matches = regular.find_matches(page)
-  tally = counting.decide(page, matches)
+  tally = counting.decide(page, matches, voided_discounts)
   var plan = Plan(receipt.amounts)
   grouping.find_purchases(edit plan, page, tally)
   around = neighbors.find(page, plan.purchases)

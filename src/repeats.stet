@@ -59,8 +59,8 @@ pub fn Checker.new(books: Ledger) -> Checker {
     late_charges: entries.sum(entry => entry.value_as(:late_charge)),
     change: entries.sum(entry => entry.value_as(:change).abs()),
     added_tax: entries.sum(entry => entry.value_as(:tax)),
-    added: entries.sum(entry => max(entry.effect(), 0)),
-    taken_off: entries.sum(entry => min(entry.effect(), 0)),
+    added: entries.sum(entry => entry.addition()),
+    taken_off: entries.sum(entry => entry.effect() - entry.addition()),
   }
 }
 

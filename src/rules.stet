@@ -25,7 +25,7 @@ spec fn size(entry: Entry) -> Money { unsigned(entry.amount.value) }
 pub spec fn effect(entry: Entry) -> Money {
   match entry.role {
     :part(_, :price | :deposit) | :tax | :charge => entry.amount.value
-    :part(_, :discount) | :order_discount | :void(_) | :stray_void => -size(entry)
+    :part(_, :discount) | :order_discount | :void(_, _) | :stray_void => -size(entry)
     :uncertain_discount(doubt) => if doubt.is_counted { -size(entry) } else { 0 }
     else => 0
   }
@@ -49,7 +49,8 @@ pub spec fn subtotal_error(entries: [Entry], at: Size) -> Money {
 
 pub spec fn charged(entry: Entry) -> Money {
   if entry.role is :part(_, :price | :deposit) | :tax | :charge { return entry.amount.value }
-  if entry.role is :void(_) | :stray_void { -size(entry) } else { 0 }
+  if entry.role is :void(_, discounts) { return -size(entry) - discounts }
+  if entry.role == :stray_void { -size(entry) } else { 0 }
 }
 
 pub spec fn sizes(entries: [Entry], role: Role) -> Money {
@@ -119,8 +120,10 @@ pub spec fn are_levies_fair(levies: [Levy], entries: [Entry], purchases: Int) ->
   }
 }
 
-// A discount, a return or a tax that's already in the prices is billed as nothing.
+// A discount, a return or a tax that's already in the prices is billed as nothing. A void takes
+// back what its purchase was billed.
 pub spec fn billed(entry: Entry) -> Money {
+  if entry.role is :void(_, _) { return charged(entry) }
   is_billed = entry.role is :part(_, :price | :deposit) | :tax | :charge | :late_charge
   if is_billed and entry.amount.value > 0 { entry.amount.value } else { 0 }
 }
@@ -195,9 +198,19 @@ pub spec fn restates(entries: [Entry], at: Size, original: Original) -> Bool {
   }
 }
 
-pub spec fn added(entries: [Entry]) -> Money { entries.sum(entry => max(effect(entry), 0)) }
+pub spec fn addition(entry: Entry) -> Money {
+  if entry.role is :void(_, _) { charged(entry) } else { max(effect(entry), 0) }
+}
 
-pub spec fn taken_off(entries: [Entry]) -> Money { entries.sum(entry => min(effect(entry), 0)) }
+pub spec fn added(entries: [Entry]) -> Money { entries.sum(entry => addition(entry)) }
+
+pub spec fn taken_off(entries: [Entry]) -> Money {
+  entries.sum(entry => if entry.role is :void(_, discounts) {
+    discounts
+  } else {
+    min(effect(entry), 0)
+  })
+}
 
 // To within less than a cent.
 pub spec fn is_percent_of(percent: Count, whole: Money, part: Money) -> Bool {

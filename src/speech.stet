@@ -59,7 +59,7 @@ pub fn say(receipt: Receipt, layout: Layout, plan: Plan) -> List<Text> {
 fn overview(plan: Plan) -> Text {
   purchases = count_with(plan.purchases, :bought)
   item_count = items.count(plan.purchases)
-  voids = plan.entries.count(entry => entry.role is :void(_))
+  voids = plan.entries.count(entry => entry.role is :void(_, _))
   returns = count_with(plan.purchases, :returned)
   var parts: List<Text> = [purchases.with_noun("purchase", "purchases")]
   if item_count != purchases { parts.push(item_count.with_noun("item", "items")) }
@@ -82,7 +82,7 @@ fn uncertain_by_purchase(books: Ledger) -> Map<Size, List<Entry>> {
 fn voids_by_purchase(books: Ledger) -> Map<Size, List<Entry>> {
   var voids = Map<Size, List<Entry>>()
   for entry in books.others {
-    if entry.role is :void(at) { voids.get_or_insert(at, []).push(entry) }
+    if entry.role is :void(at, _) { voids.get_or_insert(at, []).push(entry) }
   }
 
   voids
@@ -291,7 +291,7 @@ fn Speaker.adjustment(self, entry: Entry) -> Text? {
     :payment => "{if @layout.is_refund() { "Refund" } else { "Payment" }}, {name}: {size}."
     :repeated_payment => "Line {@number(line.number)} repeats the payment of {size}."
     :change => "{name}: {size}."
-    :part(_, _) | :void(_) | :stray_void => none
+    :part(_, _) | :void(_, _) | :stray_void => none
     :uncertain_discount(_) | :uncertain_rate | :repeat(_) | :quoted | :unexplained => none
   }
 }

@@ -225,6 +225,7 @@ fn explain_savings_totals(edit plan: Plan, layout: Layout, tally: Tally) {
     if row.is_reduction()
         and row.line.price is some(price)
         and plan.is_used(price)
+        and not plan.is_voided(price)
         and tally.treatments[at] != :add {
       by_topic.get_or_insert(row.topic, 0) += price.value.abs()
       by_treatment.get_or_insert(tally.treatments[at], 0) += price.value.abs()
@@ -233,9 +234,11 @@ fn explain_savings_totals(edit plan: Plan, layout: Layout, tally: Tally) {
 
   printed = by_topic.values().sum()
   implied = plan.purchases.sum(
-    purchase => purchase.regular_price.map(
-      regular => regular - purchase.price.value - purchase.saved
-    ) else 0
+    purchase => if purchase.status == :bought and purchase.regular_price is some(regular) {
+      regular - purchase.price.value - purchase.saved
+    } else {
+      0
+    }
   )
   sums = by_topic.values() + by_treatment.values() + [printed, implied, printed + implied]
   returned = plan.purchases.sum(purchase => if purchase.status == :returned {

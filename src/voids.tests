@@ -151,3 +151,34 @@ test "a void may print the weight again, which isn't given to the next purchase"
   other = each("1 lb @ 14.20/lb", "3 lb @ 7.10/lb")
   expect problems([steak, void.replace("#", other), "MILK 3.49", "TOTAL 3.49"]).size == 1
 }
+
+// The steak was charged at 12.00, and the milk at 9.00.
+const with_offers =
+  "STEAK 14.00\n  COUPON -2.00\n  YOU SAVED 0.75\nVOID -12.00\n" + "MILK 10.00\n  COUPON -1.00"
+
+test "a voided purchase's discounts aren't among the savings" {
+  steak = each(with_offers, with_offers.replace("YOU SAVED 0.75", "WAS 14.75"))
+  saved = each("1.00", "3.00", "0.75", "1.75", "3.75")
+  expect problems([steak, "TOTAL 9.00", "TOTAL SAVINGS {saved}"]).is_empty() == (saved == "1.00")
+}
+
+test "a voided purchase isn't in a subtotal of full prices" {
+  subtotal = each("10.00", "12.00", "24.00")
+  rows: List<Str> = [with_offers, "SUBTOTAL {subtotal}", each("", "SAVINGS -1.00"), "TOTAL 9.00"]
+  expect problems(rows).is_empty() == (subtotal == "10.00")
+}
+
+test "a voided purchase isn't taxed, and allows for no cent of rounding" {
+  expect problems([with_offers, "TAX 10% 1.01", "TOTAL 10.01"]) == []
+  expect problems([with_offers, "TAX 10% 1.02", "TOTAL 10.02"]) == [
+    "Tax 10%: 10 percent of 10 dollars comes to 1 dollar, but the printed amount is 1 dollar 2 cents.",
+  ]
+  expect problems([with_offers, "TAX 10% ON 10.00  1.00", "TOTAL 10.00"]) == []
+  expect problems([with_offers, "TAX 10% ON 11.00  1.10", "TOTAL 10.10"]).size == 1
+  expect problems([with_offers, "VAT INCLUDED 11.00", "TOTAL 9.00"]).size == 1
+  expect problems(["SOUP 3 @ 1.00  3.00", "VOID 1.00", "TAX 10% 0.30", "TOTAL 2.30"]).size == 1
+}
+
+test "a voided fee isn't held to its percentage" {
+  expect problems(["TEA 2.00", "DELIVERY FEE 10% 9.00", "VOID -9.00", "TOTAL 2.00"]) == []
+}
