@@ -165,7 +165,8 @@
   total.
 - What was voided counts toward no sum, saving or tax below the void, even if the total forgot it.
   Its multiplication is still checked. A unit price that's printed again with the void isn't spoken.
-- A discount below a void is uncertain if it would keep that void from undoing its purchase.
+- A discount below a void is uncertain if its item cost just that much without it, and the void
+  would otherwise match nothing.
 - A named line among the items, with a minus, is a return if it says RETURN, RETURNED or REFUND, or
   is right below a line with only that word. So is one with no word for a discount, when nothing was
   bought. A register's own words, as in "DEPOSIT REFUND", aren't a name.

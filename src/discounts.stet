@@ -9,6 +9,7 @@ import ./money { Money }
 import ./neighbors { Habit, Neighbors }
 import ./plan { Plan, Purchase, percent_off }
 import ./regular { Matches }
+import ./voids { Outcome }
 
 type Verdict =
   | shown(Size)     // Its wording or its arithmetic shows whose it is.
@@ -34,6 +35,7 @@ pub fn attach(
   tally: Tally,
   around: [Neighbors],
   matches: Matches,
+  outcome: Outcome,
 ) {
   index = Index(layout, plan.purchases)
   subtotal = tally.subtotal.map(at => layout.rows[at].line.value())
@@ -76,7 +78,15 @@ pub fn attach(
   }
 
   for case in cases {
-    verdict = case.judge(plan.purchases, markdowns, habits[case.is_set_in(plan.purchases)])
+    var verdict = case.judge(plan.purchases, markdowns, habits[case.is_set_in(plan.purchases)])
+
+    // It mustn't change the cost of something that was already voided.
+    if verdict is :shown(owner) | :laid_out(owner)
+        and case.is_counted
+        and outcome.may_have_voided(plan.purchases[owner], case.at) {
+      verdict = :unsure(:owner_unknown, [owner])
+    }
+
     record(edit plan, case.row, verdict, case.is_counted, tally.doubts.get(case.at))
   }
 }

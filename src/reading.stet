@@ -7,14 +7,14 @@ import ./joining
 import ./layout
 import ./levies
 import ./lines { Line, Receipt }
-import ./money { Currency, Money }
+import ./money { Currency }
 import ./moving
 import ./neighbors
 import ./plan { Plan }
 import ./regular
 import ./speech
 import ./summary
-import ./voids
+import ./voids { Outcome }
 import ./weighing
 
 pub fn sentences(text: Str, currency: Currency? = none) -> List<Text> {
@@ -44,24 +44,22 @@ pub fn interpret(receipt: Receipt, page: layout.Layout) -> Plan {
   claim result.entries.size == receipt.amounts.size
   claim every at, entry in result.entries { entry.amount == receipt.amounts[at] }
 
-  // The discounts show what each void undoes, but a subtotal of full prices is only recognized
-  // once that's known. So a receipt may be read twice.
-  first = draft(receipt, page, 0)
-  voided_discounts =
-    first.purchases.sum(purchase => if purchase.status == :voided { purchase.deducted } else { 0 })
-  if voided_discounts == 0 { first } else { draft(receipt, page, voided_discounts) }
+  // Voids are matched after the discounts, but bear on them. So a receipt may be read twice.
+  first = draft(receipt, page, Outcome {})
+  outcome = voids.outcome(first, page)
+  if outcome == Outcome {} { first } else { draft(receipt, page, outcome) }
 }
 
-fn draft(receipt: Receipt, page: layout.Layout, voided_discounts: Money) -> Plan {
+fn draft(receipt: Receipt, page: layout.Layout, outcome: Outcome) -> Plan {
   claim result.entries.size == receipt.amounts.size
   claim every at, entry in result.entries { entry.amount == receipt.amounts[at] }
 
   matches = regular.find_matches(page)
-  tally = counting.decide(page, matches, voided_discounts)
+  tally = counting.decide(page, matches, outcome.discounts)
   var plan = Plan(receipt.amounts)
   grouping.find_purchases(edit plan, page, tally)
   around = neighbors.find(page, plan.purchases)
-  discounts.attach(edit plan, page, tally, around, matches)
+  discounts.attach(edit plan, page, tally, around, matches, outcome)
   regular.attach(edit plan, page, around)
 
   // The returns are only added now, so that no discount is given to one.

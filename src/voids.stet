@@ -14,6 +14,30 @@ data Key { amount: Money, naming: Naming, is_for_one: Bool }
 // The purchases that a void could still undo, in order, so that none has to search the receipt.
 type Index { by_key: Map<Key, List<Size>> = Map() }
 
+// What came of the voids: the size of the discounts that went with them, and by amount, the rows of
+// those that matched nothing.
+pub data Outcome { discounts: Money = 0, unmatched: Map<Money, List<Size>> = Map() }
+
+pub fn outcome(plan: Plan, layout: Layout) -> Outcome {
+  var found = Outcome {}
+  for at, row in layout.rows {
+    amount = row.line.price else continue
+    if row.topic != :void { continue }
+    match plan.entries[amount.id].role {
+      :void(_, discounts) => found.discounts += discounts
+      else => found.unmatched.get_or_insert(amount.value.abs(), []).push(at)
+    }
+  }
+
+  found
+}
+
+// Whether a void of the purchase's cost so far stands between it and this row, and matched nothing.
+pub fn Outcome.may_have_voided(self, purchase: Purchase, row: Size) -> Bool {
+  rows = @unmatched.get(purchase.cost) else return false
+  rows.get(rows.partition_point(at => at < purchase.row)) is some(void) and void < row
+}
+
 pub fn undo(edit plan: Plan, layout: Layout) {
   if not layout.rows.any(row => row.topic == :void) { return }
   var index = Index {}

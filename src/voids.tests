@@ -182,3 +182,17 @@ test "a voided purchase isn't taxed, and allows for no cent of rounding" {
 test "a voided fee isn't held to its percentage" {
   expect problems(["TEA 2.00", "DELIVERY FEE 10% 9.00", "VOID -9.00", "TOTAL 2.00"]) == []
 }
+
+test "a discount below a void doesn't keep it from undoing its purchase" {
+  coupon = each("  COUPON -2.00", "STEAK COUPON -2.00")
+  rows: List<Str> = [
+    "MILK 3.49",
+    "STEAK 14.20",
+    each("VOID -14.20", "VOID 14.20"),
+    coupon,
+    "TOTAL 1.49",
+  ]
+  expect purchases(rows) == ["Milk: 3 dollars 49 cents.", voided]
+  expect problems(rows) is [doubt] and doubt.starts_with("Uncertain: a coupon of 2 dollars ")
+  expect problems(["STEAK 14.20", "STEAK 14.20", "VOID -14.20", coupon, "TOTAL 12.20"]) == []
+}
