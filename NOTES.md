@@ -120,6 +120,7 @@
   their sum if its line says "total", "saved", "savings", "coupons" or "discounts". Otherwise it's
   uncertain. "YOU SAVE 0.40" there is unexplained if the total leaves it out and it isn't their sum.
 - If two ways of counting would each make the sums work, neither is chosen, and the gap is reported.
+  If one of them only leaves out voids or returns, no discount is made uncertain.
 - A named item in the price column isn't left out to make the sums work, unless its name reads like
   a total, a discount or a regular price.
 - An indented deposit is part of the cost of the item above. Any other line with a price of its

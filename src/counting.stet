@@ -4,6 +4,7 @@ import ./layout { Layout, Row }
 import ./ledger { Reason }
 import ./money { Money }
 import ./regular { Matches }
+import ./voids { Outcome }
 import ./wording { Topic }
 
 pub type Treatment = add | subtract | skip
@@ -33,16 +34,26 @@ pub fn effect(row: Row, treatment: Treatment) -> Money {
   }
 }
 
-// `voided_discounts` is the size of the discounts on purchases that are known to be voided.
-pub fn decide(layout: Layout, matches: Matches, voided_discounts: Money = 0) -> Tally {
+// How each row counts by its wording and its place alone.
+pub fn guess(layout: Layout, matches: Matches) -> Tally { ask(layout, matches, Outcome {}).usual() }
+
+fn ask(layout: Layout, matches: Matches, outcome: Outcome) -> Question {
   tax_count = layout.rows[..layout.summary_end].count(row => row.is_formally(:tax))
-  question = Question {
+  Question {
     rows: layout.rows,
-    options: List.filled_by(layout.rows.size, at => options(layout, at, tax_count, matches)),
+    options: List.filled_by(
+      layout.rows.size,
+      at => options(layout, at, tax_count, matches, outcome),
+    ),
     matches,
   }
+}
 
-  var usual = Tally { treatments: question.options.map(each => each[0]) }
+fn Question.usual(self) -> Tally { Tally { treatments: @options.map(each => each[0]) } }
+
+pub fn decide(layout: Layout, matches: Matches, outcome: Outcome = Outcome {}) -> Tally {
+  question = ask(layout, matches, outcome)
+  var usual = question.usual()
   end = layout.summary_end
   total = layout.total.map(at => layout.rows[at].line.value())
   var as_whole = copy usual
@@ -54,11 +65,10 @@ pub fn decide(layout: Layout, matches: Matches, voided_discounts: Money = 0) -> 
 
   // Some stores add up the full prices first, and take the discounts off further down.
   var gross = Tally { ..usual, is_subtotal_before_discounts: true }
-  reversed = -voided_discounts + layout.rows[..subtotal_at].sum(row => if row.is_reversal() {
-    effect(row, :subtract)
-  } else {
-    0
-  })
+  var reversed = -outcome.discounts
+  for at, row in layout.rows[..subtotal_at] {
+    if row.is_reversal() { reversed += effect(row, usual.treatments[at]) }
+  }
 
   full_prices = question.sum(usual, 0, subtotal_at, treatment => treatment == :add) + reversed
   discounts = question.sum(usual, 0, subtotal_at, treatment => treatment == :subtract) - reversed
@@ -91,13 +101,23 @@ fn Question.whole_subtotal(self, layout: Layout, tally: Tally) -> Size? {
   first + 1 + try @rows[first + 1..layout.summary_end].find_where(row => row.is_formally(:subtotal))
 }
 
-fn options(layout: Layout, at: Size, tax_count: Int, matches: Matches) -> List<Treatment> {
+fn options(
+  layout: Layout,
+  at: Size,
+  tax_count: Int,
+  matches: Matches,
+  outcome: Outcome,
+) -> List<Treatment> {
   row = layout.rows[at]
   is_item = at < layout.items_end
   if not row.is_priced() or at >= layout.summary_end { return [:skip] }
 
-  // It comes off whatever is decided here. But if the sums forgot it, no other line is blamed.
-  if row.is_reversal() { return [:subtract, :skip] }
+  // What's decided here doesn't change whether it comes off, only which other lines are blamed.
+  if row.is_reversal() {
+    is_unexplained = row.line.value() >= 0 and outcome.is_unmatched(row, at)
+    return if is_unexplained { [:skip, :subtract] } else { [:subtract, :skip] }
+  }
+
   if matches.has(at) and row.is_reduction() { return [:skip, :subtract] }
   if row.is_reduction() { return reduction_options(row, is_item) }
   if row.is_formal {
@@ -180,6 +200,12 @@ fn Question.settle(self, edit tally: Tally, from: Size, to: Size, target: Money?
   gap = target.map(sum => sum - @sum(tally, from, to, _ => true))
   if gap == 0 { return true }
   fitting = gap.map(difference => @revisions_by(difference, from, to)) else []
+
+  // If the sum only forgot a void or a return, the gap is reported, and no discount is in doubt.
+  if fitting.any(revision => revision.changes.all(change => @rows[change.0].is_reversal())) {
+    return true
+  }
+
   if fitting is [revision] {
     for (at, treatment) in revision.changes {
       tally.treatments[at] = treatment
@@ -273,12 +299,13 @@ fn stands_like_an_item(row: Row, item: read Row?) -> Bool {
 
 fn Question.style(self, at: Size) -> Style {
   row = @rows[at]
+  is_one_style = row.is_reversal()
   Style {
     topic: row.topic,
     usual: @options[at][0],
-    is_negative: row.line.value() < 0,
-    is_in_column: row.is_in_column,
-    has_name: row.line.has_name(),
+    is_negative: is_one_style or row.line.value() < 0,
+    is_in_column: is_one_style or row.is_in_column,
+    has_name: is_one_style or row.line.has_name(),
   }
 }
 

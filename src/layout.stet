@@ -21,6 +21,8 @@ pub fn Layout.payments_start(self) -> Size {
 
 pub fn Layout.is_refund(self) -> Bool { @total is some(at) and @rows[at].line.value() < 0 }
 
+pub fn Layout.has_void(self) -> Bool { @rows.any(row => row.topic == :void) }
+
 pub fn Row.is_priced(self) -> Bool { @line.price is not none }
 
 // Whether the row has a price, and is certainly about this topic.

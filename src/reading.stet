@@ -1,5 +1,5 @@
 // Takes a receipt through each stage, from its text to its sentences.
-import ./counting
+import ./counting { Tally }
 import ./discounts
 import ./grouping
 import ./items
@@ -11,7 +11,7 @@ import ./money { Currency }
 import ./moving
 import ./neighbors
 import ./plan { Plan }
-import ./regular
+import ./regular { Matches }
 import ./speech
 import ./summary
 import ./voids { Outcome }
@@ -44,18 +44,29 @@ pub fn interpret(receipt: Receipt, page: layout.Layout) -> Plan {
   claim result.entries.size == receipt.amounts.size
   claim every at, entry in result.entries { entry.amount == receipt.amounts[at] }
 
-  // Voids are matched after the discounts, but bear on them. So a receipt may be read twice.
-  first = draft(receipt, page, Outcome {})
-  outcome = voids.outcome(first, page)
-  if outcome == Outcome {} { first } else { draft(receipt, page, outcome) }
+  matches = regular.find_matches(page)
+
+  // Voids are matched after the sums and the discounts, but bear on both. So they're tried first on
+  // a draft that doesn't go by the sums.
+  var outcome = Outcome {}
+  if page.has_void() {
+    outcome =
+      voids.outcome(draft(receipt, page, matches, counting.guess(page, matches), outcome), page)
+  }
+
+  draft(receipt, page, matches, counting.decide(page, matches, outcome), outcome)
 }
 
-fn draft(receipt: Receipt, page: layout.Layout, outcome: Outcome) -> Plan {
+fn draft(
+  receipt: Receipt,
+  page: layout.Layout,
+  matches: Matches,
+  tally: Tally,
+  outcome: Outcome,
+) -> Plan {
   claim result.entries.size == receipt.amounts.size
   claim every at, entry in result.entries { entry.amount == receipt.amounts[at] }
 
-  matches = regular.find_matches(page)
-  tally = counting.decide(page, matches, outcome.discounts)
   var plan = Plan(receipt.amounts)
   grouping.find_purchases(edit plan, page, tally)
   around = neighbors.find(page, plan.purchases)

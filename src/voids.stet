@@ -1,6 +1,6 @@
 // Finds the purchase that each void undoes.
 import ./counts
-import ./layout { Layout }
+import ./layout { Layout, Row }
 import ./money { Money }
 import ./plan { Plan, Purchase }
 import ./reversals
@@ -32,6 +32,11 @@ pub fn outcome(plan: Plan, layout: Layout) -> Outcome {
   found
 }
 
+pub fn Outcome.is_unmatched(self, void: Row, at: Size) -> Bool {
+  rows = @unmatched.get(void.line.value().abs()) else return false
+  rows.get(rows.partition_point(row => row < at)) == at
+}
+
 // Whether a void of the purchase's cost so far stands between it and this row, and matched nothing.
 pub fn Outcome.may_have_voided(self, purchase: Purchase, row: Size) -> Bool {
   rows = @unmatched.get(purchase.cost) else return false
@@ -39,7 +44,7 @@ pub fn Outcome.may_have_voided(self, purchase: Purchase, row: Size) -> Bool {
 }
 
 pub fn undo(edit plan: Plan, layout: Layout) {
-  if not layout.rows.any(row => row.topic == :void) { return }
+  if not layout.has_void() { return }
   var index = Index {}
   for at, purchase in plan.purchases { index.add(at, purchase) }
 

@@ -196,3 +196,19 @@ test "a discount below a void doesn't keep it from undoing its purchase" {
   expect problems(rows) is [doubt] and doubt.starts_with("Uncertain: a coupon of 2 dollars ")
   expect problems(["STEAK 14.20", "STEAK 14.20", "VOID -14.20", coupon, "TOTAL 12.20"]) == []
 }
+
+test "a coupon isn't blamed for a gap that a void of the same size explains" {
+  items = "TEA 9.00\n  COUPON -2.00\nJAM 2.00"
+  expect problems([items, "VOID JAM -2.00", "TOTAL 9.00"])
+    == ["The total is 2 dollars more than the lines above add up to."]
+  expect problems([items, "VOID HAM 2.00", "TOTAL 9.00"])
+    == [`Unexplained: 2 dollars on line 4, which reads "VOID HAM 2.00".`]
+}
+
+test "the sums may show what a voided purchase cost" {
+  (saving, cost) = each(("-1.00", "5.00"), ("1.00", "4.00"))
+  void = "VOID {each("", "-")}{cost}"
+  rows: List<Str> = ["TEA 9.00", "JAM 5.00", "  SAVINGS {saving}", void, "TOTAL 9.00"]
+  expect purchases(rows)[1] == "Voided, Jam: {cost[..1]} dollars, not charged."
+  expect problems(rows) == []
+}
