@@ -91,12 +91,10 @@ pub fn study(lines: [Line]) -> Layout {
   summary_end = total else find_from(rows, items_end, row => row.is_settlement()) else rows.size
   subtotal = find_from(rows[..summary_end], items_end, row => row.is_formally(:subtotal))
   mark_price_column(edit rows, summary_end)
-  var page = Layout { rows, items_end, summary_end, subtotal, total }
-  page.mark_reversals()
-  page
+  Layout { rows, items_end, summary_end, subtotal, total }
 }
 
-fn Layout.mark_reversals(edit self) {
+pub fn Layout.mark_reversals(edit self) {
   is_nothing_bought = @is_nothing_bought()
   for edit row in @rows[..@items_end] {
     row.topic = reversals.topic(row.line, is_nothing_bought) else continue

@@ -17,6 +17,8 @@ table Sample   | total: Str                            | rest: Str {
   spent_gift   | "TOTAL 5.00"                          | "TEA 5.00#\nGIFT CARD 2.00\nVISA 3.00"
   store_credit | "TOTAL 4.00"                          | "TEA 5.00\nSUBTOTAL 5.00\nSTORE CREDIT -1.00#\nVISA 4.00"
   gift_first   | "TOTAL 27.00"                         | "GIFT CARD 25.00\nTEA 2.00#\nVISA 27.00"
+  voided       | "TOTAL 2.00"                          | "TEA 2.00\nJAM 3.00\nVOID\nJAM 3.00#\nVISA 2.00"
+  void_remark  | "TOTAL 2.00"                          | "TEA 2.00\nVOID#\nCASH 2.00\nBALANCE DUE 0.00"
   with_payment | "TOTAL 2.00\nVISA 2.00"               | "TEA 2.00#"
   with_sums    | "SUBTOTAL 2.00\nTAX 0.20\nTOTAL 2.20" | "TEA 2.00#\nVISA 2.20"
 }

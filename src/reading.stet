@@ -25,18 +25,22 @@ pub fn sentences(text: Str, currency: Currency? = none) -> List<Text> {
 // If the only total is above the items, the text is read again with the total below them.
 pub fn lay_out(text: Str, currency: Currency?) -> (Receipt, layout.Layout) {
   receipt = lines.read(text, currency)
-  page = study(receipt)
-  move = moving.find(page) else return (receipt, page)
+  page = layout.study(joining.join(receipt.lines))
+  move = moving.find(page) else return (receipt, with_reversals(receipt, page))
   moved = lines.read(text, currency, move)
-  (moved, study(moved))
+  (moved, with_reversals(moved, layout.study(joining.join(moved.lines))))
 }
 
-// If nothing was bought, a name keeps the amount with a minus below it, so the lines are joined
-// again.
-fn study(receipt: Receipt) -> layout.Layout {
-  page = layout.study(joining.join(receipt.lines))
-  if not page.is_nothing_bought() { return page }
-  layout.study(joining.join(receipt.lines.map(line => Line { ..line, may_be_returned: true })))
+// This has to wait until the total is in its place, since that shows where the items end. If
+// nothing was bought, a name keeps the amount with a minus below it, so the lines are joined again.
+fn with_reversals(receipt: Receipt, take page: layout.Layout) -> layout.Layout {
+  if page.is_nothing_bought() {
+    returned = receipt.lines.map(line => Line { ..line, may_be_returned: true })
+    page = layout.study(joining.join(returned))
+  }
+
+  page.mark_reversals()
+  page
 }
 
 pub fn interpret(receipt: Receipt, page: layout.Layout) -> Plan {
