@@ -1,6 +1,6 @@
 // Receipts made of any lines in any order. Whatever the program makes of them, the rules must hold
 // for what it says.
-import ./hearing { purchase_sentences }
+import ./hearing { announced, purchase_sentences }
 import ./ledger { Entry }
 import ./reading { interpret, lay_out, sentences }
 
@@ -20,6 +20,8 @@ table Label      | text: Str {
   deposit        | "CRV"
   refund         | "REFUND"
   returned       | "RETURN TEA"
+  void           | "VOID"
+  void_tea       | "VOID TEA"
   marked_count   | "2 X TEA"
   labeled_count  | "QTY 2"
   item_count     | "ITEMS 2"
@@ -76,6 +78,15 @@ fn entries(text: Str) -> List<Entry> {
   found
 }
 
+// The lines of the purchases that were voided, which are only heard as what wasn't charged.
+fn voided_lines(text: Str) -> List<Int> {
+  (receipt, page) = lay_out(text, :dollars)
+  plan = interpret(receipt, page)
+  receipt.amounts
+    .filter(amount => plan.is_voided(amount))
+    .map(amount => receipt.printed_numbers[amount.line - 1])
+}
+
 // The first amount in the words, in cents, as a listener would note it down.
 fn first_amount(sentence: Str) -> Int {
   words = sentence.words().list()
@@ -113,6 +124,7 @@ test "what's heard adds up to the total, or misses it by just what's said" (
   var sum = 0
   for sentence in said[1..count + 1] {
     expect amount_after_name(sentence) >= 0
+    if sentence.ends_with(", not charged.") { continue }
     sum += amount_after_name(sentence) * if sentence.starts_with("Returned, ") { -1 } else { 1 }
   }
 
@@ -144,11 +156,15 @@ test "what's heard adds up to the total, or misses it by just what's said" (
 test "every amount is spoken, is part of a cost, or restates another" (rows: List<Jumbled>) {
   text = print(rows)
   said = sentences(text, :dollars).join("\n")
+  voided = voided_lines(text)
   for entry in entries(text) {
     amount = entry.amount
     words = amount.currency.say(amount.value.abs())
     match entry.role {
       :part(_, :price | :deposit) | :repeat(_) => {}
+      :part(_, _) | :quoted if voided.has(amount.line) => expect said.contains(", not charged.")
+      :void(_, _) =>
+        expect said.contains(", not charged.") or said.contains("at {words} each, after ")
       :quoted => expect said.contains("marked \"") or said.contains(", for ")
       :unexplained => expect said.lines().any(
         line => line.starts_with("Unexplained")
@@ -179,7 +195,10 @@ fn amount_starts(text: Str) -> List<Int> {
 test "any amount that's changed to a new value is heard, or changes a cost" (rows: Few) {
   text = print(rows)
   for at in amount_starts(text) {
-    said = sentences("{text[..at]}7.77{text[at + 4..]}", :dollars)
+    changed = "{text[..at]}7.77{text[at + 4..]}"
+    said = sentences(changed, :dollars)
+    is_any_voided = said.any(sentence => sentence.starts_with("Voided, "))
+    if is_any_voided and voided_lines(changed).has(text[..at].count("\n") + 1) { continue }
     if said.any(sentence => sentence.contains("7 dollars 77 cents") or sentence.contains("7.77")) {
       continue
     }
@@ -224,4 +243,30 @@ test "a total reads the same above any items, with each line's number as it's pr
   below = sentences("{items}\n{total}{payment}", :dollars)
   expect sentences("{total}\n{items}{payment}", :dollars)
     == below.map(sentence => renumbered(sentence, items.count("\n") + 1))
+}
+
+// The items in a purchase's sentence, as a listener would count them.
+fn items_in(sentence: Str) -> Int {
+  if sentence.contains("CRV:") or sentence.lower_ascii().contains("tip:") { return 0 }
+  words = (sentence.cut_text(", for ").1 else return 1).words().list()
+  is_weight = words.size > 1
+    and not words[0].ends_with(",")
+    and (words[1].starts_with("pound") or (words[1] == "at" and sentence.contains(" per pound")))
+  if is_weight { 1 } else { words[0].trim_chars(ascii_set(".,")).to_int() else 1 }
+}
+
+test "the first sentence agrees with the sentences that follow" (rows: List<Jumbled>) {
+  // These would make names that a listener can't tell from a fee's or a deposit's.
+  plain = rows.filter(row => row.label is not :deposit | :tip or row.figure != :missing)
+  said = sentences("TEA 2.00\n{print(plain)}", :dollars)
+  bought = purchase_sentences(said).filter(
+    sentence => not sentence.starts_with("Voided, ") and not sentence.starts_with("Returned, ")
+  )
+  expect announced(said, "purchase") == bought.size
+  expect announced(said, "return") == said.count(sentence => sentence.starts_with("Returned, "))
+  expect announced(said, "void")
+    >= said.count(sentence => sentence.starts_with("Voided, ") or sentence.contains(" voided"))
+  items = bought.sum(items_in)
+  expect said[0].contains(" item") == (items != bought.size)
+  if items != bought.size { expect announced(said, "item") == items }
 }
