@@ -143,6 +143,15 @@ pub fn Plan.undo(edit self, void: Amount, owner: Size) {
   require @purchases[owner].cost == void.value.abs()
     or @purchases[owner].price_of_one() == void.value.abs()
 
+  claim @entries[void.id].role is :void(undone, _) and undone == owner
+  claim @purchases.size == old @purchases.size
+  claim every at, before in old @purchases { at == owner or @purchases[at] == before }
+  claim @purchases[owner].cost == (old @purchases)[owner].cost - void.value.abs()
+
+  // Nothing is still charged for what's said to be voided, and no void takes off more than was.
+  claim (@purchases[owner].status == :voided) == (@purchases[owner].cost == 0)
+  claim @purchases[owner].cost >= 0
+
   is_whole = @purchases[owner].cost == void.value.abs()
   @assign(void, :void(owner, if is_whole { @purchases[owner].deducted } else { 0 }))
   edit purchase = @purchases[owner]
