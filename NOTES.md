@@ -170,6 +170,6 @@
   would otherwise match nothing.
 - A named line among the items, with a minus, is a return if it says RETURN, RETURNED or REFUND, or
   is right below a line with only that word. So is one with no word for a discount, when nothing was
-  bought. A register's own words, as in "DEPOSIT REFUND", aren't a name.
+  bought. A register's own words, as in "DEPOSIT REFUND", aren't a name, but a gift card is one.
 - A return comes off the total, and off a subtotal of full prices. It takes and multiplies a weight
   or a count as a purchase does, but takes no discount.

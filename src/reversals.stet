@@ -32,10 +32,15 @@ pub fn is_void(line: Line) -> Bool {
     and not (wording.is_formal(line) and wording.topic(line) is :subtotal | :tax | :total)
 }
 
-// "RETURN TV" does. "DEPOSIT REFUND" and "REFUND TO VISA" don't.
+// "RETURN TV" and "RETURN GIFT CARD" do. "DEPOSIT REFUND" and "REFUND TO GIFT CARD" don't.
 fn names_a_product(line: Line) -> Bool {
   if not line.has_name() { return false }
   if not wording.is_formal(line) { return true }
+  if wording.says(line, "GIFT") {
+    return (wording.says_refund(line) or line.announced == :returned)
+      and not wording.says(line, "TO")
+  }
+
   wording.topic(line) is :plain | :refund
     and tokens.split_pieces(line.name)
       .any(piece => piece.shape == :word and not wording.is_register_word(piece.key))

@@ -89,3 +89,10 @@ test "a return that has a subtotal below it is among the items" {
   expect purchases(rows) == ["Shirt: 25 dollars.", "Returned, Socks: 8 dollars back."]
   expect problems(rows) == []
 }
+
+test "a gift card that's returned isn't hidden in a purchase's cost" {
+  expect purchases(["SHIRT 25.00", "RETURN{each(" ", "\n")}GIFT CARD -5.00", "TOTAL 20.00"])
+    == ["Shirt: 25 dollars.", "Returned, Gift card: 5 dollars back."]
+  expect heard(["SHIRT -5.00", each("REFUND TO GIFT CARD -5.00", "GIFT CARD -5.00")])[0]
+    == "0 purchases, 1 return."
+}

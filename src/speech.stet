@@ -347,9 +347,8 @@ fn Speaker.wrong_count(self) -> List<Text> {
   has_return = @plan.purchases.any(purchase => purchase.status == :returned)
   if has_return or items.fits(printed, @plan.purchases) { return [] }
   counted = printed.number.with_noun("item", "items")
-  [
-    "The receipt counts {counted}, but its lines come to {items.count(@plan.purchases).with_commas()}.",
-  ]
+  found = items.count(@plan.purchases).with_commas()
+  ["The receipt counts {counted}, but its lines come to {found}."]
 }
 
 fn Speaker.unexplained_figures(self) -> List<Text> {
