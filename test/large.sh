@@ -79,3 +79,25 @@ awk 'BEGIN {
 "$PROGRAM" restated > out
 test "$(grep -c '^Tea: 3 dollars' out)" = 50000
 test "$(tail -n 1 out)" = "Everything adds up."
+
+# No void searches the receipt for its purchase, whether it finds it far above or not at all.
+awk 'BEGIN {
+  for (i = 0; i < 20000; i++) print "RIBEYE STEAK 14.00\n  COUPON -2.00"
+  for (i = 0; i < 20000; i++) print "2 X TEA 12.00"
+  print "SOUP 30000 @ 1.00  30000.00"
+  for (i = 0; i < 20000; i++) print "VOID STEAK 12.00\nVOID WINE -12.00\nVOID\nSOUP -1.00"
+  print "TOTAL 10000.00\nITEMS SOLD 50001"
+}' > voided
+"$PROGRAM" voided > out
+test "$(head -n 1 out)" = "20,001 purchases, 50,000 items, 40,000 voids."
+test "$(grep -c '^Voided, Ribeye steak: 12 dollars, not charged' out)" = 20000
+test "$(grep -c '^Uncertain: a void of 12 dollars ' out)" = 20000
+test "$(tail -n 1 out)" = "The receipt counts 50,001 items, but its lines come to 50,000."
+
+awk 'BEGIN {
+  for (i = 0; i < 50000; i++) print "2 SOCKS\n-8.00\n  4.00 each"
+  print "TOTAL -400000.00"
+}' > returned
+"$PROGRAM" returned > out
+test "$(grep -c '^Returned, Socks: 8 dollars back, for 2 at 4 dollars each' out)" = 50000
+test "$(tail -n 1 out)" = "Everything adds up."
