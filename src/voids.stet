@@ -11,7 +11,8 @@ type Naming = unnamed | whole(List<Text>) | word(Text)
 // The amount is a purchase's cost, or the unit price of one of its count.
 data Key { amount: Money, naming: Naming, is_for_one: Bool }
 
-// The purchases that a void could still undo, in order, so that none has to search the receipt.
+// The purchases above that a void could still undo, in order, so that none has to search the
+// receipt.
 type Index { by_key: Map<Key, List<Size>> = Map() }
 
 // What came of the voids: the size of the discounts that went with them, and by amount, the rows of
@@ -46,16 +47,18 @@ pub fn Outcome.may_have_voided(self, purchase: Purchase, row: Size) -> Bool {
 pub fn undo(edit plan: Plan, layout: Layout) {
   if not layout.has_void() { return }
   var index = Index {}
-  for at, purchase in plan.purchases { index.add(at, purchase) }
-
   for at, row in layout.rows {
     amount = row.line.price else continue
+    if plan.entries[amount.id].role is :part(owner, :price) {
+      index.add(owner, plan.purchases[owner])
+    }
+
     if row.topic != :void { continue }
     item = reversals.voided_item(row.line)
     title = reversals.title(counts.find(item, plan.has_bare_counts)?.name else item.name)
-    if index.find(plan.purchases, at, amount.value.abs(), title) is some(owner) {
+    if index.find(plan.purchases, amount.value.abs(), title) is some(owner) {
       index.remove(owner, plan.purchases[owner])
-      plan.undo(amount, owner)
+      plan.undo(amount, owner)  // allow(slow-guard): it only looks at the one purchase
       index.add(owner, plan.purchases[owner])
       explain_unit_price(edit plan, layout, at, owner)
     } else if amount.value < 0 {
@@ -103,24 +106,21 @@ fn Index.remove(edit self, owner: Size, purchase: Purchase) {
   }
 }
 
-fn Index.above(self, purchases: [Purchase], row: Size, key: Key) -> [Size] {
-  owners = @by_key.get(key) else return []
-  owners[..owners.partition_point(at => purchases[at].row < row)]
-}
+fn Index.owners(self, key: Key) -> [Size] { @by_key.get(key) else return [] }
 
 // "VOID MILK" is for the milk, or one of several, and only failing that for the oat milk.
-fn Index.find(self, purchases: [Purchase], row: Size, amount: Money, title: [Text]) -> Size? {
+fn Index.find(self, purchases: [Purchase], amount: Money, title: [Text]) -> Size? {
   naming: Naming = if title.is_empty() { :unnamed } else { :whole(title) }
   all = Key { amount, naming, is_for_one: false }
   one = Key { ..all, is_for_one: true }
-  @above(purchases, row, all).last()
-    else @above(purchases, row, one).last()
-    else @find_by_words(purchases, row, all, title)
-    else @find_by_words(purchases, row, one, title)
+  @owners(all).last()
+    else @owners(one).last()
+    else @find_by_words(purchases, all, title)
+    else @find_by_words(purchases, one, title)
 }
 
-fn Index.find_by_words(self, purchases: [Purchase], row: Size, key: Key, words: [Text]) -> Size? {
-  rarest = try words.min_by(word => @above(purchases, row, Key { ..key, naming: :word(word) }).size)
-  @above(purchases, row, Key { ..key, naming: :word(rarest) })
+fn Index.find_by_words(self, purchases: [Purchase], key: Key, words: [Text]) -> Size? {
+  rarest = try words.min_by(word => @owners(Key { ..key, naming: :word(word) }).size)
+  @owners(Key { ..key, naming: :word(rarest) })
     .last_where(at => Set.of(reversals.title(purchases[at].full_name)).has_all(Set.of(words)))
 }

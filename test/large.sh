@@ -95,6 +95,14 @@ test "$(grep -c '^Uncertain: a void of 12 dollars ' out)" = 20000
 test "$(tail -n 1 out)" = "The receipt counts 50,001 items, but its lines come to 50,000."
 
 awk 'BEGIN {
+  for (i = 0; i < 50000; i++) print "TEA 3 @ 1.00  3.00\nVOID 1.00\nVOID 2.00"
+  print "TOTAL 0.00"
+}' > undone
+"$PROGRAM" undone > out
+test "$(head -n 1 out)" = "0 purchases, 100,000 voids."
+test "$(tail -n 1 out)" = "Everything adds up."
+
+awk 'BEGIN {
   for (i = 0; i < 50000; i++) print "2 SOCKS\n-8.00\n  4.00 each"
   print "TOTAL -400000.00"
 }' > returned
