@@ -37,6 +37,15 @@ And this is what's said:
     The total is 10 cents more than the lines above add up to.
     Uncertain: a coupon of 75 cents on line 9 may belong to Bread or Eggs. It's taken off the total.
 
+Counts, voids and returns are spoken too, and the first sentence tells you what should be in your
+bag. If the receipt prints its own count of the items, that's checked.
+
+    2 purchases, 4 items, 2 voids, 1 return.
+    Burger: 17 dollars, for 2.
+    Voided, Steak: 14 dollars 20 cents, not charged.
+    Soup: 2 dollars, for 2 at 1 dollar each, after 1 was voided.
+    Returned, Socks: 8 dollars back, for 2 at 4 dollars each.
+
 With no file, it reads standard input. For a receipt with no currency signs, add `--currency pounds`
 or `--currency euros`. On a receipt in pounds, "75p" is an amount and "145.9p/L" is a unit price.
 It exits with 0 once it has spoken, even if the receipt doesn't add up, with 2 if the input can't be
@@ -61,7 +70,25 @@ read, and with 3 if the output can't be written.
   unless its line shows the amount that was taxed. One with two percentages isn't checked. If the
   total works without a tax, that's said to be already included, up to the size of all the charges.
 - The same card printed twice is spoken as a repeat, as on a card slip, so a double charge passes.
-- A void or a return with no minus, or a count below a coupon or a return, may give a false alarm.
+- A count below a coupon may give a false alarm.
+- A bare number, as in "2 BURGER", stays in the name if it's the only purchase, if any other has no
+  number, even a fee, or if the numbers run 1, 2, 3. And if every name begins with a number, as
+  "12 GRAIN BREAD" does, those are taken for counts. "QTY 3" below the price isn't a count.
+- Fees and deposits are known by their words, so "TRI TIP" and "DEP HAIR GEL" are no items.
+- The printed count passes if it fits any one way of counting, so it can miss an item. It isn't
+  checked when there's a return, or if its number is on another line. A code below the last item,
+  as in "ITEM 554433", is taken for it.
+- A voided coupon or deposit isn't undone by itself. It's a void that matches no purchase, and the
+  coupon or the total may be reported as well. So is a void that leaves out its purchase's coupon,
+  or allows for one that's uncertain.
+- A void only takes one off a count that has a printed unit price, and only one at a time.
+- Any priced line among the items that says VOID or CANCEL is a void, even "NOISE CANCEL EARBUDS".
+  "CORRECTION" isn't one, and below the last subtotal, nothing is a void or a return.
+- A return with no minus is spoken as a purchase, and the total is then reported as wrong.
+- A line with only "RETURN" makes a return of just the next. With no such word, a return is taken for
+  a discount if anything was bought, even a restocking fee. "BOTTLE RETURN" comes off the order.
+- A return takes no discount or deposit, so one that's printed below it may go to the purchase
+  above. A unit price with a minus below a return, as in "2 @ -4.00", is unexplained.
 - A space between thousands is only read with a decimal comma. "TOTAL 1 299.00" is taken for 299,
   and its line is read out. A price or a subtotal like it isn't.
 - Only dollars, pounds and euros are told apart. Other currencies, as in "₹5.00" or "5.00 CAD", are
@@ -72,10 +99,10 @@ read, and with 3 if the output can't be written.
 
 ## What's proved
 These hold for every receipt. They start from the amounts that were found, and from what each was
-judged to be, such as a price, a discount or a payment. src/rules.stet has the definitions.
+judged to be, such as a price, a discount, a void or a payment. src/rules.stet has the definitions.
 
 You only hear "Everything adds up" last if all of these are so:
-- There's a total, and the item costs and adjustments equal it to the cent.
+- There's a total, and the item costs and adjustments, less voids and returns, equal it to the cent.
 - The subtotal equals the lines above it, or their full prices if it comes before the discounts.
 - If a payment is shown, the payments less the change equal the total, with any tip paid after it.
   Their signs are ignored. A line that's judged to repeat a payment isn't counted, and nor is change
@@ -83,14 +110,16 @@ You only hear "Everything adds up" last if all of these are so:
 - Each purchase's weight or count, times its unit price, is less than a cent from its printed price,
   its price before savings, or its final cost. That includes converting ounces and pounds, grams and
   kilograms, and milliliters and liters. Other mixtures of units aren't checked, and nor is a unit
-  price whose weight or count wasn't found.
+  price whose weight or count wasn't found. A return's minus is ignored.
 - Each amount that's left unsaid as a repeat equals what it restates. An amount that was taxed gives
   its tax, and is no more than the rest of the charges. A deposit's unit price gives the deposit.
 - No tax, fee or tip that was found with one percentage exceeds that share of everything else
   charged by more than a cent for each purchase, unless the total is below zero. Finding them is
   only tested, and so is leaving out those that show the amount that was taxed.
-- No amount is unexplained, no discount or weight is uncertain, and no figure was found unreadable
-  or in doubt.
+- If a printed count was found, and there's no return, it equals the items or the purchases, with or
+  without the fees and deposits. Finding it, the fees and each purchase's count is only tested.
+- No amount is unexplained, no discount, void or weight is uncertain, and no figure was found
+  unreadable or in doubt.
 
 Also:
 - No stage adds, drops or changes an amount, and each is filed exactly once.
@@ -99,10 +128,13 @@ Also:
 - A multiplication that's wrong gets a sentence, and if all are right, none does.
 - A discount that's judged uncertain is in no item's cost, and gets a sentence that begins
   "Uncertain".
+- Applying a void changes one purchase and no other. It lowers that one's running cost by just its
+  own amount, never below nothing, and marks it as voided just if nothing is left.
 
-That no amount is given a second use is checked on every call. It isn't proved that the program
-can't stop with an internal error, that a right receipt is always said to add up, or that each
-problem's sentence reaches the output.
+That no amount is given a second use is checked on every call. So is that a void is for an earlier
+purchase that isn't yet voided, and equals its running cost or its unit price. It isn't proved that
+the program can't stop with an internal error, that a right receipt is always said to add up, or
+that each problem's sentence reaches the output.
 
 ## What's only tested
 - Finding the amounts in the text. Tests plant amounts in many spellings and expect just those, and
@@ -126,6 +158,12 @@ problem's sentence reaches the output.
 - That a total reads the same above the items as below them, that one which may have lost its
   thousands is read out, and that a G is a gallon just where it's priced like fuel. These are tried
   on generated receipts too.
+- Which lines are counts, voids and returns, which purchase a void undoes, and that its running cost
+  is the one that's spoken. A plain model of a register rings up generated goods, voids and returns,
+  and every sentence is compared. With a total that forgot the voids, so are the costs and the gap.
+- That the first sentence agrees with the rest, which is tried on those receipts and jumbled ones.
+- That a voided purchase's discounts are left out of the savings, and that the right amount is left
+  out of what's taxed and of a subtotal of full prices. These are tried on a few examples.
 - The wording and order of the sentences, and the figures in them. Generated tests add them up as a
   listener would, and compare them all with generated shopping trips, which have uncertain coupons
   and several ways to pay. The same trips are printed with overcharges, undercharges, forgotten
