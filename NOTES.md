@@ -79,8 +79,8 @@
   is also a thing to check, with the share rounded to the nearest cent. An included tax with no
   percentage is unexplained if it's more than everything charged. Neither rule applies when the
   total is below zero, or the line shows the amount that was taxed.
-- Everything charged means the prices, deposits, added taxes, fees and tips, even below the total. It
-  leaves out what was voided, and a saving that's already in a price.
+- Everything charged means the prices, deposits, added taxes, fees and tips, even below the total.
+  It leaves out what was voided, and a saving that's already in a price.
 - A line that's spoken as a purchase is checked as a fee if it says "fee", "surcharge" or
   "gratuity", ends in a word such as "tip" or "charge", or is as bare as "SERVICE 10%". Below the
   subtotal, so is any line with a percentage that's added, even "MILK 2%".

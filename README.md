@@ -85,8 +85,8 @@ read, and with 3 if the output can't be written.
 - Any priced line among the items that says VOID or CANCEL is a void, even "NOISE CANCEL EARBUDS".
   "CORRECTION" isn't one, and below the last subtotal, nothing is a void or a return.
 - A return with no minus is spoken as a purchase, and the total is then reported as wrong.
-- A line with only "RETURN" makes a return of just the next. With no such word, a return is taken for
-  a discount if anything was bought, even a restocking fee. "BOTTLE RETURN" comes off the order.
+- A line with only "RETURN" makes a return of just the next. With no such word, a return is taken
+  for a discount if anything was bought, even a restocking fee. "BOTTLE RETURN" comes off the order.
 - A return takes no discount or deposit, so one that's printed below it may go to the purchase
   above. A unit price with a minus below a return, as in "2 @ -4.00", is unexplained.
 - A space between thousands is only read with a decimal comma. "TOTAL 1 299.00" is taken for 299,
