@@ -1,14 +1,14 @@
 # Notes
 
 ## Open questions
-- Does "VOID COLA 2.50" take one off "3 X COLA 7.50"? No unit price is printed, so it doesn't, and
-  the void is a thing to check.
-- What's heard when a count is voided one by one, to the last? The last void undoes what was left,
-  so "2 @ 1.00" and two voids are "2 voids" and "Voided, Soup: 1 dollar, not charged."
-- Is "BOTTLE RETURN -0.50" a return? It has only a register's own words, and so no name. It comes
-  off the order.
-- Is "ITEM 554433" below the last item the printed count? It has the count's form, so it is, and it
-  gives a false alarm if it's that item's code.
+- Is a voided purchase joined with its repeats? It's no longer a purchase, so it keeps its own
+  sentence, even beside another that was voided. The ones that are left are joined.
+- Is a repeat with a coupon, a saving or a deposit joined? Its printed price is the same, so it is.
+  Each discount is still spoken, so five savings of 20 cents make a long sentence.
+- What's the regular price of joined repeats? It's the sum of those that were printed, as a count's
+  is for them all. If only some have one, it's "regularly 99 cents for 1 of them".
+- Is a coupon still uncertain if it's between two repeats? It is, since joining mustn't change
+  whether everything adds up. It "may belong to Yogurt on line 1 or Yogurt on line 3".
 
 ## Rules that must always hold
 1. Every amount on my receipt, pence included, is used once, or I'm told that it's unexplained.
@@ -19,7 +19,7 @@
 4. A discount that's uncertain is spoken as uncertain, and isn't hidden in an item's cost.
 5. I'm never told that everything adds up when it doesn't.
 6. I hear one sentence for each purchase, voided purchase and return, in the receipt's order, and
-   the problems come last.
+   the problems come last. Repeats are one purchase, in the place of the first.
 7. When a name comes first, and its price follows with only its code, its flag or its weight or
    count between, I hear that price under that name.
 8. I'm never told that everything adds up when a discount's percentage doesn't fit.
@@ -30,6 +30,7 @@
 13. A void undoes one purchase at most, and only for exactly what was charged.
 14. The first sentence agrees with the sentences that follow.
 15. I'm never told that everything adds up when the printed count doesn't fit.
+16. Joining repeats never changes the number of items, or whether I'm told that everything adds up.
 
 ## Other rules
 - Receipts are read as English. One that shows no currency is spoken in dollars, unless `--currency`
@@ -149,11 +150,23 @@
   count, or else one. A fee or a deposit is none. Voided purchases and returns are neither purchases
   nor items, and each void that undid something counts once.
 - The printed count is the first line below the last item with no amount, one whole number, ITEM or
-  ITEMS, and no other words but TOTAL, NUMBER, NO, OF, SOLD, COUNT, IN and TRANSACTION. It fits if
-  it equals the items or the purchases, with or without the fees and deposits. It isn't checked when
-  there's a return, and a misfit is the last thing to check.
+  ITEMS, and no other words but TOTAL, NUMBER, NO, OF, SOLD, COUNT, IN and TRANSACTION. A line
+  whose only word is ITEM, with its number after it, is passed over. The count fits if it equals the
+  items or the purchases, with or without the fees and deposits. It isn't checked when there's a
+  return, and a misfit is the last thing to check.
 - Those fees and deposits are all that stand above the subtotal, even in an item's cost. Among the
   items, each may be counted once or by its own count.
+
+### Repeats
+- Purchases with the same spoken name, letter for letter, and the same printed price are joined,
+  wherever they stand, and are worded as a count with a unit price. So are fees and deposits that
+  are spoken as purchases, which are still no items.
+- A purchase with no name isn't joined. Nor is a return, or one that's spoken with a weight, a count
+  or a unit price. A count of 1 isn't spoken, so "1 LAGER" is joined.
+- The joined purchase has the costs and deposits of them all, and their discounts in the receipt's
+  order. An uncertain discount that may belong to several of them counts once.
+- Only the purchases' sentences and their number in the first sentence go by what's joined. Voids,
+  discounts, the printed count and a tax's cent for each purchase go by the purchases before that.
 
 ### Voids and returns
 - A priced line among the items is a void if it says VOID, VOIDED, CANCEL, CANCELED or CANCELLED, or
@@ -162,6 +175,8 @@
 - A void undoes the nearest earlier purchase, not yet voided, that costs that much with its
   discounts and deposits, and has the void's name, if any. Failing that, a void of a printed unit
   price takes one off a count. Failing both, a longer name with all the void's words will do.
+- A count that took several voids to undo is heard at all that they took off, and with how many they
+  were, as in "Voided, Soup: 2 dollars, not charged, in 2 voids."
 - Any other void is unexplained if it has no minus. With one, it's uncertain, and comes off the
   total.
 - What was voided counts toward no sum, saving or tax below the void, even if the total forgot it.
