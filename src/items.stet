@@ -13,11 +13,12 @@ fn is_goods(purchase: Purchase) -> Bool {
   purchase.status == :bought and not purchase.is_fee_or_deposit
 }
 
-// The number on a line such as "# ITEMS SOLD 8".
+// The number on a line such as "# ITEMS SOLD 8". The one in "ITEM 554433" is a code.
 pub fn read_printed(row: [Token]) -> Int? {
   if not row.any(token => token.key is "ITEM" | "ITEMS") { return none }
-  [number] =
-    row.filter(token => token.shape != :symbol and not is_count_word(token.key)) else return none
+  parts = row.filter(token => token.shape != :symbol)
+  if parts is [word, _] and word.key == "ITEM" { return none }
+  [number] = parts.filter(token => not is_count_word(token.key)) else return none
   whole = try number.text.replace(",", "").parse_digits(10)
   if number.text.has(',') and number.text != whole.with_commas() { none } else { whole }
 }

@@ -55,6 +55,27 @@ test "other lines aren't the printed count" {
   expect problems(["TEA 2.00", "TOTAL 2.00", "ITEMS ${each("3", " 3")}"]).size == 1
 }
 
+test "a line with only ITEM and then a number is passed over" {
+  code = each("ITEM 554433", "Item #: 554433", "ITEM#554433", "** ITEM 3 **")
+  expect problems(["TEA 2.00", code, "TOTAL 2.00"]) == []
+  expect problems(["TEA 2.00", code, "TOTAL 2.00", each("3 ITEM", "ITEMS 3", "TOTAL ITEM 3")])
+    == [misfit(3, 1)]
+}
+
+test "items' codes don't hide the printed count" {
+  expect heard([
+    "LAMP   20.00", "Item #: 112233", "RUG   30.00", "Item #: 554433", "TOTAL   50.00", "1 ITEM",
+  ])
+    == [
+      "2 purchases.",
+      "Lamp: 20 dollars.",
+      "Rug: 30 dollars.",
+      "Total: 50 dollars.",
+      "1 thing to check.",
+      "The receipt counts 1 item, but its lines come to 2.",
+    ]
+}
+
 test "a misfit is the last thing to check" {
   said = problems(["2 X TEA 2.00", "TOTAL 3.00", "ITEMS 1,200", "WIN $9", "WIN ¥9"])
   expect said.size == 4
