@@ -97,7 +97,12 @@ fn Register.void(edit self, void: Void) {
 
 fn Rung.sentence(self) -> Text {
   name = @goods.product.text
-  if @is_voided { return "Voided, {name}: {dollars(@cost)}, not charged." }
+  gone = @goods.count - @left
+  if @is_voided {
+    several = if gone > 0 { ", in {gone + 1} voids" } else { "" }
+    return "Voided, {name}: {dollars(@cost + gone * @goods.each_for)}, not charged{several}."
+  }
+
   var said = if @is_return {
     "Returned, {name}: {dollars(-@cost)} back"
   } else {
@@ -110,7 +115,6 @@ fn Rung.sentence(self) -> Text {
     said += ", for {@left}"
   }
 
-  gone = @goods.count - @left
   if gone > 0 {
     said += ", after {gone} {if gone == 1 { "was" } else { "were" }} voided"
   }

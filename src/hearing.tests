@@ -7,7 +7,7 @@ pub fn purchases(rows: [Str]) -> List<Text> { purchase_sentences(heard(rows)) }
 
 // The sentences of the purchases, the voided ones and the returns.
 pub fn purchase_sentences(sentences: [Text]) -> List<Text> {
-  voided = sentences.count(sentence => sentence.ends_with(", not charged."))
+  voided = sentences.count(sentence => sentence.contains(", not charged"))
   sentences[1..=announced(sentences, "purchase") + voided + announced(sentences, "return")]
 }
 

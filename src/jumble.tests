@@ -124,7 +124,7 @@ test "what's heard adds up to the total, or misses it by just what's said" (
   var sum = 0
   for sentence in said[1..count + 1] {
     expect amount_after_name(sentence) >= 0
-    if sentence.ends_with(", not charged.") { continue }
+    if sentence.contains(", not charged") { continue }
     sum += amount_after_name(sentence) * if sentence.starts_with("Returned, ") { -1 } else { 1 }
   }
 
@@ -162,9 +162,9 @@ test "every amount is spoken, is part of a cost, or restates another" (rows: Lis
     words = amount.currency.say(amount.value.abs())
     match entry.role {
       :part(_, :price | :deposit) | :repeat(_) => {}
-      :part(_, _) | :quoted if voided.has(amount.line) => expect said.contains(", not charged.")
+      :part(_, _) | :quoted if voided.has(amount.line) => expect said.contains(", not charged")
       :void(_, _) =>
-        expect said.contains(", not charged.") or said.contains("at {words} each, after ")
+        expect said.contains(", not charged") or said.contains("at {words} each, after ")
       :quoted => expect said.contains("marked \"") or said.contains(", for ")
       :unexplained => expect said.lines().any(
         line => line.starts_with("Unexplained")

@@ -118,14 +118,8 @@ fn listed(parts: [Text], conjunction: Str) -> Text {
 fn Speaker.purchase(self, at: Size) -> Text {
   purchase = @plan.purchases[at]
   entries = @ledger.purchases[at]
-
-  // The void that ends a purchase is for all that the earlier ones left.
-  taken_off = @voids.get(at).map(voids => ledger.cost(voids[..purchase.pieces_voided])) else 0
-  cost = ledger.cost(entries) + taken_off
-  if purchase.status == :voided {
-    return "Voided, {@name_of(purchase)}: {@money(cost)}, not charged."
-  }
-
+  if purchase.status == :voided { return @voided(purchase, @voids[at]) }
+  cost = ledger.cost(entries) + (@voids.get(at).map(voids => ledger.cost(voids)) else 0)
   is_return = purchase.status == :returned
   var clauses: List<Text> = [if is_return { "{@money(-cost)} back" } else { @money(cost) }]
   if purchase.count is some(count) and count > 1 { clauses.push("for {count}") }
@@ -147,6 +141,11 @@ fn Speaker.purchase(self, at: Size) -> Text {
   if purchase.regular_price is some(price) { clauses.push("regularly {@money(price)}") }
   if @uncertain.get(at) is some(discounts) { clauses.push(@uncertain_clause(cost, discounts)) }
   "{if is_return { "Returned, " } else { "" }}{@name_of(purchase)}: {clauses.join(", ")}."
+}
+
+fn Speaker.voided(self, purchase: Purchase, voids: [Entry]) -> Text {
+  several = if voids.size > 1 { ", in {voids.size.with_commas()} voids" } else { "" }
+  "Voided, {@name_of(purchase)}: {@money(-ledger.cost(voids))}, not charged{several}."
 }
 
 fn Speaker.discounts(self, entries: [Entry], wanted: Part) -> Text? {

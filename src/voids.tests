@@ -109,7 +109,25 @@ test "a void of one unit price takes one off a count" {
   expect heard([soup, void, void])[..2]
     == ["1 purchase, 2 voids.", "Soup: 1 dollar, for 1 at 1 dollar each, after 2 were voided."]
   expect heard([soup, void, void, void, void])[..2]
-    == ["0 purchases, 3 voids.", "Voided, Soup: 1 dollar, not charged."]
+    == ["0 purchases, 3 voids.", "Voided, Soup: 3 dollars, not charged, in 3 voids."]
+}
+
+test "a count that took several voids is heard at all that they took off" {
+  expect heard([
+    "SOUP", "  2 @ 1.00   2.00", "VOID SOUP   -1.00", "VOID SOUP   -1.00", "MILK   3.00",
+    "TOTAL   3.00",
+  ])
+    == [
+      "1 purchase, 2 voids.",
+      "Voided, Soup: 2 dollars, not charged, in 2 voids.",
+      "Milk: 3 dollars.",
+      "Total: 3 dollars.",
+      "Everything adds up.",
+    ]
+  expect purchases(["SOUP 4 @ 1.00  4.00", "  COUPON -0.50", "VOID 1.00", "VOID -2.50"])
+    == ["Voided, Soup: 3 dollars 50 cents, not charged, in 2 voids."]
+  expect purchases(["SOUP 4 @ 1.00  4.00", "VOID 4.00"])
+    == ["Voided, Soup: 4 dollars, not charged."]
 }
 
 test "a purchase that costs that much is voided first, even if it's further up" {

@@ -100,6 +100,7 @@ awk 'BEGIN {
 }' > undone
 "$PROGRAM" undone > out
 test "$(head -n 1 out)" = "0 purchases, 100,000 voids."
+test "$(grep -c '^Voided, Tea: 3 dollars, not charged, in 2 voids' out)" = 50000
 test "$(tail -n 1 out)" = "Everything adds up."
 
 awk 'BEGIN {
