@@ -11,7 +11,7 @@ table Product | text: Str {
 
 type Dollars = Int where 2 <= it <= 6
 type Pieces = Int where 1 <= it <= 3
-type Style = at_unit_price | marked | labeled
+type Style = at_unit_price | marked | labeled | scanned
 
 data Goods { product: Product, each_for: Dollars, count: Pieces, style: Style }
 data Void { product: Product?, size: Dollars, has_minus: Bool, is_announced: Bool }
@@ -23,9 +23,10 @@ data Rung {
   goods: Goods,
   cost: Int,
   left: Int,
-  has_coupon: Bool,
+  coupons: Int,
   is_return: Bool,
   is_voided: Bool = false,
+  repeats: Int = 1,
 }
 
 data Register {
@@ -47,15 +48,22 @@ fn Goods.print(self, prefix: Str, price: Int) -> List<Text> {
     :at_unit_price => ["{prefix}{name}  {@count} @ {@each_for}.00  {price}.00"]
     :marked => ["{prefix}{@count} X {name}  {price}.00"]
     :labeled => ["{prefix}{name}", "QTY {@count}", "{price}.00"]
+    :scanned => ["{prefix}{name} 00787420001{@each_for}  {price}.00 F"]
   }
 }
 
 fn Register.ring_up(edit self, goods: Goods, has_coupon: Bool, is_return: Bool) {
+  if goods.style == :scanned and goods.count > 1 {
+    for _ in 0..goods.count { @ring_up(Goods { ..goods, count: 1 }, has_coupon, is_return) }
+    return
+  }
+
   price = goods.count * goods.each_for * if is_return { -1 } else { 1 }
   @rows.append(goods.print(if is_return { "RETURN " } else { "" }, price))
   if has_coupon { @rows.push("  COUPON  -1.00") }
-  cost = price - if has_coupon { 1 } else { 0 }
-  @rung.push(Rung { goods, cost, left: goods.count, has_coupon, is_return })
+  coupons = if has_coupon { 1 } else { 0 }
+  cost = price - coupons
+  @rung.push(Rung { goods, cost, left: goods.count, coupons, is_return })
   @total += cost
 }
 
@@ -95,6 +103,33 @@ fn Register.void(edit self, void: Void) {
   @total -= void.size
 }
 
+fn Rung.is_plain(self) -> Bool {
+  not @is_return and not @is_voided and @goods.style != :at_unit_price and @goods.count == 1
+}
+
+fn Rung.is_repeat_of(self, other: Rung) -> Bool {
+  @is_plain()
+    and other.is_plain()
+    and @goods.product == other.goods.product
+    and @goods.each_for == other.goods.each_for
+}
+
+// Each of these gets a sentence.
+fn Register.joined(self) -> List<Rung> {
+  var joined = List<Rung>()
+  for rung in @rung {
+    if joined.find_where(earlier => rung.is_repeat_of(earlier)) is some(at) {
+      joined[at].repeats += 1
+      joined[at].cost += rung.cost
+      joined[at].coupons += rung.coupons
+    } else {
+      joined.push(rung)
+    }
+  }
+
+  joined
+}
+
 fn Rung.sentence(self) -> Text {
   name = @goods.product.text
   gone = @goods.count - @left
@@ -109,7 +144,9 @@ fn Rung.sentence(self) -> Text {
     "{name}: {dollars(@cost)}"
   }
 
-  if @goods.style == :at_unit_price {
+  if @repeats > 1 {
+    said += ", for {@repeats} at {dollars(@goods.each_for)} each"
+  } else if @goods.style == :at_unit_price {
     said += ", for {@left} at {dollars(@goods.each_for)} each"
   } else if @left > 1 {
     said += ", for {@left}"
@@ -119,15 +156,20 @@ fn Rung.sentence(self) -> Text {
     said += ", after {gone} {if gone == 1 { "was" } else { "were" }} voided"
   }
 
-  if @has_coupon { said += ", after a coupon of 1 dollar" }
+  for number in 1..=@coupons {
+    said += if number == 1 { ", after" } else if number == @coupons { " and" } else { "," }
+    said += " a coupon of 1 dollar"
+  }
+
   said + "."
 }
 
 fn Register.sentences(self, printed: Int?) -> List<Text> {
   kept = @rung.filter(rung => not rung.is_return and not rung.is_voided)
   (items, returns) = (kept.sum(rung => rung.left), @rung.count(rung => rung.is_return))
-  var first = kept.size.with_noun("purchase", "purchases")
-  if items != kept.size { first += ", {items} items" }
+  purchases = @joined().count(rung => not rung.is_return and not rung.is_voided)
+  var first = purchases.with_noun("purchase", "purchases")
+  if items != purchases { first += ", {items} items" }
   if @voids > 0 { first += ", {@voids.with_noun("void", "voids")}" }
   if returns > 0 { first += ", {returns.with_noun("return", "returns")}" }
 
@@ -145,7 +187,7 @@ fn Register.sentences(self, printed: Int?) -> List<Text> {
   }
 
   var said: List<Text> = ["{first}."]
-  said.append(@rung.map(rung => rung.sentence()))
+  said.append(@joined().map(rung => rung.sentence()))
   said + ["Total: {dollars(@total)}.", verdict] + problems
 }
 
@@ -174,7 +216,8 @@ test "a total that forgot the voids changes no purchase, and never adds up" (ste
   charged = run(steps.filter(step => step is not :void(_))).total
   if charged == register.total { return }
   said = heard([register.rows.join("\n"), "TOTAL {charged}.00"])
-  expect said[..=register.rung.size] == register.sentences(none)[..=register.rung.size]
+  count = register.joined().size
+  expect said[..=count] == register.sentences(none)[..=count]
   expect said.has(
     "The total is {dollars(charged - register.total)} more than the lines above add up to."
   )

@@ -38,9 +38,10 @@ test "bare numbers are counts if several purchases all have one, and they aren't
 ) {
   var rows = List<Text>(), as_counts = List<Text>(), as_names = List<Text>(), is_run = true
   for at, number in numbers {
-    rows.push("{number.map(n => "{n}") else ""} TEA 4.00")
-    as_counts.push("Tea: 4 dollars{if number == 1 { "" } else { ", for {number else 0}" }}.")
-    as_names.push("{number.map(n => "{n} tea") else "Tea"}: 4 dollars.")
+    price = 4 + at  // At one price, they'd be repeats.
+    rows.push("{number.map(n => "{n}") else ""} TEA {price}.00")
+    as_counts.push("Tea: {price} dollars{if number == 1 { "" } else { ", for {number else 0}" }}.")
+    as_names.push("{number.map(n => "{n} tea") else "Tea"}: {price} dollars.")
     is_run = is_run and number == at + 1
   }
 

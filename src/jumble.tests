@@ -1,7 +1,9 @@
 // Receipts made of any lines in any order. Whatever the program makes of them, the rules must hold
 // for what it says.
+import ./bundles
 import ./hearing { announced, purchase_sentences }
 import ./ledger { Entry }
+import ./money { Money }
 import ./reading { interpret, lay_out, sentences }
 
 table Label      | text: Str {
@@ -87,6 +89,14 @@ fn voided_lines(text: Str) -> List<Int> {
     .map(amount => receipt.printed_numbers[amount.line - 1])
 }
 
+// A regular price is heard in one sum with those of its purchase's repeats.
+fn regular_sum(text: Str, owner: Size) -> Money {
+  (receipt, page) = lay_out(text, :dollars)
+  purchases = interpret(receipt, page).purchases
+  bundle = bundles.find(purchases).first_where(found => found.has(owner)) else panic("it's in one")
+  bundle.sum(at => purchases[at].regular_price else 0)
+}
+
 // The first amount in the words, in cents, as a listener would note it down.
 fn first_amount(sentence: Str) -> Int {
   words = sentence.words().list()
@@ -163,6 +173,8 @@ test "every amount is spoken, is part of a cost, or restates another" (rows: Lis
     match entry.role {
       :part(_, :price | :deposit) | :repeat(_) => {}
       :part(_, _) | :quoted if voided.has(amount.line) => expect said.contains(", not charged")
+      :part(owner, :regular_price) =>
+        expect said.contains(", regularly {amount.currency.say(regular_sum(text, owner))}")
       :void(_, _) =>
         expect said.contains(", not charged") or said.contains("at {words} each, after ")
       :quoted => expect said.contains("marked \"") or said.contains(", for ")

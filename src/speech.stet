@@ -1,4 +1,5 @@
 // Puts the ledger into short sentences: the purchases, then the sums, and last whatever is wrong.
+import ./bundles { Bundle }
 import ./items
 import ./layout { Layout, Row }
 import ./ledger { Doubt, Entry, Finding, Ledger, Part }
@@ -47,17 +48,17 @@ pub fn say(receipt: Receipt, layout: Layout, plan: Plan) -> List<Text> {
     ledger: books,
   }
 
-  var sentences: List<Text> = [overview(plan)]
-  in_order = List.filled_by(plan.purchases.size, at => at).sorted_by(at => plan.purchases[at].row)
-  for at in in_order { sentences.push(speaker.purchase(at)) }
+  in_order = bundles.find(plan.purchases).sorted_by(bundle => plan.purchases[bundle[0]].row)
+  var sentences: List<Text> = [overview(plan, in_order)]
+  for bundle in in_order { sentences.push(speaker.purchase(bundle)) }
   sentences.append(speaker.ledger.others.filter_map(entry => speaker.adjustment(entry)))
   problems = speaker.problems()
   if problems.is_empty() { return sentences + [all_is_well] }
   sentences + ["{problems.size.with_noun("thing", "things")} to check."] + problems
 }
 
-fn overview(plan: Plan) -> Text {
-  purchases = count_with(plan.purchases, :bought)
+fn overview(plan: Plan, spoken: [Bundle]) -> Text {
+  purchases = spoken.count(bundle => plan.purchases[bundle[0]].status == :bought)
   item_count = items.count(plan.purchases)
   voids = plan.entries.count(entry => entry.role is :void(_, _))
   returns = count_with(plan.purchases, :returned)
@@ -115,13 +116,26 @@ fn listed(parts: [Text], conjunction: Str) -> Text {
   if parts.size == 1 { last } else { "{parts[..parts.size - 1].join(", ")} {conjunction} {last}" }
 }
 
-fn Speaker.purchase(self, at: Size) -> Text {
-  purchase = @plan.purchases[at]
-  entries = @ledger.purchases[at]
-  if purchase.status == :voided { return @voided(purchase, @voids[at]) }
-  cost = ledger.cost(entries) + (@voids.get(at).map(voids => ledger.cost(voids)) else 0)
+// An uncertain discount may be listed for several purchases, but is only one entry.
+fn in_printed_order(entries: [Entry]) -> List<Entry> {
+  var sorted = entries.sorted_by(entry => entry.amount.id)
+  sorted.dedup_by(entry => entry.amount.id)
+  sorted
+}
+
+// Repeats have no count, measure or voids of their own, so the first one stands for them all.
+fn Speaker.purchase(self, bundle: Bundle) -> Text {
+  first = bundle[0]
+  purchase = @plan.purchases[first]
+  if purchase.status == :voided { return @voided(purchase, @voids[first]) }
+  entries = in_printed_order(bundle.flat_map(at => @ledger.purchases[at]))
+  cost = ledger.cost(entries) + (@voids.get(first).map(voids => ledger.cost(voids)) else 0)
   is_return = purchase.status == :returned
   var clauses: List<Text> = [if is_return { "{@money(-cost)} back" } else { @money(cost) }]
+  if bundle.size > 1 {
+    clauses.push("for {bundle.size} at {@money(purchase.price.value)} each")
+  }
+
   if purchase.count is some(count) and count > 1 { clauses.push("for {count}") }
   if purchase.measure_left() is some(measure) { clauses.push(@measure_clause(measure)) }
   if purchase.pieces_voided > 0 {
@@ -138,14 +152,22 @@ fn Speaker.purchase(self, at: Size) -> Text {
     clauses.push("with {words} already in the price")
   }
 
-  if purchase.regular_price is some(price) { clauses.push("regularly {@money(price)}") }
-  if @uncertain.get(at) is some(discounts) { clauses.push(@uncertain_clause(cost, discounts)) }
+  if @regular_clause(bundle) is some(clause) { clauses.push(clause) }
+  uncertain = in_printed_order(bundle.flat_map(at => @uncertain.get(at) else []))
+  if not uncertain.is_empty() { clauses.push(@uncertain_clause(cost, uncertain)) }
   "{if is_return { "Returned, " } else { "" }}{@name_of(purchase)}: {clauses.join(", ")}."
 }
 
 fn Speaker.voided(self, purchase: Purchase, voids: [Entry]) -> Text {
   several = if voids.size > 1 { ", in {voids.size.with_commas()} voids" } else { "" }
   "Voided, {@name_of(purchase)}: {@money(-ledger.cost(voids))}, not charged{several}."
+}
+
+fn Speaker.regular_clause(self, bundle: Bundle) -> Text? {
+  prices = bundle.filter_map(at => @plan.purchases[at].regular_price)
+  if prices.is_empty() { return none }
+  share = if prices.size < bundle.size { " for {prices.size} of them" } else { "" }
+  "regularly {@money(prices.sum())}{share}"
 }
 
 fn Speaker.discounts(self, entries: [Entry], wanted: Part) -> Text? {

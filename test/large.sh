@@ -31,7 +31,7 @@ awk 'BEGIN {
   print "2.00\nTOTAL\n60002.00"
 }' > flagged
 "$PROGRAM" flagged > out
-test "$(grep -c '^Apples: 3 dollars' out)" = 20000
+test "$(sed -n 2p out)" = "Apples: 60000 dollars, for 20000 at 3 dollars each."
 grep -q '^Tea: 2 dollars' out
 test "$(tail -n 1 out)" = "Everything adds up."
 
@@ -77,7 +77,7 @@ awk 'BEGIN {
   for (i = 1; i <= 50000; i++) print "VISA 3.00\nBALANCE DUE " 150000 - 3 * i ".00"
 }' > restated
 "$PROGRAM" restated > out
-test "$(grep -c '^Tea: 3 dollars' out)" = 50000
+test "$(sed -n 2p out)" = "Tea: 150000 dollars, for 50000 at 3 dollars each."
 test "$(tail -n 1 out)" = "Everything adds up."
 
 # No void searches the receipt for its purchase, whether it finds it far above or not at all.
