@@ -2,14 +2,36 @@
 // checked goes by the purchases as they were printed.
 import ./money { Money }
 import ./plan { Purchase }
+import ./rules
 
 // The positions of the purchases that share a sentence, in order.
 pub type Bundle = List<Size>
 
 type Key = repeat(name: Text, price: Money) | alone(Size)
 
-// Every purchase, voided purchase and return is in one bundle.
 pub fn find(purchases: [Purchase]) -> List<Bundle> {
+  // No purchase, voided purchase or return is lost, or is heard twice.
+  claim every at in 0..purchases.size { result.any(bundle => bundle.has(at)) }
+  claim every bundle in result {
+    bundle.size > 0
+      and every i, at in bundle { at < purchases.size and (i == 0 or bundle[i - 1] < at) }
+  }
+
+  claim every i, bundle in result {
+    every j, other in result {
+      every at in bundle { i == j or not other.has(at) }
+    }
+  }
+
+  // Repeats are always joined, and nothing else is.
+  claim every bundle in result {
+    every at in bundle {
+      every other in 0..purchases.size {
+        bundle.has(other) == (other == at or rules.are_repeats(purchases[at], purchases[other]))
+      }
+    }
+  }
+
   positions: List<Size> = List.filled_by(purchases.size, at => at)
   positions.group_by(at => key(purchases[at], at)).values()
 }

@@ -155,6 +155,19 @@ pub spec fn is_count_right(printed: PrintedCount?, purchases: [Purchase]) -> Boo
     or count_fits(count, purchases)
 }
 
+// Two lines are one purchase if they have the same name and printed price, and neither has a
+// weight, a count or a unit price that's spoken.
+pub spec fn are_repeats(a: Purchase, b: Purchase) -> Bool {
+  is_plain(a) and is_plain(b) and a.name == b.name and a.price.value == b.price.value
+}
+
+spec fn is_plain(purchase: Purchase) -> Bool {
+  purchase.status == :bought
+    and purchase.name != ""
+    and purchase.measure is none
+    and (purchase.count is none or purchase.count == 1)
+}
+
 pub spec fn parts(entries: [Entry], purchase: Int) -> [Entry] {
   entries.filter(entry => entry.role is :part(owner, _) and owner == purchase)
 }
