@@ -189,7 +189,7 @@ pub fn Ledger.total(self) -> Money? {
 }
 
 pub fn Ledger.findings(self) -> List<Finding> {
-  claim if result.is_empty() { rules.adds_up(@entries) }
+  claim result.is_empty() == rules.adds_up(@entries)
 
   // The costs and adjustments meet the total to the cent, or the exact difference is reported.
   claim match @total() {
@@ -258,6 +258,10 @@ pub fn Ledger.findings(self) -> List<Finding> {
 
 fn Ledger.unexplained(self) -> List<Finding> {
   claim every finding in result { finding is :unexplained(_) }
+  claim if every at in 0..@entries.size { not rules.is_unexplained(@entries, at) } {
+    result.is_empty()
+  }
+
   claim every at, entry in @entries {
     if rules.is_unexplained(@entries, at) { result.has(:unexplained(entry)) }
   }

@@ -23,16 +23,17 @@ data Speaker {
 }
 
 pub fn say(receipt: Receipt, layout: Layout, plan: Plan) -> List<Text> {
-  // The shopper is never told that everything adds up when it doesn't.
-  claim if result.last() == all_is_well {
-    rules.adds_up(plan.entries)
+  // The shopper is told that everything adds up just when it does. That goes by the purchases as
+  // they were printed, so joining repeats can't change it.
+  claim (result.last() == all_is_well)
+    == (not receipt.amounts.is_empty()
+      and rules.adds_up(plan.entries)
       and rules.are_products_right(plan.purchases, plan.entries)
       and rules.are_levies_fair(plan.levies, plan.entries, rules.bought(plan.purchases))
       and rules.is_count_right(plan.printed_count, plan.purchases)
       and plan.loose_measures.is_empty()
       and receipt.unreadable.is_empty()
-      and plan.doubtful_totals.is_empty()
-  }
+      and plan.doubtful_totals.is_empty())
 
   if receipt.amounts.is_empty() and receipt.unreadable.is_empty() {
     return ["No prices were found in this text."]
@@ -324,15 +325,14 @@ fn Speaker.has_discount_after(self, line: Line) -> Bool {
 
 fn Speaker.problems(self) -> List<Text> {
   // With no problems, the shopper is told that everything adds up.
-  claim if result.is_empty() {
-    rules.adds_up(@ledger.entries)
+  claim result.is_empty()
+    == (rules.adds_up(@ledger.entries)
       and rules.are_products_right(@plan.purchases, @ledger.entries)
       and rules.are_levies_fair(@plan.levies, @ledger.entries, rules.bought(@plan.purchases))
       and rules.is_count_right(@plan.printed_count, @plan.purchases)
       and @plan.loose_measures.is_empty()
       and @receipt.unreadable.is_empty()
-      and @plan.doubtful_totals.is_empty()
-  }
+      and @plan.doubtful_totals.is_empty())
 
   claim not result.has(all_is_well)
 
