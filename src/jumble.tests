@@ -5,6 +5,7 @@ import ./hearing { announced, purchase_sentences }
 import ./ledger { Entry }
 import ./money { Money }
 import ./reading { interpret, lay_out, sentences }
+import ./speech
 
 table Label      | text: Str {
   tea            | "TEA"
@@ -59,6 +60,7 @@ table Figure | text: Str {
 data Jumbled { is_indented: Bool, label: Label, figure: Figure, is_in_column: Bool }
 
 type Few = List<Jumbled> where it.size <= 16  // For a test that reads a receipt many times.
+type Times = Int where 2 <= it <= 3
 
 fn print(rows: [Jumbled]) -> Text {
   rows
@@ -281,4 +283,32 @@ test "the first sentence agrees with the sentences that follow" (rows: List<Jumb
   items = bought.sum(items_in)
   expect said[0].contains(" item") == (items != bought.size)
   if items != bought.size { expect announced(said, "item") == items }
+}
+
+// What would be said if no two purchases had the same name.
+fn said_apart(text: Str) -> List<Text> {
+  (receipt, page) = lay_out(text, :dollars)
+  var plan = interpret(receipt, page)
+  for at, edit purchase in plan.purchases { purchase.name = "Thing {at}" }
+  speech.say(receipt, page, plan)
+}
+
+fn items_announced(said: [Text]) -> Int {
+  announced(said, if said[0].contains(" item") { "item" } else { "purchase" })
+}
+
+test "joining repeats changes neither the items, nor their cost, nor the verdict" (
+  rows: Few,
+  times: Times,
+) {
+  items = "TEA 2.00\n{print(rows)}\n".repeat(times)
+  (receipt, page) = lay_out(items, :dollars)
+  total = interpret(receipt, page).ledger().bill() + each(Money(0), Money(1))
+  text = "{items}TOTAL {total.text().trim_suffix("00")}"
+  (joined, apart) = (sentences(text, :dollars), said_apart(text))
+  expect items_announced(joined) == items_announced(apart)
+  (bought, lines) = (purchase_sentences(joined), purchase_sentences(apart))
+  expect bought.sum(amount_after_name) == lines.sum(amount_after_name)
+  expect joined.size - bought.size == apart.size - lines.size
+  expect (joined.last() == "Everything adds up.") == (apart.last() == "Everything adds up.")
 }

@@ -103,6 +103,18 @@ test "$(head -n 1 out)" = "0 purchases, 100,000 voids."
 test "$(grep -c '^Voided, Tea: 3 dollars, not charged, in 2 voids' out)" = 50000
 test "$(tail -n 1 out)" = "Everything adds up."
 
+# No repeat searches the receipt for its first, and there may be more than any printed count.
+awk 'BEGIN {
+  for (i = 0; i < 100000; i++) print "YOGURT 1.00\n  COUPON -0.25"
+  for (i = 0; i < 40000; i++) print "TEA ROW" i % 200 " BIN" int(i / 400) " 2.00"
+  print "TOTAL 155000.00"
+}' > repeated
+"$PROGRAM" repeated > out
+test "$(head -n 1 out)" = "20,001 purchases, 140,000 items."
+grep -q '^Yogurt: 75000 dollars, for 100000 at 1 dollar each, after a coupon of 25 cents, ' out
+test "$(grep -c ': 4 dollars, for 2 at 2 dollars each' out)" = 20000
+test "$(tail -n 1 out)" = "Everything adds up."
+
 awk 'BEGIN {
   for (i = 0; i < 50000; i++) print "2 SOCKS\n-8.00\n  4.00 each"
   print "TOTAL -400000.00"
