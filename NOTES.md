@@ -158,9 +158,9 @@
   items, each may be counted once or by its own count.
 
 ### Repeats
-- Purchases with the same spoken name, letter for letter, and the same printed price are joined,
-  wherever they stand, and are worded as a count with a unit price. So are fees and deposits that
-  are spoken as purchases, which are still no items.
+- Purchases with the same spoken name and the same printed price are joined, wherever they stand,
+  and are worded as a count with a unit price. Capitals make no difference. Fees and deposits that
+  are spoken as purchases are joined too, and are still no items.
 - A purchase with no name isn't joined. Nor is a return, or one that's spoken with a weight, a count
   or a unit price. A count of 1 isn't spoken, so "1 LAGER" is joined.
 - The joined purchase has the costs and deposits of them all, and their discounts in the receipt's

@@ -1,5 +1,6 @@
 // Joins the repeats of an item, to be heard as one purchase. This is only for speaking: whatever is
 // checked goes by the purchases as they were printed.
+import unicode
 import ./money { Money }
 import ./plan { Purchase }
 import ./rules
@@ -33,7 +34,14 @@ pub fn find(purchases: [Purchase]) -> List<Bundle> {
   }
 
   positions: List<Size> = List.filled_by(purchases.size, at => at)
-  positions.group_by(at => key(purchases[at], at)).values()
+  keys = List.filled_by(purchases.size, at => key(purchases[at], at))
+  prove every a in 0..purchases.size {
+    every b in 0..purchases.size {
+      (keys[a] == keys[b]) == (a == b or rules.are_repeats(purchases[a], purchases[b]))
+    }
+  }
+
+  positions.group_by(at => keys[at]).values()
 }
 
 fn key(purchase: Purchase, at: Size) -> Key {
@@ -41,5 +49,9 @@ fn key(purchase: Purchase, at: Size) -> Key {
     and not purchase.name.is_empty()
     and purchase.measure is none
     and (purchase.count else 1) == 1
-  if is_plain { :repeat(purchase.name, purchase.price.value) } else { :alone(at) }
+  if is_plain {
+    :repeat(unicode.fold_simple(purchase.name), purchase.price.value)
+  } else {
+    :alone(at)
+  }
 }

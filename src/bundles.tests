@@ -46,6 +46,11 @@ test "another name or another price is another purchase" {
   ]
 }
 
+test "capitals aren't heard, so they make no difference" {
+  expect purchases(["Crème Brûlée 1.00", "CRÈME BRÛLÉE 1.00"])
+    == ["Crème Brûlée: 2 dollars, for 2 at 1 dollar each."]
+}
+
 test "a purchase with no name, or with a weight, a count or a unit price, keeps its sentence" {
   receipt = """
     APPLES

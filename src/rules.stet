@@ -1,5 +1,6 @@
 // What it means for a receipt to add up. Only claims use these definitions. They're slow and plain,
 // and are kept apart from the code that they judge, so that one slip can't change both.
+import unicode
 import ./ledger { Entry, Role }
 import ./measures { Count, Measure, Quantity, Unit }
 import ./money { Money }
@@ -156,9 +157,12 @@ pub spec fn is_count_right(printed: PrintedCount?, purchases: [Purchase]) -> Boo
 }
 
 // Two lines are one purchase if they have the same name and printed price, and neither has a
-// weight, a count or a unit price that's spoken.
+// weight, a count or a unit price that's spoken. Capitals aren't heard.
 pub spec fn are_repeats(a: Purchase, b: Purchase) -> Bool {
-  is_plain(a) and is_plain(b) and a.name == b.name and a.price.value == b.price.value
+  is_plain(a)
+    and is_plain(b)
+    and unicode.fold_simple(a.name) == unicode.fold_simple(b.name)
+    and a.price.value == b.price.value
 }
 
 spec fn is_plain(purchase: Purchase) -> Bool {
