@@ -35,6 +35,8 @@ pub fn find(purchases: [Purchase]) -> List<Bundle> {
 
   positions: List<Size> = List.filled_by(purchases.size, at => at)
   keys = List.filled_by(purchases.size, at => key(purchases[at], at))
+
+  // Only repeats share a key, so the groups are the bundles.
   prove every a in 0..purchases.size {
     every b in 0..purchases.size {
       (keys[a] == keys[b]) == (a == b or rules.are_repeats(purchases[a], purchases[b]))
