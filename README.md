@@ -46,6 +46,12 @@ bag. If the receipt prints its own count of the items, that's checked.
     Soup: 2 dollars, for 2 at 1 dollar each, after 1 was voided.
     Returned, Socks: 8 dollars back, for 2 at 4 dollars each.
 
+Lines with the same name and the same printed price are one purchase, in the place of the first.
+One that has a weight, a count or a unit price keeps its own sentence. So does one with no name, a
+return, and what was voided.
+
+    Yogurt: 3 dollars 95 cents, for 5 at 79 cents each.
+
 With no file, it reads standard input. For a receipt with no currency signs, add `--currency pounds`
 or `--currency euros`. On a receipt in pounds, "75p" is an amount and "145.9p/L" is a unit price.
 It exits with 0 once it has spoken, even if the receipt doesn't add up, with 2 if the input can't be
@@ -78,15 +84,18 @@ read, and with 3 if the output can't be written.
 - The printed count passes if it fits any one way of counting, so it can miss an item. It isn't
   checked when there's a return, or if its number is on another line. A code below the last item
   is passed over in "ITEM 554433", but is taken for the count in "ITEM NO. 554433".
+- Two products that are printed with one name and price are joined, even if their codes differ.
 - A voided coupon or deposit isn't undone by itself. It's a void that matches no purchase, and the
   coupon or the total may be reported as well. So is a void that leaves out its purchase's coupon,
   or allows for one that's uncertain.
-- A void only takes one off a count that has a printed unit price, and only one at a time.
+- A void only takes one off a count that has a printed unit price, and only one at a time. So
+  "VOID COLA 2.50" under "3 X COLA 7.50" is a thing to check. So is one void for several repeats.
 - Any priced line among the items that says VOID or CANCEL is a void, even "NOISE CANCEL EARBUDS".
   "CORRECTION" isn't one, and below the last subtotal, nothing is a void or a return.
 - A return with no minus is spoken as a purchase, and the total is then reported as wrong.
 - A line with only "RETURN" makes a return of just the next. With no such word, a return is taken
-  for a discount if anything was bought, even a restocking fee. "BOTTLE RETURN" comes off the order.
+  for a discount if anything was bought, even a restocking fee.
+- "BOTTLE RETURN -0.50" names no product, so it isn't a return, and comes off the order.
 - A return takes no discount or deposit, so one that's printed below it may go to the purchase
   above. A unit price with a minus below a return, as in "2 @ -4.00", is unexplained.
 - A space between thousands is only read with a decimal comma. "TOTAL 1 299.00" is taken for 299,
@@ -101,7 +110,8 @@ read, and with 3 if the output can't be written.
 These hold for every receipt. They start from the amounts that were found, and from what each was
 judged to be, such as a price, a discount, a void or a payment. src/rules.stet has the definitions.
 
-You only hear "Everything adds up" last if all of these are so:
+You hear "Everything adds up" last if all of these are so, and only then. They go by the purchases
+before repeats are joined, so joining can't change whether you hear it.
 - There's a total, and the item costs and adjustments, less voids and returns, equal it to the cent.
 - The subtotal equals the lines above it, or their full prices if it comes before the discounts.
 - If a payment is shown, the payments less the change equal the total, with any tip paid after it.
@@ -130,11 +140,14 @@ Also:
   "Uncertain".
 - Applying a void changes one purchase and no other. It lowers that one's running cost by just its
   own amount, never below nothing, and marks it as voided just if nothing is left.
+- Two purchases are joined just if they have the same printed price and, capitals aside, the same
+  name, and neither is unnamed, voided or returned, or has a weight, a unit price or a count other
+  than 1. Joining loses no purchase, and uses none twice. Their sentence is only tested.
 
 That no amount is given a second use is checked on every call. So is that a void is for an earlier
 purchase that isn't yet voided, and equals its running cost or its unit price. It isn't proved that
-the program can't stop with an internal error, that a right receipt is always said to add up, or
-that each problem's sentence reaches the output.
+the program can't stop with an internal error, that a right receipt's lines are always judged
+rightly, or that each problem's sentence reaches the output.
 
 ## What's only tested
 - Finding the amounts in the text. Tests plant amounts in many spellings and expect just those, and
@@ -162,6 +175,9 @@ that each problem's sentence reaches the output.
   is the one that's spoken. A plain model of a register rings up generated goods, voids and returns,
   and every sentence is compared. With a total that forgot the voids, so are the costs and the gap.
 - That the first sentence agrees with the rest, which is tried on those receipts and jumbled ones.
+- That joining repeats keeps the number of items and their cost. Jumbled receipts are spoken with
+  and without it, and the plain register joins its own. The deposits, regular prices and uncertain
+  discounts of repeats are tried on a few examples.
 - That a voided purchase's discounts are left out of the savings, and that the right amount is left
   out of what's taxed and of a subtotal of full prices. These are tried on a few examples.
 - The wording and order of the sentences, and the figures in them. Generated tests add them up as a
