@@ -107,47 +107,50 @@ read, and with 3 if the output can't be written.
   before it.
 
 ## What's proved
-These hold for every receipt. They start from the amounts that were found, and from what each was
-judged to be, such as a price, a discount, a void or a payment. src/rules.stet has the definitions.
+These hold for every receipt, as the program has read it. The reading is only tested: finding the
+amounts, names, weights, counts and percentages, and judging what each line is. So a line that's
+misread can get past these checks, and REVIEWS.md has examples. src/rules.stet has the definitions.
 
 You hear "Everything adds up" last if all of these are so, and only then. They go by the purchases
 before repeats are joined, so joining can't change whether you hear it.
 - There's a total, and the item costs and adjustments, less voids and returns, equal it to the cent.
 - The subtotal equals the lines above it, or their full prices if it comes before the discounts.
-- If a payment is shown, the payments less the change equal the total, with any tip paid after it.
-  Their signs are ignored. A line that's judged to repeat a payment isn't counted, and nor is change
-  that's judged to repeat cash back, or the other way around.
+- If any line is taken for a payment, the payments less the change equal the total, with any tip
+  paid after it. Their signs are ignored. A payment, change or cash back that seems to be printed
+  twice counts once. "APPLE PAY" isn't taken for a payment.
 - Each purchase's weight or count, times its unit price, is less than a cent from its printed price,
   its price before savings, or its final cost. That includes converting ounces and pounds, grams and
   kilograms, and milliliters and liters. Other mixtures of units aren't checked, and nor is a unit
-  price whose weight or count wasn't found. A return's minus is ignored.
-- Each amount that's left unsaid as a repeat equals what it restates. An amount that was taxed gives
-  its tax, and is no more than the rest of the charges. A deposit's unit price gives the deposit.
-- No tax, fee or tip that was found with one percentage exceeds that share of everything else
-  charged by more than a cent for each purchase, unless the total is below zero. Finding them is
-  only tested, and so is leaving out those that show the amount that was taxed.
-- If a printed count was found, and there's no return, it equals the items or the purchases, with or
-  without the fees and deposits. Finding it, the fees and each purchase's count is only tested.
+  price with no weight or count. A return's minus is ignored.
+- An amount that isn't spoken because it restates others, such as a second total, equals them. A
+  balance may equal what's still owed, or the whole total, even after it's paid.
+- An amount that's shown as taxed gives its tax, and is no more than the rest of the charges. A
+  deposit's unit price gives the deposit.
+- Any other tax, fee or tip with one percentage is at most that share of all the other charges, plus
+  a cent for each purchase. Those charges are before discounts, and include other taxes, fees and
+  tips, so one that's too large can still pass. This isn't checked if the total is below zero.
+- If the receipt prints a count of its items, and there's no return, that equals the items or the
+  purchases, with or without the fees and deposits.
 - No amount is unexplained, no discount, void or weight is uncertain, and no figure was found
   unreadable or in doubt.
 
 Also:
-- No stage adds, drops or changes an amount, and each is filed exactly once.
+- Once an amount is found, it's never dropped or changed, and it has one use or is unexplained.
 - The exact difference is worked out for a wrong total, subtotal or payment, and there's none for a
   right one.
-- A multiplication that's wrong gets a sentence, and if all are right, none does.
+- A purchase that fails the multiplication above gets a sentence, and if all pass, none does.
 - A discount that's judged uncertain is in no item's cost, and gets a sentence that begins
   "Uncertain".
-- Applying a void changes one purchase and no other. It lowers that one's running cost by just its
-  own amount, never below nothing, and marks it as voided just if nothing is left.
-- Two purchases are joined just if they have the same printed price and, capitals aside, the same
-  name, and neither is unnamed, voided or returned, or has a weight, a unit price or a count other
-  than 1. Joining loses no purchase, and uses none twice. Their sentence is only tested.
+- A void that's matched to a purchase changes that one and no other. It takes just its own amount
+  off the cost so far, never below zero. The purchase counts as voided only when nothing is left,
+  and always then.
+- Purchases with the same printed price and the same name, capitals aside, are joined, and no others
+  are. One stays apart if it's unnamed, voided or returned, or has a weight, a unit price or a count
+  other than 1. Joining loses no purchase, and uses none twice. Their sentence is only tested.
 
-That no amount is given a second use is checked on every call. So is that a void is for an earlier
-purchase that isn't yet voided, and equals its running cost or its unit price. It isn't proved that
-the program can't stop with an internal error, that a right receipt's lines are always judged
-rightly, or that each problem's sentence reaches the output.
+Two rules are checked on every call instead: no amount gets a second use, and a matched void equals
+the cost so far or the unit price of an earlier purchase that isn't yet voided. It isn't proved that
+the program can't stop with an internal error, or that each problem's sentence reaches the output.
 
 ## What's only tested
 - Finding the amounts in the text. Tests plant amounts in many spellings and expect just those, and
