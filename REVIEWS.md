@@ -96,3 +96,148 @@ These raise an alarm on a right receipt:
 - Suggested tips, such as "SUGGESTED TIP 18% 2.16", are added as charges if a second total with the
   real tip follows them. The total is then said to be too small.
 - "NOISE CANCEL EARBUDS 30.00" isn't a purchase, and the total is said to be 30 dollars too much.
+
+## 2027-01-07, second review, at 1025a96
+The code is the same as above, so those five bugs still stand. I read it all again, and ran over 400
+handwritten receipts through the built program, mostly where the first review didn't look: totals
+that add a line which they shouldn't, other spellings of weights, counts and thousands, flags beside
+a price on its own line, savings with percentages, and balances and change. I also tried a receipt
+cut short at every byte, a link, a folder, control characters, and twelve awkward shapes of 10,000
+repetitions or more. None panicked or was slow. A slash with a space on each side parts lines.
+
+### Bugs, worst first
+1. **A discount that the store added, and didn't take off, is heard as a purchase and passes.**
+
+       SHIRT                  20.00
+         STAFF DISCOUNT 10%    2.00
+       TOTAL                  22.00
+
+   Right: the total is 4 dollars too much, as is said for "DISCOUNT 10%" there (rules 4 and 5). The
+   line is indented, says discount, and is 10% of the shirt. Got: "2 purchases. Shirt: 20 dollars.
+   Staff discount 10%: 2 dollars.", and "Everything adds up." "MILK COUPON 0.50" under milk does the
+   same, and so does "MILK 3.00 / REG PRICE 4.00 / TOTAL 7.00", with the second line indented.
+
+2. **A tax that's charged twice passes.**
+
+       SOAP 10.00
+       STATE TAX 6% 0.60
+       CITY TAX 2% 0.20
+       TOTAL TAX 0.80
+       TOTAL 11.60
+
+   Right: the total is 80 cents too much, since "TOTAL TAX" only sums up the others. Got: all three
+   taxes, and "Everything adds up." It also passes with "TOTAL TAX 0.95 / TOTAL 11.75", though
+   NOTES.md says that it's "unexplained unless it's the sum of the others". So does "SOAP £12.00 /
+   VAT INCLUDED 20% £2.00 / TOTAL £14.00", which adds a tax that it calls included.
+
+3. **Whole euros with a thousands mark are heard a thousand times too small.**
+
+       SOFA   €1,200
+       TOTAL  €1,200
+       VISA   €1,200
+
+   Right: 1200 euros, as "$1,200" is 1200 dollars. NOTES.md says that thousands may be marked by
+   commas or points. Got: "Sofa: 1 euro 20 cents.", the same for the total and the payment, and
+   "Everything adds up." So it is with "€1.200" and "1.250 €". "€1 200" is "1 euro", and passes too.
+
+4. **A weight in a slightly different form takes the place of the name, and an overcharge passes.**
+
+       APPLES
+       1.50/lb x 2.00 lb
+       9.00
+       TOTAL 9.00
+
+   Right: the price is heard under Apples (rule 7), and either it's reported that the weight comes
+   to 3 dollars, as for "2.00 lb @ 1.50/lb", or the line is unexplained (rule 5). Got: "X 2.00
+   pounds: 9 dollars, at 1 dollar 50 cents per pound.", and "Everything adds up." Apples are never
+   mentioned. So it is with "2.00 lb (NET) @ 1.50/lb", "2.00 lb @ USD 1.50/lb" and "2.5 POUNDS @
+   3.00/LB".
+
+5. **The count in "3X @ 1.00" is dropped, so an overcharge passes.**
+
+       SOUP   6.00
+         3X @ 1.00
+       TOTAL  6.00
+
+   Right: 3 at 1 dollar comes to 3 dollars, as is said for "3 @ 1.00", or else the line is
+   unexplained, as "3 X @ 1.00" is. Got: "Soup: 6 dollars, at 1 dollar each.", and "Everything adds
+   up." With a right price of 3.00 and "ITEMS SOLD 3", it says that the lines come to 1 item.
+
+6. **A purchase vanishes if its price is on its own line with the flag G or L.**
+
+       MILK
+       3.00 G
+       BREAD
+       2.00 F
+       TOTAL
+       5.00
+
+   Right: milk for 3 dollars and bread for 2, as with "3.00 T", "$3.00 G" or "MILK 3.00 G" (rules 1
+   and 7). Got: "1 purchase. Bread: 2 dollars, for 3 grams.", and the total is "3 dollars more than
+   the lines above add up to". The milk isn't mentioned, and its 3.00 isn't called unexplained.
+
+7. **A package's size is multiplied by a price for each.**
+
+       COKE 2L @ 2.00 EA   2.00
+       TOTAL               2.00
+
+   Right: one bottle at 2 dollars each, which adds up. Got: "2 liters at 2 dollars per liter comes
+   to 4 dollars, but the printed price is 2 dollars", though the receipt says EA. "CHIPS 8 OZ @ 2.00
+   EA" is said to come to 16 dollars. And "3 X COKE 2L @ 2.00  6.00" is reported, while 4.00 passes.
+
+8. **A right percentage on a saving that's already in the price is called wrong.**
+
+       SHIRT   15.00
+         YOU SAVED 25%   5.00
+       TOTAL   15.00
+
+   Right: it adds up, since the shirt was 20.00 before the saving, and 25% of that is 5.00. Got:
+   "Its percentage doesn't match. It's already in the price." A saving of 3.75, which is only 20% of
+   the 18.75 that the shirt would have cost, gets "Everything adds up" (rule 8).
+
+9. **A price of one, with its multiplication below, is counted twice if the next amount is equal.**
+
+       SOUP   1.00
+         3 @ 1.00   3.00
+       TOTAL  3.00
+
+   Right: "Soup: 3 dollars, for 3 at 1 dollar each.", as is said when "TEA 2.00" follows it. Got: "2
+   purchases, 4 items. Soup: 1 dollar. Unnamed item on line 2: 3 dollars", and the total is called 1
+   dollar short. With "BEANS 3.00 / TOTAL 6.00" below, the beans get the soup's count, and the total
+   is called 2 dollars too much.
+
+10. **What's left on a gift card is heard as a payment, if it's printed as "BAL".**
+
+        MILK 10.00
+        TOTAL 10.00
+        GIFT CARD 10.00
+        GIFT CARD BAL 15.00
+
+    Right: line 4 is no payment, and is read out, as "GIFT CARD BALANCE 15.00" is. Got: "Payment,
+    Gift card bal: 15 dollars.", and the payments are "15 dollars more than the total". And "GIFT
+    CARD 4.00 / GIFT CARD BAL 6.00" passes as paying the whole 10.00.
+
+### For the owner to decide
+I saw each of these. They follow the rules as written, or no rule covers them.
+
+These end in "Everything adds up":
+- "APPLES 2.00 lb / @ 1.50/lb  9.00" and "FABRIC 2.5 YD @ 4.00/YD  19.00" aren't multiplied. The
+  first weight is taken for a size, and yards, feet, hours and dozens aren't units.
+- "MILK 2.00 / BALANCE BAR 2.00 / TOTAL 2.00" never mentions the bar, which is taken for a sum.
+- "SOAP 2.00 / COUPON -0.50 / BREAD 3.00 / SUBTOTAL 5.00 / BREAD COUPON -0.50 / TOTAL 4.50", with
+  the first coupon indented, calls the bread's coupon "already counted", though the total forgot it.
+- The same "TAX 8% 2.40" may be added twice to 30.00, and "TAX 90.00" may be added to it.
+- "VISA NOT APPROVED 10.00", "VISA FAILED 10.00" and "PAYMENT DUE 10.00" each count as paid. "TOTAL
+  REFUNDED 10.00" or "TOTAL VOIDED 10.00" below the payment isn't spoken.
+- "TOTAL 7 ITEMS 5.00", "ITEMS PURCHASED 7" and "TOTAL NUMBER OF ITEM(S) SOLD = 7" aren't taken for
+  the printed count, so each passes with two items.
+- "8 X 10 FRAME" is eight of "10 frame", and "IPHONE 5G" is "Iphone 5 grams".
+- "£3·50" and "$3. 50" lose their 50, with no warning if the total is printed in the same way.
+- "We accept EUR" makes a receipt with no currency signs one in euros.
+
+These raise an alarm on a right receipt:
+- A total of 10.00 with "CASH 5.00" three times and "CHANGE 5.00" is called 5 dollars short, as the
+  third is taken for a repeat. "CASH 20.00 / CHANGE 10.00 / CHANGE DUE 10.00" is called short too.
+- "1,000 @ $0.05" is heard as 1 at 5 cents, and "1,250 g" as 1.25 grams, on a receipt in dollars.
+- A "GIFT VOUCHER 10.00" that was bought is taken off as a coupon, so the total is 20 dollars out.
+- "$25 GIFT CARD" with "25.00" on the next line leaves the 25.00 unexplained.
