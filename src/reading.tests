@@ -858,3 +858,43 @@ test "a void below its own heading, and one off a count" {
     "Everything adds up.",
   ]
 }
+
+test "a payment by phone, and its card's line" {
+  receipt = """
+    MILK   5.00
+    TOTAL   5.00
+    TO PAY   5.00
+    CASH   2.00
+    APPLE PAY   3.00
+    VISA   3.00
+    """
+  expect sentences(receipt) == [
+    "1 purchase.",
+    "Milk: 5 dollars.",
+    "Total: 5 dollars.",
+    "Payment, Cash: 2 dollars.",
+    "Payment, Apple pay: 3 dollars.",
+    "Line 6 repeats the payment of 3 dollars.",
+    "Everything adds up.",
+  ]
+}
+
+test "a phone that's declined, and one that pays a second time" {
+  receipt = """
+    MILK   3.00
+    TOTAL   3.00
+    SAMSUNG PAY DECLINED   3.00
+    CASH   3.00
+    GOOGLE PAY   3.00
+    """
+  expect sentences(receipt) == [
+    "1 purchase.",
+    "Milk: 3 dollars.",
+    "Total: 3 dollars.",
+    "Payment, Cash: 3 dollars.",
+    "Payment, Google pay: 3 dollars.",
+    "2 things to check.",
+    "After any change, the payments are 3 dollars more than the total.",
+    `Unexplained: 3 dollars on line 3, which reads "SAMSUNG PAY DECLINED 3.00".`,
+  ]
+}
