@@ -160,3 +160,54 @@ test "change doesn't repeat change, and a balance allows for cash back once" {
     == ["After any change, the payments are 5 dollars less than the total."]
   expect problems([paid, "CASH BACK 5.00", "CHANGE 5.00", "BALANCE DUE 0.00"]) == []
 }
+
+table Phone | text: Str {
+  apple     | "APPLE PAY"
+  google    | "GOOGLE PAY"
+  samsung   | "SAMSUNG PAY"
+  walmart   | "WALMART PAY"
+}
+
+// The # stands for the phone or the debit card.
+table Label | text: Str {
+  bare      | "#"
+  masked    | "# XXXX1234"
+  branded   | "# VISA"
+  total     | "TOTAL #"
+  spread    | "#\n"
+  declined  | "# DECLINED"
+  refund    | "# REFUND"
+  balance   | "# BALANCE"
+  fee       | "# FEE"
+  cash      | "CASH"
+  visa      | "VISA"
+  card      | "CARD"
+  gift_card | "GIFT CARD"
+  change    | "CHANGE"
+  tip       | "TIP"
+  to_pay    | "TO PAY"
+}
+
+type Signed = Int where -4 <= it <= 4
+type Slip = List<(Label, Signed)> where it.size <= 5
+
+test "a phone is heard and checked just as a debit card is" (phone: Phone, slip: Slip) {
+  bill = each(
+    "TEA 4.00\nTOTAL 4.00\n@",
+    "TEA 4.00\nSUBTOTAL 4.00\n@\nTOTAL 4.00",
+    "TOTAL 4.00\nTEA 4.00\n@",
+    "TOTAL 4.00\n@\nTEA 4.00",
+    "TEA 4.00\n@",
+    "TEA -4.00\nTOTAL -4.00\n@",
+  )
+  receipt =
+    bill.replace("@", slip.map(((label, dollars)) => "{label.text} {dollars}.00").join("\n"))
+  expect heard([receipt.replace("#", phone.text)]).map(sentence => sentence.upper_ascii())
+    == heard([receipt.replace("#", "DEBIT")])
+      .map(sentence => sentence.upper_ascii().replace("DEBIT", phone.text))
+}
+
+test "what's left to pay only restates the total" {
+  expect heard(["TEA 4.00", "TOTAL 4.00", "{each("TO PAY", "YOU PAY", "PLEASE PAY")} 4.00"])
+    == heard(["TEA 4.00", "TOTAL 4.00"])
+}
