@@ -1,14 +1,8 @@
 # Notes
 
 ## Open questions
-- Is a voided purchase joined with its repeats? It's no longer a purchase, so it keeps its own
-  sentence, even beside another that was voided. The ones that are left are joined.
-- Is a repeat with a coupon, a saving or a deposit joined? Its printed price is the same, so it is.
-  Each discount is still spoken, so five savings of 20 cents make a long sentence.
-- What's the regular price of joined repeats? It's the sum of those that were printed, as a count's
-  is for them all. If only some have one, it's "regularly 99 cents for 1 of them".
-- Is a coupon still uncertain if it's between two repeats? It is, since joining mustn't change
-  whether everything adds up. It "may belong to Yogurt on line 1 or Yogurt on line 3".
+- Are two phones two payments? A phone is checked just as a debit card is, so "GOOGLE PAY 3.00" below
+  "APPLE PAY 3.00" is spoken as a repeat once the bill is paid, as "CREDIT" is below "DEBIT".
 
 ## Rules that must always hold
 1. Every amount on my receipt, pence included, is used once, or I'm told that it's unexplained.
@@ -31,6 +25,7 @@
 14. The first sentence agrees with the sentences that follow.
 15. I'm never told that everything adds up when the printed count doesn't fit.
 16. Joining repeats never changes the number of items, or whether I'm told that everything adds up.
+17. A payment by phone is heard and checked just as a debit card's is.
 
 ## Other rules
 - Receipts are read as English. One that shows no currency is spoken in dollars, unless `--currency`
@@ -64,6 +59,8 @@
   are printed with it go along. A balance below the payments isn't another total.
 - With the total at the top, a line such as "GIFT CARD" that ends the bill is a payment if it
   follows a subtotal, a tax or a fee and has no minus, or if the total is then paid exactly.
+- APPLE PAY, GOOGLE PAY, SAMSUNG PAY and WALMART PAY are payments by phone. "TO PAY" and "YOU PAY"
+  restate the total.
 - A payment only repeats another if both could be by the same means. "DEBIT" could be Visa, but cash
   or a Mastercard couldn't. One that's declined, voided, reversed or refunded is unexplained, except
   for a refund on a receipt whose total is below zero.
@@ -163,6 +160,11 @@
   are spoken as purchases are joined too, and are still no items.
 - A purchase with no name isn't joined. Nor is a return, or one that's spoken with a weight, a count
   or a unit price. A count of 1 isn't spoken, so "1 LAGER" is joined.
+- A voided purchase keeps its own sentence, even beside another. The ones that are left are joined.
+- A repeat with a coupon, a saving or a deposit is joined, and each discount is still spoken. A
+  coupon that's uncertain between two repeats stays so, and names both lines.
+- The regular price of joined repeats is the sum of those that were printed. If only some have one,
+  it's "regularly 99 cents for 1 of them".
 - The joined purchase has the costs and deposits of them all, and their discounts in the receipt's
   order. An uncertain discount that may belong to several of them counts once.
 - Only the purchases' sentences and their number in the first sentence go by what's joined. Voids,

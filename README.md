@@ -76,6 +76,9 @@ read, and with 3 if the output can't be written.
   unless its line shows the amount that was taxed. One with two percentages isn't checked. If the
   total works without a tax, that's said to be already included, up to the size of all the charges.
 - The same card printed twice is spoken as a repeat, as on a card slip, so a double charge passes.
+  So does one on two phones, or on a phone and a card.
+- Only four phone payments are known: APPLE PAY, GOOGLE PAY, SAMSUNG PAY and WALMART PAY. Another,
+  such as "AMAZON PAY", is taken to restate the total, and isn't spoken if it equals what's due.
 - A count below a coupon may give a false alarm.
 - A bare number, as in "2 BURGER", stays in the name if it's the only purchase, if any other has no
   number, even a fee, or if the numbers run 1, 2, 3. And if every name begins with a number, as
@@ -117,7 +120,7 @@ before repeats are joined, so joining can't change whether you hear it.
 - The subtotal equals the lines above it, or their full prices if it comes before the discounts.
 - If any line is taken for a payment, the payments less the change equal the total, with any tip
   paid after it. Their signs are ignored. A payment, change or cash back that seems to be printed
-  twice counts once. "APPLE PAY" isn't taken for a payment.
+  twice counts once.
 - Each purchase's weight or count, times its unit price, is less than a cent from its printed price,
   its price before savings, or its final cost. That includes converting ounces and pounds, grams and
   kilograms, and milliliters and liters. Other mixtures of units aren't checked, and nor is a unit
@@ -167,6 +170,7 @@ the program can't stop with an internal error, or that each problem's sentence r
   its spellings. Both are tried on generated receipts.
 - That a tax or a payment that's taken for a repeat is the same one, and not another of the same
   amount. That's tried on generated receipts.
+- That a payment by phone is heard and checked just as a debit card's is, on generated receipts.
 - That a sum of savings matches the others. It's spoken.
 - These, each on generated receipts: that a tax, fee or tip is reported just if it's too large, that
   an included tax is no more than the charges, that a forgotten coupon isn't taken for a sum, that a

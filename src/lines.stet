@@ -20,7 +20,7 @@ pub data Line {
   indent: Int,
   follows_break: Bool,  // A blank line or a rule comes before it.
   name: Text,
-  words: List<Text>,  // The words of its name, in capitals.
+  words: List<Text>,  // The words of its name, in capitals, with a phone as "DEBIT".
   codes: List<Text>,  // Its item codes, without leading zeros.
   percents: List<Count>,
   measure: Measure?,
@@ -320,7 +320,7 @@ fn Receipt.add_line(edit self, row: [Token], number: Int, follows_break: Bool) {
     indent: row[0].start,
     follows_break,
     name: names.name(label),
-    words: label.filter(token => token.shape == :word).map(token => token.key),
+    words: wording.words_in(label),
     codes: label.filter(names.is_code).map(token => without_leading_zeros(token.text)),
     percents: percents_in(row),
     measure: if found?.rate_at is not none and rate is none { none } else { found?.measure },

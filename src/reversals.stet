@@ -42,8 +42,7 @@ fn names_a_product(line: Line) -> Bool {
   }
 
   wording.topic(line) is :plain | :refund
-    and tokens.split_pieces(line.name)
-      .any(piece => piece.shape == :word and not wording.is_register_word(piece.key))
+    and not wording.words_in(tokens.split_pieces(line.name)).all(wording.is_register_word)
 }
 
 // The return's line without the word that makes it one.

@@ -1,6 +1,7 @@
 // What a line's words say that it is. Words alone can mislead ("COLGATE TOTAL", "OIL CHANGE"), so
 // the line's place and the arithmetic have the last say.
 import ./lines { Line }
+import ./tokens { Token }
 
 pub type Topic =
   | plain
@@ -51,6 +52,9 @@ const payment_words = word_set(
     + "PAYMENT CONTACTLESS"
 )
 
+// With "PAY" after it, each of these is a payment by phone.
+const phone_words = word_set("APPLE GOOGLE SAMSUNG WALMART")
+
 // Other words that registers print, and that don't name a product.
 const filler_words = word_set(
   "SUB GRAND NET ORDER SALE SALES PURCHASE TRANSACTION ITEM ITEMS YOU YOUR THE FOR ANY BUY "
@@ -76,6 +80,24 @@ const register_words = [
   payment_words,
   filler_words,
 ]
+
+// A phone stands in for a debit card, so the words "APPLE PAY" are read as "DEBIT".
+pub fn with_phones_as_debit(printed: [Text]) -> List<Text> {
+  var words = List<Text>()
+  for word in printed {
+    if word == "PAY" and words.last() is some(maker) and phone_words.has(maker) {
+      words[words.size - 1] = "DEBIT"
+    } else {
+      words.push(word)
+    }
+  }
+
+  words
+}
+
+pub fn words_in(label: [Token]) -> List<Text> {
+  with_phones_as_debit(label.filter(token => token.shape == :word).map(token => token.key))
+}
 
 pub fn is_register_word(word: Str) -> Bool { register_words.any(words => words.has(word)) }
 
