@@ -227,3 +227,10 @@ test "beside a price, PC is a name, and so is a flag that no name is waiting abo
   expect purchases([each("", "TEA 2.00", "TEA\nT 2.00"), "FT  3.50"]).last()
     == "FT: 3 dollars 50 cents."
 }
+
+test "two products whose prices have the same label aren't heard as a double scan" {
+  expect purchases(["LAMP", "Item price: $20.00", "RUG", "Item price: $20.00", "Total: $40.00"])
+    == ["Lamp: 20 dollars.", "Rug: 20 dollars."]
+  expect purchases(["ITEM 554433  20.00", "ITEM 554434  20.00"])
+    == ["Unnamed item on line 1: 20 dollars.", "Unnamed item on line 2: 20 dollars."]
+}

@@ -898,3 +898,33 @@ test "a phone that's declined, and one that pays a second time" {
     `Unexplained: 3 dollars on line 3, which reads "SAMSUNG PAY DECLINED 3.00".`,
   ]
 }
+
+test "an email, with labels on its prices, and sizes and colors" {
+  receipt = """
+    LAMP
+    Item price: $20.00
+    RUG
+    Item price: $20.00
+    SOCKS
+    Qty: 2
+    Price: $8.00
+    SHIRT
+    SIZE: M
+    Your price: $15.00
+    SHIRT
+    SIZE: L
+    COLOR: BLUE
+    $15.00
+    Total: $78.00
+    """
+  expect sentences(receipt) == [
+    "5 purchases, 6 items.",
+    "Lamp: 20 dollars.",
+    "Rug: 20 dollars.",
+    "Socks: 8 dollars, for 2.",
+    "Shirt, size M: 15 dollars.",
+    "Shirt, size L, color blue: 15 dollars.",
+    "Total: 78 dollars.",
+    "Everything adds up.",
+  ]
+}
