@@ -1,0 +1,101 @@
+// Prints purchases with the labels of an emailed receipt, and again without them. What's said about
+// the two must be the same.
+import ./hearing { heard, problems, purchases }
+
+table Name | text: Str {
+  shirt    | "SHIRT"
+  tv       | "TV"
+  coded    | "RUG 554433"
+  counted  | "2 X SOCKS"
+  returned | "RETURN SHIRT"
+  voided   | "VOID SHIRT"
+}
+
+// What may stand between a name and its price.
+table Piece | text: Str        | in_name: Str {
+  code      | "554433"         | ""
+  flag      | "NF"             | ""
+  count     | "Qty: 2"         | ""
+  weight    | "2 lb @ 2.00/lb" | ""
+  size      | "SIZE: M"        | ", SIZE M"
+  far_size  | "  Size:   XL"   | ", size XL"
+  volume    | "Size: 16 oz"    | ", size 16 oz"
+  color     | "Color: Blue"    | ", color Blue"
+  colour    | "COLOUR:RED"     | ", COLOUR RED"
+}
+
+table Label | text: Str {
+  missing   | ""
+  price     | "Price: "
+  item      | "Item price: "
+  your      | "YOUR PRICE "
+  dashed    | "Price - "
+}
+
+table Figure | text: Str {
+  bare       | "4.00"
+  signed     | "$4.00"
+  round      | "$5"
+  flagged    | "5.00 T"
+  minus      | "-$4.00"
+  each_one   | "$2.00 each\n$4.00"
+  per_weight | "$2.00/lb\n$4.00"
+}
+
+type Pieces = List<Piece> where it.size <= 3
+data Item { name: Name, pieces: Pieces, label: Label, figure: Figure, has_coupon: Bool }
+type Basket = List<Item> where 1 <= it.size <= 4
+type Total = Int where 0 <= it <= 12
+
+fn Item.print(self, name: Str, pieces: [Piece], label: Str) -> Text {
+  "{name}\n{pieces.map(piece => "{piece.text}\n").join("")}{label}{@figure.text}\n"
+    + if @has_coupon { "  SHIRT COUPON -1.00\n" } else { "" }
+}
+
+// Line numbers and quotes give the receipt as it was printed, so they're left out.
+fn gist(items: [Text], total: Int) -> List<Text> {
+  heard([items.join(""), "TOTAL {total}.00"]).map(sentence => {
+    [start, ..] = sentence.split('"').list() else panic("there's always a first part")
+    parts = start.split_text("line ").list()
+    parts[0] + parts[1..].map(part => Text(part[part.skip(0, digits)..])).join("")
+  })
+}
+
+const digits = ascii_set("0123456789")
+
+test "a price reads the same with its label as alone" (basket: Basket, total: Total) {
+  expect gist(basket.map(item => item.print(item.name.text, item.pieces, item.label.text)), total)
+    == gist(basket.map(item => item.print(item.name.text, item.pieces, "")), total)
+}
+
+test "a size or a color reads as it would in the name" (basket: Basket, total: Total) {
+  plain = basket.map(
+    item => item.print(
+      item.name.text + item.pieces.map(piece => Text(piece.in_name)).join(""),
+      item.pieces.filter(piece => piece.in_name.is_empty()),
+      "",
+    )
+  )
+
+  // A code is taken out of a name, and would leave a space before the comma.
+  expect gist(basket.map(item => item.print(item.name.text, item.pieces, "")), total)
+    == gist(plain.map(text => text.replace("RUG 554433", "554433 RUG")), total)
+}
+
+// The # stands for a code, with its label or without.
+table Row | text: Str {
+  name    | "LAMP"
+  code    | "#"
+  priced  | "#  4.00"
+  flagged | "# F  4.00"
+  counted | "#  2 @ 2.00  4.00"
+  price   | "4.00"
+  coupon  | "  #  -1.00"
+  voided  | "VOID #  -4.00"
+}
+
+test "a code reads the same with its label as alone" (rows: List<Row>, total: Total) {
+  text = rows.map(row => "{row.text}\n").join("")
+  code = each("ITEM 554433", "Item #: 554433", "SKU 554433", "UPC:554433")
+  expect gist([text.replace("#", code)], total) == gist([text.replace("#", "554433")], total)
+}
