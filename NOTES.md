@@ -26,6 +26,7 @@
 15. I'm never told that everything adds up when the printed count doesn't fit.
 16. Joining repeats never changes the number of items, or whether I'm told that everything adds up.
 17. A payment by phone is heard and checked just as a debit card's is.
+18. I hear the same with a label or another spelling, as these notes give them, as with the plain one.
 
 ## Other rules
 - Receipts are read as English. One that shows no currency is spoken in dollars, unless `--currency`
@@ -129,6 +130,9 @@
   amount may have a flag on either side, and may come after blank lines or flags, but not a rule.
 - Item codes and tax flags aren't spoken, and abbreviations in names aren't expanded, except units.
 - Blank lines don't stop a line from being a flag, and a name may have several flags.
+- Below a name that's waiting for its price, "Price", "Item price" or "Your price" and an amount read
+  as the amount alone would. The amount may be on the next line, and a code or a count may come
+  before the label. The USD of "USD 20.00" isn't a name.
 - Text that isn't UTF-8 is refused. So is an amount with more than twelve digits before its decimal
   mark, or amounts that together exceed ten trillion.
 

@@ -99,3 +99,17 @@ test "a code reads the same with its label as alone" (rows: List<Row>, total: To
   code = each("ITEM 554433", "Item #: 554433", "SKU 554433", "UPC:554433")
   expect gist([text.replace("#", code)], total) == gist([text.replace("#", "554433")], total)
 }
+
+test "a price's label may have a line to itself, or follow a count or a code" {
+  price = each("Price:\n$8.00", "Your price\n\n$8.00", "SKU 554433  Price: $8.00", "Price 8.00 G")
+  expect purchases(["SOCKS", price]) == ["Socks: 8 dollars."]
+  expect purchases(["SOCKS", "Qty: 2   Item price: $8.00"]) == ["Socks: 8 dollars, for 2."]
+}
+
+test "an amount's currency code doesn't take the name's place either" {
+  expect purchases(["SOCKS", each("Price: USD 8.00", "USD 8.00")]) == ["Socks: 8 dollars."]
+}
+
+test "with no name waiting, a labeled price still restates a cost" {
+  expect problems(["TEA", "2.00", "  SAVINGS -0.50", "  YOUR PRICE 1.50", "TOTAL 1.50"]) == []
+}

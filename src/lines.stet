@@ -1,5 +1,6 @@
 // Reads a receipt's text into lines, and lists every amount that's printed on it.
 import ./items
+import ./labels
 import ./measures { Count, Found, Measure }
 import ./money { Currency, Money, Printed }
 import ./names
@@ -38,6 +39,7 @@ pub data Line {
   is_detail: Bool,
   item_count: Int?,  // It's a line such as "ITEMS SOLD 8".
   may_be_flag: Bool,
+  is_price_label: Bool,           // It only says "Price", "Item price" or "Your price".
   may_be_flagged_price: Bool,     // What reads as the name for its price may be a flag.
   is_named_below: Bool = false,   // The next line has the name for its price.
   count: Int? = none,             // From a line such as "QTY 3" between its name and its price.
@@ -97,9 +99,11 @@ pub fn read(text: Str, currency: Currency? = none, move: Move? = none) -> Receip
     quotes: rows.map(row => names.quote(row)),
   }
 
-  var follows_break = false
-  for at, row in rows {
-    if has_unreadable_amount(row) { receipt.unreadable.push(at + 1) }
+  var follows_break = false, is_name_waiting = false
+  for at in 0..rows.size {
+    if has_unreadable_amount(rows[at]) { receipt.unreadable.push(at + 1) }
+    if is_name_waiting and labels.without_price_label(rows[at]) is some(bare) { rows[at] = bare }
+    row = rows[at]
     is_break = row.all(token => token.shape == :symbol)
     if receipt.tax_awaiting(rows, at) is some(tax) {
       receipt.lines.truncate(tax + 1)  // There are only flags in between.
@@ -111,6 +115,9 @@ pub fn read(text: Str, currency: Currency? = none, move: Move? = none) -> Receip
     }
 
     follows_break = is_break
+    if receipt.lines.last() is some(line) and not is_break {
+      is_name_waiting = naming.is_waiting_after(line, is_name_waiting)
+    }
   }
 
   naming.remove_flags(edit receipt.lines)
@@ -314,6 +321,7 @@ fn Receipt.add_line(edit self, row: [Token], number: Int, follows_break: Bool) {
   }
 
   if found is not none and label.all(is_filler) { label.clear() }
+  if price is not none and label is [only] and tokens.is_currency_code(only) { label.clear() }
   line = Line {
     number,
     first_number: number,
@@ -338,6 +346,7 @@ fn Receipt.add_line(edit self, row: [Token], number: Int, follows_break: Bool) {
     is_detail: names.is_detail(label) or names.is_code_and_flag(row),
     item_count: items.read_printed(row),
     may_be_flag: names.may_be_flag(row),
+    is_price_label: labels.is_price_label(row),
     may_be_flagged_price: price is not none and names.is_flag_and_codes(label),
   }
 
@@ -383,7 +392,7 @@ fn find_measure(row: [Token]) -> Found? {
 }
 
 // Percentages and sizes, such as 8.25% and 1.50 LB, only look like amounts.
-fn is_amount(row: [Token], at: Size) -> Bool {
+pub fn is_amount(row: [Token], at: Size) -> Bool {
   figure = row[at].figure else return false
   if figure.currency is not none { return true }
   if figure.places != 2 { return false }

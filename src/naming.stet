@@ -12,8 +12,13 @@ data Run {
   is_contested: Bool,         // To read it the other way would take a price from a name above.
 }
 
-// Removes each tax flag between a name and its price, on a line of its own or on the price's.
-// Anywhere else, the same letters are a name.
+// Whether a name is waiting for its price below this line, given whether one was above it.
+pub fn is_waiting_after(line: Line, was_waiting: Bool) -> Bool {
+  if is_code_or_measure(line) { was_waiting } else { is_name(line) }
+}
+
+// Removes each tax flag between a name and its price, on a line of its own or on the price's, and
+// a price's label that has a line to itself. Anywhere else, the same letters are a name.
 pub fn remove_flags(edit lines: List<Line>) {
   var flags = List<Size>(), pending = List<Size>(), is_name_waiting = false
   for at, edit line in lines {
@@ -23,7 +28,7 @@ pub fn remove_flags(edit lines: List<Line>) {
       line = Line { ..line, name: "", words: [], is_detail: true, follows_break }
     }
 
-    if is_name_waiting and line.may_be_flag {
+    if is_name_waiting and (line.may_be_flag or line.is_price_label) {
       pending.push(at)
     } else if not is_code_or_measure(line) {
       if lacks_name(line) { flags.extend(pending) }

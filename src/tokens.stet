@@ -332,7 +332,7 @@ fn has_minus_past_code(token: Token, before: [Token], pieces: [Token], next: Siz
     and is_trailing_minus(pieces, next + 1)
 }
 
-fn is_currency_code(token: Token) -> Bool {
+pub fn is_currency_code(token: Token) -> Bool {
   Currency.all.any(currency => currency.code == token.key)
 }
 

@@ -1,0 +1,37 @@
+// The labels that an emailed receipt puts between a name and its price, as in "Item price: $20.00".
+import ./lines
+import ./names
+import ./tokens { Token }
+
+// Whether the row is just a price's label, with its amount still to come.
+pub fn is_price_label(row: [Token]) -> Bool {
+  match row.filter(token => token.shape != :symbol).map(token => token.key) {
+    ["PRICE"] | ["ITEM" | "YOUR", "PRICE"] => true
+    else => false
+  }
+}
+
+// The row as it would be with no label on its amount. A code or a count may come before that.
+pub fn without_price_label(row: [Token]) -> List<Token>? {
+  word = try row.find_where(token => token.key == "PRICE")
+  from = if row.get(word - 1)?.key is some("ITEM" | "YOUR") { word - 1 } else { word }
+  to = word + 1 + try row[word + 1..].find_where(token => token.key is not ":" | "-" | "." | "=")
+  amount_at = if tokens.is_currency_code(row[to]) { to + 1 } else { to }
+  figure = try row.get(amount_at)?.figure
+  if (figure.places < 2 and figure.currency is none) or not names.is_detail(row[..from]) {
+    return none
+  }
+
+  // An amount that runs on from its label takes its place. One that stands apart is in a column.
+  var rest = copy row[to..]
+  shift = if rest[0].gap <= 1 { rest[0].start - row[from].start } else { 0 }
+  rest[0].gap = row[from].gap + rest[0].start - shift - row[from].start
+  for edit token in rest {
+    token.start -= shift
+    token.end -= shift
+  }
+
+  // With nothing before it, "3.00 G" would be a weight, and not a price and its flag.
+  if lines.is_amount(row, to) and not lines.is_amount(rest, 0) { rest.truncate(1) }
+  row[..from] + rest
+}
