@@ -131,8 +131,10 @@
 - Item codes and tax flags aren't spoken, and abbreviations in names aren't expanded, except units.
 - Blank lines don't stop a line from being a flag, and a name may have several flags.
 - Below a name that's waiting for its price, "Price", "Item price" or "Your price" and an amount read
-  as the amount alone would. The amount may be on the next line, and a code or a count may come
-  before the label. The USD of "USD 20.00" isn't a name.
+  as the amount alone would. The amount may be on the next line, and a code, a count or a size may
+  come before the label. The USD of "USD 20.00" isn't a name.
+- Between a name and its price, a line that begins "Size:", "Color:" or "Colour:" joins the name
+  after a comma, without its colon, as in "Shirt, size M". The price may be on that line.
 - Text that isn't UTF-8 is refused. So is an amount with more than twelve digits before its decimal
   mark, or amounts that together exceed ten trillion.
 

@@ -11,16 +11,15 @@ pub fn is_price_label(row: [Token]) -> Bool {
   }
 }
 
-// The row as it would be with no label on its amount. A code or a count may come before that.
+// The row as it would be with no label on its amount. A code, a count or a size may come first.
 pub fn without_price_label(row: [Token]) -> List<Token>? {
   word = try row.find_where(token => token.key == "PRICE")
   from = if row.get(word - 1)?.key is some("ITEM" | "YOUR") { word - 1 } else { word }
   to = word + 1 + try row[word + 1..].find_where(token => token.key is not ":" | "-" | "." | "=")
   amount_at = if tokens.is_currency_code(row[to]) { to + 1 } else { to }
   figure = try row.get(amount_at)?.figure
-  if (figure.places < 2 and figure.currency is none) or not names.is_detail(row[..from]) {
-    return none
-  }
+  if figure.places < 2 and figure.currency is none { return none }
+  if not (names.is_detail(row[..from]) or is_attribute(row)) { return none }
 
   // An amount that runs on from its label takes its place. One that stands apart is in a column.
   var rest = copy row[to..]
@@ -34,4 +33,15 @@ pub fn without_price_label(row: [Token]) -> List<Token>? {
   // With nothing before it, "3.00 G" would be a weight, and not a price and its flag.
   if lines.is_amount(row, to) and not lines.is_amount(rest, 0) { rest.truncate(1) }
   row[..from] + rest
+}
+
+// Whether the row begins as "Size: M" does.
+pub fn is_attribute(row: [Token]) -> Bool {
+  row is [word, colon, ..] and word.key is "SIZE" | "COLOR" | "COLOUR" and colon.key == ":"
+}
+
+// What an attribute's line adds to a name, such as ", size M".
+pub fn attribute_suffix(printed: Str) -> Text {
+  (word, value) = printed.cut(':')
+  ", {word.trim().lower_ascii()} {(value else "").trim()}".trim_end()
 }

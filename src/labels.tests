@@ -113,3 +113,23 @@ test "an amount's currency code doesn't take the name's place either" {
 test "with no name waiting, a labeled price still restates a cost" {
   expect problems(["TEA", "2.00", "  SAVINGS -0.50", "  YOUR PRICE 1.50", "TOTAL 1.50"]) == []
 }
+
+test "a size may share its line with the price or the count" {
+  expect purchases(["SHIRT", each("Size: M   $15.00", "Size: M  Price: $15.00")])
+    == ["Shirt, size M: 15 dollars."]
+  expect purchases([each("SHIRT\nSize: M  Qty: 2", "SHIRT  Qty: 2\nSize: M"), "$30.00"])
+    == ["Shirt, size M: 30 dollars, for 2."]
+}
+
+test "a size below the price joins nothing, and doesn't wait for a price" {
+  expect heard(["SHIRT 15.00", "Size: M", "Your price 15.00", "TOTAL 15.00"])
+    == heard(["SHIRT 15.00", "TOTAL 15.00"])
+}
+
+test "a coupon and a void find a name that a size has joined" {
+  rows: List<Str> = ["SHIRT 9.00", "SHIRT", "Size: M", "15.00"]
+  expect purchases(rows + ["  SHIRT COUPON -1.00"])[1]
+    == "Shirt, size M: 14 dollars, after a coupon of 1 dollar."
+  expect purchases(rows + ["VOID SHIRT -15.00"])[1]
+    == "Voided, Shirt, size M: 15 dollars, not charged."
+}

@@ -40,6 +40,7 @@ pub data Line {
   item_count: Int?,  // It's a line such as "ITEMS SOLD 8".
   may_be_flag: Bool,
   is_price_label: Bool,           // It only says "Price", "Item price" or "Your price".
+  is_attribute: Bool,             // It gives a size or a color.
   may_be_flagged_price: Bool,     // What reads as the name for its price may be a flag.
   is_named_below: Bool = false,   // The next line has the name for its price.
   count: Int? = none,             // From a line such as "QTY 3" between its name and its price.
@@ -120,7 +121,7 @@ pub fn read(text: Str, currency: Currency? = none, move: Move? = none) -> Receip
     }
   }
 
-  naming.remove_flags(edit receipt.lines)
+  naming.close_up(edit receipt.lines)
   reversals.mark_announced(edit receipt.lines)
   var sum: Money = 0
   for amount in receipt.amounts {
@@ -347,6 +348,7 @@ fn Receipt.add_line(edit self, row: [Token], number: Int, follows_break: Bool) {
     item_count: items.read_printed(row),
     may_be_flag: names.may_be_flag(row),
     is_price_label: labels.is_price_label(row),
+    is_attribute: labels.is_attribute(row),
     may_be_flagged_price: price is not none and names.is_flag_and_codes(label),
   }
 

@@ -27,7 +27,9 @@ fn keywords(words: [Text]) -> List<Text> { Set.of(words.filter(wording.is_distin
 
 // All that tells a name from others, in a fixed order. Unlike its keywords, this has "TV" and "2%".
 fn title(name: Str) -> List<Text> {
-  words = wording.with_phones_as_debit(unicode.upper(name).words().map(word => Text(word)))
+  words = wording.with_phones_as_debit(
+    unicode.upper(name).replace(", ", " ").words().map(word => Text(word))
+  )
   Set.of(words.filter(word => not wording.is_register_word(word))).keys().sorted()
 }
 

@@ -1,5 +1,7 @@
 // Decides whose name a price has when it has none on its own line. The name that comes first has
 // it, unless the receipt shows that it prints names below their prices.
+import ./counts
+import ./labels
 import ./lines { Line }
 import ./money { Money }
 import ./wording
@@ -14,33 +16,59 @@ data Run {
 
 // Whether a name is waiting for its price below this line, given whether one was above it.
 pub fn is_waiting_after(line: Line, was_waiting: Bool) -> Bool {
-  if is_code_or_measure(line) { was_waiting } else { is_name(line) }
+  if line.price is not none { return false }
+  if line.is_detail or line.is_attribute { was_waiting } else { line.has_name() }
 }
 
-// Removes each tax flag between a name and its price, on a line of its own or on the price's, and
-// a price's label that has a line to itself. Anywhere else, the same letters are a name.
-pub fn remove_flags(edit lines: List<Line>) {
-  var flags = List<Size>(), pending = List<Size>(), is_name_waiting = false
-  for at, edit line in lines {
-    if is_name_waiting and line.may_be_flagged_price {
-      // A blank line can still part a weight from the text above it.
-      follows_break = line.follows_break and line.measure is not none
-      line = Line { ..line, name: "", words: [], is_detail: true, follows_break }
+// Takes out the words between a name and its price that would pass for another name. A tax flag or
+// a price's label is dropped, and a size or a color joins the name. Anywhere else, they're names.
+pub fn close_up(edit lines: List<Line>) {
+  var between = List<Size>(), pending = List<Size>(), waiting: Size? = none
+  for at in 0..lines.size {
+    if waiting is not none and lines[at].may_be_flagged_price { drop_name(edit lines[at]) }
+    is_extra = waiting is not none
+      and (lines[at].may_be_flag or lines[at].is_price_label or lines[at].is_attribute)
+    if is_extra { pending.push(at) }
+    if lines[at].price is none and (is_extra or lines[at].is_detail) { continue }
+    if waiting is some(name) and (is_extra or lacks_name(lines[at])) {
+      if pending.any(extra => lines[extra].is_attribute) { set_count_aside(edit lines[name]) }
+      for extra in pending {
+        if lines[extra].is_attribute { lines.edit_two(name, extra, join_attribute) }
+        if lines[extra].is_only_text() { between.push(extra) }
+      }
     }
 
-    if is_name_waiting and (line.may_be_flag or line.is_price_label) {
-      pending.push(at)
-    } else if not is_code_or_measure(line) {
-      if lacks_name(line) { flags.extend(pending) }
-      pending.clear()
-      is_name_waiting = is_name(line)
-    }
+    pending.clear()
+    waiting = if is_name(lines[at]) { at } else { none }
   }
 
-  // A blank line beside a flag is inside a purchase, so it parts nothing.
-  for at in flags { lines[at + 1].follows_break = false }
-  numbers = Set.of(flags.map(at => lines[at].number))
+  // A blank line beside one of these is inside a purchase, so it parts nothing.
+  for at in between { lines[at + 1].follows_break = false }
+  numbers = Set.of(between.map(at => lines[at].number))
   lines.retain(line => not numbers.has(line.number))
+}
+
+fn join_attribute(edit name: Line, edit attribute: Line) {
+  set_count_aside(edit attribute)
+  name.name += labels.attribute_suffix(attribute.name)
+  name.count = name.count else attribute.count
+  name.words.extend(attribute.words)
+  name.codes.extend(replace(edit attribute.codes, []))
+  name.percents.extend(replace(edit attribute.percents, []))
+  drop_name(edit attribute)
+}
+
+// "QTY 2" is only known for a count at the end of a name, so it comes out before more is added.
+fn set_count_aside(edit line: Line) {
+  counted = counts.find_labeled(line) else return
+  line.name = counted.name
+  line.count = counted.count
+}
+
+fn drop_name(edit line: Line) {
+  // A blank line can still part a weight from the text above it.
+  follows_break = line.follows_break and line.measure is not none
+  line = Line { ..line, name: "", words: [], is_detail: true, follows_break }
 }
 
 // The name above this price, if it lacks one and has only codes and measures in between.
