@@ -135,6 +135,8 @@
   come before the label. The USD of "USD 20.00" isn't a name.
 - Between a name and its price, a line that begins "Size:", "Color:" or "Colour:" joins the name
   after a comma, without its colon, as in "Shirt, size M". The price may be on that line.
+- A code's label isn't a name. With no name waiting, "ITEM 554433 20.00" is an unnamed item, as
+  "554433 20.00" is. The other labels are SKU, UPC, EAN, PLU and CODE.
 - Text that isn't UTF-8 is refused. So is an amount with more than twelve digits before its decimal
   mark, or amounts that together exceed ten trillion.
 

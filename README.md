@@ -67,6 +67,8 @@ read, and with 3 if the output can't be written.
   item whose name is below its price. The first text gets the price, unless the receipt shows
   otherwise: a blank line or a rule parts it from the weight, or the other weights have their names
   below.
+- Any other text between a name and its price, such as "Sold by Acme" or "Style: Slim", takes the
+  name's place. A size or a color that's printed below the price isn't spoken.
 - The percentage on a line that only sums up savings, such as "YOU SAVED 28%  3.04", isn't checked,
   since stores round it. Its amount is.
 - A multiplication isn't checked across scales, as in "1 kg @ 4.00/lb", or on a discount's line, as
@@ -164,6 +166,8 @@ the program can't stop with an internal error, or that each problem's sentence r
   and whether that's uncertain. These are judgments, and an unusual receipt can mislead them.
 - That a name which comes first keeps the price below its code, flag, weight or count, and that a
   discount's percentage is reported if it doesn't fit. Both are tried on generated receipts.
+- That a price or a code reads the same with its label as alone, and that a size or a color reads as
+  it would in the name. These are tried on generated receipts.
 - That a tax reads the same with its amount on the next line, beside a flag or after blank lines,
   which is tried on generated receipts.
 - That a coupon goes to the product that it names, and that a weight or a count is found in each of

@@ -1,7 +1,8 @@
-// The labels that an emailed receipt puts between a name and its price, as in "Item price: $20.00".
+// The labels that an emailed receipt puts on a price, a size or a code, as in "Item price: $20.00".
 import ./lines
 import ./names
 import ./tokens { Token }
+import ./wording
 
 // Whether the row is just a price's label, with its amount still to come.
 pub fn is_price_label(row: [Token]) -> Bool {
@@ -44,4 +45,15 @@ pub fn is_attribute(row: [Token]) -> Bool {
 pub fn attribute_suffix(printed: Str) -> Text {
   (word, value) = printed.cut(':')
   ", {word.trim().lower_ascii()} {(value else "").trim()}".trim_end()
+}
+
+// Takes the label off "ITEM 554433", where there's no name beside it, so that it isn't heard as
+// one.
+pub fn without_code_label(label: [Token]) -> List<Token>? {
+  code = try label.find_where(names.is_code)
+  from = try label[..code].find_last_where(token => token.shape != :symbol)
+  if not names.is_code_label(label[from]) { return none }
+  rest = label[..from] + label[code..]
+  words = rest.filter(token => token.shape == :word and not wording.is_void_word(token.key))
+  if words.all(word => word.text.size <= 2) { rest } else { none }
 }

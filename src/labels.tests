@@ -88,6 +88,7 @@ table Row | text: Str {
   code    | "#"
   priced  | "#  4.00"
   flagged | "# F  4.00"
+  short   | "# TV  4.00"
   counted | "#  2 @ 2.00  4.00"
   price   | "4.00"
   coupon  | "  #  -1.00"

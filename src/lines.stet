@@ -323,6 +323,7 @@ fn Receipt.add_line(edit self, row: [Token], number: Int, follows_break: Bool) {
 
   if found is not none and label.all(is_filler) { label.clear() }
   if price is not none and label is [only] and tokens.is_currency_code(only) { label.clear() }
+  if labels.without_code_label(label) is some(bare) { label = bare }
   line = Line {
     number,
     first_number: number,

@@ -28,9 +28,13 @@ pub fn is_detail(label: [Token]) -> Bool {
   })
 }
 
+pub fn is_code_label(word: Token) -> Bool {
+  word.key is "PLU" | "SKU" | "UPC" | "EAN" | "ITEM" | "CODE"
+}
+
 // A code's label, or a flag. Two letters that stand apart may be a name, as in "12345 OJ".
 fn is_code_word(word: Token) -> Bool {
-  word.key is "PLU" | "SKU" | "UPC" | "EAN" | "ITEM" | "CODE"
+  is_code_label(word)
     or (word.text == word.key and word.text.size <= if word.gap == 0 { 2 } else { 1 })
 }
 
