@@ -928,3 +928,51 @@ test "an email, with labels on its prices, and sizes and colors" {
     "Everything adds up.",
   ]
 }
+
+test "weights in other spellings, and an overcharge" {
+  receipt = """
+    APPLES
+    1.50/lb x 2.00 lb
+    9.00
+    PEARS
+    2.00 lb (NET) @ 1.25/lb
+    2.50
+    PLUMS
+    3.00 lb @ USD 2.00/lb
+    6.00
+    GRAPES
+    2.5 POUNDS @ 3.00/LB
+    7.50
+    TOTAL 25.00
+    """
+  expect sentences(receipt) == [
+    "4 purchases.",
+    "Apples: 9 dollars, for 2 pounds at 1 dollar 50 cents per pound.",
+    "Pears: 2 dollars 50 cents, for 2 pounds at 1 dollar 25 cents per pound.",
+    "Plums: 6 dollars, for 3 pounds at 2 dollars per pound.",
+    "Grapes: 7 dollars 50 cents, for 2.5 pounds at 3 dollars per pound.",
+    "Total: 25 dollars.",
+    "1 thing to check.",
+    "Apples: 2 pounds at 1 dollar 50 cents per pound comes to 3 dollars, but the printed price is 9 dollars.",
+  ]
+}
+
+test "fuel with a space before its p, or in ppl" {
+  receipt = """
+    DIESEL
+    30.00 L @ 145.9 p/L
+    £53.77
+    UNLEADED
+    10.00 L @ 139.9ppl
+    £13.99
+    TOTAL   £67.76
+    """
+  expect sentences(receipt) == [
+    "2 purchases.",
+    "Diesel: 53 pounds 77 pence, for 30 liters at 1 pound 45.9 pence per liter.",
+    "Unleaded: 13 pounds 99 pence, for 10 liters at 1 pound 39.9 pence per liter.",
+    "Total: 67 pounds 76 pence.",
+    "1 thing to check.",
+    "Diesel: 30 liters at 1 pound 45.9 pence per liter comes to 43 pounds 77 pence, but the printed price is 53 pounds 77 pence.",
+  ]
+}
