@@ -147,3 +147,16 @@ test "a unit reads the same however it's spelled" (fill: Fill) {
   expect unquoted(fill.print(fill.in_pounds(), fill.unit.text))
     == unquoted(fill.print(fill.in_pounds(), fill.unit.short))
 }
+
+test "a unit price in pence reads the same with a space before its p" (fill: Fill) {
+  expect unquoted(fill.print(fill.in_pence().replace("p", " p"), fill.unit.text))
+    == unquoted(fill.print(fill.in_pence(), fill.unit.text))
+}
+
+test "ppl reads as p/L does" (fill: Fill) {
+  receipt = fill.print(fill.in_pence(), "L")
+
+  // Far from any liters, "4ppl" is four people.
+  if fill.in_pence().size <= 3 and fill.rated is :two_lines | :alone | :off { return }
+  expect unquoted(receipt.replace("p/L", each("ppl", " ppl", "PPL"))) == unquoted(receipt)
+}

@@ -1,4 +1,4 @@
-import ./hearing { problems, purchases }
+import ./hearing { heard, problems, purchases }
 import ./money
 
 const weighed = "Bananas: 1 dollar 24 cents, for 2.14 pounds at 58 cents per pound."
@@ -185,4 +185,50 @@ test "a G goes by the unit beside it, so that the two are still multiplied" {
   )
   said = problems(["TEA", "{quantity}{each(" ", "\n")}@ {rate}", "11.00", "TOTAL 11.00"])
   expect said is [problem] and problem.contains(unit) and problem.contains(" comes to 10 dollars,")
+}
+
+// N stands for the number, U and V for the unit, and R for the unit price.
+table Phrase  | text: Str {
+  plain       | "N U @ R/V"
+  rate_first  | "R/V x N U"
+  at_first    | "@ R per V * N U"
+  net         | "N U (NET) @ R/V"
+  coded       | "N U @ USD R/V"
+  coded_first | "USD R/V × N U"
+  bare_coded  | "N U  USD R per V"
+}
+
+table Word  | text: Str   | short: Str {
+  lb        | "lb"        | "lb"
+  pound     | "pound"     | "lb"
+  pounds    | "POUNDS"    | "lb"
+  ounces    | "Ounces"    | "oz"
+  grams     | "grams"     | "g"
+  kilograms | "KILOGRAMS" | "kg"
+  gallons   | "GALLONS"   | "gal"
+}
+
+table Amount | text: Str {
+  whole      | "2"
+  cents      | "2.00"
+  fraction   | "1 1/2"
+}
+
+type Charged = Int where 2 <= it <= 5
+
+test "a weight and its unit price read the same however they're phrased" (
+  phrase: Phrase,
+  amount: Amount,
+  unit: Word,
+  per: Word,
+  charged: Charged,
+) {
+  shape = each("HAM\n#\n$", "HAM\n#  $", "HAM  #  $", "HAM  $\n  #", "#\nHAM  $")
+  receipt = "{shape}\nTOTAL  $".replace("$", "{charged}.00")
+  spelled = phrase.text
+    .replace("N U", "{amount.text} {unit.text}")
+    .replace("R/V", "2.00/{per.text}")
+    .replace("R per V", "2.00 per {per.text}")
+  expect heard([receipt.replace("#", spelled)])
+    == heard([receipt.replace("#", "{amount.text} {unit.short} @ 2.00/{per.short}")])
 }
