@@ -49,6 +49,10 @@
 - The units are ea, each, pc, pcs, oz, lb, lbs, g, kg, kgs, ml, L, ltr and gal, in small letters or
   capitals. "Litre", "litres", "liter" and "liters" are the same unit as L, but unlike a lone L
   after an amount, they're never taken for a tax flag.
+- A weight may be in POUNDS, though "5.00 POUNDS" is an amount unless a unit price follows. The other
+  units may be spelled out with a price per weight, as in "10 GALLONS @ 3.499 PER GALLON".
+- A weight may follow its unit price after an "x", as in "1.50/lb x 2.00 lb". "NET" or "(NET)" may
+  follow a weight, and a currency's code may come before a unit price.
 - On a receipt in dollars, a capital G is a gallon, in the quantity and the unit price, when the
   price per G or per GAL has three decimal places. Beside another unit, as in "0.5 KG @ 0.020/G",
   it's a gram, and so it is in an item's name.

@@ -109,7 +109,7 @@ pub fn read(text: Str, currency: Currency? = none, move: Move? = none) -> Receip
     if receipt.tax_awaiting(rows, at) is some(tax) {
       receipt.lines.truncate(tax + 1)  // There are only flags in between.
       receipt.extend_last_line(rows, row, flag_count(row))
-    } else if receipt.ends_count(rows, at) {
+    } else if receipt.ends_quantity(rows, at) {
       receipt.extend_last_line(rows, row)
     } else if not is_break {
       receipt.add_line(row, at + 1, follows_break)
@@ -248,10 +248,10 @@ fn Receipt.tax_awaiting(self, rows: [List<Token>], at: Size) -> Size? {
   if is_waiting and is_lone_amount(rows[above], rest) { tax } else { none }
 }
 
-// Whether the row at `at` begins with the unit price for a count that's alone on the row above.
-fn Receipt.ends_count(self, rows: [List<Token>], at: Size) -> Bool {
+// Whether the row at `at` begins with the unit price for a quantity that's alone on the row above.
+fn Receipt.ends_quantity(self, rows: [List<Token>], at: Size) -> Bool {
   @lines.last()?.number == at
-    and measures.is_lone_count(rows[at - 1])
+    and measures.is_lone_quantity(rows[at - 1])
     and measures.find(rows[at - 1] + rows[at])?.from == 0
 }
 

@@ -34,6 +34,15 @@ pub table unit_named(key: Str) -> Unit? {
   else                            => none
 }
 
+// In a measure, a unit may also be spelled out. Elsewhere, "POUNDS" may be money or a cake.
+pub fn unit_spelled(key: Str) -> Unit? {
+  unit_named(key) else Unit.all.first_where(
+    unit => unit != :piece and [unit.one, unit.many].any(word => word.equals_no_case_ascii(key))
+  )
+}
+
+const currency_codes: [Str] = ["USD", "CAD", "GBP", "EUR"]
+
 pub type SmallCount = Count where 0 < it < 100_000
 
 pub data Quantity { count: SmallCount, unit: Unit = :piece }
@@ -133,31 +142,35 @@ pub fn Measure.say(self, currency: Currency) -> Text {
   "{quantity} at {terms}".trim()
 }
 
-// Finds the first unit price in a line, with the quantity before it if there is one.
+// Finds the first unit price in a line, with its quantity if there is one.
 pub fn find(line: [Token]) -> Found? {
   for from in 0..line.size {
     var at = from
     is_labeled = skip_count_label(line, edit at)
     quantity = read_quantity(line, edit at)
     if is_labeled and quantity is none { continue }
-    _ = skip(line, edit at, ["NET"])
+    may_be_size = quantity is not none and is_long_size(line[at - 1])
+    skip_net(line, edit at)
     is_joined =
       skip(line, edit at, if quantity is none { ["@"] } else { ["@", "AT", "X", "×", "*"] })
     is_weight = quantity is some(weight) and weight.unit != :piece
     is_count = is_labeled or (from == 0 and small_number_at(line, from) is not none)
     if (is_joined or is_weight or is_count)
         and read_rate(line, edit at) is some((rate, rate_at))
+        and not (may_be_size and rate.per.unit == :piece)
         and (is_joined
           or (is_weight and rate.per.unit != :piece)
           or (is_count and line[rate_at..at].any(token => token.key is "EA" | "EACH"))) {
-      return Found { measure: Measure { quantity, rate }, from, to: at, rate_at }
+      measure = Measure { quantity: quantity else read_weight_after(line, edit at, rate), rate }
+      return Found { measure, from, to: at, rate_at }
     }
 
     // Without an "@", an amount is only a unit price if it says what it's per.
     at = from
     if read_rate(line, edit at) is some((rate, rate_at))
         and line[from..at].any(token => token.key is "/" | "PER" | "FOR" | "EA" | "EACH") {
-      return Found { measure: Measure { rate }, from, to: at, rate_at }
+      measure = Measure { quantity: read_weight_after(line, edit at, rate), rate }
+      return Found { measure, from, to: at, rate_at }
     }
   }
 
@@ -167,7 +180,7 @@ pub fn find(line: [Token]) -> Found? {
 // Fuel is priced to three places, for each gallon, and has no other unit beside its capital G.
 pub fn Found.may_be_fuel(self, line: [Token]) -> Bool {
   line[@from..@to].all(
-    token => token.text == "G" or (unit_named(token.key) else :gallon) == :gallon
+    token => token.text == "G" or (unit_spelled(token.key) else :gallon) == :gallon
   )
     and (@rate_at is not some(at)
       or (line[at].figure?.places == 3 and @measure.rate?.per.count == 1))
@@ -185,18 +198,28 @@ fn Quantity.as_fuel(self) -> Quantity {
   if @unit == :gram { Quantity { ..self, unit: :gallon } } else { self }
 }
 
-// Whether the line is just a count with its label, as "Qty: 3" is.
-pub fn is_lone_count(line: [Token]) -> Bool {
+// Whether the line is just a quantity that it takes a unit price to read, as "Qty: 3" and "2.00
+// POUNDS" are.
+pub fn is_lone_quantity(line: [Token]) -> Bool {
   var at = 0
-  skip_count_label(line, edit at) and read_quantity(line, edit at) is not none and at == line.size
+  (skip_count_label(line, edit at) or line.any(is_long_unit))
+    and read_quantity(line, edit at) is not none
+    and at == line.size
 }
+
+fn is_long_unit(token: Token) -> Bool { unit_spelled(token.key) != unit_named(token.key) }
+
+// Unless a price per weight goes with it, "500 GRAMS" or "1 GALLON" is the size in a name.
+fn is_long_size(token: Token) -> Bool { is_long_unit(token) and unit_spelled(token.key) != :pound }
 
 // Finds a weight that has no unit price. "004011 G" is a code and a flag.
 pub fn find_weight(line: [Token]) -> Found? {
   for from in 0..line.size {
     if names.is_code(line[from]) { continue }
     var at = from
-    if read_quantity(line, edit at) is some(quantity) and quantity.unit.one.size > 0 {
+    if read_quantity(line, edit at) is some(quantity)
+        and quantity.unit != :piece
+        and not is_long_size(line[at - 1]) {
       return Found { measure: Measure { quantity }, from, to: at }
     }
   }
@@ -216,9 +239,17 @@ fn skip_count_label(line: [Token], edit at: Int) -> Bool {
   true
 }
 
+fn skip_net(line: [Token], edit at: Int) {
+  var next = at
+  is_bracketed = skip(line, edit next, ["("])
+  if skip(line, edit next, ["NET"]) and (not is_bracketed or skip(line, edit next, [")"])) {
+    at = next
+  }
+}
+
 // Each of these readers moves `at` only if it finds what it reads.
 fn read_unit(line: [Token], edit at: Int) -> Unit? {
-  unit = try unit_named((try line.get(at)).key)
+  unit = try unit_spelled((try line.get(at)).key)
   at += 1
   _ = skip(line, edit at, ["."])
   unit
@@ -228,6 +259,16 @@ fn read_quantity(line: [Token], edit at: Int) -> Quantity? {
   read_fraction(line, edit at)
     else read_pounds_and_ounces(line, edit at)
     else read_plain_quantity(line, edit at)
+}
+
+// The weight comes last in "1.50/lb x 2.00 lb".
+fn read_weight_after(line: [Token], edit at: Int, rate: Rate) -> Quantity? {
+  var next = at
+  if rate.per.unit == :piece or not skip(line, edit next, ["X", "×", "*"]) { return none }
+  weight = try read_quantity(line, edit next)
+  if weight.unit == :piece { return none }
+  at = next
+  weight
 }
 
 // As in "1/2 lb" and "1 1/2 lb". With no unit, "2/5" is an offer or a date.
@@ -296,17 +337,20 @@ fn read_rate(line: [Token], edit at: Int) -> (Rate, Int)? {
     return (Rate { price, per }, next)
   }
 
-  price_at = at
-  price = try unit_price_at(line, at)
-  at += 1
-  _ = skip(line, edit at, ["USD", "CAD", "GBP", "EUR"])
+  var price_at = at
+  if (line.get(at + 1)?.gap else 0) <= 1 { _ = skip(line, edit price_at, currency_codes) }
+  price = try unit_price_at(line, price_at)
+  at = price_at + 1
+  _ = skip(line, edit at, currency_codes)
   (Rate { price, per: read_per(line, edit at) else Quantity { count: 1 } }, price_at)
 }
 
 fn read_per(line: [Token], edit at: Int) -> Quantity? {
   var next = at
   if not skip(line, edit next, ["/", "PER"]) {
-    if (try line.get(at)).key.size == 1 { return none }  // A lone letter is a tax flag.
+    // A lone letter is a tax flag, and "POUND" may begin a name.
+    word = try line.get(at)
+    if word.key.size == 1 or is_long_unit(word) { return none }
     return Quantity { count: 1, unit: try read_unit(line, edit at) }
   }
 

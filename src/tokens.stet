@@ -158,7 +158,7 @@ fn in_pounds(figure: Str, is_unit_price: Bool) -> Text? {
 fn is_per_unit(rest: [Token]) -> Bool {
   [lead, next, ..] = rest else return false
   unit = rest.get(if next.shape == :number { 2 } else { 1 }) else return false
-  lead.key is "/" | "PER" and measures.unit_named(unit.key) is not none
+  lead.key is "/" | "PER" and measures.unit_spelled(unit.key) is not none
 }
 
 // `touching` is the shape of the piece that ends right before this character.

@@ -232,3 +232,29 @@ test "a weight and its unit price read the same however they're phrased" (
   expect heard([receipt.replace("#", spelled)])
     == heard([receipt.replace("#", "{amount.text} {unit.short} @ 2.00/{per.short}")])
 }
+
+test "a weight that's spelled out may be on the line above its unit price" {
+  expect purchases(["HAM", each("2 POUNDS", "2.00 POUNDS"), "@ 1.50/LB", "3.00"])
+    == ["Ham: 3 dollars, for 2 pounds at 1 dollar 50 cents per pound."]
+}
+
+test "pounds may still be money or a cake" {
+  expect problems(["TEA 5.00", "TOTAL 5.00", "WIN 9.00 POUNDS"])
+    == [`Unexplained: 9 dollars on line 3, which reads "WIN 9.00 POUNDS".`]
+  expect purchases(["2 @ 3.00 POUND CAKE  6.00"])
+    == ["Pound cake: 6 dollars, for 2 at 3 dollars each."]
+}
+
+test "a size that's spelled out isn't multiplied by a price for each" {
+  expect heard(["COFFEE 500 GRAMS @ 4.00  4.00", "1 GALLON", "JAM 3.00", "TOTAL 7.00"]) == [
+    "2 purchases.",
+    "Coffee 500 grams: 4 dollars, at 4 dollars each.",
+    "Jam: 3 dollars.",
+    "Total: 7 dollars.",
+    "Everything adds up.",
+  ]
+}
+
+test "a price after the flag X isn't a weight" {
+  expect purchases(["HAM", "1.50/lb X 3.00"]) == ["Ham: 3 dollars, at 1 dollar 50 cents per pound."]
+}
