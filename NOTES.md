@@ -45,7 +45,9 @@
   a receipt is in pounds.
 - A unit price in pence may have three digits and one decimal place, if a slash or "per" and a unit
   follow, as in "145.9p/L" and "120p per 100g". Otherwise "120p" is part of a name, even in
-  "120p each" or "2 @ 120p".
+  "120p each" or "2 @ 120p". One space may come before its p, as in "145.9 p/L".
+- "145.9ppl" is "145.9p/L", in small letters or capitals. With just one or two digits, as in "4ppl",
+  it's only that if its line has liters.
 - The units are ea, each, pc, pcs, oz, lb, lbs, g, kg, kgs, ml, L, ltr and gal, in small letters or
   capitals. "Litre", "litres", "liter" and "liters" are the same unit as L, but unlike a lone L
   after an amount, they're never taken for a tax flag.

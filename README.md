@@ -160,8 +160,8 @@ the program can't stop with an internal error, or that each problem's sentence r
 ## What's only tested
 - Finding the amounts in the text. Tests plant amounts in many spellings and expect just those, and
   change each amount of a jumbled receipt and expect to hear the change. Generated receipts must
-  read the same with "50p" as with "£0.50", with "145.9p/L" as with "£1.459/L", and with "litres" as
-  with "L".
+  read the same with "50p" as with "£0.50", with "145.9p/L", "145.9 p/L" or "145.9ppl" as with
+  "£1.459/L", and with "litres" as with "L".
 - Deciding what each line is, which item it belongs to, whether a discount is already in a price,
   and whether that's uncertain. These are judgments, and an unusual receipt can mislead them.
 - That a name which comes first keeps the price below its code, flag, weight or count, and that a

@@ -87,7 +87,7 @@ pub fn read(text: Str, currency: Currency? = none, move: Move? = none) -> Receip
 
   // Pence don't show what currency a receipt is in, so they're read once that's known.
   notation = Notation {
-    has_pence: usual == :pounds and rows.any(row => row.any(token => token.text == "p")),
+    has_pence: usual == :pounds and rows.any(row => row.any(tokens.may_mark_pence)),
     has_spaced_thousands: has_spaced_sum(rows),
   }
 

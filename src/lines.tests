@@ -75,6 +75,8 @@ test "a unit price in pence may have three digits and a decimal place" {
     ("120p PER kg", "1.20"),
     ("120p/100g", "1.20"),
     ("1.5p/g", "0.015"),
+    ("120 p/kg", "1.20"),
+    ("145.9ppl", "1.459"),
   )
   expect read(text, :pounds).lines[0].rate?.value == Money.read(value)
   expect read(text, each(Currency.dollars, Currency.euros)).amounts == []
@@ -91,10 +93,13 @@ test "longer pence need a slash or a per, and then a unit" {
       "120p kg",
       "1080p/L",
       "120P/kg",
-      "120 p/kg",
+      "120  p/kg",
+      "4ppl",
     ),
     :pounds,
   ).amounts == []
+
+  expect read("£2 p/kg").amounts.map(amount => amount.value) == [2]
 
   // Two decimal places make an amount in pounds, with a p or without.
   expect read("1.25p/g", :pounds).amounts.map(amount => amount.value) == [1.25]

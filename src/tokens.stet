@@ -2,6 +2,7 @@
 import unicode
 import ./measures
 import ./money { Currency, Money }
+import ./names
 
 const tab_width = 8
 
@@ -123,24 +124,47 @@ fn with_thousands_joined(pieces: [Token]) -> List<Token> {
   joined
 }
 
-// Gives "75p" the pieces and the keys of "£0.75", so that it's read in the same way wherever it
-// stands. Its text stays as it was printed.
+// Gives "75p" the pieces and the keys of "£0.75", and "145.9ppl" those of "£1.459/L", so that each
+// is read in the same way wherever it stands. Its text stays as it was printed.
 fn with_pence_as_pounds(pieces: [Token]) -> List<Token> {
+  has_liters = pieces.any(piece => measures.unit_named(piece.key) == :liter)
   var rewritten = List<Token>()
   for at, piece in pieces {
-    if piece.text == "p"
-        and piece.gap == 0
-        and rewritten.last() is some(last)
-        and in_pounds(last.text, is_per_unit(pieces[at + 1..])) is some(key) {
-      digits = rewritten.pop() else panic("the digits were just seen")
-      rewritten.push(Token { ..digits, shape: :symbol, text: "", key: Currency.pounds.sign })
-      rewritten.push(Token { ..piece, shape: :number, text: "{digits.text}p", key })
-    } else {
+    key = pence_key(pieces, at, has_liters) else {
       rewritten.push(piece)
+      continue
+    }
+
+    digits = rewritten.pop() else panic("the digits were just seen")
+    text = names.quote([digits, piece])
+    rewritten.push(Token { ..digits, shape: :symbol, text: "", key: Currency.pounds.sign })
+    rewritten.push(Token { ..piece, shape: :number, text, key, gap: 0 })
+    if piece.key == "PPL" {
+      rewritten.push(Token { ..piece, shape: :symbol, text: "", key: "/", gap: 0 })
+      rewritten.push(Token { ..piece, text: "", key: "L", gap: 0 })
     }
   }
 
   rewritten
+}
+
+pub fn may_mark_pence(piece: Token) -> Bool { piece.text == "p" or piece.key == "PPL" }
+
+// If the piece at `at` makes pence of the number before it, returns that number in pounds. "£2
+// p/kg" is two pounds, and with no liters beside it, "4ppl" is four people.
+fn pence_key(pieces: [Token], at: Size, has_liters: Bool) -> Text? {
+  mark = pieces[at]
+  if not may_mark_pence(mark) or mark.gap > 1 { return none }
+  digits = try pieces.get(at - 1)?.text
+  if mark.text == "p" and mark.gap == 0 { return in_pounds(digits, is_per_unit(pieces[at + 1..])) }
+  is_unit_price = if mark.text == "p" {
+    is_per_unit(pieces[at + 1..])
+  } else {
+    has_liters or digits.size > 2
+  }
+
+  is_signed = currency_of(pieces.get(at - 2)?.key else "") is not none
+  if is_unit_price and not is_signed { in_pounds(digits, true) } else { none }
 }
 
 // Writes these pence as pounds. Only a unit price may have a third digit or a decimal place, since
