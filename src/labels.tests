@@ -56,7 +56,7 @@ fn Item.print(self, name: Str, pieces: [Piece], label: Str) -> Text {
 fn gist(items: [Text], total: Int) -> List<Text> {
   heard([items.join(""), "TOTAL {total}.00"]).map(sentence => {
     [start, ..] = sentence.split('"').list() else panic("there's always a first part")
-    parts = start.split_text("line ").list()
+    parts = start.replace("Line ", "line ").split_text("line ").list()
     parts[0] + parts[1..].map(part => Text(part[part.skip(0, digits)..])).join("")
   })
 }
