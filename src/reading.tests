@@ -976,3 +976,19 @@ test "fuel with a space before its p, or in ppl" {
     "Diesel: 30 liters at 1 pound 45.9 pence per liter comes to 43 pounds 77 pence, but the printed price is 53 pounds 77 pence.",
   ]
 }
+
+test "a staff discount that the total adds" {
+  receipt = """
+    SHIRT                  20.00
+      STAFF DISCOUNT 10%    2.00
+    TOTAL                  22.00
+    """
+  expect sentences(receipt) == [
+    "1 purchase.",
+    "Shirt: 20 dollars, or 18 dollars if an uncertain discount applies.",
+    "Total: 22 dollars.",
+    "2 things to check.",
+    "The total is 4 dollars more than the lines above add up to.",
+    "Uncertain: a 10 percent discount of 2 dollars on line 2 is for Shirt. It may already be in the price. These sums take it off.",
+  ]
+}
