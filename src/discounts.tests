@@ -196,3 +196,70 @@ test "a second coupon that the total leaves out isn't the first one's sum" {
       "Uncertain: a coupon of 50 cents on line 5 is for the order. It wasn't taken off, unless the price already allows for it.",
     ]
 }
+
+table Bought | text: Str                         | cents: Int {
+  shirt      | "SHIRT 20.00"                     | 2000
+  spread     | "SHIRT\n554433\n20.00"            | 2000
+  described  | "SHIRT 20.00\nBLUE COTTON"        | 2000
+  counted    | "SOCKS 20.00\n  2 @ 10.00"        | 2000
+  topped     | "BURGER 10.00\n  CHEESE 10.00"    | 2000
+  deposit    | "COLA 10.00\n554433\n  CRV 10.00" | 2000
+  odd_name   | "PROMO MUG 20.00"                 | 2000
+  fuel       | "REGULAR 20.00"                   | 2000
+}
+
+table Offer | text: Str {
+  discount  | "DISCOUNT"
+  staff     | "STAFF DISCOUNT"
+  percent   | "STAFF 10% OFF"
+  coupon    | "SHIRT COUPON"
+  promo     | "SUMMER PROMO"
+  saving    | "ACME SAVINGS"
+  sum       | "ACME TOTAL SAVINGS"
+  regular   | "REG PRICE"
+  was       | "WAS"
+  named_was | "SHIRT WAS"
+  retail    | "ORIGINAL RETAIL PRICE"
+}
+
+// The @ stands for the offer, and the # for its amount.
+table Tucked | text: Str {
+  beside     | "  @ #"
+  barely     | " @   #"
+  apart      | "\n  @ #"
+  remark     | "  @ # THANKS"
+  below      | "  @\n#"
+  multiplied | "  @\n  1 x #  #"
+}
+
+data Sale { bought: Bought, offer: Offer, tucked: Tucked, is_added: Bool }
+type Sales = List<Sale> where 1 <= it.size <= 4
+
+fn in_dollars(cents: Int) -> Text { "{cents / 100}.{(cents % 100).zero_pad(2)}" }
+
+// Each offer is three times the last, so no way of taking some off gives a total that adds one.
+test "a total that adds an indented discount or regular price never passes" (sales: Sales) {
+  var text = "", total = 0
+  for at, sale in sales {
+    cents = 3.pow(at)
+    offer = sale.tucked.text.replace("@", sale.offer.text).replace("#", in_dollars(cents))
+    text.add("{sale.bought.text}\n{offer}\n")
+    total += sale.bought.cents + if sale.is_added or at == 0 { cents } else { -cents }
+  }
+
+  sums = each("TOTAL #", "SUBTOTAL #\nTOTAL #").replace("#", in_dollars(total))
+  expect problems([text, sums]) != []
+  expect purchases([text, sums]).all(
+    sentence => not Offer.all.any(offer => sentence.upper_ascii().starts_with("{offer.text}:"))
+  )
+}
+
+test "a product that reads like a discount is still bought if it's level with the purchases" {
+  above = each("TEA 2.00\n", "SHOP\n  TEA 2.00\n  ", "JAM 1.00\nBOOKS\n  MAP 1.00\n  ")
+  expect heard(["{above}COUPON BOOK 5.00", "TOTAL 7.00"]).last_items(3)
+    == ["Coupon book: 5 dollars.", "Total: 7 dollars.", "Everything adds up."]
+}
+
+test "an indented extra is still bought if it comes in a regular size" {
+  expect problems(["BURGER 5.00", "  REGULAR FRIES 2.00", "TOTAL 7.00"]) == []
+}
