@@ -27,6 +27,8 @@
 16. Joining repeats never changes the number of items, or whether I'm told that everything adds up.
 17. A payment by phone is heard and checked just as a debit card's is.
 18. I hear the same with a label or another spelling, as these notes give them, as with the plain one.
+19. I'm never told that everything adds up when the total adds a discount that's indented under a
+    purchase.
 
 ## Other rules
 - Receipts are read as English. One that shows no currency is spoken in dollars, unless `--currency`
@@ -128,8 +130,11 @@
   If one of them only leaves out voids or returns, no discount is made uncertain.
 - A named item in the price column isn't left out to make the sums work, unless its name reads like
   a total, a discount or a regular price.
-- An indented deposit is part of the cost of the item above. Any other line with a price of its
-  own, such as an extra topping, is a purchase.
+- A line that's indented under a purchase, and reads as a discount, a coupon, a saving or a regular
+  price, is never a purchase. It's indented if it starts to the right of any purchase above it,
+  back to the first under a heading. "REGULAR FRIES" isn't a regular price, but "MILK WAS" is.
+- An indented deposit is part of the cost of the item above. Any other indented line with a price
+  of its own, such as an extra topping, is a purchase.
 - A tax line and an amount that's alone on the next line are one line, if the tax line has no
   amount, or its only one comes right after "on", or right before "@" and a percentage. They're
   quoted together, under the first one's line number. Later lines keep their own numbers. The

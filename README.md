@@ -81,6 +81,9 @@ read, and with 3 if the output can't be written.
   So does one on two phones, or on a phone and a card.
 - Only four phone payments are known: APPLE PAY, GOOGLE PAY, SAMSUNG PAY and WALMART PAY. Another,
   such as "AMAZON PAY", is taken to restate the total, and isn't spoken if it equals what's due.
+- A discount or a regular price that's level with the purchases is heard as one of them if the total
+  adds it, since "COUPON BOOK 5.00" may be a product. So is an indented "SALE PRICE 15.00". A product
+  that's indented under another and reads like a discount, such as "PROMO MUG", gives a false alarm.
 - A count below a coupon may give a false alarm.
 - A bare number, as in "2 BURGER", stays in the name if it's the only purchase, if any other has no
   number, even a fee, or if the numbers run 1, 2, 3. And if every name begins with a number, as
@@ -174,6 +177,8 @@ the program can't stop with an internal error, or that each problem's sentence r
   its spellings. Both are tried on generated receipts.
 - That a tax or a payment that's taken for a repeat is the same one, and not another of the same
   amount. That's tried on generated receipts.
+- That no total passes which adds a discount or a regular price that's indented under a purchase,
+  which is tried on generated receipts.
 - That a payment by phone is heard and checked just as a debit card's is, on generated receipts.
 - That a sum of savings matches the others. It's spoken.
 - These, each on generated receipts: that a tax, fee or tip is reported just if it's too large, that

@@ -39,13 +39,31 @@ pub fn guess(layout: Layout, matches: Matches) -> Tally { ask(layout, matches, O
 
 fn ask(layout: Layout, matches: Matches, outcome: Outcome) -> Question {
   tax_count = layout.rows[..layout.summary_end].count(row => row.is_formally(:tax))
-  Question {
-    rows: layout.rows,
-    options: List.filled_by(
-      layout.rows.size,
-      at => options(layout, at, tax_count, matches, outcome),
-    ),
-    matches,
+  var ways =
+    List.filled_by(layout.rows.size, at => options(layout, at, tax_count, matches, outcome))
+  keep_offers_from_adding(edit ways, layout)
+  Question { rows: layout.rows, options: ways, matches }
+}
+
+// A discount or a regular price that's indented under a purchase is never one itself, whatever the
+// sums say. `margin` is the least indent of what may have been bought since the last heading.
+fn keep_offers_from_adding(edit ways: List<List<Treatment>>, layout: Layout) {
+  var margin: Int? = none, text_indent: Int? = none
+  for at, row in layout.rows[..layout.items_end] {
+    if row.line.is_only_text() and row.line.has_name() { text_indent = row.line.indent }
+    if not ways[at].has(:add) { continue }
+    line = layout.naming_line(at)
+    is_below_heading = text_indent.take() is some(heading)
+      and heading < line.indent
+      and line.has_name()
+      and row.topic != :deposit
+    is_tucked = margin is some(least) and least < line.indent
+    if is_tucked and (wording.says_offer(line) or wording.is_regular_price(line)) {
+      ways[at].retain(way => way != :add)
+      ways[at].push_unique(:skip)
+    } else if is_below_heading or not is_tucked {
+      margin = line.indent
+    }
   }
 }
 

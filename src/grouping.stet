@@ -24,13 +24,7 @@ pub fn find_purchases(edit plan: Plan, layout: Layout, tally: Tally) {
       continue
     }
 
-    name_at = if row.line.is_named_below { at + 1 } else { at - 1 }
-    named = if lacks_name(row) and is_name_at(rows, name_at) {
-      rows[name_at].line
-    } else {
-      row.line
-    }
-
+    named = layout.naming_line(at)
     bought.push(named)
     add(edit plan, named, at, price, :bought)
   }
@@ -93,12 +87,6 @@ fn deposit_owner(plan: Plan, row: Row) -> Size? {
     row.topic == :deposit and row.line.indent > above.indent and not row.line.follows_break
   is_sound = row.line.measure is not some(measure) or measure.fit(row.line.value()) == :fits
   if is_tucked_under and is_sound { plan.purchases.size - 1 } else { none }
-}
-
-fn lacks_name(row: Row) -> Bool { row.may_be_item() and not row.line.has_name() }
-
-fn is_name_at(rows: [Row], at: Int) -> Bool {
-  rows.get(at) is some(row) and row.line.is_only_text() and row.line.has_name()
 }
 
 // A table has the quantity and the unit price in columns, with no "@", as in "2 MILK  1.50  3.00".

@@ -59,6 +59,21 @@ fn Row.may_be_bought(self) -> Bool {
     and (not @is_formal or @topic is :plain | :deposit | :fee | :payment)
 }
 
+// The line that names the row among the items, if it's bought. That may be the text beside it.
+pub fn Layout.naming_line(self, at: Size) -> read Line {
+  row = @rows[at]
+  name_at = if row.line.is_named_below { at + 1 } else { at - 1 }
+  if row.may_be_item()
+      and not row.line.has_name()
+      and @rows[..@items_end].get(name_at) is some(text)
+      and text.line.is_only_text()
+      and text.line.has_name() {
+    return text.line
+  }
+
+  row.line
+}
+
 pub fn Layout.is_nothing_bought(self) -> Bool {
   not @rows[..@items_end].any(row => row.may_be_bought())
 }

@@ -114,6 +114,11 @@ pub fn says(line: Line, word: Str) -> Bool { line.words.any(each => each == word
 
 pub fn says_regular(line: Line) -> Bool { mentions(line, regular_words) }
 
+// "ORIGINAL RETAIL PRICE" and "MILK WAS" are, but "REGULAR FRIES" isn't.
+pub fn is_regular_price(line: Line) -> Bool {
+  topic(line) == :regular_price and (is_formal(line) or says(line, "PRICE") or says(line, "WAS"))
+}
+
 pub fn says_sum_of_savings(line: Line) -> Bool { mentions(line, savings_sum_words) }
 
 pub fn says_refund(line: Line) -> Bool { mentions(line, refund_words) }
