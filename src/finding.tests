@@ -252,3 +252,8 @@ test "a total's line is read out once, though it has two reasons to be" {
   expect problems(["TV 299.00", "TOTAL ₹1 299.00"])
     == [`Unexplained: a figure on line 2, which reads "TOTAL ₹1 299.00".`]
 }
+
+test "a total in whole euros with a space in it is read out" {
+  expect problems(["SOFA €1 200", "TOTAL €1 200"])
+    == [`Unexplained: a figure on line 2, which reads "TOTAL €1 200".`]
+}

@@ -992,3 +992,23 @@ test "a staff discount that the total adds" {
     "Uncertain: a 10 percent discount of 2 dollars on line 2 is for Shirt. It may already be in the price. These sums take it off.",
   ]
 }
+
+test "thousands of euros, beside a unit price with three places" {
+  receipt = """
+    SOFA   €1,200
+    TABLE   1.205 €
+    HEATING OIL
+    100.00 L @ €1.650/L   €165
+    TOTAL   €2.570
+    VISA   €2,570
+    """
+  expect sentences(receipt) == [
+    "3 purchases.",
+    "Sofa: 1200 euros.",
+    "Table: 1205 euros.",
+    "Heating oil: 165 euros, for 100 liters at 1 euro 65 cents per liter.",
+    "Total: 2570 euros.",
+    "Payment, Visa: 2570 euros.",
+    "Everything adds up.",
+  ]
+}
