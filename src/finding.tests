@@ -257,3 +257,82 @@ test "a total in whole euros with a space in it is read out" {
   expect problems(["SOFA €1 200", "TOTAL €1 200"])
     == [`Unexplained: a figure on line 2, which reads "TOTAL €1 200".`]
 }
+
+// The # stands for the digits.
+table Whole   | text: Str | mark: Str {
+  comma       | "€#"      | ","
+  point       | "€#"      | "."
+  spaced      | "€ #"     | "."
+  after       | "#€"      | ","
+  spaced_last | "# €"     | "."
+  dollars     | "$#"      | ","
+  dollar_last | "#$"      | ","
+  pound_last  | "# £"     | ","
+}
+
+type Thousands = Int where 1000 <= it <= 400_000
+
+test "a whole amount with its thousands marked reads as it does with cents" (
+  first: Thousands,
+  second: Thousands,
+  whole: Whole,
+) {
+  receipt = each(
+    "SOFA  A\nRUG  B\nTOTAL  S\nVISA  S",
+    "SOFA\nA\nRUG\nPrice: B\nTOTAL\nS",
+    "SOFA  S\n  COUPON  -A\nTOTAL  B",
+    "SOFA  B\n  WAS  S\nTOTAL  B",
+    "COAT M/L  A EACH\nRENT PER MONTH  B\nTOTAL  S",
+    "OIL  1000 L @ 1.650/L  A\nTOTAL  A",
+  )
+  var marked = Text(receipt), plain = Text(receipt)
+  for (letter, value) in [("A", Int(first)), ("B", Int(second)), ("S", first + second)] {
+    marked = with_amount(
+      marked,
+      letter,
+      whole.text.replace("#", value.with_commas().replace(",", whole.mark)),
+    )
+    plain = with_amount(plain, letter, whole.text.replace("#", "{value}.00"))
+  }
+
+  expect heard([marked]) == heard([plain])
+}
+
+// Replaces each word that's just this letter, with a minus or without.
+fn with_amount(receipt: Str, letter: Str, amount: Str) -> Text {
+  receipt.lines()
+    .map(
+      line => line.split(' ')
+        .map(word => {
+          if word.trim_prefix("-") == letter { word.replace(letter, amount) } else { Text(word) }
+        })
+        .join(" ")
+    )
+    .join("\n")
+}
+
+type Mills = Int where 0 <= it <= 9999
+
+test "a unit price in euros keeps its three places" (mills: Mills) {
+  digits = "{mills / 1000}{each(".", ",")}{(mills % 1000).zero_pad(3)}"
+  figure = each("€#", "# €").replace("#", digits)
+  line = each(
+    "#/L",
+    "# per litre",
+    "#/kWh",
+    "@ #",
+    "30 L x #",
+    "PRICE/L #",
+    "Price per litre: #",
+    "PRICE/L\n#",
+    "UNIT PRICE #",
+    "DIESEL  10  #  €{mills / 100}.{(mills % 100).zero_pad(2)}",
+  )
+  expect lines.read(line.replace("#", figure)).amounts[0].value == Money.units(10 * mills)
+}
+
+test "a total of whole thousands with a space in it never passes" (amount: Thousands) {
+  figure = each("€#", "$#", "£ #", "#€", "# €").replace("#", amount.with_commas().replace(",", " "))
+  expect problems(["SOFA  {figure}", "TOTAL  {figure}"])
+    .any(problem => problem.starts_with("Unexplained: a figure on line 2,"))
+}
