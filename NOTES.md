@@ -3,6 +3,8 @@
 ## Open questions
 - Are two phones two payments? A phone is checked just as a debit card is, so "GOOGLE PAY 3.00" below
   "APPLE PAY 3.00" is spoken as a repeat once the bill is paid, as "CREDIT" is below "DEBIT".
+- Should "2 @ €1,200  €2,400" be 1200 euros each? A unit price stays as it is, so it's 1 euro 20
+  cents each, and the multiplication is reported as wrong.
 
 ## Rules that must always hold
 1. Every amount on my receipt, pence included, is used once, or I'm told that it's unexplained.
@@ -39,6 +41,9 @@
   size, a percentage or a date isn't one.
 - Thousands may be marked by commas, points or apostrophes. A space marks them too, all through a
   receipt whose total, subtotal or cash is printed like "1 299,00", with a decimal comma.
+- "€1,200", "€1.200", "1.200 €" and "1,200$" are 1200, unless they're a unit price. They're one after
+  an "@", a quantity and its "x", or a label such as "PRICE/L" or "UNIT PRICE", before a slash or
+  "per", or in a column that multiplies out. "€0.650" is never thousands.
 - A total with one to three digits, one space, and then an amount with three digits before its
   decimal point, as in "TOTAL 1 299.00", is that amount. Its line is also read out as an unexplained
   figure.

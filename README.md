@@ -108,6 +108,8 @@ read, and with 3 if the output can't be written.
   above. A unit price with a minus below a return, as in "2 @ -4.00", is unexplained.
 - A space between thousands is only read with a decimal comma. "TOTAL 1 299.00" is taken for 299,
   and its line is read out. A price or a subtotal like it isn't.
+- A unit price in euros with three digits after its mark has no thousands, so "2 @ €1,200" gives a
+  false alarm. With no sign, as in "1.200 EUR", such a figure isn't an amount.
 - Only dollars, pounds and euros are told apart. Other currencies, as in "₹5.00" or "5.00 CAD", are
   spoken as the receipt's.
 - A total above the items is only known by a register's usual words, such as "ORDER TOTAL" or

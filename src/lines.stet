@@ -6,6 +6,7 @@ import ./money { Currency, Money, Printed }
 import ./names
 import ./naming
 import ./reversals
+import ./thousands
 import ./tokens { Notation, Token }
 import ./wording { Topic }
 
@@ -92,6 +93,7 @@ pub fn read(text: Str, currency: Currency? = none, move: Move? = none) -> Receip
   }
 
   if notation != Notation {} { rows = split_rows(printed, notation) }
+  thousands.settle(edit rows)
   var receipt = Receipt {
     printed_numbers,
     currency: usual,
@@ -375,7 +377,7 @@ fn is_filler(token: Token) -> Bool {
     or (token.shape == :word and token.text.size == 1)
 }
 
-fn find_measure(row: [Token]) -> Found? {
+pub fn find_measure(row: [Token]) -> Found? {
   if measures.find(row) is some(found) {
     // In "LEMON 0.50 EACH" and "SOUP 2 FOR 5.00", the only amount is what was charged.
     is_price = found.measure.rate?.per.unit == :piece

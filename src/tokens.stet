@@ -297,7 +297,7 @@ fn split_digits(text: Str, currency: Currency?) -> (Text, Text)? {
   mark = marks.last() else return (text, "")
   last = groups[groups.size - 1]
 
-  // "1,250" is a weight in kilograms, and "$1,250" isn't.
+  // "1,250" is a weight in kilograms, and "$1,250" isn't. src/thousands.stet settles "€1,250".
   has_no_fraction = if marks.size == 1 {
     mark == ',' and last.size == 3 and currency is some(:dollars | :pounds)
   } else {
