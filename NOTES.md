@@ -46,7 +46,7 @@
   "per", or in a column that multiplies out. "€0.650" is never thousands.
 - A total with one to three digits, one space, and then an amount with three digits before its
   decimal point, as in "TOTAL 1 299.00", is that amount. Its line is also read out as an unexplained
-  figure.
+  figure. So is that of "TOTAL €1 200", which is taken for 1 euro, or of "TOTAL 1 200€".
 - On a receipt in pounds, one or two digits followed directly by a small p are an amount too, and
   "75p" is read just as £0.75 would be. "1080p", "75P" and "2pt" aren't. Pence alone don't show that
   a receipt is in pounds.

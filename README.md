@@ -107,7 +107,7 @@ read, and with 3 if the output can't be written.
 - A return takes no discount or deposit, so one that's printed below it may go to the purchase
   above. A unit price with a minus below a return, as in "2 @ -4.00", is unexplained.
 - A space between thousands is only read with a decimal comma. "TOTAL 1 299.00" is taken for 299,
-  and its line is read out. A price or a subtotal like it isn't.
+  and "TOTAL €1 200" for 1, and their lines are read out. A price or a subtotal like them isn't.
 - A unit price in euros with three digits after its mark has no thousands, so "2 @ €1,200" gives a
   false alarm. With no sign, as in "1.200 EUR", such a figure isn't an amount.
 - Only dollars, pounds and euros are told apart. Other currencies, as in "₹5.00" or "5.00 CAD", are
@@ -167,6 +167,8 @@ the program can't stop with an internal error, or that each problem's sentence r
   change each amount of a jumbled receipt and expect to hear the change. Generated receipts must
   read the same with "50p" as with "£0.50", with "145.9p/L", "145.9 p/L" or "145.9ppl" as with
   "£1.459/L", and with "litres" as with "L".
+- That "€1,200" reads as "€1200.00" does, that a unit price keeps its three places, and that a weight
+  reads the same before its unit price or after it. These are tried on generated receipts.
 - Deciding what each line is, which item it belongs to, whether a discount is already in a price,
   and whether that's uncertain. These are judgments, and an unusual receipt can mislead them.
 - That a name which comes first keeps the price below its code, flag, weight or count, and that a

@@ -35,7 +35,7 @@ pub data Line {
   price_end: Int,
   ends_with_price: Bool,
   has_fraction: Bool,        // It has something like 3.4, which may be what's left of a price.
-  may_lack_thousands: Bool,  // Its price is printed like the 299.00 of "1 299.00".
+  may_lack_thousands: Bool,  // Its price is printed like a part of "1 299.00" or "€1 200".
   // Apart from amounts and a measure, it has at most a code, a count or a percentage.
   is_detail: Bool,
   item_count: Int?,  // It's a line such as "ITEMS SOLD 8".
@@ -358,12 +358,21 @@ fn Receipt.add_line(edit self, row: [Token], number: Int, follows_break: Bool) {
   @lines.push(line)
 }
 
+// The price is either part of "1 299.00", "1 200€" or "€1 200".
 fn may_lack_thousands(row: [Token], price_at: Size) -> Bool {
-  before = row.get(price_at - 1) else return false
-  before.text.size <= 3
+  price = row[price_at]
+  is_end = row.get(price_at - 1) is some(before)
+    and before.text.size <= 3
     and before.text.parse_digits(10) is not none
-    and row[price_at].gap == 1
-    and row[price_at].key.find('.') == 3
+    and price.gap == 1
+    and (price.key.find('.') == 3 or (price.key.size == 3 and price.text.starts_with(price.key)))
+  is_start = row.get(price_at + 1) is some(after)
+    and after.text.size == 3
+    and after.text.parse_digits(10) is not none
+    and after.gap == 1
+    and price.key.size <= 3
+    and price.text.ends_with(price.key)
+  is_end or is_start
 }
 
 fn without_leading_zeros(code: Str) -> Text { code[code.skip(0, "0")..] }
