@@ -100,3 +100,7 @@ test "the count may be of items or purchases, with or without all the fees and d
   // deposits.
   expect said == if printed is 13 | 16 | 28 | 2 | 3 | 5 { [] } else { [misfit(printed, 13)] }
 }
+
+test "an item's number isn't the printed count" {
+  expect problems(["TEA 2.00", "ITEM NO. 554433", "TOTAL 2.00"]) == []
+}
