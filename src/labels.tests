@@ -97,7 +97,14 @@ table Row | text: Str {
 
 test "a code reads the same with its label as alone" (rows: List<Row>, total: Total) {
   text = rows.map(row => "{row.text}\n").join("")
-  code = each("ITEM 554433", "Item #: 554433", "SKU 554433", "UPC:554433")
+  code = each(
+    "ITEM 554433",
+    "Item #: 554433",
+    "SKU 554433",
+    "UPC:554433",
+    "ITEM NO. 554433",
+    "Item number: 554433",
+  )
   expect gist([text.replace("#", code)], total) == gist([text.replace("#", "554433")], total)
 }
 
