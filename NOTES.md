@@ -175,6 +175,7 @@
   whose only word is ITEM, with its number after it, is passed over. The count fits if it equals the
   items or the purchases, with or without the fees and deposits. It isn't checked when there's a
   return, and a misfit is the last thing to check.
+- "ITEM NO." or "ITEM NUMBER" before a number reads as "ITEM" does, here and among the items.
 - Those fees and deposits are all that stand above the subtotal, even in an item's cost. Among the
   items, each may be counted once or by its own count.
 

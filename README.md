@@ -90,8 +90,7 @@ read, and with 3 if the output can't be written.
   "12 GRAIN BREAD" does, those are taken for counts. "QTY 3" below the price isn't a count.
 - Fees and deposits are known by their words, so "TRI TIP" and "DEP HAIR GEL" are no items.
 - The printed count passes if it fits any one way of counting, so it can miss an item. It isn't
-  checked when there's a return, or if its number is on another line. A code below the last item
-  is passed over in "ITEM 554433", but is taken for the count in "ITEM NO. 554433".
+  checked when there's a return, or if its number is on another line.
 - Two products that are printed with one name and price are joined, even if their codes differ.
 - A voided coupon or deposit isn't undone by itself. It's a void that matches no purchase, and the
   coupon or the total may be reported as well. So is a void that leaves out its purchase's coupon,

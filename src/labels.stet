@@ -57,3 +57,12 @@ pub fn without_code_label(label: [Token]) -> List<Token>? {
   words = rest.filter(token => token.shape == :word and not wording.is_void_word(token.key))
   if words.all(word => word.text.size <= 2) { rest } else { none }
 }
+
+// Makes "ITEM 554433" of "ITEM NO. 554433" and "ITEM NUMBER 554433".
+pub fn without_number_word(row: [Token]) -> List<Token>? {
+  item = try row.find_where(token => token.key == "ITEM")
+  if row.get(item + 1)?.key is not some("NO" | "NUMBER") { return none }
+  at = item + 2 + try row[item + 2..].find_where(token => token.shape != :symbol)
+  if not row[at].text.bytes.all(byte => byte.is_digit()) { return none }
+  row[..=item] + [Token { ..row[at], gap: 1 }] + row[at + 1..]
+}

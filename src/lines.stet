@@ -105,6 +105,7 @@ pub fn read(text: Str, currency: Currency? = none, move: Move? = none) -> Receip
   var follows_break = false, is_name_waiting = false
   for at in 0..rows.size {
     if has_unreadable_amount(rows[at]) { receipt.unreadable.push(at + 1) }
+    if labels.without_number_word(rows[at]) is some(bare) { rows[at] = bare }
     if is_name_waiting and labels.without_price_label(rows[at]) is some(bare) { rows[at] = bare }
     row = rows[at]
     is_break = row.all(token => token.shape == :symbol)
