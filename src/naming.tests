@@ -234,3 +234,7 @@ test "two products whose prices have the same label aren't heard as a double sca
   expect purchases(["ITEM 554433  20.00", "ITEM 554434  20.00"])
     == ["Unnamed item on line 1: 20 dollars.", "Unnamed item on line 2: 20 dollars."]
 }
+
+test "a capital in angle brackets isn't spoken" {
+  expect purchases(["2X4 STUD <A>  3.98"]) == ["2X4 stud: 3 dollars 98 cents."]
+}
