@@ -1,6 +1,6 @@
 // Prints purchases with the name first and the price last, and expects each price under its name.
 // The model uses none of the program's code.
-import ./hearing { problems, purchases }
+import ./hearing { heard, problems, purchases }
 
 // There are few prices, so that a measure often fits its neighbor as well.
 type Dollars = Int where 2 <= it <= 4
@@ -237,4 +237,29 @@ test "two products whose prices have the same label aren't heard as a double sca
 
 test "a capital in angle brackets isn't spoken" {
   expect purchases(["2X4 STUD <A>  3.98"]) == ["2X4 stud: 3 dollars 98 cents."]
+}
+
+type Letter = Int where 0 <= it < 26
+
+test "a capital in angle brackets changes nothing, wherever it follows a name" (
+  item: Item,
+  letter: Letter,
+  after: Few,
+) {
+  name = each("SOUP", "SOUP 2%", "EGGS 12", "TV", "BAG FEE")
+  rows = Item { ..item, flag: none, has_remark: false }.print(name)
+  plain = rows.join("\n")
+  flag = "<{flags[letter]}>"
+  var spread = copy rows
+  if rows.size > 1 { spread.insert(min(after + 1, rows.size - 1), flag) }
+  flagged = each(
+    name + each(" ", "", "   ") + flag + plain[name.size..],
+    "{plain} {flag}",
+    spread.join("\n"),
+  )
+  expect heard([flagged, "TOTAL 3.00"]) == heard([plain, "TOTAL 3.00"])
+}
+
+test "other things in angle brackets are part of the name" {
+  expect purchases(["STUD <{each("AB", "a", "2")}> PINE  3.00"])[0].starts_with("Stud <")
 }
