@@ -146,6 +146,7 @@
   amount may have a flag on either side, and may come after blank lines or flags, but not a rule.
 - Item codes and tax flags aren't spoken, and abbreviations in names aren't expanded, except units.
 - Blank lines don't stop a line from being a flag, and a name may have several flags.
+- One capital in angle brackets after a name, as in "2X4 STUD <A>", is a flag.
 - Below a name that's waiting for its price, "Price", "Item price" or "Your price" and an amount read
   as the amount alone would. The amount may be on the next line, and a code, a count or a size may
   come before the label. The USD of "USD 20.00" isn't a name.

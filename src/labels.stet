@@ -1,8 +1,16 @@
-// The labels that an emailed receipt puts on a price, a size or a code, as in "Item price: $20.00".
+// Takes off the labels and marks that would pass for a name, as in "Item price: $20.00".
 import ./lines
 import ./names
 import ./tokens { Token }
 import ./wording
+
+// The row as it would be printed plainly.
+pub fn plain(take row: List<Token>, is_name_waiting: Bool) -> List<Token> {
+  if without_bracketed_flags(row, is_name_waiting) is some(bare) { row = bare }
+  if without_number_word(row) is some(bare) { row = bare }
+  if is_name_waiting and without_price_label(row) is some(bare) { row = bare }
+  row
+}
 
 // Whether the row is just a price's label, with its amount still to come.
 pub fn is_price_label(row: [Token]) -> Bool {
@@ -13,7 +21,7 @@ pub fn is_price_label(row: [Token]) -> Bool {
 }
 
 // The row as it would be with no label on its amount. A code, a count or a size may come first.
-pub fn without_price_label(row: [Token]) -> List<Token>? {
+fn without_price_label(row: [Token]) -> List<Token>? {
   word = try row.find_where(token => token.key == "PRICE")
   from = if row.get(word - 1)?.key is some("ITEM" | "YOUR") { word - 1 } else { word }
   to = word + 1 + try row[word + 1..].find_where(token => token.key is not ":" | "-" | "." | "=")
@@ -59,10 +67,29 @@ pub fn without_code_label(label: [Token]) -> List<Token>? {
 }
 
 // Makes "ITEM 554433" of "ITEM NO. 554433" and "ITEM NUMBER 554433".
-pub fn without_number_word(row: [Token]) -> List<Token>? {
+fn without_number_word(row: [Token]) -> List<Token>? {
   item = try row.find_where(token => token.key == "ITEM")
   if row.get(item + 1)?.key is not some("NO" | "NUMBER") { return none }
   at = item + 2 + try row[item + 2..].find_where(token => token.shape != :symbol)
   if not row[at].text.bytes.all(byte => byte.is_digit()) { return none }
   row[..=item] + [Token { ..row[at], gap: 1 }] + row[at + 1..]
+}
+
+// The row without each flag such as the "<A>" of "STUD <A>". One may only begin it below a name.
+fn without_bracketed_flags(row: [Token], is_name_waiting: Bool) -> List<Token>? {
+  if not row.any(token => token.key == "<") { return none }
+  var kept = List<Token>(), at = 0
+  while at < row.size {
+    if (at > 0 or is_name_waiting)
+        and row[at..] is [open, letter, close, ..]
+        and (open.key, close.key) is ("<", ">")
+        and names.is_one_capital(letter) {
+      at += 3
+    } else {
+      kept.push(row[at])
+      at += 1
+    }
+  }
+
+  kept
 }

@@ -105,9 +105,10 @@ pub fn read(text: Str, currency: Currency? = none, move: Move? = none) -> Receip
   var follows_break = false, is_name_waiting = false
   for at in 0..rows.size {
     if has_unreadable_amount(rows[at]) { receipt.unreadable.push(at + 1) }
-    if labels.without_number_word(rows[at]) is some(bare) { rows[at] = bare }
-    if is_name_waiting and labels.without_price_label(rows[at]) is some(bare) { rows[at] = bare }
+    is_blank = rows[at].is_empty()
+    rows[at] = labels.plain(replace(edit rows[at], []), is_name_waiting)
     row = rows[at]
+    if row.is_empty() and not is_blank { continue }  // It only had a flag.
     is_break = row.all(token => token.shape == :symbol)
     if receipt.tax_awaiting(rows, at) is some(tax) {
       receipt.lines.truncate(tax + 1)  // There are only flags in between.

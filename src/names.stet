@@ -45,8 +45,11 @@ fn is_count_word(word: Token) -> Bool {
 // Whether the line holds only what may be a tax flag. Any other two letters are a name, as "OJ" is.
 pub fn may_be_flag(line: [Token]) -> Bool {
   [word] = line else return false
-  word.text is "NF" | "FC" | "FT" | "TF" | "KF" | "PC"
-    or (word.text.char_count() == 1 and word.text.chars.all(unicode.is_upper))
+  word.text is "NF" | "FC" | "FT" | "TF" | "KF" | "PC" or is_one_capital(word)
+}
+
+pub fn is_one_capital(word: Token) -> Bool {
+  word.text.char_count() == 1 and word.text.chars.all(unicode.is_upper)
 }
 
 // Whether these are a flag, apart from any codes. Beside a code or a price, "PC" is more likely
