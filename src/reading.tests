@@ -1012,3 +1012,24 @@ test "thousands of euros, beside a unit price with three places" {
     "Everything adds up.",
   ]
 }
+
+test "codes with labels, a flag in brackets and half a gallon" {
+  receipt = """
+    ITEM 554433   20.00
+    ITEM 554434   20.00
+    2X4 STUD <A>   3.98
+    MILK 1/2 GAL   2.00
+    ITEM NO. 554435
+    TOTAL   45.98
+    ITEMS SOLD 4
+    """
+  expect sentences(receipt) == [
+    "4 purchases.",
+    "Unnamed item on line 1: 20 dollars.",
+    "Unnamed item on line 2: 20 dollars.",
+    "2X4 stud: 3 dollars 98 cents.",
+    "Milk 1/2 gallon: 2 dollars.",
+    "Total: 45 dollars 98 cents.",
+    "Everything adds up.",
+  ]
+}
