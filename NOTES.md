@@ -145,6 +145,7 @@
   quoted together, under the first one's line number. Later lines keep their own numbers. The
   amount may have a flag on either side, and may come after blank lines or flags, but not a rule.
 - Item codes and tax flags aren't spoken, and abbreviations in names aren't expanded, except units.
+  After a fraction below one, a unit is singular, as in "Milk 1/2 gallon".
 - Blank lines don't stop a line from being a flag, and a name may have several flags.
 - One capital in angle brackets after a name, as in "2X4 STUD <A>", is a flag.
 - Below a name that's waiting for its price, "Price", "Item price" or "Your price" and an amount read

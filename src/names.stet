@@ -123,7 +123,8 @@ fn spoken(words: [Token], at: Size) -> Text {
       and measures.unit_named(token.key) is some(unit)
       and unit != :piece {
     space = if token.gap == 0 { " " } else { "" }
-    return "{space}{if figure.value == 1 { unit.one } else { unit.many }}"
+    is_one = figure.value == 1 or ends_with_fraction_of_one(words[..at])
+    return "{space}{if is_one { unit.one } else { unit.many }}"
   }
 
   is_initials = token.key is "VAT" | "EBT" | "US"
@@ -133,6 +134,20 @@ fn spoken(words: [Token], at: Size) -> Text {
   } else {
     token.text
   }
+}
+
+// "1/2" is below one, but "1 1/2" and "1-1/2" aren't. The 8 of "V8" is no whole number.
+fn ends_with_fraction_of_one(words: [Token]) -> Bool {
+  [.., top, slash, bottom] = words else return false
+  is_below_one = slash.key == "/"
+    and top.text.parse_digits(10) is some(part)
+    and bottom.text.parse_digits(10) is some(parts)
+    and 0 < part < parts
+  whole_at = words.size - if words.get(words.size - 4)?.key == "-" { 5 } else { 4 }
+  has_whole = words.get(whole_at) is some(whole)
+    and whole.shape == :number
+    and (whole.gap > 0 or words.get(whole_at - 1)?.shape != :word)
+  is_below_one and not has_whole
 }
 
 fn join(line: [Token], text_at: fn(Size) -> Text) -> Text {
