@@ -292,3 +292,7 @@ test "in a name, a fraction takes one of its unit just if it's below one" (
   expect purchases(["{name}{each(" ", "")}{unit.text}  3.00"])
     == ["{name} {unit.one}{plural}: 3 dollars."]
 }
+
+test "the number in a name isn't the whole part of the fraction after it" {
+  expect purchases(["V8 1/2 GAL  3.00"]) == ["V8 1/2 gallon: 3 dollars."]
+}
