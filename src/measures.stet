@@ -275,6 +275,13 @@ fn read_weight_after(line: [Token], edit at: Int, rate: Rate) -> Quantity? {
 fn read_fraction(line: [Token], edit at: Int) -> Quantity? {
   first = try small_number_at(line, at)
   (whole, top_at) = if line.get(at + 1)?.key == "/" { (0, at) } else { (first, at + 1) }
+
+  // The 8 of "V8 1/2 GAL" is part of the name.
+  before = line.get(at - 1)
+  if top_at > at and line[at].gap == 0 and before?.shape == :word and before?.key != "X" {
+    return none
+  }
+
   top = try small_number_at(line, top_at)
   bottom = try small_number_at(line, top_at + 2)
   if line[top_at + 1].key != "/" or not 0 < top < bottom <= Unit.pound.parts { return none }
