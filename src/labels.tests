@@ -141,3 +141,7 @@ test "a coupon and a void find a name that a size has joined" {
   expect purchases(rows + ["VOID SHIRT -15.00"])[1]
     == "Voided, Shirt, size M: 15 dollars, not charged."
 }
+
+test "a size in liters isn't a price with the flag L" {
+  expect purchases(["WINE", "Size: 0.75 L", "9.00"]) == ["Wine, size 0.75 liters: 9 dollars."]
+}

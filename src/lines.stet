@@ -416,7 +416,8 @@ pub fn is_amount(row: [Token], at: Size) -> Bool {
   if next.key is "%" | "FL" { return false }
   if (measures.unit_named(next.key) else :piece) == :piece { return true }
 
-  // An L or a G at the end of a line is a tax flag, unless it runs on from a name.
+  // An L or a G at the end of a line is a tax flag, unless it runs on from a name or is a size.
+  if at == 2 and labels.is_attribute(row) { return false }
   next.key.size == 1 and at + 2 == row.size and at > 0 and (next.gap > 0 or row[at].gap > 1)
 }
 
