@@ -122,3 +122,23 @@ awk 'BEGIN {
 "$PROGRAM" returned > out
 test "$(grep -c '^Returned, Socks: 8 dollars back, for 2 at 4 dollars each' out)" = 50000
 test "$(tail -n 1 out)" = "Everything adds up."
+
+# No label searches the receipt for its name, and one name may have very many.
+awk 'BEGIN {
+  for (i = 0; i < 20000; i++) print "SHIRT <A>\nSize: M\nITEM NO. 554433\nItem price: €1,200"
+  for (i = 0; i < 20000; i++) print "HAM\n€1.500/lb x 2 POUNDS\n€3.00\n  STAFF DISCOUNT 1.00"
+  print "RUG"
+  for (i = 0; i < 50000; i++) print "Color: red\n<A>\nPrice"
+  print "€2.00\nTOTAL €24,040,002"
+  for (i = 0; i < 20000; i++) print "APPLE PAY €1.202"
+  print "CASH €2"
+}' > labeled
+"$PROGRAM" labeled > out
+test "$(sed -n 2p out)" = "Shirt, size M: 24000000 euros, for 20000 at 1200 euros each."
+test "$(grep -c '^Ham: 2 euros, for 2 pounds at 1 euro 50 cents per pound' out)" = 20000
+grep -q '^Rug, color red, color red, .*: 2 euros' out
+test "$(tail -n 1 out)" = "Everything adds up."
+
+awk 'BEGIN { for (i = 0; i < 50000; i++) printf "€1.200 <A> " }' > wide
+"$PROGRAM" wide > out
+test "$(grep -c '^Unexplained: 1200 euros, ' out)" = 1
