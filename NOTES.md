@@ -1,8 +1,8 @@
 # Notes
 
 ## Open questions
-- Are two phones two payments? A phone is checked just as a debit card is, so "GOOGLE PAY 3.00" below
-  "APPLE PAY 3.00" is spoken as a repeat once the bill is paid, as "CREDIT" is below "DEBIT".
+- Are two phones two payments? A phone is checked just as a debit card is, so "GOOGLE PAY 3.00"
+  below "APPLE PAY 3.00" is spoken as a repeat once the bill is paid, as "CREDIT" is below "DEBIT".
 - Should "2 @ €1,200  €2,400" be 1200 euros each? A unit price stays as it is, so it's 1 euro 20
   cents each, and the multiplication is reported as wrong.
 
@@ -28,7 +28,8 @@
 15. I'm never told that everything adds up when the printed count doesn't fit.
 16. Joining repeats never changes the number of items, or whether I'm told that everything adds up.
 17. A payment by phone is heard and checked just as a debit card's is.
-18. I hear the same with a label or another spelling, as these notes give them, as with the plain one.
+18. I hear the same with a label or another spelling, as these notes give them, as with the plain
+    one.
 19. I'm never told that everything adds up when the total adds a discount that's indented under a
     purchase.
 
@@ -41,9 +42,9 @@
   size, a percentage or a date isn't one.
 - Thousands may be marked by commas, points or apostrophes. A space marks them too, all through a
   receipt whose total, subtotal or cash is printed like "1 299,00", with a decimal comma.
-- "€1,200", "€1.200", "1.200 €" and "1,200$" are 1200, unless they're a unit price. They're one after
-  an "@", a quantity and its "x", or a label such as "PRICE/L" or "UNIT PRICE", before a slash or
-  "per", or in a column that multiplies out. "€0.650" is never thousands.
+- "€1,200", "€1.200", "1.200 €" and "1,200$" are 1200, unless they're a unit price. They're one
+  after an "@", a quantity and its "x", or a label such as "PRICE/L" or "UNIT PRICE", before a slash
+  or "per", or in a column that multiplies out. "€0.650" is never thousands.
 - A total with one to three digits, one space, and then an amount with three digits before its
   decimal point, as in "TOTAL 1 299.00", is that amount. Its line is also read out as an unexplained
   figure. So is that of "TOTAL €1 200", which is taken for 1 euro, or of "TOTAL 1 200€".
@@ -58,8 +59,8 @@
 - The units are ea, each, pc, pcs, oz, lb, lbs, g, kg, kgs, ml, L, ltr and gal, in small letters or
   capitals. "Litre", "litres", "liter" and "liters" are the same unit as L, but unlike a lone L
   after an amount, they're never taken for a tax flag.
-- A weight may be in POUNDS, though "5.00 POUNDS" is an amount unless a unit price follows. The other
-  units may be spelled out with a price per weight, as in "10 GALLONS @ 3.499 PER GALLON".
+- A weight may be in POUNDS, though "5.00 POUNDS" is an amount unless a unit price follows. The
+  other units may be spelled out with a price per weight, as in "10 GALLONS @ 3.499 PER GALLON".
 - A weight may follow its unit price after an "x", as in "1.50/lb x 2.00 lb". "NET" or "(NET)" may
   follow a weight, and a currency's code may come before a unit price.
 - On a receipt in dollars, a capital G is a gallon, in the quantity and the unit price, when the
@@ -148,13 +149,14 @@
   After a fraction below one, a unit is singular, as in "Milk 1/2 gallon".
 - Blank lines don't stop a line from being a flag, and a name may have several flags.
 - One capital in angle brackets after a name, as in "2X4 STUD <A>", is a flag.
-- Below a name that's waiting for its price, "Price", "Item price" or "Your price" and an amount read
-  as the amount alone would. The amount may be on the next line, and a code, a count or a size may
-  come before the label. The USD of "USD 20.00" isn't a name.
+- Below a name that's waiting for its price, "Price", "Item price" or "Your price" and an amount
+  read as the amount alone would. The amount may be on the next line, and a code, a count or a size
+  may come before the label. The USD of "USD 20.00" isn't a name.
 - Between a name and its price, a line that begins "Size:", "Color:" or "Colour:" joins the name
   after a comma, without its colon, as in "Shirt, size M". The price may be on that line.
 - A code's label isn't a name. With no name waiting, "ITEM 554433 20.00" is an unnamed item, as
-  "554433 20.00" is. The other labels are SKU, UPC, EAN, PLU and CODE.
+  "554433 20.00" is, and like that, it may take a name that's printed below it. The other labels are
+  SKU, UPC, EAN, PLU and CODE.
 - Text that isn't UTF-8 is refused. So is an amount with more than twelve digits before its decimal
   mark, or amounts that together exceed ten trillion.
 

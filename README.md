@@ -52,6 +52,12 @@ return, and what was voided.
 
     Yogurt: 3 dollars 95 cents, for 5 at 79 cents each.
 
+In an emailed receipt, a label such as "Item price:" isn't spoken, and a size or a color joins the
+name. A payment by phone is heard and checked as a debit card's is.
+
+    Shirt, size L, color blue: 15 dollars.
+    Payment, Apple pay: 15 dollars.
+
 With no file, it reads standard input. For a receipt with no currency signs, add `--currency pounds`
 or `--currency euros`. On a receipt in pounds, "75p" is an amount and "145.9p/L" is a unit price.
 It exits with 0 once it has spoken, even if the receipt doesn't add up, with 2 if the input can't be
@@ -68,7 +74,8 @@ read, and with 3 if the output can't be written.
   otherwise: a blank line or a rule parts it from the weight, or the other weights have their names
   below.
 - Any other text between a name and its price, such as "Sold by Acme" or "Style: Slim", takes the
-  name's place. A size or a color that's printed below the price isn't spoken.
+  name's place. A size or a color that's printed below the price isn't spoken, and one has to be on
+  the same line as its label. "Size: 10.50" is taken for a price.
 - The percentage on a line that only sums up savings, such as "YOU SAVED 28%  3.04", isn't checked,
   since stores round it. Its amount is.
 - A multiplication isn't checked across scales, as in "1 kg @ 4.00/lb", or on a discount's line, as
@@ -82,12 +89,20 @@ read, and with 3 if the output can't be written.
 - Only four phone payments are known: APPLE PAY, GOOGLE PAY, SAMSUNG PAY and WALMART PAY. Another,
   such as "AMAZON PAY", is taken to restate the total, and isn't spoken if it equals what's due.
 - A discount or a regular price that's level with the purchases is heard as one of them if the total
-  adds it, since "COUPON BOOK 5.00" may be a product. So is an indented "SALE PRICE 15.00". A product
-  that's indented under another and reads like a discount, such as "PROMO MUG", gives a false alarm.
+  adds it, since "COUPON BOOK 5.00" may be a product. So is an indented "SALE PRICE 15.00". A
+  product that's indented under another and reads like a discount, such as "PROMO MUG", gives a
+  false alarm.
 - A count below a coupon may give a false alarm.
 - A bare number, as in "2 BURGER", stays in the name if it's the only purchase, if any other has no
   number, even a fee, or if the numbers run 1, 2, 3. And if every name begins with a number, as
   "12 GRAIN BREAD" does, those are taken for counts. "QTY 3" below the price isn't a count.
+- "8 X 10 FRAME" is heard as eight of "10 frame". A count after a name, as in "COLA X2", stays in
+  the name, and is one item.
+- A price with a space in it is misread. "EGGS 3 .00" is heard as "Eggs 3" for 0 dollars, which only
+  the total shows to be wrong.
+- A coupon that shortens its item's name, as "CHRIOS COUPON" does, goes by the layout alone. So it
+  may be given to another item.
+- A tip that's added after the card was charged is unexplained, and so is a total that includes it.
 - Fees and deposits are known by their words, so "TRI TIP" and "DEP HAIR GEL" are no items.
 - The printed count passes if it fits any one way of counting, so it can miss an item. It isn't
   checked when there's a return, or if its number is on another line.
@@ -166,8 +181,8 @@ the program can't stop with an internal error, or that each problem's sentence r
   change each amount of a jumbled receipt and expect to hear the change. Generated receipts must
   read the same with "50p" as with "£0.50", with "145.9p/L", "145.9 p/L" or "145.9ppl" as with
   "£1.459/L", and with "litres" as with "L".
-- That "€1,200" reads as "€1200.00" does, that a unit price keeps its three places, and that a weight
-  reads the same before its unit price or after it. These are tried on generated receipts.
+- That "€1,200" reads as "€1200.00" does, that a unit price keeps its three places, and that a
+  weight reads the same before its unit price or after it. These are tried on generated receipts.
 - Deciding what each line is, which item it belongs to, whether a discount is already in a price,
   and whether that's uncertain. These are judgments, and an unusual receipt can mislead them.
 - That a name which comes first keeps the price below its code, flag, weight or count, and that a

@@ -1,4 +1,6 @@
 # Reviews
+Each review tells what was so at its commit. Since then, bugs 1 and 4 of the first have been fixed,
+and bugs 1, 3 and 4 of the second.
 
 ## 2027-01-07, at 1b5b102
 I read all the code, and ran about 160 handwritten receipts through the built program. They had
