@@ -1,37 +1,26 @@
 # Notes
 
-## Open questions
-- Are two phones two payments? A phone is checked just as a debit card is, so "GOOGLE PAY 3.00"
-  below "APPLE PAY 3.00" is spoken as a repeat once the bill is paid, as "CREDIT" is below "DEBIT".
-- Should "2 @ €1,200  €2,400" be 1200 euros each? A unit price stays as it is, so it's 1 euro 20
-  cents each, and the multiplication is reported as wrong.
-
 ## Rules that must always hold
 1. Every amount on my receipt, pence included, is used once, or I'm told that it's unexplained.
 2. The costs and adjustments that I hear add up to the total to the cent, or I'm told by how much
    they miss it.
 3. No price is changed to make things fit. An item costs its printed price, with its own printed
-   discounts and deposits, less what was voided.
+   discounts and deposits, less what was voided. A void undoes one purchase at most, and only for
+   exactly what was charged.
 4. A discount that's uncertain is spoken as uncertain, and isn't hidden in an item's cost.
-5. I'm never told that everything adds up when it doesn't.
-6. I hear one sentence for each purchase, voided purchase and return, in the receipt's order, and
-   the problems come last. Repeats are one purchase, in the place of the first.
+5. I'm never told that everything adds up when it doesn't. That includes when a discount's
+   percentage doesn't fit, when a tax, fee or tip is too large for its percentage, when the printed
+   count doesn't fit, and when the total adds a discount that's indented under a purchase.
+6. I hear one sentence for each purchase, voided purchase and return, in the receipt's order. The
+   first sentence agrees with those that follow, and the problems come last. Repeats are one
+   purchase, in the place of the first, and joining them never changes the number of items, or
+   whether I'm told that everything adds up.
 7. When a name comes first, and its price follows with only its code, its flag or its weight or
    count between, I hear that price under that name.
-8. I'm never told that everything adds up when a discount's percentage doesn't fit.
-9. A tax reads the same whether its amount is on its line or alone on the next.
-10. A unit price reads the same in pence as in pounds.
-11. I'm never told that everything adds up when a tax, fee or tip is too large for its percentage.
-12. A total reads the same above the items as below them.
-13. A void undoes one purchase at most, and only for exactly what was charged.
-14. The first sentence agrees with the sentences that follow.
-15. I'm never told that everything adds up when the printed count doesn't fit.
-16. Joining repeats never changes the number of items, or whether I'm told that everything adds up.
-17. A payment by phone is heard and checked just as a debit card's is.
-18. I hear the same with a label or another spelling, as these notes give them, as with the plain
-    one.
-19. I'm never told that everything adds up when the total adds a discount that's indented under a
-    purchase.
+8. I hear the same with a label or another spelling, as these notes and README.md give them, as with
+   the plain one. A tax reads the same whether its amount is on its line or alone on the next, a
+   unit price the same in pence as in pounds, and a total the same above the items as below them. A
+   payment by phone is heard and checked just as a debit card's is.
 
 ## Other rules
 - Receipts are read as English. One that shows no currency is spoken in dollars, unless `--currency`
