@@ -31,5 +31,10 @@ test "input that can't be read exits with 2" with scenarios {
       exit_code: 2,
       stderr: "receipt: the amounts are too large to add up, at line 1\n",
     }
+
+    expect run_command("", input: "TEA   2.00\nYACHT   1000000000000.00\n") == CommandResult {
+      exit_code: 2,
+      stderr: "receipt: the amounts are too large to add up, at line 2\n",
+    }
   })
 }

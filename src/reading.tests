@@ -1033,3 +1033,145 @@ test "codes with labels, a flag in brackets and half a gallon" {
     "Everything adds up.",
   ]
 }
+
+test "thousands that are marked by a space, and a tax that's in the prices" {
+  receipt = """
+    TV   1 299,00
+    CABLE   9,50
+    TOTAL   1 308,50
+    VAT 19%   208,92
+    """
+  expect sentences(receipt, :euros) == [
+    "2 purchases.",
+    "TV: 1299 euros.",
+    "Cable: 9 euros 50 cents.",
+    "Total: 1308 euros 50 cents.",
+    "VAT 19%: 208 euros 92 cents, already included.",
+    "Everything adds up.",
+  ]
+}
+
+test "a deposit, and a saving beside its regular price" {
+  receipt = """
+    COLA   4.00
+      CRV 6 @ 0.05   0.30
+    TEA   2.00
+      REGULAR PRICE   2.50
+      CARD SAVINGS   0.50-
+    TOTAL   6.30
+    YOU SAVED   0.50
+    """
+  expect sentences(receipt) == [
+    "2 purchases.",
+    "Cola: 4 dollars 30 cents, including a deposit of 30 cents.",
+    "Tea: 2 dollars, with a saving of 50 cents already in the price, regularly 2 dollars 50 cents.",
+    "Total: 6 dollars 30 cents.",
+    "You saved: 50 cents, already counted.",
+    "Everything adds up.",
+  ]
+}
+
+test "a coupon that's uncertain, and one that gives a code" {
+  receipt = """
+    512599 TOWELS   19.99
+    BREAD   2.50
+    COUPON   -0.75
+    EGGS   3.20
+    0000312345 / 512599   4.00-
+    SUBTOTAL   20.94
+    TOTAL   20.94
+    """
+  expect sentences(receipt) == [
+    "3 purchases.",
+    "Towels: 15 dollars 99 cents, after a discount of 4 dollars.",
+    "Bread: 2 dollars 50 cents, or 1 dollar 75 cents if an uncertain discount applies.",
+    "Eggs: 3 dollars 20 cents, or 2 dollars 45 cents if an uncertain discount applies.",
+    "Subtotal: 20 dollars 94 cents.",
+    "Total: 20 dollars 94 cents.",
+    "1 thing to check.",
+    "Uncertain: a coupon of 75 cents on line 3 may belong to Bread or Eggs. It's taken off the total.",
+  ]
+}
+
+test "a count that fits both its neighbors" {
+  receipt = """
+    LEMONS   3.00
+    4 @ 0.75
+    LIMES   3.00
+    """
+  expect sentences(receipt) == [
+    "2 purchases.",
+    "Lemons: 3 dollars.",
+    "Limes: 3 dollars.",
+    "2 things to check.",
+    "No total was found. The lines add up to 6 dollars.",
+    "Uncertain: line 2, for 4 at 75 cents each, may belong to Lemons or Limes.",
+  ]
+}
+
+test "a damaged price, and an amount in another currency" {
+  receipt = """
+    RICE   $2.00
+    BEANS   $1.00
+    MILK   3.4O
+    JAM   3.00 EUR
+    TOTAL   $6.40
+    """
+  expect sentences(receipt) == [
+    "2 purchases.",
+    "Rice: 2 dollars.",
+    "Beans: 1 dollar.",
+    "Total: 6 dollars 40 cents.",
+    "3 things to check.",
+    "The total is 3 dollars 40 cents more than the lines above add up to.",
+    `Line 3 may have a damaged price. It reads "MILK 3.4O".`,
+    `Unexplained: 3 euros on line 4, which reads "JAM 3.00 EUR".`,
+  ]
+}
+
+test "a tip below the total, paid in two ways" {
+  receipt = """
+    PASTA   20.00
+    TOTAL   20.00
+    TIP   4.00
+    GIFT CARD   5.00
+    BALANCE DUE   19.00
+    CASH   20.00
+    CHANGE   1.00
+    """
+  expect sentences(receipt) == [
+    "1 purchase.",
+    "Pasta: 20 dollars.",
+    "Total: 20 dollars.",
+    "Tip: 4 dollars.",
+    "Payment, Gift card: 5 dollars.",
+    "Payment, Cash: 20 dollars.",
+    "Change: 1 dollar.",
+    "Everything adds up.",
+  ]
+}
+
+test "a size, a flag and a currency's code between names and their prices" {
+  receipt = """
+    WINE
+    Size: 0.75 L
+    9.00
+    SOCKS
+    Price 8.00 G
+    BANANAS
+    004011 KF
+    2.00 lb @ CAD 0.50/lb
+    1.00
+    COLA 12 x 0.33L   4.99
+    TOTAL   22.99
+    """
+  expect sentences(receipt) == [
+    "4 purchases.",
+    "Wine, size 0.75 liters: 9 dollars.",
+    "Socks: 8 dollars.",
+    "Bananas: 1 dollar, for 2 pounds at 50 cents per pound.",
+    "Cola 12 x 0.33 liters: 4 dollars 99 cents.",
+    "Total: 22 dollars 99 cents.",
+    "Everything adds up.",
+  ]
+}
