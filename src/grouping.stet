@@ -1,8 +1,9 @@
 // Finds the purchases among the rows, with their names and the other figures on their own lines.
+import ./amounts { Amount }
 import ./counting { Tally }
 import ./counts
 import ./layout { Layout, Row }
-import ./lines { Amount, Line }
+import ./lines { Line }
 import ./measures { Count, Measure, Quantity, Rate, SmallCount }
 import ./names
 import ./plan { Plan, Purchase, Status }

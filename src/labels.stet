@@ -1,5 +1,6 @@
 // Takes off the labels and marks that would pass for a name, as in "Item price: $20.00".
-import ./lines
+import ./amounts
+import ./attributes
 import ./names
 import ./tokens { Token }
 import ./wording
@@ -28,7 +29,7 @@ fn without_price_label(row: [Token]) -> List<Token>? {
   amount_at = if tokens.is_currency_code(row[to]) { to + 1 } else { to }
   figure = try row.get(amount_at)?.figure
   if figure.places < 2 and figure.currency is none { return none }
-  if not (names.is_detail(row[..from]) or is_attribute(row)) { return none }
+  if not (names.is_detail(row[..from]) or attributes.is_attribute(row)) { return none }
 
   // An amount that runs on from its label takes its place. One that stands apart is in a column.
   var rest = copy row[to..]
@@ -40,19 +41,8 @@ fn without_price_label(row: [Token]) -> List<Token>? {
   }
 
   // With nothing before it, "3.00 G" would be a weight, and not a price and its flag.
-  if lines.is_amount(row, to) and not lines.is_amount(rest, 0) { rest.truncate(1) }
+  if amounts.is_amount(row, to) and not amounts.is_amount(rest, 0) { rest.truncate(1) }
   row[..from] + rest
-}
-
-// Whether the row begins as "Size: M" does.
-pub fn is_attribute(row: [Token]) -> Bool {
-  row is [word, colon, ..] and word.key is "SIZE" | "COLOR" | "COLOUR" and colon.key == ":"
-}
-
-// What an attribute's line adds to a name, such as ", size M".
-pub fn attribute_suffix(printed: Str) -> Text {
-  (word, value) = printed.cut(':')
-  ", {word.trim().lower_ascii()} {(value else "").trim()}".trim_end()
 }
 
 // Takes the label off "ITEM 554433", where there's no name beside it, so that it isn't heard as

@@ -1,6 +1,6 @@
 // The receipt's accounts. Other modules only propose a role for each printed amount. This one files
 // the amounts as they were printed, adds them up, and finds what doesn't agree.
-import ./lines { Amount }
+import ./amounts { Amount }
 import ./measures { Measure }
 import ./money { Money }
 import ./repeats { Checker, Original }

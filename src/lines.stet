@@ -1,8 +1,10 @@
 // Reads a receipt's text into lines, and lists every amount that's printed on it.
+import ./amounts { Amount, is_amount }
+import ./attributes
 import ./items
 import ./labels
-import ./measures { Count, Found, Measure }
-import ./money { Currency, Money, Printed }
+import ./measures { Count, Measure }
+import ./money { Currency, Money }
 import ./names
 import ./naming
 import ./reversals
@@ -12,9 +14,6 @@ import ./wording { Topic }
 
 // All of a receipt's amounts together stay below this, so that no sum of them can overflow.
 const max_sum: Money = 10_000_000_000_000
-
-// `id` is the amount's position in the receipt's list, and `line` is its line number.
-pub data Amount { id: Size, line: Int, value: Printed, currency: Currency }
 
 pub data Line {
   number: Int,
@@ -84,7 +83,7 @@ pub fn read(text: Str, currency: Currency? = none, move: Move? = none) -> Receip
   printed_numbers = reading_order(in_print.size, move)
   printed = printed_numbers.map(number => in_print[number - 1])
   var rows = split_rows(printed, Notation {})
-  usual = currency else usual_currency(rows)
+  usual = currency else amounts.usual_currency(rows)
 
   // Pence don't show what currency a receipt is in, so they're read once that's known.
   notation = Notation {
@@ -104,7 +103,7 @@ pub fn read(text: Str, currency: Currency? = none, move: Move? = none) -> Receip
 
   var follows_break = false, is_name_waiting = false
   for at in 0..rows.size {
-    if has_unreadable_amount(rows[at]) { receipt.unreadable.push(at + 1) }
+    if amounts.has_unreadable_amount(rows[at]) { receipt.unreadable.push(at + 1) }
     is_blank = rows[at].is_empty()
     rows[at] = labels.plain(replace(edit rows[at], []), is_name_waiting)
     row = rows[at]
@@ -167,62 +166,6 @@ fn has_spaced_sum(rows: [List<Token>]) -> Bool {
   false
 }
 
-fn usual_currency(rows: [List<Token>]) -> Currency {
-  var signs = List<Currency>()
-  for row in rows {
-    for at in 0..row.size {
-      if is_amount(row, at) and currency_at(row, at) is some(sign) { signs.push(sign) }
-    }
-  }
-
-  if signs.is_empty() {
-    return Currency.all.first_where(
-      currency => rows.any(row => row.any(token => token.key == currency.code))
-    ) else :dollars
-  }
-
-  Currency.all.max_by(currency => signs.count(sign => sign == currency))
-    else panic("there are currencies")
-}
-
-// The currency that a figure's sign shows, or a code right beside it, as in "EUR 3.00" and "3.00
-// EUR".
-fn currency_at(row: [Token], at: Size) -> Currency? {
-  if row[at].figure?.currency is some(currency) { return currency }
-
-  // The code in "2.00 USD 1.85 EUR" goes with the figure before it.
-  is_led = row[at].gap <= 1 and (row.get(at - 2)?.shape != :number or row[at - 1].gap > 1)
-  if is_led and currency_coded(row.get(at - 1)?.key else "") is some(currency) { return currency }
-  after = try row.get(at + 1)
-  if after.gap <= 1 { currency_coded(after.key) } else { none }
-}
-
-fn currency_coded(code: Str) -> Currency? {
-  Currency.all.first_where(currency => currency.code == code)
-}
-
-// As in "$1.23456", "$1,23,456.00", "$.5", "¥500" and "5 €".
-fn has_unreadable_amount(row: [Token]) -> Bool {
-  for at, token in row {
-    if token.shape != :number or is_amount(row, at) { continue }
-    start = if token.gap == 0 and row.get(at - 1)?.key is some("." | "-") { at - 1 } else { at }
-    follows_sign =
-      row[start].gap <= 1 and row.get(start - 1) is some(before) and is_currency_sign(before)
-
-    // In "MILK 554433 $", the sign is for a price on the next line.
-    precedes_sign = row.get(at + 1) is some(after)
-      and is_currency_sign(after)
-      and after.gap <= if names.is_code(token) { 0 } else { 1 }
-    if follows_sign or precedes_sign or has_currency_sign(token) { return true }
-  }
-
-  false
-}
-
-fn is_currency_sign(token: Token) -> Bool { token.shape == :symbol and has_currency_sign(token) }
-
-fn has_currency_sign(token: Token) -> Bool { token.text.chars.any(tokens.is_currency_char) }
-
 // The flags that come before the row's amount.
 fn flag_count(row: [Token]) -> Size {
   if names.is_flag_and_codes(row.first_items(1)) { 1 } else { 0 }
@@ -234,7 +177,7 @@ fn is_lone_amount(tax: [Token], rest: [Token]) -> Bool {
   is_amount(on_one_row(tax, rest), tax.size)
     and are_flags(rest[1..])
     and not rest[1..].any(token => token.figure is some(figure) and figure.looks_like_money())
-    and measures.find(rest) is none
+    and measures.find_rate(rest) is none
 }
 
 // If the row at `at` is the amount of a tax above it, returns that line's position. It has to show
@@ -256,7 +199,7 @@ fn Receipt.tax_awaiting(self, rows: [List<Token>], at: Size) -> Size? {
 fn Receipt.ends_quantity(self, rows: [List<Token>], at: Size) -> Bool {
   @lines.last()?.number == at
     and measures.is_lone_quantity(rows[at - 1])
-    and measures.find(rows[at - 1] + rows[at])?.from == 0
+    and measures.find_rate(rows[at - 1] + rows[at])?.from == 0
 }
 
 // As in "TAX 7.5% on $4.94" and "TAX $2.18 @ 9.25%".
@@ -293,13 +236,13 @@ fn on_one_row(row: [Token], rest: [Token]) -> List<Token> {
 }
 
 fn Receipt.add_line(edit self, row: [Token], number: Int, follows_break: Bool) {
-  found = find_measure(row)
+  found = measures.find(row)
   var rate: Amount? = none, others = List<Amount>(), price: Amount? = none, price_at = row.size
   for at, token in row {
     figure = token.figure else continue
     is_rate = found?.rate_at == at
-    if not is_rate and (is_within(found, at) or not is_amount(row, at)) { continue }
-    currency = currency_at(row, at) else @currency
+    if not is_rate and (found?.has(at) == true or not is_amount(row, at)) { continue }
+    currency = amounts.currency_at(row, at) else @currency
     amount = Amount { id: @amounts.size, line: number, value: figure.value, currency }
     @amounts.push(amount)
 
@@ -322,10 +265,10 @@ fn Receipt.add_line(edit self, row: [Token], number: Int, follows_break: Bool) {
     // A round sum can be part of a name, as in "$25 GIFT CARD".
     is_figure = at == price_at or (is_amount(row, at) and token.figure?.places != 0)
     leads_to_figure = token.key == "ON" and at + 1 < price_at and is_amount(row, at + 1)
-    if not is_figure and not leads_to_figure and not is_within(found, at) { label.push(token) }
+    if not is_figure and not leads_to_figure and found?.has(at) != true { label.push(token) }
   }
 
-  if found is not none and label.all(is_filler) { label.clear() }
+  if found is not none and label.all(measures.is_filler) { label.clear() }
   if price is not none and label is [only] and tokens.is_currency_code(only) { label.clear() }
   if labels.without_code_label(label) is some(bare) { label = bare }
   line = Line {
@@ -353,7 +296,7 @@ fn Receipt.add_line(edit self, row: [Token], number: Int, follows_break: Bool) {
     item_count: items.read_printed(row),
     may_be_flag: names.may_be_flag(row),
     is_price_label: labels.is_price_label(row),
-    is_attribute: labels.is_attribute(row),
+    is_attribute: attributes.is_attribute(row),
     may_be_flagged_price: price is not none and names.is_flag_and_codes(label),
   }
 
@@ -378,48 +321,6 @@ fn may_lack_thousands(row: [Token], price_at: Size) -> Bool {
 }
 
 fn without_leading_zeros(code: Str) -> Text { code[code.skip(0, "0")..] }
-
-fn is_within(found: Found?, at: Int) -> Bool { found is some(span) and span.from <= at < span.to }
-
-// These say nothing when they stand beside a measure.
-fn is_filler(token: Token) -> Bool {
-  token.shape == :symbol
-    or token.key is "WT" | "WEIGHT" | "NET" | "QTY" | "QUANTITY" | "MANUAL"
-    or (token.shape == :word and token.text.size == 1)
-}
-
-pub fn find_measure(row: [Token]) -> Found? {
-  if measures.find(row) is some(found) {
-    // In "LEMON 0.50 EACH" and "SOUP 2 FOR 5.00", the only amount is what was charged.
-    is_price = found.measure.rate?.per.unit == :piece
-      and row[..found.from].any(token => token.shape == :word and not is_filler(token))
-      and not row[found.from..found.to].any(token => token.key == "@")
-      and row.count(token => token.figure is some(figure) and figure.looks_like_money()) == 1
-    return if is_price { none } else { found }
-  }
-
-  // Beside a name, a weight with no unit price is the size of the package.
-  weight = try measures.find_weight(row)
-  for at, token in row {
-    if not (is_within(weight, at) or is_filler(token) or is_amount(row, at)) { return none }
-  }
-
-  if is_amount(row, weight.from) { none } else { weight }
-}
-
-// Percentages and sizes, such as 8.25% and 1.50 LB, only look like amounts.
-pub fn is_amount(row: [Token], at: Size) -> Bool {
-  figure = row[at].figure else return false
-  if figure.currency is not none { return true }
-  if figure.places != 2 { return false }
-  next = row.get(at + 1) else return true
-  if next.key is "%" | "FL" { return false }
-  if (measures.unit_named(next.key) else :piece) == :piece { return true }
-
-  // An L or a G at the end of a line is a tax flag, unless it runs on from a name or is a size.
-  if at == 2 and labels.is_attribute(row) { return false }
-  next.key.size == 1 and at + 2 == row.size and at > 0 and (next.gap > 0 or row[at].gap > 1)
-}
 
 fn are_flags(rest: [Token]) -> Bool {
   rest.count(token => token.shape != :symbol) <= 2

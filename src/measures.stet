@@ -1,5 +1,6 @@
 // Weights, counts and unit prices, such as "2.14 lb @ 0.58/lb", and the multiplication that tests
 // them against a price.
+import ./amounts
 import ./money { Currency, Money }
 import ./names
 import ./rules
@@ -54,6 +55,8 @@ pub data Measure { quantity: Quantity? = none, rate: Rate? = none }
 
 // A measure, and the tokens `from..to` that spell it.
 pub data Found { measure: Measure, from: Int, to: Int, rate_at: Int? = none }
+
+pub fn Found.has(self, at: Int) -> Bool { @from <= at < @to }
 
 // What multiplication says about a price.
 pub type Fit = fits | misses | untested
@@ -142,8 +145,35 @@ pub fn Measure.say(self, currency: Currency) -> Text {
   "{quantity} at {terms}".trim()
 }
 
+// Finds the row's measure, if it has one that isn't just its price or the size in its name.
+pub fn find(row: [Token]) -> Found? {
+  if find_rate(row) is some(found) {
+    // In "LEMON 0.50 EACH" and "SOUP 2 FOR 5.00", the only amount is what was charged.
+    is_price = found.measure.rate?.per.unit == :piece
+      and row[..found.from].any(token => token.shape == :word and not is_filler(token))
+      and not row[found.from..found.to].any(token => token.key == "@")
+      and row.count(token => token.figure is some(figure) and figure.looks_like_money()) == 1
+    return if is_price { none } else { found }
+  }
+
+  // Beside a name, a weight with no unit price is the size of the package.
+  weight = try find_weight(row)
+  for at, token in row {
+    if not (weight.has(at) or is_filler(token) or amounts.is_amount(row, at)) { return none }
+  }
+
+  if amounts.is_amount(row, weight.from) { none } else { weight }
+}
+
+// These say nothing when they stand beside a measure.
+pub fn is_filler(token: Token) -> Bool {
+  token.shape == :symbol
+    or token.key is "WT" | "WEIGHT" | "NET" | "QTY" | "QUANTITY" | "MANUAL"
+    or (token.shape == :word and token.text.size == 1)
+}
+
 // Finds the first unit price in a line, with its quantity if there is one.
-pub fn find(line: [Token]) -> Found? {
+pub fn find_rate(line: [Token]) -> Found? {
   for from in 0..line.size {
     var at = from
     is_labeled = skip_count_label(line, edit at)
@@ -213,7 +243,7 @@ fn is_long_unit(token: Token) -> Bool { unit_spelled(token.key) != unit_named(to
 fn is_long_size(token: Token) -> Bool { is_long_unit(token) and unit_spelled(token.key) != :pound }
 
 // Finds a weight that has no unit price. "004011 G" is a code and a flag.
-pub fn find_weight(line: [Token]) -> Found? {
+fn find_weight(line: [Token]) -> Found? {
   for from in 0..line.size {
     if names.is_code(line[from]) { continue }
     var at = from

@@ -1,4 +1,6 @@
-fn measure_in(line: Str) -> Measure { find(tokens.split(line))?.measure else panic("no measure") }
+fn measure_in(line: Str) -> Measure {
+  find_rate(tokens.split(line))?.measure else panic("no measure")
+}
 
 fn spoken(line: Str) -> Text { measure_in(line).say(:dollars) }
 
@@ -25,7 +27,7 @@ test "counts and offers" {
 
 test "sizes, percentages and prices aren't measures" {
   line = each("COLA 12 x 0.33L 4.99", "TAX @ 8.25% 0.99", "FLOUR 5 LB 3.49", "1/2 GAL 2.00 X")
-  expect find(tokens.split(line)) is none
+  expect find_rate(tokens.split(line)) is none
 }
 
 test "a product may be rounded either way, and no further" {

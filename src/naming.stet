@@ -1,7 +1,7 @@
 // Decides whose name a price has when it has none on its own line. The name that comes first has
 // it, unless the receipt shows that it prints names below their prices.
+import ./attributes
 import ./counts
-import ./labels
 import ./lines { Line }
 import ./money { Money }
 import ./wording
@@ -50,7 +50,7 @@ pub fn close_up(edit lines: List<Line>) {
 
 fn join_attribute(edit name: Line, edit attribute: Line) {
   set_count_aside(edit attribute)
-  name.name += labels.attribute_suffix(attribute.name)
+  name.name += attributes.name_suffix(attribute.name)
   name.count = name.count else attribute.count
   name.words.extend(attribute.words)
   name.codes.extend(replace(edit attribute.codes, []))

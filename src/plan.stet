@@ -1,7 +1,8 @@
 // What has been worked out so far: the purchases, and a role for each printed amount. Every amount
 // starts out unexplained, and can be given one role.
+import ./amounts { Amount }
 import ./ledger { Entry, Ledger, Part, Role }
-import ./lines { Amount, Line }
+import ./lines { Line }
 import ./measures { Count, Measure, Quantity, SmallCount }
 import ./money { Money }
 

@@ -1,10 +1,11 @@
 // Puts the ledger into short sentences: the purchases, then the sums, and last whatever is wrong.
+import ./amounts { Amount }
 import ./bundles { Bundle }
 import ./items
 import ./layout { Layout, Row }
 import ./ledger { Doubt, Entry, Finding, Ledger, Part }
 import ./levies { Excess }
-import ./lines { Amount, Line, Receipt }
+import ./lines { Line, Receipt }
 import ./measures { Measure }
 import ./money { Money }
 import ./plan { LooseMeasure, Plan, Purchase, count_with, percent_off }

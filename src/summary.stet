@@ -1,9 +1,10 @@
 // Gives roles to the amounts that concern the whole order: sums, taxes, fees and payments. A line
 // that doesn't count toward the bill is only explained if the arithmetic bears it out.
+import ./amounts { Amount }
 import ./counting { Tally, Treatment }
 import ./layout { Layout, Row }
 import ./ledger { Doubt, Reason }
-import ./lines { Amount, Line }
+import ./lines { Line }
 import ./money { Money }
 import ./plan { Plan }
 import ./tenders { Tender }

@@ -1,6 +1,5 @@
 // Tells "€1.200", which is 1200 euros, from a unit price with three places, such as "€1.650/L".
 // Only the rest of the line can show which it is.
-import ./lines
 import ./measures { Count, Measure, Quantity, Rate, SmallCount }
 import ./tokens { Figure, Token }
 
@@ -8,7 +7,7 @@ pub fn settle(edit rows: List<List<Token>>) {
   for at in 0..rows.size {
     if not rows[at].any(may_be_thousands) { continue }
     above = rows[..at].last_where(row => not row.is_empty()) else []
-    is_labeled_above = measures.find(above) is none and ends_unit_label(above)
+    is_labeled_above = measures.find_rate(above) is none and ends_unit_label(above)
     settle_row(edit rows[at], is_labeled_above)
   }
 }
@@ -24,7 +23,7 @@ fn may_be_thousands(token: Token) -> Bool {
 
 // It goes backward, so that the price is settled before it's used to test the figure before it.
 fn settle_row(edit row: List<Token>, is_labeled_above: Bool) {
-  found = lines.find_measure(row)
+  found = measures.find(row)
   price_at = row.find_last_where(is_money) else 0
   column_at = row[..price_at].find_last_where(is_money)
   for at in reverse 0..row.size {
