@@ -92,6 +92,7 @@ read, and with 3 if the output can't be written.
   adds it, since "COUPON BOOK 5.00" may be a product. So is an indented "SALE PRICE 15.00". A
   product that's indented under another and reads like a discount, such as "PROMO MUG", gives a
   false alarm.
+- A pack's size in LTR is taken for a unit price, so "COLA 12 x 0.33LTR 4.99" gives a false alarm.
 - A count below a coupon may give a false alarm.
 - A bare number, as in "2 BURGER", stays in the name if it's the only purchase, if any other has no
   number, even a fee, or if the numbers run 1, 2, 3. And if every name begins with a number, as

@@ -1,7 +1,7 @@
 // Tells which of a row's figures are amounts, and what currency they're in.
 import ./attributes
 import ./measures
-import ./money { Currency, Printed }
+import ./money { Currency, Printed, currency_with_code }
 import ./names
 import ./tokens { Token }
 
@@ -48,13 +48,12 @@ pub fn currency_at(row: [Token], at: Size) -> Currency? {
 
   // The code in "2.00 USD 1.85 EUR" goes with the figure before it.
   is_led = row[at].gap <= 1 and (row.get(at - 2)?.shape != :number or row[at - 1].gap > 1)
-  if is_led and currency_coded(row.get(at - 1)?.key else "") is some(currency) { return currency }
-  after = try row.get(at + 1)
-  if after.gap <= 1 { currency_coded(after.key) } else { none }
-}
+  if is_led and currency_with_code(row.get(at - 1)?.key else "") is some(currency) {
+    return currency
+  }
 
-fn currency_coded(code: Str) -> Currency? {
-  Currency.all.first_where(currency => currency.code == code)
+  after = try row.get(at + 1)
+  if after.gap <= 1 { currency_with_code(after.key) } else { none }
 }
 
 // As in "$1.23456", "$1,23,456.00", "$.5", "¥500" and "5 €".

@@ -26,7 +26,7 @@ fn without_price_label(row: [Token]) -> List<Token>? {
   word = try row.find_where(token => token.key == "PRICE")
   from = if row.get(word - 1)?.key is some("ITEM" | "YOUR") { word - 1 } else { word }
   to = word + 1 + try row[word + 1..].find_where(token => token.key is not ":" | "-" | "." | "=")
-  amount_at = if tokens.is_currency_code(row[to]) { to + 1 } else { to }
+  amount_at = if tokens.names_a_currency(row[to]) { to + 1 } else { to }
   figure = try row.get(amount_at)?.figure
   if figure.places < 2 and figure.currency is none { return none }
   if not (names.is_detail(row[..from]) or attributes.is_attribute(row)) { return none }

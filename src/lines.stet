@@ -269,7 +269,7 @@ fn Receipt.add_line(edit self, row: [Token], number: Int, follows_break: Bool) {
   }
 
   if found is not none and label.all(measures.is_filler) { label.clear() }
-  if price is not none and label is [only] and tokens.is_currency_code(only) { label.clear() }
+  if price is not none and label is [only] and tokens.names_a_currency(only) { label.clear() }
   if labels.without_code_label(label) is some(bare) { label = bare }
   line = Line {
     number,
@@ -325,7 +325,7 @@ fn without_leading_zeros(code: Str) -> Text { code[code.skip(0, "0")..] }
 fn are_flags(rest: [Token]) -> Bool {
   rest.count(token => token.shape != :symbol) <= 2
     and rest.all(
-      token => token.text.size <= 2 or token.key is "EACH" | "USD" | "CAD" | "GBP" | "EUR"
+      token => token.text.size <= 2 or token.key == "EACH" or money.is_currency_code(token.key)
     )
 }
 

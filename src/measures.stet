@@ -9,16 +9,17 @@ import ./tokens { Token }
 pub type Count = Decimal(4)
 type Scale = none_given | avoirdupois | metric_weight | metric_volume | gallons
 
-// `parts` is the unit's size in the smallest unit of its scale.
-pub table Unit | one: Str     | many: Str     | scale: Scale   | parts: u16 {
-  piece        | ""           | ""            | :none_given    | 1
-  ounce        | "ounce"      | "ounces"      | :avoirdupois   | 1
-  pound        | "pound"      | "pounds"      | :avoirdupois   | 16
-  gram         | "gram"       | "grams"       | :metric_weight | 1
-  kilogram     | "kilogram"   | "kilograms"   | :metric_weight | 1000
-  milliliter   | "milliliter" | "milliliters" | :metric_volume | 1
-  liter        | "liter"      | "liters"      | :metric_volume | 1000
-  gallon       | "gallon"     | "gallons"     | :gallons       | 1
+// `parts` is the unit's size in the smallest unit of its scale. `is_for_packs` says whether the
+// size in a pack, such as "12 x 0.33L", is given in it.
+pub table Unit | one: Str     | many: Str     | scale: Scale   | parts: u16 | is_for_packs: Bool {
+  piece        | ""           | ""            | :none_given    | 1          | false
+  ounce        | "ounce"      | "ounces"      | :avoirdupois   | 1          | true
+  pound        | "pound"      | "pounds"      | :avoirdupois   | 16         | false
+  gram         | "gram"       | "grams"       | :metric_weight | 1          | true
+  kilogram     | "kilogram"   | "kilograms"   | :metric_weight | 1000       | false
+  milliliter   | "milliliter" | "milliliters" | :metric_volume | 1          | true
+  liter        | "liter"      | "liters"      | :metric_volume | 1000       | true
+  gallon       | "gallon"     | "gallons"     | :gallons       | 1          | false
 }
 
 pub table unit_named(key: Str) -> Unit? {
@@ -41,8 +42,6 @@ pub fn unit_spelled(key: Str) -> Unit? {
     unit => unit != :piece and [unit.one, unit.many].any(word => word.equals_no_case_ascii(key))
   )
 }
-
-const currency_codes: [Str] = ["USD", "CAD", "GBP", "EUR"]
 
 pub type SmallCount = Count where 0 < it < 100_000
 
@@ -263,6 +262,10 @@ fn skip(line: [Token], edit at: Int, keys: [Str]) -> Bool {
   true
 }
 
+fn skip_currency_code(line: [Token], edit at: Int) {
+  if line.get(at) is some(token) and money.is_currency_code(token.key) { at += 1 }
+}
+
 fn skip_count_label(line: [Token], edit at: Int) -> Bool {
   if not skip(line, edit at, ["QTY", "QUANTITY"]) { return false }
   _ = skip(line, edit at, [":"])
@@ -351,15 +354,13 @@ fn unit_price_at(line: [Token], at: Int) -> Money? {
   figure = try line.get(at)?.figure
   following = line.get(at + 1)
   if following?.key == "%" or (figure.places < 2 and figure.currency is none) { return none }
+  if following is some(unit) and ends_pack_size(unit) { none } else { figure.value }
+}
 
-  // The second number of "12 x 0.33L" is a size.
-  if following is some(token)
-      and token.gap == 0
-      and token.key is "L" | "LITRE" | "LITRES" | "LITER" | "LITERS" | "ML" | "G" | "OZ" {
-    return none
-  }
-
-  figure.value
+// The second number of "12 x 0.33L" is a size. That of "12 x 0.33LTR" is a unit price, which
+// README.md gives as a limit.
+fn ends_pack_size(unit: Token) -> Bool {
+  unit.gap == 0 and unit_named(unit.key)?.is_for_packs == true and unit.key != "LTR"
 }
 
 // Returns the rate, and the position of its price.
@@ -375,10 +376,10 @@ fn read_rate(line: [Token], edit at: Int) -> (Rate, Int)? {
   }
 
   var price_at = at
-  if (line.get(at + 1)?.gap else 0) <= 1 { _ = skip(line, edit price_at, currency_codes) }
+  if (line.get(at + 1)?.gap else 0) <= 1 { skip_currency_code(line, edit price_at) }
   price = try unit_price_at(line, price_at)
   at = price_at + 1
-  _ = skip(line, edit at, currency_codes)
+  skip_currency_code(line, edit at)
   (Rate { price, per: read_per(line, edit at) else Quantity { count: 1 } }, price_at)
 }
 

@@ -30,6 +30,16 @@ test "sizes, percentages and prices aren't measures" {
   expect find_rate(tokens.split(line)) is none
 }
 
+test "the figure before a unit is a pack's size only in small units" {
+  expect find_rate(tokens.split("12 x 0.33{each("L", "litres", "ML", "g", "OZ")}")) is none
+  expect measure_in("12 x 0.33{each("KG", "lb", "GAL", "LTR")}").rate?.price == 0.33
+}
+
+test "a currency's code is passed over beside a unit price, even CAD" {
+  rate = each("# 0.50/lb", "0.50 #/lb").replace("#", each("USD", "CAD", "GBP", "EUR"))
+  expect spoken("2 lb @ {rate}") == "2 pounds at 50 cents per pound"
+}
+
 test "a product may be rounded either way, and no further" {
   third = measure_in("1 @ 3 FOR 1.00")
   expect third.fit(each(0.33, 0.34)) == :fits

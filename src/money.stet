@@ -14,6 +14,20 @@ pub table Currency | sign: Str | code: Str | one: Str | many: Str | one_cent: St
   euros            | "€"       | "EUR"     | "euro"   | "euros"   | "cent"        | "cents"
 }
 
+// The codes that are passed over beside a figure. Only those of a Currency show what it's in, so
+// "5.00 CAD" is spoken as the receipt's own.
+pub const currency_codes: List<Text> = Currency.all.map(currency => Text(currency.code)) + ["CAD"]
+
+pub fn is_currency_code(word: Str) -> Bool { currency_codes.any(code => code == word) }
+
+pub fn currency_with_code(code: Str) -> Currency? {
+  Currency.all.first_where(currency => currency.code == code)
+}
+
+pub fn currency_with_sign(sign: Str) -> Currency? {
+  Currency.all.first_where(currency => currency.sign == sign)
+}
+
 pub fn is_whole_cents(amount: Money) -> Bool { amount.units % units_per_cent == 0 }
 
 // Speech software may read "$1.05" as "dollar one point zero five", so this names both parts.

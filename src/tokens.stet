@@ -1,7 +1,7 @@
 // Splits a line into words, numbers and symbols, and remembers the columns that they stand in.
 import unicode
 import ./measures
-import ./money { Currency, Money }
+import ./money { Currency, Money, currency_with_sign }
 import ./names
 
 const tab_width = 8
@@ -163,7 +163,7 @@ fn pence_key(pieces: [Token], at: Size, has_liters: Bool) -> Text? {
     has_liters or digits.size > 2
   }
 
-  is_signed = currency_of(pieces.get(at - 2)?.key else "") is not none
+  is_signed = currency_with_sign(pieces.get(at - 2)?.key else "") is not none
   if is_unit_price and not is_signed { in_pounds(digits, true) } else { none }
 }
 
@@ -232,12 +232,12 @@ fn digits_end(chars: [Char], from: Size) -> Size {
 // of `before`, and `next` moves past them.
 fn read_number(edit token: Token, edit before: List<Token>, pieces: [Token], edit next: Int) {
   digits = copy token.key
-  var is_negative = false, currency = currency_of(before.last()?.key else "")
+  var is_negative = false, currency = currency_with_sign(before.last()?.key else "")
   if currency is none
       and token.gap == 0
       and before.size >= 2
       and before[before.size - 1].key == "-" {
-    currency = currency_of(before[before.size - 2].key)  // As in "$-1.00".
+    currency = currency_with_sign(before[before.size - 2].key)  // As in "$-1.00".
     if currency is not none {
       is_negative = true
       token.absorb_last(edit before)
@@ -251,7 +251,7 @@ fn read_number(edit token: Token, edit before: List<Token>, pieces: [Token], edi
       and pieces.get(next) is some(sign)
       and is_suffix(pieces, next, fraction.size) {
     is_in_cents = sign.key == "¢"
-    currency = currency_of(sign.key) else :dollars
+    currency = currency_with_sign(sign.key) else :dollars
     token.absorb_next(pieces, edit next)
   }
 
@@ -274,17 +274,13 @@ fn read_number(edit token: Token, edit before: List<Token>, pieces: [Token], edi
   token.figure = Figure { ..figure, value: if is_negative { -value } else { value } }
 }
 
-fn currency_of(sign: Str) -> Currency? {
-  Currency.all.first_where(currency => currency.sign == sign)
-}
-
 // Whether the piece at `at` is a currency sign that belongs to the number before it, as in "3,49
 // €".
 fn is_suffix(pieces: [Token], at: Size, places: Int) -> Bool {
   sign = pieces[at]
   if sign.key == "¢" { return sign.gap <= 1 and places <= 2 }
   leads_a_number = pieces.get(at + 1) is some(after) and after.gap == 0 and after.shape == :number
-  currency_of(sign.key) is not none
+  currency_with_sign(sign.key) is not none
     and not leads_a_number
     and (sign.gap == 0 or (sign.gap == 1 and places >= 2))
 }
@@ -344,21 +340,19 @@ fn absorb_minus(
 fn has_minus_past_code(token: Token, before: [Token], pieces: [Token], next: Size) -> Bool {
   if before is [.., dash, code] and dash.key == "-" and code.gap == 0 and code.shape == :word {
     is_country = token.gap == 0 and token.text.starts_with("$") and code.key.size <= 2
-    if is_country or (is_currency_code(code) and token.gap <= 1) {
+    if is_country or (names_a_currency(code) and token.gap <= 1) {
       return is_leading_minus(before[..before.size - 1], 0)
     }
   }
 
   pieces[next..] is [unit, minus, ..]
-    and is_currency_code(unit)
+    and names_a_currency(unit)
     and unit.gap <= 1
     and minus.key == "-"
     and is_trailing_minus(pieces, next + 1)
 }
 
-pub fn is_currency_code(token: Token) -> Bool {
-  Currency.all.any(currency => currency.code == token.key)
-}
+pub fn names_a_currency(token: Token) -> Bool { money.currency_with_code(token.key) is not none }
 
 // The dashes in "MILK - 3.49", "MILK-----3.49" and "8.00-22.00" aren't minus signs.
 fn is_leading_minus(before: [Token], gap_after: Int) -> Bool {

@@ -1,6 +1,7 @@
 // What a line's words say that it is. Words alone can mislead ("COLGATE TOTAL", "OIL CHANGE"), so
 // the line's place and the arithmetic have the last say.
 import ./lines { Line }
+import ./money
 import ./tokens { Token }
 
 pub type Topic =
@@ -59,8 +60,8 @@ const phone_words = word_set("APPLE GOOGLE SAMSUNG WALMART")
 const filler_words = word_set(
   "SUB GRAND NET ORDER SALE SALES PURCHASE TRANSACTION ITEM ITEMS YOU YOUR THE FOR ANY BUY "
     + "GET FREE OFF TODAY BEFORE EXCL STORE MEMBER CLUB LOYALTY DIGITAL INSTANT SENIOR EMPLOYEE "
-    + "MANUFACTURER BONUS STATE CITY COUNTY LOCAL SERVICE BOTTLE GIFT BACK USD CAD GBP EUR"
-)
+    + "MANUFACTURER BONUS STATE CITY COUNTY LOCAL SERVICE BOTTLE GIFT BACK"
+).union(Set.of(money.currency_codes))
 
 const register_words = [
   coupon_words,
