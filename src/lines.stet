@@ -88,7 +88,7 @@ pub fn read(text: Str, currency: Currency? = none, move: Move? = none) -> Receip
   // Pence don't show what currency a receipt is in, so they're read once that's known.
   notation = Notation {
     has_pence: usual == :pounds and rows.any(row => row.any(tokens.may_mark_pence)),
-    has_spaced_thousands: has_spaced_sum(rows),
+    has_spaced_thousands: thousands.are_spaced(rows),
   }
 
   if notation != Notation {} { rows = split_rows(printed, notation) }
@@ -146,24 +146,6 @@ fn split_rows(printed: [Str], notation: Notation) -> List<List<Token>> {
   List.filled_by(printed.size, at => tokens.split(printed[at], notation) catch _ {
     fail TooLarge { line: at + 1 }
   })
-}
-
-// "PHONE 15 799,00" could be a name and a price, but "TOTAL 1 299,00" shows that this receipt puts
-// a space after its thousands.
-fn has_spaced_sum(rows: [List<Token>]) -> Bool {
-  var is_sum = false
-  for row in rows {
-    // A figure with no label is for the one above, if that had no figure.
-    if row.first()?.shape == :word { is_sum = false }
-    for at, token in row {
-      is_sum = is_sum or wording.is_sum_word(token.key)
-      if is_sum and tokens.ends_spaced_figure(row, at) { return true }
-    }
-
-    if row.any(token => token.shape == :number) { is_sum = false }
-  }
-
-  false
 }
 
 // The flags that come before the row's amount.
@@ -291,7 +273,7 @@ fn Receipt.add_line(edit self, row: [Token], number: Int, follows_break: Bool) {
     ends_with_price,
     has_fraction: label.last_items(3)
       .any(token => token.figure is some(figure) and figure.places > 0),
-    may_lack_thousands: price is not none and may_lack_thousands(row, price_at),
+    may_lack_thousands: price is not none and thousands.may_be_lost(row, price_at),
     is_detail: names.is_detail(label) or names.is_code_and_flag(row),
     item_count: items.read_printed(row),
     may_be_flag: names.may_be_flag(row),
@@ -301,23 +283,6 @@ fn Receipt.add_line(edit self, row: [Token], number: Int, follows_break: Bool) {
   }
 
   @lines.push(line)
-}
-
-// The price is either part of "1 299.00", "1 200€" or "€1 200".
-fn may_lack_thousands(row: [Token], price_at: Size) -> Bool {
-  price = row[price_at]
-  is_end = row.get(price_at - 1) is some(before)
-    and before.text.size <= 3
-    and before.text.parse_digits(10) is not none
-    and price.gap == 1
-    and (price.key.find('.') == 3 or (price.key.size == 3 and price.text.starts_with(price.key)))
-  is_start = row.get(price_at + 1) is some(after)
-    and after.text.size == 3
-    and after.text.parse_digits(10) is not none
-    and after.gap == 1
-    and price.key.size <= 3
-    and price.text.ends_with(price.key)
-  is_end or is_start
 }
 
 fn without_leading_zeros(code: Str) -> Text { code[code.skip(0, "0")..] }

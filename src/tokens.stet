@@ -3,6 +3,7 @@ import unicode
 import ./measures
 import ./money { Currency, Money, currency_with_sign }
 import ./names
+import ./thousands
 
 const tab_width = 8
 
@@ -37,7 +38,7 @@ pub data Notation {
 pub fn split(line: Str, notation: Notation = Notation {}) -> List<Token> {
   var pieces = split_pieces(line)
   if notation.has_pence { pieces = with_pence_as_pounds(pieces) }
-  if notation.has_spaced_thousands { pieces = with_thousands_joined(pieces) }
+  if notation.has_spaced_thousands { pieces = thousands.close_up_spaced(pieces) }
   var tokens = List<Token>(), at = 0
   while at < pieces.size {
     var token = copy pieces[at]
@@ -84,44 +85,6 @@ pub fn split_pieces(line: Str) -> List<Token> {
   }
 
   pieces
-}
-
-// Whether the piece at `at` could be the end of a figure such as "1 299,00".
-pub fn ends_spaced_figure(pieces: [Token], at: Size) -> Bool {
-  pieces[at].key.bytes is [_, _, _, ',', _, _] and continues_figure(pieces, at)
-}
-
-// Whether three digits are one space after a number that could be their thousands. The 5 of "PS5"
-// couldn't.
-fn continues_figure(pieces: [Token], at: Size) -> Bool {
-  before = pieces.get(at - 1) else return false
-  pieces[at].shape == :number
-    and pieces[at].gap == 1
-    and pieces[at].key.cut(',').0.size == 3
-    and before.key.size <= 3
-    and before.key.parse_digits(10) is not none
-    and (before.gap > 0 or pieces.get(at - 2)?.shape != :word)
-}
-
-fn with_thousands_joined(pieces: [Token]) -> List<Token> {
-  var joined = List<Token>()
-  for at, piece in pieces {
-    var first = at
-    if ends_spaced_figure(pieces, at) {
-      while continues_figure(pieces, first) { first -= 1 }
-    }
-
-    groups = pieces[first..=at]
-    joined.truncate(joined.size - (groups.size - 1))
-    joined.push(Token {
-      ..pieces[first],
-      text: groups.map(group => group.text).join(" "),
-      key: groups.map(group => group.key).join(""),
-      end: piece.end,
-    })
-  }
-
-  joined
 }
 
 // Gives "75p" the pieces and the keys of "£0.75", and "145.9ppl" those of "£1.459/L", so that each
@@ -245,7 +208,7 @@ fn read_number(edit token: Token, edit before: List<Token>, pieces: [Token], edi
   }
 
   if currency is not none { token.absorb_last(edit before) }
-  (whole, fraction) = split_digits(digits, currency) else return
+  (whole, fraction) = thousands.split_digits(digits, currency) else return
   var is_in_cents = false
   if currency is none
       and pieces.get(next) is some(sign)
@@ -283,29 +246,6 @@ fn is_suffix(pieces: [Token], at: Size, places: Int) -> Bool {
   currency_with_sign(sign.key) is not none
     and not leads_a_number
     and (sign.gap == 0 or (sign.gap == 1 and places >= 2))
-}
-
-// Returns the digits before and after the decimal mark, which may be a point or a comma. Returns
-// none for what only resembles a number, such as the date 12.05.2026.
-fn split_digits(text: Str, currency: Currency?) -> (Text, Text)? {
-  groups = text.replace(",", ".").split('.').map(group => Text(group))
-  marks = text.bytes.filter(byte => not byte.is_digit())
-  mark = marks.last() else return (text, "")
-  last = groups[groups.size - 1]
-
-  // "1,250" is a weight in kilograms, and "$1,250" isn't. src/thousands.stet settles "€1,250".
-  has_no_fraction = if marks.size == 1 {
-    mark == ',' and last.size == 3 and currency is some(:dollars | :pounds)
-  } else {
-    marks[0] == mark
-  }
-
-  wholes = if has_no_fraction { groups[..] } else { groups[..groups.size - 1] }
-  if wholes.size > 1 and (wholes[0].size > 3 or wholes[1..].any(group => group.size != 3)) {
-    return none
-  }
-
-  (wholes.join(""), if has_no_fraction { "" } else { last })
 }
 
 // Takes in a minus that's written as -1.00, 1.00-, (1.00) or 1.00 CR, and says if there was one.
