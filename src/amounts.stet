@@ -1,5 +1,6 @@
 // Tells which of a row's figures are amounts, and what currency they're in.
 import ./attributes
+import ./flags
 import ./measures
 import ./money { Currency, Printed, currency_with_code }
 import ./names
@@ -17,9 +18,8 @@ pub fn is_amount(row: [Token], at: Size) -> Bool {
   if next.key is "%" | "FL" { return false }
   if (measures.unit_named(next.key) else :piece) == :piece { return true }
 
-  // An L or a G at the end of a line is a tax flag, unless it runs on from a name or is a size.
-  if at == 2 and attributes.is_attribute(row) { return false }
-  next.key.size == 1 and at + 2 == row.size and at > 0 and (next.gap > 0 or row[at].gap > 1)
+  is_size = at == 2 and attributes.is_attribute(row)  // As in "Size: 0.75 L".
+  not is_size and flags.is_unit_letter_after(row, at)
 }
 
 // The currency that most of the amounts show, or failing that, one whose code is printed anywhere.

@@ -1,5 +1,6 @@
 // Reads the counts that are printed with a name, as in "2 X COLA", "2 BURGER" and "SOUP QTY 3".
 import unicode
+import ./flags
 import ./layout { Row }
 import ./lines { Line }
 import ./measures { Unit }
@@ -38,7 +39,7 @@ pub fn find_labeled(line: Line) -> Counted? {
   number_at = if pieces.get(start + 1)?.key == ":" { start + 2 } else { start + 1 }
   count = try (try pieces.get(number_at)).text.parse_digits(10)
   is_last = pieces[number_at + 1..].all(
-    piece => piece.shape != :number and (piece.text.size <= 2 or piece.key is "EACH" | "PCS")
+    piece => piece.shape != :number and (flags.is_short(piece) or piece.key is "EACH" | "PCS")
   )
   if not is_last or count == 0 { return none }
   Counted { count, name: names.without(pieces, start, pieces.size) }

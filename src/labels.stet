@@ -1,13 +1,13 @@
 // Takes off the labels and marks that would pass for a name, as in "Item price: $20.00".
-import ./amounts
 import ./attributes
+import ./flags
 import ./names
 import ./tokens { Token }
 import ./wording
 
 // The row as it would be printed plainly.
 pub fn plain(take row: List<Token>, is_name_waiting: Bool) -> List<Token> {
-  if without_bracketed_flags(row, is_name_waiting) is some(bare) { row = bare }
+  if flags.without_bracketed(row, is_name_waiting) is some(bare) { row = bare }
   if without_number_word(row) is some(bare) { row = bare }
   if is_name_waiting and without_price_label(row) is some(bare) { row = bare }
   row
@@ -31,8 +31,11 @@ fn without_price_label(row: [Token]) -> List<Token>? {
   if figure.places < 2 and figure.currency is none { return none }
   if not (names.is_detail(row[..from]) or attributes.is_attribute(row)) { return none }
 
+  // With nothing before it, "3.00 G" would be a weight, so such a flag goes with the label.
+  end = if flags.is_unit_letter_after(row, to) { to + 1 } else { row.size }
+
   // An amount that runs on from its label takes its place. One that stands apart is in a column.
-  var rest = copy row[to..]
+  var rest = copy row[to..end]
   shift = if rest[0].gap <= 1 { rest[0].start - row[from].start } else { 0 }
   rest[0].gap = row[from].gap + rest[0].start - shift - row[from].start
   for edit token in rest {
@@ -40,8 +43,6 @@ fn without_price_label(row: [Token]) -> List<Token>? {
     token.end -= shift
   }
 
-  // With nothing before it, "3.00 G" would be a weight, and not a price and its flag.
-  if amounts.is_amount(row, to) and not amounts.is_amount(rest, 0) { rest.truncate(1) }
   row[..from] + rest
 }
 
@@ -53,7 +54,7 @@ pub fn without_code_label(label: [Token]) -> List<Token>? {
   if not names.is_code_label(label[from]) { return none }
   rest = label[..from] + label[code..]
   words = rest.filter(token => token.shape == :word and not wording.is_void_word(token.key))
-  if words.all(word => word.text.size <= 2) { rest } else { none }
+  if words.all(flags.is_short) { rest } else { none }
 }
 
 // Makes "ITEM 554433" of "ITEM NO. 554433" and "ITEM NUMBER 554433".
@@ -63,23 +64,4 @@ fn without_number_word(row: [Token]) -> List<Token>? {
   at = item + 2 + try row[item + 2..].find_where(token => token.shape != :symbol)
   if not row[at].text.bytes.all(byte => byte.is_digit()) { return none }
   row[..=item] + [Token { ..row[at], gap: 1 }] + row[at + 1..]
-}
-
-// The row without each flag such as the "<A>" of "STUD <A>". One may only begin it below a name.
-fn without_bracketed_flags(row: [Token], is_name_waiting: Bool) -> List<Token>? {
-  if not row.any(token => token.key == "<") { return none }
-  var kept = List<Token>(), at = 0
-  while at < row.size {
-    if (at > 0 or is_name_waiting)
-        and row[at..] is [open, letter, close, ..]
-        and (open.key, close.key) is ("<", ">")
-        and names.is_one_capital(letter) {
-      at += 3
-    } else {
-      kept.push(row[at])
-      at += 1
-    }
-  }
-
-  kept
 }

@@ -1,6 +1,7 @@
 // Reads a receipt's text into lines, and lists every amount that's printed on it.
 import ./amounts { Amount, is_amount }
 import ./attributes
+import ./flags
 import ./items
 import ./labels
 import ./measures { Count, Measure }
@@ -111,7 +112,7 @@ pub fn read(text: Str, currency: Currency? = none, move: Move? = none) -> Receip
     is_break = row.all(token => token.shape == :symbol)
     if receipt.tax_awaiting(rows, at) is some(tax) {
       receipt.lines.truncate(tax + 1)  // There are only flags in between.
-      receipt.extend_last_line(rows, row, flag_count(row))
+      receipt.extend_last_line(rows, row, flags.count_at_start(row))
     } else if receipt.ends_quantity(rows, at) {
       receipt.extend_last_line(rows, row)
     } else if not is_break {
@@ -148,16 +149,11 @@ fn split_rows(printed: [Str], notation: Notation) -> List<List<Token>> {
   })
 }
 
-// The flags that come before the row's amount.
-fn flag_count(row: [Token]) -> Size {
-  if names.is_flag_and_codes(row.first_items(1)) { 1 } else { 0 }
-}
-
 // Whether `rest` is just an amount with its flags or its currency, when it's read after a tax's
 // row. At the start of a line, "0.37 G" would be a weight.
 fn is_lone_amount(tax: [Token], rest: [Token]) -> Bool {
   is_amount(on_one_row(tax, rest), tax.size)
-    and are_flags(rest[1..])
+    and flags.may_follow_price(rest[1..])
     and not rest[1..].any(token => token.figure is some(figure) and figure.looks_like_money())
     and measures.find_rate(rest) is none
 }
@@ -165,9 +161,9 @@ fn is_lone_amount(tax: [Token], rest: [Token]) -> Bool {
 // If the row at `at` is the amount of a tax above it, returns that line's position. It has to show
 // no amount, or only the one that was taxed, and only blank lines and flags may come between.
 fn Receipt.tax_awaiting(self, rows: [List<Token>], at: Size) -> Size? {
-  rest = rows[at][flag_count(rows[at])..]
+  rest = rows[at][flags.count_at_start(rows[at])..]
   if rest.first()?.figure is none { return none }
-  above = try rows[..at].find_last_where(row => not row.is_empty() and not names.may_be_flag(row))
+  above = try rows[..at].find_last_where(row => not row.is_empty() and not flags.is_alone(row))
   tax = try @lines.find_last_where(line => not line.may_be_flag)
   line = @lines[tax]
   if line.number != above + 1 or wording.topic(line) != :tax { return none }
@@ -203,12 +199,12 @@ fn Receipt.amounts_on(self, last: Line) -> Size {
 
 // Reads the last line again, as if `rest` had been printed at the end of its row. The flags that
 // `rest` begins with are only quoted.
-fn Receipt.extend_last_line(edit self, rows: [List<Token>], rest: [Token], flags: Size = 0) {
+fn Receipt.extend_last_line(edit self, rows: [List<Token>], rest: [Token], flag_count: Size = 0) {
   line = @lines.pop() else panic("the caller has seen the line")
   row = rows[line.number - 1]
   @amounts.truncate(@amounts.size - @amounts_on(line))
   @quotes[line.number - 1] = names.quote(on_one_row(row, rest))
-  @add_line(on_one_row(row, rest[flags..]), line.number, line.follows_break)
+  @add_line(on_one_row(row, rest[flag_count..]), line.number, line.follows_break)
 }
 
 fn on_one_row(row: [Token], rest: [Token]) -> List<Token> {
@@ -241,7 +237,7 @@ fn Receipt.add_line(edit self, row: [Token], number: Int, follows_break: Bool) {
     }
   }
 
-  ends_with_price = price is not none and are_flags(row[price_at + 1..])
+  ends_with_price = price is not none and flags.may_follow_price(row[price_at + 1..])
   var label = List<Token>()
   for at, token in row[..if ends_with_price { price_at } else { row.size }] {
     // A round sum can be part of a name, as in "$25 GIFT CARD".
@@ -274,25 +270,18 @@ fn Receipt.add_line(edit self, row: [Token], number: Int, follows_break: Bool) {
     has_fraction: label.last_items(3)
       .any(token => token.figure is some(figure) and figure.places > 0),
     may_lack_thousands: price is not none and thousands.may_be_lost(row, price_at),
-    is_detail: names.is_detail(label) or names.is_code_and_flag(row),
+    is_detail: names.is_detail(label) or (row.size > 1 and flags.is_flag_and_codes(row)),
     item_count: items.read_printed(row),
-    may_be_flag: names.may_be_flag(row),
+    may_be_flag: flags.is_alone(row),
     is_price_label: labels.is_price_label(row),
     is_attribute: attributes.is_attribute(row),
-    may_be_flagged_price: price is not none and names.is_flag_and_codes(label),
+    may_be_flagged_price: price is not none and flags.is_flag_and_codes(label),
   }
 
   @lines.push(line)
 }
 
 fn without_leading_zeros(code: Str) -> Text { code[code.skip(0, "0")..] }
-
-fn are_flags(rest: [Token]) -> Bool {
-  rest.count(token => token.shape != :symbol) <= 2
-    and rest.all(
-      token => token.text.size <= 2 or token.key == "EACH" or money.is_currency_code(token.key)
-    )
-}
 
 fn percents_in(row: [Token]) -> List<Count> {
   var percents = List<Count>()

@@ -1,6 +1,7 @@
 // Weights, counts and unit prices, such as "2.14 lb @ 0.58/lb", and the multiplication that tests
 // them against a price.
 import ./amounts
+import ./flags
 import ./money { Currency, Money }
 import ./names
 import ./rules
@@ -168,7 +169,7 @@ pub fn find(row: [Token]) -> Found? {
 pub fn is_filler(token: Token) -> Bool {
   token.shape == :symbol
     or token.key is "WT" | "WEIGHT" | "NET" | "QTY" | "QUANTITY" | "MANUAL"
-    or (token.shape == :word and token.text.size == 1)
+    or flags.is_one_letter(token)
 }
 
 // Finds the first unit price in a line, with its quantity if there is one.
@@ -388,7 +389,7 @@ fn read_per(line: [Token], edit at: Int) -> Quantity? {
   if not skip(line, edit next, ["/", "PER"]) {
     // A lone letter is a tax flag, and "POUND" may begin a name.
     word = try line.get(at)
-    if word.key.size == 1 or is_long_unit(word) { return none }
+    if flags.is_unit_letter(word) or is_long_unit(word) { return none }
     return Quantity { count: 1, unit: try read_unit(line, edit at) }
   }
 

@@ -1,5 +1,6 @@
 // Turns a line's words into something that speech software reads well.
 import unicode
+import ./flags
 import ./measures
 import ./tokens { Token }
 
@@ -24,7 +25,11 @@ pub fn is_detail(label: [Token]) -> Bool {
   label.all(token => match token.shape {
     :symbol => true
     :number => is_code(token) or (numbers == 1 and token.text.bytes.all(byte => byte.is_digit()))
-    :word => if has_code { is_code_word(token) } else { numbers == 1 and is_count_word(token) }
+    :word => if has_code {
+      is_code_label(token) or flags.may_go_with_code(token)
+    } else {
+      numbers == 1 and is_count_word(token)
+    }
   })
 }
 
@@ -32,35 +37,9 @@ pub fn is_code_label(word: Token) -> Bool {
   word.key is "PLU" | "SKU" | "UPC" | "EAN" | "ITEM" | "CODE"
 }
 
-// A code's label, or a flag. Two letters that stand apart may be a name, as in "12345 OJ".
-fn is_code_word(word: Token) -> Bool {
-  is_code_label(word)
-    or (word.text == word.key and word.text.size <= if word.gap == 0 { 2 } else { 1 })
-}
-
 fn is_count_word(word: Token) -> Bool {
   word.key is "QTY" | "QUANTITY" | "X" or measures.unit_named(word.key) == :piece
 }
-
-// Whether the line holds only what may be a tax flag. Any other two letters are a name, as "OJ" is.
-pub fn may_be_flag(line: [Token]) -> Bool {
-  [word] = line else return false
-  word.text is "NF" | "FC" | "FT" | "TF" | "KF" | "PC" or is_one_capital(word)
-}
-
-pub fn is_one_capital(word: Token) -> Bool {
-  word.text.char_count() == 1 and word.text.chars.all(unicode.is_upper)
-}
-
-// Whether these are a flag, apart from any codes. Beside a code or a price, "PC" is more likely
-// what was bought.
-pub fn is_flag_and_codes(label: [Token]) -> Bool {
-  rest = label.filter(token => not is_code(token))
-  may_be_flag(rest) and rest[0].text != "PC"
-}
-
-// As in "004011 KF".
-pub fn is_code_and_flag(line: [Token]) -> Bool { line.size > 1 and is_flag_and_codes(line) }
 
 // The line as it was printed, with single spaces.
 pub fn quote(line: [Token]) -> Text { join(line, at => line[at].text) }
@@ -69,7 +48,7 @@ pub fn quote(line: [Token]) -> Text { join(line, at => line[at].text) }
 pub fn name(line: [Token]) -> Text {
   var kept = List<Token>()
   for at, token in line {
-    if not is_code(token) and not is_flag(line, at) { kept.push(token) }
+    if not is_code(token) and not flags.is_beside_name(line, at) { kept.push(token) }
   }
 
   first = kept.find_where(token => token.shape != :symbol) else return ""
@@ -99,21 +78,6 @@ pub fn joined(start: Str, rest: Str) -> Text {
   word = rest.cut(' ').0
   lowered = if word == unicode.upper(word) { Text(word) } else { unicode.lower(word) }
   "{start} {lowered}{rest[word.size..]}"
-}
-
-// Registers print a letter or two beside an item's code or in a column after its name, and "WT"
-// before what was weighed.
-fn is_flag(line: [Token], at: Size) -> Bool {
-  if line[at].shape != :word { return false }
-  if at == 0 and line[at].key == "WT" { return true }
-  if at == 0 and line[at].text.size == 1 { return line.get(1) is some(next) and is_code(next) }
-  is_last = at > 0 and at == line.size - 1
-  if is_last and line[at].text.size <= 2 and line[at].gap > 1 and line[at - 1].shape == :word {
-    return true
-  }
-
-  max_letters = if at == 1 { 1 } else { 2 }  // Two letters may be all the name there is.
-  is_last and line[at].text.size <= max_letters and is_code(line[at - 1])
 }
 
 // Speech software tends to spell out capitals, which only suits initials such as "GV".

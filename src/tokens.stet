@@ -1,5 +1,6 @@
 // Splits a line into words, numbers and symbols, and remembers the columns that they stand in.
 import unicode
+import ./flags
 import ./measures
 import ./money { Currency, Money, currency_with_sign }
 import ./names
@@ -309,7 +310,7 @@ fn is_trailing_minus(pieces: [Token], at: Size) -> Bool {
     return pieces[at].gap == 0 and after.gap > 0
   }
 
-  pieces[at].gap == 0 or (pieces[at].gap == 1 and after.shape == :word and after.text.size <= 2)
+  pieces[at].gap == 0 or (pieces[at].gap == 1 and after.shape == :word and flags.is_short(after))
 }
 
 fn Token.absorb_last(edit self, edit before: List<Token>) {
