@@ -2,12 +2,25 @@
 import ./attributes
 import ./flags
 import ./measures
-import ./money { Currency, Printed, currency_with_code }
+import ./money { Currency, Money, Printed, currency_with_code }
 import ./names
 import ./tokens { Token }
 
+// All of a receipt's amounts together stay below this, so that no sum of them can overflow.
+const max_sum: Money = 10_000_000_000_000
+
 // `id` is the amount's position in the receipt's list, and `line` is its line number.
 pub data Amount { id: Size, line: Int, value: Printed, currency: Currency }
+
+pub type TooLarge { pub line: Int }
+
+pub fn refuse_if_too_large(found: [Amount]) {
+  var sum: Money = 0
+  for amount in found {
+    sum += amount.value.abs()
+    if sum > max_sum { fail TooLarge { line: amount.line } }
+  }
+}
 
 // Percentages and sizes, such as 8.25% and 1.50 LB, only look like amounts.
 pub fn is_amount(row: [Token], at: Size) -> Bool {

@@ -4,17 +4,15 @@ import ./attributes
 import ./flags
 import ./items
 import ./labels
-import ./measures { Count, Measure }
+import ./measures { Count, Found, Measure }
 import ./money { Currency, Money }
 import ./names
 import ./naming
 import ./reversals
+import ./scanning { Move }
 import ./thousands
-import ./tokens { Notation, Token }
+import ./tokens { Token }
 import ./wording { Topic }
-
-// All of a receipt's amounts together stay below this, so that no sum of them can overflow.
-const max_sum: Money = 10_000_000_000_000
 
 pub data Line {
   number: Int,
@@ -49,9 +47,6 @@ pub data Line {
   may_be_returned: Bool = false,  // Nothing on its receipt was bought.
 }
 
-// The printed lines `first..=last` are read right above a later one, or else at the end.
-pub data Move { first: Int, last: Int, above: Int? }
-
 // Lines are numbered in the order that they're read. `printed_numbers` has the number to say for
 // each.
 pub data Receipt {
@@ -62,8 +57,6 @@ pub data Receipt {
   quotes: List<Text>,          // The text of every line, for quoting.
   unreadable: List<Int> = [],  // The lines where a currency sign has a figure that isn't an amount.
 }
-
-pub type TooLarge { pub line: Int }
 
 pub fn Line.value(self) -> Money { @price?.value else 0 }
 
@@ -79,24 +72,11 @@ pub fn Line.is_only_text(self) -> Bool {
 }
 
 pub fn read(text: Str, currency: Currency? = none, move: Move? = none) -> Receipt {
-  unified = text.replace("\r\n", "\n").replace("\r", "\n")
-  in_print = unified.lines()
-  printed_numbers = reading_order(in_print.size, move)
-  printed = printed_numbers.map(number => in_print[number - 1])
-  var rows = split_rows(printed, Notation {})
-  usual = currency else amounts.usual_currency(rows)
-
-  // Pence don't show what currency a receipt is in, so they're read once that's known.
-  notation = Notation {
-    has_pence: usual == :pounds and rows.any(row => row.any(tokens.may_mark_pence)),
-    has_spaced_thousands: thousands.are_spaced(rows),
-  }
-
-  if notation != Notation {} { rows = split_rows(printed, notation) }
-  thousands.settle(edit rows)
+  scan = scanning.scan(text, currency, move)
+  var rows = take scan.rows
   var receipt = Receipt {
-    printed_numbers,
-    currency: usual,
+    printed_numbers: scan.printed_numbers,
+    currency: scan.currency,
     amounts: [],
     lines: [],
     quotes: rows.map(row => names.quote(row)),
@@ -127,26 +107,8 @@ pub fn read(text: Str, currency: Currency? = none, move: Move? = none) -> Receip
 
   naming.close_up(edit receipt.lines)
   reversals.mark_announced(edit receipt.lines)
-  var sum: Money = 0
-  for amount in receipt.amounts {
-    sum += amount.value.abs()
-    if sum > max_sum { fail TooLarge { line: amount.line } }
-  }
-
+  amounts.refuse_if_too_large(receipt.amounts)
   receipt
-}
-
-fn reading_order(count: Size, move: Move?) -> List<Int> {
-  numbers = List.filled_by(count, at => at + 1)
-  Move { first, last, above } = move else return numbers
-  place = above.map(number => number - 1) else count
-  numbers[..first - 1] + numbers[last..place] + numbers[first - 1..last] + numbers[place..]
-}
-
-fn split_rows(printed: [Str], notation: Notation) -> List<List<Token>> {
-  List.filled_by(printed.size, at => tokens.split(printed[at], notation) catch _ {
-    fail TooLarge { line: at + 1 }
-  })
 }
 
 // Whether `rest` is just an amount with its flags or its currency, when it's read after a tax's
@@ -213,42 +175,69 @@ fn on_one_row(row: [Token], rest: [Token]) -> List<Token> {
   whole
 }
 
-fn Receipt.add_line(edit self, row: [Token], number: Int, follows_break: Bool) {
-  found = measures.find(row)
-  var rate: Amount? = none, others = List<Amount>(), price: Amount? = none, price_at = row.size
+// A row's amounts, by what each is to its line. `price_at` is the price's position in the row.
+data Figures {
+  rate: Amount? = none,
+  price: Amount? = none,
+  others: List<Amount> = [],
+  price_at: Size,
+}
+
+// Adds the row's amounts to `listed`, and sorts those that are in the receipt's currency. The rest
+// can't be added to them, so they stay unexplained.
+fn list_amounts(
+  row: [Token],
+  number: Int,
+  found: Found?,
+  usual: Currency,
+  edit listed: List<Amount>,
+) -> Figures {
+  var figures = Figures { price_at: row.size }
   for at, token in row {
     figure = token.figure else continue
     is_rate = found?.rate_at == at
-    if not is_rate and (found?.has(at) == true or not is_amount(row, at)) { continue }
-    currency = amounts.currency_at(row, at) else @currency
-    amount = Amount { id: @amounts.size, line: number, value: figure.value, currency }
-    @amounts.push(amount)
-
-    // It can't be added to the rest, so it stays unexplained.
-    if currency != @currency { continue }
+    if not is_rate and (is_in_measure(found, at) or not is_amount(row, at)) { continue }
+    currency = amounts.currency_at(row, at) else usual
+    amount = Amount { id: listed.size, line: number, value: figure.value, currency }
+    listed.push(amount)
+    if currency != usual { continue }
     if is_rate {
-      rate = amount
+      figures.rate = amount
     } else if money.is_whole_cents(amount.value) {
-      if price is some(earlier) { others.push(earlier) }
-      price = amount
-      price_at = at
+      if figures.price is some(earlier) { figures.others.push(earlier) }
+      figures.price = amount
+      figures.price_at = at
     } else {
-      others.push(amount)
+      figures.others.push(amount)
     }
   }
 
-  ends_with_price = price is not none and flags.may_follow_price(row[price_at + 1..])
+  figures
+}
+
+fn is_in_measure(found: Found?, at: Size) -> Bool { found is some(span) and span.has(at) }
+
+// What's left of a row without its amounts and its measure.
+fn label_of(row: [Token], found: Found?, price_at: Size, ends_with_price: Bool) -> List<Token> {
   var label = List<Token>()
   for at, token in row[..if ends_with_price { price_at } else { row.size }] {
     // A round sum can be part of a name, as in "$25 GIFT CARD".
     is_figure = at == price_at or (is_amount(row, at) and token.figure?.places != 0)
     leads_to_figure = token.key == "ON" and at + 1 < price_at and is_amount(row, at + 1)
-    if not is_figure and not leads_to_figure and found?.has(at) != true { label.push(token) }
+    if not is_figure and not leads_to_figure and not is_in_measure(found, at) { label.push(token) }
   }
 
-  if found is not none and label.all(measures.is_filler) { label.clear() }
-  if price is not none and label is [only] and tokens.names_a_currency(only) { label.clear() }
-  if labels.without_code_label(label) is some(bare) { label = bare }
+  if found is not none and label.all(measures.is_filler) { return [] }
+  if price_at < row.size and label is [only] and tokens.names_a_currency(only) { return [] }
+  labels.without_code_label(label) else label
+}
+
+fn Receipt.add_line(edit self, row: [Token], number: Int, follows_break: Bool) {
+  found = measures.find(row)
+  Figures { rate, price, others, price_at } =
+    list_amounts(row, number, found, @currency, edit @amounts)
+  ends_with_price = price is not none and flags.may_follow_price(row[price_at + 1..])
+  label = label_of(row, found, price_at, ends_with_price)
   line = Line {
     number,
     first_number: number,

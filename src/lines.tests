@@ -48,8 +48,8 @@ test "blank lines and rules are breaks, whatever ends a line" {
 }
 
 test "amounts that can't be added up are refused" {
-  expect read("A 1.00\nB 1000000000000.00") fails TooLarge { line: 2 }
-  expect read("A 999999999999.99\n".repeat(11)) fails TooLarge { line: 11 }
+  expect read("A 1.00\nB 1000000000000.00") fails amounts.TooLarge { line: 2 }
+  expect read("A 999999999999.99\n".repeat(11)) fails amounts.TooLarge { line: 11 }
 }
 
 test "pence are amounts only on a receipt in pounds" {

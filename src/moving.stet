@@ -1,7 +1,7 @@
 // Finds a total that's only printed above the items, and the place below them where it's read.
 import ./layout { Layout, Row }
-import ./lines { Move }
 import ./money { Money }
+import ./scanning { Move }
 import ./tenders
 import ./wording
 
