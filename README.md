@@ -93,6 +93,8 @@ read, and with 3 if the output can't be written.
   product that's indented under another and reads like a discount, such as "PROMO MUG", gives a
   false alarm.
 - A pack's size in LTR is taken for a unit price, so "COLA 12 x 0.33LTR 4.99" gives a false alarm.
+- A price's label isn't taken off below a weight such as "2.00 POUNDS" whose unit price is on the
+  next line. The purchase is then lost, and its amounts are unexplained. That's a known fault.
 - A count below a coupon may give a false alarm.
 - A bare number, as in "2 BURGER", stays in the name if it's the only purchase, if any other has no
   number, even a fee, or if the numbers run 1, 2, 3. And if every name begins with a number, as

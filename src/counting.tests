@@ -1,7 +1,7 @@
-import ./lines
+import ./receipts
 
 fn tally_of(rows: [Str]) -> Tally {
-  page = layout.study(lines.read(rows.join("\n")).lines)
+  page = layout.study(receipts.read(rows.join("\n")).lines)
   decide(page, regular.find_matches(page))
 }
 

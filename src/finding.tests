@@ -1,8 +1,8 @@
 // Prints amounts among other text, and expects each to be found and heard. The tests keep their own
 // list of what they printed, so they notice an amount that the program never saw.
 import ./hearing { heard, problems }
-import ./lines
 import ./money { Currency, Money }
+import ./receipts
 
 // The # stands for the digits.
 table Dress    | text: Str  | is_negative: Bool | currency: Currency {
@@ -103,7 +103,7 @@ fn print(rows: [Pieces]) -> Text {
 
 test "the amounts that are found are just those that were printed" (rows: List<Pieces>) {
   printed = rows.flat_map(row => row.filter_map(piece => piece.planted()))
-  receipt = lines.read(print(rows), :pounds)
+  receipt = receipts.read(print(rows), :pounds)
   expect receipt.unreadable == []
   expect receipt.amounts.map(amount => (Money(amount.value), amount.currency)) == printed
 }
@@ -166,7 +166,7 @@ test "codes beside amounts show a receipt's currency, as signs do" {
 
 test "a code that stands apart, or follows another figure, isn't an amount's" {
   expect problems([each("PALLET EUR   9.00", "SHOES 42 EUR 9.00"), "TOTAL $9.00"]) == []
-  expect lines.read("2.00 USD 1.85 EUR").amounts.map(amount => amount.currency)
+  expect receipts.read("2.00 USD 1.85 EUR").amounts.map(amount => amount.currency)
     == [:dollars, :euros]
 }
 
@@ -219,11 +219,11 @@ table Debit   | text: Str {
 test "a minus is kept, whichever dash it is and whatever stands beside it" (cents: Cents) {
   dash = each("-", "−", "–", "\u{2010}", "\u{2011}", "\u{2012}", "\u{ff0d}")
   figure = each(Debit.all).text.replace("~", dash).replace("#", Digits.point.print(cents))
-  expect lines.read("SHIRT  {figure}").lines[0].value() == Money.units(-100 * cents)
+  expect receipts.read("SHIRT  {figure}").lines[0].value() == Money.units(-100 * cents)
 }
 
 test "a hyphen in a name isn't a minus" {
-  expect lines.read(each("NON-US $2.00", "NON-US$2.00", "TEA - USD 2.00")).lines[0].value() == 2
+  expect receipts.read(each("NON-US $2.00", "NON-US$2.00", "TEA - USD 2.00")).lines[0].value() == 2
 }
 
 type Digits1To4 = List<Digit> where 1 <= it.size <= 4
@@ -328,7 +328,7 @@ test "a unit price in euros keeps its three places" (mills: Mills) {
     "UNIT PRICE #",
     "DIESEL  10  #  €{mills / 100}.{(mills % 100).zero_pad(2)}",
   )
-  expect lines.read(line.replace("#", figure)).amounts[0].value == Money.units(10 * mills)
+  expect receipts.read(line.replace("#", figure)).amounts[0].value == Money.units(10 * mills)
 }
 
 test "a total of whole thousands with a space in it never passes" (amount: Thousands) {

@@ -145,3 +145,7 @@ test "a coupon and a void find a name that a size has joined" {
 test "a size in liters isn't a price with the flag L" {
   expect purchases(["WINE", "Size: 0.75 L", "9.00"]) == ["Wine, size 0.75 liters: 9 dollars."]
 }
+
+test "a size with no name above it is a name itself" {
+  expect purchases(["Size: M", each("", "F", "Price"), "3.00"]) == ["Size: M: 3 dollars."]
+}

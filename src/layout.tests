@@ -1,4 +1,6 @@
-fn layout_of(rows: [Str]) -> Layout { study(lines.read(rows.join("\n")).lines) }
+import ./receipts
+
+fn layout_of(rows: [Str]) -> Layout { study(receipts.read(rows.join("\n")).lines) }
 
 fn sections(rows: [Str]) -> (Size, Size?, Size?) {
   layout = layout_of(rows)

@@ -1,15 +1,11 @@
-// Reads a receipt's text into lines, and lists every amount that's printed on it.
+// What one line of a receipt says: its name, codes, measure and amounts, and where they stand.
 import ./amounts { Amount, is_amount }
-import ./attributes
 import ./flags
 import ./items
 import ./labels
 import ./measures { Count, Found, Measure }
 import ./money { Currency, Money }
 import ./names
-import ./naming
-import ./reversals
-import ./scanning { Move }
 import ./thousands
 import ./tokens { Token }
 import ./wording { Topic }
@@ -36,26 +32,11 @@ pub data Line {
   may_lack_thousands: Bool,  // Its price is printed like a part of "1 299.00" or "€1 200".
   // Apart from amounts and a measure, it has at most a code, a count or a percentage.
   is_detail: Bool,
-  item_count: Int?,  // It's a line such as "ITEMS SOLD 8".
-  may_be_flag: Bool,
-  is_price_label: Bool,           // It only says "Price", "Item price" or "Your price".
-  is_attribute: Bool,             // It gives a size or a color.
-  may_be_flagged_price: Bool,     // What reads as the name for its price may be a flag.
+  item_count: Int?,               // It's a line such as "ITEMS SOLD 8".
   is_named_below: Bool = false,   // The next line has the name for its price.
   count: Int? = none,             // From a line such as "QTY 3" between its name and its price.
   announced: Topic? = none,       // What a line such as "VOID" right above it says that it is.
   may_be_returned: Bool = false,  // Nothing on its receipt was bought.
-}
-
-// Lines are numbered in the order that they're read. `printed_numbers` has the number to say for
-// each.
-pub data Receipt {
-  printed_numbers: List<Int>,
-  currency: Currency,
-  amounts: List<Amount>,
-  lines: List<Line>,           // Blank lines, rules and tax flags are left out.
-  quotes: List<Text>,          // The text of every line, for quoting.
-  unreadable: List<Int> = [],  // The lines where a currency sign has a figure that isn't an amount.
 }
 
 pub fn Line.value(self) -> Money { @price?.value else 0 }
@@ -67,112 +48,53 @@ pub fn Line.side_amounts(self) -> List<Amount> { @others + [@rate].filter_map(ra
 
 pub fn Line.has_name(self) -> Bool { not @words.is_empty() and not @name.is_empty() }
 
+pub fn Line.is_name(self) -> Bool { @price is none and @has_name() and not @is_detail }
+
+pub fn Line.lacks_name(self) -> Bool { @price is not none and (@is_detail or not @has_name()) }
+
 pub fn Line.is_only_text(self) -> Bool {
   @price is none and @measure is none and @others.is_empty()
 }
 
-pub fn read(text: Str, currency: Currency? = none, move: Move? = none) -> Receipt {
-  scan = scanning.scan(text, currency, move)
-  var rows = take scan.rows
-  var receipt = Receipt {
-    printed_numbers: scan.printed_numbers,
-    currency: scan.currency,
-    amounts: [],
-    lines: [],
-    quotes: rows.map(row => names.quote(row)),
+// Returns the row's line and its label, and adds its amounts to `listed`.
+pub fn read(
+  row: [Token],
+  number: Int,
+  follows_break: Bool,
+  currency: Currency,
+  edit listed: List<Amount>,
+) -> (Line, List<Token>) {
+  found = measures.find(row)
+  Figures { rate, price, others, price_at } =
+    list_amounts(row, number, found, currency, edit listed)
+  ends_with_price = price is not none and flags.may_follow_price(row[price_at + 1..])
+  label = label_of(row, found, price_at, ends_with_price)
+  line = Line {
+    number,
+    first_number: number,
+    indent: row[0].start,
+    follows_break,
+    name: names.name(label),
+    words: wording.words_in(label),
+    codes: label.filter(names.is_code).map(token => without_leading_zeros(token.text)),
+    percents: percents_in(row),
+    measure: if found?.rate_at is not none and rate is none { none } else { found?.measure },
+    may_be_fuel: found is not some(span) or span.may_be_fuel(row),
+    rate,
+    price,
+    others,
+    price_gap: row.get(price_at)?.gap else 0,
+    price_start: row.get(price_at)?.start else 0,
+    price_end: row.get(price_at)?.end else 0,
+    ends_with_price,
+    has_fraction: label.last_items(3)
+      .any(token => token.figure is some(figure) and figure.places > 0),
+    may_lack_thousands: price is not none and thousands.may_be_lost(row, price_at),
+    is_detail: names.is_detail(label) or (row.size > 1 and flags.is_flag_and_codes(row)),
+    item_count: items.read_printed(row),
   }
 
-  var follows_break = false, is_name_waiting = false
-  for at in 0..rows.size {
-    if amounts.has_unreadable_amount(rows[at]) { receipt.unreadable.push(at + 1) }
-    is_blank = rows[at].is_empty()
-    rows[at] = labels.plain(replace(edit rows[at], []), is_name_waiting)
-    row = rows[at]
-    if row.is_empty() and not is_blank { continue }  // It only had a flag.
-    is_break = row.all(token => token.shape == :symbol)
-    if receipt.tax_awaiting(rows, at) is some(tax) {
-      receipt.lines.truncate(tax + 1)  // There are only flags in between.
-      receipt.extend_last_line(rows, row, flags.count_at_start(row))
-    } else if receipt.ends_quantity(rows, at) {
-      receipt.extend_last_line(rows, row)
-    } else if not is_break {
-      receipt.add_line(row, at + 1, follows_break)
-    }
-
-    follows_break = is_break
-    if receipt.lines.last() is some(line) and not is_break {
-      is_name_waiting = naming.is_waiting_after(line, is_name_waiting)
-    }
-  }
-
-  naming.close_up(edit receipt.lines)
-  reversals.mark_announced(edit receipt.lines)
-  amounts.refuse_if_too_large(receipt.amounts)
-  receipt
-}
-
-// Whether `rest` is just an amount with its flags or its currency, when it's read after a tax's
-// row. At the start of a line, "0.37 G" would be a weight.
-fn is_lone_amount(tax: [Token], rest: [Token]) -> Bool {
-  is_amount(on_one_row(tax, rest), tax.size)
-    and flags.may_follow_price(rest[1..])
-    and not rest[1..].any(token => token.figure is some(figure) and figure.looks_like_money())
-    and measures.find_rate(rest) is none
-}
-
-// If the row at `at` is the amount of a tax above it, returns that line's position. It has to show
-// no amount, or only the one that was taxed, and only blank lines and flags may come between.
-fn Receipt.tax_awaiting(self, rows: [List<Token>], at: Size) -> Size? {
-  rest = rows[at][flags.count_at_start(rows[at])..]
-  if rest.first()?.figure is none { return none }
-  above = try rows[..at].find_last_where(row => not row.is_empty() and not flags.is_alone(row))
-  tax = try @lines.find_last_where(line => not line.may_be_flag)
-  line = @lines[tax]
-  if line.number != above + 1 or wording.topic(line) != :tax { return none }
-  count = @amounts_on(line)
-  is_waiting =
-    (count == 0 and wording.is_formal(line)) or (count == 1 and has_taxed_amount(rows[above]))
-  if is_waiting and is_lone_amount(rows[above], rest) { tax } else { none }
-}
-
-// Whether the row at `at` begins with the unit price for a quantity that's alone on the row above.
-fn Receipt.ends_quantity(self, rows: [List<Token>], at: Size) -> Bool {
-  @lines.last()?.number == at
-    and measures.is_lone_quantity(rows[at - 1])
-    and measures.find_rate(rows[at - 1] + rows[at])?.from == 0
-}
-
-// As in "TAX 7.5% on $4.94" and "TAX $2.18 @ 9.25%".
-fn has_taxed_amount(row: [Token]) -> Bool {
-  for at in 0..row.size {
-    is_before_percent = row[at + 1..] is [sign, number, percent, ..]
-      and sign.key == "@"
-      and number.shape == :number
-      and percent.key == "%"
-    if is_amount(row, at) and (row.get(at - 1)?.key == "ON" or is_before_percent) { return true }
-  }
-
-  false
-}
-
-fn Receipt.amounts_on(self, last: Line) -> Size {
-  @amounts.size - @amounts.partition_point(amount => amount.line < last.number)
-}
-
-// Reads the last line again, as if `rest` had been printed at the end of its row. The flags that
-// `rest` begins with are only quoted.
-fn Receipt.extend_last_line(edit self, rows: [List<Token>], rest: [Token], flag_count: Size = 0) {
-  line = @lines.pop() else panic("the caller has seen the line")
-  row = rows[line.number - 1]
-  @amounts.truncate(@amounts.size - @amounts_on(line))
-  @quotes[line.number - 1] = names.quote(on_one_row(row, rest))
-  @add_line(on_one_row(row, rest[flag_count..]), line.number, line.follows_break)
-}
-
-fn on_one_row(row: [Token], rest: [Token]) -> List<Token> {
-  var whole = row + rest
-  whole[row.size].gap = max(rest[0].gap, 1)
-  whole
+  (line, label)
 }
 
 // A row's amounts, by what each is to its line. `price_at` is the price's position in the row.
@@ -230,44 +152,6 @@ fn label_of(row: [Token], found: Found?, price_at: Size, ends_with_price: Bool) 
   if found is not none and label.all(measures.is_filler) { return [] }
   if price_at < row.size and label is [only] and tokens.names_a_currency(only) { return [] }
   labels.without_code_label(label) else label
-}
-
-fn Receipt.add_line(edit self, row: [Token], number: Int, follows_break: Bool) {
-  found = measures.find(row)
-  Figures { rate, price, others, price_at } =
-    list_amounts(row, number, found, @currency, edit @amounts)
-  ends_with_price = price is not none and flags.may_follow_price(row[price_at + 1..])
-  label = label_of(row, found, price_at, ends_with_price)
-  line = Line {
-    number,
-    first_number: number,
-    indent: row[0].start,
-    follows_break,
-    name: names.name(label),
-    words: wording.words_in(label),
-    codes: label.filter(names.is_code).map(token => without_leading_zeros(token.text)),
-    percents: percents_in(row),
-    measure: if found?.rate_at is not none and rate is none { none } else { found?.measure },
-    may_be_fuel: found is not some(span) or span.may_be_fuel(row),
-    rate,
-    price,
-    others,
-    price_gap: row.get(price_at)?.gap else 0,
-    price_start: row.get(price_at)?.start else 0,
-    price_end: row.get(price_at)?.end else 0,
-    ends_with_price,
-    has_fraction: label.last_items(3)
-      .any(token => token.figure is some(figure) and figure.places > 0),
-    may_lack_thousands: price is not none and thousands.may_be_lost(row, price_at),
-    is_detail: names.is_detail(label) or (row.size > 1 and flags.is_flag_and_codes(row)),
-    item_count: items.read_printed(row),
-    may_be_flag: flags.is_alone(row),
-    is_price_label: labels.is_price_label(row),
-    is_attribute: attributes.is_attribute(row),
-    may_be_flagged_price: price is not none and flags.is_flag_and_codes(label),
-  }
-
-  @lines.push(line)
 }
 
 fn without_leading_zeros(code: Str) -> Text { code[code.skip(0, "0")..] }

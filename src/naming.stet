@@ -1,7 +1,5 @@
 // Decides whose name a price has when it has none on its own line. The name that comes first has
 // it, unless the receipt shows that it prints names below their prices.
-import ./attributes
-import ./counts
 import ./lines { Line }
 import ./money { Money }
 import ./wording
@@ -14,69 +12,12 @@ data Run {
   is_contested: Bool,         // To read it the other way would take a price from a name above.
 }
 
-// Whether a name is waiting for its price below this line, given whether one was above it.
-pub fn is_waiting_after(line: Line, was_waiting: Bool) -> Bool {
-  if line.price is not none { return false }
-  if line.is_detail or line.is_attribute { was_waiting } else { line.has_name() }
-}
-
-// Takes out the words between a name and its price that would pass for another name. A tax flag or
-// a price's label is dropped, and a size or a color joins the name. Anywhere else, they're names.
-pub fn close_up(edit lines: List<Line>) {
-  var between = List<Size>(), pending = List<Size>(), waiting: Size? = none
-  for at in 0..lines.size {
-    if waiting is not none and lines[at].may_be_flagged_price { drop_name(edit lines[at]) }
-    is_extra = waiting is not none
-      and (lines[at].may_be_flag or lines[at].is_price_label or lines[at].is_attribute)
-    if is_extra { pending.push(at) }
-    if lines[at].price is none and (is_extra or lines[at].is_detail) { continue }
-    if waiting is some(name) and (is_extra or lacks_name(lines[at])) {
-      if pending.any(extra => lines[extra].is_attribute) { set_count_aside(edit lines[name]) }
-      for extra in pending {
-        if lines[extra].is_attribute { lines.edit_two(name, extra, join_attribute) }
-        if lines[extra].is_only_text() { between.push(extra) }
-      }
-    }
-
-    pending.clear()
-    waiting = if is_name(lines[at]) { at } else { none }
-  }
-
-  // A blank line beside one of these is inside a purchase, so it parts nothing.
-  for at in between { lines[at + 1].follows_break = false }
-  numbers = Set.of(between.map(at => lines[at].number))
-  lines.retain(line => not numbers.has(line.number))
-}
-
-fn join_attribute(edit name: Line, edit attribute: Line) {
-  set_count_aside(edit attribute)
-  name.name += attributes.name_suffix(attribute.name)
-  name.count = name.count else attribute.count
-  name.words.extend(attribute.words)
-  name.codes.extend(replace(edit attribute.codes, []))
-  name.percents.extend(replace(edit attribute.percents, []))
-  drop_name(edit attribute)
-}
-
-// "QTY 2" is only known for a count at the end of a name, so it comes out before more is added.
-fn set_count_aside(edit line: Line) {
-  counted = counts.find_labeled(line) else return
-  line.name = counted.name
-  line.count = counted.count
-}
-
-fn drop_name(edit line: Line) {
-  // A blank line can still part a weight from the text above it.
-  follows_break = line.follows_break and line.measure is not none
-  line = Line { ..line, name: "", words: [], is_detail: true, follows_break }
-}
-
 // The name above this price, if it lacks one and has only codes and measures in between.
 pub fn name_above(lines: [Line], at: Size) -> Size? {
-  if not lacks_name(lines[at]) { return none }
+  if not lines[at].lacks_name() { return none }
   above = try Size.of(block_start(lines, at) - 1)
   name = lines[above]
-  if is_name(name) and may_have_price(name, lines[at].value()) { above } else { none }
+  if name.is_name() and may_have_price(name, lines[at].value()) { above } else { none }
 }
 
 // An amount with a minus, below a product's name, is a discount, unless the product is going back.
@@ -91,7 +32,7 @@ pub fn named_below(lines: [Line]) -> Set<Size> {
   for run in take runs {
     below = run.prices[run.prices.size - 1] + 1
     if lines.get(below) is some(line)
-        and is_name(line)
+        and line.is_name()
         and line.is_only_text()
         and not taken.has(below) {
       open.push(run)
@@ -111,7 +52,7 @@ pub fn named_below(lines: [Line]) -> Set<Size> {
 fn find_runs(lines: [Line]) -> (List<Run>, Set<Size>) {
   var runs = List<Run>(), taken = Set<Size>()
   for at, line in lines {
-    if not lacks_name(line) or line.value() < 0 { continue }
+    if not line.lacks_name() or line.value() < 0 { continue }
     start = block_start(lines, at)
     is_measured = lines[start..=at].any(piece => piece.measure is not none)
     name = name_above(lines, at)
@@ -147,7 +88,7 @@ fn may_continue(above: Line, line: Line) -> Bool {
   above.price is some(price)
     and (price.value == line.value()
       or price.value == line.rate?.value
-      or (lacks_name(above) and above.measure is not none))
+      or (above.lacks_name() and above.measure is not none))
 }
 
 // Where the codes and measures that lead up to this line begin.
@@ -156,11 +97,3 @@ fn block_start(lines: [Line], at: Size) -> Size {
 }
 
 fn is_code_or_measure(line: Line) -> Bool { line.is_detail and line.price is none }
-
-fn lacks_name(line: Line) -> Bool {
-  line.price is not none and (line.is_detail or not line.has_name())
-}
-
-fn is_name(line: Line) -> Bool {
-  line.price is none and line.has_name() and not line.is_detail
-}

@@ -6,11 +6,12 @@ import ./items
 import ./joining
 import ./layout
 import ./levies
-import ./lines { Line, Receipt }
+import ./lines { Line }
 import ./money { Currency }
 import ./moving
 import ./neighbors
 import ./plan { Plan }
+import ./receipts { Receipt }
 import ./regular { Matches }
 import ./speech
 import ./summary
@@ -24,10 +25,10 @@ pub fn sentences(text: Str, currency: Currency? = none) -> List<Text> {
 
 // If the only total is above the items, the text is read again with the total below them.
 pub fn lay_out(text: Str, currency: Currency?) -> (Receipt, layout.Layout) {
-  receipt = lines.read(text, currency)
+  receipt = receipts.read(text, currency)
   page = layout.study(joining.join(receipt.lines))
   move = moving.find(page) else return (receipt, with_reversals(receipt, page))
-  moved = lines.read(text, currency, move)
+  moved = receipts.read(text, currency, move)
   (moved, with_reversals(moved, layout.study(joining.join(moved.lines))))
 }
 

@@ -5,10 +5,11 @@ import ./items
 import ./layout { Layout, Row }
 import ./ledger { Doubt, Entry, Finding, Ledger, Part }
 import ./levies { Excess }
-import ./lines { Line, Receipt }
+import ./lines { Line }
 import ./measures { Measure }
 import ./money { Money }
 import ./plan { LooseMeasure, Plan, Purchase, count_with, percent_off }
+import ./receipts { Receipt }
 import ./rules
 import ./wording
 

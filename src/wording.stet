@@ -2,6 +2,7 @@
 // the line's place and the arithmetic have the last say.
 import ./lines { Line }
 import ./money
+import ./receipts
 import ./tokens { Token }
 
 pub type Topic =
@@ -216,7 +217,7 @@ fn offer(line: Line) -> Topic? {
 }
 
 fn reading(label: Str) -> (Topic, Bool) {
-  line = lines.read("{label}   1.00").lines[0]
+  line = receipts.read("{label}   1.00").lines[0]
   (topic(line), is_formal(line))
 }
 

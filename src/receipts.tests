@@ -1,3 +1,5 @@
+import ./money { Money }
+
 fn only_line(text: Str) -> Line { read(text).lines[0] }
 
 test "a line is split into its name, measure and price" {
