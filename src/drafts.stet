@@ -4,6 +4,7 @@ import ./amounts { Amount }
 import ./attributes
 import ./counts
 import ./flags
+import ./items { CountLine }
 import ./labels
 import ./lines { Line }
 import ./money { Currency }
@@ -16,6 +17,7 @@ pub data Draft {
   line: Line,
   kind: Kind,
   amount_count: Size,
+  count_line: CountLine?,
   name_above: Size? = none,  // The draft that was waiting for its price when this one was read.
 }
 
@@ -30,7 +32,12 @@ pub fn Draft.new(
   listed_before = listed.size
   (line, label) = lines.read(row, number, follows_break, currency, edit listed)
   kind = kind_of(row, label, line)
-  Draft { line, kind, amount_count: listed.size - listed_before }
+  Draft {
+    line,
+    kind,
+    amount_count: listed.size - listed_before,
+    count_line: items.read_printed(row, number),
+  }
 }
 
 fn kind_of(row: [Token], label: [Token], line: Line) -> Kind {

@@ -1,6 +1,5 @@
 // Counts what should be in the shopper's bag, and tests the receipt's own count against that.
 import ./layout { Layout }
-import ./lines { Line }
 import ./plan { Plan, PrintedCount, Purchase, count_with }
 import ./rules
 import ./tokens { Token }
@@ -13,14 +12,19 @@ fn is_goods(purchase: Purchase) -> Bool {
   purchase.status == :bought and not purchase.is_fee_or_deposit
 }
 
-// The number on a line such as "# ITEMS SOLD 8". The one in "ITEM 554433" is a code.
-pub fn read_printed(row: [Token]) -> Int? {
+// A line such as "# ITEMS SOLD 8". It's noted as it was printed, since it may later be joined to
+// the amount below it.
+pub data CountLine { line: Int, number: Int }
+
+// The number in "ITEM 554433" is a code.
+pub fn read_printed(row: [Token], line: Int) -> CountLine? {
   if not row.any(token => token.key is "ITEM" | "ITEMS") { return none }
   parts = row.filter(token => token.shape != :symbol)
   if parts is [word, _] and word.key == "ITEM" { return none }
   [number] = parts.filter(token => not is_count_word(token.key)) else return none
   whole = try number.text.replace(",", "").parse_digits(10)
-  if number.text.has(',') and number.text != whole.with_commas() { none } else { whole }
+  if number.text.has(',') and number.text != whole.with_commas() { return none }
+  CountLine { line, number: whole }
 }
 
 fn is_count_word(word: Str) -> Bool {
@@ -28,12 +32,11 @@ fn is_count_word(word: Str) -> Bool {
     | "TRANSACTION"
 }
 
-// `lines` are as they were printed, since a count may have been joined to the amount below it.
-pub fn find_printed(plan: Plan, layout: Layout, lines: [Line]) -> PrintedCount? {
+pub fn find_printed(plan: Plan, layout: Layout, candidates: [CountLine]) -> PrintedCount? {
   last_void = layout.rows.last_where(row => row.topic == :void)?.line.number else 0
   last_item = max(plan.purchases.map(purchase => purchase.price.line).max() else 0, last_void)
-  line = try lines.first_where(line => line.number > last_item and line.item_count is not none)
-  PrintedCount { number: try line.item_count, fees: fees_and_deposits(plan, layout) }
+  found = try candidates.first_where(candidate => candidate.line > last_item)
+  PrintedCount { number: found.number, fees: fees_and_deposits(plan, layout) }
 }
 
 // A fee below the subtotal is for the whole order, and wasn't rung up.

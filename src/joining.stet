@@ -9,14 +9,15 @@ import ./naming
 import ./reversals
 import ./wording
 
-pub fn join(printed: [Line]) -> List<Line> {
+// If nothing was bought, any name may have a price with a minus.
+pub fn join(printed: [Line], is_nothing_bought: Bool = false) -> List<Line> {
   margin = layout.majority(printed.filter(is_named_item).map(line => line.indent))
-  named_below = naming.named_below(printed)
+  named_below = naming.named_below(printed, is_nothing_bought)
   var joined = List<Line>()
   for at, line in printed {
     if not line.follows_break
         and joined.last() is some(first)
-        and (completes(first, line)
+        and (completes(first, line, is_nothing_bought)
           or is_wrapped_name(first, line, margin)
           or extends(first, line, printed.get(at + 1)?.price?.value)) {
       joined[joined.size - 1] = merge(first, line)
@@ -27,7 +28,8 @@ pub fn join(printed: [Line]) -> List<Line> {
     last = joined.size - 1
     if named_below.has(at) {
       joined[last].is_named_below = true
-    } else if naming.name_above(joined, last) is some(name) and not is_left_to_sums(printed, at) {
+    } else if naming.name_above(joined, last, is_nothing_bought) is some(name)
+        and not is_left_to_sums(printed, at) {
       purchase = gather(joined.split_off(name))
       joined.push(purchase)
     }
@@ -48,7 +50,7 @@ fn is_named_item(line: Line) -> Bool {
 }
 
 // The second line has just what the first one lacks: its price, or the other half of its measure.
-fn completes(first: Line, second: Line) -> Bool {
+fn completes(first: Line, second: Line, is_nothing_bought: Bool) -> Bool {
   if first.price is not none or second.has_name() { return false }
   if second.measure is some(rest) {
     start = first.measure else return false
@@ -58,7 +60,9 @@ fn completes(first: Line, second: Line) -> Bool {
 
   // "STAFF 20%" and a bare "20%" introduce a discount, though no word says so.
   if second.value() < 0 and first.name.ends_with("%") { return true }
-  first.has_name() and second.price is not none and naming.may_have_price(first, second.value())
+  first.has_name()
+    and second.price is not none
+    and naming.may_have_price(first, second.value(), is_nothing_bought)
 }
 
 // A long name starts where the other items do, and goes on further in. A heading is different, as

@@ -157,15 +157,17 @@ fn find_total(rows: [Row]) -> Size? {
 // Prices line up on their right edge or their left. If they do neither, as when the text has lost
 // its spacing, any price that ends its line counts as being in the column.
 fn mark_price_column(edit rows: List<Row>, summary_end: Size) {
-  if rows.all(row => row.line.price_gap <= 1 and row.line.ends_with_price == row.is_priced()) {
+  if rows.all(
+    row => row.line.price_columns.gap <= 1 and row.line.ends_with_price == row.is_priced()
+  ) {
     return
   }
 
   var starts = List<Int>(), ends = List<Int>()
   for row in rows.first_items(summary_end + 1) {
     if row.may_be_item() or row.is_summary() {
-      starts.push(row.line.price_start)
-      ends.push(row.line.price_end)
+      starts.push(row.line.price_columns.start)
+      ends.push(row.line.price_columns.end)
     }
   }
 
@@ -174,7 +176,8 @@ fn mark_price_column(edit rows: List<Row>, summary_end: Size) {
   if left is none and right is none { return }
   for edit row in rows {
     row.is_in_column = row.is_priced()
-      and (is_near(row.line.price_start, left) or is_near(row.line.price_end, right))
+      and (is_near(row.line.price_columns.start, left)
+        or is_near(row.line.price_columns.end, right))
   }
 }
 

@@ -1,7 +1,6 @@
 // What one line of a receipt says: its name, codes, measure and amounts, and where they stand.
 import ./amounts { Amount, is_amount }
 import ./flags
-import ./items
 import ./labels
 import ./measures { Count, Found, Measure }
 import ./money { Currency, Money }
@@ -10,33 +9,38 @@ import ./thousands
 import ./tokens { Token }
 import ./wording { Topic }
 
+// The columns that a price stands in, and the blank ones before it. All are 0 if there's no price.
+pub data Columns { gap: Int = 0, start: Int = 0, end: Int = 0 }
+
 pub data Line {
+  // Where it stands.
   number: Int,
   first_number: Int,  // It differs if lines above were joined to this one.
   indent: Int,
   follows_break: Bool,  // A blank line or a rule comes before it.
+
+  // What it says.
   name: Text,
   words: List<Text>,  // The words of its name, in capitals, with a phone as "DEBIT".
   codes: List<Text>,  // Its item codes, without leading zeros.
   percents: List<Count>,
+  is_detail: Bool,     // In place of a name, it has at most a code, a count or a percentage.
+  has_fraction: Bool,  // It has something like 3.4, which may be what's left of a price.
+
+  // Its measure and its amounts.
   measure: Measure?,
   may_be_fuel: Bool,  // Nothing in its measure shows that a G is a gram.
   rate: Amount?,      // The measure's unit price.
   price: Amount?,     // The last amount, apart from the rate.
   others: List<Amount>,
-  price_gap: Int,  // The blank columns before the price.
-  price_start: Int,
-  price_end: Int,
+  price_columns: Columns,
   ends_with_price: Bool,
-  has_fraction: Bool,        // It has something like 3.4, which may be what's left of a price.
   may_lack_thousands: Bool,  // Its price is printed like a part of "1 299.00" or "€1 200".
-  // Apart from amounts and a measure, it has at most a code, a count or a percentage.
-  is_detail: Bool,
-  item_count: Int?,               // It's a line such as "ITEMS SOLD 8".
-  is_named_below: Bool = false,   // The next line has the name for its price.
-  count: Int? = none,             // From a line such as "QTY 3" between its name and its price.
-  announced: Topic? = none,       // What a line such as "VOID" right above it says that it is.
-  may_be_returned: Bool = false,  // Nothing on its receipt was bought.
+
+  // What the lines around it show.
+  is_named_below: Bool = false,  // The next line has the name for its price.
+  count: Int? = none,            // From a line such as "QTY 3" between its name and its price.
+  announced: Topic? = none,      // What a line such as "VOID" right above it says that it is.
 }
 
 pub fn Line.value(self) -> Money { @price?.value else 0 }
@@ -83,15 +87,12 @@ pub fn read(
     rate,
     price,
     others,
-    price_gap: row.get(price_at)?.gap else 0,
-    price_start: row.get(price_at)?.start else 0,
-    price_end: row.get(price_at)?.end else 0,
+    price_columns: row.get(price_at).map(columns_of) else Columns {},
     ends_with_price,
     has_fraction: label.last_items(3)
       .any(token => token.figure is some(figure) and figure.places > 0),
     may_lack_thousands: price is not none and thousands.may_be_lost(row, price_at),
     is_detail: names.is_detail(label) or (row.size > 1 and flags.is_flag_and_codes(row)),
-    item_count: items.read_printed(row),
   }
 
   (line, label)
@@ -152,6 +153,10 @@ fn label_of(row: [Token], found: Found?, price_at: Size, ends_with_price: Bool) 
   if found is not none and label.all(measures.is_filler) { return [] }
   if price_at < row.size and label is [only] and tokens.names_a_currency(only) { return [] }
   labels.without_code_label(label) else label
+}
+
+fn columns_of(token: Token) -> Columns {
+  Columns { gap: token.gap, start: token.start, end: token.end }
 }
 
 fn without_leading_zeros(code: Str) -> Text { code[code.skip(0, "0")..] }

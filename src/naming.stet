@@ -13,21 +13,25 @@ data Run {
 }
 
 // The name above this price, if it lacks one and has only codes and measures in between.
-pub fn name_above(lines: [Line], at: Size) -> Size? {
+pub fn name_above(lines: [Line], at: Size, is_nothing_bought: Bool) -> Size? {
   if not lines[at].lacks_name() { return none }
   above = try Size.of(block_start(lines, at) - 1)
   name = lines[above]
-  if name.is_name() and may_have_price(name, lines[at].value()) { above } else { none }
+  if name.is_name() and may_have_price(name, lines[at].value(), is_nothing_bought) {
+    above
+  } else {
+    none
+  }
 }
 
 // An amount with a minus, below a product's name, is a discount, unless the product is going back.
-pub fn may_have_price(name: Line, price: Money) -> Bool {
-  price >= 0 or wording.topic(name) != :plain or name.announced is not none or name.may_be_returned
+pub fn may_have_price(name: Line, price: Money, is_nothing_bought: Bool) -> Bool {
+  price >= 0 or wording.topic(name) != :plain or name.announced is not none or is_nothing_bought
 }
 
 // The prices whose name is on the next line.
-pub fn named_below(lines: [Line]) -> Set<Size> {
-  (runs, taken) = find_runs(lines)
+pub fn named_below(lines: [Line], is_nothing_bought: Bool) -> Set<Size> {
+  (runs, taken) = find_runs(lines, is_nothing_bought)
   var open = List<Run>(), names_first = 0
   for run in take runs {
     below = run.prices[run.prices.size - 1] + 1
@@ -49,13 +53,13 @@ pub fn named_below(lines: [Line]) -> Set<Size> {
 }
 
 // Also returns the names that are out of the question, as their own price follows with no measure.
-fn find_runs(lines: [Line]) -> (List<Run>, Set<Size>) {
+fn find_runs(lines: [Line], is_nothing_bought: Bool) -> (List<Run>, Set<Size>) {
   var runs = List<Run>(), taken = Set<Size>()
   for at, line in lines {
     if not line.lacks_name() or line.value() < 0 { continue }
     start = block_start(lines, at)
     is_measured = lines[start..=at].any(piece => piece.measure is not none)
-    name = name_above(lines, at)
+    name = name_above(lines, at, is_nothing_bought)
 
     // A blank line or a rule can part a price from the name above, and not from the one below.
     is_parted = lines[start].follows_break and lines.get(at + 1)?.follows_break == false

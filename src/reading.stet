@@ -6,7 +6,6 @@ import ./items
 import ./joining
 import ./layout
 import ./levies
-import ./lines { Line }
 import ./money { Currency }
 import ./moving
 import ./neighbors
@@ -36,8 +35,7 @@ pub fn lay_out(text: Str, currency: Currency?) -> (Receipt, layout.Layout) {
 // nothing was bought, a name keeps the amount with a minus below it, so the lines are joined again.
 fn with_reversals(receipt: Receipt, take page: layout.Layout) -> layout.Layout {
   if page.is_nothing_bought() {
-    returned = receipt.lines.map(line => Line { ..line, may_be_returned: true })
-    page = layout.study(joining.join(returned))
+    page = layout.study(joining.join(receipt.lines, is_nothing_bought: true))
   }
 
   page.mark_reversals()
@@ -84,6 +82,6 @@ fn draft(
   voids.undo(edit plan, page)
   summary.explain(edit plan, page, tally)
   plan.levies = levies.find(plan, page)
-  plan.printed_count = items.find_printed(plan, page, receipt.lines)
+  plan.printed_count = items.find_printed(plan, page, receipt.count_lines)
   plan
 }

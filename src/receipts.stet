@@ -2,6 +2,7 @@
 import ./amounts { Amount }
 import ./continuations { Continuation, on_one_row }
 import ./drafts { Draft, Wait }
+import ./items { CountLine }
 import ./labels
 import ./lines { Line }
 import ./money { Currency }
@@ -16,9 +17,10 @@ pub data Receipt {
   printed_numbers: List<Int>,
   currency: Currency,
   amounts: List<Amount>,
-  lines: List<Line>,           // Blank lines, rules and tax flags are left out.
-  quotes: List<Text>,          // The text of every line, for quoting.
-  unreadable: List<Int> = [],  // The lines where a currency sign has a figure that isn't an amount.
+  lines: List<Line>,   // Blank lines, rules and tax flags are left out.
+  quotes: List<Text>,  // The text of every line, for quoting.
+  count_lines: List<CountLine>,
+  unreadable: List<Int>,  // The lines where a currency sign has a figure that isn't an amount.
 }
 
 // What has been read so far. Each row loses its labels once it's reached.
@@ -40,6 +42,7 @@ pub fn read(text: Str, given: Currency? = none, move: Move? = none) -> Receipt {
   for at in 0..reader.rows.size { reader.read_row(at) }
   amounts.refuse_if_too_large(reader.amounts)
 
+  count_lines = reader.drafts.filter_map(draft => draft.count_line)
   var found = drafts.close_up(take reader.drafts)
   reversals.mark_announced(edit found)
   Receipt {
@@ -48,6 +51,7 @@ pub fn read(text: Str, given: Currency? = none, move: Move? = none) -> Receipt {
     amounts: take reader.amounts,
     lines: found,
     quotes: take reader.quotes,
+    count_lines,
     unreadable,
   }
 }
