@@ -156,7 +156,7 @@ fn options(
     }
   }
 
-  if is_item and may_repeat_a_price(layout.rows, at) { return [:skip, :add] }
+  if is_item and may_restate_a_price(layout.rows, at) { return [:skip, :add] }
   if not row.is_in_column and not row.line.ends_with_price { return [:skip, :add] }
   is_surely_bought =
     is_item and row.is_in_column and row.line.has_name() and row.topic is not :subtotal | :total
@@ -164,7 +164,7 @@ fn options(
 }
 
 // A measure with no name may print the price of the item beside it a second time.
-fn may_repeat_a_price(rows: [Row], at: Size) -> Bool {
+fn may_restate_a_price(rows: [Row], at: Size) -> Bool {
   line = rows[at].line
   line.measure is not none
     and not line.has_name()

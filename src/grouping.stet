@@ -19,7 +19,7 @@ pub fn find_purchases(edit plan: Plan, layout: Layout, tally: Tally) {
     if deposit_owner(plan, row) is some(owner) {
       plan.attach(price, owner, :deposit)
       if row.line.rate is some(rate) and row.line.measure is some(measure) {
-        plan.assign(rate, :repeat(:unit_price(measure, price.id)))
+        plan.assign(rate, :restatement(:unit_price(measure, price.id)))
       }
 
       continue
@@ -115,7 +115,7 @@ fn read_columns(edit plan: Plan, line: Line, owner: Size) {
   for other in line.others {
     original = if other.value == line.value() { line.price } else { line.rate }
     if not plan.is_used(other) and original is some(first) and first.value == other.value {
-      plan.assign(other, :repeat(:amount(first.id)))
+      plan.assign(other, :restatement(:amount(first.id)))
       break
     }
   }

@@ -88,7 +88,7 @@ fn extends(first: Line, second: Line, next_price: Money?) -> Bool {
     and second.value() != next_price
 }
 
-// A measure's own price may repeat that of an item close by, and then the text above it isn't its
+// A measure's own price may restate that of an item close by, and then the text above it isn't its
 // name. That text could also read like a discount or a sum. It only becomes the name once the sums
 // have shown the price to be a purchase.
 fn is_left_to_sums(printed: [Line], at: Size) -> Bool {

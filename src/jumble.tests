@@ -173,7 +173,7 @@ test "every amount is spoken, is part of a cost, or restates another" (rows: Lis
     amount = entry.amount
     words = amount.currency.say(amount.value.abs())
     match entry.role {
-      :part(_, :price | :deposit) | :repeat(_) => {}
+      :part(_, :price | :deposit) | :restatement(_) => {}
       :part(_, _) | :quoted if voided.has(amount.line) => expect said.contains(", not charged")
       :part(owner, :regular_price) =>
         expect said.contains(", regularly {amount.currency.say(regular_sum(text, owner))}")

@@ -122,7 +122,7 @@ pub fn find_from(rows: [Row], from: Size, is_wanted: fn(Row) -> Bool) -> Size? {
 }
 
 // A receipt can print several totals, as before and after a tip. The one that was paid is the last
-// before the payments, apart from repeats and the small totals of a table of taxes. One that's
+// before the payments, apart from restatements and the small totals of a table of taxes. One that's
 // above all the items only counts if there's none below them.
 fn find_total(rows: [Row]) -> Size? {
   first_item = rows.find_where(row => row.may_be_item() or row.line.value() < 0) else 0

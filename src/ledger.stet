@@ -3,7 +3,7 @@
 import ./amounts { Amount }
 import ./measures { Measure }
 import ./money { Money }
-import ./repeats { Checker, Original }
+import ./restatements { Checker, Original }
 import ./rules
 
 // What an amount is to the purchase that it belongs to.
@@ -44,9 +44,9 @@ pub type Role =
   | late_charge  // A tip or rounding that comes after the total, and is paid with it.
   | payment
   | change
-  | repeated_payment
-  | repeat(Original)  // It isn't spoken, unless it turns out not to equal the original.
-  | quoted            // It's read out as part of a measure, or of a discount's wording.
+  | restated_payment
+  | restatement(Original)  // It isn't spoken, unless it turns out not to equal the original.
+  | quoted                 // It's read out as part of a measure, or of a discount's wording.
   | unexplained
 
 pub data Entry { amount: Amount, role: Role }
@@ -216,7 +216,7 @@ pub fn Ledger.findings(self) -> List<Finding> {
     if entry.role == :stray_void { result.has(:stray_void(entry.amount)) }
   }
 
-  // Nor does a repeat that doesn't equal what it restates.
+  // Nor does a restatement that doesn't equal its original.
   claim every at, entry in @entries {
     if rules.is_unexplained(@entries, at) { result.has(:unexplained(entry)) }
   }
@@ -270,7 +270,7 @@ fn Ledger.unexplained(self) -> List<Finding> {
   var findings = List<Finding>()
   for at, entry in @entries {
     if entry.role == :unexplained
-        or (entry.role is :repeat(original) and not checker.is_borne_out(at, original)) {
+        or (entry.role is :restatement(original) and not checker.is_borne_out(at, original)) {
       findings.push(:unexplained(entry))
     }
   }

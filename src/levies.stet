@@ -20,7 +20,7 @@ pub fn find(plan: Plan, layout: Layout) -> List<Levy> {
     charge = match plan.entries[price.id].role {
       :tax | :included_tax | :charge | :late_charge => price.id
       :part(_, :price) if wording.is_fee(row.line) and not plan.is_voided(price) => price.id
-      :repeat(:amount(first)) if row.topic == :tax => first
+      :restatement(:amount(first)) if row.topic == :tax => first
       else => continue
     }
 
@@ -34,7 +34,7 @@ pub fn find(plan: Plan, layout: Layout) -> List<Levy> {
 
 // Such an amount is tested against the tax, or else it's read out.
 fn shows_taxed_amount(plan: Plan, line: Line) -> Bool {
-  line.others.any(other => plan.entries[other.id].role is :repeat(:taxed(_, _)) | :unexplained)
+  line.others.any(other => plan.entries[other.id].role is :restatement(:taxed(_, _)) | :unexplained)
 }
 
 pub fn excesses(levies: [Levy], books: Ledger, purchase_count: Size) -> List<Excess> {

@@ -170,7 +170,7 @@ test "a receipt that prints the weight and the price above the name is read that
   expect purchases(rows) == [apples, soup, "Tea: 2 dollars."]
 }
 
-test "text above a measure that repeats an item's price isn't a purchase" {
+test "text above a measure that restates an item's price isn't a purchase" {
   item = each("PANTRY\n3 @ 1.00  3.00\nSOUP  3.00", "SOUP  3.00\nORGANIC\n3 @ 1.00  3.00")
   expect purchases([item, "TOTAL  3.00"]) == [soup]
 }

@@ -33,7 +33,7 @@ fn print(paid: [Payment], last: Str) -> Text {
     + last
 }
 
-test "money that's paid by a new means is never taken for a repeat" (
+test "money that's paid by a new means is never taken for a restatement" (
   paid: Payments,
   extra: Payment,
   is_whole_bill: Bool,
@@ -44,7 +44,7 @@ test "money that's paid by a new means is never taken for a repeat" (
     == ["After any change, the payments are {dollars} dollars more than the total."]
 }
 
-test "a slip for any one payment, or for all of them, is a repeat" (paid: Payments, pick: u8) {
+test "a slip for any one payment, or for all of them, is a restatement" (paid: Payments, pick: u8) {
   Payment { way, dollars } = paid[Int(pick) % paid.size]
   (label, size) = each((way.text, dollars), (way.slip, dollars), ("TOTAL PAID", total(paid)))
   expect heard([print(paid, "{label} {size}.00")]).last_items(2)
@@ -154,7 +154,7 @@ test "cash back and change count once just if they're the same, and the payments
   expect (said.last() == "Everything adds up.") == (is_once or handed_back == cash_back + change)
 }
 
-test "change doesn't repeat change, and a balance allows for cash back once" {
+test "change doesn't restate change, and a balance allows for cash back once" {
   paid = "TEA 2.00\nTOTAL 2.00\nDEBIT 7.00"
   expect problems([paid, each("CHANGE 5.00\n", "CASH BACK 5.00\n").repeat(2)])
     == ["After any change, the payments are 5 dollars less than the total."]

@@ -83,7 +83,7 @@ pub fn percent_off(line: Line, purchases: [Purchase], named: [Size]) -> Count? {
 // A measure that could belong to any of these purchases.
 pub data LooseMeasure { line: Int, measure: Measure, candidates: List<Size> }
 
-// A tax, a fee or a tip whose percentage is on this row. If the row only repeats a tax, `entry` is
+// A tax, a fee or a tip whose percentage is on this row. If the row only restates a tax, `entry` is
 // the first one's.
 pub data Levy { row: Size, percent: Count, entry: Entry }
 

@@ -76,7 +76,7 @@ pub fn attach(edit plan: Plan, layout: Layout, around: [Neighbors]) {
     if row.is_formally(:net_price)
         and sides.both().first_where(side => plan.purchases[side].cost == amount.value)
           is some(owner) {
-      plan.assign(amount, :repeat(:cost(owner)))
+      plan.assign(amount, :restatement(:cost(owner)))
     } else if row.is_formally(:regular_price) and owner_of(plan, row, sides) is some(owner) {
       plan.attach(amount, owner, :regular_price)
     }

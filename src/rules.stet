@@ -5,7 +5,7 @@ import ./ledger { Entry, Role }
 import ./measures { Count, Measure, Quantity, Unit }
 import ./money { Money }
 import ./plan { Levy, PrintedCount, Purchase }
-import ./repeats { Original }
+import ./restatements { Original }
 
 // Every sum is right, and no amount is uncertain or unexplained.
 pub spec fn adds_up(entries: [Entry]) -> Bool {
@@ -181,9 +181,9 @@ pub spec fn restates(entries: [Entry], at: Size, original: Original) -> Bool {
   value = entries[at].amount.value
   above = entries[..at]
   match original {
-    // Two repeats can't vouch for each other.
+    // Two restatements can't vouch for each other.
     :amount(other) => entries.get(other) is some(first)
-      and first.role is not :repeat(_)
+      and first.role is not :restatement(_)
       and first.amount.value == value
     :savings_total(other) => entries.get(other) is some(first)
       and first.role == :savings_total
@@ -247,8 +247,8 @@ pub spec fn fits(measure: Measure, price: Money) -> Bool {
       or (rate.price > 0 and price.units % rate.price.units == 0))
 }
 
-// Whether the amount at this position has no use, or is filed as a repeat of what it doesn't equal.
+// Whether the amount at this position has no use, or is said to restate what it doesn't equal.
 pub spec fn is_unexplained(entries: [Entry], at: Size) -> Bool {
   entries[at].role == :unexplained
-    or (entries[at].role is :repeat(original) and not restates(entries, at, original))
+    or (entries[at].role is :restatement(original) and not restates(entries, at, original))
 }

@@ -295,7 +295,7 @@ fn Speaker.either(self, purchases: [Size]) -> Text {
 }
 
 // The sentence for an amount that isn't part of a purchase, unless it's a void, a problem or a
-// repeat.
+// restatement.
 fn Speaker.adjustment(self, entry: Entry) -> Text? {
   row = @row_of(entry.amount)
   line = row.line
@@ -313,10 +313,10 @@ fn Speaker.adjustment(self, entry: Entry) -> Text? {
     :subtotal_before_discounts => "Subtotal before discounts: {amount}."
     :total => "Total: {amount}."
     :payment => "{if @layout.is_refund() { "Refund" } else { "Payment" }}, {name}: {size}."
-    :repeated_payment => "Line {@number(line.number)} repeats the payment of {size}."
+    :restated_payment => "Line {@number(line.number)} repeats the payment of {size}."
     :change => "{name}: {size}."
     :part(_, _) | :void(_, _) | :stray_void => none
-    :uncertain_discount(_) | :uncertain_rate | :repeat(_) | :quoted | :unexplained => none
+    :uncertain_discount(_) | :uncertain_rate | :restatement(_) | :quoted | :unexplained => none
   }
 }
 

@@ -48,9 +48,9 @@ fn explain_sums(edit plan: Plan, layout: Layout, tally: Tally) {
     } else if row.is_formally(:payment) and not tenders.is_undone(row.line, layout.is_refund()) {
       plan.assign(price, :payment)
     } else if row.topic == :total and at < first_item and total is some(original) {
-      plan.assign(price, :repeat(:amount(original.id)))
+      plan.assign(price, :restatement(:amount(original.id)))
     } else if row.topic is :subtotal | :total {
-      plan.assign(price, :repeat(:sum(last_sum)))
+      plan.assign(price, :restatement(:sum(last_sum)))
       last_sum = price.id
     }
   }
@@ -91,13 +91,13 @@ fn explain_payments(edit plan: Plan, layout: Layout) {
     size = price.value.abs()
     tender = tenders.of(row.line)
     is_paid_up = due is some(sum) and paid.sum >= sum.abs() and not paid.means.is_empty()
-    is_repeat = is_paid_up and paid.may_include(size, tender, size == due)
+    is_restated = is_paid_up and paid.may_include(size, tender, size == due)
     is_reversal = price.value < 0
       and not layout.is_refund()
-      and without_minus.may_include(size, tender, is_repeat and size == due)
+      and without_minus.may_include(size, tender, is_restated and size == due)
     if row.topic == :payment and is_reversal { continue }
-    if row.topic == :payment and is_repeat {
-      plan.assign(price, :repeated_payment)  // A card slip says it again.
+    if row.topic == :payment and is_restated {
+      plan.assign(price, :restated_payment)  // A card slip says it again.
     } else if row.topic == :payment
         and (row.is_formal or not is_paid_up)
         and row.line.ends_with_price {
@@ -107,12 +107,14 @@ fn explain_payments(edit plan: Plan, layout: Layout) {
     } else if row.is_formally(:fee) and are_extras_paid {
       plan.assign(price, :late_charge)
     } else if row.topic == :total {
-      plan.assign(price, :repeat(:amount_due))
+      plan.assign(price, :restatement(:amount_due))
     }
   }
 
   if due is some(sum) and payments_in(plan) - change_once == sum.abs() {
-    for echo in echoes { plan.assign(echo.second, :repeat(:change(echo.first.id))) }
+    for echo in echoes {
+      plan.assign(echo.second, :restatement(:change(echo.first.id)))
+    }
   }
 
   for row in rows {
@@ -166,7 +168,7 @@ fn Tax.new(line: Line, amount: Amount) -> Tax {
 }
 
 // "TAX" may be "STATE TAX" again, but "CITY TAX" isn't. A total has to be that of them all.
-fn Tax.may_repeat(self, first: Tax) -> Bool {
+fn Tax.may_restate(self, first: Tax) -> Bool {
   @amount.value == first.amount.value
     and (first.is_total or not @is_total)
     and (@marks.has_all(first.marks) or first.marks.has_all(@marks))
@@ -195,10 +197,10 @@ fn explain_restated_taxes(edit plan: Plan, layout: Layout) {
     explain_taxed_amount(edit plan, row, price)
     if plan.is_used(price) { continue }
     tax = Tax(row.line, price)
-    if taxes.first_where(first => tax.may_repeat(first)) is some(first) {
-      plan.assign(price, :repeat(:amount(first.amount.id)))
+    if taxes.first_where(first => tax.may_restate(first)) is some(first) {
+      plan.assign(price, :restatement(:amount(first.amount.id)))
     } else if tax.is_sum_of(taxes) {
-      plan.assign(price, :repeat(:taxes))
+      plan.assign(price, :restatement(:taxes))
     } else if (not has_added_tax or wording.says_included(row.line))
         and (layout.is_refund() or may_be_included(row.line, charged)) {
       plan.assign(price, :included_tax)
@@ -215,7 +217,7 @@ fn may_be_included(tax: Line, charged: Money) -> Bool {
 // In "TAX 8% ON 12.00  0.96", the first amount is the one that was taxed.
 fn explain_taxed_amount(edit plan: Plan, row: Row, tax: Amount) {
   percent = row.line.percent() else return
-  for base in row.line.others { plan.assign(base, :repeat(:taxed(percent, tax.id))) }
+  for base in row.line.others { plan.assign(base, :restatement(:taxed(percent, tax.id))) }
 }
 
 // "YOU SAVED 3.00" may add up all the discounts, or those of one kind, and "REFUND -3.00" the
@@ -262,7 +264,7 @@ fn explain_savings_totals(edit plan: Plan, layout: Layout, tally: Tally) {
     if may_be_forgotten and sums.has(size) {
       leave_uncertain(edit plan, price, :not_taken_off)
     } else if spoken.get(size) is some(first) {
-      plan.assign(price, :repeat(:savings_total(first)))
+      plan.assign(price, :restatement(:savings_total(first)))
     } else if sums.has(size) or (size == returned and not wording.says_offer(row.line)) {
       plan.assign(price, :savings_total)
       spoken[size] = price.id

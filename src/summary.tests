@@ -100,14 +100,14 @@ test "a total after savings is checked as a subtotal" {
     == ["The subtotal is 10 cents more than the lines above add up to."]
 }
 
-test "paying again by other means isn't a repeat" {
+test "paying again by other means isn't a restatement" {
   expect problems(["TEA 2.00", "TOTAL 2.00", "CASH 2.00", "VISA 2.00"])
     == ["After any change, the payments are 2 dollars more than the total."]
   expect problems(["TEA 5.00", "TOTAL 5.00", "GIFT CARD 2.00", "VISA 3.00", "VISA 5.00"])
     == ["After any change, the payments are 5 dollars more than the total."]
 }
 
-test "a payment that's declined or undone is neither a payment nor a repeat" {
+test "a payment that's declined or undone is neither a payment nor a restatement" {
   expect problems(["TEA 2.00", "TOTAL 2.00", "VISA DECLINED 2.00", "CASH 2.00"])
     == [`Unexplained: 2 dollars on line 3, which reads "VISA DECLINED 2.00".`]
   expect problems(["TEA 2.00", "TOTAL 2.00", "VISA 2.00", "VISA REFUND -2.00"])

@@ -76,7 +76,7 @@ fn explain_unit_price(edit plan: Plan, layout: Layout, void_at: Size, owner: Siz
         and rate.value == first.value
         and not plan.is_used(rate)
         and row.is_measure_of(layout.rows[void_at]) {
-      plan.assign(rate, :repeat(:amount(first.id)))
+      plan.assign(rate, :restatement(:amount(first.id)))
       return
     }
   }

@@ -61,7 +61,7 @@ fn fits_price(measure: Measure, purchase: Purchase) -> Bool {
   measure.fit(purchase.price.value.abs()) == :fits
 }
 
-// A measure that repeats a price can only belong to a purchase with that price.
+// A measure that restates a price can only belong to a purchase with that price.
 fn candidates(plan: Plan, row: Row, sides: Neighbors) -> List<Size> {
   sides.both().filter(
     at => plan.purchases[at].measure is none
@@ -100,7 +100,7 @@ fn place_by_layout(edit plan: Plan, row: Row, sides: Neighbors, habit: Habit) {
     give(edit plan, row, owner)
   } else if not choices.is_empty() {
     if row.line.rate is some(rate) { plan.assign(rate, :uncertain_rate) }
-    repeat_price(edit plan, row, choices[0])
+    restate_price(edit plan, row, choices[0])
     plan.loose_measures.push(LooseMeasure {
       line: row.line.number,
       measure: measure_of(row),
@@ -133,11 +133,11 @@ fn give(edit plan: Plan, row: Row, owner: Size) {
   if is_at_odds_with_name(row, plan.purchases[owner]) { return }
   plan.purchases[owner].set_measure(measure_of(row))
   if row.line.rate is some(rate) { plan.attach(rate, owner, :rate) }
-  repeat_price(edit plan, row, owner)
+  restate_price(edit plan, row, owner)
 }
 
-fn repeat_price(edit plan: Plan, row: Row, owner: Size) {
+fn restate_price(edit plan: Plan, row: Row, owner: Size) {
   if row.line.price is some(price) and not plan.is_used(price) {
-    plan.assign(price, :repeat(:amount(plan.purchases[owner].price.id)))
+    plan.assign(price, :restatement(:amount(plan.purchases[owner].price.id)))
   }
 }

@@ -48,7 +48,7 @@ awk 'BEGIN { for (i = 0; i < 50000; i++) printf "1.00 " }' > wide
 "$PROGRAM" wide > out
 test "$(grep -c '^Unexplained: ' out)" = 1
 
-# The total is at the top, above many flags, split taxes, gift cards and repeats of cash back.
+# The total is at the top, above many flags, split taxes, gift cards and restated cash back.
 awk 'BEGIN {
   print "TOTAL 720000.00"
   for (i = 0; i < 20000; i++) print "FUEL\n10.000G @ 3.500/G\nNF 35.00"
@@ -70,7 +70,7 @@ awk 'BEGIN {
 "$PROGRAM" levied > out
 test "$(grep -c '^Fee 0%: 0 percent of 50002 dollars ' out)" = 50000
 
-# Each repeat is checked without adding up the receipt again.
+# Each restatement is checked without adding up the receipt again.
 awk 'BEGIN {
   for (i = 1; i <= 50000; i++) print "TEA 3.00\n  NOW 3.00\nSUBTOTAL " 3 * i ".00"
   print "TOTAL 150000.00"

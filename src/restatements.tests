@@ -20,7 +20,7 @@ table Sample   | right: Str | text: Str {
   savings      | "0.50"     | "TEA 2.00\n  COUPON -0.50\nTOTAL 1.50\nSAVINGS -0.50\nYOU SAVED #"
 }
 
-test "a repeat is left unsaid if it's right, and heard if it's a cent out" {
+test "a restatement is left unsaid if it's right, and heard if it's a cent out" {
   sample = each(Sample.all)
   right = Money.read(sample.right) else panic("the table has amounts")
   wrong = right + each(Money.units(100), Money.units(-100))
@@ -51,12 +51,12 @@ test "a balance allows for a payment above the total" {
     == [`Unexplained: 1 dollar on line 6, which reads "BALANCE DUE 1.00".`]
 }
 
-test "a tax doesn't repeat a product that has a tax in its name" {
+test "a tax doesn't restate a product that has a tax in its name" {
   expect heard(["TAX GUIDE 2.00", "JAM 10.00", "TOTAL 12.00", "TAX 2.00"])
     .has("Tax: 2 dollars, already included.")
 }
 
-test "another tax of the same amount isn't a repeat" {
+test "another tax of the same amount isn't a restatement" {
   expect heard(["HAM 9.00", "TOTAL 9.00", "VAT 20% 1.00", "VAT 5% 1.00"])[3..5]
     == ["VAT 20%: 1 dollar, already included.", "VAT 5%: 1 dollar, already included."]
   expect problems(["HAM 9.00", "GST 0.50", "TOTAL 9.50", "PST 0.50"])

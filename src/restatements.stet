@@ -1,11 +1,11 @@
-// Checks the amounts that are filed as repeats. They aren't spoken, so each has to be borne out by
-// the rest of the ledger.
+// Checks the amounts that are filed as restatements. They aren't spoken, so each has to be borne
+// out by the rest of the ledger.
 import ./ledger { Entry, Ledger }
 import ./measures { Count, Measure }
 import ./money { Money }
 import ./rules
 
-// What a repeat is said to restate. An amount is given by its position in the receipt's list.
+// What an amount is said to restate. Another is given by its position in the receipt's list.
 pub type Original =
   | amount(Size)
   | savings_total(Size)        // It may have the other sign.
@@ -17,8 +17,8 @@ pub type Original =
   | taxed(Count, Size)         // What this tax is that percentage of.
   | unit_price(Measure, Size)  // Of this deposit.
 
-// Every sum that a repeat can be tested against, so that a long receipt is only added up once. Each
-// list of sums has, at each position, what the amounts above it come to.
+// Every sum that a restatement can be tested against, so that a long receipt is only added up once.
+// Each list of sums has, at each position, what the amounts above it come to.
 pub type Checker {
   pub readonly entries: [Entry],
   costs: List<Money>,
@@ -84,7 +84,7 @@ pub fn Checker.is_borne_out(self, at: Size, original: Original) -> Bool {
   value = @entries[at].amount.value
   match original {
     :amount(other) =>
-      @entries[other].role is not :repeat(_) and @entries[other].amount.value == value
+      @entries[other].role is not :restatement(_) and @entries[other].amount.value == value
     :savings_total(other) =>
       @entries[other].role == :savings_total and @entries[other].amount.value.abs() == value.abs()
     :change(other) =>
