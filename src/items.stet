@@ -12,7 +12,7 @@ fn is_goods(purchase: Purchase) -> Bool {
   purchase.status == :bought and not purchase.is_fee_or_deposit
 }
 
-// A line such as "# ITEMS SOLD 8". It's noted as it was printed, since it may later be joined to
+// A line such as "# ITEMS SOLD 8". It's noted as it was printed, since it may later be merged with
 // the amount below it.
 pub data CountLine { line: Int, number: Int }
 

@@ -1,6 +1,6 @@
 // Receipts made of any lines in any order. Whatever the program makes of them, the rules must hold
 // for what it says.
-import ./bundles
+import ./repeats
 import ./hearing { announced, purchase_sentences }
 import ./ledger { Entry }
 import ./money { Money }
@@ -95,7 +95,7 @@ fn voided_lines(text: Str) -> List<Int> {
 fn regular_sum(text: Str, owner: Size) -> Money {
   (receipt, page) = lay_out(text, :dollars)
   purchases = interpret(receipt, page).purchases
-  bundle = bundles.find(purchases).first_where(found => found.has(owner)) else panic("it's in one")
+  bundle = repeats.join(purchases).first_where(found => found.has(owner)) else panic("it's in one")
   bundle.sum(at => purchases[at].regular_price else 0)
 }
 

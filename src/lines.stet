@@ -15,7 +15,7 @@ pub data Columns { gap: Int = 0, start: Int = 0, end: Int = 0 }
 pub data Line {
   // Where it stands.
   number: Int,
-  first_number: Int,  // It differs if lines above were joined to this one.
+  first_number: Int,  // It differs if lines above were merged into this one.
   indent: Int,
   follows_break: Bool,  // A blank line or a rule comes before it.
 

@@ -73,7 +73,7 @@ pub fn without(pieces: [Token], from: Size, to: Size) -> Text {
 }
 
 // Puts two halves of a name together. The second loses its capital, unless it starts with initials.
-pub fn joined(start: Str, rest: Str) -> Text {
+pub fn merged(start: Str, rest: Str) -> Text {
   if start.is_empty() or rest.is_empty() { return "{start}{rest}" }
   word = rest.cut(' ').0
   lowered = if word == unicode.upper(word) { Text(word) } else { unicode.lower(word) }

@@ -3,7 +3,7 @@ import ./counting { Tally }
 import ./discounts
 import ./grouping
 import ./items
-import ./joining
+import ./merging
 import ./layout
 import ./levies
 import ./money { Currency }
@@ -25,17 +25,17 @@ pub fn sentences(text: Str, currency: Currency? = none) -> List<Text> {
 // If the only total is above the items, the text is read again with the total below them.
 pub fn lay_out(text: Str, currency: Currency?) -> (Receipt, layout.Layout) {
   receipt = receipts.read(text, currency)
-  page = layout.study(joining.join(receipt.lines))
+  page = layout.study(merging.merge_pieces(receipt.lines))
   move = moving.find(page) else return (receipt, with_reversals(receipt, page))
   moved = receipts.read(text, currency, move)
-  (moved, with_reversals(moved, layout.study(joining.join(moved.lines))))
+  (moved, with_reversals(moved, layout.study(merging.merge_pieces(moved.lines))))
 }
 
 // This has to wait until the total is in its place, since that shows where the items end. If
-// nothing was bought, a name keeps the amount with a minus below it, so the lines are joined again.
+// nothing was bought, a name keeps the amount with a minus below it, so the lines are merged again.
 fn with_reversals(receipt: Receipt, take page: layout.Layout) -> layout.Layout {
   if page.is_nothing_bought() {
-    page = layout.study(joining.join(receipt.lines, is_nothing_bought: true))
+    page = layout.study(merging.merge_pieces(receipt.lines, is_nothing_bought: true))
   }
 
   page.mark_reversals()

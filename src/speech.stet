@@ -1,6 +1,6 @@
 // Puts the ledger into short sentences: the purchases, then the sums, and last whatever is wrong.
 import ./amounts { Amount }
-import ./bundles { Bundle }
+import ./repeats { Bundle }
 import ./items
 import ./layout { Layout, Row }
 import ./ledger { Doubt, Entry, Finding, Ledger, Part }
@@ -51,7 +51,7 @@ pub fn say(receipt: Receipt, layout: Layout, plan: Plan) -> List<Text> {
     ledger: books,
   }
 
-  in_order = bundles.find(plan.purchases).sorted_by(bundle => plan.purchases[bundle[0]].row)
+  in_order = repeats.join(plan.purchases).sorted_by(bundle => plan.purchases[bundle[0]].row)
   var sentences: List<Text> = [overview(plan, in_order)]
   for bundle in in_order { sentences.push(speaker.purchase(bundle)) }
   sentences.append(speaker.ledger.others.filter_map(entry => speaker.adjustment(entry)))

@@ -10,7 +10,7 @@ pub type Bundle = List<Size>
 
 type Key = repeat(name: Text, price: Money) | alone(Size)
 
-pub fn find(purchases: [Purchase]) -> List<Bundle> {
+pub fn join(purchases: [Purchase]) -> List<Bundle> {
   // No purchase, voided purchase or return is lost, or is heard twice.
   claim every at in 0..purchases.size { result.any(bundle => bundle.has(at)) }
   claim every bundle in result {

@@ -1,4 +1,4 @@
-// Joins lines that can only be pieces of one, such as a name and the weight and price below it.
+// Merges lines that can only be pieces of one, such as a name and the weight and price below it.
 import ./counts
 import ./layout
 import ./lines { Line }
@@ -10,39 +10,39 @@ import ./reversals
 import ./wording
 
 // If nothing was bought, any name may have a price with a minus.
-pub fn join(printed: [Line], is_nothing_bought: Bool = false) -> List<Line> {
+pub fn merge_pieces(printed: [Line], is_nothing_bought: Bool = false) -> List<Line> {
   margin = layout.majority(printed.filter(is_named_item).map(line => line.indent))
   named_below = naming.named_below(printed, is_nothing_bought)
-  var joined = List<Line>()
+  var merged = List<Line>()
   for at, line in printed {
     if not line.follows_break
-        and joined.last() is some(first)
+        and merged.last() is some(first)
         and (completes(first, line, is_nothing_bought)
           or is_wrapped_name(first, line, margin)
           or extends(first, line, printed.get(at + 1)?.price?.value)) {
-      joined[joined.size - 1] = merge(first, line)
+      merged[merged.size - 1] = merge(first, line)
     } else {
-      joined.push(line)
+      merged.push(line)
     }
 
-    last = joined.size - 1
+    last = merged.size - 1
     if named_below.has(at) {
-      joined[last].is_named_below = true
-    } else if naming.name_above(joined, last, is_nothing_bought) is some(name)
+      merged[last].is_named_below = true
+    } else if naming.name_above(merged, last, is_nothing_bought) is some(name)
         and not is_left_to_sums(printed, at) {
-      purchase = gather(joined.split_off(name))
-      joined.push(purchase)
+      purchase = gather(merged.split_off(name))
+      merged.push(purchase)
     }
   }
 
   // A quantity and its unit price may have been on two lines, so a G is only settled now.
-  for edit line in joined {
+  for edit line in merged {
     if line.may_be_fuel and line.rate?.currency == :dollars {
       line.measure = line.measure.map(measure => measure.as_fuel())
     }
   }
 
-  joined
+  merged
 }
 
 fn is_named_item(line: Line) -> Bool {
@@ -134,7 +134,7 @@ fn merge(take first: Line, second: Line) -> Line {
     first_number: first.first_number,
     indent: first.indent,
     follows_break: first.follows_break,
-    name: names.joined(first.name, second.name),
+    name: names.merged(first.name, second.name),
     words: first.words + second.words,
     codes: first.codes + second.codes,
     percents: first.percents + second.percents,
