@@ -1,6 +1,5 @@
 // Decides whose each discount is. A mention of an item, a percentage that multiplies out and the
 // layout all give evidence. Where they give none, or disagree, the discount is left uncertain.
-import ./counting { Tally }
 import ./layout { Layout, Row }
 import ./ledger { Doubt, Reason }
 import ./measures { Count }
@@ -9,6 +8,7 @@ import ./money { Money }
 import ./neighbors { Habit, Neighbors }
 import ./plan { Plan, Purchase, percent_off }
 import ./regular { Matches }
+import ./treatments { Tally }
 import ./voids { Outcome }
 
 type Verdict =
@@ -61,7 +61,7 @@ pub fn attach(
       })
     }
 
-    sum_above += counting.effect(row, tally.treatments[at])
+    sum_above += treatments.effect(row, tally.treatments[at])
   }
 
   // Lines that are set in from the items may go one way, and those that are level another.

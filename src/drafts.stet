@@ -2,12 +2,12 @@
 // dropped, and a size or a color joins the name. Anywhere else, they're names.
 import ./amounts { Amount }
 import ./attributes
-import ./counts
 import ./flags
 import ./items { CountLine }
 import ./labels
 import ./lines { Line }
 import ./money { Currency }
+import ./name_counts
 import ./tokens { Token }
 
 // What a line is if a name is waiting above it. A flagged price has only a flag for its name.
@@ -122,7 +122,7 @@ fn join_attribute(edit name: Line, edit attribute: Line) {
 
 // "QTY 2" is only known for a count at the end of a name, so it comes out before more is added.
 fn set_count_aside(edit line: Line) {
-  counted = counts.find_labeled(line) else return
+  counted = name_counts.find_labeled(line) else return
   line.name = counted.name
   line.count = counted.count
 }

@@ -1,13 +1,13 @@
 // Finds the purchases among the rows, with their names and the other figures on their own lines.
 import ./amounts { Amount }
-import ./counting { Tally }
-import ./counts
 import ./layout { Layout, Row }
 import ./lines { Line }
 import ./measures { Count, Measure, Quantity, Rate, SmallCount }
-import ./names
+import ./name_counts
 import ./plan { Plan, Purchase, Status }
 import ./reversals
+import ./spoken_names
+import ./treatments { Tally }
 import ./wording
 
 pub fn find_purchases(edit plan: Plan, layout: Layout, tally: Tally) {
@@ -30,7 +30,7 @@ pub fn find_purchases(edit plan: Plan, layout: Layout, tally: Tally) {
     add(edit plan, named, at, price, :bought)
   }
 
-  plan.has_bare_counts = counts.are_bare(bought, rows)
+  plan.has_bare_counts = name_counts.are_bare(bought, rows)
   read_counts(edit plan, rows, bought)
 }
 
@@ -46,7 +46,7 @@ pub fn find_returns(edit plan: Plan, layout: Layout) {
     returned.push(named)
   }
 
-  if is_nothing_bought { plan.has_bare_counts = counts.are_bare(returned, rows) }
+  if is_nothing_bought { plan.has_bare_counts = name_counts.are_bare(returned, rows) }
   read_counts(edit plan, rows, returned)
 }
 
@@ -71,7 +71,7 @@ fn add(edit plan: Plan, named: Line, row: Size, price: Amount, status: Status) {
 fn read_counts(edit plan: Plan, rows: [Row], named: [Line]) {
   for at, line in named {
     owner = plan.purchases.size - named.size + at
-    if counts.find(line, plan.has_bare_counts) is some(counted) {
+    if name_counts.find(line, plan.has_bare_counts) is some(counted) {
       plan.purchases[owner].name = counted.name
       plan.purchases[owner].count = counted.count
     }
@@ -128,7 +128,7 @@ fn possible_counts(line: Line, purchase: Purchase) -> List<(Count, Text)> {
   if line.others is [weight, _] { figures.push((Count.units(weight.value.units), name)) }
   if purchase.count is some(count) { figures.push((Count(count), name)) }
   if name.cut(' ') is (first, some(rest)) and Count.read(first) is some(count) {
-    figures.push((count, names.capitalized(rest)))
+    figures.push((count, spoken_names.capitalized(rest)))
   }
 
   if name.cut_last(' ') is (rest, some(last)) and Count.read(last) is some(count) {

@@ -1,10 +1,10 @@
 // Receipts made of any lines in any order. Whatever the program makes of them, the rules must hold
 // for what it says.
-import ./repeats
 import ./hearing { announced, purchase_sentences }
 import ./ledger { Entry }
 import ./money { Money }
 import ./reading { interpret, lay_out, sentences }
+import ./repeats
 import ./speech
 
 table Label      | text: Str {

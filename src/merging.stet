@@ -1,18 +1,18 @@
 // Merges lines that can only be pieces of one, such as a name and the weight and price below it.
-import ./counts
 import ./layout
 import ./lines { Line }
 import ./measures { Measure }
 import ./money { Money }
-import ./names
-import ./naming
+import ./name_counts
+import ./name_pairing
 import ./reversals
+import ./spoken_names
 import ./wording
 
 // If nothing was bought, any name may have a price with a minus.
 pub fn merge_pieces(printed: [Line], is_nothing_bought: Bool = false) -> List<Line> {
   margin = layout.majority(printed.filter(is_named_item).map(line => line.indent))
-  named_below = naming.named_below(printed, is_nothing_bought)
+  named_below = name_pairing.named_below(printed, is_nothing_bought)
   var merged = List<Line>()
   for at, line in printed {
     if not line.follows_break
@@ -28,7 +28,7 @@ pub fn merge_pieces(printed: [Line], is_nothing_bought: Bool = false) -> List<Li
     last = merged.size - 1
     if named_below.has(at) {
       merged[last].is_named_below = true
-    } else if naming.name_above(merged, last, is_nothing_bought) is some(name)
+    } else if name_pairing.name_above(merged, last, is_nothing_bought) is some(name)
         and not is_left_to_sums(printed, at) {
       purchase = gather(merged.split_off(name))
       merged.push(purchase)
@@ -62,7 +62,7 @@ fn completes(first: Line, second: Line, is_nothing_bought: Bool) -> Bool {
   if second.value() < 0 and first.name.ends_with("%") { return true }
   first.has_name()
     and second.price is not none
-    and naming.may_have_price(first, second.value(), is_nothing_bought)
+    and name_pairing.may_have_price(first, second.value(), is_nothing_bought)
 }
 
 // A long name starts where the other items do, and goes on further in. A heading is different, as
@@ -111,7 +111,7 @@ fn gather(take pieces: List<Line>) -> Line {
   for edit piece in pieces {
     is_first_percent = whole.percents.is_empty() and not piece.percents.is_empty()
     is_column = piece.price is not none and not piece.others.is_empty()
-    piece.count = counts.find_labeled(piece)?.count
+    piece.count = name_counts.find_labeled(piece)?.count
     if piece.has_name() or not (is_first_percent or is_column) { piece.name = "" }
     piece.words.clear()
     whole = merge(whole, piece)
@@ -134,7 +134,7 @@ fn merge(take first: Line, second: Line) -> Line {
     first_number: first.first_number,
     indent: first.indent,
     follows_break: first.follows_break,
-    name: names.merged(first.name, second.name),
+    name: spoken_names.merged(first.name, second.name),
     words: first.words + second.words,
     codes: first.codes + second.codes,
     percents: first.percents + second.percents,

@@ -1,11 +1,10 @@
 // Takes a receipt through each stage, from its text to its sentences.
-import ./counting { Tally }
 import ./discounts
 import ./grouping
 import ./items
-import ./merging
 import ./layout
 import ./levies
+import ./merging
 import ./money { Currency }
 import ./moving
 import ./neighbors
@@ -14,6 +13,7 @@ import ./receipts { Receipt }
 import ./regular { Matches }
 import ./speech
 import ./summary
+import ./treatments { Tally }
 import ./voids { Outcome }
 import ./weighing
 
@@ -54,10 +54,10 @@ pub fn interpret(receipt: Receipt, page: layout.Layout) -> Plan {
   var outcome = Outcome {}
   if page.has_void() {
     outcome =
-      voids.outcome(draft(receipt, page, matches, counting.guess(page, matches), outcome), page)
+      voids.outcome(draft(receipt, page, matches, treatments.guess(page, matches), outcome), page)
   }
 
-  draft(receipt, page, matches, counting.decide(page, matches, outcome), outcome)
+  draft(receipt, page, matches, treatments.decide(page, matches, outcome), outcome)
 }
 
 fn draft(

@@ -1,6 +1,6 @@
 // Tells by their wording which lines among the items take something back.
 import ./lines { Line }
-import ./names
+import ./spoken_names
 import ./tokens
 import ./wording { Topic }
 
@@ -49,13 +49,13 @@ fn names_a_product(line: Line) -> Bool {
 pub fn returned_item(line: Line) -> Line {
   pieces = tokens.split_pieces(line.name)
   at = pieces.find_where(piece => wording.is_refund_word(piece.key)) else return line
-  Line { ..line, name: names.without(pieces, at, at + 1) }
+  Line { ..line, name: spoken_names.without(pieces, at, at + 1) }
 }
 
 // The void's line without the words that make it one.
 pub fn voided_item(line: Line) -> Line {
   pieces = tokens.split_pieces(line.name).filter(piece => not wording.is_void_word(piece.key))
-  Line { ..line, name: names.name(pieces) }
+  Line { ..line, name: spoken_names.of(pieces) }
 }
 
 // The words and numbers that a void and its purchase are compared by, in a fixed order. Numbers
@@ -63,5 +63,9 @@ pub fn voided_item(line: Line) -> Line {
 pub fn title(name: Str) -> List<Text> {
   pieces = tokens.split_pieces(name)
     .filter(piece => piece.shape != :symbol and not wording.is_void_word(piece.key))
-  if names.has_word(pieces) { Set.of(pieces.map(piece => piece.key)).keys().sorted() } else { [] }
+  if spoken_names.has_word(pieces) {
+    Set.of(pieces.map(piece => piece.key)).keys().sorted()
+  } else {
+    []
+  }
 }

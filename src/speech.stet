@@ -1,6 +1,5 @@
 // Puts the ledger into short sentences: the purchases, then the sums, and last whatever is wrong.
 import ./amounts { Amount }
-import ./repeats { Bundle }
 import ./items
 import ./layout { Layout, Row }
 import ./ledger { Doubt, Entry, Finding, Ledger, Part }
@@ -10,6 +9,7 @@ import ./measures { Measure }
 import ./money { Money }
 import ./plan { LooseMeasure, Plan, Purchase, count_with, percent_off }
 import ./receipts { Receipt }
+import ./repeats { Bundle }
 import ./rules
 import ./wording
 

@@ -1,13 +1,13 @@
 // Gives roles to the amounts that concern the whole order: sums, taxes, fees and payments. A line
 // that doesn't count toward the bill is only explained if the arithmetic bears it out.
 import ./amounts { Amount }
-import ./counting { Tally, Treatment }
 import ./layout { Layout, Row }
 import ./ledger { Doubt, Reason }
 import ./lines { Line }
 import ./money { Money }
 import ./plan { Plan }
 import ./tenders { Tender }
+import ./treatments { Tally, Treatment }
 import ./wording { Topic }
 
 pub fn explain(edit plan: Plan, layout: Layout, tally: Tally) {

@@ -3,7 +3,7 @@ import unicode
 import ./flags
 import ./measures
 import ./money { Currency, Money, currency_with_sign }
-import ./names
+import ./spoken_names
 import ./thousands
 
 const tab_width = 8
@@ -100,7 +100,7 @@ fn with_pence_as_pounds(pieces: [Token]) -> List<Token> {
     }
 
     digits = rewritten.pop() else panic("the digits were just seen")
-    text = names.quote([digits, piece])
+    text = spoken_names.quote([digits, piece])
     rewritten.push(Token { ..digits, shape: :symbol, text: "", key: Currency.pounds.sign })
     rewritten.push(Token { ..piece, shape: :number, text, key, gap: 0 })
     if piece.key == "PPL" {

@@ -1,7 +1,7 @@
 // Finds the purchase that each void undoes.
-import ./counts
 import ./layout { Layout, Row }
 import ./money { Money }
+import ./name_counts
 import ./plan { Plan, Purchase }
 import ./reversals
 
@@ -55,7 +55,7 @@ pub fn undo(edit plan: Plan, layout: Layout) {
 
     if row.topic != :void { continue }
     item = reversals.voided_item(row.line)
-    title = reversals.title(counts.find(item, plan.has_bare_counts)?.name else item.name)
+    title = reversals.title(name_counts.find(item, plan.has_bare_counts)?.name else item.name)
     if index.find(plan.purchases, amount.value.abs(), title) is some(owner) {
       index.remove(owner, plan.purchases[owner])
       plan.undo(amount, owner)  // allow(slow-guard): it only looks at the one purchase

@@ -45,7 +45,7 @@ fn is_count_word(word: Token) -> Bool {
 pub fn quote(line: [Token]) -> Text { join(line, at => line[at].text) }
 
 // Leaves out item codes, flags and decoration, and spells out units.
-pub fn name(line: [Token]) -> Text {
+pub fn of(line: [Token]) -> Text {
   var kept = List<Token>()
   for at, token in line {
     if not is_code(token) and not flags.is_beside_name(line, at) { kept.push(token) }
@@ -124,8 +124,8 @@ fn join(line: [Token], text_at: fn(Size) -> Text) -> Text {
   text
 }
 
-expect name(tokens.split("BANANAS  000000004011KF")) == "Bananas"
-expect name(tokens.split("E 1234567 KS WATER 1.5L ....")) == "KS water 1.5 liters"
-expect name(tokens.split("** McCAIN CAFÉ 2%")) == "McCAIN café 2%"
-expect name(tokens.split("0000312345 / 1234567")) == ""
-expect name(tokens.split("OREO     NF")) == "Oreo"
+expect of(tokens.split("BANANAS  000000004011KF")) == "Bananas"
+expect of(tokens.split("E 1234567 KS WATER 1.5L ....")) == "KS water 1.5 liters"
+expect of(tokens.split("** McCAIN CAFÉ 2%")) == "McCAIN café 2%"
+expect of(tokens.split("0000312345 / 1234567")) == ""
+expect of(tokens.split("OREO     NF")) == "Oreo"

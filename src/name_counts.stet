@@ -4,7 +4,7 @@ import ./flags
 import ./layout { Row }
 import ./lines { Line }
 import ./measures { Unit }
-import ./names
+import ./spoken_names
 import ./tokens { Token }
 
 // A count, and the name that's left without it.
@@ -42,7 +42,7 @@ pub fn find_labeled(line: Line) -> Counted? {
     piece => piece.shape != :number and (flags.is_short(piece) or piece.key is "EACH" | "PCS")
   )
   if not is_last or count == 0 { return none }
-  Counted { count, name: names.without(pieces, start, pieces.size) }
+  Counted { count, name: spoken_names.without(pieces, start, pieces.size) }
 }
 
 // Whether a bare number is a count on this receipt. It could be part of a name, or number the
@@ -76,8 +76,11 @@ fn find_lead(name: Str, words: [Text]) -> Lead? {
     and (pieces.get(2) is not some(after) or after.gap > 0 or after.key == ":")
   end = if is_marked { 2 } else { 1 }
   is_apart = is_marked or (next.gap > 0 and next.key != "%" and not is_size(next, words))
-  if count == 0 or not is_apart or not names.has_word(pieces[end..]) { return none }
-  Lead { counted: Counted { count, name: names.without(pieces, 0, end) }, is_bare: not is_marked }
+  if count == 0 or not is_apart or not spoken_names.has_word(pieces[end..]) { return none }
+  Lead {
+    counted: Counted { count, name: spoken_names.without(pieces, 0, end) },
+    is_bare: not is_marked,
+  }
 }
 
 // A name has its units spelled out, so the printed words tell "1 LB CAKE" from "1 POUND CAKE".
