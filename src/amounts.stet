@@ -1,9 +1,9 @@
 // Tells which of a row's figures are amounts, and what currency they're in.
 import ./attributes
+import ./codes
 import ./flags
 import ./measures
 import ./money { Currency, Money, Printed, currency_with_code }
-import ./spoken_names
 import ./tokens { Token }
 
 // All of a receipt's amounts together stay below this, so that no sum of them can overflow.
@@ -80,7 +80,7 @@ pub fn has_unreadable_amount(row: [Token]) -> Bool {
     // In "MILK 554433 $", the sign is for a price on the next line.
     precedes_sign = row.get(at + 1) is some(after)
       and is_currency_sign(after)
-      and after.gap <= if spoken_names.is_code(token) { 0 } else { 1 }
+      and after.gap <= if codes.is_code(token) { 0 } else { 1 }
     if follows_sign or precedes_sign or has_currency_sign(token) { return true }
   }
 

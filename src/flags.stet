@@ -6,8 +6,8 @@
 // - Where two letters could be a name or a unit, as beside a code or a measure, one letter does.
 // - After a figure, G and L are units, unless their place shows otherwise.
 import unicode
+import ./codes
 import ./money
-import ./spoken_names
 import ./tokens { Token }
 
 fn is_known(token: Token) -> Bool {
@@ -31,7 +31,7 @@ pub fn is_alone(row: [Token]) -> Bool { row is [only] and is_known(only) }
 // Whether these are a flag, apart from any codes. Beside a code or a price, "PC" is more likely
 // what was bought.
 pub fn is_flag_and_codes(label: [Token]) -> Bool {
-  rest = label.filter(token => not spoken_names.is_code(token))
+  rest = label.filter(token => not codes.is_code(token))
   is_alone(rest) and rest[0].text != "PC"
 }
 
@@ -72,14 +72,14 @@ pub fn is_beside_name(label: [Token], at: Size) -> Bool {
   if word.shape != :word { return false }
   if at == 0 {
     return word.key == "WT"
-      or (is_one_letter(word) and label.get(1) is some(next) and spoken_names.is_code(next))
+      or (is_one_letter(word) and label.get(1) is some(next) and codes.is_code(next))
   }
 
   if at != label.size - 1 or not is_short(word) { return false }
   before = label[at - 1]
   is_in_column = word.gap > 1 and before.shape == :word
   may_be_whole_name = at == 1 and not is_one_letter(word)
-  is_in_column or (spoken_names.is_code(before) and not may_be_whole_name)
+  is_in_column or (codes.is_code(before) and not may_be_whole_name)
 }
 
 // The row without each flag such as the "<A>" of "STUD <A>". One may only begin it below a name.

@@ -21,13 +21,13 @@ pub fn read_printed(row: [Token], line: Int) -> CountLine? {
   if not row.any(token => token.key is "ITEM" | "ITEMS") { return none }
   parts = row.filter(token => token.shape != :symbol)
   if parts is [word, _] and word.key == "ITEM" { return none }
-  [number] = parts.filter(token => not is_count_word(token.key)) else return none
+  [number] = parts.filter(token => not may_label_count(token.key)) else return none
   whole = try number.text.replace(",", "").parse_digits(10)
   if number.text.has(',') and number.text != whole.with_commas() { return none }
   CountLine { line, number: whole }
 }
 
-fn is_count_word(word: Str) -> Bool {
+fn may_label_count(word: Str) -> Bool {
   word is "ITEM" | "ITEMS" | "TOTAL" | "NUMBER" | "NO" | "OF" | "SOLD" | "COUNT" | "IN"
     | "TRANSACTION"
 }

@@ -1,7 +1,7 @@
 // Takes off the labels and marks that would pass for a name, as in "Item price: $20.00".
 import ./attributes
+import ./codes
 import ./flags
-import ./spoken_names
 import ./tokens { Token }
 import ./wording
 
@@ -29,7 +29,7 @@ fn without_price_label(row: [Token]) -> List<Token>? {
   amount_at = if tokens.names_a_currency(row[to]) { to + 1 } else { to }
   figure = try row.get(amount_at)?.figure
   if figure.places < 2 and figure.currency is none { return none }
-  if not (spoken_names.is_detail(row[..from]) or attributes.is_attribute(row)) { return none }
+  if not (codes.is_detail(row[..from]) or attributes.is_attribute(row)) { return none }
 
   // With nothing before it, "3.00 G" would be a weight, so such a flag goes with the label.
   end = if flags.is_unit_letter_after(row, to) { to + 1 } else { row.size }
@@ -49,9 +49,9 @@ fn without_price_label(row: [Token]) -> List<Token>? {
 // Takes the label off "ITEM 554433", where there's no name beside it, so that it isn't heard as
 // one.
 pub fn without_code_label(label: [Token]) -> List<Token>? {
-  code = try label.find_where(spoken_names.is_code)
+  code = try label.find_where(codes.is_code)
   from = try label[..code].find_last_where(token => token.shape != :symbol)
-  if not spoken_names.is_code_label(label[from]) { return none }
+  if not codes.is_code_label(label[from]) { return none }
   rest = label[..from] + label[code..]
   words = rest.filter(token => token.shape == :word and not wording.is_void_word(token.key))
   if words.all(flags.is_short) { rest } else { none }

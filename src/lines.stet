@@ -1,5 +1,6 @@
 // What one line of a receipt says: its name, codes, measure and amounts, and where they stand.
 import ./amounts { Amount, is_amount }
+import ./codes
 import ./flags
 import ./labels
 import ./measures { Count, Found, Measure }
@@ -80,7 +81,7 @@ pub fn read(
     follows_break,
     name: spoken_names.of(label),
     words: wording.words_in(label),
-    codes: label.filter(spoken_names.is_code).map(token => without_leading_zeros(token.text)),
+    codes: label.filter(codes.is_code).map(token => without_leading_zeros(token.text)),
     percents: percents_in(row),
     measure: if found?.rate_at is not none and rate is none { none } else { found?.measure },
     may_be_fuel: found is not some(span) or span.may_be_fuel(row),
@@ -92,7 +93,7 @@ pub fn read(
     has_fraction: label.last_items(3)
       .any(token => token.figure is some(figure) and figure.places > 0),
     may_lack_thousands: price is not none and thousands.may_be_lost(row, price_at),
-    is_detail: spoken_names.is_detail(label) or (row.size > 1 and flags.is_flag_and_codes(row)),
+    is_detail: codes.is_detail(label) or (row.size > 1 and flags.is_flag_and_codes(row)),
   }
 
   (line, label)

@@ -1,10 +1,10 @@
 // Weights, counts and unit prices, such as "2.14 lb @ 0.58/lb", and the multiplication that tests
 // them against a price.
 import ./amounts
+import ./codes
 import ./flags
 import ./money { Currency, Money }
 import ./rules
-import ./spoken_names
 import ./tokens { Token }
 
 pub type Count = Decimal(4)
@@ -245,7 +245,7 @@ fn is_long_size(token: Token) -> Bool { is_long_unit(token) and unit_spelled(tok
 // Finds a weight that has no unit price. "004011 G" is a code and a flag.
 fn find_weight(line: [Token]) -> Found? {
   for from in 0..line.size {
-    if spoken_names.is_code(line[from]) { continue }
+    if codes.is_code(line[from]) { continue }
     var at = from
     if read_quantity(line, edit at) is some(quantity)
         and quantity.unit != :piece

@@ -8,7 +8,6 @@ import ./lines { Line }
 import ./money { Currency }
 import ./reversals
 import ./scanning { Move, Scan }
-import ./spoken_names
 import ./tokens { Token }
 
 // Lines are numbered in the order that they're read. `printed_numbers` has the number to say for
@@ -37,7 +36,7 @@ data Reader {
 pub fn read(text: Str, given: Currency? = none, move: Move? = none) -> Receipt {
   Scan { printed_numbers, currency, rows } = scanning.scan(text, given, move)
   unreadable = unreadable_lines(rows)
-  quotes = rows.map(row => spoken_names.quote(row))
+  quotes = rows.map(row => tokens.quote(row))
   var reader = Reader { currency, rows, quotes }
   for at in 0..reader.rows.size { reader.read_row(at) }
   amounts.refuse_if_too_large(reader.amounts)
@@ -93,7 +92,7 @@ fn Reader.read_again(edit self, continuation: Continuation, at: Size) {
   @wait.take_back(half)
 
   number = half.line.number
-  @quotes[number - 1] = spoken_names.quote(on_one_row(@rows[number - 1], @rows[at]))
+  @quotes[number - 1] = tokens.quote(on_one_row(@rows[number - 1], @rows[at]))
   whole = on_one_row(@rows[number - 1], @rows[at][continuation.flag_count..])
   @add(Draft(whole, number, half.line.follows_break, @currency, edit @amounts))
 }

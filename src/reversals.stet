@@ -13,7 +13,7 @@ pub fn mark_announced(edit lines: List<Line>) {
 
 fn announcement(line: Line) -> Topic? {
   if not line.is_only_text() { return none }
-  if wording.says_void(line) and title(line.name).is_empty() { return :void }
+  if wording.says_void(line) and words_to_match(line.name).is_empty() { return :void }
   if line.words.size == 1 and wording.says_refund(line) { :returned } else { none }
 }
 
@@ -60,7 +60,7 @@ pub fn voided_item(line: Line) -> Line {
 
 // The words and numbers that a void and its purchase are compared by, in a fixed order. Numbers
 // alone aren't a name.
-pub fn title(name: Str) -> List<Text> {
+pub fn words_to_match(name: Str) -> List<Text> {
   pieces = tokens.split_pieces(name)
     .filter(piece => piece.shape != :symbol and not wording.is_void_word(piece.key))
   if spoken_names.has_word(pieces) {

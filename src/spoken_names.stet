@@ -1,60 +1,23 @@
 // Turns a line's words into something that speech software reads well.
 import unicode
+import ./codes
 import ./flags
 import ./measures
-import ./tokens { Token }
-
-// A shorter number may be part of a name, as in "1000 Island".
-const min_code_digits = 5
-
-// The codes of fruit and vegetables are shorter, and are only known by having no name beside them.
-const plu_digits = 4
+import ./tokens { Token, quote }
 
 const separators = ascii_set(" -:*,")
-
-pub fn is_code(token: Token) -> Bool {
-  token.text.size >= min_code_digits and token.text.bytes.all(byte => byte.is_digit())
-}
-
-// Whether these say no more than an item's code or its count, as "PLU 4131" and "QTY 2" do, or are
-// just a percentage.
-pub fn is_detail(label: [Token]) -> Bool {
-  if label is [number, sign] and number.shape == :number and sign.key == "%" { return true }
-  numbers = label.count(token => token.shape == :number)
-  has_code = label.any(token => token.shape == :number and token.text.size >= plu_digits)
-  label.all(token => match token.shape {
-    :symbol => true
-    :number => is_code(token) or (numbers == 1 and token.text.bytes.all(byte => byte.is_digit()))
-    :word => if has_code {
-      is_code_label(token) or flags.may_go_with_code(token)
-    } else {
-      numbers == 1 and is_count_word(token)
-    }
-  })
-}
-
-pub fn is_code_label(word: Token) -> Bool {
-  word.key is "PLU" | "SKU" | "UPC" | "EAN" | "ITEM" | "CODE"
-}
-
-fn is_count_word(word: Token) -> Bool {
-  word.key is "QTY" | "QUANTITY" | "X" or measures.unit_named(word.key) == :piece
-}
-
-// The line as it was printed, with single spaces.
-pub fn quote(line: [Token]) -> Text { join(line, at => line[at].text) }
 
 // Leaves out item codes, flags and decoration, and spells out units.
 pub fn of(line: [Token]) -> Text {
   var kept = List<Token>()
   for at, token in line {
-    if not is_code(token) and not flags.is_beside_name(line, at) { kept.push(token) }
+    if not codes.is_code(token) and not flags.is_beside_name(line, at) { kept.push(token) }
   }
 
   first = kept.find_where(token => token.shape != :symbol) else return ""
   last = kept.find_last_where(token => token.shape != :symbol or token.key is "%" | ")") else first
   words = kept[first..last + 1]
-  capitalized(join(words, at => spoken(words, at)))
+  capitalized(tokens.with_spaces(words, at => spoken(words, at)))
 }
 
 pub fn capitalized(text: Str) -> Text {
@@ -112,16 +75,6 @@ fn ends_with_fraction_of_one(words: [Token]) -> Bool {
     and whole.shape == :number
     and (whole.gap > 0 or words.get(whole_at - 1)?.shape != :word)
   is_below_one and not has_whole
-}
-
-fn join(line: [Token], text_at: fn(Size) -> Text) -> Text {
-  var text = ""
-  for at, token in line {
-    if at > 0 and token.gap > 0 { text.push(' ') }
-    text.add(text_at(at))
-  }
-
-  text
 }
 
 expect of(tokens.split("BANANAS  000000004011KF")) == "Bananas"

@@ -3,7 +3,6 @@ import unicode
 import ./flags
 import ./measures
 import ./money { Currency, Money, currency_with_sign }
-import ./spoken_names
 import ./thousands
 
 const tab_width = 8
@@ -100,7 +99,7 @@ fn with_pence_as_pounds(pieces: [Token]) -> List<Token> {
     }
 
     digits = rewritten.pop() else panic("the digits were just seen")
-    text = spoken_names.quote([digits, piece])
+    text = quote([digits, piece])
     rewritten.push(Token { ..digits, shape: :symbol, text: "", key: Currency.pounds.sign })
     rewritten.push(Token { ..piece, shape: :number, text, key, gap: 0 })
     if piece.key == "PPL" {
@@ -323,4 +322,18 @@ fn Token.absorb_last(edit self, edit before: List<Token>) {
 fn Token.absorb_next(edit self, pieces: [Token], edit next: Int) {
   @text += pieces[next].text
   next += 1
+}
+
+// The line as it was printed, with single spaces.
+pub fn quote(line: [Token]) -> Text { with_spaces(line, at => line[at].text) }
+
+// A text for each token, with one space wherever the line had any.
+pub fn with_spaces(line: [Token], text_at: fn(Size) -> Text) -> Text {
+  var text = ""
+  for at, token in line {
+    if at > 0 and token.gap > 0 { text.push(' ') }
+    text.add(text_at(at))
+  }
+
+  text
 }

@@ -55,8 +55,9 @@ pub fn undo(edit plan: Plan, layout: Layout) {
 
     if row.topic != :void { continue }
     item = reversals.voided_item(row.line)
-    title = reversals.title(name_counts.find(item, plan.has_bare_counts)?.name else item.name)
-    if index.find(plan.purchases, amount.value.abs(), title) is some(owner) {
+    name =
+      reversals.words_to_match(name_counts.find(item, plan.has_bare_counts)?.name else item.name)
+    if index.find(plan.purchases, amount.value.abs(), name) is some(owner) {
       index.remove(owner, plan.purchases[owner])
       plan.undo(amount, owner)  // allow(slow-guard): it only looks at the one purchase
       index.add(owner, plan.purchases[owner])
@@ -84,9 +85,9 @@ fn explain_unit_price(edit plan: Plan, layout: Layout, void_at: Size, owner: Siz
 
 fn keys(purchase: Purchase) -> List<Key> {
   if purchase.status != :bought { return [] }
-  title = reversals.title(purchase.name)
-  words = reversals.title(purchase.full_name).map(word => Naming.word(word))
-  namings = words + [Naming.unnamed, Naming.whole(title)]
+  name = reversals.words_to_match(purchase.name)
+  words = reversals.words_to_match(purchase.full_name).map(word => Naming.word(word))
+  namings = words + [Naming.unnamed, Naming.whole(name)]
   for_all = namings.map(naming => Key { amount: purchase.cost, naming, is_for_one: false })
   amount = purchase.price_of_one() else return for_all
   for_all + namings.map(naming => Key { amount, naming, is_for_one: true })
@@ -109,18 +110,19 @@ fn Index.remove(edit self, owner: Size, purchase: Purchase) {
 fn Index.owners(self, key: Key) -> [Size] { @by_key.get(key) else return [] }
 
 // "VOID MILK" is for the milk, or one of several, and only failing that for the oat milk.
-fn Index.find(self, purchases: [Purchase], amount: Money, title: [Text]) -> Size? {
-  naming: Naming = if title.is_empty() { :unnamed } else { :whole(title) }
+fn Index.find(self, purchases: [Purchase], amount: Money, name: [Text]) -> Size? {
+  naming: Naming = if name.is_empty() { :unnamed } else { :whole(name) }
   all = Key { amount, naming, is_for_one: false }
   one = Key { ..all, is_for_one: true }
   @owners(all).last()
     else @owners(one).last()
-    else @find_by_words(purchases, all, title)
-    else @find_by_words(purchases, one, title)
+    else @find_by_words(purchases, all, name)
+    else @find_by_words(purchases, one, name)
 }
 
 fn Index.find_by_words(self, purchases: [Purchase], key: Key, words: [Text]) -> Size? {
   rarest = try words.min_by(word => @owners(Key { ..key, naming: :word(word) }).size)
-  @owners(Key { ..key, naming: :word(rarest) })
-    .last_where(at => Set.of(reversals.title(purchases[at].full_name)).has_all(Set.of(words)))
+  @owners(Key { ..key, naming: :word(rarest) }).last_where(
+    at => Set.of(reversals.words_to_match(purchases[at].full_name)).has_all(Set.of(words))
+  )
 }
