@@ -96,7 +96,7 @@ pub fn Entry.effect(self) -> Money {
 
 // What it adds to the bill before any discount.
 pub fn Entry.full_effect(self) -> Money {
-  claim result == rules.charged(self)
+  claim result == rules.full_effect(self)
 
   if @role is :void(_, discounts) { return @effect() - discounts }
   if @is_deducted() { 0 } else { @effect() }
@@ -111,7 +111,7 @@ pub fn Entry.addition(self) -> Money {
 
 // What the shopper was charged by it, before any discount.
 pub fn Entry.charge(self) -> Money {
-  claim result == rules.billed(self)
+  claim result == rules.charge(self)
 
   if @role == :late_charge { max(@amount.value, 0) } else { @addition() }
 }
@@ -123,8 +123,8 @@ pub fn Entry.value_as(self, role: Role) -> Money {
 
 pub fn cost(entries: [Entry]) -> Money { entries.sum(entry => entry.effect()) }
 
-pub fn charged(entries: [Entry]) -> Money {
-  claim result == entries.sum(entry => rules.billed(entry))
+pub fn sum_of_charges(entries: [Entry]) -> Money {
+  claim result == entries.sum(entry => rules.charge(entry))
 
   entries.sum(entry => entry.charge())
 }

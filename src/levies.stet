@@ -41,7 +41,7 @@ pub fn excesses(levies: [Levy], books: Ledger, purchase_count: Size) -> List<Exc
   claim result.is_empty() == rules.are_levies_fair(levies, books.entries, purchase_count)
 
   if books.total() is some(total) and total < 0 { return [] }
-  charged = ledger.charged(books.entries)
+  charged = ledger.sum_of_charges(books.entries)
   var found = List<Excess>()
   for levy in levies {
     base = charged - levy.entry.charge()

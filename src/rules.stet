@@ -1,5 +1,6 @@
 // What it means for a receipt to add up. Only claims use these definitions. They're slow and plain,
-// and are kept apart from the code that they judge, so that one slip can't change both.
+// and are kept apart from the code that they judge, so that one slip can't change both. One that
+// defines a method of Entry has that method's name.
 import unicode
 import ./ledger { Entry, Role }
 import ./measures { Count, Measure, Quantity, Unit }
@@ -43,12 +44,13 @@ pub spec fn subtotal_error(entries: [Entry], at: Size) -> Money {
   printed = entries[at].amount.value
   match entries[at].role {
     :subtotal => printed - bill(entries[..at])
-    :subtotal_before_discounts => printed - entries[..at].sum(entry => charged(entry))
+    :subtotal_before_discounts => printed - entries[..at].sum(entry => full_effect(entry))
     else => 0
   }
 }
 
-pub spec fn charged(entry: Entry) -> Money {
+// What an amount adds to the bill before any discount.
+pub spec fn full_effect(entry: Entry) -> Money {
   if entry.role is :part(_, :price | :deposit) | :tax | :charge { return entry.amount.value }
   if entry.role is :void(_, discounts) { return -size(entry) - discounts }
   if entry.role == :stray_void { -size(entry) } else { 0 }
@@ -117,16 +119,16 @@ pub spec fn are_products_right(purchases: [Purchase], entries: [Entry]) -> Bool 
 pub spec fn are_levies_fair(levies: [Levy], entries: [Entry], purchases: Int) -> Bool {
   (total(entries) is some(printed) and printed < 0) or every levy in levies {
     (levy.entry.amount.value.units - 100 * purchases) * 1_000_000
-      <= (entries.sum(entry => billed(entry)) - billed(levy.entry)).units * levy.percent.units
+      <= (entries.sum(entry => charge(entry)) - charge(levy.entry)).units * levy.percent.units
   }
 }
 
-// A discount, a return or a tax that's already in the prices is billed as nothing. A void takes
-// back what its purchase was billed.
-pub spec fn billed(entry: Entry) -> Money {
-  if entry.role is :void(_, _) { return charged(entry) }
-  is_billed = entry.role is :part(_, :price | :deposit) | :tax | :charge | :late_charge
-  if is_billed and entry.amount.value > 0 { entry.amount.value } else { 0 }
+// A discount, a return or a tax that's already in the prices is no charge. A void takes back what
+// its purchase was charged.
+pub spec fn charge(entry: Entry) -> Money {
+  if entry.role is :void(_, _) { return full_effect(entry) }
+  is_charged = entry.role is :part(_, :price | :deposit) | :tax | :charge | :late_charge
+  if is_charged and entry.amount.value > 0 { entry.amount.value } else { 0 }
 }
 
 // The count is that of the items or of the purchases, with or without the fees and deposits.
@@ -216,7 +218,7 @@ pub spec fn restates(entries: [Entry], at: Size, original: Original) -> Bool {
 }
 
 pub spec fn addition(entry: Entry) -> Money {
-  if entry.role is :void(_, _) { charged(entry) } else { max(effect(entry), 0) }
+  if entry.role is :void(_, _) { full_effect(entry) } else { max(effect(entry), 0) }
 }
 
 pub spec fn added(entries: [Entry]) -> Money { entries.sum(entry => addition(entry)) }

@@ -190,7 +190,7 @@ fn explain_restated_taxes(edit plan: Plan, layout: Layout) {
   }
 
   has_added_tax = taxes.sum(tax => tax.amount.value) != 0
-  charged = ledger.charged(plan.entries)
+  charged = ledger.sum_of_charges(plan.entries)
   for row in layout.rows {
     price = row.line.price else continue
     if not row.is_formally(:tax) { continue }
