@@ -5,14 +5,15 @@ import ./layout { Layout, Row }
 import ./ledger { Doubt, Reason }
 import ./lines { Line }
 import ./money { Money }
+import ./payments
 import ./plan { Plan }
-import ./tenders { Tender }
+import ./tenders
 import ./treatments { Tally, Treatment }
 import ./wording { Topic }
 
 pub fn explain(edit plan: Plan, layout: Layout, tally: Tally) {
   explain_sums(edit plan, layout, tally)
-  explain_payments(edit plan, layout)
+  payments.explain(edit plan, layout)
   explain_restated_taxes(edit plan, layout)
   explain_savings_totals(edit plan, layout, tally)
   plan.doubtful_totals =
@@ -55,109 +56,6 @@ fn explain_sums(edit plan: Plan, layout: Layout, tally: Tally) {
     }
   }
 }
-
-// The payments so far, each with its size and its means.
-data Payments { sum: Money = 0, made: Set<(Money, Tender)> = Set(), means: Set<Tender> = Set() }
-
-fn Payments.add(edit self, size: Money, tender: Tender) {
-  @sum += size
-  @made.add((size, tender))
-  @means.add(tender)
-}
-
-// Whether a line could be one of these payments again, or if it's for the whole bill, all of them.
-fn Payments.may_include(self, size: Money, tender: Tender, is_whole_bill: Bool) -> Bool {
-  @means.any(earlier => earlier.may_be(tender) and @made.has((size, earlier)))
-    or (is_whole_bill and not @means.is_empty() and @means.all(earlier => earlier.may_be(tender)))
-}
-
-fn explain_payments(edit plan: Plan, layout: Layout) {
-  total = layout.total.map(at => layout.rows[at].line.value())
-  rows = layout.rows[layout.payments_start()..]
-
-  // A tip below the total may only be a suggestion, so it counts just if the payments show it.
-  extras = rows.filter(row => row.is_formally(:fee)).sum(row => row.line.value())
-  change = rows.filter(row => row.is_formally(:change)).sum(row => row.line.value().abs())
-  echoes = find_echoes(rows)
-  change_once = change - echoes.sum(echo => echo.second.value.abs())
-  are_extras_paid = total is some(sum)
-    and [change, change_once].any(back => is_paid(plan, layout, sum + extras + back))
-  due = total.map(sum => if are_extras_paid { sum + extras } else { sum })
-
-  var paid = Payments {}, without_minus = Payments {}
-  for row in rows {
-    price = row.line.price else continue
-    if row.topic == :payment and tenders.is_undone(row.line, layout.is_refund()) { continue }
-    size = price.value.abs()
-    tender = tenders.of(row.line)
-    is_paid_up = due is some(sum) and paid.sum >= sum.abs() and not paid.means.is_empty()
-    is_restated = is_paid_up and paid.may_include(size, tender, size == due)
-    is_reversal = price.value < 0
-      and not layout.is_refund()
-      and without_minus.may_include(size, tender, is_restated and size == due)
-    if row.topic == :payment and is_reversal { continue }
-    if row.topic == :payment and is_restated {
-      plan.assign(price, :restated_payment)  // A card slip says it again.
-    } else if row.topic == :payment
-        and (row.is_formal or not is_paid_up)
-        and row.line.ends_with_price {
-      plan.assign(price, :payment)
-      paid.add(size, tender)
-      if price.value >= 0 { without_minus.add(size, tender) }
-    } else if row.is_formally(:fee) and are_extras_paid {
-      plan.assign(price, :late_charge)
-    } else if row.topic == :total {
-      plan.assign(price, :restatement(:amount_due))
-    }
-  }
-
-  if due is some(sum) and payments_in(plan) - change_once == sum.abs() {
-    for echo in echoes {
-      plan.assign(echo.second, :restatement(:change(echo.first.id)))
-    }
-  }
-
-  for row in rows {
-    if row.is_formally(:change) and row.line.price is some(price) and not plan.is_used(price) {
-      plan.assign(price, :change)
-    }
-  }
-}
-
-// Cash back and change of the same size, in either order, which may be the same money.
-data Echo { first: Amount, second: Amount }
-
-fn find_echoes(rows: [Row]) -> List<Echo> {
-  var echoes = List<Echo>(), unpaired = Map<(Money, Bool), Amount>()
-  for row in rows {
-    price = row.line.price else continue
-    if not row.is_formally(:change) { continue }
-    is_cash_back = not wording.says(row.line, "CHANGE")
-    if unpaired.swap_remove((price.value.abs(), not is_cash_back)) is some(first) {
-      echoes.push(Echo { first, second: price })
-    } else {
-      unpaired[(price.value.abs(), is_cash_back)] = price
-    }
-  }
-
-  echoes
-}
-
-// Whether one payment comes to this sum, or the first few do together. The plan only has those
-// above the total so far.
-fn is_paid(plan: Plan, layout: Layout, sum: Money) -> Bool {
-  var so_far = payments_in(plan)
-  for row in layout.rows[layout.payments_start()..] {
-    price = row.line.price else continue
-    if row.topic != :payment or tenders.is_undone(row.line, layout.is_refund()) { continue }
-    so_far += price.value.abs()
-    if price.value.abs() == sum or so_far == sum { return true }
-  }
-
-  false
-}
-
-fn payments_in(plan: Plan) -> Money { plan.entries.sum(entry => entry.value_as(:payment).abs()) }
 
 // `marks` tell a tax from the others.
 data Tax { amount: Amount, marks: Set<Text>, is_total: Bool }
