@@ -2,20 +2,21 @@
 // that doesn't count toward the bill is only explained if the arithmetic bears it out.
 import ./amounts { Amount }
 import ./layout { Layout, Row }
-import ./ledger { Doubt, Reason }
+import ./ledger
 import ./lines { Line }
 import ./money { Money }
 import ./payments
 import ./plan { Plan }
+import ./savings
 import ./tenders
-import ./treatments { Tally, Treatment }
-import ./wording { Topic }
+import ./treatments { Tally }
+import ./wording
 
 pub fn explain(edit plan: Plan, layout: Layout, tally: Tally) {
   explain_sums(edit plan, layout, tally)
   payments.explain(edit plan, layout)
   explain_restated_taxes(edit plan, layout)
-  explain_savings_totals(edit plan, layout, tally)
+  savings.explain(edit plan, layout, tally)
   plan.doubtful_totals =
     layout.rows.filter(row => is_doubtful_total(plan, row)).map(row => row.line.number)
 }
@@ -116,71 +117,4 @@ fn may_be_included(tax: Line, charged: Money) -> Bool {
 fn explain_taxed_amount(edit plan: Plan, row: Row, tax: Amount) {
   percent = row.line.percent() else return
   for base in row.line.others { plan.assign(base, :restatement(:taxed(percent, tax.id))) }
-}
-
-// "YOU SAVED 3.00" may add up all the discounts, or those of one kind, and "REFUND -3.00" the
-// returns.
-fn explain_savings_totals(edit plan: Plan, layout: Layout, tally: Tally) {
-  var by_topic = Map<Topic, Money>(), by_treatment = Map<Treatment, Money>()
-  for at, row in layout.rows {
-    if row.is_reduction()
-        and row.line.price is some(price)
-        and plan.is_used(price)
-        and not plan.is_voided(price)
-        and tally.treatments[at] != :add {
-      by_topic.get_or_insert(row.topic, 0) += price.value.abs()
-      by_treatment.get_or_insert(tally.treatments[at], 0) += price.value.abs()
-    }
-  }
-
-  printed = by_topic.values().sum()
-  implied = plan.purchases.sum(
-    purchase => if purchase.status == :bought and purchase.regular_price is some(regular) {
-      regular - purchase.price.value - purchase.saved
-    } else {
-      0
-    }
-  )
-  sums = by_topic.values() + by_treatment.values() + [printed, implied, printed + implied]
-  returned = plan.purchases.sum(purchase => if purchase.status == :returned {
-    -purchase.price.value
-  } else {
-    0
-  })
-
-  net_subtotal = net_subtotal_row(plan, layout, tally)
-  var spoken = Map<Money, Size>()
-  for at, row in layout.rows {
-    price = row.line.price else continue
-    is_undone_payment = row.topic == :payment and at >= layout.payments_start()
-    if not row.is_reduction() or plan.is_used(price) or is_undone_payment { continue }
-    size = price.value.abs()
-    may_be_forgotten = net_subtotal is some(above)
-      and above < at < layout.summary_end
-      and size != 0
-      and not wording.says_sum_of_savings(row.line)
-    if may_be_forgotten and sums.has(size) {
-      leave_uncertain(edit plan, price, :not_taken_off)
-    } else if spoken.get(size) is some(first) {
-      plan.assign(price, :restatement(:savings_total(first)))
-    } else if sums.has(size) or (size == returned and not wording.says_offer(row.line)) {
-      plan.assign(price, :savings_total)
-      spoken[size] = price.id
-    } else if tally.doubts.get(at) is some(reason) and row.topic != :savings_total {
-      leave_uncertain(edit plan, price, reason)
-    }
-  }
-}
-
-// The subtotal, if it allows for discounts above it. Then none of them is still to come off.
-fn net_subtotal_row(plan: Plan, layout: Layout, tally: Tally) -> Size? {
-  at = try tally.subtotal
-  has_discounts = layout.rows[..at].any(row => row.is_reduction())
-    or plan.purchases.any(purchase => purchase.regular_price is not none)
-  if has_discounts and not tally.is_subtotal_before_discounts { at } else { none }
-}
-
-fn leave_uncertain(edit plan: Plan, discount: Amount, reason: Reason) {
-  doubt = Doubt { reasons: [reason], candidates: [], is_counted: false }
-  plan.assign(discount, :uncertain_discount(doubt))
 }
