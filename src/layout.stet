@@ -38,6 +38,8 @@ pub fn Row.is_reduction(self) -> Bool {
   @line.value() < 0 and not (@is_formal and @topic is :subtotal | :tax | :total | :change)
 }
 
+pub fn Row.is_plain_deduction(self) -> Bool { @line.value() < 0 and @is_in_column }
+
 pub fn Row.is_measure_of(self, void: Row) -> Bool {
   void.topic == :void and @line.measure?.fit(void.line.value().abs()) == :fits
 }

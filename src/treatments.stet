@@ -1,5 +1,6 @@
 // Decides which printed prices count toward the bill. A line's sign, wording and column suggest how
 // it counts, and the printed subtotal and total test that. No amount is ever altered.
+import ./appearances
 import ./layout { Layout, Row }
 import ./ledger { Reason }
 import ./money { Money }
@@ -38,33 +39,7 @@ pub fn effect(row: Row, treatment: Treatment) -> Money {
 pub fn guess(layout: Layout, matches: Matches) -> Tally { ask(layout, matches, Outcome {}).usual() }
 
 fn ask(layout: Layout, matches: Matches, outcome: Outcome) -> Question {
-  tax_count = layout.rows[..layout.summary_end].count(row => row.is_formally(:tax))
-  var ways =
-    List.filled_by(layout.rows.size, at => options(layout, at, tax_count, matches, outcome))
-  keep_offers_from_adding(edit ways, layout)
-  Question { rows: layout.rows, options: ways, matches }
-}
-
-// A discount or a regular price that's indented under a purchase is never one itself, whatever the
-// sums say. `margin` is the least indent of what may have been bought since the last heading.
-fn keep_offers_from_adding(edit ways: List<List<Treatment>>, layout: Layout) {
-  var margin: Int? = none, text_indent: Int? = none
-  for at, row in layout.rows[..layout.items_end] {
-    if row.line.is_only_text() and row.line.has_name() { text_indent = row.line.indent }
-    if not ways[at].has(:add) { continue }
-    line = layout.naming_line(at)
-    is_below_heading = text_indent.take() is some(heading)
-      and heading < line.indent
-      and line.has_name()
-      and row.topic != :deposit
-    is_tucked = margin is some(least) and least < line.indent
-    if is_tucked and (wording.says_offer(line) or wording.is_regular_price(line)) {
-      ways[at].retain(way => way != :add)
-      ways[at].push_unique(:skip)
-    } else if is_below_heading or not is_tucked {
-      margin = line.indent
-    }
-  }
+  Question { rows: layout.rows, options: appearances.options(layout, matches, outcome), matches }
 }
 
 fn Question.usual(self) -> Tally { Tally { treatments: @options.map(each => each[0]) } }
@@ -119,84 +94,6 @@ fn Question.whole_subtotal(self, layout: Layout, tally: Tally) -> Size? {
   first + 1 + try @rows[first + 1..layout.summary_end].find_where(row => row.is_formally(:subtotal))
 }
 
-fn options(
-  layout: Layout,
-  at: Size,
-  tax_count: Int,
-  matches: Matches,
-  outcome: Outcome,
-) -> List<Treatment> {
-  row = layout.rows[at]
-  is_item = at < layout.items_end
-  if not row.is_priced() or at >= layout.summary_end { return [:skip] }
-
-  // What's decided here doesn't change whether it comes off, only which other lines are blamed.
-  if row.is_reversal() {
-    is_unexplained = row.line.value() >= 0 and outcome.is_unmatched(row, at)
-    return if is_unexplained { [:skip, :subtract] } else { [:subtract, :skip] }
-  }
-
-  if matches.has(at) and row.is_reduction() { return [:skip, :subtract] }
-  if row.is_reduction() { return reduction_options(row, is_item) }
-  if row.is_formal {
-    match row.topic {
-      :tax => {
-        is_restated =
-          wording.says_included(row.line) or (tax_count > 1 and wording.says(row.line, "TOTAL"))
-        return if is_restated { [:skip, :add] } else { [:add, :skip] }
-      }
-      :subtotal | :change => return [:skip]
-      :total | :regular_price | :net_price => return if is_item and row.line.value() > 0 {
-        [:skip, :add]
-      } else {
-        [:skip]
-      }
-      :payment if not is_item => return [:skip, :subtract]
-      else => {}
-    }
-  }
-
-  if is_item and may_restate_a_price(layout.rows, at) { return [:skip, :add] }
-  if not row.is_in_column and not row.line.ends_with_price { return [:skip, :add] }
-  is_surely_bought =
-    is_item and row.is_in_column and row.line.has_name() and row.topic is not :subtotal | :total
-  if is_surely_bought { [:add] } else { [:add, :skip] }
-}
-
-// A measure with no name may print the price of the item beside it a second time.
-fn may_restate_a_price(rows: [Row], at: Size) -> Bool {
-  line = rows[at].line
-  line.measure is not none
-    and not line.has_name()
-    and (rows.get(at - 1) is not some(above) or not above.line.is_only_text())
-    and [at - 1, at + 1].any(
-      side => rows.get(side) is some(row)
-        and row.may_be_item()
-        and row.line.has_name()
-        and row.line.value() == line.value()
-    )
-}
-
-// "YOU SAVED 0.50" mostly reports what a price already allows for, where a coupon comes off it.
-fn reduction_options(row: Row, is_item: Bool) -> List<Treatment> {
-  // "SAVINGS 20%  0.00" below the items reports nothing. It's a discount that came to nothing.
-  if not is_item and row.line.value() == 0 and (row.line.percent() else 0) > 0 {
-    return [:subtract]
-  }
-
-  is_report = match row.topic {
-    :savings_total => is_item or not is_plain_deduction(row)
-    :saving => not is_plain_deduction(row)
-    else => not row.is_in_column and not row.line.ends_with_price
-  }
-
-  likely: List<Treatment> = if is_report { [:skip, :subtract] } else { [:subtract, :skip] }
-  may_be_product = is_item and row.line.value() > 0 and not row.is_formal  // "PROMO MUG"
-  if may_be_product { likely + [Treatment.add] } else { likely }
-}
-
-fn is_plain_deduction(row: Row) -> Bool { row.line.value() < 0 and row.is_in_column }
-
 fn Question.sum(
   self,
   tally: Tally,
@@ -238,7 +135,7 @@ fn Question.settle(self, edit tally: Tally, from: Size, to: Size, target: Money?
   disputed = Set.of(fitting.flat_map(revision => revision.changes.map(change => change.0)))
   for at in from..to {
     row = @rows[at]
-    is_clear = is_plain_deduction(row) or @matches.has(at)
+    is_clear = row.is_plain_deduction() or @matches.has(at)
     if row.is_reduction() and row.line.value() != 0 and (disputed.has(at) or not is_clear) {
       tally.doubts[at] = :maybe_in_price
     }
