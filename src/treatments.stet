@@ -50,7 +50,7 @@ pub fn decide(layout: Layout, matches: Matches, outcome: Outcome = Outcome {}) -
   end = layout.summary_end
   total = layout.total.map(at => layout.rows[at].line.value())
   var as_whole = copy usual
-  is_whole_met = question.settle(edit as_whole, 0, end, total)
+  whole = question.settle(edit as_whole, 0, end, total)
   subtotal_at = question.whole_subtotal(layout, as_whole) else return as_whole
   usual.subtotal = subtotal_at
   as_whole.subtotal = subtotal_at
@@ -65,21 +65,15 @@ pub fn decide(layout: Layout, matches: Matches, outcome: Outcome = Outcome {}) -
 
   full_prices = question.sum(usual, 0, subtotal_at, treatment => treatment == :add) + reversed
   discounts = question.sum(usual, 0, subtotal_at, treatment => treatment == :subtract) - reversed
-  if discounts != 0
-      and full_prices == subtotal
-      and question.settle(
-        edit gross,
-        subtotal_at,
-        end,
-        total.map(sum => sum - subtotal - discounts),
-      ) {
-    return gross
+  if discounts != 0 and full_prices == subtotal {
+    rest = total.map(sum => sum - subtotal - discounts)
+    if question.settle(edit gross, subtotal_at, end, rest).is_explained { return gross }
   }
 
   var in_stages = copy usual
-  is_subtotal_met = question.settle(edit in_stages, 0, subtotal_at, subtotal)
+  first_stage = question.settle(edit in_stages, 0, subtotal_at, subtotal)
   _ = question.settle(edit in_stages, subtotal_at, end, total.map(sum => sum - subtotal))
-  if is_whole_met and not is_subtotal_met { as_whole } else { in_stages }
+  if whole.is_explained and not first_stage.is_explained { as_whole } else { in_stages }
 }
 
 // The first subtotal below the items may be the last department's, and then it's the next one.
@@ -109,30 +103,47 @@ fn Question.sum(
   sum
 }
 
-// Tests the rows `from..to` against what they should come to, and says whether they now do. They're
-// revised only if exactly one revision fits, since a choice between two would be a guess.
-fn Question.settle(self, edit tally: Tally, from: Size, to: Size, target: Money?) -> Bool {
+// What came of testing some rows against a printed sum.
+table Settlement  | is_explained: Bool {
+  met             | true
+  forgot_reversal | true  // The sum is off by just a void or a return, and that's reported.
+  missed          | false
+}
+
+// Tests the rows `from..to` against what they should come to. They're revised only if exactly one
+// revision fits, since a choice between two would be a guess.
+fn Question.settle(self, edit tally: Tally, from: Size, to: Size, target: Money?) -> Settlement {
   gap = target.map(sum => sum - @sum(tally, from, to, _ => true))
-  if gap == 0 { return true }
+  if gap == 0 { return :met }
   fitting = gap.map(difference => @revisions_by(difference, from, to)) else []
 
-  // If the sum only forgot a void or a return, the gap is reported, and no discount is in doubt.
+  // A void or a return always comes off, so a sum that lacks one is wrong, and blames no discount.
   if fitting.any(revision => revision.changes.all(change => @rows[change.0].is_reversal())) {
-    return true
+    return :forgot_reversal
   }
 
   if fitting is [revision] {
-    for (at, treatment) in revision.changes {
-      tally.treatments[at] = treatment
-      if doubt_after(@rows[at], treatment, revision.is_lone) is some(reason) {
-        tally.doubts[at] = reason
-      }
-    }
-
-    return true
+    @revise(edit tally, revision)
+    return :met
   }
 
-  disputed = Set.of(fitting.flat_map(revision => revision.changes.map(change => change.0)))
+  @doubt_reductions(edit tally, from, to, fitting)
+  :missed
+}
+
+fn Question.revise(self, edit tally: Tally, revision: Revision) {
+  for (at, treatment) in revision.changes {
+    tally.treatments[at] = treatment
+    if doubt_after(@rows[at], treatment, revision.is_lone) is some(reason) {
+      tally.doubts[at] = reason
+    }
+  }
+}
+
+// With no sum to show how they count, only the clear reductions that no rival revision would change
+// are certain.
+fn Question.doubt_reductions(self, edit tally: Tally, from: Size, to: Size, rivals: [Revision]) {
+  disputed = Set.of(rivals.flat_map(revision => revision.changes.map(change => change.0)))
   for at in from..to {
     row = @rows[at]
     is_clear = row.is_plain_deduction() or @matches.has(at)
@@ -140,8 +151,6 @@ fn Question.settle(self, edit tally: Tally, from: Size, to: Size, target: Money?
       tally.doubts[at] = :maybe_in_price
     }
   }
-
-  false
 }
 
 // A coupon that the sums leave out may be one that the store forgot, so the shopper has to hear it.
