@@ -73,7 +73,7 @@ type Products = List<Product> where 1 <= it.size <= 6
 test "the total shows every product to be bought, whatever its name" (bought: Products) {
   var rows = List.filled_by(bought.size, at => "{bought[at].text} {Int(5).pow(at)}.00")
   rows.push("TOTAL {(Int(5).pow(bought.size) - 1) / 4}.00")
-  expect purchases(rows.map(row => row[..])).map(sentence => sentence.cut(':').0.upper_ascii())
+  expect purchases(rows).map(sentence => sentence.cut(':').0.upper_ascii())
     == bought.map(product => Text(product.text))
-  expect problems(rows.map(row => row[..])) == []
+  expect problems(rows) == []
 }

@@ -1,9 +1,12 @@
 // Helpers for tests that give a receipt's rows, and compare what's said.
+import ./money { Currency }
 import ./reading
 
-pub fn heard(rows: [Str]) -> List<Text> { reading.sentences(rows.join("\n")) }
+pub fn heard<Row: Shown>(rows: [Row], currency: Currency? = none) -> List<Text> {
+  reading.sentences(rows.map(row => "{row}").join("\n"), currency)
+}
 
-pub fn purchases(rows: [Str]) -> List<Text> { purchase_sentences(heard(rows)) }
+pub fn purchases<Row: Shown>(rows: [Row]) -> List<Text> { purchase_sentences(heard(rows)) }
 
 // The sentences of the purchases, the voided ones and the returns.
 pub fn purchase_sentences(sentences: [Text]) -> List<Text> {
@@ -18,7 +21,7 @@ pub fn announced(sentences: [Text], noun: Str) -> Int {
 }
 
 // The sentences after the verdict.
-pub fn problems(rows: [Str]) -> List<Text> {
+pub fn problems<Row: Shown>(rows: [Row]) -> List<Text> {
   sentences = heard(rows)
   if sentences.last() == "Everything adds up." { return [] }
   verdict =

@@ -38,11 +38,9 @@ test "a coupon comes off the product that it names, wherever it's printed" (
   rows[at] = "SUBTOTAL {subtotal}.00"
   if is_shop_named_after_one { rows.insert(0, "THE {bought[0]} SHOP\n") }
   rows.push("TOTAL {costs.sum()}.00")
-  for item, sentence in purchases(rows.map(row => row[..])) {
-    expect sentence.contains(": {costs[item]} dollars")
-  }
+  for item, sentence in purchases(rows) { expect sentence.contains(": {costs[item]} dollars") }
 
-  expect problems(rows.map(row => row[..])) == []
+  expect problems(rows) == []
 }
 
 type Few = Int where 1 <= it <= 3
@@ -56,6 +54,6 @@ test "another product with a minus, level with the items, is in no item's cost" 
   minus = each("-{dollars}.00", "{dollars}.00-", "({dollars}.00)", "{dollars}.00 CR")
   rows.insert(Int(place) % (count + 1), "{each("SHIRT", "554433 WOOL HAT")} {minus}")
   rows.push("TOTAL {20 * count - dollars}.00")
-  expect purchases(rows.map(row => row[..])).all(sentence => sentence.contains(": 20 dollars"))
-  expect problems(rows.map(row => row[..])) is [doubt] and doubt.starts_with("Uncertain: ")
+  expect purchases(rows).all(sentence => sentence.contains(": 20 dollars"))
+  expect problems(rows) is [doubt] and doubt.starts_with("Uncertain: ")
 }

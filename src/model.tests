@@ -133,13 +133,9 @@ fn Trip.print(self, mistake: Mistake = Mistake {}) -> List<Text> {
     .map(((name, cents)) => @store.row(name.upper_ascii(), figure(cents)))
 }
 
-fn Trip.said(self, mistake: Mistake = Mistake {}) -> List<Text> {
-  heard(@print(mistake).map(row => row[..]))
-}
+fn Trip.said(self, mistake: Mistake = Mistake {}) -> List<Text> { heard(@print(mistake)) }
 
-fn Trip.complaints(self, mistake: Mistake) -> List<Text> {
-  problems(@print(mistake).map(row => row[..]))
-}
+fn Trip.complaints(self, mistake: Mistake) -> List<Text> { problems(@print(mistake)) }
 
 // A coupon that's level with the items doesn't show whose it is, unless there's only one.
 fn Trip.is_uncertain(self, at: Int) -> Bool {
@@ -353,7 +349,7 @@ test "a total at the top is checked, and changes nothing else" (trip: Trip, slip
   top = trip.total() + (slip.map(kind => trip.size_of(kind)) else 0)
   var rows = trip.print()
   rows[0] = trip.store.row(each("ORDER TOTAL", "AMOUNT DUE"), figure(top))
-  said = heard(rows.map(row => row[..]))
+  said = heard(rows)
   if top == trip.total() {
     expect said == trip.said()
   } else {
@@ -376,8 +372,8 @@ test "the only total reads the same above the items as below them" (
     none => Mistake { payment: by }
   })
 
-  below = heard(rows.map(row => row[..]))
+  below = heard(rows)
   at = rows.find_where(row => row.starts_with("TOTAL")) else panic("a total is printed")
   rows[each(0, 1)] = replace(edit rows[at], "")
-  expect heard(rows.map(row => row[..])) == below
+  expect heard(rows) == below
 }

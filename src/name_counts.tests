@@ -46,7 +46,7 @@ test "bare numbers are counts if several purchases all have one, and they aren't
   }
 
   are_counts = numbers.size > 1 and not numbers.has(none) and not is_run
-  expect purchases(rows.map(row => row[..])) == if are_counts { as_counts } else { as_names }
+  expect purchases(rows) == if are_counts { as_counts } else { as_names }
 }
 
 test "a size, a percentage or a long number doesn't begin a name with a count" {

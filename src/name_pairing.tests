@@ -97,8 +97,8 @@ test "a name that comes first has the price and the measure that follow it" (bas
   }
 
   rows.push("TOTAL".pad_end(25) + "{basket.sum(item => item.price)}.00".pad_start(5))
-  expect purchases(rows.map(row => row[..])) == bought
-  expect problems(rows.map(row => row[..])) == mistakes
+  expect purchases(rows) == bought
+  expect problems(rows) == mistakes
 }
 
 const apples = "Apples: 2 dollars 98 cents, for 2 pounds at 1 dollar 49 cents per pound."

@@ -1,7 +1,7 @@
 // Prints any jumble of lines twice, with its small amounts as "£0.50" and as "50p". What's said
 // about the two must be the same.
+import ./hearing { heard }
 import ./money
-import ./reading { sentences }
 
 // Each # stands for an amount of less than a pound.
 table Label  | text: Str {
@@ -68,8 +68,8 @@ test "an amount in pence is read just as it would be with a pound sign" (
   is_currency_given: Bool,
 ) {
   currency: money.Currency? = if is_currency_given { :pounds } else { none }
-  expect sentences(print(rows, small => Text(small.in_pence)), currency)
-    == sentences(print(rows, small => Text(small.in_pounds)), currency).map(with_pence)
+  expect heard([print(rows, small => Text(small.in_pence))], currency)
+    == heard([print(rows, small => Text(small.in_pounds))], currency).map(with_pence)
 }
 
 // The # stands for the unit price, and the ~ for the unit.
@@ -132,7 +132,7 @@ fn Fill.print(self, rate: Str, unit: Str) -> Text {
 
 // Quotes are left out, since they give a line as it was printed.
 fn unquoted(receipt: Str) -> List<Text> {
-  sentences(receipt)
+  heard([receipt])
     .map(sentence => sentence.split('"').list().chunks(2).map(pair => pair[0]).join(""))
 }
 

@@ -99,7 +99,7 @@ fn Trip.print(self) -> List<Text> {
 fn Trip.is_share_of(self, base: Int) -> Bool { (base * @stated() - @off() * 100).abs() < 100 }
 
 test "a percentage is reported if it doesn't fit, and only then" (trip: Trip) {
-  found = problems(trip.print().map(line => line[..]))
+  found = problems(trip.print())
   is_for_item = trip.place is :under_item | :beside_regular_price
 
   // An item isn't marked down by nothing, or by no percent.

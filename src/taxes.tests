@@ -1,8 +1,6 @@
 // Prints a receipt twice, with each tax on its label's line and alone on the next. What's said
 // about the two must be the same.
 import ./hearing { heard, problems }
-import ./money { Currency }
-import ./reading { sentences }
 
 // The # stands for the amount that was taxed.
 table Label  | text: Str {
@@ -81,8 +79,8 @@ fn Sale.print(self, is_split: Bool) -> Text {
 }
 
 test "a tax reads the same on its label's line and alone on the next" (sale: Sale) {
-  expect sentences(sale.print(is_split: true), Currency.pounds)
-    == sentences(sale.print(is_split: false), Currency.pounds)
+  expect heard([sale.print(is_split: true)], :pounds)
+    == heard([sale.print(is_split: false)], :pounds)
 }
 
 test "with no lone amount below it, a tax line's only amount is the tax" {
@@ -131,7 +129,7 @@ type BlankLines = Int where 0 <= it <= 3
 
 // Blank lines and flags change the lines' numbers, and what's quoted.
 fn before_line_numbers(receipt: Str) -> List<Text> {
-  sentences(receipt, Currency.pounds).map(sentence => Text(sentence.cut_text(" on line ").0))
+  heard([receipt], :pounds).map(sentence => Text(sentence.cut_text(" on line ").0))
 }
 
 test "a tax reads the same with a flag, and after blank lines" (
