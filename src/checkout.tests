@@ -1,6 +1,7 @@
 // Rings up generated goods, voids and returns on a plain register, and compares what's said with
 // what's in the bag. The model uses none of the program's code.
 import ./hearing { heard }
+import ./spelling { in_words }
 
 // There are few names and prices, so that a void often fits several purchases.
 table Product | text: Str {
@@ -38,9 +39,7 @@ data Register {
   unexplained: List<Text> = [],
 }
 
-fn dollars(amount: Int) -> Text {
-  "{if amount < 0 { "minus " } else { "" }}{amount.abs().with_noun("dollar", "dollars")}"
-}
+fn dollars(amount: Int) -> Text { in_words(100 * amount) }
 
 fn Goods.print(self, prefix: Str, price: Int) -> List<Text> {
   name = @product.text.upper_ascii()

@@ -1,4 +1,5 @@
 import ./hearing { heard, problems, purchases }
+import ./spelling { in_figures }
 
 const tea_less_coupon = "Tea: 1 dollar 50 cents, after a coupon of 50 cents."
 
@@ -235,19 +236,17 @@ table Tucked | text: Str {
 data Sale { bought: Bought, offer: Offer, tucked: Tucked, is_added: Bool }
 type Sales = List<Sale> where 1 <= it.size <= 4
 
-fn in_dollars(cents: Int) -> Text { "{cents / 100}.{(cents % 100).zero_pad(2)}" }
-
 // Each offer is three times the last, so no way of taking some off gives a total that adds one.
 test "a total that adds an indented discount or regular price never passes" (sales: Sales) {
   var text = "", total = 0
   for at, sale in sales {
     cents = 3.pow(at)
-    offer = sale.tucked.text.replace("@", sale.offer.text).replace("#", in_dollars(cents))
+    offer = sale.tucked.text.replace("@", sale.offer.text).replace("#", in_figures(cents))
     text.add("{sale.bought.text}\n{offer}\n")
     total += sale.bought.cents + if sale.is_added or at == 0 { cents } else { -cents }
   }
 
-  sums = each("TOTAL #", "SUBTOTAL #\nTOTAL #").replace("#", in_dollars(total))
+  sums = each("TOTAL #", "SUBTOTAL #\nTOTAL #").replace("#", in_figures(total))
   expect problems([text, sums]) != []
   expect purchases([text, sums]).all(
     sentence => not Offer.all.any(offer => sentence.upper_ascii().starts_with("{offer.text}:"))

@@ -3,6 +3,7 @@
 import ./hearing { heard, problems }
 import ./money { Currency, Money }
 import ./receipts
+import ./spelling { in_figures }
 
 // The # stands for the digits.
 table Dress    | text: Str  | is_negative: Bool | currency: Currency {
@@ -73,13 +74,12 @@ type Piece = amount(Dress, Digits, Cents) | filler(Filler)
 type Pieces = List<Piece> where it.size <= 5
 
 fn Digits.print(self, cents: Int) -> Text {
-  (whole, fraction) = (cents / 100, (cents % 100).zero_pad(2))
   match self {
-    :point => "{whole}.{fraction}"
-    :comma => "{whole},{fraction}"
-    :grouped => "{whole.with_commas()}.{fraction}"
-    :grouped_by_points => "{whole.with_commas().replace(",", ".")},{fraction}"
-    :no_zero => if whole == 0 { ".{fraction}" } else { "{whole}.{fraction}" }
+    :point => in_figures(cents)
+    :comma => in_figures(cents, mark: ",")
+    :grouped => in_figures(cents, between: ",")
+    :grouped_by_points => in_figures(cents, between: ".", mark: ",")
+    :no_zero => in_figures(cents).trim_prefix("0")
   }
 }
 
@@ -180,9 +180,7 @@ table Grouping | between: Str | mark: Str {
   narrow       | "\u{202f}"   | ","
 }
 
-fn Grouping.print(self, cents: Int) -> Text {
-  "{(cents / 100).with_commas().replace(",", @between)}{@mark}{(cents % 100).zero_pad(2)}"
-}
+fn Grouping.print(self, cents: Int) -> Text { in_figures(cents, @between, @mark) }
 
 type Prices = List<Cents> where 1 <= it.size <= 5
 
@@ -326,7 +324,7 @@ test "a unit price in euros keeps its three places" (mills: Mills) {
     "Price per litre: #",
     "PRICE/L\n#",
     "UNIT PRICE #",
-    "DIESEL  10  #  €{mills / 100}.{(mills % 100).zero_pad(2)}",
+    "DIESEL  10  #  €{in_figures(mills)}",
   )
   expect receipts.read(line.replace("#", figure)).amounts[0].value == Money.units(10 * mills)
 }

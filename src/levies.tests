@@ -1,6 +1,7 @@
 // Prints a tax, a fee or a tip in each place where one can stand, and expects to be told just when
 // it's too large. The model uses none of the program's code.
 import ./hearing { heard, problems }
+import ./spelling { in_figures, in_words }
 
 type Cents = Int where 100 <= it <= 9999
 type Hundredths = Int where 0 <= it <= 2500
@@ -25,25 +26,17 @@ table Place      | name: Str      | is_added: Bool | is_purchase: Bool | rows: S
   service        | "Service"      | true           | true              | "#\nTOTAL"
 }
 
-fn figure(cents: Int) -> Text { "{cents / 100}.{(cents % 100).zero_pad(2)}" }
-
-fn words(cents: Int) -> Text {
-  dollars = (cents / 100).with_noun("dollar", "dollars")
-  rest = (cents % 100).with_noun("cent", "cents")
-  if cents % 100 == 0 { dollars } else if cents < 100 { rest } else { "{dollars} {rest}" }
-}
-
 fn Place.print(self, basket: [Item], line: Str, levy: Int) -> Text {
   items = basket.map(
-    item => "TEA {figure(item.price)}\n{if item.has_coupon { "  COUPON -0.75\n" } else { "" }}"
+    item => "TEA {in_figures(item.price)}\n{if item.has_coupon { "  COUPON -0.75\n" } else { "" }}"
   )
   goods = basket.sum(item => item.price - if item.has_coupon { 75 } else { 0 })
   due = goods + if @is_added { levy } else { 0 }
   rows = @rows.lines().map(row => match row {
     "#" => Text(line)
-    "TAX" => "TAX {figure(levy)}"
-    "SUBTOTAL" | "TOTAL-" => "{row.trim_suffix("-")} {figure(goods)}"
-    else => "{row.trim_suffix("+")} {figure(due)}"
+    "TAX" => "TAX {in_figures(levy)}"
+    "SUBTOTAL" | "TOTAL-" => "{row.trim_suffix("-")} {in_figures(goods)}"
+    else => "{row.trim_suffix("+")} {in_figures(due)}"
   })
 
   items.join("") + rows.join("\n")
@@ -61,9 +54,9 @@ test "a tax, a fee or a tip is reported just if it's too large for its percentag
   most = charged * hundredths / 10_000 + allowance
   levy = if any_amount is some(cents) { Int(cents) } else { max(most + slip, 1) }
   percent = "{F64(hundredths) / 100.0}"
-  line = "{place.name.upper_ascii()} {percent}%{each(" ", "\n")}{figure(levy)}"
-  complaint = "{place.name} {percent}%: {percent} percent of {words(charged)} comes to "
-    + "{words((charged * hundredths + 5000) / 10_000)}, but the printed amount is {words(levy)}."
+  line = "{place.name.upper_ascii()} {percent}%{each(" ", "\n")}{in_figures(levy)}"
+  complaint = "{place.name} {percent}%: {percent} percent of {in_words(charged)} comes to "
+    + "{in_words((charged * hundredths + 5000) / 10_000)}, but the printed amount is {in_words(levy)}."
   expect problems([place.print(basket, line, levy)]) == if levy > most { [complaint] } else { [] }
 }
 
@@ -97,10 +90,10 @@ test "a tax is only said to be included if it's no more than everything charged"
 ) {
   charged = basket.sum(item => Int(item.price))
   tax = if any_amount is some(cents) { Int(cents) } else { charged + slip }
-  line = "{each("TAX", "VAT INCLUDED", "TOTAL VAT")} {figure(tax)}"
+  line = "{each("TAX", "VAT INCLUDED", "TOTAL VAT")} {in_figures(tax)}"
   receipt = each(Place.included, Place.included_below).print(basket, line, tax)
   number = (receipt.lines().find(line) else panic("it was printed")) + 1
-  complaint = "Unexplained: {words(tax)} on line {number}, which reads \"{line}\"."
+  complaint = "Unexplained: {in_words(tax)} on line {number}, which reads \"{line}\"."
   expect problems([receipt]) == if tax > charged { [complaint] } else { [] }
   expect heard([receipt]).any(said => said.ends_with(", already included.")) == (tax <= charged)
 }

@@ -1,6 +1,7 @@
 // Prints generated shopping trips as receipts, and compares what's said with what was bought. The
 // model uses none of the program's code.
 import ./hearing { heard, problems }
+import ./spelling { in_figures, in_words }
 
 type Cents = Int where 1 <= it <= 9999
 type Hundredths = Int where 50 <= it <= 999
@@ -65,18 +66,8 @@ fn Trip.size_of(self, slip: Slip) -> Int {
   }
 }
 
-fn figure(cents: Int) -> Text {
-  "{if cents < 0 { "-" } else { "" }}{cents.abs() / 100}.{(cents.abs() % 100).zero_pad(2)}"
-}
-
-fn words(cents: Int) -> Text {
-  dollars = (cents / 100).with_noun("dollar", "dollars").replace(",", "")
-  rest = (cents % 100).with_noun("cent", "cents")
-  if cents % 100 == 0 { dollars } else if cents < 100 { rest } else { "{dollars} {rest}" }
-}
-
 fn more_or_less(cents: Int) -> Text {
-  "{words(cents.abs())} {if cents > 0 { "more" } else { "less" }}"
+  "{in_words(cents.abs())} {if cents > 0 { "more" } else { "less" }}"
 }
 
 fn Store.row(self, label: Str, amount: Str) -> Text {
@@ -86,13 +77,13 @@ fn Store.row(self, label: Str, amount: Str) -> Text {
 fn Store.print_item(self, name: Str, item: Item, price: Int) -> List<Text> {
   measure: List<Text> = match item.sold {
     :singly => []
-    :counted(count) => ["  {count} @ {figure(item.unit_price)}"]
-    :weighed(weight) => ["  {figure(weight)} lb @ {figure(item.unit_price)}/lb"]
+    :counted(count) => ["  {count} @ {in_figures(item.unit_price)}"]
+    :weighed(weight) => ["  {in_figures(weight)} lb @ {in_figures(item.unit_price)}/lb"]
   }
 
-  priced: List<Text> = [@row(name.upper_ascii(), figure(price))]
+  priced: List<Text> = [@row(name.upper_ascii(), in_figures(price))]
   var rows = if @prints_measures_first { measure + priced } else { priced + measure }
-  off = figure(item.coupon())
+  off = in_figures(item.coupon())
   signed = match @minus {
     :leading => "-{off}"
     :trailing => "{off}-"
@@ -101,7 +92,7 @@ fn Store.print_item(self, name: Str, item: Item, price: Int) -> List<Text> {
 
   label = if @indents_coupons { "  COUPON" } else { "COUPON" }
   if item.offer is :coupon(_) { rows.push(@row(label, signed)) }
-  if item.offer is :saving(cents) { rows.push("  YOU SAVED {figure(cents)}") }
+  if item.offer is :saving(cents) { rows.push("  YOU SAVED {in_figures(cents)}") }
   rows
 }
 
@@ -127,10 +118,10 @@ fn Trip.print(self, mistake: Mistake = Mistake {}) -> List<Text> {
 
   subtotal = @subtotal() + mistake.price + mistake.subtotal
   total = @total() + mistake.price + mistake.total
-  if @store.has_subtotal { rows.push(@store.row("SUBTOTAL", figure(subtotal))) }
-  rows.append([@store.row("TAX", figure(@tax)), @store.row("TOTAL", figure(total))])
+  if @store.has_subtotal { rows.push(@store.row("SUBTOTAL", in_figures(subtotal))) }
+  rows.append([@store.row("TAX", in_figures(@tax)), @store.row("TOTAL", in_figures(total))])
   rows + @tenders(total.abs() + mistake.payment)
-    .map(((name, cents)) => @store.row(name.upper_ascii(), figure(cents)))
+    .map(((name, cents)) => @store.row(name.upper_ascii(), in_figures(cents)))
 }
 
 fn Trip.said(self, mistake: Mistake = Mistake {}) -> List<Text> { heard(@print(mistake)) }
@@ -153,10 +144,10 @@ fn Trip.coupon_line(self, at: Size) -> Int {
 
 fn Item.measure(self) -> Text? {
   match @sold {
-    :counted(count) => "{count} at {words(@unit_price)} each"
+    :counted(count) => "{count} at {in_words(@unit_price)} each"
     :weighed(weight) => {
       pounds = if weight == 100 { "1 pound" } else { "{F64(weight) / 100.0} pounds" }
-      "{pounds} at {words(@unit_price)} per pound"
+      "{pounds} at {in_words(@unit_price)} per pound"
     }
     :singly => none
   }
@@ -166,20 +157,20 @@ fn Trip.purchase(self, at: Size) -> Text {
   item = @basket[at]
   measure = item.measure().map(terms => ", for {terms}") else ""
   offer = match item.offer {
-    :coupon(_) if not @is_uncertain(at) => ", after a coupon of {words(item.coupon())}"
-    :saving(cents) => ", with a saving of {words(cents)} already in the price"
+    :coupon(_) if not @is_uncertain(at) => ", after a coupon of {in_words(item.coupon())}"
+    :saving(cents) => ", with a saving of {in_words(cents)} already in the price"
     else => ""
   }
 
   beside = [at - 1, at].filter(side => @is_uncertain(side)).map(side => @basket[side].coupon())
   doubt = match beside {
     [] => ""
-    [off] if off <= @cost(at) => ", or {words(@cost(at) - off)} if an uncertain discount applies"
+    [off] if off <= @cost(at) => ", or {in_words(@cost(at) - off)} if an uncertain discount applies"
     [_] => ", with an uncertain discount"
     else => ", with 2 uncertain discounts"
   }
 
-  "{products[at]}: {words(@cost(at))}{measure}{offer}{doubt}."
+  "{products[at]}: {in_words(@cost(at))}{measure}{offer}{doubt}."
 }
 
 fn Trip.doubts(self) -> List<Text> {
@@ -188,7 +179,7 @@ fn Trip.doubts(self) -> List<Text> {
     if not @is_uncertain(at) { continue }
     other = if at + 1 < @basket.size { products[at + 1] } else { "to the rest of the order" }
     doubts.push(
-      "Uncertain: a coupon of {words(item.coupon())} on line {@coupon_line(at)} "
+      "Uncertain: a coupon of {in_words(item.coupon())} on line {@coupon_line(at)} "
         + "may belong to {products[at]} or {other}. It's taken off the total."
     )
   }
@@ -202,10 +193,10 @@ fn Trip.sentences(self) -> List<Text> {
   items = if pieces == @basket.size { "" } else { ", {pieces} items" }
   var sentences: List<Text> = ["{@basket.size.with_noun("purchase", "purchases")}{items}."]
   for at in 0..@basket.size { sentences.push(@purchase(at)) }
-  if @store.has_subtotal { sentences.push("Subtotal: {words(@subtotal())}.") }
-  sentences.append(["Tax: {words(@tax)}.", "Total: {words(@total())}."])
+  if @store.has_subtotal { sentences.push("Subtotal: {in_words(@subtotal())}.") }
+  sentences.append(["Tax: {in_words(@tax)}.", "Total: {in_words(@total())}."])
   for (name, cents) in @tenders(@total()) {
-    sentences.push("{if name == "Change" { "" } else { "Payment, " }}{name}: {words(cents)}.")
+    sentences.push("{if name == "Change" { "" } else { "Payment, " }}{name}: {in_words(cents)}.")
   }
 
   doubts = @doubts()
@@ -226,7 +217,7 @@ fn has_tie(basket: [Item]) -> Bool {
 test "each purchase is said with its own measure, discount and final cost" (trip: Trip) {
   said = trip.said()
   for at in 0..trip.basket.size {
-    expect said[at + 1].starts_with("{products[at]}: {words(trip.cost(at))}")
+    expect said[at + 1].starts_with("{products[at]}: {in_words(trip.cost(at))}")
   }
 
   expect trip.doubts().all(doubt => said.has(doubt))
@@ -248,7 +239,7 @@ test "an undercharge only passes as savings that came off, or as tax that's incl
   under = max(trip.size_of(slip), 1)
   said = trip.said(Mistake { subtotal: if is_in_subtotal { -under } else { 0 }, total: -under })
   if said.last() != all_is_well { return }
-  is_tax_included = said.has("Tax: {words(trip.tax)}, already included.")
+  is_tax_included = said.has("Tax: {in_words(trip.tax)}, already included.")
   are_savings_off = said.any(sentence => sentence.contains(", after a saving of "))
   expect under
     == (if is_tax_included { trip.tax } else { 0 })
@@ -285,7 +276,7 @@ test "a wrong sum is said to the cent, and no cost is changed to fit it" (
     == ["{subject} {more_or_less(by)} than the lines above add up to."]
   said = trip.said(mistake)
   for at in 0..trip.basket.size {
-    expect said[at + 1].starts_with("{products[at]}: {words(trip.cost(at))}")
+    expect said[at + 1].starts_with("{products[at]}: {in_words(trip.cost(at))}")
   }
 }
 
@@ -299,11 +290,11 @@ test "a coupon that the store forgot is uncertain, and isn't taken off its item"
   forgetful.basket[at].offer = :coupon(cents)
   item = forgetful.basket[at]
   said = forgetful.said(Mistake { subtotal: item.coupon(), total: item.coupon() })
-  expect said[at + 1].starts_with("{products[at]}: {words(item.price())},")
+  expect said[at + 1].starts_with("{products[at]}: {in_words(item.price())},")
   expect said[at + 1].contains(" uncertain discount")
   expect said.any(
     sentence => sentence.starts_with(
-      "Uncertain: a coupon of {words(item.coupon())} on line {forgetful.coupon_line(at)} "
+      "Uncertain: a coupon of {in_words(item.coupon())} on line {forgetful.coupon_line(at)} "
     )
   )
 }
@@ -333,7 +324,7 @@ test "a price that its measure doesn't give is kept as printed, and reported" (
   measure = item.measure() else return
   by = if is_under { -min(trip.size_of(slip), trip.cost(at)) } else { trip.size_of(slip) }
   mistake = Mistake { item: at, price: by }
-  expect trip.said(mistake)[at + 1].starts_with("{products[at]}: {words(trip.cost(at) + by)}")
+  expect trip.said(mistake)[at + 1].starts_with("{products[at]}: {in_words(trip.cost(at) + by)}")
 
   // Multiplication outranks layout, so the measure goes to a neighbor that it fits.
   is_taken = [at - 1, at + 1].any(
@@ -348,13 +339,13 @@ test "a price that its measure doesn't give is kept as printed, and reported" (
 test "a total at the top is checked, and changes nothing else" (trip: Trip, slip: Slip?) {
   top = trip.total() + (slip.map(kind => trip.size_of(kind)) else 0)
   var rows = trip.print()
-  rows[0] = trip.store.row(each("ORDER TOTAL", "AMOUNT DUE"), figure(top))
+  rows[0] = trip.store.row(each("ORDER TOTAL", "AMOUNT DUE"), in_figures(top))
   said = heard(rows)
   if top == trip.total() {
     expect said == trip.said()
   } else {
     expect said[..=trip.basket.size] == trip.said()[..=trip.basket.size]
-    expect said.last() is some(last) and last.starts_with("Unexplained: {words(top)} on line 1,")
+    expect said.last() is some(last) and last.starts_with("Unexplained: {in_words(top)} on line 1,")
   }
 }
 

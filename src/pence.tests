@@ -2,6 +2,7 @@
 // about the two must be the same.
 import ./hearing { heard }
 import ./money
+import ./spelling { in_figures }
 
 // Each # stands for an amount of less than a pound.
 table Label  | text: Str {
@@ -113,13 +114,13 @@ data Fill {
 fn Fill.in_pence(self) -> Text { "{@pence}{@tenths.map(digit => ".{digit}") else ""}p" }
 
 fn Fill.in_pounds(self) -> Text {
-  "£{@pence / 100}.{(@pence % 100).zero_pad(2)}{@tenths.map(digit => "{digit}") else ""}"
+  "£{in_figures(@pence)}{@tenths.map(digit => "{digit}") else ""}"
 }
 
 fn Fill.print(self, rate: Str, unit: Str) -> Text {
   measure = @rated.text.replace("#", rate).replace("~", unit)
   cents = 30 * @pence + 3 * (@tenths else 0) + if @is_overcharged { 500 } else { 0 }
-  price = "£{cents / 100}.{(cents % 100).zero_pad(2)}"
+  price = "£{in_figures(cents)}"
   rows = match @arrangement {
     :one_line => "DIESEL {measure}   {price}"
     :name_above => "DIESEL\n{measure}   {price}"

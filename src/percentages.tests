@@ -1,6 +1,7 @@
 // Prints a discount with a percentage in each place where one can stand, and expects to be told
 // just when it doesn't fit. The model uses none of the program's code.
 import ./hearing { problems, purchases }
+import ./spelling { in_figures }
 
 type Cents = Int where 1000 <= it <= 9999
 type Percent = Int where 0 <= it <= 50
@@ -38,10 +39,7 @@ data Trip {
 const coupon = 500
 const tax = 150
 
-fn row(label: Str, cents: Int) -> Text {
-  figure = "{if cents < 0 { "-" } else { "" }}{cents.abs() / 100}.{(cents.abs() % 100).zero_pad(2)}"
-  label.pad_end(24) + figure.pad_start(8)
-}
+fn row(label: Str, cents: Int) -> Text { label.pad_end(24) + in_figures(cents).pad_start(8) }
 
 // The amounts that the percentage may be a share of.
 fn Trip.bases(self) -> List<Int> {

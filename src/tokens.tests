@@ -1,3 +1,5 @@
+import ./spelling { in_figures }
+
 fn money_in(line: Str) -> List<Money> {
   split(line).filter_map(token => token.figure).filter(f => f.looks_like_money()).map(f => f.value)
 }
@@ -47,6 +49,6 @@ test "columns allow for tabs and accents" {
 test "any printed amount is read back exactly" (cents: u32, is_negative: Bool) {
   sign = if is_negative { "-" } else { "" }
   units = Int(cents) * if is_negative { -100 } else { 100 }
-  line = "TEA  {sign}{(Int(cents) / 100).with_commas()}.{(Int(cents) % 100).zero_pad(2)}"
+  line = "TEA  {sign}{in_figures(cents, between: ",")}"
   expect money_in(line) == [Money.units(units)]
 }
