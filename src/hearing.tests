@@ -28,3 +28,20 @@ pub fn problems<Row: Shown>(rows: [Row]) -> List<Text> {
     sentences.find_where(sentence => sentence.ends_with(" to check.")) else panic("no verdict")
   sentences[verdict + 1..]
 }
+
+// A quote gives a line as it was printed, so it's left out where two spellings are compared.
+pub fn without_quotes(sentences: [Text]) -> List<Text> {
+  sentences.map(sentence => sentence.split('"').list().chunks(2).map(pair => pair[0]).join(""))
+}
+
+const digits = ascii_set("0123456789")
+
+// What's said without quotes or line numbers, for receipts that differ in their lines too.
+pub fn gist(sentences: [Text]) -> List<Text> {
+  without_quotes(sentences).map(sentence => {
+    parts = sentence.replace("Line ", "line ").split_text("line ").list()
+    parts[0] + parts[1..].map(part => Text(part[part.skip(0, digits)..])).join("")
+  })
+}
+
+expect gist([`Line 4 is "TEA 2.00" on line 12, for 3.`]) == [" is  on , for 3."]

@@ -1,6 +1,6 @@
 // Prints purchases with the labels of an emailed receipt, and again without them. What's said about
 // the two must be the same.
-import ./hearing { heard, problems, purchases }
+import ./hearing { gist, heard, problems, purchases }
 
 table Name | text: Str {
   shirt    | "SHIRT"
@@ -52,20 +52,13 @@ fn Item.print(self, name: Str, pieces: [Piece], label: Str) -> Text {
     + if @has_coupon { "  SHIRT COUPON -1.00\n" } else { "" }
 }
 
-// Line numbers and quotes give the receipt as it was printed, so they're left out.
-fn gist(items: [Text], total: Int) -> List<Text> {
-  heard([items.join(""), "TOTAL {total}.00"]).map(sentence => {
-    [start, ..] = sentence.split('"').list() else panic("there's always a first part")
-    parts = start.replace("Line ", "line ").split_text("line ").list()
-    parts[0] + parts[1..].map(part => Text(part[part.skip(0, digits)..])).join("")
-  })
+fn said(items: [Text], total: Int) -> List<Text> {
+  gist(heard([items.join(""), "TOTAL {total}.00"]))
 }
 
-const digits = ascii_set("0123456789")
-
 test "a price reads the same with its label as alone" (basket: Basket, total: Total) {
-  expect gist(basket.map(item => item.print(item.name.text, item.pieces, item.label.text)), total)
-    == gist(basket.map(item => item.print(item.name.text, item.pieces, "")), total)
+  expect said(basket.map(item => item.print(item.name.text, item.pieces, item.label.text)), total)
+    == said(basket.map(item => item.print(item.name.text, item.pieces, "")), total)
 }
 
 test "a size or a color reads as it would in the name" (basket: Basket, total: Total) {
@@ -78,8 +71,8 @@ test "a size or a color reads as it would in the name" (basket: Basket, total: T
   )
 
   // A code is taken out of a name, and would leave a space before the comma.
-  expect gist(basket.map(item => item.print(item.name.text, item.pieces, "")), total)
-    == gist(plain.map(text => text.replace("RUG 554433", "554433 RUG")), total)
+  expect said(basket.map(item => item.print(item.name.text, item.pieces, "")), total)
+    == said(plain.map(text => text.replace("RUG 554433", "554433 RUG")), total)
 }
 
 // The # stands for a code, with its label or without.
@@ -105,7 +98,7 @@ test "a code reads the same with its label as alone" (rows: List<Row>, total: To
     "ITEM NO. 554433",
     "Item number: 554433",
   )
-  expect gist([text.replace("#", code)], total) == gist([text.replace("#", "554433")], total)
+  expect said([text.replace("#", code)], total) == said([text.replace("#", "554433")], total)
 }
 
 test "a price's label may have a line to itself, or follow a count or a code" {

@@ -1,6 +1,6 @@
 // Prints any jumble of lines twice, with its small amounts as "£0.50" and as "50p". What's said
 // about the two must be the same.
-import ./hearing { heard }
+import ./hearing { heard, without_quotes }
 import ./money
 import ./spelling { in_figures }
 
@@ -131,27 +131,23 @@ fn Fill.print(self, rate: Str, unit: Str) -> Text {
   "{rows}\nTOTAL   {price}"
 }
 
-// Quotes are left out, since they give a line as it was printed.
-fn unquoted(receipt: Str) -> List<Text> {
-  heard([receipt])
-    .map(sentence => sentence.split('"').list().chunks(2).map(pair => pair[0]).join(""))
-}
+fn said(receipt: Str) -> List<Text> { without_quotes(heard([receipt])) }
 
 test "a unit price reads the same in pence as in pounds" (fill: Fill) {
-  expect unquoted(fill.print(fill.in_pence(), fill.unit.text))
-    == unquoted(fill.print(fill.in_pounds(), fill.unit.text))
+  expect said(fill.print(fill.in_pence(), fill.unit.text))
+    == said(fill.print(fill.in_pounds(), fill.unit.text))
 }
 
 test "a unit reads the same however it's spelled" (fill: Fill) {
   // The L that ends "DIESEL 30.00 L" is a tax flag, and not a unit.
   if fill.rated == :two_lines and fill.arrangement == :one_line { return }
-  expect unquoted(fill.print(fill.in_pounds(), fill.unit.text))
-    == unquoted(fill.print(fill.in_pounds(), fill.unit.short))
+  expect said(fill.print(fill.in_pounds(), fill.unit.text))
+    == said(fill.print(fill.in_pounds(), fill.unit.short))
 }
 
 test "a unit price in pence reads the same with a space before its p" (fill: Fill) {
-  expect unquoted(fill.print(fill.in_pence().replace("p", " p"), fill.unit.text))
-    == unquoted(fill.print(fill.in_pence(), fill.unit.text))
+  expect said(fill.print(fill.in_pence().replace("p", " p"), fill.unit.text))
+    == said(fill.print(fill.in_pence(), fill.unit.text))
 }
 
 test "ppl reads as p/L does" (fill: Fill) {
@@ -159,5 +155,5 @@ test "ppl reads as p/L does" (fill: Fill) {
 
   // Far from any liters, "4ppl" is four people.
   if fill.in_pence().size <= 3 and fill.rated is :two_lines | :alone | :off { return }
-  expect unquoted(receipt.replace("p/L", each("ppl", " ppl", "PPL"))) == unquoted(receipt)
+  expect said(receipt.replace("p/L", each("ppl", " ppl", "PPL"))) == said(receipt)
 }

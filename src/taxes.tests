@@ -1,6 +1,6 @@
 // Prints a receipt twice, with each tax on its label's line and alone on the next. What's said
 // about the two must be the same.
-import ./hearing { heard, problems }
+import ./hearing { gist, heard, problems }
 
 // The # stands for the amount that was taxed.
 table Label  | text: Str {
@@ -127,11 +127,6 @@ table Flagged | text: Str {
 
 type BlankLines = Int where 0 <= it <= 3
 
-// Blank lines and flags change the lines' numbers, and what's quoted.
-fn before_line_numbers(receipt: Str) -> List<Text> {
-  heard([receipt], :pounds).map(sentence => Text(sentence.cut_text(" on line ").0))
-}
-
 test "a tax reads the same with a flag, and after blank lines" (
   tax: Tax,
   flagged: Flagged,
@@ -147,6 +142,7 @@ test "a tax reads the same with a flag, and after blank lines" (
     :after_total => "SOAP 2.00\nMILK 3.00\nTOTAL {total.text}\n#"
   }
 
-  expect before_line_numbers(receipt.replace("#", "{label}\n{below}"))
-    == before_line_numbers(receipt.replace("#", "{label} {tax.figure.text}"))
+  // Blank lines and flags change the lines' numbers, and what's quoted.
+  expect gist(heard([receipt.replace("#", "{label}\n{below}")], :pounds))
+    == gist(heard([receipt.replace("#", "{label} {tax.figure.text}")], :pounds))
 }
