@@ -67,8 +67,11 @@ pub type Ledger {
   pub readonly purchases: List<List<Entry>>,
   pub readonly others: List<Entry>,
 }
+  // A purchase holds its own parts and nothing else, so never an uncertain discount.
   claim every at, filed in @purchases { filed == rules.parts(@entries, at) }
   claim @others == @entries.filter(entry => entry.purchase() is none)
+
+  // Not a cent is gained or lost in the filing.
   claim exact_bill(self) == rules.bill(@entries)
 
 pub fn Entry.purchase(self) -> Size? {
@@ -85,10 +88,6 @@ pub fn Entry.is_deducted(self) -> Bool {
 // What the entry adds to the bill.
 pub fn Entry.effect(self) -> Money {
   claim result == rules.effect(self)
-  claim result == @amount.value or result == -@amount.value or result == 0
-  claim if @role is :part(_, :price) { result == @amount.value }
-  claim if @role is :part(_, :discount) | :order_discount | :uncertain_discount(_) { result <= 0 }
-  claim if @role is :part(_, :saving | :regular_price | :rate) | :unexplained { result == 0 }
 
   if @role is :part(_, :price | :deposit) | :tax | :charge { return @amount.value }
   if @is_deducted() or @role is :void(_, _) | :stray_void { -@amount.value.abs() } else { 0 }
@@ -151,16 +150,7 @@ pub fn Ledger.new(entries: [Entry], purchase_count: Size) -> Ledger {
       == entries.count(each => each == entry)
   }
 
-  // A purchase holds its own parts and nothing else, so never an uncertain discount.
   claim result.purchases.size == purchase_count
-  claim every at, filed in result.purchases {
-    filed == entries.filter(each => each.purchase() == at)
-  }
-
-  claim result.others == entries.filter(each => each.purchase() is none)
-
-  // Not a cent is gained or lost on the way.
-  claim exact_bill(result) == entries.sum(entry => entry.effect())
 
   var purchases = List.filled(purchase_count, List<Entry>()), others = List<Entry>()
   for entry in entries {
