@@ -31,8 +31,8 @@ pub fn is_alone(row: [Token]) -> Bool { row is [only] and is_known(only) }
 // Whether these are a flag, apart from any codes. Beside a code or a price, "PC" is more likely
 // what was bought.
 pub fn is_flag_and_codes(label: [Token]) -> Bool {
-  rest = label.filter(token => not codes.is_code(token))
-  is_alone(rest) and rest[0].text != "PC"
+  at = label.find_where(token => not codes.is_code(token)) else return false
+  is_known(label[at]) and label[at].text != "PC" and label[at + 1..].all(codes.is_code)
 }
 
 // How many flags come before the row's amount, as one does in "T 0.37".

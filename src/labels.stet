@@ -15,6 +15,7 @@ pub fn plain(take row: List<Token>, is_name_waiting: Bool) -> List<Token> {
 
 // Whether the row is just a price's label, with its amount still to come.
 pub fn is_price_label(row: [Token]) -> Bool {
+  if not row.any(token => token.key == "PRICE") { return false }
   match row.filter(token => token.shape != :symbol).map(token => token.key) {
     ["PRICE"] | ["ITEM" | "YOUR", "PRICE"] => true
     else => false

@@ -20,7 +20,8 @@ pub fn merge_pieces(printed: [Line], is_nothing_bought: Bool = false) -> List<Li
         and (completes(first, line, is_nothing_bought)
           or is_wrapped_name(first, line, margin)
           or extends(first, line, printed.get(at + 1)?.price?.value)) {
-      merged[merged.size - 1] = merge(first, line)
+      start = merged.pop() else panic("the first piece was just seen")
+      merged.push(merge(start, line))
     } else {
       merged.push(line)
     }
