@@ -1,12 +1,23 @@
 # Receipts in Speaking Order
 
-A command that turns the text of a store receipt into one sentence for each purchase, for a screen
-reader or other speech software. Anything uncertain, unexplained or wrong comes last.
+This command is for a blind shopper who has the text of a store receipt. Speech software reads such
+a text as disconnected numbers, so the command turns it into one sentence for each purchase, with
+its weight, its discounts and its final cost. It also checks the arithmetic. It ends by saying
+"Everything adds up", or else by listing whatever is uncertain, unexplained or wrong.
+
+This page tells you how to run it, gives examples, lists its limits, and says what's proved and
+what's only tested.
+
+## How to run it
+Build the program once, from the project's top folder. This writes the file tmp/main.
 
     stet build
+
+Then give it a file that holds a receipt's text.
+
     tmp/main examples/groceries.txt
 
-That receipt is:
+The receipt is:
 
            CORNER GROCERY
     CHEERIOS               4.99
@@ -37,31 +48,86 @@ And this is what's said:
     The total is 10 cents more than the lines above add up to.
     Uncertain: a coupon of 75 cents on line 9 may belong to Bread or Eggs. It's taken off the total.
 
-Counts, voids and returns are spoken too, and the first sentence tells you what should be in your
-bag. If the receipt prints its own count of the items, that's checked.
+With no file, it reads standard input. A receipt that shows no currency is spoken in dollars, unless
+you add `--currency pounds` or `--currency euros`. On a receipt in pounds, "75p" is an amount and
+"145.9p/L" is a unit price.
 
-    2 purchases, 4 items, 2 voids, 1 return.
+The command exits with 0 once it has spoken, even if the receipt doesn't add up. It exits with 2 if
+the input can't be read, and with 3 if the output can't be written.
+
+## More examples
+
+### Counts and voids
+The first sentence tells you what should be in your bag. If the receipt prints its own count of the
+items, that's checked.
+
+    tmp/main examples/diner.txt
+
+The receipt is:
+
+    2 X BURGER            17.00
+    STEAK                 14.20
+    VOID STEAK           -14.20
+    SOUP  3 @ 1.00         3.00
+    VOID SOUP             -1.00
+    TOTAL                 19.00
+    ITEMS SOLD 4
+
+And this is what's said:
+
+    2 purchases, 4 items, 2 voids.
     Burger: 17 dollars, for 2.
     Voided, Steak: 14 dollars 20 cents, not charged.
     Soup: 2 dollars, for 2 at 1 dollar each, after 1 was voided.
-    Returned, Socks: 8 dollars back, for 2 at 4 dollars each.
+    Total: 19 dollars.
+    Everything adds up.
 
-Lines with the same name and the same printed price are one purchase, in the place of the first.
-One that has a weight, a count or a unit price keeps its own sentence. So does one with no name, a
-return, and what was voided.
+### Repeats and returns
+Lines with the same name and the same printed price are repeats. They're joined into one purchase,
+in the place of the first. A line that has a weight, a count or a unit price keeps its own sentence.
+So does one with no name, a return, and what was voided.
 
-    Yogurt: 3 dollars 95 cents, for 5 at 79 cents each.
+    tmp/main examples/market.txt
 
-In an emailed receipt, a label such as "Item price:" isn't spoken, and a size or a color joins the
-name. A payment by phone is heard and checked as a debit card's is.
+The receipt is:
 
+    YOGURT                 0.79
+    MILK                   3.49
+    YOGURT                 0.79
+    RETURN EGGS           -3.00
+    TOTAL                  2.07
+
+And this is what's said:
+
+    2 purchases, 3 items, 1 return.
+    Yogurt: 1 dollar 58 cents, for 2 at 79 cents each.
+    Milk: 3 dollars 49 cents.
+    Returned, Eggs: 3 dollars back.
+    Total: 2 dollars 7 cents.
+    Everything adds up.
+
+### An emailed receipt
+A label such as "Item price:" isn't spoken, and a size or a color joins the name. A payment by phone
+is heard and checked as a debit card's is.
+
+    tmp/main examples/email.txt
+
+The receipt is:
+
+    SHIRT
+    Size: L
+    Color: blue
+    Item price: $15.00
+    Total: $15.00
+    APPLE PAY $15.00
+
+And this is what's said:
+
+    1 purchase.
     Shirt, size L, color blue: 15 dollars.
+    Total: 15 dollars.
     Payment, Apple pay: 15 dollars.
-
-With no file, it reads standard input. For a receipt with no currency signs, add `--currency pounds`
-or `--currency euros`. On a receipt in pounds, "75p" is an amount and "145.9p/L" is a unit price.
-It exits with 0 once it has spoken, even if the receipt doesn't add up, with 2 if the input can't be
-read, and with 3 if the output can't be written.
+    Everything adds up.
 
 ## Limits
 - A line that holds only one capital letter, or only NF, FC, FT, TF, KF or PC, is a tax flag when
