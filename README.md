@@ -130,9 +130,83 @@ And this is what's said:
     Everything adds up.
 
 ## Limits
+The limits that can hide a mistake come first, then those that raise a false alarm, and then those
+that change what you hear. A known fault is a bug that hasn't been fixed yet. The rule in NOTES.md
+that it breaks still stands.
+
+### When a wrong receipt can end in "Everything adds up"
+
+#### Known faults that hide a mistake
+- A payment that was refunded can pass as paid. "VISA REFUNDED 3.00" below "VISA 3.00" is said to
+  repeat the payment, and "AMOUNT REVERSED 3.00" there isn't mentioned.
+- What's left on a gift card is heard as a payment if it's printed as "BAL". So "GIFT CARD 4.00" and
+  "GIFT CARD BAL 6.00" pass as paying a total of 10.00, and a right receipt with such a line gives a
+  false alarm.
+- A discount that names its item and has the wrong percentage can pass as the whole order's. With a
+  shirt for 20.00 and socks for 10.00, "SOCKS 10% OFF -3.00" is heard as 3 dollars off the order.
+- The percentage of a saving that's already in the price is tested against the reduced price. Below
+  "SHIRT 15.00", a wrong "YOU SAVED 25% 3.75" passes, and a right "YOU SAVED 25% 5.00" is reported.
+- A tax that's charged twice can pass. A total may add "TOTAL TAX 0.80" as well as the
+  "STATE TAX 6% 0.60" and "CITY TAX 2% 0.20" that it sums up, or add a tax that's printed as
+  "VAT INCLUDED".
+- The count in "3X @ 1.00" is dropped, so "SOUP 6.00" above that line passes.
+- A package's size is multiplied by a price for each. So a wrong "3 X COKE 2L @ 2.00 4.00" passes,
+  and a right "COKE 2L @ 2.00 EA 2.00" is said to come to 4 dollars.
+
+#### Payments
+- The same card printed twice is spoken as a repeat, as on a card slip, so a double charge passes.
+  So does one on a phone and a card, or on two phones, as when "GOOGLE PAY 3.00" follows
+  "APPLE PAY 3.00".
+- Only four phone payments are known: APPLE PAY, GOOGLE PAY, SAMSUNG PAY and WALMART PAY. Another,
+  such as "AMAZON PAY", is taken to restate the total, and isn't spoken if it equals what's due.
+- A payment that says "VISA NOT APPROVED" counts as paid.
+
+#### Discounts
+- A unit price may be the one after a coupon, so an overcharge that equals the item's coupon passes.
+- A discount or a regular price that's level with the purchases is heard as one of them if the total
+  adds it, since "COUPON BOOK 5.00" may be a product. So is an indented "SALE PRICE 15.00".
+- The percentage on a line that only sums up savings, such as "YOU SAVED 28% 3.04", isn't checked,
+  since stores round it. Its amount is.
+
+#### Prices and counts
+- A multiplication isn't checked across scales, as in "1 kg @ 4.00/lb", or on a discount's line, as
+  in "COUPON 2 @ 0.50". Nor is a unit price with no count, as in "@ 2.00 EA". All are read out.
+- The printed count passes if it fits any one way of counting, so it can miss an item. It isn't
+  checked when there's a return, or if its number is on another line.
+- Only dollars, pounds and euros are told apart. Other currencies, as in "₹5.00" or "5.00 CAD", are
+  spoken as the receipt's.
+
+#### Taxes, fees and tips
+- A tax, fee or tip that's smaller than its percentage gives passes, since not everything is taxed,
+  unless its line shows the amount that was taxed. One with two percentages isn't checked. If the
+  total works without a tax, that's said to be already included, up to the size of all the charges.
+
+### Known faults that garble a purchase
+- A purchase vanishes if its price is on a line of its own with the flag G or L. "MILK" with
+  "3.00 G" below it isn't mentioned, the next purchase may be said to weigh 3 grams, and the total
+  is reported as wrong.
+- A purchase also vanishes if a weight such as "2.00 POUNDS" has its unit price on the next line,
+  and a labeled price such as "Price: 3.00" follows. Its amounts are then unexplained.
+- A price of one with its multiplication below is counted twice, if the next amount equals the
+  product. "SOUP 1.00", then "3 @ 1.00 3.00", and then "TOTAL 3.00" are heard as two purchases, and
+  the total is called 1 dollar short.
+- A flag after a name that ends in a number or a percent sign is spoken, and keeps repeats apart.
+  "MILK 2% F 3.00" and "MILK 2% N 3.00" are two purchases, and "EGGS 12 G 2.00" is heard as
+  "Eggs 12 grams".
+
+### When a right receipt can raise a false alarm
+- A product that's indented under another and reads like a discount, such as "PROMO MUG", gives a
+  false alarm.
+- A count below a coupon may give a false alarm.
+- A pack's size in LTR is taken for a unit price, so "COLA 12 x 0.33LTR 4.99" gives a false alarm.
+- A unit price in euros with three digits after its mark has no thousands, so "2 @ €1,200" gives a
+  false alarm. With no sign, as in "1.200 EUR", such a figure isn't an amount.
+- A tip that's added after the card was charged is unexplained, and so is a total that includes it.
+
+### When a name can be misheard
 - A line that holds only one capital letter, or only NF, FC, FT, TF, KF or PC, is a tax flag when
-  it's between a name and its price, and isn't spoken. Each but PC may share its line with a code
-  or the price. Any other two letters, such as OJ or TV, are a name, and so is a flag with no name
+  it's between a name and its price, and isn't spoken. Each but PC may share its line with a code or
+  the price. Any other two letters, such as OJ or TV, are a name, and so is a flag with no name
   waiting for a price above it. So an item called "FT" loses its name to any text right above it,
   such as a heading, or a flag printed after the price before.
 - Text, a weight, a price and more text could be an item and the next heading, or a heading and an
@@ -142,40 +216,29 @@ And this is what's said:
 - Any other text between a name and its price, such as "Sold by Acme" or "Style: Slim", takes the
   name's place. A size or a color that's printed below the price isn't spoken, and one has to be on
   the same line as its label. "Size: 10.50" is taken for a price.
-- The percentage on a line that only sums up savings, such as "YOU SAVED 28%  3.04", isn't checked,
-  since stores round it. Its amount is.
-- A multiplication isn't checked across scales, as in "1 kg @ 4.00/lb", or on a discount's line, as
-  in "COUPON 2 @ 0.50". Nor is a unit price with no count, as in "@ 2.00 EA". All are read out.
-- A unit price may be the one after a coupon, so an overcharge that equals the item's coupon passes.
-- A tax, fee or tip that's smaller than its percentage gives passes, since not everything is taxed,
-  unless its line shows the amount that was taxed. One with two percentages isn't checked. If the
-  total works without a tax, that's said to be already included, up to the size of all the charges.
-- The same card printed twice is spoken as a repeat, as on a card slip, so a double charge passes.
-  So does one on two phones, or on a phone and a card.
-- Only four phone payments are known: APPLE PAY, GOOGLE PAY, SAMSUNG PAY and WALMART PAY. Another,
-  such as "AMAZON PAY", is taken to restate the total, and isn't spoken if it equals what's due.
-- A discount or a regular price that's level with the purchases is heard as one of them if the total
-  adds it, since "COUPON BOOK 5.00" may be a product. So is an indented "SALE PRICE 15.00". A
-  product that's indented under another and reads like a discount, such as "PROMO MUG", gives a
-  false alarm.
-- A pack's size in LTR is taken for a unit price, so "COLA 12 x 0.33LTR 4.99" gives a false alarm.
-- A price's label isn't taken off below a weight such as "2.00 POUNDS" whose unit price is on the
-  next line. The purchase is then lost, and its amounts are unexplained. That's a known fault.
-- A count below a coupon may give a false alarm.
+- A coupon that shortens its item's name, as "CHRIOS COUPON" does, goes by the layout alone. So it
+  may be given to another item.
+- Two products that are printed with one name and price are joined, even if their codes differ.
+
+### When a count can be misheard
 - A bare number, as in "2 BURGER", stays in the name if it's the only purchase, if any other has no
   number, even a fee, or if the numbers run 1, 2, 3. And if every name begins with a number, as
   "12 GRAIN BREAD" does, those are taken for counts. "QTY 3" below the price isn't a count.
 - "8 X 10 FRAME" is heard as eight of "10 frame". A count after a name, as in "COLA X2", stays in
   the name, and is one item.
+- Fees and deposits are known by their words, so "TRI TIP" and "DEP HAIR GEL" are no items.
+
+### When an amount or a total can be misread
 - A price with a space in it is misread. "EGGS 3 .00" is heard as "Eggs 3" for 0 dollars, which only
   the total shows to be wrong.
-- A coupon that shortens its item's name, as "CHRIOS COUPON" does, goes by the layout alone. So it
-  may be given to another item.
-- A tip that's added after the card was charged is unexplained, and so is a total that includes it.
-- Fees and deposits are known by their words, so "TRI TIP" and "DEP HAIR GEL" are no items.
-- The printed count passes if it fits any one way of counting, so it can miss an item. It isn't
-  checked when there's a return, or if its number is on another line.
-- Two products that are printed with one name and price are joined, even if their codes differ.
+- A space between thousands is only read with a decimal comma. "TOTAL 1 299.00" is taken for 299,
+  and "TOTAL €1 200" for 1, and their lines are read out. A price or a subtotal like them isn't.
+- With no unit beside it, "PRICE €1.650" is taken for 1650 euros, and not for a unit price.
+- A total above the items is only known by a register's usual words, such as "ORDER TOTAL" or
+  "AMOUNT DUE", or by a first word of "TOTAL", and only if nothing that could be an item comes
+  before it.
+
+### When a void or a return can be misread
 - A voided coupon or deposit isn't undone by itself. It's a void that matches no purchase, and the
   coupon or the total may be reported as well. So is a void that leaves out its purchase's coupon,
   or allows for one that's uncertain.
@@ -189,20 +252,11 @@ And this is what's said:
 - "BOTTLE RETURN -0.50" names no product, so it isn't a return, and comes off the order.
 - A return takes no discount or deposit, so one that's printed below it may go to the purchase
   above. A unit price with a minus below a return, as in "2 @ -4.00", is unexplained.
-- A space between thousands is only read with a decimal comma. "TOTAL 1 299.00" is taken for 299,
-  and "TOTAL €1 200" for 1, and their lines are read out. A price or a subtotal like them isn't.
-- A unit price in euros with three digits after its mark has no thousands, so "2 @ €1,200" gives a
-  false alarm. With no sign, as in "1.200 EUR", such a figure isn't an amount.
-- Only dollars, pounds and euros are told apart. Other currencies, as in "₹5.00" or "5.00 CAD", are
-  spoken as the receipt's.
-- A total above the items is only known by a register's usual words, such as "ORDER TOTAL" or
-  "AMOUNT DUE", or by a first word of "TOTAL", and only if nothing that could be an item comes
-  before it.
 
 ## What's proved
 These hold for every receipt, as the program has read it. The reading is only tested: finding the
 amounts, names, weights, counts and percentages, and judging what each line is. So a line that's
-misread can get past these checks, and REVIEWS.md has examples. src/rules.stet has the definitions.
+misread can get past these checks, as the known faults show. src/rules.stet has the definitions.
 
 You hear "Everything adds up" last if all of these are so, and only then. They go by the purchases
 before repeats are joined, so joining can't change whether you hear it.
