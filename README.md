@@ -300,46 +300,30 @@ the cost so far or the unit price of an earlier purchase that isn't yet voided. 
 the program can't stop with an internal error, or that each problem's sentence reaches the output.
 
 ## What's only tested
-- Finding the amounts in the text. Tests plant amounts in many spellings and expect just those, and
-  change each amount of a jumbled receipt and expect to hear the change. Generated receipts must
-  read the same with "50p" as with "£0.50", with "145.9p/L", "145.9 p/L" or "145.9ppl" as with
-  "£1.459/L", and with "litres" as with "L".
-- That "€1,200" reads as "€1200.00" does, that a unit price keeps its three places, and that a
-  weight reads the same before its unit price or after it. These are tried on generated receipts.
-- Deciding what each line is, which item it belongs to, whether a discount is already in a price,
-  and whether that's uncertain. These are judgments, and an unusual receipt can mislead them.
-- That a name which comes first keeps the price below its code, flag, weight or count, and that a
-  discount's percentage is reported if it doesn't fit. Both are tried on generated receipts.
-- That a price or a code reads the same with its label as alone, and that a size or a color reads as
-  it would in the name. These are tried on generated receipts.
-- That a tax reads the same with its amount on the next line, beside a flag or after blank lines,
-  which is tried on generated receipts.
-- That a coupon goes to the product that it names, and that a weight or a count is found in each of
-  its spellings. Both are tried on generated receipts.
-- That a tax or a payment that's taken for a repeat is the same one, and not another of the same
-  amount. That's tried on generated receipts.
-- That no total passes which adds a discount or a regular price that's indented under a purchase,
-  which is tried on generated receipts.
-- That a payment by phone is heard and checked just as a debit card's is, on generated receipts.
-- That a sum of savings matches the others. It's spoken.
-- These, each on generated receipts: that a tax, fee or tip is reported just if it's too large, that
-  an included tax is no more than the charges, that a forgotten coupon isn't taken for a sum, that a
-  reversed payment is read out, and that cash back and change count once just if the payments fit.
-- That a total reads the same above the items as below them, that one which may have lost its
-  thousands is read out, and that a G is a gallon just where it's priced like fuel. These are tried
-  on generated receipts too.
-- Which lines are counts, voids and returns, which purchase a void undoes, and that its running cost
-  is the one that's spoken. A plain model of a register rings up generated goods, voids and returns,
-  and every sentence is compared. With a total that forgot the voids, so are the costs and the gap.
-- That the first sentence agrees with the rest, which is tried on those receipts and jumbled ones.
-- That joining repeats keeps the number of items and their cost. Jumbled receipts are spoken with
-  and without it, and the plain register joins its own. The deposits, regular prices and uncertain
-  discounts of repeats are tried on a few examples.
-- That a voided purchase's discounts are left out of the savings, and that the right amount is left
-  out of what's taxed and of a subtotal of full prices. These are tried on a few examples.
-- The wording and order of the sentences, and the figures in them. Generated tests add them up as a
-  listener would, and compare them all with generated shopping trips, which have uncertain coupons
-  and several ways to pay. The same trips are printed with overcharges, undercharges, forgotten
-  coupons, and wrong subtotals, payments and prices.
+All of the reading is only tested, mostly on generated receipts. It's a matter of judgment, and an
+unusual receipt can mislead it. The tests cover these jobs:
+- Finding the amounts. Tests plant amounts in many spellings and expect just those, and change each
+  amount of a jumbled receipt and expect to hear the change.
+- Deciding what each line is, and which purchase has each name, weight, count and discount. That
+  includes whether a discount is uncertain or already in a price, and whether its percentage fits.
+- Hearing the same with another spelling, such as pence, marked thousands, a label, a flag, a tax on
+  two lines, a total at the top or a payment by phone.
+- Telling which taxes, fees, tips, payments and savings count, and which only restate others.
+- Finding the counts, voids and returns, and the purchase that each void undoes. A plain model of a
+  register rings them up, and every sentence is compared with it.
+- Keeping the number of items and their cost when repeats are joined, and making the first sentence
+  agree with the rest.
+- Wording and ordering the sentences, and the figures in them. Tests add them up as a listener
+  would, and compare them with generated shopping trips, both right and wrongly charged.
+
+Two things are only tried on a few examples: the deposits, regular prices and uncertain discounts of
+repeats, and what a void takes out of the savings, the taxed amount and a subtotal of full prices.
 
 The test receipts were written by hand in the styles of real stores. None is a real scan.
+
+## Working on the program
+NOTES.md has the rules that the program must keep, and AGENTS.md has a map of the code. These two
+commands check the proofs and run the tests.
+
+    stet prove --thorough
+    stet test --thorough --scripts
